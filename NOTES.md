@@ -1,0 +1,43 @@
+# Notes
+
+## Open questions
+- **An inspection is done some time before its finding is entered.** Votes lock at entry, as the brief says, so someone who hears the answer in between can still change a vote. The app can't know that. It shows when each vote was cast, and puts each changed vote on the record. Should the chair be able to lock the votes when an inspection begins?
+- **Is there a smallest board?** The brief gives none, so a chair who sits alone is two-thirds of the board. Each finding shows the board that it was judged by.
+- **Does "neither" separate two causes?** We say no. A cause that predicts neither finding survives both, so a pair only counts when one is agreed to predict a positive finding and the other a negative one.
+
+## Rules that must always hold
+### Causes and findings
+1. A cause is ruled out when a finding contradicts a prediction that two-thirds of the board backed, and in no other way.
+2. Two-thirds means of the whole board, with its chair and those who haven't voted. Exactly two-thirds is enough.
+3. Nobody can cast, change, explain or take back a vote on an inspection once its finding is in.
+4. A finding is judged by the board as it was when the finding was entered, whoever joins or leaves afterward.
+5. A finding is never erased. The chair can correct one, which keeps the earlier entry and leaves the votes locked.
+6. The inspection that's recommended is one that's still to be done, and no other such inspection separates more pairs of surviving causes.
+7. Nobody can reword or remove a cause or an inspection that has votes on it.
+8. A conclusion never names a cause that's ruled out, and nothing in a concluded investigation changes until the chair reopens it.
+9. Nothing on the record is ever edited or removed.
+
+### Who may see and do what
+10. Only an investigation's board, and admins, can see anything of it.
+11. Only a board member votes, only in their own name, and once on each prediction.
+12. Only the chair enters or corrects a finding, sets an inspection aside, or concludes. The chair is always on the board.
+13. The chair can't take someone who has voted off the board, unless the chair is an admin.
+
+| Who | May |
+|-|-|
+| Anyone with an account | See the investigations whose boards they're on |
+| Staff | Also open an investigation, which they then chair, and invite people |
+| A board member | List causes and inspections, reword or remove their own, vote, see everyone's votes, and step down |
+| The chair | Also reword or remove anyone's, edit the description, seat people, hand over the chair, and do what rule 12 lists |
+| An admin | Read every investigation, and change its board or chair, as when someone has left. An admin has no vote without a seat |
+
+## Other rules
+- A prediction is *agreed* when two-thirds back it, *disputed* when it isn't agreed and its votes differ, and otherwise *awaiting votes*.
+- A finding is positive, negative or inconclusive. An inconclusive one locks the votes and rules nothing out. To try again, list a new inspection.
+- A cause that's listed after a finding has no votes on it, so that finding can't rule it out.
+- Inspections that separate equally many pairs are all recommended. None is recommended if none separates a pair.
+- An inspection that's set aside takes no votes and isn't recommended, until the chair brings it back.
+- The votes of someone who has left the board don't count on inspections that are still to be done. They count again if that person is seated again.
+- A vote may have a reason, which goes when the vote is changed.
+- Causes are numbered C1, C2 and so on, and inspections I1, I2. A number is never used again.
+- Whoever may seat people on a board sees every account's name and email address, to tell namesakes apart.
