@@ -1,0 +1,57 @@
+// The investigations that someone may see.
+import icons { Icon }
+import locale
+import ../../src/account
+import ../../src/investigations { Summary }
+import ./layout { Shell }
+import ./wording_form { NewWordingDialog }
+
+view HomeScreen() at "/" in Shell {
+  live summaries = await Server.investigations.list()
+  live is_staff = await Server.account.is_staff()
+  var is_opening = false
+
+  <title>"Investigations"</title>
+  <header>
+    <h1>"Investigations"</h1>
+    if @is_staff {
+      <button class="primary" on.click={@is_opening = true}>
+        <Icon name={icons.plus}/>
+        "New investigation"
+      </button>
+    }
+  </header>
+  if @summaries.is_empty() {
+    <p class="empty">
+      if @is_staff {
+        "When a gearbox fails, open an investigation and seat its review board."
+      } else {
+        "You aren't on a review board yet. Once a chair seats you, the investigation will be here."
+      }
+    </p>
+  }
+  <ul class="investigations">
+    for summary in @summaries { <InvestigationCard summary={summary}/> }
+  </ul>
+  if @is_opening {
+    <NewWordingDialog
+      heading="New investigation"
+      subject={:investigation}
+      submit="Open it"
+      on.add={
+        _ = await Server.investigations.open(value)
+        @is_opening = false
+      }
+      on.close={@is_opening = false}
+    />
+  }
+}
+
+view InvestigationCard(summary: Summary) {
+  <li class="card stack">
+    <h2>{summary.title}</h2>
+    <p class="muted">
+      "Opened {locale.moment_date(summary.opened_at)} · Chaired by {summary.chair} · Board of {summary.board_size}"
+    </p>
+  </li>
+}

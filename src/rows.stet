@@ -1,0 +1,19 @@
+// The rows that the server saves. state.stet puts them in tables.
+
+// A form shows the message that follows each `where`.
+pub type UserName = Text
+  where not it.is_blank() and it.char_count() <= 100, "Enter a name of up to 100 characters."
+
+pub type Title = Text
+  where not it.is_blank() and it.char_count() <= 120, "Enter a title of up to 120 characters."
+
+pub type Note = Text where it.char_count() <= 4_000, "Keep this to 4,000 characters."
+
+// What an investigation, a cause or an inspection says.
+pub data Wording { title: Title, detail: Note = "" }
+
+// The ids of a board's members.
+pub type Board = Set<Text>
+
+pub data Investigation { wording: Wording, opened_at: Moment, chair: Text, board: Board }
+  where board.has(chair)

@@ -1,0 +1,40 @@
+// These tests break each rule on purpose. The mutations never do, so nothing else would notice if a
+// rule were weakened or removed.
+import server/saved_state
+import ./rows { Investigation, Wording }
+
+const staff = Role.staff.rank()
+
+fn chaired_by(chair: Str, board: [Text]) -> Investigation {
+  wording = Wording { title: "Gearbox" }
+  Investigation { wording, opened_at: Moment.epoch(), chair, board: Set.of(board) }
+}
+
+// Ann chairs the investigation "g", with Bo and Cy on its board.
+fn sample_state() -> State {
+  var sample = State {}
+  sample.investigations.insert("g", chaired_by("ann", ["ann", "bo", "cy"]))
+  sample
+}
+
+// Returns the name of the first rule that the edit breaks, or "" if it's allowed.
+fn broken(user_id: Str, role: Int = 0, make_edit: fn(edit State)) -> Text {
+  before = sample_state()
+  var after = copy before, tx = saved_state.fake_tx(user_id, Moment.epoch(), role)
+  make_edit(edit after)
+  saved_state.run_rules(before, after, edit tx)
+  tx.broken_rule.map(rule => "{rule.text()}") else ""
+}
+
+test "only staff can set someone else's name" {
+  expect broken("ann", db => db.names.put("ann", "Ann")) == ""
+  expect broken("bo", staff, db => db.names.put("ann", "Ann")) == ""
+  expect broken("bo", db => db.names.put("ann", "Ann")) == "only staff can set someone else's name"
+}
+
+test "only staff open an investigation, and they chair it" {
+  rule = "only staff open an investigation, and they chair it"
+  expect broken("bo", staff, db => db.investigations.put("h", chaired_by("bo", ["bo"]))) == ""
+  expect broken("bo", db => db.investigations.put("h", chaired_by("bo", ["bo"]))) == rule
+  expect broken("cy", staff, db => db.investigations.put("h", chaired_by("bo", ["bo"]))) == rule
+}
