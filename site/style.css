@@ -4,6 +4,7 @@
 
 :root { --radius: 0.375rem }
 
+.prose { max-width: 70ch; white-space: pre-line; overflow-wrap: anywhere }
 .refusal { margin: 3rem auto; max-width: 36rem }
 
 .sign-in { width: 100%; max-width: 24rem; margin-inline: auto }

@@ -1,8 +1,10 @@
 // Who may see and do what. Queries and mutations ask these functions, and don't test the user
 // themselves.
-import server/backend { User }
+import calls
+import server/backend { Tx, User }
+import server/private_rows { Reader }
 import ./roles { Role }
-import ./rows { Investigation }
+import ./rows { Entry, Investigation }
 import ./state { State }
 
 // Someone who may see an investigation. Only this module can make one, so code that's given one
@@ -11,16 +13,66 @@ pub check Viewer {
   pub readonly user_id: Text,
   pub readonly investigation_id: Text,
   pub readonly investigation: Investigation,
+  is_admin: Bool,
+  reader: Reader,
 }
 
-fn find_viewer(db: State, user: User, investigation_id: Str) -> Viewer? {
+// This is the only way to an investigation's private rows.
+fn find_viewer(db: State, user_id: Str, role: Int, investigation_id: Str) -> Viewer? {
+  claim (result is not none)
+    == (db.investigations.row(investigation_id) is some(saved)
+      and (saved.board.has(user_id) or role >= Role.admin.rank()))
+  claim if result is some(found) { found.reader.owner == investigation_id }
+
   investigation = try db.investigations.get(investigation_id)
-  is_admin = user.role >= Role.admin.rank()
-  if not investigation.board.has(user.id) and not is_admin { return none }
-  Viewer { user_id: user.id, investigation_id, investigation }
+  is_admin = role >= Role.admin.rank()
+  if not investigation.board.has(user_id) and not is_admin { return none }
+  reader = private_rows.read_as(investigation_id)
+  Viewer { user_id, investigation_id, investigation, is_admin, reader }
+}
+
+// A stranger gets the same answer whether or not the investigation exists.
+const not_yours = "There's no such investigation, or you aren't on its board."
+
+pub fn viewer(db: State, user: User, investigation_id: Str) -> Viewer {
+  find_viewer(db, user.id, user.role, investigation_id) else fail calls.not_found(not_yours)
 }
 
 // A Viewer for each investigation that the user may see, newest first.
 pub fn all_viewers(db: State, user: User) -> List<Viewer> {
-  db.investigations.all().reversed().keys().filter_map(id => find_viewer(db, user, id))
+  db.investigations.all()
+    .reversed()
+    .keys()
+    .filter_map(id => find_viewer(db, user.id, user.role, id))
+}
+
+// ## What a viewer may do
+
+pub type Action = lead
+
+// The first row that matches wins.
+table refusals(action: Action, is_chair: Bool) -> Str? {
+  :lead | true  => none
+  :lead | false => "Only the chair can do that."
+}
+
+fn Viewer.refusal(self, action: Action) -> Str? {
+  refusals(action, is_chair: @investigation.chair == @user_id)
+}
+
+// The page is sent these answers, so that it offers only what the server would allow.
+pub fn Viewer.may(self, action: Action) -> Bool { @refusal(action) is none }
+
+// Every mutation of an investigation begins with this. It goes by `tx`, as the rules do.
+pub fn permit(db: State, tx: Tx, investigation_id: Str, action: Action) -> Viewer {
+  found =
+    find_viewer(db, tx.user_id, tx.role, investigation_id) else fail calls.not_found(not_yours)
+  if found.refusal(action) is some(reason) { fail calls.forbidden(reason) }
+  found
+}
+
+// ## What a viewer may read
+
+pub fn Viewer.record(self, db: State) -> List<Entry> {
+  db.record.all().under(@investigation_id).values().filter_map(stored => stored.read(@reader))
 }

@@ -1,8 +1,10 @@
-// Opening an investigation, and the list of them.
+// Opening and describing an investigation, and the list of them.
+import calls { Edit }
 import server/backend { Staff, Tx, User }
 import ./access
 import ./access { Viewer }
 import ./account
+import ./record
 import ./rows { Investigation, Wording }
 import ./state { State }
 
@@ -24,9 +26,30 @@ fn summary(db: State, viewer: Viewer) -> Summary {
 }
 
 // Returns the new investigation's id.
-export mutation open(staff: Staff, edit db: State, edit tx: Tx, wording: Wording) -> Text {
+export mutation open(_: Staff, edit db: State, edit tx: Tx, wording: Wording) -> Text {
   id = tx.new_id()
-  board = Set.of([copy staff.id])
-  db.investigations.insert(id, Investigation { wording, opened_at: tx.now, chair: staff.id, board })
+  chair = copy tx.user_id
+  board = Set.of([copy chair])
+  db.investigations.insert(id, Investigation { wording, opened_at: tx.now, chair, board })
+  record.add(edit db, edit tx, id, :investigation, "Opened “{wording.title}”.")
   id
+}
+
+// What each of an investigation's screens needs to know about it.
+pub data Heading { wording: Wording, may_lead: Bool }
+
+export query heading(user: User, db: State, id: Text) -> Heading {
+  viewer = access.viewer(db, user, id)
+  Heading { wording: viewer.investigation.wording, may_lead: viewer.may(:lead) }
+}
+
+export mutation describe(edit db: State, edit tx: Tx, id: Text, change: Edit<Wording>) -> Wording {
+  saved = access.permit(db, tx, id, :lead).investigation
+  wording = change.over(saved.wording)
+  if wording != saved.wording {
+    db.investigations.put(id, Investigation { ..saved, wording })
+    record.add(edit db, edit tx, id, :investigation, "Edited the description of “{wording.title}”.")
+  }
+
+  wording
 }

@@ -15,6 +15,8 @@ test "staff open an investigation, which only they and admins can see" {
     expect tab.is_visible("Enter a title of up to 120 characters.")
     tab.type("What failed", "Tail gearbox 88")
     tab.click("Open it")
+    expect tab.texts(css("h1")) == ["Tail gearbox 88"]
+    tab.click("Investigations")
     expect tab.texts(css(".card h2")) == ["Tail gearbox 88"]
     expect tab.is_visible("Opened Mar 1, 2027 · Chaired by ann · Board of 1")
 
@@ -35,5 +37,40 @@ test "a newcomer is told to wait for a seat, and can't open an investigation" {
     tab.click("Account menu")
     tab.click("Sign out")
     expect tab.is_visible("Sign in")
+  })
+}
+
+test "the chair edits the description, and that goes on the record" {
+  play(() => {
+    (ann, _) = invited("ann", :staff)
+    id = ann.send(Server.investigations.open(Wording { title: "Gearbox" }))
+    tab = ann.open_tab("/investigations/{id}")
+    tab.click("Edit description")
+    tab.type("What failed", "Gearbox 88")
+    tab.type("What's known so far", "It seized at 212 hours.")
+    tab.click("Save")
+    expect tab.texts(css("h1")) == ["Gearbox 88"] and tab.is_visible("It seized at 212 hours.")
+
+    tab.click("Record")
+    expect tab.texts(css(".entry"))
+      == ["Edited the description of “Gearbox 88”.", "Opened “Gearbox”."]
+  })
+}
+
+test "an admin can read an investigation but not edit it, and a stranger can't find it" {
+  play(() => {
+    wording = Wording { title: "Gearbox" }
+    id = invited("ann", :staff).0.send(Server.investigations.open(wording))
+    editing = Server.investigations.describe(id, Edit.of(wording, Wording { title: "Mine" }))
+
+    admin = signed_in("admin")
+    tab = admin.open_tab("/investigations/{id}")
+    expect tab.is_visible("Gearbox") and not tab.is_visible("Edit description")
+    expect admin.send(editing) fails e and e.message == "Only the chair can do that."
+
+    stranger = joined("mal")
+    expect stranger.send(editing) fails e and e.kind is :not_found
+    expect stranger.open_tab("/investigations/{id}/record").texts(css("h1"))
+      == ["There's no such investigation, or you aren't on its board."]
   })
 }

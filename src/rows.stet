@@ -17,3 +17,8 @@ pub type Board = Set<Text>
 
 pub data Investigation { wording: Wording, opened_at: Moment, chair: Text, board: Board }
   where board.has(chair)
+
+pub type Topic = investigation | board | cause | inspection | vote | finding
+
+// A line of the record. It's saved as a sentence, so that it keeps the wording of the day.
+pub data Entry { at: Moment, author: Text, topic: Topic, text: Text }

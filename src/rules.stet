@@ -14,3 +14,20 @@ pub fn only_staff_open_investigations(before: State, after: State, tx: Tx) -> Bo
     was is not none or (tx.role >= Role.staff.rank() and now?.chair == tx.user_id)
   })
 }
+
+// ## The record
+
+pub fn record_only_grows(before: State, after: State) -> Bool {
+  after.record.all_old_rows(before.record, _ => false)
+}
+
+pub fn changes_are_recorded(before: State, after: State) -> Bool {
+  after.investigations.all_changes(
+    before.investigations,
+    (id, _, _) => has_new_entry(before, after, id),
+  )
+}
+
+fn has_new_entry(before: State, after: State, id: Str) -> Bool {
+  after.record.count_under(id) > before.record.count_under(id)
+}

@@ -1,7 +1,8 @@
 // These tests break each rule on purpose. The mutations never do, so nothing else would notice if a
 // rule were weakened or removed.
+import server/private_rows { Private }
 import server/saved_state
-import ./rows { Investigation, Wording }
+import ./rows { Entry, Investigation, Wording }
 
 const staff = Role.staff.rank()
 
@@ -14,14 +15,29 @@ fn chaired_by(chair: Str, board: [Text]) -> Investigation {
 fn sample_state() -> State {
   var sample = State {}
   sample.investigations.insert("g", chaired_by("ann", ["ann", "bo", "cy"]))
+  add_entry(edit sample, "g", "1", "Opened.")
   sample
 }
 
+fn add_entry(edit db: State, id: Str, entry_id: Str, text: Str) {
+  entry = Entry { at: Moment.epoch(), author: "ann", topic: :investigation, text }
+  db.record.put((id, entry_id), Private(id, entry))
+}
+
 // Returns the name of the first rule that the edit breaks, or "" if it's allowed.
-fn broken(user_id: Str, role: Int = 0, make_edit: fn(edit State)) -> Text {
+fn broken(
+  user_id: Str,
+  role: Int = 0,
+  is_recorded: Bool = true,
+  make_edit: fn(edit State),
+) -> Text {
   before = sample_state()
   var after = copy before, tx = saved_state.fake_tx(user_id, Moment.epoch(), role)
   make_edit(edit after)
+  if is_recorded {
+    for id in after.investigations.all().keys() { add_entry(edit after, id, "2", "Changed.") }
+  }
+
   saved_state.run_rules(before, after, edit tx)
   tx.broken_rule.map(rule => "{rule.text()}") else ""
 }
@@ -37,4 +53,16 @@ test "only staff open an investigation, and they chair it" {
   expect broken("bo", staff, db => db.investigations.put("h", chaired_by("bo", ["bo"]))) == ""
   expect broken("bo", db => db.investigations.put("h", chaired_by("bo", ["bo"]))) == rule
   expect broken("cy", staff, db => db.investigations.put("h", chaired_by("bo", ["bo"]))) == rule
+}
+
+test "the record is never edited" {
+  rule = "the record is never edited"
+  expect broken("ann", db => add_entry(edit db, "g", "1", "Nothing happened.")) == rule
+  expect broken("ann", db => db.record.remove(("g", "1"))) == rule
+}
+
+test "each change is on the record" {
+  rule = "each change is on the record"
+  without_cy = chaired_by("ann", ["ann", "bo"])
+  expect broken("ann", is_recorded: false, db => db.investigations.put("g", without_cy)) == rule
 }

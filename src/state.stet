@@ -1,16 +1,20 @@
 // What the server saves, and the rules that it follows. Rows are held in memory, and each change is
 // synced to a log on disk before the reply is sent.
 import server/members
+import server/private_rows { Private }
 import server/saved_state
 import server/store
 import ./roles { Role }
-import ./rows { Investigation, UserName }
+import ./rows { Entry, Investigation, UserName }
 import ./rules
 
 pub type State {
   // By user id. Show these to others, and not email addresses.
   pub names: store.Table<Text, UserName> = store.Table(),
   pub investigations: store.Table<Text, Investigation> = store.Table(),
+
+  // The keys of the rest start with an investigation's id, and it owns their private rows.
+  pub record: store.Table<(Text, Text), Private<Entry>> = store.Table(),
 }
 
 pub State is store.Tables
@@ -37,7 +41,7 @@ pub State is saved_state.Stored {
   // has the prover show that no mutation can break its rule, including any that's added later.
   fn rules(before: State, after: State, edit tx: saved_state.Tx) {
     // A new table won't compile until it's listed here, as a reminder to give it rules.
-    State { names: _, investigations: _ } = after
+    State { names: _, investigations: _, record: _ } = after
 
     tx.guard_rule(
       "only staff can set someone else's name",
@@ -49,5 +53,13 @@ pub State is saved_state.Stored {
       rules.only_staff_open_investigations(before, after, tx),
     )
     proved require opened_by_staff
+
+    record_is_kept =
+      tx.keeps_rule("the record is never edited", rules.record_only_grows(before, after))
+    proved require record_is_kept
+
+    is_recorded =
+      tx.keeps_rule("each change is on the record", rules.changes_are_recorded(before, after))
+    proved require is_recorded
   }
 }

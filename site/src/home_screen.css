@@ -6,4 +6,9 @@
   list-style: none;
 }
 
-.card { --gap: 0.5rem; margin: 0 }
+.card { --gap: 0.5rem; position: relative; margin: 0 }
+.card:hover { border-color: var(--ring) }
+
+/* The title's link covers the whole card. */
+h2 a { color: inherit; text-decoration: none }
+h2 a::after { content: ""; position: absolute; inset: 0 }

@@ -1,6 +1,7 @@
 // The investigations that someone may see.
 import icons { Icon }
 import locale
+import router
 import ../../src/account
 import ../../src/investigations { Summary }
 import ./layout { Shell }
@@ -39,8 +40,8 @@ view HomeScreen() at "/" in Shell {
       subject={:investigation}
       submit="Open it"
       on.add={
-        _ = await Server.investigations.open(value)
-        @is_opening = false
+        id = await Server.investigations.open(value)
+        router.push("/investigations/{id}")
       }
       on.close={@is_opening = false}
     />
@@ -49,7 +50,7 @@ view HomeScreen() at "/" in Shell {
 
 view InvestigationCard(summary: Summary) {
   <li class="card stack">
-    <h2>{summary.title}</h2>
+    <h2><a href="/investigations/{summary.id}">{summary.title}</a></h2>
     <p class="muted">
       "Opened {locale.moment_date(summary.opened_at)} · Chaired by {summary.chair} · Board of {summary.board_size}"
     </p>

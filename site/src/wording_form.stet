@@ -1,4 +1,6 @@
-// The dialog for writing down an investigation, a cause or an inspection.
+// The dialogs for writing down an investigation, a cause or an inspection.
+import calls { Edit }
+import editing { Draft }
 import widgets/dialog
 import ../../src/rows { Wording }
 import ./layout { Field }
@@ -23,6 +25,45 @@ pub view NewWordingDialog(heading: Str, subject: Subject, submit: Str, on.add: W
       <footer>
         <button type="button" on.click={on.close()}>"Cancel"</button>
         <button class="primary">{submit}</button>
+      </footer>
+    </form>
+  </dialog.Dialog>
+}
+
+pub view RewordDialog(
+  heading: Str,
+  subject: Subject,
+  wording: Wording,
+  on.save: Edit<Wording>,
+  on.close,
+) {
+  var draft = Draft.of(wording)
+
+  <dialog.Dialog aria-label={heading} on.close={on.close()}>
+    <h2>{heading}</h2>
+    <form
+      edits={edit @draft}
+      key={subject}
+      on.submit={
+        await on.save(form)
+        await on.close()
+      }
+    >
+      <Field
+        label={subject.title_label}
+        value={edit @draft.title}
+        required
+        autofocus
+        autocomplete="off"
+      />
+      <div>
+        <label>
+          {subject.detail_label} <textarea value={edit @draft.detail} rows="4"></textarea>
+        </label>
+      </div>
+      <footer>
+        <button type="button" on.click={on.close()}>"Cancel"</button>
+        <button class="primary">"Save"</button>
       </footer>
     </form>
   </dialog.Dialog>
