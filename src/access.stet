@@ -48,27 +48,43 @@ pub fn all_viewers(db: State, user: User) -> List<Viewer> {
 
 // ## What a viewer may do
 
-pub type Action = lead
+pub type Action = see | lead | change_board
 
 // The first row that matches wins.
-table refusals(action: Action, is_chair: Bool) -> Str? {
-  :lead | true  => none
-  :lead | false => "Only the chair can do that."
+table refusals(action: Action, is_chair: Bool, is_admin: Bool) -> Str? {
+  :see          | _    | _     => none
+  _             | true | _     => none
+  :lead         | _    | _     => "Only the chair can do that."
+  :change_board | _    | true  => none
+  :change_board | _    | false => "Only the chair or an admin can change the board."
 }
 
 fn Viewer.refusal(self, action: Action) -> Str? {
-  refusals(action, is_chair: @investigation.chair == @user_id)
+  refusals(action, is_chair: @investigation.chair == @user_id, is_admin: @is_admin)
 }
 
 // The page is sent these answers, so that it offers only what the server would allow.
 pub fn Viewer.may(self, action: Action) -> Bool { @refusal(action) is none }
 
+pub fn Viewer.check_may(self, action: Action) {
+  if @refusal(action) is some(reason) { fail calls.forbidden(reason) }
+}
+
 // Every mutation of an investigation begins with this. It goes by `tx`, as the rules do.
 pub fn permit(db: State, tx: Tx, investigation_id: Str, action: Action) -> Viewer {
   found =
     find_viewer(db, tx.user_id, tx.role, investigation_id) else fail calls.not_found(not_yours)
-  if found.refusal(action) is some(reason) { fail calls.forbidden(reason) }
+  found.check_may(action)
   found
+}
+
+// Returns why the viewer may not take `member` off the board, or none if they may.
+pub fn Viewer.unseating_refusal(self, member: Str) -> Str? {
+  if member == @investigation.chair {
+    return "The chair has to hand over before leaving the board."
+  }
+
+  if member == @user_id { none } else { @refusal(:change_board) }
 }
 
 // ## What a viewer may read

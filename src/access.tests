@@ -4,6 +4,9 @@ import server/two_worlds
 import ./account { joined, signed_in }
 import ./main { play }
 import ./people { invited }
+import ./rows { Wording }
+import ./investigations
+import ./board
 
 // This fails if a user can see or change what's another's, or use what's only for staff. It finds
 // each export by itself.
@@ -12,6 +15,9 @@ test "each route keeps users apart" with scenarios {
   access_test.run(play, set_up_users, [
     :shared("/_calls/account/join"),
     :shared("/_calls/reset/*"),
+    // A chair may seat anyone who has an account.
+    :shared_reply("/_calls/board/candidates"),
+    :shared_input("/_calls/board/seat", "people"),
   ])
 }
 
@@ -37,18 +43,26 @@ const only_for_admins = """
   /_calls/people/set_disabled
   """
 
-// This is called for each of two users, on one server. If the test can't make an export work, it
-// prints a line to add here, and a release waits for that.
+// To the access test, a customer is one investigation's board. A clerk opens it and hands it over,
+// so that nobody on it is staff.
 fn set_up_users(name: Str) -> Customer {
-  (user, signed_out, admin) = (joined(name), joined("old-{name}"), signed_in("admin"))
+  (signed_out, admin) = (joined("old-{name}"), signed_in("admin"))
   expect signed_out.post("/_calls/sign_out", "").status() == 204
-  ((clerk, _), (leaver, leaver_id)) =
-    (invited("clerk-{name}", :staff), invited("left-{name}", :staff))
+  (chair, chair_id) = invited(name)
+  (member, member_id) = invited("member-{name}")
+  (leaver, leaver_id) = invited("left-{name}", :staff)
+  (clerk, clerk_id) = invited("clerk-{name}", :staff)
+
+  id = clerk.send(Server.investigations.open(Wording { title: "Gearbox of {name}" }))
+  clerk.send(Server.board.seat(id, [chair_id, member_id, leaver_id]))
+  clerk.send(Server.board.hand_over(id, chair_id))
+  clerk.send(Server.board.unseat(id, clerk_id))
   Customer {
-    people: [user],
-    staff: [copy admin, copy clerk],  // They may see every user's data.
+    people: [chair, member],
+    staff: [copy admin, copy clerk],
     staff_only: ["/_calls/people/*", "/_calls/investigations/open"],
     refused: [(signed_out, "/_calls/account/my_name"), (clerk, only_for_admins)],
+    // The test seats this person on other boards too, so board.tests covers leaving just one.
     leavers: [(leaver, admin.new_call(Server.people.set_disabled(leaver_id, true)))],
   }
 }

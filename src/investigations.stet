@@ -36,11 +36,15 @@ export mutation open(_: Staff, edit db: State, edit tx: Tx, wording: Wording) ->
 }
 
 // What each of an investigation's screens needs to know about it.
-pub data Heading { wording: Wording, may_lead: Bool }
+pub data Heading { wording: Wording, may_lead: Bool, may_change_board: Bool }
 
 export query heading(user: User, db: State, id: Text) -> Heading {
   viewer = access.viewer(db, user, id)
-  Heading { wording: viewer.investigation.wording, may_lead: viewer.may(:lead) }
+  Heading {
+    wording: viewer.investigation.wording,
+    may_lead: viewer.may(:lead),
+    may_change_board: viewer.may(:change_board),
+  }
 }
 
 export mutation describe(edit db: State, edit tx: Tx, id: Text, change: Edit<Wording>) -> Wording {

@@ -2,6 +2,7 @@
 // the State after it, and state.stet holds every change to all of them.
 import server/saved_state { Tx }
 import ./roles { Role }
+import ./rows { Investigation }
 import ./state { State }
 
 pub fn only_staff_name_others(before: State, after: State, tx: Tx) -> Bool {
@@ -13,6 +14,29 @@ pub fn only_staff_open_investigations(before: State, after: State, tx: Tx) -> Bo
   after.investigations.all_changes(before.investigations, (_, was, now) => {
     was is not none or (tx.role >= Role.staff.rank() and now?.chair == tx.user_id)
   })
+}
+
+pub fn only_the_chair_edits(before: State, after: State, tx: Tx) -> Bool {
+  after.investigations.all_changes(before.investigations, (_, was, now) => {
+    previous = was else return true
+    current = now else return false
+    previous.chair == tx.user_id or current.wording == previous.wording
+  })
+}
+
+pub fn only_the_chair_changes_the_board(before: State, after: State, tx: Tx) -> Bool {
+  after.investigations.all_changes(before.investigations, (_, was, now) => {
+    (some(previous), some(current)) = (was, now) else return true
+    previous.chair == tx.user_id
+      or tx.role >= Role.admin.rank()
+      or is_only_leaving(previous, current, tx.user_id)
+  })
+}
+
+fn is_only_leaving(previous: Investigation, current: Investigation, member: Str) -> Bool {
+  current.chair == previous.chair
+    and previous.board.has_all(current.board)
+    and previous.board.all(other => other == member or current.board.has(other))
 }
 
 // ## The record

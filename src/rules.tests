@@ -5,6 +5,7 @@ import server/saved_state
 import ./rows { Entry, Investigation, Wording }
 
 const staff = Role.staff.rank()
+const admin = Role.admin.rank()
 
 fn chaired_by(chair: Str, board: [Text]) -> Investigation {
   wording = Wording { title: "Gearbox" }
@@ -65,4 +66,30 @@ test "each change is on the record" {
   rule = "each change is on the record"
   without_cy = chaired_by("ann", ["ann", "bo"])
   expect broken("ann", is_recorded: false, db => db.investigations.put("g", without_cy)) == rule
+}
+
+test "only the chair edits an investigation" {
+  rule = "only the chair edits an investigation"
+  renamed = Investigation {
+    ..chaired_by("ann", ["ann", "bo", "cy"]),
+    wording: Wording { title: "Other" },
+  }
+
+  expect broken("ann", db => db.investigations.put("g", renamed)) == ""
+  expect broken("bo", each(0, admin), db => db.investigations.put("g", renamed)) == rule
+  expect broken("ann", admin, db => db.investigations.remove("g")) != ""
+}
+
+test "only the chair or an admin changes who else is on the board" {
+  rule = "only the chair or an admin changes who else is on the board"
+  expect broken("bo", db => db.investigations.put("g", chaired_by("ann", ["ann", "cy"]))) == ""
+
+  changed = each(
+    chaired_by("ann", ["ann", "bo"]),
+    chaired_by("ann", ["ann", "bo", "cy", "di"]),
+    chaired_by("bo", ["ann", "bo", "cy"]),
+  )
+  expect broken("ann", db => db.investigations.put("g", changed)) == ""
+  expect broken("root", admin, db => db.investigations.put("g", changed)) == ""
+  expect broken("bo", staff, db => db.investigations.put("g", changed)) == rule
 }

@@ -61,5 +61,17 @@ pub State is saved_state.Stored {
     is_recorded =
       tx.keeps_rule("each change is on the record", rules.changes_are_recorded(before, after))
     proved require is_recorded
+
+    edited_by_chair = tx.keeps_rule(
+      "only the chair edits an investigation",
+      rules.only_the_chair_edits(before, after, tx),
+    )
+    proved require edited_by_chair
+
+    board_set_by_chair = tx.keeps_rule(
+      "only the chair or an admin changes who else is on the board",
+      rules.only_the_chair_changes_the_board(before, after, tx),
+    )
+    proved require board_set_by_chair
   }
 }

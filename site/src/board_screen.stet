@@ -1,0 +1,104 @@
+// The board's members, and the changes that can be made to it.
+import avatar { Avatar }
+import router
+import text_search
+import widgets/combobox
+import widgets/dialog
+import ../../src/board { Seat }
+import ../../src/investigations
+import ./investigation_layout { InvestigationLayout }
+
+view BoardScreen(id: Text) at "/investigations/{id}/board" in InvestigationLayout {
+  live heading = await Server.investigations.heading(id)
+  live seats = await Server.board.seats(id)
+
+  <div class="columns">
+    <section class="wide">
+      <h2>"Board of {@seats.size}"</h2>
+      <ul class="list">
+        for seat in @seats {
+          <SeatRow id={id} seat={seat} may_change_board={@heading.may_change_board}/>
+        }
+      </ul>
+    </section>
+    if @heading.may_change_board {
+      <section>
+        <h2>"Seat more people"</h2>
+        <SeatingForm id={id}/>
+      </section>
+    }
+  </div>
+}
+
+view SeatRow(id: Str, seat: Seat, may_change_board: Bool) {
+  fn hand_over() {
+    detail = "They'll enter the findings from now on, and only they or an admin can undo this."
+    if await dialog.confirm("Make {seat.name} the chair?", detail, accept: "Hand over") {
+      await Server.board.hand_over(id, seat.id)
+    }
+  }
+
+  fn unseat() {
+    question = if seat.is_mine {
+      "Step down from this board?"
+    } else {
+      "Take {seat.name} off the board?"
+    }
+
+    detail = "Inspections that are still to be done will be judged by the smaller board. Earlier findings stand."
+    if await dialog.confirm(question, detail, accept: "Yes", is_destructive: true) {
+      await Server.board.unseat(id, seat.id)
+      if seat.is_mine { router.push("/") }
+    }
+  }
+
+  <li>
+    <Avatar name={seat.name}/>
+    <div><span class="name">{seat.name}</span></div>
+    if seat.is_chair {
+      <span class="badge primary">"Chair"</span>
+    } else if may_change_board {
+      <button class="ghost small" aria-label="Make {seat.name} chair" on.click={await hand_over()}>
+        "Make chair"
+      </button>
+    }
+    if seat.may_unseat and seat.is_mine {
+      <button class="ghost small" on.click={await unseat()}>"Step down"</button>
+    } else if seat.may_unseat {
+      <button class="ghost small" aria-label="Remove {seat.name}" on.click={await unseat()}>
+        "Remove"
+      </button>
+    }
+  </li>
+}
+
+view SeatingForm(id: Str) {
+  var chosen: List<combobox.Option> = []
+  var search = ""
+  live candidates = Server.board.candidates(id)
+  live options = @candidates.map(
+    everyone => everyone
+      .map(person => combobox.Option { value: person.id, label: "{person.name} ({person.email})" })
+      .filter(option => text_search.contains(option.label, @search))
+  )
+
+  <form
+    on.submit={
+      await Server.board.seat(id, @chosen.map(option => option.value))
+      @chosen = []
+    }
+  >
+    <combobox.MultiSelect
+      aria-label="People to seat"
+      placeholder="Search by name or email"
+      chosen={@chosen}
+      options={@options}
+      on.search={@search = value}
+      on.change={@chosen = value}
+    />
+    <p class="muted">
+      "Anyone who has an account can be seated. They'll see the whole investigation, and have a vote."
+    </p>
+    <footer><button class="primary" disabled={@chosen.is_empty()}>"Seat them"</button></footer>
+  </form>
+}

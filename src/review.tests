@@ -1,0 +1,38 @@
+// What the scenes share: an investigation with a board, and short ways to act on it.
+import test_tabs { BrowserTab }
+import server/scenarios { TestClient }
+import ./people { invited }
+import ./rows { Wording }
+import ./investigations
+import ./board
+import ./record
+
+// `members` and `ids` are in the order of the names that were given, and the first is the chair.
+pub data Review { id: Text, members: List<TestClient>, ids: List<Text> }
+
+pub fn convene(names: [Str]) -> Review {
+  (chair, chair_id) = invited(names[0], :staff)
+  id = chair.send(Server.investigations.open(Wording { title: "Gearbox" }))
+  var review = Review { id, members: [chair], ids: [chair_id] }
+  for name in names[1..] { review.seat(name) }
+  review
+}
+
+pub fn Review.chair(self) -> TestClient { @members[0] }
+
+pub fn Review.seat(edit self, name: Str) {
+  (member, member_id) = invited(name)
+  @chair().send(Server.board.seat(@id, [member_id]))
+  @members.push(member)
+  @ids.push(member_id)
+}
+
+// Opens one of the investigation's screens for the member at that position.
+pub fn Review.open(self, member: Int, screen: Str = "") -> BrowserTab {
+  @members[member].open_tab("/investigations/{@id}{screen}")
+}
+
+pub fn Review.last_entry(self) -> Text {
+  lines = @chair().send(Server.record.lines(@id))
+  "{lines[lines.size - 1].author}: {lines[lines.size - 1].text}"
+}
