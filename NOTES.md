@@ -41,3 +41,4 @@
 - A vote may have a reason, which goes when the vote is changed.
 - Causes are numbered C1, C2 and so on, and inspections I1, I2. A number is never used again.
 - Whoever may seat people on a board sees every account's name and email address, to tell namesakes apart.
+- An investigation has up to 50 causes and 50 inspections, and no two of a kind have the same title.

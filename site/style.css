@@ -14,3 +14,14 @@
 .sign-in-again > .row { order: -1 }
 .sign-in-again::backdrop { background: var(--background) }
 fieldset[name=code] { display: contents }
+
+/* A cause's or an inspection's short name. */
+.tag {
+  padding: 0.05em 0.35em;
+  border: 1px solid var(--border);
+  border-radius: 0.25rem;
+  background: var(--muted);
+  color: var(--muted-foreground);
+  font: 600 0.75rem / 1.5 ui-monospace, monospace;
+  white-space: nowrap;
+}

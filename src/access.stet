@@ -3,8 +3,9 @@
 import calls
 import server/backend { Tx, User }
 import server/private_rows { Reader }
+import ../share/terms { Kind }
 import ./roles { Role }
-import ./rows { Entry, Investigation }
+import ./rows { Entry, Investigation, Listing }
 import ./state { State }
 
 // Someone who may see an investigation. Only this module can make one, so code that's given one
@@ -48,20 +49,27 @@ pub fn all_viewers(db: State, user: User) -> List<Viewer> {
 
 // ## What a viewer may do
 
-pub type Action = see | lead | change_board
+pub type Action = see | contribute | lead | change_board
+
+type Place = chair | seated | onlooker
 
 // The first row that matches wins.
-table refusals(action: Action, is_chair: Bool, is_admin: Bool) -> Str? {
-  :see          | _    | _     => none
-  _             | true | _     => none
-  :lead         | _    | _     => "Only the chair can do that."
-  :change_board | _    | true  => none
-  :change_board | _    | false => "Only the chair or an admin can change the board."
+table refusals(action: Action, place: Place, is_admin: Bool) -> Str? {
+  :see          | _       | _     => none
+  _             | :chair  | _     => none
+  :contribute   | :seated | _     => none
+  :contribute   | _       | _     => "Only the board's members can do that."
+  :lead         | _       | _     => "Only the chair can do that."
+  :change_board | _       | true  => none
+  :change_board | _       | false => "Only the chair or an admin can change the board."
 }
 
-fn Viewer.refusal(self, action: Action) -> Str? {
-  refusals(action, is_chair: @investigation.chair == @user_id, is_admin: @is_admin)
+fn Viewer.place(self) -> Place {
+  if @investigation.chair == @user_id { return :chair }
+  if @investigation.board.has(@user_id) { :seated } else { :onlooker }
 }
+
+fn Viewer.refusal(self, action: Action) -> Str? { refusals(action, @place(), @is_admin) }
 
 // The page is sent these answers, so that it offers only what the server would allow.
 pub fn Viewer.may(self, action: Action) -> Bool { @refusal(action) is none }
@@ -87,7 +95,37 @@ pub fn Viewer.unseating_refusal(self, member: Str) -> Str? {
   if member == @user_id { none } else { @refusal(:change_board) }
 }
 
+// Returns why the viewer may not reword or remove a listing, or none if they may.
+pub fn Viewer.rewording_refusal(self, listing: Listing) -> Str? {
+  if listing.author != @user_id and @investigation.chair != @user_id {
+    return "Only its author or the chair can change that."
+  }
+
+  @refusal(:contribute)
+}
+
+pub fn Viewer.listing_to_change(self, db: State, kind: Kind, number: Int) -> Listing {
+  listing = @listing(db, kind, number)
+  if @rewording_refusal(listing) is some(reason) { fail calls.forbidden(reason) }
+  listing
+}
+
 // ## What a viewer may read
+
+pub fn Viewer.listing(self, db: State, kind: Kind, number: Int) -> Listing {
+  db.listings.get((@investigation_id, kind.letter, number))
+    else fail calls.not_found("{kind.label(number)} isn't on the list.")
+}
+
+// By number, in order.
+pub fn Viewer.listings(self, db: State, kind: Kind) -> Map<Int, Listing> {
+  var found = Map<Int, Listing>()
+  for row in db.listings.all().under((@investigation_id, kind.letter)) {
+    found[row.key().2] = row.value()
+  }
+
+  found
+}
 
 pub fn Viewer.record(self, db: State) -> List<Entry> {
   db.record.all().under(@investigation_id).values().filter_map(stored => stored.read(@reader))

@@ -1,12 +1,15 @@
+import calls { Edit }
 import server/access_test { Customer }
 import server/scenarios { anonymous }
 import server/two_worlds
+import ../share/terms { Kind }
 import ./account { joined, signed_in }
 import ./main { play }
 import ./people { invited }
 import ./rows { Wording }
 import ./investigations
 import ./board
+import ./listings
 
 // This fails if a user can see or change what's another's, or use what's only for staff. It finds
 // each export by itself.
@@ -57,6 +60,15 @@ fn set_up_users(name: Str) -> Customer {
   clerk.send(Server.board.seat(id, [chair_id, member_id, leaver_id]))
   clerk.send(Server.board.hand_over(id, chair_id))
   clerk.send(Server.board.unseat(id, clerk_id))
+  for kind in Kind.all {
+    chair.send(Server.listings.add(id, kind, Wording { title: "One of {name}" }))
+  }
+
+  draft = Wording { title: "One of {name}" }
+  _ = chair.send(Server.listings.reword(id, :cause, 1, Edit.of(draft, Wording {
+    title: "Wear of {name}",
+  })))
+
   Customer {
     people: [chair, member],
     staff: [copy admin, copy clerk],

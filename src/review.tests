@@ -1,6 +1,9 @@
 // What the scenes share: an investigation with a board, and short ways to act on it.
+import calls { Seen }
 import test_tabs { BrowserTab }
 import server/scenarios { TestClient }
+import ../share/terms { Kind }
+import ./listings { Item }
 import ./people { invited }
 import ./rows { Wording }
 import ./investigations
@@ -36,3 +39,17 @@ pub fn Review.last_entry(self) -> Text {
   lines = @chair().send(Server.record.lines(@id))
   "{lines[lines.size - 1].author}: {lines[lines.size - 1].text}"
 }
+
+pub fn Review.list(self, kind: Kind, titles: [Str]) {
+  for title in titles {
+    @chair().send(Server.listings.add(@id, kind, Wording { title }))
+  }
+}
+
+// A cause or an inspection as it is now.
+pub fn Review.item(self, kind: Kind, number: Int) -> Item {
+  listed = @chair().send(Server.listings.list(@id, kind))
+  copy (listed.first_where(it => it.item.number == number) else panic("it isn't listed")).item
+}
+
+pub fn Review.seen(self, kind: Kind, number: Int) -> Seen<Item> { Seen.of(@item(kind, number)) }

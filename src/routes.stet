@@ -5,6 +5,7 @@ import ./account
 import ./account_mail
 import ./board
 import ./investigations
+import ./listings
 import ./people
 import ./record
 import ./reset
@@ -22,6 +23,7 @@ pub fn add(edit router: backend.Router) {
   account.add_routes(edit router)
   board.add_routes(edit router)
   investigations.add_routes(edit router)
+  listings.add_routes(edit router)
   people.add_routes(edit router)
   record.add_routes(edit router)
   reset.add_routes(edit router)

@@ -18,6 +18,9 @@ pub type Board = Set<Text>
 pub data Investigation { wording: Wording, opened_at: Moment, chair: Text, board: Board }
   where board.has(chair)
 
+// A cause or an inspection.
+pub data Listing { wording: Wording, author: Text }
+
 pub type Topic = investigation | board | cause | inspection | vote | finding
 
 // A line of the record. It's saved as a sentence, so that it keeps the wording of the day.

@@ -39,6 +39,25 @@ fn is_only_leaving(previous: Investigation, current: Investigation, member: Str)
     and previous.board.all(other => other == member or current.board.has(other))
 }
 
+// ## Causes and inspections
+
+fn is_on_board(db: State, id: Str, user_id: Str) -> Bool {
+  db.investigations.get(id) is some(investigation) and investigation.board.has(user_id)
+}
+
+fn is_chair(db: State, id: Str, user_id: Str) -> Bool {
+  db.investigations.get(id) is some(investigation) and investigation.chair == user_id
+}
+
+pub fn members_list_their_own(before: State, after: State, tx: Tx) -> Bool {
+  after.listings.all_changes(before.listings, ((id, _, _), was, now) => {
+    author = was?.author else tx.user_id
+    is_on_board(before, id, tx.user_id)
+      and (author == tx.user_id or is_chair(before, id, tx.user_id))
+      and (now is none or now?.author == author)
+  })
+}
+
 // ## The record
 
 pub fn record_only_grows(before: State, after: State) -> Bool {
@@ -50,6 +69,10 @@ pub fn changes_are_recorded(before: State, after: State) -> Bool {
     before.investigations,
     (id, _, _) => has_new_entry(before, after, id),
   )
+    and after.listings.all_changes(
+      before.listings,
+      ((id, _, _), _, _) => has_new_entry(before, after, id),
+    )
 }
 
 fn has_new_entry(before: State, after: State, id: Str) -> Bool {

@@ -2,7 +2,7 @@
 // rule were weakened or removed.
 import server/private_rows { Private }
 import server/saved_state
-import ./rows { Entry, Investigation, Wording }
+import ./rows { Entry, Investigation, Listing, Title, Wording }
 
 const staff = Role.staff.rank()
 const admin = Role.admin.rank()
@@ -12,10 +12,15 @@ fn chaired_by(chair: Str, board: [Text]) -> Investigation {
   Investigation { wording, opened_at: Moment.epoch(), chair, board: Set.of(board) }
 }
 
-// Ann chairs the investigation "g", with Bo and Cy on its board.
+fn listed_by(author: Str, title: Title = "Oil loss") -> Listing {
+  Listing { wording: Wording { title }, author }
+}
+
+// Ann chairs the investigation "g", with Bo and Cy on its board. Bo has listed C1.
 fn sample_state() -> State {
   var sample = State {}
   sample.investigations.insert("g", chaired_by("ann", ["ann", "bo", "cy"]))
+  sample.listings.insert(("g", "C", 1), listed_by("bo"))
   add_entry(edit sample, "g", "1", "Opened.")
   sample
 }
@@ -66,6 +71,7 @@ test "each change is on the record" {
   rule = "each change is on the record"
   without_cy = chaired_by("ann", ["ann", "bo"])
   expect broken("ann", is_recorded: false, db => db.investigations.put("g", without_cy)) == rule
+  expect broken("ann", is_recorded: false, db => db.listings.remove(("g", "C", 1))) == rule
 }
 
 test "only the chair edits an investigation" {
@@ -92,4 +98,16 @@ test "only the chair or an admin changes who else is on the board" {
   expect broken("ann", db => db.investigations.put("g", changed)) == ""
   expect broken("root", admin, db => db.investigations.put("g", changed)) == ""
   expect broken("bo", staff, db => db.investigations.put("g", changed)) == rule
+}
+
+test "members list their own causes and inspections, which the chair may also change" {
+  rule = "members list their own causes and inspections, which the chair may also change"
+  expect broken("cy", db => db.listings.put(("g", "C", 9), listed_by("cy"))) == ""
+  expect broken("cy", db => db.listings.put(("g", "C", 9), listed_by("bo"))) == rule
+  expect broken("di", admin, db => db.listings.put(("g", "C", 9), listed_by("di"))) == rule
+
+  reworded = listed_by("bo", "Fatigue")
+  expect broken(each("ann", "bo"), db => db.listings.put(("g", "C", 1), reworded)) == ""
+  expect broken("cy", db => db.listings.put(("g", "C", 1), reworded)) == rule
+  expect broken("cy", db => db.listings.remove(("g", "C", 1))) == rule
 }

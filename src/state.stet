@@ -5,8 +5,11 @@ import server/private_rows { Private }
 import server/saved_state
 import server/store
 import ./roles { Role }
-import ./rows { Entry, Investigation, UserName }
+import ./rows { Entry, Investigation, Listing, UserName }
 import ./rules
+
+// An investigation, a Kind's letter and a number.
+pub type ListingKey = (Text, Text, Int)
 
 pub type State {
   // By user id. Show these to others, and not email addresses.
@@ -14,6 +17,8 @@ pub type State {
   pub investigations: store.Table<Text, Investigation> = store.Table(),
 
   // The keys of the rest start with an investigation's id, and it owns their private rows.
+  pub listings: store.Table<ListingKey, Listing> = store.Table(),
+  pub last_numbers: store.Table<(Text, Text), Int> = store.Table(),  // for each Kind's letter
   pub record: store.Table<(Text, Text), Private<Entry>> = store.Table(),
 }
 
@@ -41,7 +46,7 @@ pub State is saved_state.Stored {
   // has the prover show that no mutation can break its rule, including any that's added later.
   fn rules(before: State, after: State, edit tx: saved_state.Tx) {
     // A new table won't compile until it's listed here, as a reminder to give it rules.
-    State { names: _, investigations: _, record: _ } = after
+    State { names: _, investigations: _, listings: _, last_numbers: _, record: _ } = after
 
     tx.guard_rule(
       "only staff can set someone else's name",
@@ -73,5 +78,11 @@ pub State is saved_state.Stored {
       rules.only_the_chair_changes_the_board(before, after, tx),
     )
     proved require board_set_by_chair
+
+    listed_by_members = tx.keeps_rule(
+      "members list their own causes and inspections, which the chair may also change",
+      rules.members_list_their_own(before, after, tx),
+    )
+    proved require listed_by_members
   }
 }

@@ -4,7 +4,9 @@ import site
 import ./layout { Layout }
 import ./account_screen
 import ./board_screen
+import ./causes_screen
 import ./home_screen
+import ./inspections_screen
 import ./overview_screen
 import ./people_screen
 import ./record_screen

@@ -11,6 +11,10 @@ pub view InvestigationLayout(id: Text, children: view()) at "/investigations/{id
     <h1>{@heading.wording.title}</h1>
     <nav aria-label="Investigation">
       <SectionLink section="" href="/investigations/{id}">"Overview"</SectionLink>
+      <SectionLink section="causes" href="/investigations/{id}/causes">"Causes"</SectionLink>
+      <SectionLink section="inspections" href="/investigations/{id}/inspections">
+        "Inspections"
+      </SectionLink>
       <SectionLink section="board" href="/investigations/{id}/board">"Board"</SectionLink>
       <SectionLink section="record" href="/investigations/{id}/record">"Record"</SectionLink>
     </nav>

@@ -7,6 +7,8 @@ import ./layout { Field }
 
 pub table Subject | title_label: Str | example: Str                                 | detail_label: Str {
   investigation   | "What failed"    | "Main gearbox 0417, chip light at 212 hours" | "What's known so far"
+  cause           | "Possible cause" | "Oil starvation at the input pinion"         | "How it would have happened"
+  inspection      | "Inspection"     | "Flow-test the oil jets"                     | "What counts as a positive finding"
 }
 
 pub view NewWordingDialog(heading: Str, subject: Subject, submit: Str, on.add: Wording, on.close) {

@@ -1,0 +1,91 @@
+import test_tabs { css }
+import server/scenarios
+import ./account { signed_in }
+import ./main { play }
+import ./review { convene }
+
+with scenarios, test_tabs
+
+test "a member lists, rewords and removes a cause, whose number isn't used again" {
+  play(() => {
+    review = convene(["ann", "bo"])
+    tab = review.open(1, "/causes")
+    for title in ["Oil loss", "Fatigue"] {
+      tab.click("Add cause")
+      tab.type("Possible cause", title)
+      tab.click("Add to the list")
+    }
+
+    tab.click("Change C1")
+    tab.click("Reword")
+    tab.type("Possible cause", "Oil starvation")
+    tab.click("Save")
+    tab.click("Change C2")
+    tab.click("Remove…")
+    tab.click("Remove")
+    expect review.last_entry() == "bo: Removed C2, “Fatigue”."
+
+    review.list(:cause, ["Misalignment"])
+    tab.reload()
+    expect tab.texts(css("h3")) == ["C1 Oil starvation", "C3 Misalignment"]
+  })
+}
+
+test "the same cause isn't listed twice, however it's capitalized" {
+  play(() => {
+    review = convene(["ann"])
+    review.list(:cause, ["Oil loss", "Fatigue"])
+    review.list(:inspection, ["Oil loss"])
+    tab = review.open(0, "/causes")
+    tab.click("Add cause")
+    tab.type("Possible cause", "OIL LOSS")
+    tab.click("Add to the list")
+    expect tab.is_visible("That's already listed, as C1.")
+
+    change = Edit.of(Wording { title: "Fatigue" }, Wording { title: "oil loss" })
+    expect review.chair().send(Server.listings.reword(review.id, :cause, 2, change)) fails e
+      and e.message == "That's already listed, as C1."
+  })
+}
+
+test "only its author or the chair changes a listing, and an admin needs a seat to add one" {
+  play(() => {
+    review = convene(["ann", "bo", "cy"])
+    (id, wording) = (review.id, Wording { title: "Oil loss" })
+    review.members[1].send(Server.listings.add(id, :cause, wording))
+    removing = Server.listings.remove(id, review.seen(:cause, 1))
+
+    expect not review.open(2, "/causes").is_visible("Change C1")
+    refusal = "Only its author or the chair can change that."
+    expect review.members[2].send(removing) fails e and e.message == refusal
+    expect review.members[2].send(
+      Server.listings.reword(id, :cause, 1, Edit.of(wording, wording))
+    ) fails e and e.message == refusal
+    expect signed_in("admin").send(Server.listings.add(id, :inspection, wording)) fails e
+      and e.message == "Only the board's members can do that."
+
+    review.chair().send(removing)
+    expect review.members[1].send(removing) fails e and e.message == "C1 isn't on the list."
+  })
+}
+
+test "a cause isn't removed from a screen that shows its old wording" {
+  play(() => {
+    review = convene(["ann"])
+    review.list(:cause, ["Oil loss"])
+    seen = review.seen(:cause, 1)
+    change = Edit.of(seen.value.wording, Wording { title: "Fatigue" })
+    _ = review.chair().send(Server.listings.reword(review.id, :cause, 1, change))
+    expect review.chair().send(Server.listings.remove(review.id, seen)) fails e
+      and e.code == "changed_elsewhere"
+  })
+}
+
+test "an investigation has room for 50 causes" {
+  play(() => {
+    review = convene(["ann"])
+    for number in 1..=50 { review.list(:cause, ["Cause {number}"]) }
+    expect review.list(:cause, ["One more"]) fails e
+      and e.message == "An investigation can have up to 50 causes."
+  })
+}
