@@ -7,3 +7,20 @@ pub table Kind | letter: Str {
 }
 
 pub fn Kind.label(self, number: Int) -> Text { "{@letter}{number}" }
+
+// What a cause predicts that an inspection will find.
+pub table Prediction | label: Str | sign: Str {
+  positive           | "Positive" | "+"
+  negative           | "Negative" | "−"
+  neither            | "Neither"  | "○"
+}
+
+// What an inspection found.
+pub table Outcome | label: Str {
+  positive        | "Positive"
+  negative        | "Negative"
+  inconclusive    | "Inconclusive"
+}
+
+// Where the board stands on what one cause predicts for one inspection.
+pub type Standing = agreed(Prediction) | disputed | awaiting_votes
