@@ -5,7 +5,7 @@ import server/backend { Tx, User }
 import server/private_rows { Reader }
 import ../share/terms { Kind }
 import ./roles { Role }
-import ./rows { Entry, Investigation, Listing }
+import ./rows { Entry, Investigation, Listing, Vote }
 import ./state { State }
 
 // Someone who may see an investigation. Only this module can make one, so code that's given one
@@ -87,26 +87,34 @@ pub fn permit(db: State, tx: Tx, investigation_id: Str, action: Action) -> Viewe
 }
 
 // Returns why the viewer may not take `member` off the board, or none if they may.
-pub fn Viewer.unseating_refusal(self, member: Str) -> Str? {
+pub fn Viewer.unseating_refusal(self, db: State, member: Str) -> Str? {
   if member == @investigation.chair {
     return "The chair has to hand over before leaving the board."
   }
 
-  if member == @user_id { none } else { @refusal(:change_board) }
+  if member == @user_id { return none }
+  if @refusal(:change_board) is some(reason) { return reason }
+
+  // Otherwise the chair could reach two-thirds by removing whoever disagrees.
+  if @is_admin or not db.has_voted(@investigation_id, member) { return none }
+  "Someone who has voted can only step down, or be removed by an admin."
 }
 
 // Returns why the viewer may not reword or remove a listing, or none if they may.
-pub fn Viewer.rewording_refusal(self, listing: Listing) -> Str? {
-  if listing.author != @user_id and @investigation.chair != @user_id {
+pub fn Viewer.rewording_refusal(self, db: State, kind: Kind, number: Int) -> Str? {
+  if @refusal(:contribute) is some(reason) { return reason }
+  key = (copy @investigation_id, Text(kind.letter), number)
+  if db.listings.get(key)?.author != @user_id and @investigation.chair != @user_id {
     return "Only its author or the chair can change that."
   }
 
-  @refusal(:contribute)
+  // New words would give the votes a new meaning.
+  if db.has_votes_on(key) { "That has been voted on, so it has to stay as it is." } else { none }
 }
 
 pub fn Viewer.listing_to_change(self, db: State, kind: Kind, number: Int) -> Listing {
   listing = @listing(db, kind, number)
-  if @rewording_refusal(listing) is some(reason) { fail calls.forbidden(reason) }
+  if @rewording_refusal(db, kind, number) is some(reason) { fail calls.forbidden(reason) }
   listing
 }
 
@@ -125,6 +133,16 @@ pub fn Viewer.listings(self, db: State, kind: Kind) -> Map<Int, Listing> {
   }
 
   found
+}
+
+// The members whose votes count on an inspection.
+pub fn Viewer.voters(self, _db: State, _inspection: Int) -> List<Text> {
+  @investigation.board.keys()
+}
+
+pub fn Viewer.vote(self, db: State, cause: Int, inspection: Int, voter: Str) -> Vote? {
+  stored = try db.votes.get((@investigation_id, inspection, cause, voter))
+  stored.read(@reader)
 }
 
 pub fn Viewer.record(self, db: State) -> List<Entry> {

@@ -6,10 +6,12 @@ import ../share/terms { Kind }
 import ./account { joined, signed_in }
 import ./main { play }
 import ./people { invited }
+import ./review { Review }
 import ./rows { Wording }
 import ./investigations
 import ./board
 import ./listings
+import ./votes
 
 // This fails if a user can see or change what's another's, or use what's only for staff. It finds
 // each export by itself.
@@ -60,15 +62,7 @@ fn set_up_users(name: Str) -> Customer {
   clerk.send(Server.board.seat(id, [chair_id, member_id, leaver_id]))
   clerk.send(Server.board.hand_over(id, chair_id))
   clerk.send(Server.board.unseat(id, clerk_id))
-  for kind in Kind.all {
-    chair.send(Server.listings.add(id, kind, Wording { title: "One of {name}" }))
-  }
-
-  draft = Wording { title: "One of {name}" }
-  _ = chair.send(Server.listings.reword(id, :cause, 1, Edit.of(draft, Wording {
-    title: "Wear of {name}",
-  })))
-
+  investigate(Review { id, members: [copy chair, copy member], ids: [chair_id, member_id] }, name)
   Customer {
     people: [chair, member],
     staff: [copy admin, copy clerk],
@@ -77,4 +71,17 @@ fn set_up_users(name: Str) -> Customer {
     // The test seats this person on other boards too, so board.tests covers leaving just one.
     leavers: [(leaver, admin.new_call(Server.people.set_disabled(leaver_id, true)))],
   }
+}
+
+// Gives each route something to work on. The first cause and inspection stay open to changes.
+fn investigate(review: Review, name: Str) {
+  (id, chair) = (review.id, review.chair())
+  for kind in Kind.all {
+    review.list(kind, ["Draft of {name}", "Second of {name}"])
+    change = Edit.of(review.item(kind, 1).wording, Wording { title: "First of {name}" })
+    _ = chair.send(Server.listings.reword(id, kind, 1, change))
+  }
+
+  for seats in ["--", "oo", "++"] { review.vote(2, 2, seats) }
+  _ = chair.send(Server.votes.explain(id, 2, 2, Edit.of("", "Reason of {name}")))
 }

@@ -19,7 +19,7 @@ export query seats(user: User, db: State, id: Text) -> List<Seat> {
       name: account.name_of(db, member),
       is_chair: member == viewer.investigation.chair,
       is_mine: member == user.id,
-      may_unseat: viewer.unseating_refusal(member) is none,
+      may_unseat: viewer.unseating_refusal(db, member) is none,
     })
   }
 
@@ -52,9 +52,11 @@ fn check_can_sign_in(tx: Tx, person_id: Str) {
 }
 
 export mutation seat(edit db: State, edit tx: Tx, id: Text, people: List<Text>) {
-  var investigation = copy access.permit(db, tx, id, :change_board).investigation
-  var names = List<Text>()
+  saved = access.permit(db, tx, id, :change_board).investigation
+  var investigation = copy saved, names = List<Text>()
   for person in people {
+    invariant investigation.board.has_all(saved.board)
+
     check_can_sign_in(tx, person)
     if investigation.board.add(person) { names.push(account.name_of(db, person)) }
   }
@@ -66,7 +68,7 @@ export mutation seat(edit db: State, edit tx: Tx, id: Text, people: List<Text>) 
 
 export mutation unseat(edit db: State, edit tx: Tx, id: Text, member: Text) {
   viewer = access.permit(db, tx, id, :see)
-  if viewer.unseating_refusal(member) is some(reason) { fail calls.forbidden(reason) }
+  if viewer.unseating_refusal(db, member) is some(reason) { fail calls.forbidden(reason) }
   if not viewer.investigation.board.has(member) { return }
 
   var investigation = copy viewer.investigation

@@ -17,6 +17,10 @@ const most_of_a_kind = 50
 // refused if the wording has changed since.
 pub data Item { kind: Kind, number: Int, wording: Wording }
 
+pub fn item(db: State, viewer: Viewer, kind: Kind, number: Int) -> Item {
+  Item { kind, number, wording: viewer.listing(db, kind, number).wording }
+}
+
 pub data Listed { item: Item, author: Text, may_change: Bool }
 
 export query list(user: User, db: State, id: Text, kind: Kind) -> List<Listed> {
@@ -27,7 +31,7 @@ pub fn all_of(db: State, viewer: Viewer, kind: Kind) -> List<Listed> {
   viewer.listings(db, kind).map((number, listing) => Listed {
     item: Item { kind, number, wording: listing.wording },
     author: account.name_of(db, listing.author),
-    may_change: viewer.rewording_refusal(listing) is none,
+    may_change: viewer.rewording_refusal(db, kind, number) is none,
   })
 }
 

@@ -5,7 +5,9 @@ import server/scenarios { TestClient }
 import ../share/terms { Kind }
 import ./listings { Item }
 import ./people { invited }
+import ./polls { poll }
 import ./rows { Wording }
+import ./votes { Question }
 import ./investigations
 import ./board
 import ./record
@@ -53,3 +55,17 @@ pub fn Review.item(self, kind: Kind, number: Int) -> Item {
 }
 
 pub fn Review.seen(self, kind: Kind, number: Int) -> Seen<Item> { Seen.of(@item(kind, number)) }
+
+pub fn Review.question(self, cause: Int, inspection: Int) -> Seen<Question> {
+  Seen.of(Question { cause: @item(:cause, cause), inspection: @item(:inspection, inspection) })
+}
+
+// `seats` has a character for each member: +, - or o for their vote, or . to leave it as it is.
+pub fn Review.vote(self, cause: Int, inspection: Int, seats: Str) {
+  question = @question(cause, inspection)
+  for member, vote in poll(seats).seats {
+    if vote is not none {
+      @members[member].send(Server.votes.cast(@id, question, vote))
+    }
+  }
+}

@@ -1,4 +1,5 @@
 // The rows that the server saves. state.stet puts them in tables.
+import ../share/terms { Prediction }
 
 // A form shows the message that follows each `where`.
 pub type UserName = Text
@@ -20,6 +21,8 @@ pub data Investigation { wording: Wording, opened_at: Moment, chair: Text, board
 
 // A cause or an inspection.
 pub data Listing { wording: Wording, author: Text }
+
+pub data Vote { prediction: Prediction, cast_at: Moment, reason: Note = "" }
 
 pub type Topic = investigation | board | cause | inspection | vote | finding
 

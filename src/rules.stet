@@ -58,6 +58,33 @@ pub fn members_list_their_own(before: State, after: State, tx: Tx) -> Bool {
   })
 }
 
+// ## Votes
+
+pub fn members_cast_their_own_votes(before: State, after: State, tx: Tx) -> Bool {
+  after.votes.all_changes(before.votes, ((id, _, _, voter), _, _) => {
+    voter == tx.user_id and is_on_board(before, id, voter)
+  })
+}
+
+pub fn what_has_votes_stays(before: State, after: State) -> Bool {
+  after.listings.all_changes(
+    before.listings,
+    (key, was, _) => was is none or not before.has_votes_on(key),
+  )
+}
+
+pub fn voters_keep_their_seats(before: State, after: State, tx: Tx) -> Bool {
+  tx.role >= Role.admin.rank()
+    or after.investigations.all_changes(before.investigations, (id, was, now) => {
+      (some(previous), some(current)) = (was, now) else return true
+      previous.board.all(
+        member => current.board.has(member)
+          or member == tx.user_id
+          or not before.has_voted(id, member)
+      )
+    })
+}
+
 // ## The record
 
 pub fn record_only_grows(before: State, after: State) -> Bool {

@@ -2,7 +2,8 @@
 // rule were weakened or removed.
 import server/private_rows { Private }
 import server/saved_state
-import ./rows { Entry, Investigation, Listing, Title, Wording }
+import ../share/terms { Prediction }
+import ./rows { Entry, Investigation, Listing, Title, Vote, Wording }
 
 const staff = Role.staff.rank()
 const admin = Role.admin.rank()
@@ -16,13 +17,24 @@ fn listed_by(author: Str, title: Title = "Oil loss") -> Listing {
   Listing { wording: Wording { title }, author }
 }
 
-// Ann chairs the investigation "g", with Bo and Cy on its board. Bo has listed C1.
+// Ann chairs the investigation "g", with Bo and Cy on its board. Bo has listed C1, C2
+// and I1, and voted on C2 for I1.
 fn sample_state() -> State {
   var sample = State {}
   sample.investigations.insert("g", chaired_by("ann", ["ann", "bo", "cy"]))
   sample.listings.insert(("g", "C", 1), listed_by("bo"))
+  sample.listings.insert(("g", "C", 2), listed_by("bo"))
+  sample.listings.insert(("g", "I", 1), listed_by("bo"))
+  put_vote(edit sample, 1, "bo", :positive)
   add_entry(edit sample, "g", "1", "Opened.")
   sample
+}
+
+fn put_vote(edit db: State, inspection: Int, voter: Str, prediction: Prediction) {
+  db.votes.put(("g", inspection, 2, voter), Private("g", Vote {
+    prediction,
+    cast_at: Moment.epoch(),
+  }))
 }
 
 fn add_entry(edit db: State, id: Str, entry_id: Str, text: Str) {
@@ -110,4 +122,27 @@ test "members list their own causes and inspections, which the chair may also ch
   expect broken(each("ann", "bo"), db => db.listings.put(("g", "C", 1), reworded)) == ""
   expect broken("cy", db => db.listings.put(("g", "C", 1), reworded)) == rule
   expect broken("cy", db => db.listings.remove(("g", "C", 1))) == rule
+}
+
+test "only a board member votes, and in their own name" {
+  rule = "only a board member votes, and in their own name"
+  expect broken("bo", db => put_vote(edit db, 1, "bo", :negative)) == ""
+  expect broken("ann", admin, db => put_vote(edit db, 1, each("bo", "cy"), :negative)) == rule
+  expect broken("ann", admin, db => db.votes.remove(("g", 1, 2, "bo"))) == rule
+  expect broken("di", admin, db => put_vote(edit db, 1, "di", :negative)) == rule
+}
+
+test "what has votes isn't reworded or removed" {
+  rule = "what has votes isn't reworded or removed"
+  (letter, number) = each(("C", 2), ("I", 1))
+  expect broken("ann", db => db.listings.put(("g", letter, number), listed_by("bo", "Other")))
+    == rule
+  expect broken("ann", db => db.listings.remove(("g", letter, number))) == rule
+}
+
+test "only an admin takes someone who has voted off the board" {
+  rule = "only an admin takes someone who has voted off the board"
+  without_bo = chaired_by("ann", ["ann", "cy"])
+  expect broken("ann", staff, db => db.investigations.put("g", without_bo)) == rule
+  expect broken("root", admin, db => db.investigations.put("g", without_bo)) == ""
 }

@@ -4,12 +4,27 @@ import server/members
 import server/private_rows { Private }
 import server/saved_state
 import server/store
+import ../share/terms { Kind }
 import ./roles { Role }
-import ./rows { Entry, Investigation, Listing, UserName }
+import ./rows { Entry, Investigation, Listing, UserName, Vote }
 import ./rules
 
 // An investigation, a Kind's letter and a number.
 pub type ListingKey = (Text, Text, Int)
+
+// An investigation, an inspection's number, a cause's number and a voter.
+pub type VoteKey = (Text, Int, Int, Text)
+
+pub data VoteIndexes { listing: store.Index<ListingKey>, voter: store.Index<(Text, Text)> }
+
+pub VoteIndexes is store.Indexes<VoteKey, Private<Vote>> {
+  fn add_keys(edit self, key: VoteKey, _vote: Private<Vote>) {
+    (id, inspection, cause, voter) = key
+    @listing.add((id, Kind.cause.letter, cause))
+    @listing.add((id, Kind.inspection.letter, inspection))
+    @voter.add((id, voter))
+  }
+}
 
 pub type State {
   // By user id. Show these to others, and not email addresses.
@@ -19,10 +34,19 @@ pub type State {
   // The keys of the rest start with an investigation's id, and it owns their private rows.
   pub listings: store.Table<ListingKey, Listing> = store.Table(),
   pub last_numbers: store.Table<(Text, Text), Int> = store.Table(),  // for each Kind's letter
+  pub votes: store.Table<VoteKey, Private<Vote>, store.InMemory, VoteIndexes> = store.Table(),
   pub record: store.Table<(Text, Text), Private<Entry>> = store.Table(),
 }
 
 pub State is store.Tables
+
+pub fn State.has_votes_on(self, listing: ListingKey) -> Bool {
+  @votes.count_by(it => it.listing, listing) > 0
+}
+
+pub fn State.has_voted(self, id: Str, member: Str) -> Bool {
+  @votes.count_by(it => it.voter, (id, member)) > 0
+}
 
 pub const database = saved_state.Database<State>.new()
 
@@ -46,7 +70,7 @@ pub State is saved_state.Stored {
   // has the prover show that no mutation can break its rule, including any that's added later.
   fn rules(before: State, after: State, edit tx: saved_state.Tx) {
     // A new table won't compile until it's listed here, as a reminder to give it rules.
-    State { names: _, investigations: _, listings: _, last_numbers: _, record: _ } = after
+    State { names: _, investigations: _, listings: _, last_numbers: _, votes: _, record: _ } = after
 
     tx.guard_rule(
       "only staff can set someone else's name",
@@ -84,5 +108,23 @@ pub State is saved_state.Stored {
       rules.members_list_their_own(before, after, tx),
     )
     proved require listed_by_members
+
+    own_votes = tx.keeps_rule(
+      "only a board member votes, and in their own name",
+      rules.members_cast_their_own_votes(before, after, tx),
+    )
+    proved require own_votes
+
+    wording_stays = tx.keeps_rule(
+      "what has votes isn't reworded or removed",
+      rules.what_has_votes_stays(before, after),
+    )
+    proved require wording_stays
+
+    voters_stay = tx.keeps_rule(
+      "only an admin takes someone who has voted off the board",
+      rules.voters_keep_their_seats(before, after, tx),
+    )
+    proved require voters_stay
   }
 }

@@ -1,0 +1,96 @@
+// Casting and explaining a vote on what one cause predicts for one inspection.
+import calls { Edit, Seen }
+import server/backend { Tx, User }
+import server/private_rows { Private }
+import ../share/terms { Kind, Prediction }
+import ./access
+import ./access { Viewer }
+import ./account
+import ./listings { Item }
+import ./record
+import ./rows { Note, Vote }
+import ./state { State }
+
+// What's being voted on, in the words that the voter read.
+pub data Question { cause: Item, inspection: Item }
+
+fn question(db: State, viewer: Viewer, cause: Int, inspection: Int) -> Question {
+  Question {
+    cause: listings.item(db, viewer, :cause, cause),
+    inspection: listings.item(db, viewer, :inspection, inspection),
+  }
+}
+
+// A prediction of none takes the vote back.
+export mutation cast(
+  edit db: State,
+  edit tx: Tx,
+  id: Text,
+  seen: Seen<Question>,
+  prediction: Prediction?,
+) {
+  (cause, inspection) = (seen.value.cause.number, seen.value.inspection.number)
+  viewer = access.permit(db, tx, id, :contribute)
+  seen.check_unchanged(question(db, viewer, cause, inspection))
+  earlier = viewer.vote(db, cause, inspection, tx.user_id)?.prediction
+  if earlier == prediction { return }
+
+  key = (copy id, inspection, cause, copy tx.user_id)
+  match prediction {
+    some(chosen) => db.votes.put(key, Private(id, Vote { prediction: chosen, cast_at: tx.now }))
+    none => db.votes.remove(key)
+  }
+
+  if earlier is some(was) {
+    record.add(edit db, edit tx, id, :vote, second_thought(cause, inspection, was, prediction))
+  }
+}
+
+fn second_thought(cause: Int, inspection: Int, was: Prediction, now: Prediction?) -> Text {
+  subject = "{Kind.cause.label(cause)} for {Kind.inspection.label(inspection)}"
+  match now {
+    some(chosen) => "Changed their vote on {subject} from {was.name} to {chosen.name}."
+    none => "Took back their vote of {was.name} on {subject}."
+  }
+}
+
+export mutation explain(
+  edit db: State,
+  edit tx: Tx,
+  id: Text,
+  cause: Int,
+  inspection: Int,
+  change: Edit<Note>,
+) -> Note {
+  viewer = access.permit(db, tx, id, :contribute)
+  vote = viewer.vote(db, cause, inspection, tx.user_id)
+    else fail calls.invalid("Vote first, and then give your reason.")
+  reason = change.over(vote.reason)
+  db.votes.put((id, inspection, cause, tx.user_id), Private(id, Vote { ..vote, reason }))
+  reason
+}
+
+// One member's vote, if they've cast one.
+pub data Ballot {
+  key voter_id: Text,
+  voter: Text,
+  is_mine: Bool,
+  prediction: Prediction?,
+  reason: Note,
+  cast_at: Moment?,
+}
+
+export query ballots(user: User, db: State, id: Text, cause: Int, inspection: Int) -> List<Ballot> {
+  viewer = access.viewer(db, user, id)
+  viewer.voters(db, inspection).map(voter => {
+    vote = viewer.vote(db, cause, inspection, voter)
+    Ballot {
+      voter_id: voter,
+      voter: account.name_of(db, voter),
+      is_mine: voter == user.id,
+      prediction: vote?.prediction,
+      reason: vote?.reason else "",
+      cast_at: vote?.cast_at,
+    }
+  })
+}

@@ -1,0 +1,112 @@
+import server/scenarios { anonymous, kill, start }
+import ./account { joined, signed_in }
+import ./main { play }
+import ./review { Review, convene }
+import ./rows { Wording }
+import ./board
+
+with scenarios
+
+// Ann, Bo and Cy, with C1 and I1.
+fn small_review() -> Review {
+  review = convene(["ann", "bo", "cy"])
+  review.list(:cause, ["Oil loss"])
+  review.list(:inspection, ["Flow test"])
+  review
+}
+
+fn ballots_of(review: Review) -> List<Text> {
+  review.chair().send(Server.votes.ballots(review.id, 1, 1)).map(ballot => {
+    "{ballot.voter} {ballot.prediction?.name else "none"} {ballot.reason}".trim()
+  })
+}
+
+test "a member has one vote, and second thoughts go on the record" {
+  play(() => {
+    review = small_review()
+    review.vote(1, 1, "+-.")
+    _ = review.members[1].send(Server.votes.explain(review.id, 1, 1, Edit.of("", "Jets are clear")))
+    review.vote(1, 1, "+-.")
+    expect ballots_of(review) == ["ann positive", "bo negative Jets are clear", "cy none"]
+
+    review.vote(1, 1, ".o.")
+    expect ballots_of(review) == ["ann positive", "bo neither", "cy none"]
+    expect review.last_entry() == "bo: Changed their vote on C1 for I1 from negative to neither."
+
+    review.chair().send(Server.votes.cast(review.id, review.question(1, 1), none))
+    expect ballots_of(review) == ["ann none", "bo neither", "cy none"]
+    expect review.last_entry() == "ann: Took back their vote of positive on C1 for I1."
+    expect review.chair()
+        .send(Server.votes.explain(review.id, 1, 1, Edit.of("", "Why not"))) fails e
+      and e.message == "Vote first, and then give your reason."
+  })
+}
+
+test "nobody votes without a seat" {
+  play(() => {
+    review = small_review()
+    voting = Server.votes.cast(review.id, review.question(1, 1), :positive)
+    review.members[2].send(Server.board.unseat(review.id, review.ids[2]))
+    expect review.members[2].send(voting) fails e and e.kind is :not_found
+    expect joined("mal").send(voting) fails e and e.kind is :not_found
+    expect anonymous().send(voting) fails e and e.kind is :signed_out
+    expect signed_in("admin").send(voting) fails e and e.kind is :forbidden
+  })
+}
+
+test "a vote isn't counted for wording that the voter hasn't read" {
+  play(() => {
+    review = small_review()
+    voting = Server.votes.cast(review.id, review.question(1, 1), :positive)
+    kind = each(Kind.cause, Kind.inspection)
+    change = Edit.of(review.item(kind, 1).wording, Wording { title: "The opposite" })
+    _ = review.chair().send(Server.listings.reword(review.id, kind, 1, change))
+    expect review.members[1].send(voting) fails e and e.code == "changed_elsewhere"
+
+    review.chair().send(Server.listings.remove(review.id, review.seen(kind, 1)))
+    expect review.members[1].send(voting) fails e
+      and e.message == "{kind.label(1)} isn't on the list."
+  })
+}
+
+test "what has votes can't be reworded or removed, even by the chair" {
+  play(() => {
+    review = small_review()
+    review.vote(1, 1, ".+.")
+    kind = each(Kind.cause, Kind.inspection)
+    change = Edit.of(review.item(kind, 1).wording, Wording { title: "The opposite" })
+    refusal = "That has been voted on, so it has to stay as it is."
+    expect review.chair().send(Server.listings.reword(review.id, kind, 1, change)) fails e
+      and e.message == refusal
+    expect review.chair().send(Server.listings.remove(review.id, review.seen(kind, 1))) fails e
+      and e.message == refusal
+  })
+}
+
+test "the chair can't remove someone who has voted, though an admin can" {
+  play(() => {
+    review = small_review()
+    review.vote(1, 1, "+-.")
+    expect review.chair().send(Server.board.seats(review.id)).map(it => it.may_unseat)
+      == [false, false, true]
+    removing = Server.board.unseat(review.id, review.ids[1])
+    expect review.chair().send(removing) fails e
+      and e.message == "Someone who has voted can only step down, or be removed by an admin."
+    signed_in("admin").send(removing)
+    expect ballots_of(review) == ["ann positive", "cy none"]
+  })
+}
+
+test "an old vote that's sent again after a restart doesn't undo a newer one" {
+  play(() => {
+    review = small_review()
+    same_call = review.chair().with_header("idempotency-key", "first-vote")
+    voting = Server.votes.cast(review.id, review.question(1, 1), :positive)
+    same_call.send(voting)
+    review.vote(1, 1, "-..")
+    kill()
+    start([])
+    same_call.send(voting)
+    expect ballots_of(review) == ["ann negative", "bo none", "cy none"]
+  })
+}
