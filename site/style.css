@@ -25,3 +25,8 @@ fieldset[name=code] { display: contents }
   font: 600 0.75rem / 1.5 ui-monospace, monospace;
   white-space: nowrap;
 }
+
+/* Each prediction keeps its color everywhere. Amber is kept for disputes, and red for ruling out. */
+.positive { --tone: light-dark(#0d8a7d, #3cc5b4); --tone-soft: light-dark(#d9f4ef, #123a36); --tone-text: light-dark(#09594f, #8fe5d9) }
+.negative { --tone: light-dark(#6d4bc4, #a78bfa); --tone-soft: light-dark(#ebe5fb, #2e2552); --tone-text: light-dark(#4c2f9c, #cfc2fc) }
+.neither, .inconclusive { --tone: var(--input); --tone-soft: var(--secondary); --tone-text: var(--foreground) }

@@ -6,6 +6,7 @@ import ./account_mail
 import ./board
 import ./investigations
 import ./listings
+import ./matrix
 import ./people
 import ./record
 import ./reset
@@ -25,6 +26,7 @@ pub fn add(edit router: backend.Router) {
   board.add_routes(edit router)
   investigations.add_routes(edit router)
   listings.add_routes(edit router)
+  matrix.add_routes(edit router)
   people.add_routes(edit router)
   record.add_routes(edit router)
   reset.add_routes(edit router)

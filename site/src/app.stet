@@ -7,6 +7,7 @@ import ./board_screen
 import ./causes_screen
 import ./home_screen
 import ./inspections_screen
+import ./matrix_screen
 import ./overview_screen
 import ./people_screen
 import ./record_screen

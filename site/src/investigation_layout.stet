@@ -15,6 +15,9 @@ pub view InvestigationLayout(id: Text, children: view()) at "/investigations/{id
       <SectionLink section="inspections" href="/investigations/{id}/inspections">
         "Inspections"
       </SectionLink>
+      <SectionLink section="predictions" href="/investigations/{id}/predictions">
+        "Predictions"
+      </SectionLink>
       <SectionLink section="board" href="/investigations/{id}/board">"Board"</SectionLink>
       <SectionLink section="record" href="/investigations/{id}/record">"Record"</SectionLink>
     </nav>

@@ -1,0 +1,18 @@
+.matrix { max-height: 78vh }
+.matrix :global(td) { padding: 0 }
+
+th { width: 9.5rem; padding: 0.625rem 0.75rem; vertical-align: top; white-space: normal }
+th:first-child { width: clamp(8.5rem, 20vw, 16rem); vertical-align: bottom }
+
+.inspection { display: grid; justify-items: start; gap: 0.25rem; padding-bottom: 0.5rem; color: var(--foreground) }
+
+.cause {
+  display: flex;
+  align-items: baseline;
+  gap: 0.5rem;
+  padding: 0.625rem 0.75rem 0.625rem 0;
+  font-weight: 500;
+  white-space: normal;
+}
+
+.cell { display: grid; justify-items: start; gap: 0.25rem; padding: 0.625rem 0.75rem }

@@ -1,0 +1,88 @@
+// Every prediction at once, with a row for each cause and a column for each inspection.
+import fields
+import extra/data_table
+import ../../src/matrix { Cell, Inspection, Matrix }
+import ./investigation_layout { InvestigationLayout }
+import ./listing_controls { Tag }
+import ./lookup
+import ./tallies { StandingBadge, TallyBar }
+
+view MatrixScreen(id: Text) at "/investigations/{id}/predictions" in InvestigationLayout {
+  live matrix = await Server.matrix.get(id)
+
+  <header>
+    <hgroup>
+      <h2>"Predictions"</h2>
+      <p>"If the cause were the true one, what would the inspection find?"</p>
+    </hgroup>
+  </header>
+  if lookup.cells(@matrix).is_empty() {
+    <p class="empty">
+      <span>
+        "There will be predictions to vote on once the board has listed a "
+        <a href="/investigations/{id}/causes">"cause"</a>
+        " and an "
+        <a href="/investigations/{id}/inspections">"inspection"</a>
+        "."
+      </span>
+    </p>
+  } else {
+    <Grid matrix={@matrix}/>
+    <p class="muted">
+      "Each block is one member's vote. A prediction is agreed when one color reaches the mark, which is two-thirds of the board."
+    </p>
+  }
+}
+
+data Row { number: Int, title: Text }
+
+Row is fields.Fields
+
+view Grid(matrix: Matrix) {
+  // An inspection's column goes by its number.
+  live columns = [data_table.column("title", "Cause", sortable: false)] + matrix.inspections.map(
+    it => data_table.column("{it.number}", it.listed.item.wording.title, has_data: false)
+  )
+  live rows =
+    matrix.causes.map(cause => Row { number: cause.number, title: cause.listed.item.wording.title })
+  live table = data_table.table(@rows, row => "{row.number}", @columns, is_paged: false)
+
+  <data_table.Table table={@table} label="Predictions" cards={false} class="matrix pin-first">
+    view header(_, column) {
+      <th scope="col">
+        if inspection_in(matrix, column.field) is some(inspection) {
+          <ColumnHeading inspection={inspection}/>
+        } else {
+          "Cause"
+        }
+      </th>
+    }
+    view cell(row, field) {
+      cause = lookup.cause(matrix, row.number) else return
+      if inspection_in(matrix, field) is some(inspection) {
+        if lookup.cell(inspection, cause.number) is some(found) { <GridCell cell={found}/> }
+      } else {
+        <div class="cause">
+          <Tag item={cause.listed.item}/><span>{cause.listed.item.wording.title}</span>
+        </div>
+      }
+    }
+  </data_table.Table>
+}
+
+fn inspection_in(matrix: Matrix, field: Str) -> Inspection? {
+  lookup.inspection(matrix, try field.to_int())
+}
+
+view ColumnHeading(inspection: Inspection) {
+  <div class="inspection">
+    <Tag item={inspection.listed.item}/><span>{inspection.listed.item.wording.title}</span>
+  </div>
+}
+
+view GridCell(cell: Cell) {
+  <div class="cell" class.owed={cell.needs_my_vote}>
+    <StandingBadge standing={cell.standing}/>
+    <TallyBar tally={cell.tally}/>
+  </div>
+}

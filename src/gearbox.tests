@@ -1,0 +1,37 @@
+// A realistic investigation, for the scenes that read the screens.
+import ./review { Review, convene }
+
+const causes: [Str] = [
+  "Oil starvation at the input pinion",
+  "Fatigue crack from a steel inclusion",
+  "Misaligned drive shaft on the stand",
+  "Debris left in at assembly",
+  "Torque spike from the dynamometer",
+]
+
+const inspections: [Str] = [
+  "Flow-test the oil jets",
+  "Look for beach marks on the fracture",
+  "Check the tooth contact pattern",
+  "Analyze the chip detector debris",
+]
+
+// A row for each cause, and a column for each inspection. Four of the five make two-thirds.
+const votes: [Str] = [
+  "+++++ ----o ooooo ---..",
+  "----- +++++ ----. ----+",
+  "----o ++++- +++++ ..-..",
+  "+++-- ++oo. ----- +++++",
+  "----. ----- .++-- oooo-",
+]
+
+pub fn gearbox_review() -> Review {
+  review = convene(["Ines", "Bo", "Chidi", "Dana", "Emil"])
+  review.list(:cause, causes)
+  review.list(:inspection, inspections)
+  for row, line in votes {
+    for column, seats in line.split(' ').list() { review.vote(row + 1, column + 1, seats) }
+  }
+
+  review
+}
