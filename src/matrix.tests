@@ -1,8 +1,11 @@
 import test_tabs { BrowserTab, css }
 import server/scenarios
+import server/scenarios { becomes_true, wait }
+import ./account { signed_in }
 import ./gearbox { gearbox_review }
 import ./main { play }
 import ./review { convene }
+import ./record
 
 with scenarios, test_tabs
 
@@ -39,5 +42,63 @@ test "a bar has a block for each seat, the largest side first, and a mark at two
     for index, block in ["seat negative", "seat negative", "seat positive", "two-thirds", "seat"] {
       expect tab.attribute(css(".tally > :nth-child({index + 1})"), "class") == block
     }
+  })
+}
+
+test "a member goes through the votes that they owe, and the others see it" {
+  play(() => {
+    review = gearbox_review()
+    (chair, tab) = (review.open(0, "/predictions"), review.open(3, "/predictions"))
+    tab.click("Cast your 2 votes")
+    tab.click("Negative, C1 for I4")
+    expect tab.attribute("Negative, C1 for I4", "aria-pressed") == "true"
+    expect tab.texts(css(".standing .badge")) == ["− Negative"]
+    expect tab.is_visible("It takes 4 of 5 to agree")
+
+    tab.click("Next that needs your vote")
+    tab.click("Positive, C3 for I4")
+    expect tab.texts(css(".standing .badge")) == ["Disputed"]
+    expect not tab.is_visible("Next that needs your vote")
+    expect becomes_true(
+      15s,
+      () => chair.is_visible("C3 for I4: 1 positive, 1 negative, 3 not voted"),
+    )
+  })
+}
+
+test "a member gives a reason, which the board can read, and takes the vote back" {
+  play(() => {
+    review = gearbox_review()
+    tab = review.open(2, "/predictions")
+    tab.click("C4 for I2: 2 positive, 2 neither, 1 not voted")
+    tab.type("Your reason", "A dent may not start a crack.")
+    tab.click("Save reason")
+
+    onlooker = signed_in("admin").open_tab("/investigations/{review.id}/predictions")
+    onlooker.click("C4 for I2: 2 positive, 2 neither, 1 not voted")
+    expect onlooker.texts(css(".ballots b")) == ["Ines", "Bo", "Chidi", "Dana", "Emil"]
+    expect onlooker.texts(css(".ballots li > :last-child"))
+      == ["+ Positive", "+ Positive", "○ Neither", "○ Neither", "No vote"]
+    expect onlooker.texts(css(".ballots li:nth-child(3) p")) == ["A dent may not start a crack."]
+    expect not onlooker.is_visible("Positive, C4 for I2")
+
+    tab.click("Take back my vote")
+    expect tab.texts(css(".ballots li:nth-child(3) > :last-child")) == ["No vote"]
+  })
+}
+
+test "a vote is changed once, whatever the network does" {
+  play(() => {
+    review = convene(["ann"])
+    review.list(:cause, ["Oil loss"])
+    review.list(:inspection, ["Flow test"])
+    review.vote(1, 1, "+")
+    tab = review.open(0, "/predictions")
+    tab.click("C1 for I1: 1 positive")
+    tab.set_network(each(:lost_request(1), :lost_reply(1), :repeat(5s)))
+    tab.click("Negative, C1 for I1")
+    wait(45s)
+    expect tab.attribute("Negative, C1 for I1", "aria-pressed") == "true"
+    expect review.chair().send(Server.record.lines(review.id)).count(it => it.topic is :vote) == 1
   })
 }

@@ -15,3 +15,19 @@ pub fn cell(column: Inspection, cause_number: Int) -> Cell? {
 
 // One inspection after another.
 pub fn cells(matrix: Matrix) -> List<Cell> { matrix.inspections.flat_map(it => copy it.cells) }
+
+// Where a cell is in the matrix.
+pub data Spot { cause: Int, inspection: Int }
+
+pub fn spot(of: Cell) -> Spot { Spot { cause: of.cause, inspection: of.inspection } }
+
+pub fn owed(matrix: Matrix) -> List<Spot> {
+  cells(matrix).filter(it => it.needs_my_vote).map(it => spot(it))
+}
+
+// The next cell that needs this member's vote, going round to the start if need be.
+pub fn next_owed(matrix: Matrix, after: Spot) -> Spot? {
+  others = owed(matrix).filter(it => it != after)
+  later = others.first_where(it => (it.inspection, it.cause) > (after.inspection, after.cause))
+  if later is none { others.first() } else { later }
+}

@@ -15,4 +15,18 @@ th:first-child { width: clamp(8.5rem, 20vw, 16rem); vertical-align: bottom }
   white-space: normal;
 }
 
-.cell { display: grid; justify-items: start; gap: 0.25rem; padding: 0.625rem 0.75rem }
+.cell {
+  display: grid;
+  grid-template-columns: minmax(0, 1fr);
+  justify-items: start;
+  gap: 0.2rem;
+  width: 100%;
+  padding: 0.625rem 0.75rem 0.375rem;
+  border-radius: 0;
+  outline-offset: -2px;
+}
+
+.cell:hover { background: var(--secondary) }
+.mine { min-height: 1lh; color: var(--muted-foreground); font-size: 0.75rem }
+.owed { background: var(--selected) }
+.owed .mine { color: var(--primary-text); font-weight: 600 }

@@ -1,20 +1,30 @@
 // Every prediction at once, with a row for each cause and a column for each inspection.
 import fields
 import extra/data_table
+import ../../share/terms { Kind }
 import ../../src/matrix { Cell, Inspection, Matrix }
 import ./investigation_layout { InvestigationLayout }
 import ./listing_controls { Tag }
 import ./lookup
+import ./lookup { Spot }
+import ./poll_sheet { PollSheet }
 import ./tallies { StandingBadge, TallyBar }
 
 view MatrixScreen(id: Text) at "/investigations/{id}/predictions" in InvestigationLayout {
   live matrix = await Server.matrix.get(id)
+  live owed = lookup.owed(@matrix)
+  var spot: Spot? = none
 
   <header>
     <hgroup>
       <h2>"Predictions"</h2>
       <p>"If the cause were the true one, what would the inspection find?"</p>
     </hgroup>
+    if @owed.first() is some(first) {
+      <button class="primary" on.click={@spot = first}>
+        "Cast your {@owed.size.with_noun("vote", "votes")}"
+      </button>
+    }
   </header>
   if lookup.cells(@matrix).is_empty() {
     <p class="empty">
@@ -27,18 +37,19 @@ view MatrixScreen(id: Text) at "/investigations/{id}/predictions" in Investigati
       </span>
     </p>
   } else {
-    <Grid matrix={@matrix}/>
+    <Grid matrix={@matrix} on.open={@spot = value}/>
     <p class="muted">
       "Each block is one member's vote. A prediction is agreed when one color reaches the mark, which is two-thirds of the board."
     </p>
   }
+  <PollSheet id={id} matrix={@matrix} spot={edit @spot}/>
 }
 
 data Row { number: Int, title: Text }
 
 Row is fields.Fields
 
-view Grid(matrix: Matrix) {
+view Grid(matrix: Matrix, on.open: Spot) {
   // An inspection's column goes by its number.
   live columns = [data_table.column("title", "Cause", sortable: false)] + matrix.inspections.map(
     it => data_table.column("{it.number}", it.listed.item.wording.title, has_data: false)
@@ -60,7 +71,9 @@ view Grid(matrix: Matrix) {
     view cell(row, field) {
       cause = lookup.cause(matrix, row.number) else return
       if inspection_in(matrix, field) is some(inspection) {
-        if lookup.cell(inspection, cause.number) is some(found) { <GridCell cell={found}/> }
+        if lookup.cell(inspection, cause.number) is some(found) {
+          <GridCell cell={found} on.open={on.open(lookup.spot(found))}/>
+        }
       } else {
         <div class="cause">
           <Tag item={cause.listed.item}/><span>{cause.listed.item.wording.title}</span>
@@ -80,9 +93,23 @@ view ColumnHeading(inspection: Inspection) {
   </div>
 }
 
-view GridCell(cell: Cell) {
-  <div class="cell" class.owed={cell.needs_my_vote}>
+view GridCell(cell: Cell, on.open) {
+  live subject = "{Kind.cause.label(cell.cause)} for {Kind.inspection.label(cell.inspection)}"
+
+  <button
+    class="plain cell"
+    class.owed={cell.needs_my_vote}
+    aria-label="{@subject}: {tallies.in_words(cell.tally)}"
+    on.click={on.open()}
+  >
     <StandingBadge standing={cell.standing}/>
     <TallyBar tally={cell.tally}/>
-  </div>
+    <small class="mine">
+      if cell.my_vote is some(vote) {
+        "You: {vote.name}"
+      } else if cell.needs_my_vote {
+        "Needs your vote"
+      }
+    </small>
+  </button>
 }

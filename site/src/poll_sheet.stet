@@ -1,0 +1,133 @@
+// One prediction in full: the question, this member's vote, and everyone's votes and reasons.
+import avatar { Avatar }
+import calls { Seen }
+import editing { Draft }
+import icons { Icon }
+import locale
+import widgets/dialog
+import widgets/toasts
+import ../../src/matrix { Cell, Matrix }
+import ../../src/rows { Note }
+import ../../src/votes { Ballot, Question }
+import ./listing_controls { Tag }
+import ./lookup
+import ./lookup { Spot }
+import ./tallies { PredictionBadge, StandingBadge, TallyBar }
+import ./vote_buttons { VoteButtons }
+
+// The sheet is open while `spot` names a cell.
+pub view PollSheet(id: Str, matrix: Matrix, edit spot: Spot?) {
+  shown = @spot else return
+  cause = lookup.cause(matrix, shown.cause) else return
+  inspection = lookup.inspection(matrix, shown.inspection) else return
+  cell = lookup.cell(inspection, shown.cause) else return
+  question = Question { cause: cause.listed.item, inspection: inspection.listed.item }
+
+  <dialog.Sheet side={:right} class="poll" aria-label="Prediction" on.close={@spot = none}>
+    <div class="stack">
+      <div class="row">
+        <h2>"Prediction"</h2>
+        <button class="ghost icon end" aria-label="Close" on.click={@spot = none}>
+          <Icon name={icons.x}/>
+        </button>
+      </div>
+      <Poll key={shown} id={id} question={question} cell={cell} may_vote={inspection.may_vote}/>
+      if lookup.next_owed(matrix, shown) is some(next) {
+        <button on.click={@spot = next}>
+          "Next that needs your vote"<Icon name={icons.arrow_right}/>
+        </button>
+      }
+    </div>
+  </dialog.Sheet>
+}
+
+view Poll(id: Str, question: Question, cell: Cell, may_vote: Bool) {
+  live ballots = Server.votes.ballots(id, cell.cause, cell.inspection)
+  live mine =
+    (@ballots else []).first_where(ballot => ballot.is_mine and ballot.prediction is not none)
+
+  <QuestionText question={question}/>
+  if may_vote {
+    <VoteButtons
+      id={id}
+      cause={question.cause}
+      inspection={question.inspection}
+      my_vote={cell.my_vote}
+    />
+    if @mine is some(ballot) {
+      <ReasonForm id={id} question={question} reason={ballot.reason}/>
+    }
+  }
+  <div class="standing">
+    <div class="row">
+      <StandingBadge standing={cell.standing}/>
+      <small class="muted end">
+        "It takes {cell.tally.needed} of {cell.tally.board_size} to agree"
+      </small>
+    </div>
+    <TallyBar tally={cell.tally}/>
+  </div>
+  <ul class="ballots">
+    for ballot in @ballots else [] { <BallotRow ballot={ballot}/> }
+  </ul>
+}
+
+view QuestionText(question: Question) {
+  <dl class="question">
+    for (lead, item) in [
+      ("If the cause is", question.cause),
+      ("what will this find?", question.inspection),
+    ]
+        key item.kind {
+      <dt>{lead}</dt>
+      <dd>
+        <strong><Tag item={item}/>" {item.wording.title}"</strong>
+        if not item.wording.detail.is_blank() { <p class="prose muted">{item.wording.detail}</p> }
+      </dd>
+    }
+  </dl>
+}
+
+view ReasonForm(id: Str, question: Question, reason: Note) {
+  var draft = Draft.of(reason)
+
+  <form
+    class="reason"
+    edits={edit @draft}
+    key={(question.cause.number, question.inspection.number)}
+    on.submit={
+      _ = await Server.votes.explain(id, question.cause.number, question.inspection.number, form)
+      toasts.show("Your reason is saved.", kind: :success)
+    }
+  >
+    <div><label>"Your reason" <textarea value={edit @draft} rows="2"></textarea></label></div>
+    <div class="row">
+      <button class="small">"Save reason"</button>
+      <button
+        type="button"
+        class="ghost small end"
+        on.click={await Server.votes.cast(id, Seen.of(question), none)}
+      >
+        "Take back my vote"
+      </button>
+    </div>
+  </form>
+}
+
+view BallotRow(ballot: Ballot) {
+  <li>
+    <Avatar name={ballot.voter}/>
+    <div>
+      <b>{ballot.voter}</b>
+      if ballot.cast_at is some(cast_at) {
+        <small class="muted">{locale.date_time(cast_at)}</small>
+      }
+      if not ballot.reason.is_blank() { <p class="prose">{ballot.reason}</p> }
+    </div>
+    if ballot.prediction is some(prediction) {
+      <PredictionBadge prediction={prediction}/>
+    } else {
+      <span class="muted">"No vote"</span>
+    }
+  </li>
+}
