@@ -5,7 +5,7 @@ import server/backend { Tx, User }
 import server/private_rows { Reader }
 import ../share/terms { Kind }
 import ./roles { Role }
-import ./rows { Entry, Investigation, Listing, Vote }
+import ./rows { Entry, Finding, Investigation, Listing, Vote }
 import ./state { State }
 
 // Someone who may see an investigation. Only this module can make one, so code that's given one
@@ -108,6 +108,10 @@ pub fn Viewer.rewording_refusal(self, db: State, kind: Kind, number: Int) -> Str
     return "Only its author or the chair can change that."
   }
 
+  if kind is :inspection and db.is_locked(@investigation_id, number) {
+    return "Its finding is in, so it has to stay as it is."
+  }
+
   // New words would give the votes a new meaning.
   if db.has_votes_on(key) { "That has been voted on, so it has to stay as it is." } else { none }
 }
@@ -116,6 +120,21 @@ pub fn Viewer.listing_to_change(self, db: State, kind: Kind, number: Int) -> Lis
   listing = @listing(db, kind, number)
   if @rewording_refusal(db, kind, number) is some(reason) { fail calls.forbidden(reason) }
   listing
+}
+
+// Returns why the viewer may not vote on an inspection, or none if they may.
+pub fn Viewer.voting_refusal(self, db: State, inspection: Int) -> Str? {
+  if db.is_locked(@investigation_id, inspection) {
+    return "The finding is in, so the votes on this inspection are locked."
+  }
+
+  @refusal(:contribute)
+}
+
+pub fn permit_voting(db: State, tx: Tx, investigation_id: Str, inspection: Int) -> Viewer {
+  found = permit(db, tx, investigation_id, :see)
+  if found.voting_refusal(db, inspection) is some(reason) { fail calls.forbidden(reason) }
+  found
 }
 
 // ## What a viewer may read
@@ -136,13 +155,20 @@ pub fn Viewer.listings(self, db: State, kind: Kind) -> Map<Int, Listing> {
 }
 
 // The members whose votes count on an inspection.
-pub fn Viewer.voters(self, _db: State, _inspection: Int) -> List<Text> {
+pub fn Viewer.voters(self, db: State, inspection: Int) -> List<Text> {
+  if db.locks.get((@investigation_id, inspection)) is some(board) { return board.keys() }
   @investigation.board.keys()
 }
 
 pub fn Viewer.vote(self, db: State, cause: Int, inspection: Int, voter: Str) -> Vote? {
   stored = try db.votes.get((@investigation_id, inspection, cause, voter))
   stored.read(@reader)
+}
+
+// An inspection's finding, and then any corrections of it.
+pub fn Viewer.findings(self, db: State, inspection: Int) -> List<Finding> {
+  stored = db.findings.all().under((@investigation_id, inspection)).values()
+  stored.filter_map(finding => finding.read(@reader))
 }
 
 pub fn Viewer.record(self, db: State) -> List<Entry> {

@@ -1,8 +1,8 @@
-import calls { Edit }
+import calls { Edit, Seen }
 import server/access_test { Customer }
 import server/scenarios { anonymous }
 import server/two_worlds
-import ../share/terms { Kind }
+import ../share/terms { Kind, Outcome }
 import ./account { joined, signed_in }
 import ./main { play }
 import ./people { invited }
@@ -12,6 +12,7 @@ import ./investigations
 import ./board
 import ./listings
 import ./votes
+import ./findings
 
 // This fails if a user can see or change what's another's, or use what's only for staff. It finds
 // each export by itself.
@@ -77,11 +78,15 @@ fn set_up_users(name: Str) -> Customer {
 fn investigate(review: Review, name: Str) {
   (id, chair) = (review.id, review.chair())
   for kind in Kind.all {
-    review.list(kind, ["Draft of {name}", "Second of {name}"])
+    review.list(kind, ["Draft of {name}", "Second of {name}", "Third of {name}"])
     change = Edit.of(review.item(kind, 1).wording, Wording { title: "First of {name}" })
     _ = chair.send(Server.listings.reword(id, kind, 1, change))
   }
 
   for seats in ["--", "oo", "++"] { review.vote(2, 2, seats) }
   _ = chair.send(Server.votes.explain(id, 2, 2, Edit.of("", "Reason of {name}")))
+  review.find(3, :positive, "Finding of {name}")
+  for count, outcome in Outcome.all {
+    chair.send(Server.findings.correct(id, 3, Seen.of(count + 1), outcome, "Slip of {name}"))
+  }
 }

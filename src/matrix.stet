@@ -1,11 +1,12 @@
 // The matrix of predictions, with a cell for each cause and inspection, and what follows from it.
 import server/backend { User }
-import ../share/terms { Prediction, Standing }
+import ../share/terms { Outcome, Prediction, Standing }
 import ./access
 import ./access { Viewer }
+import ./account
 import ./listings { Listed }
 import ./polls { Poll }
-import ./reasoning { Column }
+import ./reasoning { Column, Stage }
 import ./state { State }
 
 pub data Tally { positive: Int, negative: Int, neither: Int, board_size: Int, needed: Int }
@@ -15,14 +16,24 @@ pub data Cell {
   inspection: Int,
   tally: Tally,
   standing: Standing,
+  rules_out: Bool,
   my_vote: Prediction?,
   needs_my_vote: Bool,
 }
 
-pub data Cause { key number: Int, listed: Listed }
+pub data Cause { key number: Int, listed: Listed, survives: Bool }
 
-// `cells` has one for each of the matrix's causes, in their order.
-pub data Inspection { key number: Int, listed: Listed, may_vote: Bool, cells: List<Cell> }
+// A finding, or a correction of one.
+pub data FindingEntry { outcome: Outcome, note: Text, author: Text, at: Moment }
+
+pub data Inspection {
+  key number: Int,
+  listed: Listed,
+  stage: Stage,
+  findings: List<FindingEntry>,  // The last one stands.
+  may_vote: Bool,
+  cells: List<Cell>,  // There's one for each cause, in order.
+}
 
 pub data Matrix { causes: List<Cause>, inspections: List<Inspection> }
 
@@ -31,20 +42,38 @@ export query get(user: User, db: State, id: Text) -> Matrix {
 }
 
 pub fn work_out(db: State, viewer: Viewer) -> Matrix {
-  causes =
-    listings.all_of(db, viewer, :cause).map(listed => Cause { number: listed.item.number, listed })
-  numbers = causes.map(cause => cause.number)
-  inspections = listings.all_of(db, viewer, :inspection).map(listed => {
-    describe(db, viewer, listed, read_column(db, viewer, listed.item.number, numbers))
-  })
+  (causes, inspections) =
+    (listings.all_of(db, viewer, :cause), listings.all_of(db, viewer, :inspection))
+  numbers = causes.map(listed => listed.item.number)
+  columns = inspections.map(listed => read_column(db, viewer, listed.item.number, numbers))
+  surviving = reasoning.survivors(numbers, columns)
 
-  Matrix { causes, inspections }
+  var matrix = Matrix { causes: [], inspections: [] }
+  for listed in causes {
+    number = listed.item.number
+    matrix.causes.push(Cause { number, listed, survives: surviving.has(number) })
+  }
+
+  for index, column in columns {
+    matrix.inspections.push(Inspection {
+      number: column.number,
+      listed: inspections[index],
+      stage: column.stage,
+      findings: finding_entries(db, viewer, column.number),
+      may_vote: viewer.voting_refusal(db, column.number) is none,
+      cells: cells(db, viewer, column, surviving),
+    })
+  }
+
+  matrix
 }
 
-// Gathers the votes that count on one inspection.
+// Gathers one inspection's finding, and the votes that count on it.
 fn read_column(db: State, viewer: Viewer, number: Int, causes: [Int]) -> Column {
-  voters = viewer.voters(db, number)
   var column = Column { number, stage: :pending, polls: Map() }
+  if viewer.findings(db, number).last() is some(finding) { column.stage = :found(finding.outcome) }
+
+  voters = viewer.voters(db, number)
   for cause in causes {
     seats = voters.map(voter => viewer.vote(db, cause, number, voter)?.prediction)
     column.polls[cause] = Poll { seats }
@@ -53,22 +82,29 @@ fn read_column(db: State, viewer: Viewer, number: Int, causes: [Int]) -> Column 
   column
 }
 
-fn describe(db: State, viewer: Viewer, listed: Listed, column: Column) -> Inspection {
-  number = column.number
-  may_vote = viewer.may(:contribute)
-  cells = column.polls.map((cause, poll) => {
-    my_vote = viewer.vote(db, cause, number, viewer.user_id)?.prediction
+fn finding_entries(db: State, viewer: Viewer, inspection: Int) -> List<FindingEntry> {
+  viewer.findings(db, inspection).map(finding => FindingEntry {
+    outcome: finding.outcome,
+    note: finding.note,
+    author: account.name_of(db, finding.author),
+    at: finding.at,
+  })
+}
+
+fn cells(db: State, viewer: Viewer, column: Column, surviving: [Int]) -> List<Cell> {
+  may_vote = viewer.voting_refusal(db, column.number) is none
+  column.polls.map((cause, poll) => {
+    my_vote = viewer.vote(db, cause, column.number, viewer.user_id)?.prediction
     Cell {
       cause,
-      inspection: number,
+      inspection: column.number,
       tally: tally(poll),
       standing: poll.standing(),
+      rules_out: column.rules_out(cause),
       my_vote,
-      needs_my_vote: may_vote and my_vote is none,
+      needs_my_vote: may_vote and my_vote is none and surviving.has(cause),
     }
   })
-
-  Inspection { number, listed, may_vote, cells }
 }
 
 fn tally(poll: Poll) -> Tally {

@@ -2,15 +2,17 @@
 import calls { Seen }
 import test_tabs { BrowserTab }
 import server/scenarios { TestClient }
-import ../share/terms { Kind }
+import ../share/terms { Kind, Outcome }
 import ./listings { Item }
+import ./matrix { Matrix }
 import ./people { invited }
 import ./polls { poll }
-import ./rows { Wording }
+import ./rows { Note, Wording }
 import ./votes { Question }
 import ./investigations
 import ./board
 import ./record
+import ./findings
 
 // `members` and `ids` are in the order of the names that were given, and the first is the chair.
 pub data Review { id: Text, members: List<TestClient>, ids: List<Text> }
@@ -68,4 +70,15 @@ pub fn Review.vote(self, cause: Int, inspection: Int, seats: Str) {
       @members[member].send(Server.votes.cast(@id, question, vote))
     }
   }
+}
+
+pub fn Review.find(self, inspection: Int, outcome: Outcome, note: Note = "") {
+  @chair().send(Server.findings.enter(@id, @seen(:inspection, inspection), outcome, note))
+}
+
+pub fn Review.matrix(self) -> Matrix { @chair().send(Server.matrix.get(@id)) }
+
+// As in "C1 C3".
+pub fn Review.surviving(self) -> Text {
+  @matrix().causes.filter(cause => cause.survives).map(cause => "C{cause.number}").join(" ")
 }

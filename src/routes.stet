@@ -4,6 +4,7 @@ import server/http
 import ./account
 import ./account_mail
 import ./board
+import ./findings
 import ./investigations
 import ./listings
 import ./matrix
@@ -24,6 +25,7 @@ pub fn config() -> http.Config {
 pub fn add(edit router: backend.Router) {
   account.add_routes(edit router)
   board.add_routes(edit router)
+  findings.add_routes(edit router)
   investigations.add_routes(edit router)
   listings.add_routes(edit router)
   matrix.add_routes(edit router)

@@ -1,5 +1,5 @@
 // The rows that the server saves. state.stet puts them in tables.
-import ../share/terms { Prediction }
+import ../share/terms { Outcome, Prediction }
 
 // A form shows the message that follows each `where`.
 pub type UserName = Text
@@ -9,6 +9,9 @@ pub type Title = Text
   where not it.is_blank() and it.char_count() <= 120, "Enter a title of up to 120 characters."
 
 pub type Note = Text where it.char_count() <= 4_000, "Keep this to 4,000 characters."
+
+pub type Reason = Text
+  where not it.is_blank() and it.char_count() <= 4_000, "Say why, in up to 4,000 characters."
 
 // What an investigation, a cause or an inspection says.
 pub data Wording { title: Title, detail: Note = "" }
@@ -23,6 +26,9 @@ pub data Investigation { wording: Wording, opened_at: Moment, chair: Text, board
 pub data Listing { wording: Wording, author: Text }
 
 pub data Vote { prediction: Prediction, cast_at: Moment, reason: Note = "" }
+
+// What an inspection found, or a correction of that.
+pub data Finding { outcome: Outcome, note: Note, author: Text, at: Moment }
 
 pub type Topic = investigation | board | cause | inspection | vote | finding
 

@@ -1,6 +1,7 @@
 // What a change may do to the saved rows. Each function compares the State before a change with
 // the State after it, and state.stet holds every change to all of them.
 import server/saved_state { Tx }
+import ../share/terms { Kind }
 import ./roles { Role }
 import ./rows { Investigation }
 import ./state { State }
@@ -85,6 +86,45 @@ pub fn voters_keep_their_seats(before: State, after: State, tx: Tx) -> Bool {
     })
 }
 
+// ## Findings
+
+pub fn locked_votes_stay(before: State, after: State) -> Bool {
+  after.votes.all_changes(
+    before.votes,
+    ((id, inspection, _, _), _, _) => not after.locks.has((id, inspection)),
+  )
+}
+
+pub fn locked_inspections_stay(before: State, after: State) -> Bool {
+  after.listings.all_changes(before.listings, ((id, letter, number), was, _) => {
+    was is none or letter != Kind.inspection.letter or not after.locks.has((id, number))
+  })
+}
+
+pub fn findings_lock_with_the_board(before: State, after: State) -> Bool {
+  after.findings.all_changes(
+    before.findings,
+    ((id, inspection, _), _, _) => after.locks.has((id, inspection)),
+  )
+    and after.locks.all_changes(before.locks, ((id, _), _, board) => {
+      board is some(locked)
+        and before.investigations.get(id) is some(investigation)
+        and locked.same_as(investigation.board)
+    })
+}
+
+pub fn findings_and_locks_are_kept(before: State, after: State) -> Bool {
+  after.findings.all_old_rows(before.findings, _ => false)
+    and after.locks.all_old_rows(before.locks, _ => false)
+}
+
+pub fn only_the_chair_enters_findings(before: State, after: State, tx: Tx) -> Bool {
+  after.findings.all_changes(
+    before.findings,
+    ((id, _, _), _, _) => is_chair(before, id, tx.user_id),
+  ) and after.locks.all_changes(before.locks, ((id, _), _, _) => is_chair(before, id, tx.user_id))
+}
+
 // ## The record
 
 pub fn record_only_grows(before: State, after: State) -> Bool {
@@ -98,6 +138,10 @@ pub fn changes_are_recorded(before: State, after: State) -> Bool {
   )
     and after.listings.all_changes(
       before.listings,
+      ((id, _, _), _, _) => has_new_entry(before, after, id),
+    )
+    and after.findings.all_changes(
+      before.findings,
       ((id, _, _), _, _) => has_new_entry(before, after, id),
     )
 }

@@ -2,8 +2,8 @@
 // rule were weakened or removed.
 import server/private_rows { Private }
 import server/saved_state
-import ../share/terms { Prediction }
-import ./rows { Entry, Investigation, Listing, Title, Vote, Wording }
+import ../share/terms { Outcome, Prediction }
+import ./rows { Entry, Finding, Investigation, Listing, Title, Vote, Wording }
 
 const staff = Role.staff.rank()
 const admin = Role.admin.rank()
@@ -18,7 +18,7 @@ fn listed_by(author: Str, title: Title = "Oil loss") -> Listing {
 }
 
 // Ann chairs the investigation "g", with Bo and Cy on its board. Bo has listed C1, C2
-// and I1, and voted on C2 for I1.
+// and I1, and voted on C2 for I1. I2 and I3 have their findings, and Bo voted on I2 too.
 fn sample_state() -> State {
   var sample = State {}
   sample.investigations.insert("g", chaired_by("ann", ["ann", "bo", "cy"]))
@@ -26,6 +26,15 @@ fn sample_state() -> State {
   sample.listings.insert(("g", "C", 2), listed_by("bo"))
   sample.listings.insert(("g", "I", 1), listed_by("bo"))
   put_vote(edit sample, 1, "bo", :positive)
+  sample.listings.insert(("g", "I", 2), listed_by("ann"))
+  put_vote(edit sample, 2, "bo", :positive)
+  put_finding(edit sample, 2, 0, :negative)
+  sample.listings.insert(("g", "I", 3), listed_by("ann"))
+  put_finding(edit sample, 3, 0, :negative)
+  for number in [2, 3] {
+    sample.locks.insert(("g", number), Set.of(["ann", "bo", "cy"]))
+  }
+
   add_entry(edit sample, "g", "1", "Opened.")
   sample
 }
@@ -35,6 +44,11 @@ fn put_vote(edit db: State, inspection: Int, voter: Str, prediction: Prediction)
     prediction,
     cast_at: Moment.epoch(),
   }))
+}
+
+fn put_finding(edit db: State, inspection: Int, entry: Int, outcome: Outcome) {
+  finding = Finding { outcome, note: "", author: "ann", at: Moment.epoch() }
+  db.findings.put(("g", inspection, entry), Private("g", finding))
 }
 
 fn add_entry(edit db: State, id: Str, entry_id: Str, text: Str) {
@@ -84,6 +98,7 @@ test "each change is on the record" {
   without_cy = chaired_by("ann", ["ann", "bo"])
   expect broken("ann", is_recorded: false, db => db.investigations.put("g", without_cy)) == rule
   expect broken("ann", is_recorded: false, db => db.listings.remove(("g", "C", 1))) == rule
+  expect broken("ann", is_recorded: false, db => put_finding(edit db, 2, 1, :positive)) == rule
 }
 
 test "only the chair edits an investigation" {
@@ -145,4 +160,47 @@ test "only an admin takes someone who has voted off the board" {
   without_bo = chaired_by("ann", ["ann", "cy"])
   expect broken("ann", staff, db => db.investigations.put("g", without_bo)) == rule
   expect broken("root", admin, db => db.investigations.put("g", without_bo)) == ""
+}
+
+fn enter_finding(edit db: State, board: [Text] = ["ann", "bo", "cy"]) {
+  put_finding(edit db, 1, 0, :positive)
+  db.locks.put(("g", 1), Set.of(board))
+}
+
+test "no vote changes once its inspection is locked" {
+  rule = "no vote changes once its inspection is locked"
+  voter = each("bo", "cy")
+  expect broken(voter, db => put_vote(edit db, 2, voter, :negative)) == rule
+  expect broken("bo", db => db.votes.remove(("g", 2, 2, "bo"))) == rule
+  expect broken("ann", db => {
+    enter_finding(edit db)
+    put_vote(edit db, 1, "ann", :positive)
+  }) == rule
+}
+
+test "a locked inspection isn't reworded or removed" {
+  rule = "a locked inspection isn't reworded or removed"
+  expect broken("ann", db => db.listings.put(("g", "I", 3), listed_by("ann", "Other"))) == rule
+  expect broken("ann", db => db.listings.remove(("g", "I", 3))) == rule
+}
+
+test "a finding locks its inspection, with the board of the day" {
+  rule = "a finding locks its inspection, with the board of the day"
+  expect broken("ann", db => enter_finding(edit db)) == ""
+  expect broken("ann", db => put_finding(edit db, 1, 0, :positive)) == rule
+  expect broken("ann", db => enter_finding(edit db, ["ann", "bo"])) == rule
+  expect broken("ann", db => db.locks.remove(("g", 2))) == rule
+}
+
+test "no finding or lock is edited or removed" {
+  rule = "no finding or lock is edited or removed"
+  expect broken("ann", db => put_finding(edit db, 2, 1, :positive)) == ""
+  expect broken("ann", db => put_finding(edit db, 2, 0, :positive)) == rule
+  expect broken("ann", db => db.findings.remove(("g", 2, 0))) == rule
+}
+
+test "only the chair enters a finding" {
+  rule = "only the chair enters a finding"
+  expect broken("bo", admin, db => enter_finding(edit db)) == rule
+  expect broken("bo", admin, db => put_finding(edit db, 2, 1, :positive)) == rule
 }

@@ -6,7 +6,7 @@ import server/saved_state
 import server/store
 import ../share/terms { Kind }
 import ./roles { Role }
-import ./rows { Entry, Investigation, Listing, UserName, Vote }
+import ./rows { Board, Entry, Finding, Investigation, Listing, UserName, Vote }
 import ./rules
 
 // An investigation, a Kind's letter and a number.
@@ -35,6 +35,12 @@ pub type State {
   pub listings: store.Table<ListingKey, Listing> = store.Table(),
   pub last_numbers: store.Table<(Text, Text), Int> = store.Table(),  // for each Kind's letter
   pub votes: store.Table<VoteKey, Private<Vote>, store.InMemory, VoteIndexes> = store.Table(),
+
+  // An inspection is locked with the board as it was when its finding was entered.
+  pub locks: store.Table<(Text, Int), Board> = store.Table(),
+
+  // An inspection's finding is its entry 0, and any corrections follow it.
+  pub findings: store.Table<(Text, Int, Int), Private<Finding>> = store.Table(),
   pub record: store.Table<(Text, Text), Private<Entry>> = store.Table(),
 }
 
@@ -47,6 +53,8 @@ pub fn State.has_votes_on(self, listing: ListingKey) -> Bool {
 pub fn State.has_voted(self, id: Str, member: Str) -> Bool {
   @votes.count_by(it => it.voter, (id, member)) > 0
 }
+
+pub fn State.is_locked(self, id: Str, inspection: Int) -> Bool { @locks.has((id, inspection)) }
 
 pub const database = saved_state.Database<State>.new()
 
@@ -70,7 +78,16 @@ pub State is saved_state.Stored {
   // has the prover show that no mutation can break its rule, including any that's added later.
   fn rules(before: State, after: State, edit tx: saved_state.Tx) {
     // A new table won't compile until it's listed here, as a reminder to give it rules.
-    State { names: _, investigations: _, listings: _, last_numbers: _, votes: _, record: _ } = after
+    State {
+      names: _,
+      investigations: _,
+      listings: _,
+      last_numbers: _,
+      votes: _,
+      locks: _,
+      findings: _,
+      record: _,
+    } = after
 
     tx.guard_rule(
       "only staff can set someone else's name",
@@ -126,5 +143,35 @@ pub State is saved_state.Stored {
       rules.voters_keep_their_seats(before, after, tx),
     )
     proved require voters_stay
+
+    votes_locked = tx.keeps_rule(
+      "no vote changes once its inspection is locked",
+      rules.locked_votes_stay(before, after),
+    )
+    proved require votes_locked
+
+    inspections_locked = tx.keeps_rule(
+      "a locked inspection isn't reworded or removed",
+      rules.locked_inspections_stay(before, after),
+    )
+    proved require inspections_locked
+
+    findings_lock = tx.keeps_rule(
+      "a finding locks its inspection, with the board of the day",
+      rules.findings_lock_with_the_board(before, after),
+    )
+    proved require findings_lock
+
+    findings_kept = tx.keeps_rule(
+      "no finding or lock is edited or removed",
+      rules.findings_and_locks_are_kept(before, after),
+    )
+    proved require findings_kept
+
+    found_by_chair = tx.keeps_rule(
+      "only the chair enters a finding",
+      rules.only_the_chair_enters_findings(before, after, tx),
+    )
+    proved require found_by_chair
   }
 }

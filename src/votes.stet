@@ -30,7 +30,7 @@ export mutation cast(
   prediction: Prediction?,
 ) {
   (cause, inspection) = (seen.value.cause.number, seen.value.inspection.number)
-  viewer = access.permit(db, tx, id, :contribute)
+  viewer = access.permit_voting(db, tx, id, inspection)
   seen.check_unchanged(question(db, viewer, cause, inspection))
   earlier = viewer.vote(db, cause, inspection, tx.user_id)?.prediction
   if earlier == prediction { return }
@@ -62,7 +62,7 @@ export mutation explain(
   inspection: Int,
   change: Edit<Note>,
 ) -> Note {
-  viewer = access.permit(db, tx, id, :contribute)
+  viewer = access.permit_voting(db, tx, id, inspection)
   vote = viewer.vote(db, cause, inspection, tx.user_id)
     else fail calls.invalid("Vote first, and then give your reason.")
   reason = change.over(vote.reason)

@@ -1,6 +1,6 @@
 // One prediction in full: the question, this member's vote, and everyone's votes and reasons.
 import avatar { Avatar }
-import calls { Seen }
+import calls
 import editing { Draft }
 import icons { Icon }
 import locale
@@ -89,6 +89,7 @@ view QuestionText(question: Question) {
 }
 
 view ReasonForm(id: Str, question: Question, reason: Note) {
+  live decision = calls.deciding_on(question)
   var draft = Draft.of(reason)
 
   <form
@@ -106,7 +107,7 @@ view ReasonForm(id: Str, question: Question, reason: Note) {
       <button
         type="button"
         class="ghost small end"
-        on.click={await Server.votes.cast(id, Seen.of(question), none)}
+        on.click={await Server.votes.cast(id, @decision.seen, none)}
       >
         "Take back my vote"
       </button>

@@ -1,0 +1,69 @@
+// Entering what an inspection found, which locks its votes, and correcting that.
+import calls { Seen }
+import server/backend { Tx }
+import server/private_rows { Private }
+import ../share/terms { Kind, Outcome }
+import ./access
+import ./listings { Item }
+import ./record
+import ./rows { Finding, Note, Reason }
+import ./state { State }
+
+// A finding is a fact, so it isn't refused because votes have come in since the chair looked. That
+// would keep the votes open after the answer was known.
+export mutation enter(
+  edit db: State,
+  edit tx: Tx,
+  id: Text,
+  seen: Seen<Item>,
+  outcome: Outcome,
+  note: Note,
+) {
+  number = seen.value.number
+  viewer = access.permit(db, tx, id, :lead)
+  seen.check_unchanged(listings.item(db, viewer, :inspection, number))
+  if db.is_locked(id, number) {
+    fail calls.invalid("This inspection's finding is already in.")
+  }
+
+  db.locks.insert((id, number), copy viewer.investigation.board)
+  add(edit db, tx, id, number, outcome, note)
+  label = Kind.inspection.label(number)
+  record.add(
+    edit db,
+    edit tx,
+    id,
+    :finding,
+    "Entered the finding of {label} as {outcome.name}, which locked its votes.",
+  )
+}
+
+// `seen_count` is how many entries the chair saw for this finding, with earlier corrections.
+export mutation correct(
+  edit db: State,
+  edit tx: Tx,
+  id: Text,
+  number: Int,
+  seen_count: Seen<Int>,
+  outcome: Outcome,
+  reason: Reason,
+) {
+  earlier = access.permit(db, tx, id, :lead).findings(db, number)
+  label = Kind.inspection.label(number)
+  if not db.is_locked(id, number) { fail calls.invalid("{label} has no finding to correct.") }
+  seen_count.check_unchanged(earlier.size)
+
+  add(edit db, tx, id, number, outcome, reason)
+  record.add(
+    edit db,
+    edit tx,
+    id,
+    :finding,
+    "Corrected the finding of {label} to {outcome.name}: {reason}",
+  )
+}
+
+fn add(edit db: State, tx: Tx, id: Str, number: Int, outcome: Outcome, note: Note) {
+  finding = Finding { outcome, note, author: tx.user_id, at: tx.now }
+  db.findings.insert((id, number, db.findings.count_under((id, number))), Private(id, finding))
+}

@@ -1,0 +1,160 @@
+import calls { Edit }
+import tasks
+import server/scenarios { kill, start }
+import ./account { signed_in }
+import ./main { play }
+import ./review { Review, convene }
+import ./votes
+import ./board
+
+with scenarios
+
+const locked = "The finding is in, so the votes on this inspection are locked."
+
+// The board of three agrees that C1 predicts a positive finding for I1 and C2 a negative one. They
+// disagree about C3.
+fn split_review() -> Review {
+  review = convene(["ann", "bo", "cy"])
+  review.list(:cause, ["Oil loss", "Fatigue", "Debris"])
+  review.list(:inspection, ["Flow test", "Hardness"])
+  for index, seats in ["++.", "--+", "+-."] { review.vote(index + 1, 1, seats) }
+  review
+}
+
+test "a finding rules out just the causes that the board agreed it would" {
+  play(() => {
+    review = split_review()
+    (outcome, left) = each(
+      (Outcome.positive, "C1 C3"),
+      (Outcome.negative, "C2 C3"),
+      (Outcome.inconclusive, "C1 C2 C3"),
+    )
+    expect review.surviving() == "C1 C2 C3"
+    review.find(1, outcome)
+    expect review.surviving() == left
+  })
+}
+
+test "once the finding is in, no vote on it is cast, changed, explained or taken back" {
+  play(() => {
+    review = split_review()
+    (id, bo) = (review.id, review.members[1])
+    review.find(1, each(:positive, :inconclusive))
+    kill()
+    start([])
+    expect review.vote(3, 1, each("-..", ".+.", "..-")) fails e and e.message == locked
+    expect bo.send(Server.votes.cast(id, review.question(2, 1), none)) fails e
+      and e.message == locked
+    expect bo.send(Server.votes.explain(id, 2, 1, Edit.of("", "As I said"))) fails e
+      and e.message == locked
+
+    review.list(:cause, ["Hindsight"])
+    expect review.vote(4, 1, "-..") fails e and e.message == locked
+    review.vote(4, 2, "-..")
+  })
+}
+
+test "a finding is judged by the board of its day, whoever joins or leaves" {
+  play(() => {
+    var review = split_review()
+    review.find(1, :positive)
+    review.seat("di")
+    expect review.surviving() == "C1 C3"
+
+    // Bo would now be two-thirds of the board alone, and voted that C3 predicts a negative finding.
+    review.chair().send(Server.board.hand_over(review.id, review.ids[1]))
+    for leaver in [0, 2, 3] {
+      signed_in("admin").send(Server.board.unseat(review.id, review.ids[leaver]))
+    }
+
+    review.members.swap(0, 1)
+    expect review.surviving() == "C1 C3"
+    expect review.chair().send(Server.votes.ballots(review.id, 3, 1)).map(it => it.voter)
+      == ["ann", "bo", "cy"]
+  })
+}
+
+test "someone who left before the finding doesn't count toward it" {
+  play(() => {
+    review = split_review()
+    review.members[1].send(Server.board.unseat(review.id, review.ids[1]))
+    review.find(1, :positive)
+    expect review.surviving() == "C1 C2 C3"
+  })
+}
+
+test "only the chair enters or corrects a finding, and enters it once" {
+  play(() => {
+    review = split_review()
+    entering = Server.findings.enter(review.id, review.seen(:inspection, 1), :positive, "")
+    correcting = Server.findings.correct(review.id, 1, Seen.of(1), :negative, "Typo")
+    expect review.chair().send(correcting) fails e and e.message == "I1 has no finding to correct."
+
+    other = each(review.members[1], signed_in("admin"))
+    expect other.send(entering) fails e and e.message == "Only the chair can do that."
+    review.chair().send(entering)
+    expect other.send(correcting) fails e and e.message == "Only the chair can do that."
+    expect review.chair().send(entering) fails e
+      and e.message == "This inspection's finding is already in."
+  })
+}
+
+test "a correction changes what's ruled out, and leaves the votes locked" {
+  play(() => {
+    review = split_review()
+    review.find(1, :positive)
+    correcting = Server.findings.correct(review.id, 1, Seen.of(1), :negative, "Wrong jet")
+    review.chair().send(correcting)
+    expect review.surviving() == "C2 C3"
+    expect review.last_entry() == "ann: Corrected the finding of I1 to negative: Wrong jet"
+    expect review.vote(1, 1, "-..") fails e and e.message == locked
+    expect review.chair().send(correcting) fails e and e.code == "changed_elsewhere"
+  })
+}
+
+test "an inspection that has a finding stays as it is, even with no votes" {
+  play(() => {
+    review = split_review()
+    review.find(2, :negative)
+    expect review.chair()
+        .send(Server.listings.remove(review.id, review.seen(:inspection, 2))) fails e
+      and e.message == "Its finding is in, so it has to stay as it is."
+  })
+}
+
+test "votes that race a finding are each either counted or refused" {
+  play(() => {
+    simulate(only: [], () => {
+      review = convene(["ann", "bo", "cy"])
+      review.list(:cause, ["Oil loss"])
+      review.list(:inspection, ["Flow test"])
+      entering = Server.findings.enter(review.id, review.seen(:inspection, 1), :positive, "")
+      voting = Server.votes.cast(review.id, review.question(1, 1), :negative)
+      replies = tasks.map_index(4, i => {
+        if i == 3 {
+          review.chair().post_call(entering)
+        } else {
+          review.members[i].post_call(voting)
+        }
+      })
+
+      statuses = replies.map(reply => reply.status())
+      expect statuses[3] == 200 and statuses.all(status => status is 200 | 403)
+      counted = statuses.count(status => status == 200) - 1
+      expect review.matrix().inspections[0].cells[0].tally.negative == counted
+      expect review.surviving() == if counted >= 2 { "" } else { "C1" }
+    })
+  })
+}
+
+test "a finding and its lock are saved together and once, even if the server crashes" {
+  play(() => {
+    review = split_review()
+    same_call = review.chair().with_header("idempotency-key", "the-finding")
+    entering = Server.findings.enter(review.id, review.seen(:inspection, 1), :positive, "")
+    _ = simulate(() => same_call.post_call(entering))
+    same_call.send(entering)
+    expect review.matrix().inspections[0].findings.size == 1
+    expect review.vote(2, 1, "+..") fails e and e.message == locked
+  })
+}
