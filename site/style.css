@@ -30,3 +30,7 @@ fieldset[name=code] { display: contents }
 .positive { --tone: light-dark(#0d8a7d, #3cc5b4); --tone-soft: light-dark(#d9f4ef, #123a36); --tone-text: light-dark(#09594f, #8fe5d9) }
 .negative { --tone: light-dark(#6d4bc4, #a78bfa); --tone-soft: light-dark(#ebe5fb, #2e2552); --tone-text: light-dark(#4c2f9c, #cfc2fc) }
 .neither, .inconclusive { --tone: var(--input); --tone-soft: var(--secondary); --tone-text: var(--foreground) }
+
+/* A tag and then a title. */
+.subject { display: flex; align-items: baseline; gap: 0.5rem; font-weight: 500; overflow-wrap: anywhere }
+.ruled-out > :not(.tag) { color: var(--muted-foreground); text-decoration: line-through }

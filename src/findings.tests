@@ -1,7 +1,9 @@
 import calls { Edit }
 import tasks
-import server/scenarios { kill, start }
+import test_tabs { css }
+import server/scenarios { becomes_true, kill, start }
 import ./account { signed_in }
+import ./gearbox { gearbox_review }
 import ./main { play }
 import ./review { Review, convene }
 import ./votes
@@ -156,5 +158,52 @@ test "a finding and its lock are saved together and once, even if the server cra
     same_call.send(entering)
     expect review.matrix().inspections[0].findings.size == 1
     expect review.vote(2, 1, "+..") fails e and e.message == locked
+  })
+}
+
+// ## Through the page
+
+test "the chair sees what each finding would rule out, enters one, and corrects it" with test_tabs {
+  play(() => {
+    tab = gearbox_review().open(0, "/inspections/3")
+    tab.click("Enter finding")
+    expect tab.texts(css(".outcome span"))
+      == ["Rules out C2 and C4", "Rules out C3", "Rules nothing out"]
+    expect tab.has_text(css(".alert"), "The board has 2 votes still to cast.")
+    tab.click("Negative")
+    tab.type("What was seen", "The contact is centered.")
+    tab.click("Enter it and lock the votes")
+    expect tab.texts(css(".ruled-out .tag")) == ["C3"]
+    expect tab.texts(css(".effect")).map(it => it.starts_with("Ruled out"))
+      == [false, false, true, false, false]
+    expect tab.texts(css(".poll .badge"))
+      == ["○ Neither", "− Negative", "+ Positive", "− Negative", "Not agreed"]
+    expect not tab.is_visible("Positive, C1 for I3")
+
+    tab.click("Correct finding")
+    tab.click("Positive")
+    tab.type("Why it's being corrected", "That was the spare gear.")
+    tab.click("Save correction")
+    expect tab.texts(css(".findings .badge")) == ["Found positive", "Found negative"]
+    expect tab.texts(css(".findings p")) == ["That was the spare gear.", "The contact is centered."]
+
+    tab.click("Predictions")
+    expect tab.texts(css(".ruled-out .tag")) == ["C2", "C4"]
+    expect tab.texts(css(".decisive .badge")) == ["− Negative", "− Negative"]
+    expect tab.texts(css("th .badge")) == ["Found positive"]
+  })
+}
+
+test "a vote that's overtaken by the finding is refused, and the voter is told" with test_tabs {
+  play(() => {
+    review = split_review()
+    tab = review.open(2, "/inspections/1")
+    expect not tab.is_visible("Enter finding")
+    tab.set_network(:late_request(2s))
+    tab.click("Negative, C3 for I1")
+    review.find(1, :positive)
+    expect becomes_true(10s, () => tab.is_visible(locked) and tab.is_visible("Votes are locked"))
+    expect review.surviving() == "C1 C3"
+    expect not tab.is_visible("Correct finding")
   })
 }

@@ -26,11 +26,15 @@ pub data Cause { key number: Int, listed: Listed, survives: Bool }
 // A finding, or a correction of one.
 pub data FindingEntry { outcome: Outcome, note: Text, author: Text, at: Moment }
 
+// The surviving causes that are agreed to predict each finding, and how many pairs that separates.
+pub data Split { positive: List<Int>, negative: List<Int>, pairs: Int }
+
 pub data Inspection {
   key number: Int,
   listed: Listed,
   stage: Stage,
   findings: List<FindingEntry>,  // The last one stands.
+  split: Split,
   may_vote: Bool,
   cells: List<Cell>,  // There's one for each cause, in order.
 }
@@ -60,6 +64,7 @@ pub fn work_out(db: State, viewer: Viewer) -> Matrix {
       listed: inspections[index],
       stage: column.stage,
       findings: finding_entries(db, viewer, column.number),
+      split: split(column, surviving),
       may_vote: viewer.voting_refusal(db, column.number) is none,
       cells: cells(db, viewer, column, surviving),
     })
@@ -89,6 +94,14 @@ fn finding_entries(db: State, viewer: Viewer, inspection: Int) -> List<FindingEn
     author: account.name_of(db, finding.author),
     at: finding.at,
   })
+}
+
+fn split(column: Column, surviving: [Int]) -> Split {
+  Split {
+    positive: column.predicting(surviving, :positive),
+    negative: column.predicting(surviving, :negative),
+    pairs: column.pairs_separated(surviving),
+  }
 }
 
 fn cells(db: State, viewer: Viewer, column: Column, surviving: [Int]) -> List<Cell> {

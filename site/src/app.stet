@@ -6,6 +6,7 @@ import ./account_screen
 import ./board_screen
 import ./causes_screen
 import ./home_screen
+import ./inspection_screen
 import ./inspections_screen
 import ./matrix_screen
 import ./overview_screen

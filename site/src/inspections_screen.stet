@@ -16,7 +16,9 @@ view InspectionsScreen(id: Text) at "/investigations/{id}/inspections" in Invest
   <ul class="list">
     for listed in @inspections key listed.item.number {
       <li>
-        <h3><Tag item={listed.item}/>" {listed.item.wording.title}"</h3>
+        <a class="subject" href="/investigations/{id}/inspections/{listed.item.number}">
+          <Tag item={listed.item}/>{listed.item.wording.title}
+        </a>
         if listed.may_change { <ChangeMenu id={id} item={listed.item}/> }
       </li>
     }

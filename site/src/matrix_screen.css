@@ -6,14 +6,10 @@ th:first-child { width: clamp(8.5rem, 20vw, 16rem); vertical-align: bottom }
 
 .inspection { display: grid; justify-items: start; gap: 0.25rem; padding-bottom: 0.5rem; color: var(--foreground) }
 
-.cause {
-  display: flex;
-  align-items: baseline;
-  gap: 0.5rem;
-  padding: 0.625rem 0.75rem 0.625rem 0;
-  font-weight: 500;
-  white-space: normal;
-}
+.inspection .row { --gap: 0.375rem }
+.inspection a { color: inherit; font-weight: 500 }
+
+.cause { padding: 0.625rem 0.75rem 0.625rem 0; white-space: normal }
 
 .cell {
   display: grid;
@@ -30,3 +26,5 @@ th:first-child { width: clamp(8.5rem, 20vw, 16rem); vertical-align: bottom }
 .mine { min-height: 1lh; color: var(--muted-foreground); font-size: 0.75rem }
 .owed { background: var(--selected) }
 .owed .mine { color: var(--primary-text); font-weight: 600 }
+.decisive { background: var(--destructive-soft) }
+.decisive .mine { color: var(--destructive); font-weight: 600 }

@@ -8,7 +8,7 @@ import ./listing_controls { Tag }
 import ./lookup
 import ./lookup { Spot }
 import ./poll_sheet { PollSheet }
-import ./tallies { StandingBadge, TallyBar }
+import ./tallies { OutcomeBadge, StandingBadge, TallyBar }
 
 view MatrixScreen(id: Text) at "/investigations/{id}/predictions" in InvestigationLayout {
   live matrix = await Server.matrix.get(id)
@@ -37,7 +37,7 @@ view MatrixScreen(id: Text) at "/investigations/{id}/predictions" in Investigati
       </span>
     </p>
   } else {
-    <Grid matrix={@matrix} on.open={@spot = value}/>
+    <Grid id={id} matrix={@matrix} on.open={@spot = value}/>
     <p class="muted">
       "Each block is one member's vote. A prediction is agreed when one color reaches the mark, which is two-thirds of the board."
     </p>
@@ -49,7 +49,7 @@ data Row { number: Int, title: Text }
 
 Row is fields.Fields
 
-view Grid(matrix: Matrix, on.open: Spot) {
+view Grid(id: Str, matrix: Matrix, on.open: Spot) {
   // An inspection's column goes by its number.
   live columns = [data_table.column("title", "Cause", sortable: false)] + matrix.inspections.map(
     it => data_table.column("{it.number}", it.listed.item.wording.title, has_data: false)
@@ -62,7 +62,7 @@ view Grid(matrix: Matrix, on.open: Spot) {
     view header(_, column) {
       <th scope="col">
         if inspection_in(matrix, column.field) is some(inspection) {
-          <ColumnHeading inspection={inspection}/>
+          <ColumnHeading id={id} inspection={inspection}/>
         } else {
           "Cause"
         }
@@ -72,10 +72,14 @@ view Grid(matrix: Matrix, on.open: Spot) {
       cause = lookup.cause(matrix, row.number) else return
       if inspection_in(matrix, field) is some(inspection) {
         if lookup.cell(inspection, cause.number) is some(found) {
-          <GridCell cell={found} on.open={on.open(lookup.spot(found))}/>
+          <GridCell
+            cell={found}
+            is_locked={inspection.stage is :found(_)}
+            on.open={on.open(lookup.spot(found))}
+          />
         }
       } else {
-        <div class="cause">
+        <div class="subject cause" class.ruled-out={not cause.survives}>
           <Tag item={cause.listed.item}/><span>{cause.listed.item.wording.title}</span>
         </div>
       }
@@ -87,25 +91,34 @@ fn inspection_in(matrix: Matrix, field: Str) -> Inspection? {
   lookup.inspection(matrix, try field.to_int())
 }
 
-view ColumnHeading(inspection: Inspection) {
+view ColumnHeading(id: Str, inspection: Inspection) {
   <div class="inspection">
-    <Tag item={inspection.listed.item}/><span>{inspection.listed.item.wording.title}</span>
+    <div class="row">
+      <Tag item={inspection.listed.item}/>
+      if inspection.stage is :found(outcome) { <OutcomeBadge outcome={outcome}/> }
+    </div>
+    <a href="/investigations/{id}/inspections/{inspection.number}">
+      {inspection.listed.item.wording.title}
+    </a>
   </div>
 }
 
-view GridCell(cell: Cell, on.open) {
+view GridCell(cell: Cell, is_locked: Bool, on.open) {
   live subject = "{Kind.cause.label(cell.cause)} for {Kind.inspection.label(cell.inspection)}"
 
   <button
     class="plain cell"
+    class.decisive={cell.rules_out}
     class.owed={cell.needs_my_vote}
     aria-label="{@subject}: {tallies.in_words(cell.tally)}"
     on.click={on.open()}
   >
-    <StandingBadge standing={cell.standing}/>
+    <StandingBadge standing={cell.standing} is_locked={is_locked}/>
     <TallyBar tally={cell.tally}/>
     <small class="mine">
-      if cell.my_vote is some(vote) {
+      if cell.rules_out {
+        "Rules it out"
+      } else if cell.my_vote is some(vote) {
         "You: {vote.name}"
       } else if cell.needs_my_vote {
         "Needs your vote"

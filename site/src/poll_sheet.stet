@@ -31,7 +31,14 @@ pub view PollSheet(id: Str, matrix: Matrix, edit spot: Spot?) {
           <Icon name={icons.x}/>
         </button>
       </div>
-      <Poll key={shown} id={id} question={question} cell={cell} may_vote={inspection.may_vote}/>
+      <Poll
+        key={shown}
+        id={id}
+        question={question}
+        cell={cell}
+        may_vote={inspection.may_vote}
+        is_locked={inspection.stage is :found(_)}
+      />
       if lookup.next_owed(matrix, shown) is some(next) {
         <button on.click={@spot = next}>
           "Next that needs your vote"<Icon name={icons.arrow_right}/>
@@ -41,7 +48,7 @@ pub view PollSheet(id: Str, matrix: Matrix, edit spot: Spot?) {
   </dialog.Sheet>
 }
 
-view Poll(id: Str, question: Question, cell: Cell, may_vote: Bool) {
+view Poll(id: Str, question: Question, cell: Cell, may_vote: Bool, is_locked: Bool) {
   live ballots = Server.votes.ballots(id, cell.cause, cell.inspection)
   live mine =
     (@ballots else []).first_where(ballot => ballot.is_mine and ballot.prediction is not none)
@@ -57,10 +64,14 @@ view Poll(id: Str, question: Question, cell: Cell, may_vote: Bool) {
     if @mine is some(ballot) {
       <ReasonForm id={id} question={question} reason={ballot.reason}/>
     }
+  } else if is_locked {
+    <p class="row muted">
+      <Icon name={icons.lock}/>"The finding is in, so these votes are locked."
+    </p>
   }
   <div class="standing">
     <div class="row">
-      <StandingBadge standing={cell.standing}/>
+      <StandingBadge standing={cell.standing} is_locked={is_locked}/>
       <small class="muted end">
         "It takes {cell.tally.needed} of {cell.tally.board_size} to agree"
       </small>

@@ -1,5 +1,5 @@
 // How the votes on one prediction are shown.
-import ../../share/terms { Prediction, Standing }
+import ../../share/terms { Outcome, Prediction, Standing }
 import ../../src/matrix { Tally }
 
 // Each prediction that has votes, with how many, and the most popular first.
@@ -44,9 +44,17 @@ pub view PredictionBadge(prediction: Prediction) {
   <span class="badge sign {prediction.name}">"{prediction.sign} {prediction.label}"</span>
 }
 
-pub view StandingBadge(standing: Standing) {
+pub view OutcomeBadge(outcome: Outcome) {
+  <span class="badge finding {outcome.name}">
+    if outcome is :inconclusive { "Inconclusive" } else { "Found {outcome.name}" }
+  </span>
+}
+
+// Once the votes are locked, there's no dispute to settle and no vote to wait for.
+pub view StandingBadge(standing: Standing, is_locked: Bool) {
   match standing {
     :agreed(prediction) => <PredictionBadge prediction={prediction}/>
+    _ if is_locked => <span class="badge awaiting">"Not agreed"</span>
     :disputed => <span class="badge warning">"Disputed"</span>
     :awaiting_votes => <span class="badge awaiting">"Awaiting votes"</span>
   }
