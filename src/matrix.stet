@@ -35,6 +35,7 @@ pub data Inspection {
   stage: Stage,
   findings: List<FindingEntry>,  // The last one stands.
   split: Split,
+  is_recommended: Bool,
   may_vote: Bool,
   cells: List<Cell>,  // There's one for each cause, in order.
 }
@@ -51,6 +52,7 @@ pub fn work_out(db: State, viewer: Viewer) -> Matrix {
   numbers = causes.map(listed => listed.item.number)
   columns = inspections.map(listed => read_column(db, viewer, listed.item.number, numbers))
   surviving = reasoning.survivors(numbers, columns)
+  recommended = reasoning.recommended(columns, surviving)
 
   var matrix = Matrix { causes: [], inspections: [] }
   for listed in causes {
@@ -65,6 +67,7 @@ pub fn work_out(db: State, viewer: Viewer) -> Matrix {
       stage: column.stage,
       findings: finding_entries(db, viewer, column.number),
       split: split(column, surviving),
+      is_recommended: recommended.has(column.number),
       may_vote: viewer.voting_refusal(db, column.number) is none,
       cells: cells(db, viewer, column, surviving),
     })

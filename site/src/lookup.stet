@@ -16,6 +16,16 @@ pub fn cell(column: Inspection, cause_number: Int) -> Cell? {
 // One inspection after another.
 pub fn cells(matrix: Matrix) -> List<Cell> { matrix.inspections.flat_map(it => copy it.cells) }
 
+pub fn surviving(matrix: Matrix) -> List<Int> {
+  matrix.causes.filter(it => it.survives).map(it => it.number)
+}
+
+// How many pairs of surviving causes there are.
+pub fn pair_count(matrix: Matrix) -> Int {
+  count = surviving(matrix).size
+  count * (count - 1) / 2
+}
+
 // Where a cell is in the matrix.
 pub data Spot { cause: Int, inspection: Int }
 

@@ -8,7 +8,7 @@ import ./listing_controls { Tag }
 import ./lookup
 import ./lookup { Spot }
 import ./poll_sheet { PollSheet }
-import ./tallies { OutcomeBadge, StandingBadge, TallyBar }
+import ./tallies { StageBadge, StandingBadge, TallyBar }
 
 view MatrixScreen(id: Text) at "/investigations/{id}/predictions" in InvestigationLayout {
   live matrix = await Server.matrix.get(id)
@@ -95,7 +95,7 @@ view ColumnHeading(id: Str, inspection: Inspection) {
   <div class="inspection">
     <div class="row">
       <Tag item={inspection.listed.item}/>
-      if inspection.stage is :found(outcome) { <OutcomeBadge outcome={outcome}/> }
+      <StageBadge inspection={inspection}/>
     </div>
     <a href="/investigations/{id}/inspections/{inspection.number}">
       {inspection.listed.item.wording.title}

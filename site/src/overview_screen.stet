@@ -1,11 +1,15 @@
 // Where an investigation stands.
 import ../../src/investigations { Heading }
+import ../../src/matrix
 import ./investigation_layout { InvestigationLayout }
+import ./next_inspection { NextInspection }
 import ./wording_form { RewordDialog }
 
 view OverviewScreen(id: Text) at "/investigations/{id}" in InvestigationLayout {
   live heading = await Server.investigations.heading(id)
+  live matrix = await Server.matrix.get(id)
 
+  <NextInspection id={id} matrix={@matrix}/>
   <Description id={id} heading={@heading}/>
 }
 

@@ -1,6 +1,6 @@
 // How the votes on one prediction are shown.
 import ../../share/terms { Outcome, Prediction, Standing }
-import ../../src/matrix { Tally }
+import ../../src/matrix { Inspection, Tally }
 
 // Each prediction that has votes, with how many, and the most popular first.
 fn sides(tally: Tally) -> List<(Prediction, Int)> {
@@ -48,6 +48,15 @@ pub view OutcomeBadge(outcome: Outcome) {
   <span class="badge finding {outcome.name}">
     if outcome is :inconclusive { "Inconclusive" } else { "Found {outcome.name}" }
   </span>
+}
+
+pub view StageBadge(inspection: Inspection) {
+  match inspection.stage {
+    :found(outcome) => <OutcomeBadge outcome={outcome}/>
+    :set_aside => <span class="badge">"Set aside"</span>
+    :pending if inspection.is_recommended => <span class="badge primary">"Best next"</span>
+    :pending => <span class="badge awaiting">"To do"</span>
+  }
 }
 
 // Once the votes are locked, there's no dispute to settle and no vote to wait for.

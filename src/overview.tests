@@ -1,0 +1,76 @@
+// These scenes read back what the screens make of the votes in gearbox.tests. Each answer was
+// worked out by hand from those.
+import test_tabs { BrowserTab, css }
+import server/scenarios { becomes_true }
+import ./gearbox { gearbox_review }
+import ./main { play }
+import ./review { convene }
+
+with scenarios, test_tabs
+
+fn ranking(tab: BrowserTab) -> List<Text> {
+  tab.texts(css("tbody .tag, tbody td:not(:first-child)")).chunks(5).map(row => row.join("|"))
+}
+
+test "the best inspection is recommended, with what each finding would rule out" {
+  play(() => {
+    tab = gearbox_review().open(1)
+    expect tab.texts(css(".recommendation h3 .tag")) == ["I2"]
+    expect tab.texts(css(".pairs")) == ["Separates 4 of 10 pairs"]
+    expect tab.texts(css(".branch.positive .tag")) == ["C1", "C5"]
+    expect tab.texts(css(".branch.negative .tag")) == ["C2", "C3"]
+    expect tab.texts(css(".unaffected")) == ["C4 would survive either way."]
+    expect tab.texts(css(".blind-spots"))
+      == ["As the votes stand, no remaining inspection separates C1 from C4 or C4 from C5."]
+
+    tab.click("Inspections")
+    expect ranking(tab) == [
+      "I2|Best next|4 of 10|4|1",
+      "I1|To do|3 of 10|4|1",
+      "I3|To do|2 of 10|4|1",
+      "I4|To do|1 of 10|3|0",
+    ]
+  })
+}
+
+test "the recommendation follows the findings, and shows a tie as a tie" {
+  play(() => {
+    review = gearbox_review()
+    tab = review.open(1)
+    review.find(2, :positive)
+    expect becomes_true(15s, () => tab.texts(css(".pairs")) == ["Separates 2 of 3 pairs"])
+    expect tab.texts(css(".recommendation h3 .tag")) == ["I3"]
+
+    review.find(3, :inconclusive)
+    review.vote(4, 1, "...+.")
+    review.vote(3, 4, "--.-.")
+    tab.reload()
+    expect tab.texts(css(".recommendation h3 .tag")) == ["I1", "I4"]
+    expect tab.is_visible("These 2 tie for the most pairs, so any of them would do.")
+
+    tab.click("Inspections")
+    expect ranking(tab) == [
+      "I1|Best next|2 of 3|3|0",
+      "I4|Best next|2 of 3|3|0",
+      "I2|Found positive|||",
+      "I3|Inconclusive|||",
+    ]
+  })
+}
+
+test "when nothing is recommended, the overview says why" {
+  play(() => {
+    review = convene(["ann"])
+    expect review.open(0).has_text(css(".next"), "Begin by listing the possible causes")
+    review.list(:cause, ["Oil loss"])
+    expect review.open(0).has_text(css(".next"), "Only one cause is in question")
+    review.list(:cause, ["Fatigue"])
+    expect review.open(0).has_text(css(".next"), "There's no inspection left to make.")
+    review.list(:inspection, ["Flow test"])
+    for cause in [1, 2] { review.vote(cause, 1, "+") }
+    expect review.open(0)
+      .has_text(css(".next"), "No inspection separates two surviving causes yet.")
+    review.find(1, :negative)
+    expect review.open(0).has_text(css(".next"), "Every cause has been ruled out.")
+  })
+}
