@@ -27,7 +27,7 @@ test "a member lists, rewords and removes a cause, whose number isn't used again
 
     review.list(:cause, ["Misalignment"])
     tab.reload()
-    expect tab.texts(css("h3")) == ["C1 Oil starvation", "C3 Misalignment"]
+    expect tab.texts(css("h3 > *")) == ["C1", "Oil starvation", "C3", "Misalignment"]
   })
 }
 

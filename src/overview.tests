@@ -74,3 +74,66 @@ test "when nothing is recommended, the overview says why" {
     expect review.open(0).has_text(css(".next"), "Every cause has been ruled out.")
   })
 }
+
+fn figures(tab: BrowserTab) -> List<Text> { tab.texts(css(".stats dd:not(.row), .stats dd span")) }
+
+test "the overview lists the open disputes, with the most at stake first" {
+  play(() => {
+    tab = gearbox_review().open(4)
+    expect figures(tab) == ["5 of 5", "0 of 4", "3", "5"]
+    expect tab.texts(css(".dispute .tag")) == ["C4", "I1", "C4", "I2", "C5", "I3"]
+    expect tab.texts(css(".sides")) == [
+      "3 positive, 2 negative",
+      "2 positive, 2 neither, 1 not voted",
+      "2 positive, 2 negative, 1 not voted",
+    ]
+    expect tab.texts(css(".stake"))
+      == [3, 2, 2].map(pairs => "Agreeing could separate {pairs} more pairs")
+
+    tab.click(css("li:first-child > .dispute"))
+    tab.click("Positive, C4 for I1")
+    tab.click("Close")
+    expect figures(tab)[2] == "2"
+    expect tab.texts(css(".pairs")) == ["Separates 6 of 10 pairs"]
+  })
+}
+
+test "a finding ends the disputes and the votes owed on its inspection and the causes it rules out" {
+  play(() => {
+    review = gearbox_review()
+    review.find(2, :positive)
+    tab = review.open(4)
+    expect figures(tab) == ["3 of 5", "1 of 4", "1", "2"]
+    expect tab.texts(css(".dispute .tag")) == ["C4", "I1"]
+    expect tab.texts(css(".causes .tag")) == ["C2", "C3", "C4", "C1", "C5"]
+    expect tab.texts(css(".causes small")) == ["Ruled out by I2", "Ruled out by I2"]
+  })
+}
+
+test "each cause shows the findings that bear on it" {
+  play(() => {
+    review = gearbox_review()
+    review.find(1, :negative)
+    review.find(4, :inconclusive)
+    tab = review.open(1, "/causes")
+    expect tab.texts(css("h3 .tag")) == ["C2", "C3", "C4", "C5", "C1"]
+    expect tab.texts(css(".card .status"))
+      == ["Survives", "Survives", "Survives", "Survives", "Ruled out"]
+    expect tab.texts(css(".evidence > :last-child")) == [
+      "“Flow-test the oil jets” was negative, as 5 of 5 predicted.",
+      "“Flow-test the oil jets” was negative, as 4 of 5 predicted.",
+      "“Flow-test the oil jets” was negative, as 4 of 5 predicted.",
+      "“Flow-test the oil jets” was negative, but 5 of 5 predicted positive.",
+    ]
+  })
+}
+
+test "a dispute with less at stake goes last, though its inspection comes first" {
+  play(() => {
+    review = gearbox_review()
+    review.vote(5, 1, "o....")
+    tab = review.open(0)
+    expect tab.texts(css(".dispute .tag")) == ["C4", "I1", "C4", "I2", "C5", "I3", "C5", "I1"]
+    expect tab.texts(css(".stake"))[3] == "Agreeing could separate 1 more pair"
+  })
+}

@@ -52,10 +52,10 @@ fn row(inspection: Inspection, surviving: [Int]) -> Row {
 view Ranking(id: Str, matrix: Matrix) {
   live columns = [
     data_table.column("title", "Inspection", cell_class: "wrap"),
-    data_table.column("stage", "Status", has_data: false),
-    data_table.column("pairs", "Pairs separated"),
-    data_table.column("agreed", "Agreed"),
-    data_table.column("disputed", "Disputed"),
+    data_table.column("stage", "Status", width: 150, has_data: false),
+    data_table.column("pairs", "Pairs separated", width: 200),
+    data_table.column("agreed", "Agreed", width: 110),
+    data_table.column("disputed", "Disputed", width: 110),
   ]
   live surviving = lookup.surviving(matrix)
   live rows = matrix.inspections.map(it => row(it, @surviving))

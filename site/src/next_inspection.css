@@ -1,7 +1,9 @@
 .recommendation { display: grid; gap: 0.875rem; border-color: var(--ring) }
-.recommendation header { display: flex; flex-wrap: wrap; align-items: baseline; justify-content: space-between; gap: 0.25rem 1rem; margin: 0 }
+.recommendation header { display: flex; flex-wrap: wrap; align-items: baseline; justify-content: space-between; gap: 0.25rem 1rem }
 
-h3 { margin: 0; font-size: 1.2rem; font-weight: 600 }
+.recommendation > * { margin: 0 }
+
+h3.subject { margin: 0; font-size: 1.2rem; font-weight: 600 }
 h3 a { color: inherit }
 .pairs b { color: var(--primary-text); font-size: 1.2rem }
 

@@ -1,16 +1,96 @@
 // Where an investigation stands.
+import icons { Icon }
+import locale
+import ../../share/terms { Kind }
 import ../../src/investigations { Heading }
-import ../../src/matrix
+import ../../src/matrix { Matrix }
+import ./disputes
+import ./disputes { Disputes }
 import ./investigation_layout { InvestigationLayout }
+import ./listing_controls { Tag }
+import ./lookup
+import ./lookup { Spot }
 import ./next_inspection { NextInspection }
+import ./poll_sheet { PollSheet }
 import ./wording_form { RewordDialog }
 
 view OverviewScreen(id: Text) at "/investigations/{id}" in InvestigationLayout {
   live heading = await Server.investigations.heading(id)
   live matrix = await Server.matrix.get(id)
+  live open_disputes = disputes.open_disputes(@matrix)
+  var spot: Spot? = none
 
-  <NextInspection id={id} matrix={@matrix}/>
-  <Description id={id} heading={@heading}/>
+  <Figures
+    matrix={@matrix}
+    disputed={@open_disputes.size}
+    may_vote={@heading.may_contribute}
+    on.vote={@spot = value}
+  />
+  <div class="overview">
+    <div>
+      <NextInspection id={id} matrix={@matrix}/>
+      <Disputes disputes={@open_disputes} on.open={@spot = value}/>
+    </div>
+    <div>
+      <Causes id={id} matrix={@matrix}/>
+      <Description id={id} heading={@heading}/>
+    </div>
+  </div>
+  <PollSheet id={id} matrix={@matrix} spot={edit @spot}/>
+}
+
+view Figures(matrix: Matrix, disputed: Int, may_vote: Bool, on.vote: Spot) {
+  live found = matrix.inspections.count(it => it.stage is :found(_))
+  live owed = lookup.owed(matrix)
+
+  <dl class="stats">
+    <div>
+      <dt>"Causes surviving"</dt><dd>"{lookup.surviving(matrix).size} of {matrix.causes.size}"</dd>
+    </div>
+    <div><dt>"Findings in"</dt><dd>"{@found} of {matrix.inspections.size}"</dd></div>
+    <div><dt>"Predictions disputed"</dt><dd>"{disputed}"</dd></div>
+    if may_vote {
+      <div>
+        <dt>"Your votes to cast"</dt>
+        <dd class="row">
+          <span>"{@owed.size}"</span>
+          if @owed.first() is some(first) {
+            <button class="primary small" on.click={on.vote(first)}>"Vote now"</button>
+          }
+        </dd>
+      </div>
+    }
+  </dl>
+}
+
+view Causes(id: Str, matrix: Matrix) {
+  <section>
+    <header>
+      <h2>"Causes"</h2>
+      <a class="button ghost small" href="/investigations/{id}/causes">
+        if matrix.causes.is_empty() { "List causes" } else { "See the evidence" }
+        <Icon name={icons.arrow_right}/>
+      </a>
+    </header>
+    <ul class="causes">
+      for cause in matrix.causes.sorted_by(it => not it.survives) {
+        <li>
+          <div class="subject" class.ruled-out={not cause.survives}>
+            <Tag item={cause.listed.item}/>
+            <span>{cause.listed.item.wording.title}</span>
+          </div>
+          if not cause.survives {
+            <small class="danger">"Ruled out by {ruled_out_by(matrix, cause.number)}"</small>
+          }
+        </li>
+      }
+    </ul>
+  </section>
+}
+
+fn ruled_out_by(matrix: Matrix, cause: Int) -> Text {
+  decisive = lookup.cells(matrix).filter(cell => cell.cause == cause and cell.rules_out)
+  locale.list(decisive.map(cell => Kind.inspection.label(cell.inspection)))
 }
 
 view Description(id: Str, heading: Heading) {
