@@ -14,13 +14,13 @@
 5. A finding is never erased. The chair can correct one, which keeps the earlier entry and leaves the votes locked.
 6. The inspection that's recommended is one that's still to be done, and no other such inspection separates more pairs of surviving causes.
 7. Nobody can reword or remove a cause or an inspection that has votes on it.
-8. A conclusion never names a cause that's ruled out, and nothing in a concluded investigation changes until the chair reopens it.
+8. A concluded investigation takes no cause, inspection, vote or finding until the chair reopens it.
 9. Nothing on the record is ever edited or removed.
 
 ### Who may see and do what
 10. Only an investigation's board, and admins, can see anything of it.
 11. Only a board member votes, only in their own name, and once on each prediction.
-12. Only the chair enters or corrects a finding, sets an inspection aside, or concludes. The chair is always on the board.
+12. Only the chair enters or corrects a finding, sets an inspection aside, concludes or reopens. The chair is always on the board.
 13. The chair can't take someone who has voted off the board, unless the chair is an admin.
 
 | Who | May |
@@ -38,6 +38,7 @@
 - Inspections that separate equally many pairs are all recommended. None is recommended if none separates a pair.
 - An inspection that's set aside takes no votes and isn't recommended, until the chair brings it back.
 - The votes of someone who has left the board don't count on inspections that are still to be done. They count again if that person is seated again.
+- A conclusion is the chair's summary, shown with whichever causes survive. It can't pick one of them. The board can still be changed afterward, so that there's always someone who can reopen it.
 - A vote may have a reason, which goes when the vote is changed.
 - Causes are numbered C1, C2 and so on, and inspections I1, I2. A number is never used again.
 - Whoever may seat people on a board sees every account's name and email address, to tell namesakes apart.

@@ -5,7 +5,7 @@ import server/backend { Tx, User }
 import server/private_rows { Reader }
 import ../share/terms { Kind }
 import ./roles { Role }
-import ./rows { Entry, Finding, Investigation, Listing, Vote }
+import ./rows { Conclusion, Entry, Finding, Investigation, Listing, Vote }
 import ./state { State }
 
 // Someone who may see an investigation. Only this module can make one, so code that's given one
@@ -14,6 +14,7 @@ pub check Viewer {
   pub readonly user_id: Text,
   pub readonly investigation_id: Text,
   pub readonly investigation: Investigation,
+  pub readonly is_concluded: Bool,
   is_admin: Bool,
   reader: Reader,
 }
@@ -28,8 +29,9 @@ fn find_viewer(db: State, user_id: Str, role: Int, investigation_id: Str) -> Vie
   investigation = try db.investigations.get(investigation_id)
   is_admin = role >= Role.admin.rank()
   if not investigation.board.has(user_id) and not is_admin { return none }
+  is_concluded = db.conclusions.has(investigation_id)
   reader = private_rows.read_as(investigation_id)
-  Viewer { user_id, investigation_id, investigation, is_admin, reader }
+  Viewer { user_id, investigation_id, investigation, is_concluded, is_admin, reader }
 }
 
 // A stranger gets the same answer whether or not the investigation exists.
@@ -49,19 +51,20 @@ pub fn all_viewers(db: State, user: User) -> List<Viewer> {
 
 // ## What a viewer may do
 
-pub type Action = see | contribute | lead | change_board
+pub type Action = see | contribute | lead | reopen | change_board
 
 type Place = chair | seated | onlooker
 
 // The first row that matches wins.
-table refusals(action: Action, place: Place, is_admin: Bool) -> Str? {
-  :see          | _       | _     => none
-  _             | :chair  | _     => none
-  :contribute   | :seated | _     => none
-  :contribute   | _       | _     => "Only the board's members can do that."
-  :lead         | _       | _     => "Only the chair can do that."
-  :change_board | _       | true  => none
-  :change_board | _       | false => "Only the chair or an admin can change the board."
+table refusals(action: Action, place: Place, is_admin: Bool, is_concluded: Bool) -> Str? {
+  :see                 | _       | _     | _    => none
+  :contribute or :lead | _       | _     | true => "This investigation has been concluded."
+  _                    | :chair  | _     | _    => none
+  :contribute          | :seated | _     | _    => none
+  :contribute          | _       | _     | _    => "Only the board's members can do that."
+  :lead or :reopen     | _       | _     | _    => "Only the chair can do that."
+  :change_board        | _       | true  | _    => none
+  :change_board        | _       | false | _    => "Only the chair or an admin can change the board."
 }
 
 fn Viewer.place(self) -> Place {
@@ -69,7 +72,9 @@ fn Viewer.place(self) -> Place {
   if @investigation.board.has(@user_id) { :seated } else { :onlooker }
 }
 
-fn Viewer.refusal(self, action: Action) -> Str? { refusals(action, @place(), @is_admin) }
+fn Viewer.refusal(self, action: Action) -> Str? {
+  refusals(action, @place(), @is_admin, @is_concluded)
+}
 
 // The page is sent these answers, so that it offers only what the server would allow.
 pub fn Viewer.may(self, action: Action) -> Bool { @refusal(action) is none }
@@ -112,6 +117,10 @@ pub fn Viewer.rewording_refusal(self, db: State, kind: Kind, number: Int) -> Str
     return "Its finding is in, so it has to stay as it is."
   }
 
+  if kind is :inspection and db.set_aside.has((@investigation_id, number)) {
+    return "Bring this inspection back before changing it."
+  }
+
   // New words would give the votes a new meaning.
   if db.has_votes_on(key) { "That has been voted on, so it has to stay as it is." } else { none }
 }
@@ -126,6 +135,10 @@ pub fn Viewer.listing_to_change(self, db: State, kind: Kind, number: Int) -> Lis
 pub fn Viewer.voting_refusal(self, db: State, inspection: Int) -> Str? {
   if db.is_locked(@investigation_id, inspection) {
     return "The finding is in, so the votes on this inspection are locked."
+  }
+
+  if db.set_aside.has((@investigation_id, inspection)) {
+    return "This inspection has been set aside."
   }
 
   @refusal(:contribute)
@@ -165,10 +178,19 @@ pub fn Viewer.vote(self, db: State, cause: Int, inspection: Int, voter: Str) -> 
   stored.read(@reader)
 }
 
+pub fn Viewer.why_set_aside(self, db: State, inspection: Int) -> Text? {
+  db.set_aside.get((@investigation_id, inspection))
+}
+
 // An inspection's finding, and then any corrections of it.
 pub fn Viewer.findings(self, db: State, inspection: Int) -> List<Finding> {
   stored = db.findings.all().under((@investigation_id, inspection)).values()
   stored.filter_map(finding => finding.read(@reader))
+}
+
+pub fn Viewer.conclusion(self, db: State) -> Conclusion? {
+  stored = try db.conclusions.get(@investigation_id)
+  stored.read(@reader)
 }
 
 pub fn Viewer.record(self, db: State) -> List<Entry> {

@@ -13,6 +13,8 @@ import ./board
 import ./listings
 import ./votes
 import ./findings
+import ./set_aside
+import ./conclusions
 
 // This fails if a user can see or change what's another's, or use what's only for staff. It finds
 // each export by itself.
@@ -78,13 +80,28 @@ fn set_up_users(name: Str) -> Customer {
 fn investigate(review: Review, name: Str) {
   (id, chair) = (review.id, review.chair())
   for kind in Kind.all {
-    review.list(kind, ["Draft of {name}", "Second of {name}", "Third of {name}"])
+    review.list(kind, [
+      "Draft of {name}",
+      "Second of {name}",
+      "Third of {name}",
+      "Fourth of {name}",
+    ])
     change = Edit.of(review.item(kind, 1).wording, Wording { title: "First of {name}" })
     _ = chair.send(Server.listings.reword(id, kind, 1, change))
   }
 
   for seats in ["--", "oo", "++"] { review.vote(2, 2, seats) }
   _ = chair.send(Server.votes.explain(id, 2, 2, Edit.of("", "Reason of {name}")))
+  chair.send(Server.set_aside.add(id, review.seen(:inspection, 4), "No rig for {name}"))
+  chair.send(
+    Server.conclusions.conclude(
+      id,
+      Seen.of(chair.send(Server.listings.list(id, :cause)).map(it => it.item)),
+      "End of {name}",
+    )
+  )
+  concluded = chair.send(Server.conclusions.get(id)) else never
+  chair.send(Server.conclusions.reopen(id, Seen.of(concluded.at)))
   review.find(3, :positive, "Finding of {name}")
   for count, outcome in Outcome.all {
     chair.send(Server.findings.correct(id, 3, Seen.of(count + 1), outcome, "Slip of {name}"))

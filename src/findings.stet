@@ -26,6 +26,10 @@ export mutation enter(
     fail calls.invalid("This inspection's finding is already in.")
   }
 
+  if db.set_aside.has((id, number)) {
+    fail calls.invalid("Bring this inspection back before entering its finding.")
+  }
+
   db.locks.insert((id, number), copy viewer.investigation.board)
   add(edit db, tx, id, number, outcome, note)
   label = Kind.inspection.label(number)

@@ -36,14 +36,23 @@ export mutation open(_: Staff, edit db: State, edit tx: Tx, wording: Wording) ->
 }
 
 // What each of an investigation's screens needs to know about it.
-pub data Heading { wording: Wording, may_contribute: Bool, may_lead: Bool, may_change_board: Bool }
+pub data Heading {
+  wording: Wording,
+  is_concluded: Bool,
+  may_contribute: Bool,
+  may_lead: Bool,
+  may_reopen: Bool,
+  may_change_board: Bool,
+}
 
 export query heading(user: User, db: State, id: Text) -> Heading {
   viewer = access.viewer(db, user, id)
   Heading {
     wording: viewer.investigation.wording,
+    is_concluded: viewer.is_concluded,
     may_contribute: viewer.may(:contribute),
     may_lead: viewer.may(:lead),
+    may_reopen: viewer.may(:reopen),
     may_change_board: viewer.may(:change_board),
   }
 }

@@ -34,6 +34,7 @@ pub data Inspection {
   listed: Listed,
   stage: Stage,
   findings: List<FindingEntry>,  // The last one stands.
+  why_set_aside: Text?,
   split: Split,
   is_recommended: Bool,
   may_vote: Bool,
@@ -66,6 +67,7 @@ pub fn work_out(db: State, viewer: Viewer) -> Matrix {
       listed: inspections[index],
       stage: column.stage,
       findings: finding_entries(db, viewer, column.number),
+      why_set_aside: viewer.why_set_aside(db, column.number),
       split: split(column, surviving),
       is_recommended: recommended.has(column.number),
       may_vote: viewer.voting_refusal(db, column.number) is none,
@@ -79,6 +81,7 @@ pub fn work_out(db: State, viewer: Viewer) -> Matrix {
 // Gathers one inspection's finding, and the votes that count on it.
 fn read_column(db: State, viewer: Viewer, number: Int, causes: [Int]) -> Column {
   var column = Column { number, stage: :pending, polls: Map() }
+  if viewer.why_set_aside(db, number) is not none { column.stage = :set_aside }
   if viewer.findings(db, number).last() is some(finding) { column.stage = :found(finding.outcome) }
 
   voters = viewer.voters(db, number)

@@ -4,6 +4,7 @@ import server/http
 import ./account
 import ./account_mail
 import ./board
+import ./conclusions
 import ./findings
 import ./investigations
 import ./listings
@@ -11,6 +12,7 @@ import ./matrix
 import ./people
 import ./record
 import ./reset
+import ./set_aside
 import ./state { database }
 import ./votes
 
@@ -25,6 +27,7 @@ pub fn config() -> http.Config {
 pub fn add(edit router: backend.Router) {
   account.add_routes(edit router)
   board.add_routes(edit router)
+  conclusions.add_routes(edit router)
   findings.add_routes(edit router)
   investigations.add_routes(edit router)
   listings.add_routes(edit router)
@@ -32,6 +35,7 @@ pub fn add(edit router: backend.Router) {
   people.add_routes(edit router)
   record.add_routes(edit router)
   reset.add_routes(edit router)
+  set_aside.add_routes(edit router)
   votes.add_routes(edit router)
   backend.add_sign_out(edit router, database)
   router.background(() => account_mail.send_codes(database))

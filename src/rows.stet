@@ -30,6 +30,8 @@ pub data Vote { prediction: Prediction, cast_at: Moment, reason: Note = "" }
 // What an inspection found, or a correction of that.
 pub data Finding { outcome: Outcome, note: Note, author: Text, at: Moment }
 
+pub data Conclusion { summary: Reason, author: Text, at: Moment }
+
 pub type Topic = investigation | board | cause | inspection | vote | finding
 
 // A line of the record. It's saved as a sentence, so that it keeps the wording of the day.

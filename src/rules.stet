@@ -125,6 +125,23 @@ pub fn only_the_chair_enters_findings(before: State, after: State, tx: Tx) -> Bo
   ) and after.locks.all_changes(before.locks, ((id, _), _, _) => is_chair(before, id, tx.user_id))
 }
 
+pub fn only_the_chair_sets_aside(before: State, after: State, tx: Tx) -> Bool {
+  after.set_aside.all_changes(before.set_aside, ((id, inspection), _, reason) => {
+    is_chair(before, id, tx.user_id) and (reason is none or not after.locks.has((id, inspection)))
+  })
+}
+
+// ## Conclusions
+
+pub fn only_the_chair_concludes(before: State, after: State, tx: Tx) -> Bool {
+  after.conclusions.all_changes(before.conclusions, (id, _, _) => is_chair(before, id, tx.user_id))
+}
+
+pub fn concluded_work_stays(before: State, after: State) -> Bool {
+  after.votes.all_changes(before.votes, ((id, _, _, _), _, _) => not before.conclusions.has(id))
+    and all_with_new_evidence(before, after, id => not before.conclusions.has(id))
+}
+
 // ## The record
 
 pub fn record_only_grows(before: State, after: State) -> Bool {
@@ -136,16 +153,20 @@ pub fn changes_are_recorded(before: State, after: State) -> Bool {
     before.investigations,
     (id, _, _) => has_new_entry(before, after, id),
   )
-    and after.listings.all_changes(
-      before.listings,
-      ((id, _, _), _, _) => has_new_entry(before, after, id),
+    and after.conclusions.all_changes(
+      before.conclusions,
+      (id, _, _) => has_new_entry(before, after, id),
     )
-    and after.findings.all_changes(
-      before.findings,
-      ((id, _, _), _, _) => has_new_entry(before, after, id),
-    )
+    and all_with_new_evidence(before, after, id => has_new_entry(before, after, id))
 }
 
 fn has_new_entry(before: State, after: State, id: Str) -> Bool {
   after.record.count_under(id) > before.record.count_under(id)
+}
+
+// Tests the id of each investigation whose causes, inspections or findings have changed.
+fn all_with_new_evidence(before: State, after: State, passes: fn(Str) -> Bool) -> Bool {
+  after.listings.all_changes(before.listings, ((id, _, _), _, _) => passes(id))
+    and after.findings.all_changes(before.findings, ((id, _, _), _, _) => passes(id))
+    and after.set_aside.all_changes(before.set_aside, ((id, _), _, _) => passes(id))
 }

@@ -3,7 +3,7 @@
 import server/private_rows { Private }
 import server/saved_state
 import ../share/terms { Outcome, Prediction }
-import ./rows { Entry, Finding, Investigation, Listing, Title, Vote, Wording }
+import ./rows { Conclusion, Entry, Finding, Investigation, Listing, Title, Vote, Wording }
 
 const staff = Role.staff.rank()
 const admin = Role.admin.rank()
@@ -51,6 +51,14 @@ fn put_finding(edit db: State, inspection: Int, entry: Int, outcome: Outcome) {
   db.findings.put(("g", inspection, entry), Private("g", finding))
 }
 
+fn conclude(edit db: State) {
+  db.conclusions.put("g", Private("g", Conclusion {
+    summary: "Done.",
+    author: "ann",
+    at: Moment.epoch(),
+  }))
+}
+
 fn add_entry(edit db: State, id: Str, entry_id: Str, text: Str) {
   entry = Entry { at: Moment.epoch(), author: "ann", topic: :investigation, text }
   db.record.put((id, entry_id), Private(id, entry))
@@ -61,9 +69,11 @@ fn broken(
   user_id: Str,
   role: Int = 0,
   is_recorded: Bool = true,
+  is_concluded: Bool = false,
   make_edit: fn(edit State),
 ) -> Text {
-  before = sample_state()
+  var before = sample_state()
+  if is_concluded { conclude(edit before) }
   var after = copy before, tx = saved_state.fake_tx(user_id, Moment.epoch(), role)
   make_edit(edit after)
   if is_recorded {
@@ -98,6 +108,8 @@ test "each change is on the record" {
   without_cy = chaired_by("ann", ["ann", "bo"])
   expect broken("ann", is_recorded: false, db => db.investigations.put("g", without_cy)) == rule
   expect broken("ann", is_recorded: false, db => db.listings.remove(("g", "C", 1))) == rule
+  expect broken("ann", is_recorded: false, db => db.set_aside.put(("g", 1), "No rig")) == rule
+  expect broken("ann", is_recorded: false, db => conclude(edit db)) == rule
   expect broken("ann", is_recorded: false, db => put_finding(edit db, 2, 1, :positive)) == rule
 }
 
@@ -203,4 +215,26 @@ test "only the chair enters a finding" {
   rule = "only the chair enters a finding"
   expect broken("bo", admin, db => enter_finding(edit db)) == rule
   expect broken("bo", admin, db => put_finding(edit db, 2, 1, :positive)) == rule
+}
+
+test "only the chair sets aside an inspection, and not after its finding" {
+  rule = "only the chair sets aside an inspection, and not after its finding"
+  expect broken("ann", db => db.set_aside.put(("g", 1), "No rig")) == ""
+  expect broken("bo", admin, db => db.set_aside.put(("g", 1), "No rig")) == rule
+  expect broken("ann", db => db.set_aside.put(("g", 2), "No rig")) == rule
+}
+
+test "only the chair concludes or reopens" {
+  rule = "only the chair concludes or reopens"
+  expect broken("ann", db => conclude(edit db)) == ""
+  expect broken("bo", admin, db => conclude(edit db)) == rule
+  expect broken("bo", admin, is_concluded: true, db => db.conclusions.remove("g")) == rule
+}
+
+test "a concluded investigation takes no listing, vote or finding" {
+  rule = "a concluded investigation takes no listing, vote or finding"
+  expect broken("ann", is_concluded: true, db => db.listings.remove(("g", "C", 1))) == rule
+  expect broken("ann", is_concluded: true, db => put_vote(edit db, 1, "ann", :neither)) == rule
+  expect broken("ann", is_concluded: true, db => enter_finding(edit db)) == rule
+  expect broken("ann", is_concluded: true, db => db.set_aside.put(("g", 1), "No rig")) == rule
 }

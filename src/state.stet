@@ -6,7 +6,7 @@ import server/saved_state
 import server/store
 import ../share/terms { Kind }
 import ./roles { Role }
-import ./rows { Board, Entry, Finding, Investigation, Listing, UserName, Vote }
+import ./rows { Board, Conclusion, Entry, Finding, Investigation, Listing, Reason, UserName, Vote }
 import ./rules
 
 // An investigation, a Kind's letter and a number.
@@ -35,12 +35,14 @@ pub type State {
   pub listings: store.Table<ListingKey, Listing> = store.Table(),
   pub last_numbers: store.Table<(Text, Text), Int> = store.Table(),  // for each Kind's letter
   pub votes: store.Table<VoteKey, Private<Vote>, store.InMemory, VoteIndexes> = store.Table(),
+  pub set_aside: store.Table<(Text, Int), Reason> = store.Table(),  // by inspection
 
   // An inspection is locked with the board as it was when its finding was entered.
   pub locks: store.Table<(Text, Int), Board> = store.Table(),
 
   // An inspection's finding is its entry 0, and any corrections follow it.
   pub findings: store.Table<(Text, Int, Int), Private<Finding>> = store.Table(),
+  pub conclusions: store.Table<Text, Private<Conclusion>> = store.Table(),
   pub record: store.Table<(Text, Text), Private<Entry>> = store.Table(),
 }
 
@@ -84,8 +86,10 @@ pub State is saved_state.Stored {
       listings: _,
       last_numbers: _,
       votes: _,
+      set_aside: _,
       locks: _,
       findings: _,
+      conclusions: _,
       record: _,
     } = after
 
@@ -173,5 +177,23 @@ pub State is saved_state.Stored {
       rules.only_the_chair_enters_findings(before, after, tx),
     )
     proved require found_by_chair
+
+    set_aside_by_chair = tx.keeps_rule(
+      "only the chair sets aside an inspection, and not after its finding",
+      rules.only_the_chair_sets_aside(before, after, tx),
+    )
+    proved require set_aside_by_chair
+
+    concluded_by_chair = tx.keeps_rule(
+      "only the chair concludes or reopens",
+      rules.only_the_chair_concludes(before, after, tx),
+    )
+    proved require concluded_by_chair
+
+    concluded_stays = tx.keeps_rule(
+      "a concluded investigation takes no listing, vote or finding",
+      rules.concluded_work_stays(before, after),
+    )
+    proved require concluded_stays
   }
 }

@@ -4,12 +4,14 @@ import locale
 import ../../share/terms { Kind }
 import ../../src/investigations
 import ../../src/matrix { Cause, Cell, FindingEntry, Inspection, Matrix }
+import ../../src/set_aside
 import ./finding_forms { CorrectFinding, EnterFinding }
 import ./investigation_layout { InvestigationLayout }
 import ./listing_controls { ChangeMenu, Tag }
 import ./lookup
 import ./lookup { Spot }
 import ./poll_sheet { PollSheet }
+import ./set_aside_form { SetAside }
 import ./tallies { OutcomeBadge, StandingBadge, TallyBar }
 import ./vote_buttons { VoteButtons }
 
@@ -38,14 +40,24 @@ view InspectionHeader(id: Str, inspection: Inspection, may_lead: Bool) {
       if not @item.wording.detail.is_blank() { <p class="prose">{@item.wording.detail}</p> }
     </hgroup>
     if inspection.listed.may_change { <ChangeMenu id={id} item={@item}/> }
-    if may_lead {
-      if inspection.stage is :found(_) {
-        <CorrectFinding id={id} inspection={inspection}/>
-      } else {
-        <EnterFinding id={id} inspection={inspection}/>
-      }
-    }
+    if may_lead { <ChairButtons id={id} inspection={inspection}/> }
   </header>
+  if inspection.why_set_aside is some(reason) {
+    <p class="alert">"The chair has set this inspection aside: {reason}"</p>
+  }
+}
+
+view ChairButtons(id: Str, inspection: Inspection) {
+  match inspection.stage {
+    :pending => {
+      <SetAside id={id} item={inspection.listed.item}/>
+      <EnterFinding id={id} inspection={inspection}/>
+    }
+    :set_aside => <button on.click={await Server.set_aside.bring_back(id, inspection.number)}>
+      "Bring back"
+    </button>
+    :found(_) => <CorrectFinding id={id} inspection={inspection}/>
+  }
 }
 
 // The entry that stands comes first.

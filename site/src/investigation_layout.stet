@@ -8,7 +8,10 @@ pub view InvestigationLayout(id: Text, children: view()) at "/investigations/{id
 
   <title>{@heading.wording.title}</title>
   <header class="investigation">
-    <h1>{@heading.wording.title}</h1>
+    <div class="row">
+      <h1>{@heading.wording.title}</h1>
+      if @heading.is_concluded { <span class="badge success">"Concluded"</span> }
+    </div>
     <nav aria-label="Investigation">
       <SectionLink section="" href="/investigations/{id}">"Overview"</SectionLink>
       <SectionLink section="causes" href="/investigations/{id}/causes">"Causes"</SectionLink>

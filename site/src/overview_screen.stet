@@ -2,8 +2,10 @@
 import icons { Icon }
 import locale
 import ../../share/terms { Kind }
+import ../../src/conclusions
 import ../../src/investigations { Heading }
 import ../../src/matrix { Matrix }
+import ./conclusion { ConcludeButton, ConclusionCard }
 import ./disputes
 import ./disputes { Disputes }
 import ./investigation_layout { InvestigationLayout }
@@ -17,6 +19,7 @@ import ./wording_form { RewordDialog }
 view OverviewScreen(id: Text) at "/investigations/{id}" in InvestigationLayout {
   live heading = await Server.investigations.heading(id)
   live matrix = await Server.matrix.get(id)
+  live conclusion = await Server.conclusions.get(id)
   live open_disputes = disputes.open_disputes(@matrix)
   var spot: Spot? = none
 
@@ -28,12 +31,22 @@ view OverviewScreen(id: Text) at "/investigations/{id}" in InvestigationLayout {
   />
   <div class="overview">
     <div>
-      <NextInspection id={id} matrix={@matrix}/>
+      if @conclusion is some(concluded) {
+        <ConclusionCard
+          id={id}
+          matrix={@matrix}
+          concluded={concluded}
+          may_reopen={@heading.may_reopen}
+        />
+      } else {
+        <NextInspection id={id} matrix={@matrix}/>
+      }
       <Disputes disputes={@open_disputes} on.open={@spot = value}/>
     </div>
     <div>
       <Causes id={id} matrix={@matrix}/>
       <Description id={id} heading={@heading}/>
+      if @heading.may_lead { <div><ConcludeButton id={id} matrix={@matrix}/></div> }
     </div>
   </div>
   <PollSheet id={id} matrix={@matrix} spot={edit @spot}/>
