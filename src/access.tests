@@ -96,7 +96,7 @@ fn investigate(review: Review, name: Str) {
   chair.send(
     Server.conclusions.conclude(
       id,
-      Seen.of(chair.send(Server.listings.list(id, :cause)).map(it => it.item)),
+      Seen.of(review.matrix().causes.map(it => it.listed.item)),
       "End of {name}",
     )
   )

@@ -4,14 +4,26 @@ import server/backend { Tx, User }
 import server/members
 import ./access
 import ./account
+import ./matrix
+import ./polls
 import ./record
 import ./state { database, State }
 
-pub data Seat { key id: Text, name: Text, is_chair: Bool, is_mine: Bool, may_unseat: Bool }
+pub data Seat {
+  key id: Text,
+  name: Text,
+  is_chair: Bool,
+  is_mine: Bool,
+  may_unseat: Bool,
+  votes_owed: Int,
+}
+
+pub data Seats { seats: List<Seat>, votes_needed: Int }
 
 // The chair comes first, and then the rest in the order that they were seated.
-export query seats(user: User, db: State, id: Text) -> List<Seat> {
+export query seats(user: User, db: State, id: Text) -> Seats {
   viewer = access.viewer(db, user, id)
+  worked_out = matrix.work_out(db, viewer)
   var found = List<Seat>()
   for member in viewer.investigation.board {
     found.push(Seat {
@@ -20,10 +32,14 @@ export query seats(user: User, db: State, id: Text) -> List<Seat> {
       is_chair: member == viewer.investigation.chair,
       is_mine: member == user.id,
       may_unseat: viewer.unseating_refusal(db, member) is none,
+      votes_owed: worked_out.votes_owed(db, viewer, member),
     })
   }
 
-  found.sorted_by(seat => not seat.is_chair)
+  Seats {
+    votes_needed: polls.votes_needed(found.size),
+    seats: found.sorted_by(seat => not seat.is_chair),
+  }
 }
 
 pub data Candidate { id: Text, name: Text, email: Text }

@@ -1,6 +1,7 @@
 import test_tabs { css, role }
 import server/scenarios { becomes_true }
 import ./account { signed_in }
+import ./gearbox { gearbox_review }
 import ./main { play }
 import ./people { invited }
 import ./review { convene }
@@ -84,5 +85,15 @@ test "an admin replaces a chair who has left" {
     tab.click("Remove ann")
     tab.click("Yes")
     expect tab.texts(css(".name")) == ["bo"]
+  })
+}
+
+test "the board's screen shows who has votes to cast, and how many it takes to agree" {
+  play(() => {
+    tab = gearbox_review().open(1, "/board")
+    expect tab.is_visible("A prediction is agreed once it has 4 votes.")
+    expect tab.texts(css(".owed")) == [
+      "2 votes to cast", "1 vote to cast", "No votes to cast", "2 votes to cast", "5 votes to cast",
+    ]
   })
 }

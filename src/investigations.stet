@@ -4,24 +4,43 @@ import server/backend { Staff, Tx, User }
 import ./access
 import ./access { Viewer }
 import ./account
+import ./matrix
 import ./record
 import ./rows { Investigation, Wording }
 import ./state { State }
 
-pub data Summary { key id: Text, title: Text, opened_at: Moment, chair: Text, board_size: Int }
+pub data Summary {
+  key id: Text,
+  title: Text,
+  opened_at: Moment,
+  chair: Text,
+  board_size: Int,
+  is_concluded: Bool,
+  causes: Int,
+  surviving: Int,
+  next_inspections: List<Text>,  // The titles of those that are recommended.
+  votes_owed: Int,
+}
 
+// Those that are still open come first.
 export query list(user: User, db: State) -> List<Summary> {
-  access.all_viewers(db, user).map(viewer => summary(db, viewer))
+  access.all_viewers(db, user).map(viewer => summary(db, viewer)).sorted_by(it => it.is_concluded)
 }
 
 fn summary(db: State, viewer: Viewer) -> Summary {
-  investigation = viewer.investigation
+  (investigation, worked_out) = (viewer.investigation, matrix.work_out(db, viewer))
+  recommended = worked_out.inspections.filter(it => it.is_recommended)
   Summary {
     id: viewer.investigation_id,
     title: investigation.wording.title,
     opened_at: investigation.opened_at,
     chair: account.name_of(db, investigation.chair),
     board_size: investigation.board.size,
+    is_concluded: viewer.is_concluded,
+    causes: worked_out.causes.size,
+    surviving: worked_out.causes.count(cause => cause.survives),
+    next_inspections: recommended.map(it => it.listed.item.wording.title),
+    votes_owed: worked_out.votes_owed(db, viewer, viewer.user_id),
   }
 }
 

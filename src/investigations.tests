@@ -1,8 +1,11 @@
+import calls { Seen }
 import test_tabs { css, open_tab }
 import server/scenarios
 import ./account { join_by_form, joined, signed_in }
+import ./gearbox { gearbox_review }
 import ./main { play }
 import ./people { invited }
+import ./conclusions
 
 with scenarios, test_tabs
 
@@ -72,5 +75,23 @@ test "an admin can read an investigation but not edit it, and a stranger can't f
     expect stranger.send(editing) fails e and e.kind is :not_found
     expect stranger.open_tab("/investigations/{id}/record").texts(css("h1"))
       == ["There's no such investigation, or you aren't on its board."]
+  })
+}
+
+test "the list says how far each investigation has got, and how many votes are owed" {
+  play(() => {
+    review = gearbox_review()
+    review.find(2, :positive)
+    tab = review.members[4].open_tab("/")
+    expect tab.texts(css(".progress"))
+      == ["Causes surviving: 3 of 5", "Next: Check the tooth contact pattern"]
+    expect tab.count(css(".causes i")) == 5 and tab.count(css(".survives")) == 3
+    expect tab.texts(css(".card .badge")) == ["2 votes to cast"]
+    expect signed_in("admin").open_tab("/").count(css(".card .badge")) == 0
+
+    survivors = Seen.of([2, 3, 4].map(cause => review.item(:cause, cause)))
+    review.chair().send(Server.conclusions.conclude(review.id, survivors, "Enough."))
+    tab.reload()
+    expect tab.texts(css(".card .badge, .progress")) == ["Concluded", "Causes surviving: 3 of 5"]
   })
 }

@@ -1,7 +1,7 @@
 // Listing, rewording and removing an investigation's causes and inspections.
 import calls { Edit, Seen }
 import unicode
-import server/backend { Tx, User }
+import server/backend { Tx }
 import ../share/terms { Kind }
 import ./access
 import ./access { Viewer }
@@ -22,10 +22,6 @@ pub fn item(db: State, viewer: Viewer, kind: Kind, number: Int) -> Item {
 }
 
 pub data Listed { item: Item, author: Text, may_change: Bool }
-
-export query list(user: User, db: State, id: Text, kind: Kind) -> List<Listed> {
-  all_of(db, access.viewer(db, user, id), kind)
-}
 
 pub fn all_of(db: State, viewer: Viewer, kind: Kind) -> List<Listed> {
   viewer.listings(db, kind).map((number, listing) => Listed {

@@ -53,7 +53,11 @@ pub fn work_out(db: State, viewer: Viewer) -> Matrix {
   numbers = causes.map(listed => listed.item.number)
   columns = inspections.map(listed => read_column(db, viewer, listed.item.number, numbers))
   surviving = reasoning.survivors(numbers, columns)
-  recommended = reasoning.recommended(columns, surviving)
+  recommended: List<Int> = if viewer.is_concluded {
+    []
+  } else {
+    reasoning.recommended(columns, surviving)
+  }
 
   var matrix = Matrix { causes: [], inspections: [] }
   for listed in causes {
@@ -134,4 +138,13 @@ fn tally(poll: Poll) -> Tally {
     board_size: poll.seats.size,
     needed: polls.votes_needed(poll.seats.size),
   }
+}
+
+// How many votes a member has yet to cast on the surviving causes and the inspections still to do.
+pub fn Matrix.votes_owed(self, db: State, viewer: Viewer, member: Str) -> Int {
+  if viewer.is_concluded or not viewer.investigation.board.has(member) { return 0 }
+  pending = @inspections.filter(it => it.stage is :pending).map(it => it.number)
+  @causes.filter(cause => cause.survives).sum(cause => {
+    pending.count(inspection => viewer.vote(db, cause.number, inspection, member) is none)
+  })
 }

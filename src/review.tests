@@ -52,7 +52,13 @@ pub fn Review.list(self, kind: Kind, titles: [Str]) {
 
 // A cause or an inspection as it is now.
 pub fn Review.item(self, kind: Kind, number: Int) -> Item {
-  listed = @chair().send(Server.listings.list(@id, kind))
+  shown = @matrix()
+  listed = if kind is :cause {
+    shown.causes.map(it => it.listed)
+  } else {
+    shown.inspections.map(it => it.listed)
+  }
+
   copy (listed.first_where(it => it.item.number == number) else panic("it isn't listed")).item
 }
 

@@ -87,7 +87,7 @@ test "the chair can't remove someone who has voted, though an admin can" {
   play(() => {
     review = small_review()
     review.vote(1, 1, "+-.")
-    expect review.chair().send(Server.board.seats(review.id)).map(it => it.may_unseat)
+    expect review.chair().send(Server.board.seats(review.id)).seats.map(it => it.may_unseat)
       == [false, false, true]
     removing = Server.board.unseat(review.id, review.ids[1])
     expect review.chair().send(removing) fails e

@@ -10,11 +10,15 @@ import ./investigation_layout { InvestigationLayout }
 
 view BoardScreen(id: Text) at "/investigations/{id}/board" in InvestigationLayout {
   live heading = await Server.investigations.heading(id)
-  live seats = await Server.board.seats(id)
+  live board = await Server.board.seats(id)
+  live seats = @board.seats
 
   <div class="columns">
     <section class="wide">
       <h2>"Board of {@seats.size}"</h2>
+      <p class="muted">
+        "A prediction is agreed once it has {@board.votes_needed.with_noun("vote", "votes")}."
+      </p>
       <ul class="list">
         for seat in @seats {
           <SeatRow id={id} seat={seat} may_change_board={@heading.may_change_board}/>
@@ -54,7 +58,16 @@ view SeatRow(id: Str, seat: Seat, may_change_board: Bool) {
 
   <li>
     <Avatar name={seat.name}/>
-    <div><span class="name">{seat.name}</span></div>
+    <div>
+      <span class="name">{seat.name}</span>
+      <small class="owed">
+        if seat.votes_owed == 0 {
+          "No votes to cast"
+        } else {
+          "{seat.votes_owed.with_noun("vote", "votes")} to cast"
+        }
+      </small>
+    </div>
     if seat.is_chair {
       <span class="badge primary">"Chair"</span>
     } else if may_change_board {

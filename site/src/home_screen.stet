@@ -49,10 +49,32 @@ view HomeScreen() at "/" in Shell {
 }
 
 view InvestigationCard(summary: Summary) {
-  <li class="card stack">
-    <h2><a href="/investigations/{summary.id}">{summary.title}</a></h2>
-    <p class="muted">
-      "Opened {locale.moment_date(summary.opened_at)} · Chaired by {summary.chair} · Board of {summary.board_size}"
+  <li class="card">
+    <div class="row">
+      <h2><a href="/investigations/{summary.id}">{summary.title}</a></h2>
+      if summary.is_concluded {
+        <span class="badge success end">"Concluded"</span>
+      } else if summary.votes_owed > 0 {
+        <span class="badge primary end">
+          "{summary.votes_owed.with_noun("vote", "votes")} to cast"
+        </span>
+      }
+    </div>
+    <div class="causes" aria-hidden="true">
+      for index in 0..summary.causes { <i class.survives={index < summary.surviving}></i> }
+    </div>
+    <p class="progress">
+      if summary.causes == 0 {
+        "No causes listed yet"
+      } else {
+        "Causes surviving: {summary.surviving} of {summary.causes}"
+      }
     </p>
+    if not summary.next_inspections.is_empty() {
+      <p class="progress">"Next: {locale.list(summary.next_inspections, :disjunction)}"</p>
+    }
+    <small class="muted">
+      "Opened {locale.moment_date(summary.opened_at)} · Chaired by {summary.chair} · Board of {summary.board_size}"
+    </small>
   </li>
 }
