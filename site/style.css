@@ -4,6 +4,7 @@
 
 :root { --radius: 0.375rem }
 
+.list > li { align-items: center; column-gap: 0.75rem }
 .prose { max-width: 70ch; white-space: pre-line; overflow-wrap: anywhere }
 .refusal { margin: 3rem auto; max-width: 36rem }
 

@@ -1,12 +1,13 @@
 import calls { Edit, Seen }
 import server/access_test { Customer }
+import server/request_search
 import server/scenarios { anonymous }
 import server/two_worlds
 import ../share/terms { Kind, Outcome }
 import ./account { joined, signed_in }
 import ./main { play }
 import ./people { invited }
-import ./review { Review }
+import ./review { Review, convene }
 import ./rows { Wording }
 import ./investigations
 import ./board
@@ -30,8 +31,7 @@ test "each route keeps users apart" with scenarios {
 }
 
 // The test above lets a `:shared` route send anything. This one plays a scene twice, changing only
-// a secret, and fails if any route then sends an outsider something different. Copy it for each
-// thing that your app hides, such as a private title or a bid.
+// a secret, and fails if any route then sends an outsider something different.
 test "only staff can tell what a member's email address is" with scenarios {
   set_time_limit(5m)
   two_worlds.run(play, worlds => {
@@ -43,6 +43,35 @@ test "only staff can tell what a member's email address is" with scenarios {
       () => admin.post_call(Server.people.invite("Ann", "amy@example.com", :member)),
     )
   })
+}
+
+test "someone who isn't on a board can't tell how it voted or what was found" with scenarios {
+  set_time_limit(5m)
+  two_worlds.run(play, worlds => {
+    review = convene(["ann", "bo"])
+    review.list(:cause, ["Oil loss"])
+    review.list(:inspection, ["Flow test"])
+    review.members[1].send(Server.board.unseat(review.id, review.ids[1]))
+    outsiders = [copy review.members[1], invited("cy", :staff).0, anonymous()]
+    concluding =
+      Server.conclusions.conclude(review.id, Seen.of([review.item(:cause, 1)]), "A guess")
+    _ = worlds.secretly(owner: review.chair(), outsiders: outsiders, () => {
+      review.vote(1, 1, "-")
+      review.chair().post_call(
+        Server.findings.enter(review.id, review.seen(:inspection, 1), :positive, "Blocked")
+      )
+    })
+
+    for outsider in outsiders { expect outsider.send(concluding) fails _ }
+  })
+}
+
+// Each seed takes over half a minute, so all 128 would make a thorough run take far too long.
+type FewSeeds = u8 where it < 8
+
+test "no request breaks a rule or crashes" (seed: FewSeeds) with scenarios {
+  set_time_limit(10m)
+  request_search.run(play, seed, set_up_users)
 }
 
 // List what a lower role may use after `except`, so that a route that's added later is refused too.
@@ -76,32 +105,32 @@ fn set_up_users(name: Str) -> Customer {
   }
 }
 
-// Gives each route something to work on. The first cause and inspection stay open to changes.
+// Sends each route a request that works. The first cause and inspection stay open to changes.
 fn investigate(review: Review, name: Str) {
   (id, chair) = (review.id, review.chair())
   for kind in Kind.all {
-    review.list(kind, [
-      "Draft of {name}",
-      "Second of {name}",
-      "Third of {name}",
-      "Fourth of {name}",
-    ])
+    for ordinal in ["Draft", "Second", "Third", "Fourth", "Spare"] {
+      review.list(kind, ["{ordinal} of {name}"])
+    }
+
     change = Edit.of(review.item(kind, 1).wording, Wording { title: "First of {name}" })
     _ = chair.send(Server.listings.reword(id, kind, 1, change))
+    chair.send(Server.listings.remove(id, review.seen(kind, 5)))
   }
 
   for seats in ["--", "oo", "++"] { review.vote(2, 2, seats) }
   _ = chair.send(Server.votes.explain(id, 2, 2, Edit.of("", "Reason of {name}")))
-  chair.send(Server.set_aside.add(id, review.seen(:inspection, 4), "No rig for {name}"))
-  chair.send(
-    Server.conclusions.conclude(
-      id,
-      Seen.of(review.matrix().causes.map(it => it.listed.item)),
-      "End of {name}",
-    )
-  )
+  for number in [1, 4] {
+    chair.send(Server.set_aside.add(id, review.seen(:inspection, number), "No rig for {name}"))
+  }
+
+  chair.send(Server.set_aside.bring_back(id, 1))
+
+  survivors = Seen.of(review.matrix().causes.map(it => it.listed.item))
+  chair.send(Server.conclusions.conclude(id, survivors, "End of {name}"))
   concluded = chair.send(Server.conclusions.get(id)) else never
   chair.send(Server.conclusions.reopen(id, Seen.of(concluded.at)))
+
   review.find(3, :positive, "Finding of {name}")
   for count, outcome in Outcome.all {
     chair.send(Server.findings.correct(id, 3, Seen.of(count + 1), outcome, "Slip of {name}"))

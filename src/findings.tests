@@ -126,26 +126,25 @@ test "an inspection that has a finding stays as it is, even with no votes" {
 
 test "votes that race a finding are each either counted or refused" {
   play(() => {
-    simulate(only: [], () => {
-      review = convene(["ann", "bo", "cy"])
-      review.list(:cause, ["Oil loss"])
-      review.list(:inspection, ["Flow test"])
-      entering = Server.findings.enter(review.id, review.seen(:inspection, 1), :positive, "")
-      voting = Server.votes.cast(review.id, review.question(1, 1), :negative)
-      replies = tasks.map_index(4, i => {
-        if i == 3 {
-          review.chair().post_call(entering)
-        } else {
-          review.members[i].post_call(voting)
-        }
-      })
+    review = convene(["ann", "bo", "cy"])
+    review.list(:cause, ["Oil loss"])
+    review.list(:inspection, ["Flow test"])
+    entering = Server.findings.enter(review.id, review.seen(:inspection, 1), :positive, "")
+    voting = Server.votes.cast(review.id, review.question(1, 1), :negative)
+    statuses = simulate(only: [], () => tasks.map_index(4, i => {
+      reply = if i == 3 {
+        review.chair().post_call(entering)
+      } else {
+        review.members[i].post_call(voting)
+      }
 
-      statuses = replies.map(reply => reply.status())
-      expect statuses[3] == 200 and statuses.all(status => status is 200 | 403)
-      counted = statuses.count(status => status == 200) - 1
-      expect review.matrix().inspections[0].cells[0].tally.negative == counted
-      expect review.surviving() == if counted >= 2 { "" } else { "C1" }
-    })
+      reply.status()
+    }))
+
+    expect statuses[3] == 200 and statuses.all(status => status is 200 | 403)
+    counted = statuses[..3].count(status => status == 200)
+    expect review.matrix().inspections[0].cells[0].tally.negative == counted
+    expect review.surviving() == if counted >= 2 { "" } else { "C1" }
   })
 }
 

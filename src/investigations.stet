@@ -58,6 +58,7 @@ export mutation open(_: Staff, edit db: State, edit tx: Tx, wording: Wording) ->
 pub data Heading {
   wording: Wording,
   is_concluded: Bool,
+  board_size: Int,
   may_contribute: Bool,
   may_lead: Bool,
   may_reopen: Bool,
@@ -69,6 +70,7 @@ export query heading(user: User, db: State, id: Text) -> Heading {
   Heading {
     wording: viewer.investigation.wording,
     is_concluded: viewer.is_concluded,
+    board_size: viewer.investigation.board.size,
     may_contribute: viewer.may(:contribute),
     may_lead: viewer.may(:lead),
     may_reopen: viewer.may(:reopen),

@@ -55,10 +55,10 @@ test "a member goes through the votes that they owe, and the others see it" {
     expect tab.texts(css(".standing .badge")) == ["− Negative"]
     expect tab.is_visible("It takes 4 of 5 to agree")
 
-    tab.click("Next that needs your vote")
+    tab.click("Next to vote on")
     tab.click("Positive, C3 for I4")
     expect tab.texts(css(".standing .badge")) == ["Disputed"]
-    expect not tab.is_visible("Next that needs your vote")
+    expect not tab.is_visible("Next to vote on")
     expect becomes_true(
       15s,
       () => chair.is_visible("C3 for I4: 1 positive, 1 negative, 3 not voted"),

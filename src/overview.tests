@@ -137,3 +137,12 @@ test "a dispute with less at stake goes last, though its inspection comes first"
     expect tab.texts(css(".stake"))[3] == "Agreeing could separate 1 more pair"
   })
 }
+
+test "a chair who sits alone is told to seat the others" {
+  play(() => {
+    var review = convene(["ann"])
+    expect review.open(0).is_visible("Seat the others")
+    review.seat("bo")
+    expect not review.open(0).is_visible("Seat the others")
+  })
+}

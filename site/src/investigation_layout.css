@@ -14,4 +14,8 @@ nav a {
 nav a:hover { color: var(--foreground) }
 nav a[aria-current] { border-color: var(--primary-text); color: var(--foreground) }
 
+@media (max-width: 32rem) {
+  nav { display: grid; grid-template-columns: repeat(3, 1fr); gap: 0; text-align: center }
+}
+
 @media print { nav { display: none } }

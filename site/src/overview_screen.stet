@@ -23,6 +23,15 @@ view OverviewScreen(id: Text) at "/investigations/{id}" in InvestigationLayout {
   live open_disputes = disputes.open_disputes(@matrix)
   var spot: Spot? = none
 
+  if @heading.may_lead and @heading.board_size == 1 {
+    <p class="alert warning">
+      <span>
+        "You're the only one on this board, so your vote alone is two-thirds of it. "
+        <a href="/investigations/{id}/board">"Seat the others"</a>
+        " before you enter a finding."
+      </span>
+    </p>
+  }
   <Figures
     matrix={@matrix}
     disputed={@open_disputes.size}

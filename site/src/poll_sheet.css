@@ -1,5 +1,5 @@
 .poll { width: min(30rem, 100vw) }
-h2 { margin: 0 }
+h2 { flex: 1; margin: 0 }
 
 .question { display: grid; grid-template-columns: minmax(0, 1fr); gap: 0.25rem; margin: 0 }
 .question dt { color: var(--muted-foreground) }

@@ -27,7 +27,12 @@ pub view PollSheet(id: Str, matrix: Matrix, edit spot: Spot?) {
     <div class="stack">
       <div class="row">
         <h2>"Prediction"</h2>
-        <button class="ghost icon end" aria-label="Close" on.click={@spot = none}>
+        if lookup.next_owed(matrix, shown) is some(next) {
+          <button class="small" on.click={@spot = next}>
+            "Next to vote on"<Icon name={icons.arrow_right}/>
+          </button>
+        }
+        <button class="ghost icon" aria-label="Close" on.click={@spot = none}>
           <Icon name={icons.x}/>
         </button>
       </div>
@@ -39,11 +44,6 @@ pub view PollSheet(id: Str, matrix: Matrix, edit spot: Spot?) {
         may_vote={inspection.may_vote}
         is_locked={inspection.stage is :found(_)}
       />
-      if lookup.next_owed(matrix, shown) is some(next) {
-        <button on.click={@spot = next}>
-          "Next that needs your vote"<Icon name={icons.arrow_right}/>
-        </button>
-      }
     </div>
   </dialog.Sheet>
 }

@@ -11,6 +11,7 @@
 }
 
 .pitch { display: grid; gap: 0.75rem }
+.pitch > * { margin: 0 }
 .pitch > :global(svg) { width: 3rem; height: 3rem; color: var(--primary-text) }
 h1 { font-size: clamp(1.75rem, 5vw, 2.5rem) }
 p { color: var(--muted-foreground); font-size: 1.125rem }
