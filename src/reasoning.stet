@@ -45,8 +45,10 @@ pub fn survivors(causes: [Int], columns: [Column]) -> List<Int> {
 // cause would give the finding that came, that finding doesn't rule it out.
 pub proof fn a_third_can_keep_a_cause(column: Column, cause: Int) {
   claim if column.polls.get(cause) is some(poll) and column.rules_out(cause) {
-    (column.stage == :found(:positive) and 3 * poll.backers(:positive) <= poll.seats.size)
-      or (column.stage == :found(:negative) and 3 * poll.backers(:negative) <= poll.seats.size)
+    (column.stage == :found(:positive)
+        and 3 * poll.seats.count_of(some(:positive)) <= poll.seats.size)
+      or (column.stage == :found(:negative)
+        and 3 * poll.seats.count_of(some(:negative)) <= poll.seats.size)
   }
 }
 

@@ -58,6 +58,15 @@ pub fn State.has_voted(self, id: Str, member: Str) -> Bool {
 
 pub fn State.is_locked(self, id: Str, inspection: Int) -> Bool { @locks.has((id, inspection)) }
 
+// The rules and the mutations both go by those two, so only this would notice a slip in them.
+pub proof fn every_vote_is_indexed(db: State, id: Text, inspection: Int, cause: Int, voter: Text) {
+  claim if db.votes.row((id, inspection, cause, voter)) is not none {
+    db.has_votes_on((id, Kind.cause.letter, cause))
+      and db.has_votes_on((id, Kind.inspection.letter, inspection))
+      and db.has_voted(id, voter)
+  }
+}
+
 pub const database = saved_state.Database<State>.new()
 
 // Users sign in with an email address that they've shown is theirs. Their session is in a cookie.
