@@ -35,10 +35,12 @@
 - A prediction is *agreed* when two-thirds back it, *disputed* when it isn't agreed and its votes differ, and otherwise *awaiting votes*.
 - A finding is positive, negative or inconclusive. An inconclusive one locks the votes and rules nothing out. To try again, list a new inspection.
 - A cause that's listed after a finding has no votes on it, so that finding can't rule it out.
-- Inspections that separate equally many pairs are all recommended. None is recommended if none separates a pair.
-- An inspection that's set aside takes no votes and isn't recommended, until the chair brings it back.
+- Inspections that separate equally many pairs are all recommended. None is recommended if none separates a pair, or once the investigation is concluded.
+- An inspection that's set aside takes no votes, finding or rewording, and isn't recommended, until the chair brings it back.
 - The votes of someone who has left the board don't count on inspections that are still to be done. They count again if that person is seated again.
 - A conclusion is the chair's summary, shown with whichever causes survive. It can't pick one of them. The board can still be changed afterward, so that there's always someone who can reopen it.
+- Only someone who can sign in is seated or made chair. A member whose account is later disabled still counts as part of the board until they're taken off it.
+- A member is asked for their vote, and a dispute is listed, only for a surviving cause and an inspection that's still to be done.
 - A vote may have a reason, which goes when the vote is changed.
 - Causes are numbered C1, C2 and so on, and inspections I1, I2. A number is never used again.
 - Whoever may seat people on a board sees every account's name and email address, to tell namesakes apart.

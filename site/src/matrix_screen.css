@@ -1,5 +1,8 @@
-.matrix { max-height: 78vh }
 .matrix :global(td) { padding: 0 }
+.matrix :global(td:has(.owed)) { background: var(--selected) }
+.matrix :global(td:has(.decisive)) { background: var(--destructive-soft) }
+
+@media screen { .matrix { max-height: 85vh } }
 
 th { width: 9.5rem; padding: 0.625rem 0.75rem; vertical-align: top; white-space: normal }
 th:first-child { width: clamp(8.5rem, 20vw, 16rem); vertical-align: bottom }
@@ -24,7 +27,5 @@ th:first-child { width: clamp(8.5rem, 20vw, 16rem); vertical-align: bottom }
 
 .cell:hover { background: var(--secondary) }
 .mine { min-height: 1lh; color: var(--muted-foreground); font-size: 0.75rem }
-.owed { background: var(--selected) }
 .owed .mine { color: var(--primary-text); font-weight: 600 }
-.decisive { background: var(--destructive-soft) }
 .decisive .mine { color: var(--destructive); font-weight: 600 }

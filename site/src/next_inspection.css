@@ -14,3 +14,5 @@ h3 a { color: inherit }
 .branch ul { display: grid; gap: 0.375rem; margin: 0; padding: 0; list-style: none }
 
 .blind-spots { display: grid; grid-template-columns: auto 1fr; align-items: center; gap: 0.5rem; max-width: none }
+
+.empty { max-width: none; padding: 2rem 1.5rem; border: 1px dashed var(--input); border-radius: var(--radius) }

@@ -4,6 +4,8 @@
 .overview section > header { min-height: 0 }
 .overview section > header > .ghost { margin-block: -0.25rem }
 
+.alert { max-width: none; margin-bottom: 1.5rem }
+
 .causes { display: grid; gap: 0.625rem; padding: 0; list-style: none }
 .causes small { display: block; padding-inline-start: 2.1rem }
 
