@@ -102,3 +102,16 @@ test "a vote is changed once, whatever the network does" {
     expect review.chair().send(Server.record.lines(review.id)).count(it => it.topic is :vote) == 1
   })
 }
+
+test "a member sees their own votes, and is led back to one that they skipped" {
+  play(() => {
+    tab = gearbox_review().open(4, "/predictions")
+    expect tab.is_visible("5 causes × 4 inspections")
+    expect tab.texts(css(".mine"))[12..16]
+      == ["You: negative", "Needs your vote", "You: negative", "You: positive"]
+
+    tab.click("C3 for I4: 1 negative, 4 not voted")
+    tab.click("Next to vote on")
+    expect tab.texts(css(".question .tag")) == ["C5", "I1"]
+  })
+}

@@ -30,6 +30,7 @@ test "the best inspection is recommended, with what each finding would rule out"
       "I3|To do|2 of 10|4|1",
       "I4|To do|1 of 10|3|0",
     ]
+    expect tab.attribute(css("tbody tr:has([href$='/2']) .track i"), "style") == "width: 40%;"
   })
 }
 
@@ -144,5 +145,13 @@ test "a chair who sits alone is told to seat the others" {
     expect review.open(0).is_visible("Seat the others")
     review.seat("bo")
     expect not review.open(0).is_visible("Seat the others")
+  })
+}
+
+test "a long list of pairs that nothing separates ends with a count of the rest" {
+  play(() => {
+    review = gearbox_review()
+    review.list(:cause, ["Wrong oil", "Resonance"])
+    expect review.open(0).has_text(css(".blind-spots"), "C2 from C7, C3 from C6, or 7 other pairs.")
   })
 }

@@ -17,6 +17,7 @@ test "an inspection that's set aside isn't recommended until it's brought back" 
     tab.click("Overview")
     expect tab.texts(css(".recommendation h3 .tag")) == ["I1"]
     expect tab.texts(css(".dispute .tag")) == ["C4", "I1", "C5", "I3"]
+    expect tab.has_text(css(".blind-spots"), "C1 from C4, C2 from C5, C3 from C5, or C4 from C5.")
 
     tab.back()
     tab.click("Bring back")
