@@ -19,7 +19,9 @@ view MatrixScreen(id: Text) at "/investigations/{id}/predictions" in Investigati
     <hgroup>
       <h2>"Predictions"</h2>
       <p>"If the cause were the true one, what would the inspection find?"</p>
-      <p>"{@matrix.causes.size.with_noun("cause", "causes")} × {@matrix.inspections.size.with_noun("inspection", "inspections")}"</p>
+      <p>
+        "{@matrix.causes.size.with_noun("cause", "causes")} × {@matrix.inspections.size.with_noun("inspection", "inspections")}"
+      </p>
     </hgroup>
     if @owed.first() is some(first) {
       <button class="primary" on.click={@spot = first}>
