@@ -6,7 +6,7 @@ import server/two_worlds
 import ../share/terms { Kind, Outcome }
 import ./account { joined, signed_in }
 import ./main { play }
-import ./people { invited }
+import ./people { invited, yet_to_accept }
 import ./review { Review, convene }
 import ./rows { Wording }
 import ./investigations
@@ -89,6 +89,8 @@ fn set_up_users(name: Str) -> Customer {
   (member, member_id) = invited("member-{name}")
   (leaver, leaver_id) = invited("left-{name}", :staff)
   (clerk, clerk_id) = invited("clerk-{name}", :staff)
+  _ = yet_to_accept("guest-{name}")
+  clerk.send(Server.people.withdraw(yet_to_accept("unwanted-{name}").0))
 
   id = clerk.send(Server.investigations.open(Wording { title: "Gearbox of {name}" }))
   clerk.send(Server.board.seat(id, [chair_id, member_id, leaver_id]))

@@ -3,7 +3,7 @@ import server/scenarios { becomes_true }
 import ./account { signed_in }
 import ./gearbox { gearbox_review }
 import ./main { play }
-import ./people { invited }
+import ./people { invited, yet_to_accept }
 import ./review { convene }
 
 with scenarios, test_tabs
@@ -26,13 +26,13 @@ test "the chair seats someone, whose list then has the investigation" {
 test "someone who can't sign in isn't offered, seated or made chair" {
   play(() => {
     (review, admin, (_, cy)) = (convene(["ann", "bo"]), signed_in("admin"), invited("cy"))
-    admin.send(Server.people.invite("di", "di@example.com", :member))
+    (di, _) = yet_to_accept("di")
     for leaver in [cy, review.ids[1]] { admin.send(Server.people.set_disabled(leaver, true)) }
 
     chair = review.chair()
     expect chair.send(Server.board.candidates(review.id)).map(it => it.name) == ["Admin"]
     refusal = "That person has no account that they can sign in to."
-    for person in [cy, "nobody"] {
+    for person in [cy, di, "nobody"] {
       expect chair.send(Server.board.seat(review.id, [person])) fails e and e.message == refusal
     }
 

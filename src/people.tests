@@ -1,3 +1,4 @@
+import tasks
 import test_tabs { open_tab }
 import server/scenarios { TestClient, anonymous, checkpoint }
 import ./account { mailed_code, signed_in }
@@ -59,5 +60,66 @@ test "an admin can disable another, even the first, but not themselves" with sce
     ann.send(Server.people.set_disabled(id_of(ann, "admin"), true))
     expect first.send(Server.people.list()) fails e and e.kind is :signed_out
     expect ann.send(Server.people.set_disabled(ann_id, true)) fails e and e.kind is :forbidden
+  })
+}
+
+// Returns the account's id, and the code in the link that they were mailed.
+pub fn yet_to_accept(name: Str, role: Role = :member) -> (Text, Text) {
+  (admin, since) = (signed_in("admin"), checkpoint())
+  admin.send(Server.people.invite(name, "{name}@example.com", role))
+  (id_of(admin, name), mailed_code(name, since))
+}
+
+fn names_listed(staff: TestClient) -> List<Text> {
+  staff.send(Server.people.list()).map(person => person.name).sorted()
+}
+
+test "withdrawing an invitation ends its link, and frees its address" with scenarios, test_tabs {
+  play(() => {
+    ((ann, _), (_, code)) = (invited("ann", :staff), yet_to_accept("bo"))
+    office = ann.open_tab("/people")
+    office.click("Change bo@example.com")
+    office.click("Withdraw invitation")
+    expect not office.is_visible("bo@example.com")
+    expect names_listed(ann) == ["Admin", "ann"]
+
+    accepting = Server.reset.set_password(code, "a-password")
+    expect anonymous().send(accepting) fails e and e.kind is :invalid
+    _ = yet_to_accept("bo")
+    expect anonymous().send(accepting) fails e and e.kind is :invalid
+    expect names_listed(ann) == ["Admin", "ann", "bo"]
+  })
+}
+
+test "an invitation isn't withdrawn once it's accepted, or by someone of no higher rank"
+    with scenarios {
+  play(() => {
+    ((ann, _), (bo, bo_id)) = (invited("ann", :staff), invited("bo"))
+    ((cy_id, _), (di_id, _)) = (yet_to_accept("cy", :staff), yet_to_accept("di"))
+    expect ann.send(Server.people.withdraw(bo_id)) fails e and e.code == "in_use"
+    expect ann.send(Server.people.withdraw(cy_id)) fails e and e.kind is :forbidden
+    expect bo.send(Server.people.withdraw(di_id)) fails e and e.kind is :forbidden
+    expect names_listed(ann) == ["Admin", "ann", "bo", "cy", "di"]
+  })
+}
+
+test "if an invitation is accepted as it's withdrawn, just one of the two happens" with scenarios {
+  play(() => {
+    (admin, (id, code)) = (signed_in("admin"), yet_to_accept("bo"))
+    succeeded = simulate(only: [], () => tasks.map_index(2, i => {
+      reply = if i == 0 {
+        admin.post_call(Server.people.withdraw(id))
+      } else {
+        anonymous().post_call(Server.reset.set_password(code, "a-password"))
+      }
+
+      reply.status() == 200
+    }))
+
+    is_accepted = succeeded[1]
+    expect succeeded[0] != is_accepted
+    expect names_listed(admin).has("bo") == is_accepted
+    signing_in = Server.account.sign_in("bo@example.com", "a-password")
+    expect (anonymous().send(signing_in) succeeds) == is_accepted
   })
 }
