@@ -69,5 +69,6 @@ export mutation correct(
 
 fn add(edit db: State, tx: Tx, id: Str, number: Int, outcome: Outcome, note: Note) {
   finding = Finding { outcome, note, author: tx.user_id, at: tx.now }
-  db.findings.insert((id, number, db.findings.count_under((id, number))), Private(id, finding))
+  last = db.findings.all().under((id, number)).keys().map(key => key.2).max() else -1
+  db.findings.insert((id, number, last + 1), Private(id, finding))
 }

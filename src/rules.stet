@@ -59,6 +59,22 @@ pub fn members_list_their_own(before: State, after: State, tx: Tx) -> Bool {
   })
 }
 
+// A new listing's number is past its counter, which then catches up with it and never goes back.
+pub fn numbers_are_not_reused(before: State, after: State) -> Bool {
+  after.last_numbers.all_changes(before.last_numbers, (_, was, now) => {
+    now is some(last) and last > (was else 0)
+  })
+    and after.listings.all_changes(before.listings, ((id, letter, number), was, _) => {
+      was is not none or last_number(before, id, letter) < number <= last_number(after, id, letter)
+    })
+}
+
+fn last_number(db: State, id: Str, letter: Str) -> Int { db.last_numbers.get((id, letter)) else 0 }
+
+fn is_listed(db: State, id: Str, kind: Kind, number: Int) -> Bool {
+  db.listings.has((id, kind.letter, number))
+}
+
 // ## Votes
 
 pub fn members_cast_their_own_votes(before: State, after: State, tx: Tx) -> Bool {
@@ -67,11 +83,17 @@ pub fn members_cast_their_own_votes(before: State, after: State, tx: Tx) -> Bool
   })
 }
 
+pub fn votes_are_on_what_is_listed(before: State, after: State) -> Bool {
+  after.votes.all_changes(before.votes, ((id, inspection, cause, _), was, _) => {
+    was is not none
+      or (is_listed(after, id, :cause, cause) and is_listed(after, id, :inspection, inspection))
+  })
+}
+
 pub fn what_has_votes_stays(before: State, after: State) -> Bool {
-  after.listings.all_changes(
-    before.listings,
-    (key, was, _) => was is none or not before.has_votes_on(key),
-  )
+  after.listings.all_changes(before.listings, (key, was, _) => {
+    was is none or not (before.has_votes_on(key) or after.has_votes_on(key))
+  })
 }
 
 pub fn voters_keep_their_seats(before: State, after: State, tx: Tx) -> Bool {
@@ -113,6 +135,21 @@ pub fn findings_lock_with_the_board(before: State, after: State) -> Bool {
     })
 }
 
+pub fn locks_have_findings(before: State, after: State) -> Bool {
+  after.locks.all_changes(before.locks, ((id, inspection), _, _) => {
+    after.findings.count_under((id, inspection)) > 0
+      and is_listed(after, id, :inspection, inspection)
+  })
+}
+
+// The last entry stands, so a correction that went anywhere else would be overruled by an older
+// one.
+pub fn corrections_go_last(before: State, after: State) -> Bool {
+  after.findings.all_changes(before.findings, ((id, inspection, entry), _, _) => {
+    after.findings.all().under((id, inspection)).keys().all(key => key.2 <= entry)
+  })
+}
+
 pub fn findings_and_locks_are_kept(before: State, after: State) -> Bool {
   after.findings.all_old_rows(before.findings, _ => false)
     and after.locks.all_old_rows(before.locks, _ => false)
@@ -129,6 +166,22 @@ pub fn only_the_chair_sets_aside(before: State, after: State, tx: Tx) -> Bool {
   after.set_aside.all_changes(before.set_aside, ((id, inspection), _, reason) => {
     is_chair(before, id, tx.user_id) and (reason is none or not after.locks.has((id, inspection)))
   })
+}
+
+pub fn what_is_set_aside_stays(before: State, after: State) -> Bool {
+  after.votes.all_changes(before.votes, ((id, inspection, _, _), _, _) => {
+    not is_set_aside(before, after, id, inspection)
+  })
+    and after.locks.all_changes(before.locks, ((id, inspection), _, _) => {
+      not is_set_aside(before, after, id, inspection)
+    })
+    and after.listings.all_changes(before.listings, ((id, letter, number), was, _) => {
+      was is none or letter != Kind.inspection.letter or not is_set_aside(before, after, id, number)
+    })
+}
+
+fn is_set_aside(before: State, after: State, id: Str, inspection: Int) -> Bool {
+  before.set_aside.has((id, inspection)) or after.set_aside.has((id, inspection))
 }
 
 // ## Conclusions

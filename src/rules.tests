@@ -17,8 +17,9 @@ fn listed_by(author: Str, title: Title = "Oil loss") -> Listing {
   Listing { wording: Wording { title }, author }
 }
 
-// Ann chairs the investigation "g", with Bo and Cy on its board. Bo has listed C1, C2
-// and I1, and voted on C2 for I1. I2 and I3 have their findings, and Bo voted on I2 too.
+// Ann chairs the investigation "g", with Bo and Cy on its board. Bo has listed C1, C2 and I1, and
+// voted on C2 for I1. C3 was removed. I2 and I3 have their findings, and Bo voted on I2 too. I4 has
+// been set aside.
 fn sample_state() -> State {
   var sample = State {}
   sample.investigations.insert("g", chaired_by("ann", ["ann", "bo", "cy"]))
@@ -35,12 +36,21 @@ fn sample_state() -> State {
     sample.locks.insert(("g", number), Set.of(["ann", "bo", "cy"]))
   }
 
+  sample.listings.insert(("g", "I", 4), listed_by("ann"))
+  sample.set_aside.insert(("g", 4), "No rig")
+  sample.last_numbers.insert(("g", "C"), 3)
+  sample.last_numbers.insert(("g", "I"), 4)
   add_entry(edit sample, "g", "1", "Opened.")
   sample
 }
 
-fn put_vote(edit db: State, inspection: Int, voter: Str, prediction: Prediction) {
-  db.votes.put(("g", inspection, 2, voter), Private("g", Vote {
+fn list_cause(edit db: State, number: Int, author: Str) {
+  db.listings.put(("g", "C", number), listed_by(author))
+  db.last_numbers.put(("g", "C"), number)
+}
+
+fn put_vote(edit db: State, inspection: Int, voter: Str, prediction: Prediction, cause: Int = 2) {
+  db.votes.put(("g", inspection, cause, voter), Private("g", Vote {
     prediction,
     cast_at: Moment.epoch(),
   }))
@@ -141,14 +151,25 @@ test "only the chair or an admin changes who else is on the board" {
 
 test "members list their own causes and inspections, which the chair may also change" {
   rule = "members list their own causes and inspections, which the chair may also change"
-  expect broken("cy", db => db.listings.put(("g", "C", 9), listed_by("cy"))) == ""
-  expect broken("cy", db => db.listings.put(("g", "C", 9), listed_by("bo"))) == rule
-  expect broken("di", admin, db => db.listings.put(("g", "C", 9), listed_by("di"))) == rule
+  expect broken("cy", db => list_cause(edit db, 4, "cy")) == ""
+  expect broken("cy", db => list_cause(edit db, 4, "bo")) == rule
+  expect broken("di", admin, db => list_cause(edit db, 4, "di")) == rule
 
   reworded = listed_by("bo", "Fatigue")
   expect broken(each("ann", "bo"), db => db.listings.put(("g", "C", 1), reworded)) == ""
   expect broken("cy", db => db.listings.put(("g", "C", 1), reworded)) == rule
   expect broken("cy", db => db.listings.remove(("g", "C", 1))) == rule
+}
+
+test "a number is never used again" {
+  rule = "a number is never used again"
+  expect broken("bo", db => list_cause(edit db, 4, "bo")) == ""
+  expect broken("bo", db => list_cause(edit db, 3, "bo")) == rule
+
+  // Each of these would let a later change use a number again.
+  expect broken("bo", db => db.listings.put(("g", "C", 4), listed_by("bo"))) == rule
+  expect broken("bo", db => db.last_numbers.put(("g", "C"), 2)) == rule
+  expect broken("bo", db => db.last_numbers.remove(("g", "C"))) == rule
 }
 
 test "only a board member votes, and in their own name" {
@@ -165,6 +186,17 @@ test "what has votes isn't reworded or removed" {
   expect broken("ann", db => db.listings.put(("g", letter, number), listed_by("bo", "Other")))
     == rule
   expect broken("ann", db => db.listings.remove(("g", letter, number))) == rule
+  expect broken("bo", db => {
+    put_vote(edit db, 1, "bo", :positive, cause: 1)
+    db.listings.put(("g", "C", 1), listed_by("bo", "Other"))
+  }) == rule
+}
+
+test "a vote is on a cause and an inspection that are listed" {
+  rule = "a vote is on a cause and an inspection that are listed"
+  expect broken("cy", db => put_vote(edit db, 1, "cy", :positive, cause: 1)) == ""
+  expect broken("cy", db => put_vote(edit db, 1, "cy", :positive, cause: each(3, 4))) == rule
+  expect broken("cy", db => put_vote(edit db, 5, "cy", :positive)) == rule
 }
 
 test "only an admin takes someone who has voted off the board" {
@@ -174,9 +206,9 @@ test "only an admin takes someone who has voted off the board" {
   expect broken("root", admin, db => db.investigations.put("g", without_bo)) == ""
 }
 
-fn enter_finding(edit db: State, board: [Text] = ["ann", "bo", "cy"]) {
-  put_finding(edit db, 1, 0, :positive)
-  db.locks.put(("g", 1), Set.of(board))
+fn enter_finding(edit db: State, board: [Text] = ["ann", "bo", "cy"], inspection: Int = 1) {
+  put_finding(edit db, inspection, 0, :positive)
+  db.locks.put(("g", inspection), Set.of(board))
 }
 
 test "no vote changes once its inspection is locked" {
@@ -211,6 +243,17 @@ test "no finding or lock is edited or removed" {
   expect broken("ann", db => db.findings.remove(("g", 2, 0))) == rule
 }
 
+test "only a listed inspection is locked, and only by its finding" {
+  rule = "only a listed inspection is locked, and only by its finding"
+  expect broken("ann", db => db.locks.put(("g", 1), Set.of(["ann", "bo", "cy"]))) == rule
+  expect broken("ann", db => enter_finding(edit db, inspection: 5)) == rule
+}
+
+test "a correction goes after the entries that it corrects" {
+  rule = "a correction goes after the entries that it corrects"
+  expect broken("ann", db => put_finding(edit db, 2, -1, :positive)) == rule
+}
+
 test "only the chair enters a finding" {
   rule = "only the chair enters a finding"
   expect broken("bo", admin, db => enter_finding(edit db)) == rule
@@ -222,6 +265,26 @@ test "only the chair sets aside an inspection, and not after its finding" {
   expect broken("ann", db => db.set_aside.put(("g", 1), "No rig")) == ""
   expect broken("bo", admin, db => db.set_aside.put(("g", 1), "No rig")) == rule
   expect broken("ann", db => db.set_aside.put(("g", 2), "No rig")) == rule
+}
+
+test "an inspection that's set aside takes no vote, finding or rewording" {
+  rule = "an inspection that's set aside takes no vote, finding or rewording"
+  expect broken("ann", db => db.set_aside.remove(("g", 4))) == ""
+  expect broken("bo", db => put_vote(edit db, 4, "bo", :positive)) == rule
+  expect broken("ann", db => enter_finding(edit db, inspection: 4)) == rule
+  expect broken("ann", db => db.listings.put(("g", "I", 4), listed_by("ann", "Other"))) == rule
+  expect broken("ann", db => db.listings.remove(("g", "I", 4))) == rule
+
+  // Nor in the change that sets it aside, or that brings it back.
+  expect broken("ann", db => {
+    db.set_aside.put(("g", 1), "No rig")
+    put_vote(edit db, 1, "ann", :positive)
+  }) == rule
+
+  expect broken("ann", db => {
+    db.set_aside.remove(("g", 4))
+    put_vote(edit db, 4, "ann", :positive)
+  }) == rule
 }
 
 test "only the chair concludes or reopens" {

@@ -40,7 +40,7 @@ pub type State {
   // An inspection is locked with the board as it was when its finding was entered.
   pub locks: store.Table<(Text, Int), Board> = store.Table(),
 
-  // An inspection's finding is its entry 0, and any corrections follow it.
+  // An inspection's finding is its entry 0, and any corrections follow it. The last one stands.
   pub findings: store.Table<(Text, Int, Int), Private<Finding>> = store.Table(),
   pub conclusions: store.Table<Text, Private<Conclusion>> = store.Table(),
   pub record: store.Table<(Text, Text), Private<Entry>> = store.Table(),
@@ -139,6 +139,10 @@ pub State is saved_state.Stored {
     )
     proved require listed_by_members
 
+    numbers_are_new =
+      tx.keeps_rule("a number is never used again", rules.numbers_are_not_reused(before, after))
+    proved require numbers_are_new
+
     own_votes = tx.keeps_rule(
       "only a board member votes, and in their own name",
       rules.members_cast_their_own_votes(before, after, tx),
@@ -150,6 +154,12 @@ pub State is saved_state.Stored {
       rules.what_has_votes_stays(before, after),
     )
     proved require wording_stays
+
+    votes_on_listed = tx.keeps_rule(
+      "a vote is on a cause and an inspection that are listed",
+      rules.votes_are_on_what_is_listed(before, after),
+    )
+    proved require votes_on_listed
 
     voters_stay = tx.keeps_rule(
       "only an admin takes someone who has voted off the board",
@@ -181,6 +191,18 @@ pub State is saved_state.Stored {
     )
     proved require findings_kept
 
+    locks_have_findings = tx.keeps_rule(
+      "only a listed inspection is locked, and only by its finding",
+      rules.locks_have_findings(before, after),
+    )
+    proved require locks_have_findings
+
+    corrections_go_last = tx.keeps_rule(
+      "a correction goes after the entries that it corrects",
+      rules.corrections_go_last(before, after),
+    )
+    proved require corrections_go_last
+
     found_by_chair = tx.keeps_rule(
       "only the chair enters a finding",
       rules.only_the_chair_enters_findings(before, after, tx),
@@ -192,6 +214,12 @@ pub State is saved_state.Stored {
       rules.only_the_chair_sets_aside(before, after, tx),
     )
     proved require set_aside_by_chair
+
+    set_aside_stays = tx.keeps_rule(
+      "an inspection that's set aside takes no vote, finding or rewording",
+      rules.what_is_set_aside_stays(before, after),
+    )
+    proved require set_aside_stays
 
     concluded_by_chair = tx.keeps_rule(
       "only the chair concludes or reopens",
