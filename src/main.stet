@@ -18,7 +18,8 @@ import ./routes
 import ./state { database }
 
 // Only someone whom access.find_viewer has let in can look inside an investigation's private rows.
-claim never uses private_rows.read_as except [access.find_viewer]
+// The rules look inside them too, but send nothing back.
+claim never uses private_rows.read_as except [access.find_viewer, state.State.rules]
 
 fn main() {
   system.private_file_modes()  // so that this machine's other users can't read what it saves

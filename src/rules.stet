@@ -1,5 +1,6 @@
 // What a change may do to the saved rows. Each function compares the State before a change with
 // the State after it, and state.stet holds every change to all of them.
+import server/private_rows { Private }
 import server/saved_state { Tx }
 import ../share/terms { Kind }
 import ./roles { Role }
@@ -213,6 +214,22 @@ pub fn changes_are_recorded(before: State, after: State) -> Bool {
     and all_with_new_evidence(before, after, id => has_new_entry(before, after, id))
 }
 
+// A first vote needs no entry, and nor does a reason.
+pub fn second_thoughts_are_recorded(before: State, after: State) -> Bool {
+  after.votes.all_changes(before.votes, ((id, _, _, _), was, now) => {
+    earlier = inside(was, id) else return true
+    inside(now, id)?.prediction == earlier.prediction or has_new_entry(before, after, id)
+  })
+}
+
+pub fn only_insiders_add_entries(before: State, after: State, tx: Tx) -> Bool {
+  after.record.all_changes(before.record, ((id, _), _, _) => {
+    is_on_board(before, id, tx.user_id)
+      or is_on_board(after, id, tx.user_id)
+      or tx.role >= Role.admin.rank()
+  })
+}
+
 fn has_new_entry(before: State, after: State, id: Str) -> Bool {
   after.record.count_under(id) > before.record.count_under(id)
 }
@@ -222,4 +239,41 @@ fn all_with_new_evidence(before: State, after: State, passes: fn(Str) -> Bool) -
   after.listings.all_changes(before.listings, ((id, _, _), _, _) => passes(id))
     and after.findings.all_changes(before.findings, ((id, _, _), _, _) => passes(id))
     and after.set_aside.all_changes(before.set_aside, ((id, _), _, _) => passes(id))
+}
+
+// ## Who did it, and when
+
+// Returns none if there's no row, or if the investigation doesn't own it. Its board couldn't read
+// such a row, and another board could.
+fn inside<T: Copy>(stored: Private<T>?, investigation_id: Str) -> T? {
+  (try stored).read(private_rows.read_as(investigation_id))
+}
+
+pub fn entries_are_signed(before: State, after: State, tx: Tx) -> Bool {
+  after.record.all_changes(before.record, ((id, _), _, now) => {
+    inside(now, id) is some(entry) and entry.author == tx.user_id and entry.at == tx.now
+  })
+}
+
+pub fn findings_and_conclusions_are_signed(before: State, after: State, tx: Tx) -> Bool {
+  after.findings.all_changes(before.findings, ((id, _, _), _, now) => {
+    inside(now, id) is some(finding) and finding.author == tx.user_id and finding.at == tx.now
+  })
+    and after.conclusions.all_changes(before.conclusions, (id, _, now) => {
+      if now is none { return true }
+      inside(now, id) is some(it) and it.author == tx.user_id and it.at == tx.now
+    })
+}
+
+// The board goes by this time to tell whether a vote came after the answer could have been known.
+pub fn votes_are_dated(before: State, after: State, tx: Tx) -> Bool {
+  after.votes.all_changes(before.votes, ((id, _, _, _), was, now) => {
+    if now is none { return true }
+    vote = inside(now, id) else return false
+    if inside(was, id) is some(earlier) and earlier.prediction == vote.prediction {
+      return vote.cast_at == earlier.cast_at
+    }
+
+    vote.cast_at == tx.now
+  })
 }

@@ -8,9 +8,13 @@ import ./rows { Conclusion, Entry, Finding, Investigation, Listing, Title, Vote,
 const staff = Role.staff.rank()
 const admin = Role.admin.rank()
 
+// Each change is made `now`, and the sample's votes were cast `earlier`.
+const earlier = Moment.epoch()
+const now = earlier + 1h
+
 fn chaired_by(chair: Str, board: [Text]) -> Investigation {
   wording = Wording { title: "Gearbox" }
-  Investigation { wording, opened_at: Moment.epoch(), chair, board: Set.of(board) }
+  Investigation { wording, opened_at: earlier, chair, board: Set.of(board) }
 }
 
 fn listed_by(author: Str, title: Title = "Oil loss") -> Listing {
@@ -26,9 +30,9 @@ fn sample_state() -> State {
   sample.listings.insert(("g", "C", 1), listed_by("bo"))
   sample.listings.insert(("g", "C", 2), listed_by("bo"))
   sample.listings.insert(("g", "I", 1), listed_by("bo"))
-  put_vote(edit sample, 1, "bo", :positive)
+  put_vote(edit sample, 1, "bo", :positive, cast_at: earlier)
   sample.listings.insert(("g", "I", 2), listed_by("ann"))
-  put_vote(edit sample, 2, "bo", :positive)
+  put_vote(edit sample, 2, "bo", :positive, cast_at: earlier)
   put_finding(edit sample, 2, 0, :negative)
   sample.listings.insert(("g", "I", 3), listed_by("ann"))
   put_finding(edit sample, 3, 0, :negative)
@@ -49,29 +53,41 @@ fn list_cause(edit db: State, number: Int, author: Str) {
   db.last_numbers.put(("g", "C"), number)
 }
 
-fn put_vote(edit db: State, inspection: Int, voter: Str, prediction: Prediction, cause: Int = 2) {
-  db.votes.put(("g", inspection, cause, voter), Private("g", Vote {
-    prediction,
-    cast_at: Moment.epoch(),
-  }))
+fn put_vote(
+  edit db: State,
+  inspection: Int,
+  voter: Str,
+  prediction: Prediction,
+  cause: Int = 2,
+  cast_at: Moment = now,
+) {
+  db.votes.put(("g", inspection, cause, voter), Private("g", Vote { prediction, cast_at }))
 }
 
-fn put_finding(edit db: State, inspection: Int, entry: Int, outcome: Outcome) {
-  finding = Finding { outcome, note: "", author: "ann", at: Moment.epoch() }
-  db.findings.put(("g", inspection, entry), Private("g", finding))
+fn put_finding(
+  edit db: State,
+  inspection: Int,
+  entry: Int,
+  outcome: Outcome,
+  author: Str = "ann",
+  at: Moment = now,
+) {
+  db.findings.put(("g", inspection, entry), Private("g", Finding { outcome, note: "", author, at }))
 }
 
-fn conclude(edit db: State) {
-  db.conclusions.put("g", Private("g", Conclusion {
-    summary: "Done.",
-    author: "ann",
-    at: Moment.epoch(),
-  }))
+fn conclude(edit db: State, author: Str = "ann", at: Moment = now) {
+  db.conclusions.put("g", Private("g", Conclusion { summary: "Done.", author, at }))
 }
 
-fn add_entry(edit db: State, id: Str, entry_id: Str, text: Str) {
-  entry = Entry { at: Moment.epoch(), author: "ann", topic: :investigation, text }
-  db.record.put((id, entry_id), Private(id, entry))
+fn add_entry(
+  edit db: State,
+  id: Str,
+  entry_id: Str,
+  text: Str,
+  author: Str = "ann",
+  at: Moment = now,
+) {
+  db.record.put((id, entry_id), Private(id, Entry { at, author, topic: :investigation, text }))
 }
 
 // Returns the name of the first rule that the edit breaks, or "" if it's allowed.
@@ -84,10 +100,12 @@ fn broken(
 ) -> Text {
   var before = sample_state()
   if is_concluded { conclude(edit before) }
-  var after = copy before, tx = saved_state.fake_tx(user_id, Moment.epoch(), role)
+  var after = copy before, tx = saved_state.fake_tx(user_id, now, role)
   make_edit(edit after)
   if is_recorded {
-    for id in after.investigations.all().keys() { add_entry(edit after, id, "2", "Changed.") }
+    for id in after.investigations.all().keys() {
+      add_entry(edit after, id, "2", "Changed.", author: user_id)
+    }
   }
 
   saved_state.run_rules(before, after, edit tx)
@@ -300,4 +318,58 @@ test "a concluded investigation takes no listing, vote or finding" {
   expect broken("ann", is_concluded: true, db => put_vote(edit db, 1, "ann", :neither)) == rule
   expect broken("ann", is_concluded: true, db => enter_finding(edit db)) == rule
   expect broken("ann", is_concluded: true, db => db.set_aside.put(("g", 1), "No rig")) == rule
+}
+
+test "a vote that's changed or taken back is on the record" {
+  rule = "a vote that's changed or taken back is on the record"
+  expect broken("cy", is_recorded: false, db => put_vote(edit db, 1, "cy", :negative)) == ""
+  expect broken("bo", is_recorded: false, db => put_vote(edit db, 1, "bo", :negative)) == rule
+  expect broken("bo", is_recorded: false, db => db.votes.remove(("g", 1, 2, "bo"))) == rule
+
+  explained = Private("g", Vote { prediction: :positive, cast_at: earlier, reason: "The jets" })
+  expect broken("bo", is_recorded: false, db => db.votes.put(("g", 1, 2, "bo"), explained)) == ""
+}
+
+test "only the board or an admin adds to the record" {
+  expect broken("cy", _ => {}) == "" and broken("di", admin, _ => {}) == ""
+  expect broken("di", staff, _ => {}) == "only the board or an admin adds to the record"
+}
+
+test "an entry names who made the change, and when" {
+  rule = "an entry names who made the change, and when"
+  expect broken("bo", db => add_entry(edit db, "g", "3", "Hello.", author: "bo")) == ""
+  expect broken("bo", admin, db => add_entry(edit db, "g", "3", "Hello.", author: "ann")) == rule
+  expect broken("ann", db => add_entry(edit db, "g", "3", "Hello.", at: each(earlier, now + 1ms)))
+    == rule
+}
+
+test "a finding or a conclusion names who entered it, and when" {
+  rule = "a finding or a conclusion names who entered it, and when"
+  expect broken("ann", db => put_finding(edit db, 2, 1, :positive, author: "bo")) == rule
+  expect broken("ann", db => put_finding(edit db, 2, 1, :positive, at: earlier)) == rule
+  expect broken("ann", db => conclude(edit db, author: "bo")) == rule
+  expect broken("ann", db => conclude(edit db, at: earlier)) == rule
+}
+
+test "a vote has the time that it was cast" {
+  rule = "a vote has the time that it was cast"
+  voter = each("bo", "cy")
+  expect broken(voter, db => put_vote(edit db, 1, voter, :negative, cast_at: earlier)) == rule
+  expect broken("bo", db => put_vote(edit db, 1, "bo", :positive, cast_at: now)) == rule
+}
+
+test "no private row is given to another investigation" {
+  vote = Private("h", Vote { prediction: :positive, cast_at: now })
+  expect broken("cy", db => db.votes.put(("g", 1, 2, "cy"), vote))
+    == "a vote has the time that it was cast"
+
+  entry = Private("h", Entry { at: now, author: "ann", topic: :board, text: "Hello." })
+  expect broken("ann", db => db.record.put(("g", "3"), entry))
+    == "an entry names who made the change, and when"
+
+  rule = "a finding or a conclusion names who entered it, and when"
+  finding = Private("h", Finding { outcome: :positive, note: "", author: "ann", at: now })
+  expect broken("ann", db => db.findings.put(("g", 2, 1), finding)) == rule
+  conclusion = Private("h", Conclusion { summary: "Done.", author: "ann", at: now })
+  expect broken("ann", db => db.conclusions.put("g", conclusion)) == rule
 }

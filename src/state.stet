@@ -232,5 +232,35 @@ pub State is saved_state.Stored {
       rules.concluded_work_stays(before, after),
     )
     proved require concluded_stays
+
+    second_thoughts_recorded = tx.keeps_rule(
+      "a vote that's changed or taken back is on the record",
+      rules.second_thoughts_are_recorded(before, after),
+    )
+    proved require second_thoughts_recorded
+
+    recorded_by_insiders = tx.keeps_rule(
+      "only the board or an admin adds to the record",
+      rules.only_insiders_add_entries(before, after, tx),
+    )
+    proved require recorded_by_insiders
+
+    entries_signed = tx.keeps_rule(
+      "an entry names who made the change, and when",
+      rules.entries_are_signed(before, after, tx),
+    )
+    proved require entries_signed
+
+    findings_signed = tx.keeps_rule(
+      "a finding or a conclusion names who entered it, and when",
+      rules.findings_and_conclusions_are_signed(before, after, tx),
+    )
+    proved require findings_signed
+
+    votes_dated = tx.keeps_rule(
+      "a vote has the time that it was cast",
+      rules.votes_are_dated(before, after, tx),
+    )
+    proved require votes_dated
   }
 }
