@@ -3,7 +3,8 @@
 import calls
 import server/backend { Tx, User }
 import server/private_rows { Reader }
-import ../share/terms { Kind }
+import ../share/terms { Kind, Outcome }
+import ./brief
 import ./roles { Role }
 import ./rows { Conclusion, Entry, Finding, Investigation, Listing, Vote }
 import ./state { State }
@@ -17,6 +18,13 @@ pub check Viewer {
   pub readonly is_concluded: Bool,
   is_admin: Bool,
   reader: Reader,
+} where reader.owner == investigation_id
+
+// A Viewer keeps a copy of the investigation, which a later edit could leave out of date.
+pub spec fn Viewer.is_up_to_date(self, db: State) -> Bool {
+  db.investigations.row(@investigation_id) is some(saved)
+    and identical(saved, @investigation)
+    and @is_concluded == (db.conclusions.row(@investigation_id) is not none)
 }
 
 // This is the only way to an investigation's private rows.
@@ -43,6 +51,8 @@ pub fn viewer(db: State, user: User, investigation_id: Str) -> Viewer {
 
 // A Viewer for each investigation that the user may see, newest first.
 pub fn all_viewers(db: State, user: User) -> List<Viewer> {
+  claim every found in result { found.is_up_to_date(db) }
+
   db.investigations.all()
     .reversed()
     .keys()
@@ -159,9 +169,18 @@ pub fn Viewer.listing(self, db: State, kind: Kind, number: Int) -> Listing {
 
 // By number, in order.
 pub fn Viewer.listings(self, db: State, kind: Kind) -> Map<Int, Listing> {
+  claim every number: Int {
+    result.has(number) == brief.is_listed(db, @investigation_id, kind, number)
+  }
+
   var found = Map<Int, Listing>()
-  for row in db.listings.all().under((@investigation_id, kind.letter)) {
-    found[row.key().2] = row.value()
+  rows = db.listings.all().under((@investigation_id, kind.letter)).to_list()
+  for at, (key, listing) in rows {
+    invariant every number: Int {
+      found.has(number) == any row in rows[..at] { row.0.2 == number }
+    }
+
+    found[key.2] = listing
   }
 
   found
@@ -169,11 +188,16 @@ pub fn Viewer.listings(self, db: State, kind: Kind) -> Map<Int, Listing> {
 
 // The members whose votes count on an inspection.
 pub fn Viewer.voters(self, db: State, inspection: Int) -> List<Text> {
+  proved require @is_up_to_date(db)
+  claim result == brief.board_for(db, @investigation_id, inspection)
+
   if db.locks.get((@investigation_id, inspection)) is some(board) { return board.keys() }
   @investigation.board.keys()
 }
 
 pub fn Viewer.vote(self, db: State, cause: Int, inspection: Int, voter: Str) -> Vote? {
+  claim result?.prediction == brief.vote_of(db, @investigation_id, cause, inspection, voter)
+
   stored = try db.votes.get((@investigation_id, inspection, cause, voter))
   stored.read(@reader)
 }
@@ -184,8 +208,42 @@ pub fn Viewer.why_set_aside(self, db: State, inspection: Int) -> Text? {
 
 // An inspection's finding, and then any corrections of it.
 pub fn Viewer.findings(self, db: State, inspection: Int) -> List<Finding> {
-  stored = db.findings.all().under((@investigation_id, inspection)).values()
-  stored.filter_map(finding => finding.read(@reader))
+  claim result.is_empty() != brief.has_finding(db, @investigation_id, inspection)
+  claim if result.last() is some(last) {
+    brief.was_found(db, @investigation_id, inspection, last.outcome)
+  }
+
+  rows = db.findings.all().under((@investigation_id, inspection)).to_list()
+  prove every row in rows {
+    brief.entry(db, @investigation_id, inspection, row.0.2) == row.1.read(@reader)?.outcome
+  }
+
+  prove every number: Int {
+    brief.entry(db, @investigation_id, inspection, number) is none
+      or any row in rows { row.0.2 == number }
+  }
+
+  prove every i in 0..rows.size {
+    every j in i + 1..rows.size { rows[i].0.2 < rows[j].0.2 }
+  }
+
+  var found = List<Finding>()
+  spec var last = -1
+  for at, (_, stored) in rows {
+    invariant -1 <= last < at and found.is_empty() == (last == -1)
+    invariant if found.last() is some(finding) {
+      brief.entry(db, @investigation_id, inspection, rows[last].0.2) == some(finding.outcome)
+    }
+
+    invariant every i in last + 1..at {
+      brief.entry(db, @investigation_id, inspection, rows[i].0.2) is none
+    }
+
+    found.push(stored.read(@reader) else continue)
+    spec last = at
+  }
+
+  found
 }
 
 pub fn Viewer.conclusion(self, db: State) -> Conclusion? {

@@ -28,6 +28,8 @@ export query list(user: User, db: State) -> List<Summary> {
 }
 
 fn summary(db: State, viewer: Viewer) -> Summary {
+  proved require viewer.is_up_to_date(db)
+
   (investigation, worked_out) = (viewer.investigation, matrix.work_out(db, viewer))
   recommended = worked_out.inspections.filter(it => it.is_recommended)
   Summary {

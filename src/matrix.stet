@@ -4,6 +4,7 @@ import ../share/terms { Outcome, Prediction, Standing }
 import ./access
 import ./access { Viewer }
 import ./account
+import ./brief
 import ./listings { Listed }
 import ./polls { Poll }
 import ./reasoning { Column, Stage }
@@ -48,6 +49,8 @@ export query get(user: User, db: State, id: Text) -> Matrix {
 }
 
 pub fn work_out(db: State, viewer: Viewer) -> Matrix {
+  proved require viewer.is_up_to_date(db)
+
   (causes, inspections) =
     (listings.all_of(db, viewer, :cause), listings.all_of(db, viewer, :inspection))
   numbers = causes.map(listed => listed.item.number)
@@ -82,8 +85,24 @@ pub fn work_out(db: State, viewer: Viewer) -> Matrix {
   matrix
 }
 
+spec fn is_as_saved(column: Column, db: State, id: Str, causes: [Int]) -> Bool {
+  is_stage_of(column.stage, db, id, column.number) and every cause in causes {
+    column.polls.get(cause) is some(poll)
+      and poll.seats == brief.seats(db, id, cause, column.number)
+  }
+}
+
+spec fn is_stage_of(stage: Stage, db: State, id: Str, inspection: Int) -> Bool {
+  (stage is :pending) == brief.is_to_do(db, id, inspection) and every outcome: Outcome {
+    (stage == :found(outcome)) == brief.was_found(db, id, inspection, outcome)
+  }
+}
+
 // Gathers one inspection's finding, and the votes that count on it.
 fn read_column(db: State, viewer: Viewer, number: Int, causes: [Int]) -> Column {
+  proved require viewer.is_up_to_date(db)
+  claim result.number == number and is_as_saved(result, db, viewer.investigation_id, causes)
+
   var column = Column { number, stage: :pending, polls: Map() }
   if viewer.why_set_aside(db, number) is not none { column.stage = :set_aside }
   if viewer.findings(db, number).last() is some(finding) { column.stage = :found(finding.outcome) }
