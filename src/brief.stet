@@ -45,3 +45,69 @@ pub spec fn is_to_do(db: State, id: Str, inspection: Int) -> Bool {
 pub spec fn seats(db: State, id: Str, cause: Int, inspection: Int) -> [Prediction?] {
   board_for(db, id, inspection).map(member => vote_of(db, id, cause, inspection, member))
 }
+
+pub spec fn backers(
+  db: State,
+  id: Str,
+  cause: Int,
+  inspection: Int,
+  prediction: Prediction,
+) -> Int {
+  seats(db, id, cause, inspection).count(vote => vote == some(prediction))
+}
+
+pub spec fn is_agreed(
+  db: State,
+  id: Str,
+  cause: Int,
+  inspection: Int,
+  prediction: Prediction,
+) -> Bool {
+  votes = backers(db, id, cause, inspection, prediction)
+  votes > 0 and 3 * votes >= 2 * board_for(db, id, inspection).size
+}
+
+pub spec fn is_disputed(db: State, id: Str, cause: Int, inspection: Int) -> Bool {
+  votes = seats(db, id, cause, inspection)
+  (every prediction: Prediction { not is_agreed(db, id, cause, inspection, prediction) })
+    and any a in votes {
+      any b in votes { a is not none and b is not none and a != b }
+    }
+}
+
+pub spec fn contradicts(db: State, id: Str, inspection: Int, cause: Int) -> Bool {
+  (was_found(db, id, inspection, :positive) and is_agreed(db, id, cause, inspection, :negative))
+    or (was_found(db, id, inspection, :negative)
+      and is_agreed(db, id, cause, inspection, :positive))
+}
+
+pub spec fn is_ruled_out(db: State, id: Str, cause: Int) -> Bool {
+  any inspection: Int {
+    is_listed(db, id, :inspection, inspection) and contradicts(db, id, inspection, cause)
+  }
+}
+
+// Each of `causes` that's agreed to predict a positive finding is separated from each that's agreed
+// to predict a negative one.
+pub spec fn pairs_separated(db: State, id: Str, inspection: Int, causes: [Int]) -> Int {
+  causes.count(cause => is_agreed(db, id, cause, inspection, :positive))
+    * causes.count(cause => is_agreed(db, id, cause, inspection, :negative))
+}
+
+pub spec fn is_recommended(db: State, id: Str, inspection: Int, surviving: [Int]) -> Bool {
+  pairs = pairs_separated(db, id, inspection, surviving)
+  db.conclusions.row(id) is none
+    and is_to_do(db, id, inspection)
+    and pairs > 0
+    and every other: Int {
+      if is_listed(db, id, :inspection, other) and is_to_do(db, id, other) {
+        pairs_separated(db, id, other, surviving) <= pairs
+      }
+    }
+}
+
+// Whether `numbers` has each cause that's listed, or each inspection, just once and nothing else.
+pub spec fn are_all_listed(db: State, id: Str, kind: Kind, numbers: [Int]) -> Bool {
+  numbers.all_distinct(number => number)
+    and every number: Int { numbers.has(number) == is_listed(db, id, kind, number) }
+}

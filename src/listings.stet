@@ -6,6 +6,7 @@ import ../share/terms { Kind }
 import ./access
 import ./access { Viewer }
 import ./account
+import ./brief
 import ./record
 import ./rows { Listing, Topic, Wording }
 import ./state { State }
@@ -24,6 +25,8 @@ pub fn item(db: State, viewer: Viewer, kind: Kind, number: Int) -> Item {
 pub data Listed { item: Item, author: Text, may_change: Bool }
 
 pub fn all_of(db: State, viewer: Viewer, kind: Kind) -> List<Listed> {
+  claim brief.are_all_listed(db, viewer.investigation_id, kind, result.map(it => it.item.number))
+
   viewer.listings(db, kind).map((number, listing) => Listed {
     item: Item { kind, number, wording: listing.wording },
     author: account.name_of(db, listing.author),

@@ -1,4 +1,6 @@
 // The matrix of predictions, with a cell for each cause and inspection, and what follows from it.
+part proofs/matrix
+
 import server/backend { User }
 import ../share/terms { Outcome, Prediction, Standing }
 import ./access
@@ -44,58 +46,102 @@ pub data Inspection {
 
 pub data Matrix { causes: List<Cause>, inspections: List<Inspection> }
 
-export query get(user: User, db: State, id: Text) -> Matrix {
-  work_out(db, access.viewer(db, user, id))
+// ## What the board is told, as the saved rows would have it
+
+spec fn Matrix.follows_from(self, db: State, id: Str) -> Bool {
+  causes = @causes.map(it => it.number)
+  surviving = causes.filter(cause => not brief.is_ruled_out(db, id, cause))
+  brief.are_all_listed(db, id, :cause, causes)
+    and brief.are_all_listed(db, id, :inspection, @inspections.map(it => it.number))
+    and (every cause in @causes { cause.survives != brief.is_ruled_out(db, id, cause.number) })
+    and every inspection in @inspections {
+      inspection.follows_from(db, id, causes, surviving)
+        and inspection.is_recommended == brief.is_recommended(db, id, inspection.number, surviving)
+    }
 }
 
-pub fn work_out(db: State, viewer: Viewer) -> Matrix {
-  proved require viewer.is_up_to_date(db)
-
-  (causes, inspections) =
-    (listings.all_of(db, viewer, :cause), listings.all_of(db, viewer, :inspection))
-  numbers = causes.map(listed => listed.item.number)
-  columns = inspections.map(listed => read_column(db, viewer, listed.item.number, numbers))
-  surviving = reasoning.survivors(numbers, columns)
-  recommended: List<Int> = if viewer.is_concluded {
-    []
-  } else {
-    reasoning.recommended(columns, surviving)
-  }
-
-  var matrix = Matrix { causes: [], inspections: [] }
-  for listed in causes {
-    number = listed.item.number
-    matrix.causes.push(Cause { number, listed, survives: surviving.has(number) })
-  }
-
-  for index, column in columns {
-    matrix.inspections.push(Inspection {
-      number: column.number,
-      listed: inspections[index],
-      stage: column.stage,
-      findings: finding_entries(db, viewer, column.number),
-      why_set_aside: viewer.why_set_aside(db, column.number),
-      split: split(column, surviving),
-      is_recommended: recommended.has(column.number),
-      may_vote: viewer.voting_refusal(db, column.number) is none,
-      cells: cells(db, viewer, column, surviving),
-    })
-  }
-
-  matrix
-}
-
-spec fn is_as_saved(column: Column, db: State, id: Str, causes: [Int]) -> Bool {
-  is_stage_of(column.stage, db, id, column.number) and every cause in causes {
-    column.polls.get(cause) is some(poll)
-      and poll.seats == brief.seats(db, id, cause, column.number)
-  }
+spec fn Inspection.follows_from(self, db: State, id: Str, causes: [Int], surviving: [Int]) -> Bool {
+  is_stage_of(@stage, db, id, @number)
+    and @split.follows_from(db, id, @number, surviving)
+    and @cells.map(it => it.cause) == causes
+    and every cell in @cells { cell.inspection == @number and cell.follows_from(db, id) }
 }
 
 spec fn is_stage_of(stage: Stage, db: State, id: Str, inspection: Int) -> Bool {
   (stage is :pending) == brief.is_to_do(db, id, inspection) and every outcome: Outcome {
     (stage == :found(outcome)) == brief.was_found(db, id, inspection, outcome)
   }
+}
+
+spec fn Split.follows_from(self, db: State, id: Str, inspection: Int, surviving: [Int]) -> Bool {
+  @positive == surviving.filter(cause => brief.is_agreed(db, id, cause, inspection, :positive))
+    and @negative
+      == surviving.filter(cause => brief.is_agreed(db, id, cause, inspection, :negative))
+    and @pairs == brief.pairs_separated(db, id, inspection, surviving)
+}
+
+spec fn Cell.follows_from(self, db: State, id: Str) -> Bool {
+  @tally.positive == brief.backers(db, id, @cause, @inspection, :positive)
+    and @tally.negative == brief.backers(db, id, @cause, @inspection, :negative)
+    and @tally.neither == brief.backers(db, id, @cause, @inspection, :neither)
+    and @tally.board_size == brief.board_for(db, id, @inspection).size
+    and 3 * (@tally.needed - 1) < 2 * @tally.board_size <= 3 * @tally.needed
+    and (every prediction: Prediction {
+      (@standing == :agreed(prediction)) == brief.is_agreed(db, id, @cause, @inspection, prediction)
+    })
+    and (@standing is :disputed) == brief.is_disputed(db, id, @cause, @inspection)
+    and @rules_out == brief.contradicts(db, id, @inspection, @cause)
+}
+
+// ## Working it out
+
+export query get(user: User, db: State, id: Text) -> Matrix {
+  claim if succeeds { result.follows_from(db, id) }
+
+  work_out(db, access.viewer(db, user, id))
+}
+
+pub fn work_out(db: State, viewer: Viewer) -> Matrix {
+  proved require viewer.is_up_to_date(db)
+  claim result.follows_from(db, viewer.investigation_id)
+
+  (causes, inspections) =
+    (listings.all_of(db, viewer, :cause), listings.all_of(db, viewer, :inspection))
+  numbers = causes.map(listed => listed.item.number)
+  columns = inspections.map(listed => read_column(db, viewer, listed.item.number, numbers))
+  prove columns.map(it => it.number) == inspections.map(it => it.item.number)
+  surviving = reasoning.survivors(numbers, columns)
+  proof survivors_are_as_saved(db, viewer.investigation_id, numbers, columns, surviving)
+  recommended: List<Int> = if viewer.is_concluded {
+    []
+  } else {
+    reasoning.recommended(columns, surviving)
+  }
+
+  proof best_are_as_saved(db, viewer.investigation_id, numbers, columns, surviving, recommended)
+
+  matrix = Matrix {
+    causes: causes.map(listed => {
+      number = listed.item.number
+      Cause { number, listed, survives: surviving.has(number) }
+    }),
+    inspections: List.filled_by(columns.size, index => {
+      column = columns[index]
+      describe(
+        db,
+        viewer,
+        inspections[index],
+        column,
+        numbers,
+        surviving,
+        recommended.has(column.number),
+      )
+    }),
+  }
+
+  prove matrix.causes.map(it => it.number) == numbers
+  prove matrix.inspections.map(it => it.number) == columns.map(it => it.number)
+  matrix
 }
 
 // Gathers one inspection's finding, and the votes that count on it.
@@ -116,6 +162,35 @@ fn read_column(db: State, viewer: Viewer, number: Int, causes: [Int]) -> Column 
   column
 }
 
+fn describe(
+  db: State,
+  viewer: Viewer,
+  listed: Listed,
+  column: Column,
+  causes: [Int],
+  surviving: [Int],
+  is_recommended: Bool,
+) -> Inspection {
+  proved require is_as_saved(column, db, viewer.investigation_id, causes)
+  proved require every cause in surviving { causes.has(cause) }
+  claim result.number == column.number and result.is_recommended == is_recommended
+  claim result.follows_from(db, viewer.investigation_id, causes, surviving)
+
+  proof split_is_as_saved(db, viewer.investigation_id, causes, column, surviving)
+  may_vote = viewer.voting_refusal(db, column.number) is none
+  Inspection {
+    number: column.number,
+    listed,
+    stage: column.stage,
+    findings: finding_entries(db, viewer, column.number),
+    why_set_aside: viewer.why_set_aside(db, column.number),
+    split: split(column, surviving),
+    is_recommended,
+    may_vote,
+    cells: causes.map(cause => cell(db, viewer, column, cause, may_vote and surviving.has(cause))),
+  }
+}
+
 fn finding_entries(db: State, viewer: Viewer, inspection: Int) -> List<FindingEntry> {
   viewer.findings(db, inspection).map(finding => FindingEntry {
     outcome: finding.outcome,
@@ -126,6 +201,10 @@ fn finding_entries(db: State, viewer: Viewer, inspection: Int) -> List<FindingEn
 }
 
 fn split(column: Column, surviving: [Int]) -> Split {
+  claim result.positive == surviving.filter(cause => column.backs(cause, :positive))
+  claim result.negative == surviving.filter(cause => column.backs(cause, :negative))
+  claim result.pairs == column.pairs_told_apart(surviving)
+
   Split {
     positive: column.predicting(surviving, :positive),
     negative: column.predicting(surviving, :negative),
@@ -133,20 +212,23 @@ fn split(column: Column, surviving: [Int]) -> Split {
   }
 }
 
-fn cells(db: State, viewer: Viewer, column: Column, surviving: [Int]) -> List<Cell> {
-  may_vote = viewer.voting_refusal(db, column.number) is none
-  column.polls.map((cause, poll) => {
-    my_vote = viewer.vote(db, cause, column.number, viewer.user_id)?.prediction
-    Cell {
-      cause,
-      inspection: column.number,
-      tally: tally(poll),
-      standing: poll.standing(),
-      rules_out: column.rules_out(cause),
-      my_vote,
-      needs_my_vote: may_vote and my_vote is none and surviving.has(cause),
-    }
-  })
+fn cell(db: State, viewer: Viewer, column: Column, cause: Int, is_vote_wanted: Bool) -> Cell {
+  proved require is_as_saved(column, db, viewer.investigation_id, [cause])
+  claim result.cause == cause and result.inspection == column.number
+  claim result.follows_from(db, viewer.investigation_id)
+
+  proof backing_is_as_saved(db, viewer.investigation_id, [cause], column, cause)
+  poll = column.polls[cause]
+  my_vote = viewer.vote(db, cause, column.number, viewer.user_id)?.prediction
+  Cell {
+    cause,
+    inspection: column.number,
+    tally: tally(poll),
+    standing: poll.standing(),
+    rules_out: column.rules_out(cause),
+    my_vote,
+    needs_my_vote: is_vote_wanted and my_vote is none,
+  }
 }
 
 fn tally(poll: Poll) -> Tally {

@@ -8,7 +8,7 @@ pub type Stage = pending | set_aside | found(Outcome)
 // One inspection's column of the matrix, with a poll for each cause.
 pub data Column { number: Int, stage: Stage, polls: Map<Int, Poll> }
 
-spec fn Column.backs(self, cause: Int, prediction: Prediction) -> Bool {
+pub spec fn Column.backs(self, cause: Int, prediction: Prediction) -> Bool {
   @polls.get(cause) is some(poll) and poll.backs(prediction)
 }
 
@@ -20,7 +20,7 @@ fn Column.predicts(self, cause: Int, prediction: Prediction) -> Bool {
 
 // ## Which causes survive
 
-spec fn Column.contradicts(self, cause: Int) -> Bool {
+pub spec fn Column.contradicts(self, cause: Int) -> Bool {
   (@stage == :found(:positive) and @backs(cause, :negative))
     or (@stage == :found(:negative) and @backs(cause, :positive))
 }
@@ -59,7 +59,10 @@ spec fn Column.tells_apart(self, a: Int, b: Int) -> Bool {
 }
 
 // Looks at each pair of the causes once.
-spec fn Column.pairs_told_apart(self, causes: [Int]) -> Int {
+pub spec fn Column.pairs_told_apart(self, causes: [Int]) -> Int {
+  claim result
+    == causes.count(it => @backs(it, :positive)) * causes.count(it => @backs(it, :negative))
+
   last = causes.last() else return 0
   earlier = causes[..causes.size - 1]
   @pairs_told_apart(earlier) + earlier.count(cause => @tells_apart(cause, last))
@@ -100,7 +103,7 @@ pub proof fn either_finding_splits_a_pair(column: Column, a: Int, b: Int, outcom
   }
 }
 
-spec fn Column.is_best(self, columns: [Column], surviving: [Int]) -> Bool {
+pub spec fn Column.is_best(self, columns: [Column], surviving: [Int]) -> Bool {
   pairs = @pairs_told_apart(surviving)
   @stage is :pending and pairs > 0 and every other in columns {
     if other.stage is :pending { other.pairs_told_apart(surviving) <= pairs }

@@ -1,0 +1,100 @@
+// reasoning.stet is proved for any columns. These lemmas carry that over to the saved rows, for
+// columns that were read from those.
+part of matrix
+
+spec fn is_as_saved(column: Column, db: State, id: Str, causes: [Int]) -> Bool {
+  is_stage_of(column.stage, db, id, column.number) and every cause in causes {
+    column.polls.get(cause) is some(poll)
+      and poll.seats == brief.seats(db, id, cause, column.number)
+  }
+}
+
+spec fn are_as_saved(columns: [Column], db: State, id: Str, causes: [Int]) -> Bool {
+  brief.are_all_listed(db, id, :inspection, columns.map(it => it.number))
+    and every column in columns { is_as_saved(column, db, id, causes) }
+}
+
+proof fn backing_is_as_saved(db: State, id: Str, causes: [Int], column: Column, cause: Int) {
+  require is_as_saved(column, db, id, causes), causes.has(cause)
+  claim every prediction: Prediction {
+    column.backs(cause, prediction) == brief.is_agreed(db, id, cause, column.number, prediction)
+  }
+
+  claim column.contradicts(cause) == brief.contradicts(db, id, column.number, cause)
+}
+
+proof fn survivors_are_as_saved(
+  db: State,
+  id: Str,
+  causes: [Int],
+  columns: [Column],
+  surviving: [Int],
+) {
+  require are_as_saved(columns, db, id, causes)
+  require surviving
+    == causes.filter(cause => not any column in columns { column.contradicts(cause) })
+  claim surviving == causes.filter(cause => not brief.is_ruled_out(db, id, cause))
+
+  prove every cause in causes {
+    (any column in columns { column.contradicts(cause) }) == brief.is_ruled_out(db, id, cause)
+  } by {
+    prove every column in columns {
+      column.contradicts(cause) == brief.contradicts(db, id, column.number, cause)
+    } by {
+      backing_is_as_saved(db, id, causes, column, cause)
+    }
+  }
+}
+
+proof fn split_is_as_saved(db: State, id: Str, causes: [Int], column: Column, surviving: [Int]) {
+  require is_as_saved(column, db, id, causes), every cause in surviving { causes.has(cause) }
+  claim surviving.filter(cause => column.backs(cause, :positive))
+    == surviving.filter(cause => brief.is_agreed(db, id, cause, column.number, :positive))
+  claim surviving.filter(cause => column.backs(cause, :negative))
+    == surviving.filter(cause => brief.is_agreed(db, id, cause, column.number, :negative))
+  claim column.pairs_told_apart(surviving)
+    == brief.pairs_separated(db, id, column.number, surviving)
+
+  prove every cause in surviving {
+    column.backs(cause, :positive) == brief.is_agreed(db, id, cause, column.number, :positive)
+      and column.backs(cause, :negative) == brief.is_agreed(db, id, cause, column.number, :negative)
+  } by {
+    backing_is_as_saved(db, id, causes, column, cause)
+  }
+}
+
+proof fn best_are_as_saved(
+  db: State,
+  id: Str,
+  causes: [Int],
+  columns: [Column],
+  surviving: [Int],
+  best: [Int],
+) {
+  require are_as_saved(columns, db, id, causes), every cause in surviving { causes.has(cause) }
+  require if db.conclusions.row(id) is none {
+    best == columns.filter(it => it.is_best(columns, surviving)).map(it => it.number)
+  } else {
+    best.is_empty()
+  }
+
+  claim every column in columns {
+    best.has(column.number) == brief.is_recommended(db, id, column.number, surviving)
+  }
+
+  prove every column in columns {
+    column.pairs_told_apart(surviving) == brief.pairs_separated(db, id, column.number, surviving)
+  } by {
+    split_is_as_saved(db, id, causes, column, surviving)
+  }
+
+  if db.conclusions.row(id) is none {
+    prove every column in columns {
+      best.has(column.number) == column.is_best(columns, surviving)
+    }
+
+    prove every column in columns {
+      column.is_best(columns, surviving) == brief.is_recommended(db, id, column.number, surviving)
+    }
+  }
+}
