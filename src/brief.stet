@@ -111,3 +111,19 @@ pub spec fn are_all_listed(db: State, id: Str, kind: Kind, numbers: [Int]) -> Bo
   numbers.all_distinct(number => number)
     and every number: Int { numbers.has(number) == is_listed(db, id, kind, number) }
 }
+
+// Once an inspection is locked, the board is forever taken to have predicted just what it had then.
+pub spec fn has_no_hindsight(before: State, after: State) -> Bool {
+  every id: Text {
+    every inspection: Int {
+      if before.locks.row((id, inspection)) is not none {
+        board_for(after, id, inspection) == board_for(before, id, inspection) and every cause: Int {
+          every member: Text {
+            vote_of(after, id, cause, inspection, member)
+              == vote_of(before, id, cause, inspection, member)
+          }
+        }
+      }
+    }
+  }
+}

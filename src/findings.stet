@@ -4,6 +4,7 @@ import server/backend { Tx }
 import server/private_rows { Private }
 import ../share/terms { Kind, Outcome }
 import ./access
+import ./brief
 import ./listings { Item }
 import ./record
 import ./rows { Finding, Note, Reason }
@@ -19,6 +20,11 @@ export mutation enter(
   outcome: Outcome,
   note: Note,
 ) {
+  claim if succeeds { brief.was_found(db, id, seen.value.number, outcome) }
+  claim if succeeds {
+    brief.board_for(db, id, seen.value.number) == brief.board_for(old db, id, seen.value.number)
+  }
+
   number = seen.value.number
   viewer = access.permit(db, tx, id, :lead)
   seen.check_unchanged(listings.item(db, viewer, :inspection, number))
@@ -30,8 +36,8 @@ export mutation enter(
     fail calls.invalid("Bring this inspection back before entering its finding.")
   }
 
-  db.locks.insert((id, number), copy viewer.investigation.board)
   add(edit db, tx, id, number, outcome, note)
+  db.locks.insert((id, number), copy viewer.investigation.board)
   label = Kind.inspection.label(number)
   record.add(
     edit db,
@@ -52,6 +58,8 @@ export mutation correct(
   outcome: Outcome,
   reason: Reason,
 ) {
+  claim if succeeds { brief.was_found(db, id, number, outcome) }
+
   earlier = access.permit(db, tx, id, :lead).findings(db, number)
   label = Kind.inspection.label(number)
   if not db.is_locked(id, number) { fail calls.invalid("{label} has no finding to correct.") }
@@ -69,6 +77,5 @@ export mutation correct(
 
 fn add(edit db: State, tx: Tx, id: Str, number: Int, outcome: Outcome, note: Note) {
   finding = Finding { outcome, note, author: tx.user_id, at: tx.now }
-  last = db.findings.all().under((id, number)).keys().map(key => key.2).max() else -1
-  db.findings.insert((id, number, last + 1), Private(id, finding))
+  db.findings.insert((id, number, db.next_entry(id, number)), Private(id, finding))
 }

@@ -147,7 +147,7 @@ pub fn locks_have_findings(before: State, after: State) -> Bool {
 // one.
 pub fn corrections_go_last(before: State, after: State) -> Bool {
   after.findings.all_changes(before.findings, ((id, inspection, entry), _, _) => {
-    after.findings.all().under((id, inspection)).keys().all(key => key.2 <= entry)
+    entry >= before.next_entry(id, inspection)
   })
 }
 

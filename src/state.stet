@@ -5,6 +5,7 @@ import server/private_rows { Private }
 import server/saved_state
 import server/store
 import ../share/terms { Kind }
+import ./brief
 import ./roles { Role }
 import ./rows { Board, Conclusion, Entry, Finding, Investigation, Listing, Reason, UserName, Vote }
 import ./rules
@@ -58,7 +59,17 @@ pub fn State.has_voted(self, id: Str, member: Str) -> Bool {
 
 pub fn State.is_locked(self, id: Str, inspection: Int) -> Bool { @locks.has((id, inspection)) }
 
-// The rules and the mutations both go by those two, so only this would notice a slip in them.
+// Where an inspection's finding goes, or the next correction of it.
+pub fn State.next_entry(self, id: Str, inspection: Int) -> Int {
+  claim every entry: Int {
+    entry < result or @findings.row((id, inspection, entry)) is none
+  }
+
+  entries = @findings.all().under((id, inspection)).keys().map(key => key.2)
+  (entries.max() else -1) + 1
+}
+
+// The rules and the mutations both go by the index, so only this would notice a slip in it.
 pub proof fn every_vote_is_indexed(db: State, id: Text, inspection: Int, cause: Int, voter: Text) {
   claim if db.votes.row((id, inspection, cause, voter)) is not none {
     db.has_votes_on((id, Kind.cause.letter, cause))
@@ -262,5 +273,10 @@ pub State is saved_state.Stored {
       rules.votes_are_dated(before, after, tx),
     )
     proved require votes_dated
+
+    // The harm that those rules are there to prevent.
+    if not tx.skips_proof {
+      proved require brief.has_no_hindsight(before, after)
+    }
   }
 }

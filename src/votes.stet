@@ -6,6 +6,7 @@ import ../share/terms { Kind, Prediction }
 import ./access
 import ./access { Viewer }
 import ./account
+import ./brief
 import ./listings { Item }
 import ./record
 import ./rows { Note, Vote }
@@ -29,6 +30,16 @@ export mutation cast(
   seen: Seen<Question>,
   prediction: Prediction?,
 ) {
+  claim if succeeds {
+    brief.vote_of(db, id, seen.value.cause.number, seen.value.inspection.number, tx.user_id)
+      == prediction
+  }
+
+  claim db.votes.differs_only_at(
+    old db.votes,
+    (id, seen.value.inspection.number, seen.value.cause.number, tx.user_id),
+  )
+
   (cause, inspection) = (seen.value.cause.number, seen.value.inspection.number)
   viewer = access.permit_voting(db, tx, id, inspection)
   seen.check_unchanged(question(db, viewer, cause, inspection))
@@ -81,6 +92,11 @@ pub data Ballot {
 }
 
 export query ballots(user: User, db: State, id: Text, cause: Int, inspection: Int) -> List<Ballot> {
+  claim if succeeds {
+    result.map(it => it.voter_id) == brief.board_for(db, id, inspection)
+      and result.map(it => it.prediction) == brief.seats(db, id, cause, inspection)
+  }
+
   viewer = access.viewer(db, user, id)
   viewer.voters(db, inspection).map(voter => {
     vote = viewer.vote(db, cause, inspection, voter)
