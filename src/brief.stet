@@ -87,6 +87,12 @@ pub spec fn is_ruled_out(db: State, id: Str, cause: Int) -> Bool {
   }
 }
 
+pub spec fn is_still_disputed(db: State, id: Str, cause: Int, inspection: Int) -> Bool {
+  is_disputed(db, id, cause, inspection)
+    and is_to_do(db, id, inspection)
+    and not is_ruled_out(db, id, cause)
+}
+
 // Each of `causes` that's agreed to predict a positive finding is separated from each that's agreed
 // to predict a negative one.
 pub spec fn pairs_separated(db: State, id: Str, inspection: Int, causes: [Int]) -> Int {

@@ -20,6 +20,9 @@ pub data Cell {
   tally: Tally,
   standing: Standing,
   rules_out: Bool,
+
+  // A dispute ends once its cause is ruled out, or its inspection is done or set aside.
+  is_still_disputed: Bool,
   my_vote: Prediction?,
   needs_my_vote: Bool,
 }
@@ -90,6 +93,7 @@ spec fn Cell.follows_from(self, db: State, id: Str) -> Bool {
       (@standing == :agreed(prediction)) == brief.is_agreed(db, id, @cause, @inspection, prediction)
     })
     and (@standing is :disputed) == brief.is_disputed(db, id, @cause, @inspection)
+    and @is_still_disputed == brief.is_still_disputed(db, id, @cause, @inspection)
     and @rules_out == brief.contradicts(db, id, @inspection, @cause)
 }
 
@@ -172,11 +176,16 @@ fn describe(
   is_recommended: Bool,
 ) -> Inspection {
   proved require is_as_saved(column, db, viewer.investigation_id, causes)
-  proved require every cause in surviving { causes.has(cause) }
+  proved require surviving
+    == causes.filter(cause => not brief.is_ruled_out(db, viewer.investigation_id, cause))
   claim result.number == column.number and result.is_recommended == is_recommended
   claim result.follows_from(db, viewer.investigation_id, causes, surviving)
 
   proof split_is_as_saved(db, viewer.investigation_id, causes, column, surviving)
+  prove every cause in causes {
+    surviving.has(cause) != brief.is_ruled_out(db, viewer.investigation_id, cause)
+  }
+
   may_vote = viewer.voting_refusal(db, column.number) is none
   Inspection {
     number: column.number,
@@ -187,7 +196,7 @@ fn describe(
     split: split(column, surviving),
     is_recommended,
     may_vote,
-    cells: causes.map(cause => cell(db, viewer, column, cause, may_vote and surviving.has(cause))),
+    cells: causes.map(cause => cell(db, viewer, column, cause, surviving.has(cause), may_vote)),
   }
 }
 
@@ -212,22 +221,32 @@ fn split(column: Column, surviving: [Int]) -> Split {
   }
 }
 
-fn cell(db: State, viewer: Viewer, column: Column, cause: Int, is_vote_wanted: Bool) -> Cell {
+fn cell(
+  db: State,
+  viewer: Viewer,
+  column: Column,
+  cause: Int,
+  survives: Bool,
+  may_vote: Bool,
+) -> Cell {
   proved require is_as_saved(column, db, viewer.investigation_id, [cause])
+  proved require survives != brief.is_ruled_out(db, viewer.investigation_id, cause)
   claim result.cause == cause and result.inspection == column.number
   claim result.follows_from(db, viewer.investigation_id)
 
   proof backing_is_as_saved(db, viewer.investigation_id, [cause], column, cause)
   poll = column.polls[cause]
+  standing = poll.standing()
   my_vote = viewer.vote(db, cause, column.number, viewer.user_id)?.prediction
   Cell {
     cause,
     inspection: column.number,
     tally: tally(poll),
-    standing: poll.standing(),
+    standing,
     rules_out: column.rules_out(cause),
+    is_still_disputed: standing is :disputed and survives and column.stage is :pending,
     my_vote,
-    needs_my_vote: is_vote_wanted and my_vote is none,
+    needs_my_vote: may_vote and survives and my_vote is none,
   }
 }
 

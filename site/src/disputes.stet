@@ -1,32 +1,10 @@
 // The predictions that are still disputed, with those that matter most first.
-import ../../src/matrix { Cause, Cell, Inspection, Matrix }
 import ./listing_controls { Tag }
 import ./lookup
 import ./lookup { Spot }
+import ./stakes { Dispute }
 import ./tallies
 import ./tallies { TallyBar }
-
-pub data Dispute { cause: Cause, inspection: Inspection, cell: Cell }
-
-// A dispute is over once its cause is ruled out, or its inspection takes no more votes.
-pub fn open_disputes(matrix: Matrix) -> List<Dispute> {
-  var found = List<Dispute>()
-  for inspection in matrix.inspections.filter(it => it.stage is :pending) {
-    for cell in inspection.cells.filter(it => it.standing is :disputed) {
-      cause = lookup.cause(matrix, cell.cause) else continue
-      if cause.survives { found.push(Dispute { cause, inspection, cell }) }
-    }
-  }
-
-  found.sorted_by(dispute => -dispute.pairs_at_stake())
-}
-
-// The most pairs that the inspection would gain if the board settled on a side that has votes.
-fn Dispute.pairs_at_stake(self) -> Int {
-  if_positive = if @cell.tally.positive > 0 { @inspection.split.negative.size } else { 0 }
-  if_negative = if @cell.tally.negative > 0 { @inspection.split.positive.size } else { 0 }
-  max(if_positive, if_negative)
-}
 
 pub view Disputes(disputes: List<Dispute>, on.open: Spot) {
   <section>

@@ -45,7 +45,7 @@ fn row(inspection: Inspection, surviving: [Int]) -> Row {
     title,
     pairs: inspection.split.pairs,
     agreed: cells.count(cell => cell.standing is :agreed(_)),
-    disputed: cells.count(cell => cell.standing is :disputed),
+    disputed: cells.count(cell => cell.is_still_disputed),
   }
 }
 

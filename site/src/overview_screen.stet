@@ -6,7 +6,6 @@ import ../../src/conclusions
 import ../../src/investigations { Heading }
 import ../../src/matrix { Matrix }
 import ./conclusion { ConcludeButton, ConclusionCard }
-import ./disputes
 import ./disputes { Disputes }
 import ./investigation_layout { InvestigationLayout }
 import ./listing_controls { Tag }
@@ -14,13 +13,14 @@ import ./lookup
 import ./lookup { Spot }
 import ./next_inspection { NextInspection }
 import ./poll_sheet { PollSheet }
+import ./stakes
 import ./wording_form { RewordDialog }
 
 view OverviewScreen(id: Text) at "/investigations/{id}" in InvestigationLayout {
   live heading = await Server.investigations.heading(id)
   live matrix = await Server.matrix.get(id)
   live conclusion = await Server.conclusions.get(id)
-  live open_disputes = disputes.open_disputes(@matrix)
+  live open_disputes = stakes.open_disputes(@matrix)
   var spot: Spot? = none
 
   if @heading.may_lead and @heading.board_size == 1 {
