@@ -1,124 +1,274 @@
-// The proofs in reasoning.stet take the votes and findings as given. This test covers the code that
-// gathers them, by comparing the server with a plain model after any mix of steps.
-import calls { Seen }
-import server/scenarios
-import ../share/terms { Kind, Outcome, Prediction }
-import ./board
-import ./findings
-import ./main { play }
-import ./review { Review, convene }
-import ./votes
+// A plain model of one investigation, written from NOTES.md. agreement.tests compares the server
+// and the page with it, so it mustn't call their code.
+import ../share/terms { Kind, Outcome, Prediction, Standing }
 
-type Number = Int where 1 <= it <= 3
+// The first chairs at the start, and the last is an admin.
+pub const names: [Str] = ["ann", "bo", "cy", "di", "ed", "flo", "gus", "Admin"]
+pub const admin = 7
 
-// Single votes would seldom add up to two-thirds, so members vote in blocs.
-type Step =
-  | vote(cause: Number, inspection: Number, prediction: Prediction?, voters: [Bool; 4])
+pub type Person = Int where 0 <= it <= admin
+pub type Number = Int where 1 <= it <= 6
+
+// There are few, so that they sometimes clash.
+pub type Name = one | two | three | four | five | six | seven
+
+pub type Action =
+  | list(kind: Kind, title: Name)
+  | reword(kind: Kind, number: Number, title: Name)
+  | remove(kind: Kind, number: Number)
+  | vote(cause: Number, inspection: Number, prediction: Prediction?)
+  | explain(cause: Number, inspection: Number)
   | find(inspection: Number, outcome: Outcome)
-  | swap_seat(member: Number)
+  | correct(inspection: Number, outcome: Outcome)
+  | set_aside(inspection: Number)
+  | bring_back(inspection: Number)
+  | seat(member: Person)
+  | unseat(member: Person)
+  | hand_over(member: Person)
+  | conclude
+  | reopen
 
-type Steps = List<Step> where it.size <= 12
+pub data Listed { kind: Kind, number: Int, title: Name, author: Int }
 
-data Found { outcome: Outcome, board: List<Int>, entries: Int }
+pub data Cast {
+  cause: Int,
+  inspection: Int,
+  voter: Int,
+  prediction: Prediction,
+  is_explained: Bool = false,
+}
 
-data Model {
-  board: List<Int> = [0, 1, 2, 3],
-  votes: Map<(Int, Int, Int), Prediction?> = Map(),
+pub data Found { outcomes: List<Outcome>, board: List<Int> }
+
+pub data Model {
+  board: List<Int>,
+  chair: Int = 0,
+  listings: List<Listed> = [],
+  ever_listed: List<Kind> = [],
+  votes: List<Cast> = [],
   findings: Map<Int, Found> = Map(),
+  set_aside: List<Int> = [],
+  is_concluded: Bool = false,
+  record: List<Text> = [],
 }
 
-fn Model.backs(self, cause: Int, inspection: Int, prediction: Prediction) -> Bool {
-  voters = @findings.get(inspection)?.board else @board
-  backers =
-    voters.count(member => (@votes.get((cause, inspection, member)) else none) == prediction)
-  backers * 3 >= voters.size * 2
+pub fn Model.listed(self, kind: Kind, number: Int) -> Listed? {
+  @listings.first_where(it => it.kind == kind and it.number == number)
 }
 
-fn Model.surviving(self) -> List<Int> {
-  [1, 2, 3].filter(cause => not @findings.any((inspection, found) => match found.outcome {
+pub fn Model.numbers(self, kind: Kind) -> List<Int> {
+  @listings.filter(it => it.kind == kind).map(it => it.number)
+}
+
+pub fn Model.vote(self, cause: Int, inspection: Int, voter: Int) -> Cast? {
+  @votes.first_where(it => (it.cause, it.inspection, it.voter) == (cause, inspection, voter))
+}
+
+pub fn Model.to_do(self) -> List<Int> {
+  @numbers(:inspection).filter(it => not @findings.has(it) and not @set_aside.has(it))
+}
+
+// ## Who may do what
+
+pub fn Model.may_see(self, who: Int) -> Bool { @board.has(who) or who == admin }
+
+pub fn Model.may_vote(self, who: Int, inspection: Int) -> Bool {
+  @board.has(who) and not @is_concluded and @to_do().has(inspection)
+}
+
+pub fn Model.may_change(self, who: Int, kind: Kind, number: Int) -> Bool {
+  listed = @listed(kind, number) else return false
+  is_fixed = match kind {
+    :cause => @votes.any(it => it.cause == number)
+    :inspection => @votes.any(it => it.inspection == number) or not @to_do().has(number)
+  }
+
+  @board.has(who) and not @is_concluded and (who == listed.author or who == @chair) and not is_fixed
+}
+
+fn Model.is_taken(self, kind: Kind, title: Name, except: Int = 0) -> Bool {
+  @listings.any(it => it.kind == kind and it.title == title and it.number != except)
+}
+
+pub fn Model.may_unseat(self, who: Int, member: Int) -> Bool {
+  if not @may_see(who) or member == @chair { return false }
+  who == member or who == admin or (who == @chair and not @votes.any(it => it.voter == member))
+}
+
+pub fn Model.allows(self, who: Int, action: Action) -> Bool {
+  leads = who == @chair and not @is_concluded
+  match action {
+    :list(kind, title) => @board.has(who) and not @is_concluded and not @is_taken(kind, title)
+    :reword(kind, number, title) =>
+      @may_change(who, kind, number) and not @is_taken(kind, title, except: number)
+    :remove(kind, number) => @may_change(who, kind, number)
+    :vote(cause, inspection, _) => @may_vote(who, inspection) and @numbers(:cause).has(cause)
+    :explain(cause, inspection) =>
+      @may_vote(who, inspection) and @vote(cause, inspection, who) is not none
+    :find(inspection, _) => leads and @to_do().has(inspection)
+    :correct(inspection, _) => leads and @findings.has(inspection)
+    :set_aside(inspection) =>
+      leads and @numbers(:inspection).has(inspection) and not @findings.has(inspection)
+    :bring_back(_) | :conclude => leads
+    :seat(_) => who == @chair or who == admin
+    :unseat(member) => @may_unseat(who, member)
+    :hand_over(member) => (who == @chair or who == admin) and @board.has(member)
+    :reopen => who == @chair
+  }
+}
+
+// ## What an allowed action does
+
+pub fn Model.apply(edit self, who: Int, action: Action) {
+  if @change(who, action) is some(entry) { @record.push("{names[who]}: {entry}") }
+}
+
+// Returns the entry for the record, if there is one.
+fn Model.change(edit self, who: Int, action: Action) -> Text? {
+  match action {
+    :list(kind, title) => {
+      @ever_listed.push(kind)
+      number = @ever_listed.count(it => it == kind)
+      @listings.push(Listed { kind, number, title, author: who })
+      "Listed {kind.letter}{number}, “{title.name}”."
+    }
+    :reword(kind, number, title) => {
+      at = try @listings.find_where(
+        it => it.kind == kind and it.number == number and it.title != title
+      )
+      @listings[at].title = title
+      "Reworded {kind.letter}{number}, “{title.name}”."
+    }
+    :remove(kind, number) => {
+      removed =
+        @listings.remove(try @listings.find_where(it => it.kind == kind and it.number == number))
+      "Removed {kind.letter}{number}, “{removed.title.name}”."
+    }
+    :vote(cause, inspection, prediction) => @cast(cause, inspection, who, prediction)
+    :explain(cause, inspection) => {
+      @votes[try @votes.find(try @vote(cause, inspection, who))].is_explained = true
+      none
+    }
+    :find(inspection, outcome) => {
+      @findings[inspection] = Found { outcomes: [outcome], board: @board }
+      "Entered the finding of I{inspection} as {outcome.name}, which locked its votes."
+    }
+    :correct(inspection, outcome) => {
+      @findings[inspection].outcomes.push(outcome)
+      "Corrected the finding of I{inspection} to {outcome.name}: Slip"
+    }
+    :set_aside(inspection) => {
+      if not @set_aside.has(inspection) { @set_aside.push(inspection) }
+      "Set I{inspection} aside: No rig"
+    }
+    :bring_back(inspection) => {
+      @set_aside.remove(try @set_aside.find(inspection))
+      "Brought I{inspection} back."
+    }
+    :seat(member) => {
+      if @board.has(member) { return none }
+      @board.push(member)
+      "Seated {names[member]}."
+    }
+    :unseat(member) => {
+      @board.remove(try @board.find(member))
+      if member == who { "Stepped down." } else { "Took {names[member]} off the board." }
+    }
+    :hand_over(member) => {
+      if member == @chair { return none }
+      @chair = member
+      "Made {names[member]} the chair."
+    }
+    :conclude => {
+      @is_concluded = true
+      "Concluded the investigation: Enough"
+    }
+    :reopen => {
+      if not @is_concluded { return none }
+      @is_concluded = false
+      "Reopened the investigation."
+    }
+  }
+}
+
+fn Model.cast(
+  edit self,
+  cause: Int,
+  inspection: Int,
+  voter: Int,
+  prediction: Prediction?,
+) -> Text? {
+  earlier = @vote(cause, inspection, voter)
+  if earlier?.prediction == prediction { return none }
+  @votes.retain(it => it != earlier)
+  if prediction is some(chosen) {
+    @votes.push(Cast { cause, inspection, voter, prediction: chosen })
+  }
+
+  was = (try earlier).prediction.name
+  now = prediction else return "Took back their vote of {was} on C{cause} for I{inspection}."
+  "Changed their vote on C{cause} for I{inspection} from {was} to {now.name}."
+}
+
+// ## What follows
+
+pub fn Model.voters(self, inspection: Int) -> List<Int> {
+  @findings.get(inspection)?.board else @board
+}
+
+pub fn Model.backers(self, cause: Int, inspection: Int, prediction: Prediction) -> Int {
+  @voters(inspection).count(voter => @vote(cause, inspection, voter)?.prediction == prediction)
+}
+
+pub fn Model.backs(self, cause: Int, inspection: Int, prediction: Prediction) -> Bool {
+  @backers(cause, inspection, prediction) * 3 >= @voters(inspection).size * 2
+}
+
+pub fn Model.standing(self, cause: Int, inspection: Int) -> Standing {
+  sides = Prediction.all.filter(it => @backers(cause, inspection, it) > 0)
+  if sides.first_where(it => @backs(cause, inspection, it)) is some(side) { return :agreed(side) }
+  if sides.size > 1 { :disputed } else { :awaiting_votes }
+}
+
+pub fn Model.rules_out(self, cause: Int, inspection: Int) -> Bool {
+  found = @findings.get(inspection) else return false
+  match found.outcomes[found.outcomes.size - 1] {
     :positive => @backs(cause, inspection, :negative)
     :negative => @backs(cause, inspection, :positive)
     :inconclusive => false
-  }))
+  }
 }
 
-fn Model.pairs(self, inspection: Int) -> Int {
+pub fn Model.surviving(self) -> List<Int> {
+  @numbers(:cause).filter(cause => not @numbers(:inspection).any(it => @rules_out(cause, it)))
+}
+
+pub fn Model.separates(self, inspection: Int, a: Int, b: Int) -> Bool {
+  @backs(a, inspection, :positive) and @backs(b, inspection, :negative)
+}
+
+pub fn Model.pairs(self, inspection: Int) -> Int {
   left = @surviving()
-  left.sum(
-    a => left.count(b => @backs(a, inspection, :positive) and @backs(b, inspection, :negative))
+  left.sum(a => left.count(b => @separates(inspection, a, b)))
+}
+
+pub fn Model.recommended(self) -> List<Int> {
+  if @is_concluded { return [] }
+  @to_do().filter(it => @pairs(it) > 0 and @to_do().all(other => @pairs(other) <= @pairs(it)))
+}
+
+// Each surviving cause with each inspection that's still to be done, an inspection at a time.
+pub fn Model.open_questions(self) -> List<(Int, Int)> {
+  left = @surviving()
+  @to_do().flat_map(inspection => left.map(cause => (cause, inspection)))
+}
+
+pub fn Model.disputes(self) -> List<(Int, Int)> {
+  @open_questions().filter(((cause, inspection)) => @standing(cause, inspection) is :disputed)
+}
+
+pub fn Model.owed(self, who: Int) -> List<(Int, Int)> {
+  @open_questions().filter(
+    ((cause, inspection)) => @may_vote(who, inspection) and @vote(cause, inspection, who) is none
   )
-}
-
-fn Model.recommended(self) -> List<Int> {
-  pending = [1, 2, 3].filter(inspection => not @findings.has(inspection))
-  pending.filter(it => @pairs(it) > 0 and pending.all(other => @pairs(other) <= @pairs(it)))
-}
-
-fn vote(
-  review: Review,
-  edit model: Model,
-  cause: Int,
-  inspection: Int,
-  prediction: Prediction?,
-  voters: [Bool],
-) {
-  voting = Server.votes.cast(review.id, review.question(cause, inspection), prediction)
-  for member, is_voting in voters {
-    if not is_voting { continue }
-    is_allowed = model.board.has(member) and not model.findings.has(inspection)
-    expect (review.members[member].send(voting) fails _) != is_allowed
-    if is_allowed { model.votes[(cause, inspection, member)] = prediction }
-  }
-}
-
-fn find(review: Review, edit model: Model, inspection: Int, outcome: Outcome) {
-  if edit model.findings.get(inspection) is some(found) {
-    review.chair()
-      .send(Server.findings.correct(review.id, inspection, Seen.of(found.entries), outcome, "Slip"))
-    found.outcome = outcome
-    found.entries += 1
-  } else {
-    review.find(inspection, outcome)
-    model.findings[inspection] = Found { outcome, board: model.board, entries: 1 }
-  }
-}
-
-fn swap_seat(review: Review, edit model: Model, member: Int) {
-  if model.board.has(member) {
-    review.members[member].send(Server.board.unseat(review.id, review.ids[member]))
-    model.board.retain(other => other != member)
-  } else {
-    review.chair().send(Server.board.seat(review.id, [review.ids[member]]))
-    model.board.push(member)
-  }
-}
-
-test "the server agrees with a plain model" (opening: [Prediction; 9], steps: Steps)
-    with scenarios {
-  set_time_limit(5m)
-  play(() => {
-    review = convene(["ann", "bo", "cy", "di"])
-    for kind in Kind.all { review.list(kind, ["One", "Two", "Three"]) }
-
-    // Each prediction starts with just enough votes, so that most steps make a difference.
-    var model = Model {}
-    for index, prediction in opening {
-      vote(review, edit model, index / 3 + 1, index % 3 + 1, prediction, [true, true, true])
-    }
-
-    for step in steps {
-      match step {
-        :vote(cause, inspection, prediction, voters) =>
-          vote(review, edit model, cause, inspection, prediction, voters)
-        :find(inspection, outcome) => find(review, edit model, inspection, outcome)
-        :swap_seat(member) => swap_seat(review, edit model, member)
-      }
-
-      shown = review.matrix()
-      expect shown.causes.filter(it => it.survives).map(it => it.number) == model.surviving()
-      expect shown.inspections.map(it => it.split.pairs) == [1, 2, 3].map(it => model.pairs(it))
-      expect shown.inspections.filter(it => it.is_recommended).map(it => it.number)
-        == model.recommended()
-    }
-  })
 }

@@ -1,0 +1,271 @@
+// Compares the server with the plain model in model.tests, after any mix of steps by anyone. That
+// covers what the proofs leave out, such as that each allowed action succeeds.
+import calls { Edit, Seen }
+import server/scenarios
+import ../share/terms { Kind, Prediction }
+import ./account { signed_in }
+import ./board
+import ./conclusions
+import ./findings
+import ./investigations
+import ./listings { Item }
+import ./main { play }
+import ./matrix { Cell, Inspection, Tally }
+import ./model { Action, Model, Number, Person, admin, names }
+import ./people { id_of, invited }
+import ./reasoning { Stage }
+import ./record
+import ./review { Review, convene }
+import ./rows { Note, Wording }
+import ./set_aside
+import ./votes { Question }
+
+// Single votes would seldom add up to two-thirds, so members also vote in blocs.
+type Step =
+  | act(who: Person, action: Action)
+  | lead(action: Action)
+  | bloc(cause: Number, inspection: Number, prediction: Prediction?, voters: [Bool; 8])
+
+// The server and the model, side by side.
+data Pair { review: Review, model: Model }
+
+// The first `seated` people are on the board, and the chair has listed three of each kind.
+fn begin(seated: Int) -> Pair {
+  var review = convene(names[..1])
+  for name in names[1..admin] {
+    (member, id) = invited(name)
+    review.members.push(member)
+    review.ids.push(id)
+  }
+
+  review.members.push(signed_in("admin"))
+  review.ids.push(id_of(review.chair(), "admin"))
+  var pair = Pair { review, model: Model { board: [0], record: ["ann: Opened “Gearbox”."] } }
+  for member in 1..seated { pair.act(0, :seat(member)) }
+  for kind in Kind.all {
+    for title in model.Name.all[..3] { pair.act(0, :list(kind, title)) }
+  }
+
+  pair
+}
+
+fn Pair.step(edit self, step: Step) {
+  match step {
+    :act(who, action) => @act(who, action)
+    :lead(action) => @act(@model.chair, action)
+    :bloc(cause, inspection, prediction, voters) => for who, is_voting in voters {
+      if is_voting { @act(who, :vote(cause, inspection, prediction)) }
+    }
+  }
+}
+
+fn Pair.act(edit self, who: Int, action: Action) {
+  status = @status_of(who, action)
+  if @model.allows(who, action) {
+    expect (action, status) == (action, 200)
+    @model.apply(who, action)
+  } else if @model.may_see(who) {
+    expect status is 400..=499
+  } else {
+    expect status == 404
+  }
+}
+
+// What a page that's up to date would show. If it isn't listed, the number is still sent.
+fn Pair.item(self, kind: Kind, number: Int) -> Item {
+  Item {
+    kind,
+    number,
+    wording: Wording { title: @model.listed(kind, number)?.title.name else "gone" },
+  }
+}
+
+fn Pair.status_of(self, who: Int, action: Action) -> Int {
+  (id, client) = (@review.id, @review.members[who])
+  reply = match action {
+    :list(kind, title) =>
+      client.post_call(Server.listings.add(id, kind, Wording { title: title.name }))
+    :reword(kind, number, title) => {
+      change = Edit.of(@item(kind, number).wording, Wording { title: title.name })
+      client.post_call(Server.listings.reword(id, kind, number, change))
+    }
+    :remove(kind, number) =>
+      client.post_call(Server.listings.remove(id, Seen.of(@item(kind, number))))
+    :vote(cause, inspection, prediction) => {
+      question = Question {
+        cause: @item(:cause, cause),
+        inspection: @item(:inspection, inspection),
+      }
+
+      client.post_call(Server.votes.cast(id, Seen.of(question), prediction))
+    }
+    :explain(cause, inspection) => {
+      change = Edit.of(@reason(cause, inspection, who), "Because")
+      client.post_call(Server.votes.explain(id, cause, inspection, change))
+    }
+    :find(number, outcome) =>
+      client.post_call(Server.findings.enter(id, Seen.of(@item(:inspection, number)), outcome, ""))
+    :correct(number, outcome) => {
+      entries = Seen.of(Int(@model.findings.get(number)?.outcomes.size else 0))
+      client.post_call(Server.findings.correct(id, number, entries, outcome, "Slip"))
+    }
+    :set_aside(number) =>
+      client.post_call(Server.set_aside.add(id, Seen.of(@item(:inspection, number)), "No rig"))
+    :bring_back(number) => client.post_call(Server.set_aside.bring_back(id, number))
+    :seat(member) => client.post_call(Server.board.seat(id, [@review.ids[member]]))
+    :unseat(member) => client.post_call(Server.board.unseat(id, @review.ids[member]))
+    :hand_over(member) => client.post_call(Server.board.hand_over(id, @review.ids[member]))
+    :conclude => {
+      survivors = Seen.of(@model.surviving().map(cause => @item(:cause, cause)))
+      client.post_call(Server.conclusions.conclude(id, survivors, "Enough"))
+    }
+    :reopen => {
+      concluded_at = @review.members[admin].send(Server.conclusions.get(id))?.at else Moment.epoch()
+      client.post_call(Server.conclusions.reopen(id, Seen.of(concluded_at)))
+    }
+  }
+
+  reply.status()
+}
+
+fn Pair.reason(self, cause: Int, inspection: Int, voter: Int) -> Note {
+  if @model.vote(cause, inspection, voter)?.is_explained == true { "Because" } else { "" }
+}
+
+// ## What the server tells one person
+
+fn Pair.compare(self, who: Int) {
+  (id, client) = (@review.id, @review.members[who])
+  if not @model.may_see(who) {
+    expect client.send(Server.matrix.get(id)) fails e and e.kind is :not_found
+    expect client.send(Server.investigations.list()).is_empty()
+    return @compare(@model.chair)
+  }
+
+  shown = client.send(Server.matrix.get(id))
+  expect shown.causes.map(it => (it.number, it.listed)) == @all_listed(who, :cause)
+  expect shown.inspections.map(it => (it.number, it.listed)) == @all_listed(who, :inspection)
+  expect shown.causes.filter(it => it.survives).map(it => it.number) == @model.surviving()
+  expect shown.inspections.filter(it => it.is_recommended).map(it => it.number)
+    == @model.recommended()
+  for inspection in shown.inspections { @compare_inspection(who, inspection) }
+
+  @compare_board(who)
+  @compare_summary(who)
+  expect client.send(Server.record.lines(id)).map(it => "{it.author}: {it.text}") == @model.record
+}
+
+fn Pair.all_listed(self, who: Int, kind: Kind) -> List<(Int, listings.Listed)> {
+  @model.listings
+    .filter(it => it.kind == kind)
+    .map(
+      it => (
+        it.number,
+        listings.Listed {
+          item: @item(kind, it.number),
+          author: names[it.author],
+          may_change: @model.may_change(who, kind, it.number),
+        },
+      )
+    )
+}
+
+fn Pair.compare_inspection(self, who: Int, shown: Inspection) {
+  number = shown.number
+  outcomes = @model.findings.get(number)?.outcomes else []
+  stage: Stage = match outcomes.last() {
+    some(outcome) => :found(outcome)
+    none => if @model.set_aside.has(number) { :set_aside } else { :pending }
+  }
+
+  expect shown.stage == stage and shown.findings.map(it => it.outcome) == outcomes
+  expect (shown.why_set_aside == "No rig") == @model.set_aside.has(number)
+  expect shown.may_vote == @model.may_vote(who, number)
+  expect shown.split.pairs == @model.pairs(number)
+  expect shown.split.positive
+    == @model.surviving().filter(it => @model.backs(it, number, :positive))
+  expect shown.split.negative
+    == @model.surviving().filter(it => @model.backs(it, number, :negative))
+
+  (board_size, disputes, owed) = (@model.voters(number).size, @model.disputes(), @model.owed(who))
+  expect shown.cells == @model.numbers(:cause).map(cause => Cell {
+    cause,
+    inspection: number,
+    tally: Tally {
+      positive: @model.backers(cause, number, :positive),
+      negative: @model.backers(cause, number, :negative),
+      neither: @model.backers(cause, number, :neither),
+      board_size,
+      needed: two_thirds_of[board_size],
+    },
+    standing: @model.standing(cause, number),
+    rules_out: @model.rules_out(cause, number),
+    is_still_disputed: disputes.has((cause, number)),
+    my_vote: @model.vote(cause, number, who)?.prediction,
+    needs_my_vote: owed.has((cause, number)),
+  })
+}
+
+const two_thirds_of = [0, 1, 2, 2, 3, 4, 4, 5, 6]
+
+fn Pair.compare_board(self, who: Int) {
+  shown = @review.members[who].send(Server.board.seats(@review.id))
+  expect shown.votes_needed == two_thirds_of[@model.board.size]
+  expect shown.seats == @model.board.sorted_by(it => it != @model.chair).map(member => board.Seat {
+    id: @review.ids[member],
+    name: names[member],
+    is_chair: member == @model.chair,
+    is_mine: member == who,
+    may_unseat: @model.may_unseat(who, member),
+    votes_owed: @model.owed(member).size,
+  })
+}
+
+fn Pair.compare_summary(self, who: Int) {
+  [shown] = @review.members[who].send(Server.investigations.list()) else panic("there's just one")
+  expect shown.chair == names[@model.chair] and shown.board_size == @model.board.size
+  expect shown.is_concluded == @model.is_concluded and shown.votes_owed == @model.owed(who).size
+  expect (shown.causes, shown.surviving) == (@model.numbers(:cause).size, @model.surviving().size)
+  expect shown.next_inspections
+    == @model.recommended().map(it => Text(@item(:inspection, it).wording.title))
+}
+
+fn Pair.compare_ballots(self) {
+  for inspection in @model.numbers(:inspection) {
+    for cause in @model.numbers(:cause) {
+      shown = @review.members[admin].send(Server.votes.ballots(@review.id, cause, inspection))
+      expect shown.map(it => (it.voter, it.prediction, it.reason)) == @model.voters(inspection).map(
+        voter => (
+          Text(names[voter]),
+          @model.vote(cause, inspection, voter)?.prediction,
+          @reason(cause, inspection, voter),
+        )
+      )
+    }
+  }
+}
+
+// ## The tests
+
+type Steps = List<Step> where it.size <= 12
+
+test "the server agrees with a plain model" (opening: [Prediction; 9], steps: Steps)
+    with scenarios {
+  set_time_limit(5m)
+  play(() => {
+    // Each prediction starts with just enough votes, so that most steps make a difference.
+    var pair = begin(4)
+    for index, prediction in opening {
+      for who in 0..3 {
+        pair.act(who, :vote(index / 3 + 1, index % 3 + 1, prediction))
+      }
+    }
+
+    for step in steps {
+      pair.step(step)
+      pair.compare(if step is :act(who, _) { who } else { pair.model.chair })
+    }
+
+    pair.compare_ballots()
+  })
+}
