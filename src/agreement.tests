@@ -1,7 +1,8 @@
 // Compares the server with the plain model in model.tests, after any mix of steps by anyone. That
 // covers what the proofs leave out, such as that each allowed action succeeds.
 import calls { Edit, Seen }
-import server/scenarios
+import test_tabs { css }
+import server/scenarios { kill, start }
 import ../share/terms { Kind, Prediction }
 import ./account { signed_in }
 import ./board
@@ -11,7 +12,7 @@ import ./investigations
 import ./listings { Item }
 import ./main { play }
 import ./matrix { Cell, Inspection, Tally }
-import ./model { Action, Model, Number, Person, admin, names }
+import ./model { Action, Model, admin, names }
 import ./people { id_of, invited }
 import ./reasoning { Stage }
 import ./record
@@ -19,12 +20,7 @@ import ./review { Review, convene }
 import ./rows { Note, Wording }
 import ./set_aside
 import ./votes { Question }
-
-// Single votes would seldom add up to two-thirds, so members also vote in blocs.
-type Step =
-  | act(who: Person, action: Action)
-  | lead(action: Action)
-  | bloc(cause: Number, inspection: Number, prediction: Prediction?, voters: [Bool; 8])
+import ./walks { Seed, Step, board_size, walk }
 
 // The server and the model, side by side.
 data Pair { review: Review, model: Model }
@@ -49,14 +45,11 @@ fn begin(seated: Int) -> Pair {
   pair
 }
 
+// Takes the step in both, and compares what the last person to act is then told.
 fn Pair.step(edit self, step: Step) {
-  match step {
-    :act(who, action) => @act(who, action)
-    :lead(action) => @act(@model.chair, action)
-    :bloc(cause, inspection, prediction, voters) => for who, is_voting in voters {
-      if is_voting { @act(who, :vote(cause, inspection, prediction)) }
-    }
-  }
+  acts = step.acts(@model.chair)
+  for (who, action) in acts { @act(who, action) }
+  @compare(acts.last()?.0 else admin)
 }
 
 fn Pair.act(edit self, who: Int, action: Action) {
@@ -187,7 +180,7 @@ fn Pair.compare_inspection(self, who: Int, shown: Inspection) {
   expect shown.split.negative
     == @model.surviving().filter(it => @model.backs(it, number, :negative))
 
-  (board_size, disputes, owed) = (@model.voters(number).size, @model.disputes(), @model.owed(who))
+  (seats, disputes, owed) = (@model.voters(number).size, @model.disputes(), @model.owed(who))
   expect shown.cells == @model.numbers(:cause).map(cause => Cell {
     cause,
     inspection: number,
@@ -195,8 +188,8 @@ fn Pair.compare_inspection(self, who: Int, shown: Inspection) {
       positive: @model.backers(cause, number, :positive),
       negative: @model.backers(cause, number, :negative),
       neither: @model.backers(cause, number, :neither),
-      board_size,
-      needed: two_thirds_of[board_size],
+      board_size: seats,
+      needed: two_thirds_of[seats],
     },
     standing: @model.standing(cause, number),
     rules_out: @model.rules_out(cause, number),
@@ -245,6 +238,37 @@ fn Pair.compare_ballots(self) {
   }
 }
 
+// ## What the overview shows one person
+
+fn Pair.compare_overview(self, who: Int) {
+  (tab, model) = (@review.open(who), @model)
+  disputes = model.disputes().sorted_by(((cause, inspection)) => -model.at_stake(cause, inspection))
+  expect tab.texts(css(".dispute .tag")) == disputes.flat_map(it => ["C{it.0}", "I{it.1}"])
+  stakes = disputes.map(it => model.at_stake(it.0, it.1)).filter(pairs => pairs > 0)
+  expect tab.texts(css(".stake"))
+    == stakes.map(pairs => "Agreeing could separate {pairs.with_noun("more pair", "more pairs")}")
+
+  (causes, left) = (model.numbers(:cause), model.surviving())
+  expect tab.texts(css(".stats dd:not(.row)")) == [
+    "{left.size} of {causes.size}",
+    "{model.findings.size} of {model.numbers(:inspection).size}",
+    "{disputes.size}",
+  ]
+  expect tab.texts(css(".causes .ruled-out .tag"))
+    == causes.filter(it => not left.has(it)).map(it => "C{it}")
+  expect tab.texts(css(".recommendation h3 .tag")) == model.recommended().map(it => "I{it}")
+
+  // The page names up to seven pairs, and only beside a recommendation.
+  blind_spots = model.blind_spots().map(it => "C{it.0} from C{it.1}")
+  if not model.recommended().is_empty() and blind_spots.size <= 7 {
+    sentence = tab.texts(css(".blind-spots")).join("")
+    expect sentence.split_text(" from ").list().size == blind_spots.size + 1
+    expect blind_spots.all(it => sentence.contains(it))
+  }
+
+  tab.close()
+}
+
 // ## The tests
 
 type Steps = List<Step> where it.size <= 12
@@ -261,11 +285,24 @@ test "the server agrees with a plain model" (opening: [Prediction; 9], steps: St
       }
     }
 
-    for step in steps {
-      pair.step(step)
-      pair.compare(if step is :act(who, _) { who } else { pair.model.chair })
+    for step in steps { pair.step(step) }
+    pair.compare_ballots()
+  })
+}
+
+test "the server and the page agree with the model on a long walk" (seed: Seed)
+    with scenarios, test_tabs {
+  set_time_limit(5m)
+  play(() => {
+    var pair = begin(board_size(seed))
+    for steps in walk(pair.model, seed).chunks(12) {
+      for step in steps { pair.step(step) }
+      pair.compare_overview(pair.model.chair)
     }
 
+    kill()
+    start([])
+    pair.compare(admin)
     pair.compare_ballots()
   })
 }

@@ -272,3 +272,22 @@ pub fn Model.owed(self, who: Int) -> List<(Int, Int)> {
     ((cause, inspection)) => @may_vote(who, inspection) and @vote(cause, inspection, who) is none
   )
 }
+
+// The most pairs that the inspection would gain if the whole board took a side that has a vote.
+pub fn Model.at_stake(self, cause: Int, inspection: Int) -> Int {
+  gains = Prediction.all.filter(side => @backers(cause, inspection, side) > 0).map(side => {
+    var settled = copy self
+    for voter in @board { _ = settled.cast(cause, inspection, voter, side) }
+    settled.pairs(inspection) - @pairs(inspection)
+  })
+
+  gains.max() else 0
+}
+
+// The pairs of surviving causes that no remaining inspection separates.
+pub fn Model.blind_spots(self) -> List<(Int, Int)> {
+  left = @surviving()
+  left.flat_map(a => left.filter(b => a < b).map(b => (a, b))).filter(((a, b)) => {
+    not @to_do().any(it => @separates(it, a, b) or @separates(it, b, a))
+  })
+}

@@ -1,0 +1,154 @@
+// Long runs of steps for agreement.tests. Generated lists are short, and most of their steps are
+// refused, so these go by the model to pick ones that are likely to make a difference.
+import random
+import ../share/terms { Kind, Outcome, Prediction }
+import ./model { Action, Model, Name, Number, Person, admin }
+
+// Single votes would seldom add up to two-thirds, so members also vote in blocs.
+pub type Step =
+  | act(who: Person, action: Action)
+  | lead(action: Action)
+  | bloc(cause: Number, inspection: Number, prediction: Prediction?, voters: [Bool; 8])
+
+// Who does what in this step, in order.
+pub fn Step.acts(self, chair: Int) -> List<(Int, Action)> {
+  match self {
+    :act(who, action) => [(who, action)]
+    :lead(action) => [(chair, action)]
+    :bloc(cause, inspection, prediction, voters) => everyone
+      .filter(who => voters[who])
+      .map(who => (who, Action.vote(cause, inspection, prediction)))
+  }
+}
+
+const everyone = [0, 1, 2, 3, 4, 5, 6, admin]
+
+// Each walk takes the server a second or two.
+const seeds = 48
+const length = 120
+
+pub type Seed = Int where 0 <= it < seeds
+
+// How many are on the board at the start.
+pub fn board_size(seed: Seed) -> Int { 2 + seed % 7 }
+
+pub fn walk(start: Model, seed: Seed) -> List<Step> {
+  var dice = Dice { source: random.new(seed) }, model = copy start, steps = List<Step>()
+  for index in 0..length {
+    // As in a real investigation, much of the voting comes before the first finding.
+    step = if index < length / 5 { dice.bloc(model) } else { dice.step(model) }
+    follow(edit model, step)
+    steps.push(step)
+  }
+
+  steps
+}
+
+fn follow(edit model: Model, step: Step) {
+  for (who, action) in step.acts(model.chair) {
+    if model.allows(who, action) { model.apply(who, action) }
+  }
+}
+
+type Dice { source: random.Rng }
+
+fn Dice.one_in(edit self, odds: Int) -> Bool { @source.below(odds) == 0 }
+
+fn Dice.pick<T: Copy>(edit self, choices: [T]) -> T { choices[@source.below(choices.size)] }
+
+// It's usually one that's listed.
+fn Dice.number(edit self, model: Model, kind: Kind) -> Number {
+  listed = model.numbers(kind).filter_map(it => Number.of(it))
+  if listed.is_empty() or @one_in(8) { 1 + @source.below(6) } else { @pick(listed) }
+}
+
+fn Dice.step(edit self, model: Model) -> Step {
+  if model.is_concluded and @one_in(4) { return :lead(:reopen) }
+  if @one_in(50) {
+    leaver = Person(@pick(model.board))
+    return :act(leaver, :unseat(leaver))
+  }
+
+  if @one_in(2) { return @bloc(model) }
+  action = @action(model)
+  if @one_in(2) { :lead(action) } else { :act(@pick(everyone), action) }
+}
+
+// The whole board, or about half of it.
+fn Dice.bloc(edit self, model: Model) -> Step {
+  var voters = [false; 8]
+  is_unanimous = @one_in(2)
+  for who in model.board { voters[who] = is_unanimous or @one_in(2) }
+  prediction: Prediction = @pick([:positive, :negative, :positive, :negative, :neither])
+  :bloc(@number(model, :cause), @number(model, :inspection), prediction, voters)
+}
+
+fn Dice.action(edit self, model: Model) -> Action {
+  (kind, member) = (@pick(Kind.all), @pick(everyone))
+  (cause, inspection) = (@number(model, :cause), @number(model, :inspection))
+  @pick<Action>([
+    :list(kind, @pick(Name.all)),
+    :list(kind, @pick(Name.all)),
+    :reword(kind, @number(model, kind), @pick(Name.all)),
+    :remove(kind, @number(model, kind)),
+    :remove(kind, Number.of(model.numbers(kind).last() else 1) else 1),
+    :vote(cause, inspection, @pick(Prediction.all)),
+    :vote(cause, inspection, none),
+    :explain(cause, inspection),
+    :find(inspection, @pick(Outcome.all)),
+    :find(inspection, @pick([Outcome.positive, :negative])),
+    :correct(inspection, @pick(Outcome.all)),
+    :set_aside(inspection),
+    :bring_back(inspection),
+    :seat(member),
+    :seat(@pick(everyone)),
+    :unseat(member),
+    :hand_over(member),
+    :conclude,
+    :reopen,
+  ])
+}
+
+// Those of the harder cases that the model is in.
+fn hard_cases(model: Model) -> List<Text> {
+  stakes = model.disputes().map(it => model.at_stake(it.0, it.1))
+  cases: List<(Text, Bool)> = [
+    ("a cause is ruled out", model.surviving().size < model.numbers(:cause).size),
+    (
+      "a finding was corrected",
+      model.findings.any((_, it) => it.outcomes.first() != it.outcomes.last()),
+    ),
+    (
+      "the board has changed since a finding",
+      model.findings.any((_, it) => it.board != model.board),
+    ),
+    ("a voter has left", model.votes.any(it => not model.board.has(it.voter))),
+    ("recommendations tie", model.recommended().size > 1),
+    ("a later dispute has more at stake", stakes != stakes.sorted().reversed()),
+    ("a listing was removed", model.listings.size < model.ever_listed.size),
+    ("an inspection is set aside", not model.set_aside.is_empty()),
+    ("the chair has changed", model.chair != 0),
+    ("it's concluded", model.is_concluded),
+  ]
+  cases.filter(it => it.1).map(it => it.0)
+}
+
+// Otherwise a slip in the odds above could leave the comparison with little to compare.
+test "several of the walks reach each of the harder cases" {
+  var walks_reaching = Map<Text, Int>()
+  for seed in 0..seeds {
+    var model = Model { board: everyone[..board_size(seed)] }, reached = Set<Text>()
+    for kind in Kind.all {
+      for title in Name.all[..3] { model.apply(0, :list(kind, title)) }
+    }
+
+    for step in walk(model, seed) {
+      follow(edit model, step)
+      for case in hard_cases(model) { reached.add(case) }
+    }
+
+    for case in reached { walks_reaching.get_or_insert(case, 0) += 1 }
+  }
+
+  expect walks_reaching.size == 10 and walks_reaching.all((_, walks) => walks >= 5)
+}
