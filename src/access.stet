@@ -51,7 +51,9 @@ pub fn viewer(db: State, user: User, investigation_id: Str) -> Viewer {
 
 // A Viewer for each investigation that the user may see, newest first.
 pub fn all_viewers(db: State, user: User) -> List<Viewer> {
-  claim every found in result { found.is_up_to_date(db) }
+  claim every found in result {
+    found.is_up_to_date(db) and brief.may_see(db, found.investigation_id, user)
+  }
 
   db.investigations.all()
     .reversed()

@@ -4,6 +4,7 @@ import server/backend { Tx, User }
 import server/members
 import ./access
 import ./account
+import ./brief
 import ./matrix
 import ./polls
 import ./record
@@ -22,6 +23,8 @@ pub data Seats { seats: List<Seat>, votes_needed: Int }
 
 // The chair comes first, and then the rest in the order that they were seated.
 export query seats(user: User, db: State, id: Text) -> Seats {
+  claim succeeds == brief.may_see(db, id, user)
+
   viewer = access.viewer(db, user, id)
   worked_out = matrix.work_out(db, viewer)
   var found = List<Seat>()

@@ -1,8 +1,15 @@
 // What the brief's terms mean, in terms of the saved rows. Nothing here runs. The claims in
 // access.stet and matrix.stet go by it, so it mustn't call the code that they're about.
+import server/backend { User }
 import server/private_rows
 import ../share/terms { Kind, Outcome, Prediction }
+import ./roles { Role }
 import ./state { State }
+
+pub spec fn may_see(db: State, id: Str, user: User) -> Bool {
+  db.investigations.row(id) is some(investigation)
+    and (investigation.board.has(user.id) or user.role >= Role.admin.rank())
+}
 
 pub spec fn is_listed(db: State, id: Str, kind: Kind, number: Int) -> Bool {
   db.listings.row((id, kind.letter, number)) is not none

@@ -5,6 +5,7 @@ import server/backend { Tx, User }
 import server/private_rows { Private }
 import ./access
 import ./account
+import ./brief
 import ./listings { Item }
 import ./matrix
 import ./record
@@ -14,6 +15,8 @@ import ./state { State }
 pub data Concluded { summary: Text, author: Text, at: Moment }
 
 export query get(user: User, db: State, id: Text) -> Concluded? {
+  claim succeeds == brief.may_see(db, id, user)
+
   Conclusion { summary, author, at } = try access.viewer(db, user, id).conclusion(db)
   Concluded { summary, author: account.name_of(db, author), at }
 }

@@ -4,6 +4,7 @@ import server/backend { Staff, Tx, User }
 import ./access
 import ./access { Viewer }
 import ./account
+import ./brief
 import ./matrix
 import ./record
 import ./rows { Investigation, Wording }
@@ -24,6 +25,10 @@ pub data Summary {
 
 // Those that are still open come first.
 export query list(user: User, db: State) -> List<Summary> {
+  claim if succeeds {
+    every it in result { brief.may_see(db, it.id, user) }
+  }
+
   access.all_viewers(db, user).map(viewer => summary(db, viewer)).sorted_by(it => it.is_concluded)
 }
 
@@ -68,6 +73,8 @@ pub data Heading {
 }
 
 export query heading(user: User, db: State, id: Text) -> Heading {
+  claim succeeds == brief.may_see(db, id, user)
+
   viewer = access.viewer(db, user, id)
   Heading {
     wording: viewer.investigation.wording,

@@ -100,6 +100,7 @@ spec fn Cell.follows_from(self, db: State, id: Str) -> Bool {
 // ## Working it out
 
 export query get(user: User, db: State, id: Text) -> Matrix {
+  claim succeeds == brief.may_see(db, id, user)
   claim if succeeds { result.follows_from(db, id) }
 
   work_out(db, access.viewer(db, user, id))

@@ -4,6 +4,7 @@ import server/backend { Tx, User }
 import server/private_rows { Private }
 import ./access
 import ./account
+import ./brief
 import ./rows { Entry, Topic }
 import ./state { State }
 
@@ -18,6 +19,8 @@ pub Line is fields.Fields
 
 // The oldest entry comes first.
 export query lines(user: User, db: State, id: Text) -> List<Line> {
+  claim succeeds == brief.may_see(db, id, user)
+
   var found = List<Line>()
   for index, entry in access.viewer(db, user, id).record(db) {
     author = account.name_of(db, entry.author)

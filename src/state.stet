@@ -113,10 +113,11 @@ pub State is saved_state.Stored {
       record: _,
     } = after
 
-    tx.guard_rule(
+    named_by_staff = tx.keeps_rule(
       "only staff can set someone else's name",
       rules.only_staff_name_others(before, after, tx),
     )
+    proved require named_by_staff
 
     opened_by_staff = tx.keeps_rule(
       "only staff open an investigation, and they chair it",

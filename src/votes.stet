@@ -92,6 +92,7 @@ pub data Ballot {
 }
 
 export query ballots(user: User, db: State, id: Text, cause: Int, inspection: Int) -> List<Ballot> {
+  claim succeeds == brief.may_see(db, id, user)
   claim if succeeds {
     result.map(it => it.voter_id) == brief.board_for(db, id, inspection)
       and result.map(it => it.prediction) == brief.seats(db, id, cause, inspection)
