@@ -58,7 +58,7 @@ fn Pair.act(edit self, who: Int, action: Action) {
     expect (action, status) == (action, 200)
     @model.apply(who, action)
   } else if @model.may_see(who) {
-    expect status is 400..=499
+    expect status is 400 | 403 | 404
   } else {
     expect status == 404
   }

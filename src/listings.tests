@@ -1,3 +1,4 @@
+import tasks
 import test_tabs { css }
 import server/scenarios
 import ./account { signed_in }
@@ -81,11 +82,29 @@ test "a cause isn't removed from a screen that shows its old wording" {
   })
 }
 
-test "an investigation has room for 50 causes" {
+test "an investigation has room for 50 causes and 50 inspections" {
   play(() => {
     review = convene(["ann"])
-    for number in 1..=50 { review.list(:cause, ["Cause {number}"]) }
-    expect review.list(:cause, ["One more"]) fails e
-      and e.message == "An investigation can have up to 50 causes."
+    for kind in Kind.all {
+      for number in 1..=50 { review.list(kind, ["Number {number}"]) }
+      expect review.list(kind, ["One more"]) fails e
+        and e.message == "An investigation can have up to 50 {kind.name}s."
+    }
+  })
+}
+
+test "causes that are listed at the same time get their own numbers and titles" {
+  play(() => {
+    review = convene(["ann", "bo", "cy"])
+    titles: [Str] = ["Oil loss", "Fatigue", "Oil loss"]
+    statuses = simulate(only: [], () => tasks.map_index(3, i => {
+      adding = Server.listings.add(review.id, :cause, Wording { title: titles[i] })
+      review.members[i].post_call(adding).status()
+    }))
+
+    expect statuses[1] == 200 and [statuses[0], statuses[2]].sorted() == [200, 400]
+    items = review.matrix().causes.map(it => it.listed.item)
+    expect items.map(it => it.number) == [1, 2]
+    expect items.map(it => Text(it.wording.title)).sorted() == ["Fatigue", "Oil loss"]
   })
 }

@@ -1,9 +1,11 @@
+import tasks
 import server/scenarios { anonymous, kill, start }
 import ./account { joined, signed_in }
 import ./main { play }
 import ./review { Review, convene }
 import ./rows { Wording }
 import ./board
+import ./listings
 
 with scenarios
 
@@ -108,5 +110,28 @@ test "an old vote that's sent again after a restart doesn't undo a newer one" {
     start([])
     same_call.send(voting)
     expect ballots_of(review) == ["ann negative", "bo none", "cy none"]
+  })
+}
+
+test "if a vote races the removal of its cause or its voter, just one of the two happens" {
+  play(() => {
+    review = small_review()
+    (id, cause, is_cause_removed) = (review.id, review.seen(:cause, 1), each(true, false))
+    voting = Server.votes.cast(id, review.question(1, 1), :positive)
+    succeeded = simulate(only: [], () => tasks.map_index(2, i => {
+      reply = if i == 0 {
+        review.members[1].post_call(voting)
+      } else if is_cause_removed {
+        review.chair().post_call(Server.listings.remove(id, cause))
+      } else {
+        review.chair().post_call(Server.board.unseat(id, review.ids[1]))
+      }
+
+      expect reply.status() is 200 | 403 | 404
+      reply.status() == 200
+    }))
+
+    expect succeeded[0] != succeeded[1]
+    expect ballots_of(review).has("bo positive") == succeeded[0]
   })
 }
