@@ -49,6 +49,18 @@ test "the same cause isn't listed twice, however it's capitalized" {
   })
 }
 
+test "a listing's own title doesn't stand in the way of rewording it" {
+  play(() => {
+    review = convene(["ann"])
+    review.list(:cause, ["Oil loss"])
+    wording =
+      each(Wording { title: "Oil loss", detail: "At the pinion" }, Wording { title: "Oil Loss" })
+    change = Edit.of(Wording { title: "Oil loss" }, wording)
+    _ = review.chair().send(Server.listings.reword(review.id, :cause, 1, change))
+    expect review.item(:cause, 1).wording == wording
+  })
+}
+
 test "only its author or the chair changes a listing, and an admin needs a seat to add one" {
   play(() => {
     review = convene(["ann", "bo", "cy"])
