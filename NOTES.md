@@ -31,17 +31,25 @@
 | The chair | Also reword or remove anyone's, edit the description, seat people, hand over the chair, and do what rule 12 lists |
 | An admin | Read every investigation, and change its board or chair, as when someone has left. An admin has no vote without a seat |
 
+### What the board can rely on later
+14. A vote is on a cause and an inspection that are listed, and a number is never used again.
+15. An inspection that's set aside takes no vote, finding or rewording until the chair brings it back.
+16. Only its finding locks an inspection, and the last correction of that finding stands.
+17. A vote that's changed or taken back goes on the record, as does each change to a board, a cause, an inspection, a finding or a conclusion.
+18. An entry, a finding or a conclusion names who made it, and when. A vote has the time that it was cast or last changed.
+
 ## Other rules
 - A prediction is *agreed* when two-thirds back it, *disputed* when it isn't agreed and its votes differ, and otherwise *awaiting votes*.
 - A finding is positive, negative or inconclusive. An inconclusive one locks the votes and rules nothing out. To try again, list a new inspection.
 - A cause that's listed after a finding has no votes on it, so that finding can't rule it out.
 - Inspections that separate equally many pairs are all recommended. None is recommended if none separates a pair, or once the investigation is concluded.
-- An inspection that's set aside takes no votes, finding or rewording, and isn't recommended, until the chair brings it back.
+- An inspection that's set aside isn't recommended until the chair brings it back.
 - The votes of someone who has left the board don't count on inspections that are still to be done. They count again if that person is seated again.
 - A conclusion is the chair's summary, shown with whichever causes survive. It can't pick one of them. The board can still be changed afterward, so that there's always someone who can reopen it.
 - Only someone who can sign in is seated or made chair. A member whose account is later disabled still counts as part of the board until they're taken off it.
-- A member is asked for their vote, and a dispute is listed, only for a surviving cause and an inspection that's still to be done.
+- A member is asked for their vote, and a dispute is listed, only for a surviving cause and an inspection that's still to be done. A conclusion leaves the disputes listed.
+- Disputes are listed by how many more pairs their inspection would separate if the board settled on a side that has a vote, with the most first.
 - A vote may have a reason, which goes when the vote is changed.
-- Causes are numbered C1, C2 and so on, and inspections I1, I2. A number is never used again.
+- Causes are numbered C1, C2 and so on, and inspections I1, I2.
 - Whoever may seat people on a board sees every account's name and email address, to tell namesakes apart.
 - An investigation has up to 50 causes and 50 inspections, and no two of a kind have the same title.

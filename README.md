@@ -13,34 +13,56 @@ Open http://127.0.0.1:8081, sign in as that admin, and open an investigation. Ot
     stet release        # writes the server, with the page in it, to out/
 
 ## What's proved
-For any votes and findings (src/polls.stet and src/reasoning.stet):
-- A prediction is agreed exactly when two-thirds of the board back it, counting those who haven't voted. Otherwise it's disputed exactly when two votes differ.
-- A cause is ruled out exactly when a finding contradicts an agreed prediction. A finding never rules out a cause if more than a third of the board voted that the cause would give that finding.
-- An inspection's score is the number of pairs of causes that are agreed to predict opposite findings, and a positive or a negative finding rules out just one cause of each such pair.
-- The recommended inspections are exactly those still to be done that have the highest score, if that's above zero.
+**The board's answers follow from the saved rows,** whatever those are. src/brief.stet defines the terms, and the claim is on the query `matrix.get`, from which the screens are drawn.
+- It has every listed cause and inspection just once, with a cell for each pair.
+- A cell counts the votes of the board that the finding locked, or until there's a finding, of today's board. The ballots that are shown for it are those same votes.
+- A prediction is agreed exactly when two-thirds of that board back it, counting those who haven't voted. Otherwise it's disputed exactly when two votes differ.
+- An inspection's last entry stands, whether that's its finding or a correction. A cause is ruled out exactly when such an entry contradicts an agreed prediction.
+- A prediction is still disputed exactly when it's disputed, its cause survives and its inspection is still to be done. The overview's list has just those, once each, in order of the figure for what's at stake (site/src/stakes.stet). That figure is only tested.
+- An inspection's score is the number of pairs of surviving causes that are agreed to predict opposite findings. The recommended ones are exactly those still to be done that have the highest score, if that's above zero and the investigation isn't concluded.
 
-For every mutation, including any that's added later (src/state.stet and src/rules.stet):
-- A finding locks its inspection, with the board as it then is. After that, no vote on the inspection is added, changed or removed. No finding or lock is ever edited or removed.
-- Only a board member votes, and only in their own name. What has votes or a finding isn't reworded or removed.
-- Only the chair enters or corrects a finding, sets an inspection aside, concludes or reopens. A concluded investigation takes no cause, inspection, vote or finding.
-- Only the chair or an admin changes who else is on the board, and only an admin removes someone else who has voted.
-- Each change to a board, a cause, an inspection, a finding or a conclusion adds an entry to the record, and no entry is edited or removed.
+**Three harms can't happen.**
+- Once a finding is in, no change alters that inspection's board, or anyone's vote on it.
+- A finding never rules out a cause if more than a third of the board voted that the cause would give that finding.
+- A positive or a negative finding rules out just one cause of each pair that its inspection was said to separate.
 
-Looking inside a saved vote, finding, conclusion or record entry takes a check that's proved to pass only for that investigation's board and for admins.
+**Every mutation keeps these rules,** including any that's added later (src/state.stet and src/rules.stet). They're also checked on every change.
+- A finding locks its inspection, with the board as it then is, and nothing else locks one. After that, no vote on the inspection is added, changed, explained or removed. No finding or lock is ever edited or removed, and a correction goes after what it corrects.
+- Only a board member votes, only in their own name, and only on a cause and an inspection that are listed. What has votes or a finding isn't reworded or removed, and a number is never used again.
+- Only the chair enters or corrects a finding, sets an inspection aside, concludes or reopens. An inspection that's set aside takes no vote, finding or rewording. A concluded investigation takes no cause, inspection, vote or finding.
+- Only staff open an investigation. Only the chair or an admin changes who else is on the board, and only an admin removes someone else who has voted.
+- Each change to a board, a cause, an inspection, a finding or a conclusion adds an entry to the record, and so does a vote that's changed or taken back. No entry is edited or removed.
+- An entry, a finding and a conclusion each name the person who made the change, and its time. A vote has the time that it was cast or last changed.
+
+**A call that succeeds saves what was asked for,** in three cases. A vote is the caller's prediction, and changes no other vote. A finding or a correction is then the entry that stands.
+
+**Only an investigation's board and admins get an answer** about its matrix, ballots, board, heading, record or conclusion, and they're never refused one. The list of investigations has none that the caller may not see. Looking inside a saved vote, finding, conclusion or record entry takes that same check, except in the rules, which send nothing back.
+
+### Where the proofs stop
+- They end at the values that a query returns, or for the disputes, at the list that the page makes of those. Sending and drawing them are only tested.
+- They trust Stet's store and its sign-in, and say nothing of a call that panics.
+- The rules are about this build's changes. Nothing checks the rows that another release saved, or that come from a backup.
+- That the chair is on the board is checked whenever an investigation is built, changed or read from disk.
 
 ## What's only tested
-- That the right votes, board and finding are gathered for those functions. src/model.tests compares the whole server with a plain model.
-- That each query makes the access check for the person who's really asking, and that outsiders can't read titles, causes or inspections (src/access.tests).
-- That allowed actions succeed and save what was asked for, what the record's entries say, and that a changed vote gets one.
-- Races, lost replies, restarts and crashes.
-- Everything on the page, including the order of disputes and the pairs that no inspection separates.
+src/agreement.tests compares the server with a plain model of NOTES.md, after generated steps and on long walks by up to eight people. It covers:
+- That each allowed action succeeds, and that the rest are refused.
+- The titles and names beside the proved answers, what each person is offered, the votes that they owe, and the figures in the list of investigations.
+- What the record's entries say.
+- On the overview, what's at stake in each dispute, and the pairs that no inspection separates.
+
+Other tests cover:
+- That an outsider learns nothing from a refusal or from any other route (src/access.tests). A query that's added later could show titles, causes or inspections with no check, and only that test would notice.
+- Accounts, invitations and their withdrawal, and the limit of 50 of a kind.
+- Races, lost replies, restarts and crashes. Each race is tried in only 9 to 20 orders.
+- The rest of the page.
 
 Admins can read every investigation, and can demote or disable each other. Votes aren't anonymous within a board.
 
 ## Where things are
-- src/ is the server. Start at rows.stet and state.stet for the data, access.stet for who may do what, and reasoning.stet for what follows from the votes. matrix.stet joins those up for the page.
+- src/ is the server. Start at rows.stet and state.stet for the data, access.stet for who may do what, and reasoning.stet for what follows from the votes. matrix.stet joins those up for the page. brief.stet and src/proofs/ are only for the prover, which keeps its longer searches in proofs/.
 - site/ is the page, which starts in site/src/app.stet. share/ has what both sides use.
-- The .tests files are the tests. review.tests and gearbox.tests set up their boards.
+- The .tests files are the tests. review.tests and gearbox.tests set up their boards, model.tests is the plain model, and walks.tests picks its steps.
 
 The page uses Stet's look, data table, dialogs, menus, toasts, combobox, avatars and icons. It leaves out widgets/tabs, since an investigation's sections are links with addresses of their own, and widgets/relative_time, since a board needs the exact time of a vote or a finding.
 

@@ -216,6 +216,8 @@ pub fn Viewer.findings(self, db: State, inspection: Int) -> List<Finding> {
   }
 
   rows = db.findings.all().under((@investigation_id, inspection)).to_list()
+
+  // The walk gives just the inspection's entries, and gives them in order.
   prove every row in rows {
     brief.entry(db, @investigation_id, inspection, row.0.2) == row.1.read(@reader)?.outcome
   }
@@ -230,7 +232,7 @@ pub fn Viewer.findings(self, db: State, inspection: Int) -> List<Finding> {
   }
 
   var found = List<Finding>()
-  spec var last = -1
+  spec var last = -1  // the position of the last row that could be read
   for at, (_, stored) in rows {
     invariant -1 <= last < at and found.is_empty() == (last == -1)
     invariant if found.last() is some(finding) {
