@@ -8,6 +8,7 @@ import ./account { joined, signed_in }
 import ./main { play }
 import ./people { invited, yet_to_accept }
 import ./review { Review, convene }
+import ./roles { Role }
 import ./rows { Wording }
 import ./investigations
 import ./board
@@ -89,7 +90,8 @@ fn set_up_users(name: Str) -> Customer {
   (member, member_id) = invited("member-{name}")
   (leaver, leaver_id) = invited("left-{name}", :staff)
   (clerk, clerk_id) = invited("clerk-{name}", :staff)
-  _ = yet_to_accept("guest-{name}")
+  (guest_id, _) = yet_to_accept("guest-{name}")
+  for role in [Role.staff, :member] { admin.send(Server.people.set_role(guest_id, role)) }
   clerk.send(Server.people.withdraw(yet_to_accept("unwanted-{name}").0))
 
   id = clerk.send(Server.investigations.open(Wording { title: "Gearbox of {name}" }))
