@@ -49,6 +49,15 @@ test "the same cause isn't listed twice, however it's capitalized" {
   })
 }
 
+test "the same cause isn't listed twice by typing two spaces for one" {
+  play(() => {
+    review = convene(["ann"])
+    review.list(:cause, ["Oil loss"])
+    expect review.list(:cause, ["Oil  loss"]) fails e
+      and e.message == "That's already listed, as C1."
+  })
+}
+
 test "a listing's own title doesn't stand in the way of rewording it" {
   play(() => {
     review = convene(["ann"])
