@@ -58,6 +58,68 @@ test "the same cause isn't listed twice by typing two spaces for one" {
   })
 }
 
+// Titles are built from these. A reader sees the words and where they break, and nothing else.
+type Word = oil | loss | oilloss
+
+table Gap  | text: Str {
+  space    | " "
+  spaces   | "   "
+  tab      | "\t"
+  line     | "\r\n"
+  no_break | "\u{a0}"
+  thin     | "\u{2009} "
+}
+
+// What text that's pasted from a document brings with it.
+table Unseen     | text: Str {
+  nothing        | ""
+  soft_hyphen    | "\u{ad}"
+  zero_width     | "\u{200b}"
+  direction_mark | "\u{200e}"
+  word_joiner    | "\u{2060}"
+}
+
+data Typed { word: Word, is_capitals: Bool, unseen: Unseen, gap: Gap }
+
+type Typing = List<Typed> where 1 <= it.size <= 3
+
+fn title_of(typing: Typing) -> Text {
+  typing
+    .map(it => {
+      word = if it.is_capitals { it.word.name.upper_ascii() } else { Text(it.word.name) }
+      "{word[..1]}{it.unseen.text}{word[1..]}{it.gap.text}{it.unseen.text}"
+    })
+    .join("")
+}
+
+test "two titles clash exactly when they have the same words" (
+  kind: Kind,
+  first: Typing,
+  second: Typing,
+) {
+  play(() => {
+    review = convene(["ann"])
+    words = first.map(it => it.word)
+    review.list(kind, [title_of(first), "Spare"])
+
+    // Two that are drawn separately seldom have the same words.
+    retyped = List.filled_by(words.size, i => Typed { ..second[i % second.size], word: words[i] })
+    for typing in [retyped, copy second] {
+      wording = Wording { title: title_of(typing) }
+      status = if typing.map(it => it.word) == words { 400 } else { 200 }
+      change = Edit.of(Wording { title: "Spare" }, wording)
+      rewording = review.chair().post_call(Server.listings.reword(review.id, kind, 2, change))
+      expect rewording.status() == status
+      if status == 200 {
+        review.chair().send(Server.listings.remove(review.id, review.seen(kind, 2)))
+      }
+
+      expect review.chair().post_call(Server.listings.add(review.id, kind, wording)).status()
+        == status
+    }
+  })
+}
+
 test "a listing's own title doesn't stand in the way of rewording it" {
   play(() => {
     review = convene(["ann"])
