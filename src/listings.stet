@@ -82,12 +82,22 @@ export mutation remove(edit db: State, edit tx: Tx, id: Text, seen: Seen<Item>) 
 
 // A cause that was listed twice would count twice in each inspection's pairs.
 fn check_title_is_free(db: State, viewer: Viewer, item: Item) {
-  title = unicode.name_key(item.wording.title)
+  title = title_key(item.wording.title)
   for number, listing in viewer.listings(db, item.kind) {
-    if number != item.number and unicode.name_key(listing.wording.title) == title {
+    if number != item.number and title_key(listing.wording.title) == title {
       fail calls.invalid("That's already listed, as {item.kind.label(number)}.")
     }
   }
+}
+
+// The page draws any run of spaces as one, and some characters not at all.
+fn title_key(title: Str) -> Text {
+  var visible = ""
+  for character in title.chars {
+    if not unicode.is_default_ignorable(character) { visible.push_char(character) }
+  }
+
+  unicode.name_key(unicode.words(visible).join(" "))
 }
 
 table topic(kind: Kind) -> Topic {
