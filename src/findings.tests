@@ -193,6 +193,18 @@ test "the chair sees what each finding would rule out, enters one, and corrects 
   })
 }
 
+test "the chair isn't told to wait for votes on a cause that's ruled out" with test_tabs {
+  play(() => {
+    review = split_review()
+    review.find(1, :positive)
+    for cause, seats in ["+++", "...", "--."] { review.vote(cause + 1, 2, seats) }
+    tab = review.open(0, "/inspections/2")
+    tab.click("Enter finding")
+    expect tab.texts(css(".alert"))
+      == ["This locks the votes on this inspection for good. The board has 1 vote still to cast."]
+  })
+}
+
 test "a vote that's overtaken by the finding is refused, and the voter is told" with test_tabs {
   play(() => {
     review = split_review()
