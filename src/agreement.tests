@@ -3,7 +3,7 @@
 import calls { Edit, Seen }
 import test_tabs { css }
 import server/scenarios { kill, start }
-import ../share/terms { Kind, Prediction }
+import ../share/terms { Kind, Outcome, Prediction }
 import ./account { signed_in }
 import ./board
 import ./conclusions
@@ -12,7 +12,7 @@ import ./investigations
 import ./listings { Item }
 import ./main { play }
 import ./matrix { Cell, Inspection, Tally }
-import ./model { Action, Model, admin, names }
+import ./model { Action, Model, Number, admin, names }
 import ./people { id_of, invited }
 import ./reasoning { Stage }
 import ./record
@@ -238,7 +238,7 @@ fn Pair.compare_ballots(self) {
   }
 }
 
-// ## What the overview shows one person
+// ## What the page shows one person
 
 fn Pair.compare_overview(self, who: Int) {
   (tab, model) = (@review.open(who), @model)
@@ -264,6 +264,34 @@ fn Pair.compare_overview(self, who: Int) {
     sentence = tab.texts(css(".blind-spots")).join("")
     expect sentence.split_text(" from ").list().size == blind_spots.size + 1
     expect blind_spots.all(it => sentence.contains(it))
+  }
+
+  tab.close()
+}
+
+// The chair goes by this dialog in deciding whether to lock the votes.
+fn Pair.compare_finding_dialog(self) {
+  model = @model
+  inspection = model.to_do().filter_map(it => Number.of(it)).last() else return
+  if model.is_concluded { return }
+  tab = @review.open(model.chair, "/inspections/{inspection}")
+  tab.click("Enter finding")
+
+  owed = model.board.sum(who => model.owed(who).count(it => it.1 == inspection))
+  warning = if owed == 0 {
+    ""
+  } else {
+    " The board has {owed.with_noun("vote", "votes")} still to cast."
+  }
+
+  expect tab.texts(css(".alert")) == ["This locks the votes on this inspection for good.{warning}"]
+
+  hints = tab.texts(css(".outcome span"))
+  for index, outcome in Outcome.all {
+    var found = copy model
+    found.apply(model.chair, :find(inspection, outcome))
+    expect model.numbers(:cause).filter(it => hints[index].contains("C{it}"))
+      == model.surviving().filter(it => not found.surviving().has(it))
   }
 
   tab.close()
@@ -298,6 +326,7 @@ test "the server and the page agree with the model on a long walk" (seed: Seed)
     for steps in walk(pair.model, seed).chunks(12) {
       for step in steps { pair.step(step) }
       pair.compare_overview(pair.model.chair)
+      pair.compare_finding_dialog()
     }
 
     kill()
