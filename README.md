@@ -50,6 +50,7 @@ src/agreement.tests compares the server with a plain model of NOTES.md, after ge
 - The titles and names beside the proved answers, what each person is offered, the votes that they owe, and the figures in the list of investigations.
 - What the record's entries say.
 - On the overview, what's at stake in each dispute, and the pairs that no inspection separates.
+- What the chair is told before entering a finding: the votes still to cast, and what each finding would rule out.
 
 Other tests cover:
 - That an outsider learns nothing from a refusal or from any other route (src/access.tests). A query that's added later could show titles, causes or inspections with no check, and only that test would notice.

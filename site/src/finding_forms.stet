@@ -8,10 +8,12 @@ import ../../src/findings
 import ../../src/matrix { Inspection }
 import ./tallies
 
-pub view EnterFinding(id: Str, inspection: Inspection) {
+pub view EnterFinding(id: Str, inspection: Inspection, surviving: List<Int>) {
   live item = inspection.listed.item
   live decision = calls.deciding_on(@item)
-  live missing = inspection.cells.sum(cell => tallies.not_voted(cell.tally))
+  live missing = inspection.cells
+    .filter(cell => surviving.has(cell.cause))
+    .sum(cell => tallies.not_voted(cell.tally))
   var is_open = false
 
   <button class="primary" on.click={@is_open = true}>

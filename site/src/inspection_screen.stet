@@ -23,7 +23,12 @@ view InspectionScreen(
   live matrix = await Server.matrix.get(id)
 
   if lookup.inspection(@matrix, number) is some(inspection) {
-    <InspectionHeader id={id} inspection={inspection} may_lead={@heading.may_lead}/>
+    <InspectionHeader
+      id={id}
+      matrix={@matrix}
+      inspection={inspection}
+      may_lead={@heading.may_lead}
+    />
     if not inspection.findings.is_empty() { <Findings entries={inspection.findings}/> }
     <Predictions id={id} matrix={@matrix} inspection={inspection}/>
   } else {
@@ -31,7 +36,7 @@ view InspectionScreen(
   }
 }
 
-view InspectionHeader(id: Str, inspection: Inspection, may_lead: Bool) {
+view InspectionHeader(id: Str, matrix: Matrix, inspection: Inspection, may_lead: Bool) {
   live item = inspection.listed.item
 
   <header>
@@ -40,18 +45,20 @@ view InspectionHeader(id: Str, inspection: Inspection, may_lead: Bool) {
       if not @item.wording.detail.is_blank() { <p class="prose">{@item.wording.detail}</p> }
     </hgroup>
     if inspection.listed.may_change { <ChangeMenu id={id} item={@item}/> }
-    if may_lead { <ChairButtons id={id} inspection={inspection}/> }
+    if may_lead {
+      <ChairButtons id={id} matrix={matrix} inspection={inspection}/>
+    }
   </header>
   if inspection.why_set_aside is some(reason) {
     <p class="alert">"The chair has set this inspection aside: {reason}"</p>
   }
 }
 
-view ChairButtons(id: Str, inspection: Inspection) {
+view ChairButtons(id: Str, matrix: Matrix, inspection: Inspection) {
   match inspection.stage {
     :pending => {
       <SetAside id={id} item={inspection.listed.item}/>
-      <EnterFinding id={id} inspection={inspection}/>
+      <EnterFinding id={id} inspection={inspection} surviving={lookup.surviving(matrix)}/>
     }
     :set_aside => <button on.click={await Server.set_aside.bring_back(id, inspection.number)}>
       "Bring back"
