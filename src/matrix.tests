@@ -6,6 +6,7 @@ import ./gearbox { gearbox_review }
 import ./main { play }
 import ./review { convene }
 import ./record
+import ./votes
 
 with scenarios, test_tabs
 
@@ -84,6 +85,23 @@ test "a member gives a reason, which the board can read, and takes the vote back
 
     tab.click("Take back my vote")
     expect tab.texts(css(".ballots li:nth-child(3) > :last-child")) == ["No vote"]
+  })
+}
+
+test "a reason isn't put beside a vote that it wasn't written for" {
+  play(() => {
+    review = gearbox_review()
+    tab = review.open(0, "/predictions")
+    tab.click("C4 for I1: 3 positive, 2 negative")
+    tab.type("Your reason", "Debris would block a jet.")
+    tab.set_network(:late_request(5s))
+    tab.click("Save reason")
+    review.vote(4, 1, "-....")  // She changes her mind on another device.
+    wait(10s)
+
+    ballot = review.chair().send(Server.votes.ballots(review.id, 4, 1))[0]
+    expect (ballot.prediction, ballot.reason) == (:negative, "")
+    expect tab.value("Your reason") == "Debris would block a jet."
   })
 }
 
