@@ -123,7 +123,9 @@ fn investigate(review: Review, name: Str) {
   }
 
   for seats in ["--", "oo", "++"] { review.vote(2, 2, seats) }
-  _ = chair.send(Server.votes.explain(id, 2, 2, Edit.of("", "Reason of {name}")))
+  _ = chair.send(
+    Server.votes.explain(id, 2, 2, Seen.of(:positive), Edit.of("", "Reason of {name}"))
+  )
   for number in [1, 4] {
     chair.send(Server.set_aside.add(id, review.seen(:inspection, number), "No rig for {name}"))
   }

@@ -94,7 +94,8 @@ fn Pair.status_of(self, who: Int, action: Action) -> Int {
     }
     :explain(cause, inspection) => {
       change = Edit.of(@reason(cause, inspection, who), "Because")
-      client.post_call(Server.votes.explain(id, cause, inspection, change))
+      vote: Prediction = @model.vote(cause, inspection, who)?.prediction else :neither
+      client.post_call(Server.votes.explain(id, cause, inspection, Seen.of(vote), change))
     }
     :find(number, outcome) =>
       client.post_call(Server.findings.enter(id, Seen.of(@item(:inspection, number)), outcome, ""))

@@ -47,8 +47,9 @@ test "once the finding is in, no vote on it is cast, changed, explained or taken
     expect review.vote(3, 1, each("-..", ".+.", "..-")) fails e and e.message == locked
     expect bo.send(Server.votes.cast(id, review.question(2, 1), none)) fails e
       and e.message == locked
-    expect bo.send(Server.votes.explain(id, 2, 1, Edit.of("", "As I said"))) fails e
-      and e.message == locked
+    expect bo.send(
+      Server.votes.explain(id, 2, 1, Seen.of(:negative), Edit.of("", "As I said"))
+    ) fails e and e.message == locked
 
     review.list(:cause, ["Hindsight"])
     expect review.vote(4, 1, "-..") fails e and e.message == locked

@@ -65,14 +65,23 @@ fn second_thought(cause: Int, inspection: Int, was: Prediction, now: Prediction?
   }
 }
 
+// `seen_vote` is the vote that the reason was written for.
 export mutation explain(
   edit db: State,
   edit tx: Tx,
   id: Text,
   cause: Int,
   inspection: Int,
+  seen_vote: Seen<Prediction>,
   change: Edit<Note>,
 ) -> Note {
+  claim if succeeds {
+    brief.vote_of(old db, id, cause, inspection, tx.user_id) == some(seen_vote.value)
+      and brief.vote_of(db, id, cause, inspection, tx.user_id) == some(seen_vote.value)
+  }
+
+  claim db.votes.differs_only_at(old db.votes, (id, inspection, cause, tx.user_id))
+
   viewer = access.permit_voting(db, tx, id, inspection)
   vote = viewer.vote(db, cause, inspection, tx.user_id)
     else fail calls.invalid("Vote first, and then give your reason.")

@@ -27,7 +27,8 @@ test "a member has one vote, and second thoughts go on the record" {
   play(() => {
     review = small_review()
     review.vote(1, 1, "+-.")
-    _ = review.members[1].send(Server.votes.explain(review.id, 1, 1, Edit.of("", "Jets are clear")))
+    reason: Edit<Note> = Edit.of("", "Jets are clear")
+    _ = review.members[1].send(Server.votes.explain(review.id, 1, 1, Seen.of(:negative), reason))
     review.vote(1, 1, "+-.")
     expect ballots_of(review) == ["ann positive", "bo negative Jets are clear", "cy none"]
 
@@ -38,8 +39,8 @@ test "a member has one vote, and second thoughts go on the record" {
     review.chair().send(Server.votes.cast(review.id, review.question(1, 1), none))
     expect ballots_of(review) == ["ann none", "bo neither", "cy none"]
     expect review.last_entry() == "ann: Took back their vote of positive on C1 for I1."
-    expect review.chair()
-        .send(Server.votes.explain(review.id, 1, 1, Edit.of("", "Why not"))) fails e
+    explaining = Server.votes.explain(review.id, 1, 1, Seen.of(:positive), Edit.of("", "Why not"))
+    expect review.chair().send(explaining) fails e
       and e.message == "Vote first, and then give your reason."
   })
 }

@@ -6,6 +6,7 @@ import icons { Icon }
 import locale
 import widgets/dialog
 import widgets/toasts
+import ../../share/terms { Prediction }
 import ../../src/matrix { Cell, Matrix }
 import ../../src/rows { Note }
 import ../../src/votes { Ballot, Question }
@@ -50,8 +51,7 @@ pub view PollSheet(id: Str, matrix: Matrix, edit spot: Spot?) {
 
 view Poll(id: Str, question: Question, cell: Cell, may_vote: Bool, is_locked: Bool) {
   live ballots = Server.votes.ballots(id, cell.cause, cell.inspection)
-  live mine =
-    (@ballots else []).first_where(ballot => ballot.is_mine and ballot.prediction is not none)
+  live mine = (@ballots else []).first_where(ballot => ballot.is_mine)
 
   <QuestionText question={question}/>
   if may_vote {
@@ -61,8 +61,8 @@ view Poll(id: Str, question: Question, cell: Cell, may_vote: Bool, is_locked: Bo
       inspection={question.inspection}
       my_vote={cell.my_vote}
     />
-    if @mine is some(ballot) {
-      <ReasonForm id={id} question={question} reason={ballot.reason}/>
+    if @mine is some(ballot) and ballot.prediction is some(vote) {
+      <ReasonForm id={id} question={question} vote={vote} reason={ballot.reason}/>
     }
   } else if is_locked {
     <p class="row muted">
@@ -99,8 +99,9 @@ view QuestionText(question: Question) {
   </dl>
 }
 
-view ReasonForm(id: Str, question: Question, reason: Note) {
+view ReasonForm(id: Str, question: Question, vote: Prediction, reason: Note) {
   live decision = calls.deciding_on(question)
+  live explained = calls.deciding_on(vote)
   var draft = Draft.of(reason)
 
   <form
@@ -108,7 +109,8 @@ view ReasonForm(id: Str, question: Question, reason: Note) {
     edits={edit @draft}
     key={(question.cause.number, question.inspection.number)}
     on.submit={
-      _ = await Server.votes.explain(id, question.cause.number, question.inspection.number, form)
+      (cause, inspection) = (question.cause.number, question.inspection.number)
+      _ = await Server.votes.explain(id, cause, inspection, @explained.seen, form)
       toasts.show("Your reason is saved.", kind: :success)
     }
   >
