@@ -34,7 +34,7 @@ Open http://127.0.0.1:8081, sign in as that admin, and open an investigation. Ot
 - Each change to a board, a cause, an inspection, a finding or a conclusion adds an entry to the record, and so does a vote that's changed or taken back. No entry is edited or removed.
 - An entry, a finding and a conclusion each name the person who made the change, and its time. A vote has the time that it was cast or last changed.
 
-**A call that succeeds saves what was asked for,** in three cases. A vote is the caller's prediction, and changes no other vote. A finding or a correction is then the entry that stands.
+**A call that succeeds saves what was asked for,** in three cases. A vote is the caller's prediction, and changes no other vote. A finding or a correction is then the entry that stands. A reason is only saved while the caller's vote is the one that they say it was written for, and it changes no vote.
 
 **Only an investigation's board and admins get an answer** about its matrix, ballots, board, heading, record or conclusion, and they're never refused one. The list of investigations has none that the caller may not see. Looking inside a saved vote, finding, conclusion or record entry takes that same check, except in the rules, which send nothing back.
 

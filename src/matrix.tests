@@ -102,6 +102,19 @@ test "a reason isn't put beside a vote that it wasn't written for" {
     ballot = review.chair().send(Server.votes.ballots(review.id, 4, 1))[0]
     expect (ballot.prediction, ballot.reason) == (:negative, "")
     expect tab.value("Your reason") == "Debris would block a jet."
+    expect tab.is_visible("Your vote has changed since you wrote that.")
+  })
+}
+
+test "a member who changes their vote can go straight on to give a reason for the new one" {
+  play(() => {
+    review = gearbox_review()
+    tab = review.open(0, "/predictions")
+    tab.click("C4 for I1: 3 positive, 2 negative")
+    tab.click("Negative, C4 for I1")
+    tab.type("Your reason", "The filter would stop it.")
+    tab.click("Save reason")
+    expect tab.texts(css(".ballots p")) == ["The filter would stop it."]
   })
 }
 

@@ -85,6 +85,7 @@ export mutation explain(
   viewer = access.permit_voting(db, tx, id, inspection)
   vote = viewer.vote(db, cause, inspection, tx.user_id)
     else fail calls.invalid("Vote first, and then give your reason.")
+  seen_vote.check_unchanged(vote.prediction, message: "Your vote has changed since you wrote that.")
   reason = change.over(vote.reason)
   db.votes.put((id, inspection, cause, tx.user_id), Private(id, Vote { ..vote, reason }))
   reason
