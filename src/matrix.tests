@@ -118,6 +118,19 @@ test "a member who changes their vote can go straight on to give a reason for th
   })
 }
 
+test "a reason that isn't saved yet isn't lost by going on to the next vote" {
+  play(() => {
+    tab = gearbox_review().open(3, "/predictions")
+    tab.click("Cast your 2 votes")
+    tab.click("Negative, C1 for I4")
+    tab.type("Your reason", "Starvation leaves no chips at first.")
+    tab.click("Next to vote on")
+    expect tab.texts(css(".question .tag")) == ["C1", "I4"]
+    tab.click("Keep editing")
+    expect tab.value("Your reason") == "Starvation leaves no chips at first."
+  })
+}
+
 test "a vote is changed once, whatever the network does" {
   play(() => {
     review = convene(["ann"])
