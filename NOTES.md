@@ -50,6 +50,7 @@
 - A member is asked for their vote, and a dispute is listed, only for a surviving cause and an inspection that's still to be done. A conclusion leaves the disputes listed.
 - Disputes are listed by how many more pairs their inspection would separate if the board settled on a side that has a vote, with the most first.
 - A vote may have a reason, which goes when the vote is changed.
+- A dialog asks before it throws away what's been typed in it, unless its Cancel is pressed.
 - Causes are numbered C1, C2 and so on, and inspections I1, I2.
 - Whoever may seat people on a board sees every account's name and email address, to tell namesakes apart.
 - An investigation has up to 50 causes and 50 inspections, and no two of a kind have the same title. Capitals, extra spaces and invisible characters don't make a title different.

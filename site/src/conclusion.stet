@@ -5,6 +5,7 @@ import widgets/dialog
 import ../../src/conclusions { Concluded }
 import ../../src/listings { Item }
 import ../../src/matrix { Matrix }
+import ./form_dialog { FormDialog }
 import ./listing_controls { Tag }
 
 fn survivors(matrix: Matrix) -> List<Item> {
@@ -20,9 +21,9 @@ pub view ConcludeButton(id: Str, matrix: Matrix) {
     "Conclude the investigation"
   </button>
   if @is_open {
-    <dialog.Dialog aria-label="Conclude" on.close={@is_open = false}>
+    <FormDialog label="Conclude" form_id="conclusion" on.close={@is_open = false}>
       <h2>"Conclude the investigation"</h2>
-      <form on.submit={await Server.conclusions.conclude(id, @decision.seen, form)}>
+      <form id="conclusion" on.submit={await Server.conclusions.conclude(id, @decision.seen, form)}>
         <Survivors causes={@left}/>
         <div>
           <label>
@@ -36,7 +37,7 @@ pub view ConcludeButton(id: Str, matrix: Matrix) {
           <button class="primary">"Conclude"</button>
         </footer>
       </form>
-    </dialog.Dialog>
+    </FormDialog>
   }
 }
 

@@ -2,10 +2,10 @@
 import calls
 import icons { Icon }
 import locale
-import widgets/dialog
 import ../../share/terms { Kind, Outcome }
 import ../../src/findings
 import ../../src/matrix { Inspection }
+import ./form_dialog { FormDialog }
 import ./tallies
 
 pub view EnterFinding(id: Str, inspection: Inspection, surviving: List<Int>) {
@@ -20,10 +20,10 @@ pub view EnterFinding(id: Str, inspection: Inspection, surviving: List<Int>) {
     <Icon name={icons.clipboard_check}/>"Enter finding"
   </button>
   if @is_open {
-    <dialog.Dialog aria-label="Enter finding" on.close={@is_open = false}>
+    <FormDialog label="Enter finding" form_id="finding" on.close={@is_open = false}>
       <h2>{@item.wording.title}</h2>
       if not @item.wording.detail.is_blank() { <p class="prose muted">{@item.wording.detail}</p> }
-      <form on.submit={await Server.findings.enter(id, @decision.seen, form)}>
+      <form id="finding" on.submit={await Server.findings.enter(id, @decision.seen, form)}>
         <OutcomeChoices>
           view hint(outcome) { "{consequence(inspection, outcome)}" }
         </OutcomeChoices>
@@ -39,7 +39,7 @@ pub view EnterFinding(id: Str, inspection: Inspection, surviving: List<Int>) {
           <button class="primary">"Enter it and lock the votes"</button>
         </footer>
       </form>
-    </dialog.Dialog>
+    </FormDialog>
   }
 }
 
@@ -60,10 +60,11 @@ pub view CorrectFinding(id: Str, inspection: Inspection) {
 
   <button on.click={@is_open = true}>"Correct finding"</button>
   if @is_open {
-    <dialog.Dialog aria-label="Correct finding" on.close={@is_open = false}>
+    <FormDialog label="Correct finding" form_id="correction" on.close={@is_open = false}>
       <h2>"Correct the finding"</h2>
       <p class="muted">"The earlier entry stays on show, and the votes stay locked."</p>
       <form
+        id="correction"
         on.submit={
           await Server.findings.correct(id, inspection.number, @decision.seen, form)
           @is_open = false
@@ -80,7 +81,7 @@ pub view CorrectFinding(id: Str, inspection: Inspection) {
           <button class="primary">"Save correction"</button>
         </footer>
       </form>
-    </dialog.Dialog>
+    </FormDialog>
   }
 }
 

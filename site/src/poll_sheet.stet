@@ -4,12 +4,12 @@ import calls
 import editing { Draft }
 import icons { Icon }
 import locale
-import widgets/dialog
 import widgets/toasts
 import ../../share/terms { Prediction }
 import ../../src/matrix { Cell, Matrix }
 import ../../src/rows { Note }
 import ../../src/votes { Ballot, Question }
+import ./form_dialog { FormSheet, may_leave }
 import ./listing_controls { Tag }
 import ./lookup
 import ./lookup { Spot }
@@ -18,22 +18,26 @@ import ./vote_buttons { VoteButtons }
 
 // The sheet is open while `spot` names a cell.
 pub view PollSheet(id: Str, matrix: Matrix, edit spot: Spot?) {
+  fn go_to(next: Spot?) {
+    if await may_leave("reason") { @spot = next }
+  }
+
   shown = @spot else return
   cause = lookup.cause(matrix, shown.cause) else return
   inspection = lookup.inspection(matrix, shown.inspection) else return
   cell = lookup.cell(inspection, shown.cause) else return
   question = Question { cause: cause.listed.item, inspection: inspection.listed.item }
 
-  <dialog.Sheet side={:right} class="poll" aria-label="Prediction" on.close={@spot = none}>
+  <FormSheet form_id="reason" class="poll" aria-label="Prediction" on.close={@spot = none}>
     <div class="stack">
       <div class="row">
         <h2>"Prediction"</h2>
         if lookup.next_owed(matrix, shown) is some(next) {
-          <button class="small" on.click={@spot = next}>
+          <button class="small" on.click={await go_to(next)}>
             "Next to vote on"<Icon name={icons.arrow_right}/>
           </button>
         }
-        <button class="ghost icon" aria-label="Close" on.click={@spot = none}>
+        <button class="ghost icon" aria-label="Close" on.click={await go_to(none)}>
           <Icon name={icons.x}/>
         </button>
       </div>
@@ -46,7 +50,7 @@ pub view PollSheet(id: Str, matrix: Matrix, edit spot: Spot?) {
         is_locked={inspection.stage is :found(_)}
       />
     </div>
-  </dialog.Sheet>
+  </FormSheet>
 }
 
 view Poll(id: Str, question: Question, cell: Cell, may_vote: Bool, is_locked: Bool) {
@@ -105,6 +109,7 @@ view ReasonForm(id: Str, question: Question, vote: Prediction, reason: Note) {
   var draft = Draft.of(reason)
 
   <form
+    id="reason"
     class="reason"
     edits={edit @draft}
     key={(question.cause.number, question.inspection.number)}

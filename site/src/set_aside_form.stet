@@ -1,8 +1,8 @@
 // The chair's button for setting an inspection aside.
 import calls
-import widgets/dialog
 import ../../src/listings { Item }
 import ../../src/set_aside
+import ./form_dialog { FormDialog }
 
 pub view SetAside(id: Str, item: Item) {
   live decision = calls.deciding_on(item)
@@ -10,12 +10,12 @@ pub view SetAside(id: Str, item: Item) {
 
   <button class="ghost" on.click={@is_open = true}>"Set aside"</button>
   if @is_open {
-    <dialog.Dialog aria-label="Set aside" on.close={@is_open = false}>
+    <FormDialog label="Set aside" form_id="setting-aside" on.close={@is_open = false}>
       <h2>"Set this inspection aside"</h2>
       <p class="muted">
         "It will take no votes and won't be recommended, until you bring it back."
       </p>
-      <form on.submit={await Server.set_aside.add(id, @decision.seen, form)}>
+      <form id="setting-aside" on.submit={await Server.set_aside.add(id, @decision.seen, form)}>
         <div>
           <label>
             "Why it won't be made" <textarea name="reason" rows="3" required></textarea>
@@ -26,6 +26,6 @@ pub view SetAside(id: Str, item: Item) {
           <button class="primary">"Set it aside"</button>
         </footer>
       </form>
-    </dialog.Dialog>
+    </FormDialog>
   }
 }

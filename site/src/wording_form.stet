@@ -1,8 +1,8 @@
 // The dialogs for writing down an investigation, a cause or an inspection.
 import calls { Edit }
 import editing { Draft }
-import widgets/dialog
 import ../../src/rows { Wording }
+import ./form_dialog { FormDialog }
 import ./layout { Field }
 
 pub table Subject | title_label: Str | example: Str                                 | detail_label: Str {
@@ -12,9 +12,9 @@ pub table Subject | title_label: Str | example: Str                             
 }
 
 pub view NewWordingDialog(heading: Str, subject: Subject, submit: Str, on.add: Wording, on.close) {
-  <dialog.Dialog aria-label={heading} on.close={on.close()}>
+  <FormDialog label={heading} form_id="new-wording" on.close={on.close()}>
     <h2>{heading}</h2>
-    <form on.submit={await on.add(form)}>
+    <form id="new-wording" on.submit={await on.add(form)}>
       <Field
         label={subject.title_label}
         name="title"
@@ -29,7 +29,7 @@ pub view NewWordingDialog(heading: Str, subject: Subject, submit: Str, on.add: W
         <button class="primary">{submit}</button>
       </footer>
     </form>
-  </dialog.Dialog>
+  </FormDialog>
 }
 
 pub view RewordDialog(
@@ -41,9 +41,10 @@ pub view RewordDialog(
 ) {
   var draft = Draft.of(wording)
 
-  <dialog.Dialog aria-label={heading} on.close={on.close()}>
+  <FormDialog label={heading} form_id="rewording" on.close={on.close()}>
     <h2>{heading}</h2>
     <form
+      id="rewording"
       edits={edit @draft}
       key={subject}
       on.submit={
@@ -68,5 +69,5 @@ pub view RewordDialog(
         <button class="primary">"Save"</button>
       </footer>
     </form>
-  </dialog.Dialog>
+  </FormDialog>
 }
