@@ -2,6 +2,7 @@ import tasks
 import test_tabs { css }
 import server/scenarios
 import ./account { signed_in }
+import ./investigations
 import ./main { play }
 import ./review { convene }
 
@@ -189,5 +190,27 @@ test "causes that are listed at the same time get their own numbers and titles" 
     items = review.matrix().causes.map(it => it.listed.item)
     expect items.map(it => it.number) == [1, 2]
     expect items.map(it => Text(it.wording.title)).sorted() == ["Fatigue", "Oil loss"]
+  })
+}
+
+test "a title that's one long word wraps on a phone, on every screen" {
+  play(() => {
+    review = convene(["ann"])
+    title = "W".repeat(120)
+    change = Edit.of(Wording { title: "Gearbox" }, Wording { title })
+    _ = review.chair().send(Server.investigations.describe(review.id, change))
+    review.list(:cause, [title, "Fatigue"])
+    review.list(:inspection, [title])
+    for cause, seats in ["+", "-"] { review.vote(cause + 1, 1, seats) }
+
+    tab = review.open(0)
+    tab.resize(390, 800)
+    screens = ["", "/causes", "/inspections", "/inspections/1", "/predictions", "/board", "/record"]
+    too_wide = (["/"] + screens.map(it => "/investigations/{review.id}{it}")).filter(address => {
+      tab.visit(address)
+      tab.overflows_horizontally(css("html"))
+    })
+
+    expect too_wide == []
   })
 }
