@@ -6,6 +6,7 @@
 
 .list > li { align-items: center; column-gap: 0.75rem }
 .prose { max-width: 70ch; white-space: pre-line; overflow-wrap: anywhere }
+h1, h2 { overflow-wrap: anywhere }
 .refusal { margin: 3rem auto; max-width: 36rem }
 
 .sign-in { width: 100%; max-width: 24rem; margin-inline: auto }

@@ -11,6 +11,7 @@
 .card > .row { flex-wrap: nowrap; align-items: baseline }
 .card > small { margin-top: auto; padding-top: 0.5rem }
 .card:hover { border-color: var(--ring) }
+.progress { overflow-wrap: anywhere }
 
 /* The title's link covers the whole card. */
 h2 a { color: inherit; text-decoration: none }
