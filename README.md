@@ -41,7 +41,7 @@ Open http://127.0.0.1:8081, sign in as that admin, and open an investigation. Ot
 ### Where the proofs stop
 - They end at the values that a query returns, or for the disputes, at the list that the page makes of those. Sending and drawing them are only tested.
 - They trust Stet's store and its sign-in, and say nothing of a call that panics.
-- The rules are about this build's changes. Nothing checks the rows that another release saved, or that come from a backup.
+- The rules are about this build's changes. Rows that another release saved are checked at a start, which is refused unless findings and locks go together, votes are on what's listed, numbers are within their counters, and each investigation owns its private rows. That can't tell whether such a release changed a locked vote.
 - That the chair is on the board is checked whenever an investigation is built, changed or read from disk.
 
 ## What's only tested

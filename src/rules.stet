@@ -124,11 +124,15 @@ pub fn locked_inspections_stay(before: State, after: State) -> Bool {
   })
 }
 
-pub fn findings_lock_with_the_board(before: State, after: State) -> Bool {
+pub fn findings_are_locked(before: State, after: State) -> Bool {
   after.findings.all_changes(
     before.findings,
     ((id, inspection, _), _, _) => after.locks.has((id, inspection)),
   )
+}
+
+pub fn findings_lock_with_the_board(before: State, after: State) -> Bool {
+  findings_are_locked(before, after)
     and after.locks.all_changes(before.locks, ((id, _), _, board) => {
       board is some(locked)
         and before.investigations.get(id) is some(investigation)
@@ -239,6 +243,19 @@ fn all_with_new_evidence(before: State, after: State, passes: fn(Str) -> Bool) -
   after.listings.all_changes(before.listings, ((id, _, _), _, _) => passes(id))
     and after.findings.all_changes(before.findings, ((id, _, _), _, _) => passes(id))
     and after.set_aside.all_changes(before.set_aside, ((id, _), _, _) => passes(id))
+}
+
+// ## Private rows
+
+pub fn investigations_own_their_rows(before: State, after: State) -> Bool {
+  after.votes.all_changes(before.votes, ((id, _, _, _), _, now) => is_owned_by(now, id))
+    and after.findings.all_changes(before.findings, ((id, _, _), _, now) => is_owned_by(now, id))
+    and after.conclusions.all_changes(before.conclusions, (id, _, now) => is_owned_by(now, id))
+    and after.record.all_changes(before.record, ((id, _), _, now) => is_owned_by(now, id))
+}
+
+fn is_owned_by<T>(stored: Private<T>?, investigation_id: Str) -> Bool {
+  stored is none or stored?.owner == investigation_id
 }
 
 // ## Who did it, and when

@@ -373,3 +373,36 @@ test "no private row is given to another investigation" {
   conclusion = Private("h", Conclusion { summary: "Done.", author: "ann", at: now })
   expect broken("ann", db => db.conclusions.put("g", conclusion)) == rule
 }
+
+// Which of State.invariants' five tests the rows fail, when all are taken as new, as at a start.
+fn failed_at_start(make_edit: fn(edit State)) -> List<Text> {
+  var rows = sample_state()
+  make_edit(edit rows)
+  empty = State {}
+  results: List<(Text, Bool)> = [
+    ("findings", findings_are_locked(empty, rows)),
+    ("locks", locks_have_findings(empty, rows)),
+    ("votes", votes_are_on_what_is_listed(empty, rows)),
+    ("numbers", numbers_are_not_reused(empty, rows)),
+    ("owners", investigations_own_their_rows(empty, rows)),
+  ]
+  results.filter(it => not it.1).map(it => it.0)
+}
+
+test "rows that another release saved are tested for what the answers rest on" {
+  expect failed_at_start(db => conclude(edit db)) == []
+  expect failed_at_start(db => db.locks.remove(("g", 2))) == ["findings"]
+  expect failed_at_start(db => db.findings.remove(("g", 2, 0))) == ["locks"]
+  expect failed_at_start(db => db.listings.remove(("g", "I", 3))) == ["locks"]
+  expect failed_at_start(db => db.listings.remove(("g", "C", 2))) == ["votes"]
+  expect failed_at_start(db => db.last_numbers.put(("g", "I"), 3)) == ["numbers"]
+
+  vote = Private("h", Vote { prediction: :positive, cast_at: now })
+  expect failed_at_start(db => db.votes.put(("g", 1, 2, "cy"), vote)) == ["owners"]
+  finding = Private("h", Finding { outcome: :positive, note: "", author: "ann", at: now })
+  expect failed_at_start(db => db.findings.put(("g", 2, 1), finding)) == ["owners"]
+  conclusion = Private("h", Conclusion { summary: "Done.", author: "ann", at: now })
+  expect failed_at_start(db => db.conclusions.put("g", conclusion)) == ["owners"]
+  entry = Private("h", Entry { at: now, author: "ann", topic: :board, text: "Hello." })
+  expect failed_at_start(db => db.record.put(("g", "3"), entry)) == ["owners"]
+}

@@ -280,4 +280,23 @@ pub State is saved_state.Stored {
       proved require brief.has_no_hindsight(before, after)
     }
   }
+
+  // A start runs these with an empty `before`, on rows that another release may have saved. It
+  // refuses to serve rows that would reopen a finding's votes, or be left out of the count.
+  fn invariants(before: State, after: State, edit checks: saved_state.Checks) {
+    checks.guard_rule("each finding has its lock", rules.findings_are_locked(before, after))
+    checks.guard_rule("each lock has its finding", rules.locks_have_findings(before, after))
+    checks.guard_rule(
+      "each vote's cause and inspection are listed",
+      rules.votes_are_on_what_is_listed(before, after),
+    )
+    checks.guard_rule(
+      "each listing's number has been counted",
+      rules.numbers_are_not_reused(before, after),
+    )
+    checks.guard_rule(
+      "an investigation owns the private rows under its id",
+      rules.investigations_own_their_rows(before, after),
+    )
+  }
 }
