@@ -2,7 +2,7 @@
 // themselves.
 import calls
 import server/backend { Tx, User }
-import server/private_rows { Reader }
+import server/private_rows { Private, Reader }
 import ../share/terms { Kind, Outcome }
 import ./brief
 import ./roles { Role }
@@ -164,6 +164,11 @@ pub fn permit_voting(db: State, tx: Tx, investigation_id: Str, inspection: Int) 
 
 // ## What a viewer may read
 
+// To skip a row that can't be read would leave a vote or a finding out of the count.
+fn Viewer.inside<T: Copy>(self, stored: Private<T>) -> T {
+  stored.read(@reader) else panic("an investigation owns the private rows under its id")
+}
+
 pub fn Viewer.listing(self, db: State, kind: Kind, number: Int) -> Listing {
   db.listings.get((@investigation_id, kind.letter, number))
     else fail calls.not_found("{kind.label(number)} isn't on the list.")
@@ -201,7 +206,7 @@ pub fn Viewer.vote(self, db: State, cause: Int, inspection: Int, voter: Str) -> 
   claim result?.prediction == brief.vote_of(db, @investigation_id, cause, inspection, voter)
 
   stored = try db.votes.get((@investigation_id, inspection, cause, voter))
-  stored.read(@reader)
+  @inside(stored)
 }
 
 pub fn Viewer.why_set_aside(self, db: State, inspection: Int) -> Text? {
@@ -231,30 +236,14 @@ pub fn Viewer.findings(self, db: State, inspection: Int) -> List<Finding> {
     every j in i + 1..rows.size { rows[i].0.2 < rows[j].0.2 }
   }
 
-  var found = List<Finding>()
-  spec var last = -1  // the position of the last row that could be read
-  for at, (_, stored) in rows {
-    invariant -1 <= last < at and found.is_empty() == (last == -1)
-    invariant if found.last() is some(finding) {
-      brief.entry(db, @investigation_id, inspection, rows[last].0.2) == some(finding.outcome)
-    }
-
-    invariant every i in last + 1..at {
-      brief.entry(db, @investigation_id, inspection, rows[i].0.2) is none
-    }
-
-    found.push(stored.read(@reader) else continue)
-    spec last = at
-  }
-
-  found
+  rows.map(row => @inside(row.1))
 }
 
 pub fn Viewer.conclusion(self, db: State) -> Conclusion? {
   stored = try db.conclusions.get(@investigation_id)
-  stored.read(@reader)
+  @inside(stored)
 }
 
 pub fn Viewer.record(self, db: State) -> List<Entry> {
-  db.record.all().under(@investigation_id).values().filter_map(stored => stored.read(@reader))
+  db.record.all().under(@investigation_id).values().map(stored => @inside(stored))
 }
