@@ -1,7 +1,12 @@
 # Notes
 
 ## Open questions
-- **An inspection is done some time before its finding is entered.** Votes lock at entry, as the brief says, so someone who hears the answer in between can still change a vote. The app can't know that. It shows when each vote was cast, and puts each changed vote on the record. Should the chair be able to lock the votes when an inspection begins?
+- **Should the chair be able to change the board just before entering a finding?** The chair knows the answer by then, and the brief doesn't say who the board is. Today a chair who is the only one of five to have voted can take the other four off, enter the finding, and so rule a cause out alone. A chair who is outvoted two to one can seat a fourth person, and so keep a cause that the board had agreed the finding contradicts. An admin can seat themselves, take the chair and remove everyone. Each step is on the record, but the finding can't be judged again. We could instead fix an inspection's board at its first vote, or have the board approve each change.
+- **An inspection is done some time before its finding is entered.** Votes lock at entry, as the brief says, so someone who hears the answer in between can still change a vote, and the chair always can. The app can't know that. It shows when each vote was cast, and puts each changed vote on the record. Should the chair be able to lock the votes when an inspection begins?
+- **Should one person be able to keep a member from voting?** Any staff can disable the account of anyone who isn't staff, even on a board that they can't see, and that isn't on the investigation's record. We could leave disabling to admins.
+- **Should the chair alone be able to remove a cause?** Until it has a vote they can, and it's then only on the record. We could leave that to its author.
+- **Should members be asked to vote on causes that are ruled out?** They aren't. So if a correction brings a cause back, the findings that came in between may have no votes on it, and can never rule it out.
+- **Should a vote's reason be kept when the vote changes?** One press on another prediction erases it, and the record has only the two predictions. We could quote the reason there.
 - **Is there a smallest board?** The brief gives none, so a chair who sits alone is two-thirds of the board. Each finding shows the board that it was judged by.
 - **Does "neither" separate two causes?** We say no. A cause that predicts neither finding survives both, so a pair only counts when one is agreed to predict a positive finding and the other a negative one.
 
@@ -26,7 +31,7 @@
 | Who | May |
 |-|-|
 | Anyone with an account | See the investigations whose boards they're on |
-| Staff | Also open an investigation, which they then chair, and invite people |
+| Staff | Also open an investigation, which they then chair, invite people, and disable an account that isn't a staff member's or an admin's |
 | A board member | List causes and inspections, reword or remove their own, vote, see everyone's votes, and step down |
 | The chair | Also reword or remove anyone's, edit the description, seat people, hand over the chair, and do what rule 12 lists |
 | An admin | Read every investigation, and change its board or chair, as when someone has left. An admin has no vote without a seat |
@@ -49,7 +54,7 @@
 - Only someone who can sign in is seated or made chair. A member whose account is later disabled still counts as part of the board until they're taken off it.
 - A member is asked for their vote, and a dispute is listed, only for a surviving cause and an inspection that's still to be done. A conclusion leaves the disputes listed.
 - Disputes are listed by how many more pairs their inspection would separate if the board settled on a side that has a vote, with the most first.
-- A vote may have a reason, which goes when the vote is changed.
+- A vote may have a reason, which goes when the vote is changed. One that arrives after that is refused.
 - A dialog asks before it throws away what's been typed in it, unless its Cancel is pressed.
 - Causes are numbered C1, C2 and so on, and inspections I1, I2.
 - Whoever may seat people on a board sees every account's name and email address, to tell namesakes apart.

@@ -23,7 +23,7 @@ Open http://127.0.0.1:8081, sign in as that admin, and open an investigation. Ot
 
 **Three harms can't happen.**
 - Once a finding is in, no change alters that inspection's board, or anyone's vote on it.
-- A finding never rules out a cause if more than a third of the board voted that the cause would give that finding.
+- A finding never rules out a cause if more than a third of the board that it locked voted that the cause would give that finding.
 - A positive or a negative finding rules out just one cause of each pair that its inspection was said to separate.
 
 **Every mutation keeps these rules,** including any that's added later (src/state.stet and src/rules.stet). They're also checked on every change.
@@ -40,6 +40,7 @@ Open http://127.0.0.1:8081, sign in as that admin, and open an investigation. Ot
 
 ### Where the proofs stop
 - They end at the values that a query returns, or for the disputes, at the list that the page makes of those. Sending and drawing them are only tested.
+- They take the board to be whoever is seated when a finding is entered. The chair can change that just beforehand, and so change what's ruled out, which is NOTES.md's first open question.
 - They trust Stet's store and its sign-in, and say nothing of a call that panics.
 - The rules are about this build's changes. Rows that another release saved are checked at a start, which is refused unless findings and locks go together, votes are on what's listed, numbers are within their counters, and each investigation owns its private rows. That can't tell whether such a release changed a locked vote.
 - That the chair is on the board is checked whenever an investigation is built, changed or read from disk.
@@ -54,11 +55,13 @@ src/agreement.tests compares the server with a plain model of NOTES.md, after ge
 
 Other tests cover:
 - That an outsider learns nothing from a refusal or from any other route (src/access.tests). A query that's added later could show titles, causes or inspections with no check, and only that test would notice.
-- Accounts, invitations and their withdrawal, and the limit of 50 of a kind.
+- Accounts, invitations and their withdrawal, the limit of 50 of a kind, and which titles count as the same.
 - Races, lost replies, restarts and crashes. Each race is tried in only 9 to 20 orders.
-- The rest of the page.
+- That each dialog asks before it loses typing, and the rest of the page.
 
 Admins can read every investigation, and can demote or disable each other. Votes aren't anonymous within a board.
+
+Nothing limits the number of investigations, the size of a board, a finding's corrections or the length of a record, and each is sent whole. The list of investigations works out the matrix of each one that it shows, and does so again after every save while it's open. For an admin with 100 of them, each with 12 causes, inspections and members, that takes under a tenth of a second.
 
 ## Where things are
 - src/ is the server. Start at rows.stet and state.stet for the data, access.stet for who may do what, and reasoning.stet for what follows from the votes. matrix.stet joins those up for the page. brief.stet and src/proofs/ are only for the prover, which keeps its longer searches in proofs/.
