@@ -3,8 +3,9 @@ import server/scenarios { becomes_true }
 import ./account { signed_in }
 import ./gearbox { gearbox_review }
 import ./main { play }
-import ./people { invited, yet_to_accept }
-import ./review { convene }
+import ./people { id_of, invited, yet_to_accept }
+import ./review { convene, under_way }
+import ./findings
 
 with scenarios, test_tabs
 
@@ -95,5 +96,46 @@ test "the board's screen shows who has votes to cast, and how many it takes to a
     expect tab.texts(css(".owed")) == [
       "2 votes to cast", "1 vote to cast", "No votes to cast", "2 votes to cast", "5 votes to cast",
     ]
+  })
+}
+
+// ## Nobody overrules the board by changing it
+
+test "a chair can't rule a cause out alone by taking the others off" {
+  play(() => {
+    review = under_way(["Ann", "Bo", "Cy", "Di", "Ed"])
+    review.vote(1, 1, "+....")
+    for other in review.ids[1..] {
+      _ = review.chair().post_call(Server.board.unseat(review.id, other))
+    }
+
+    review.find(1, :negative)
+    expect review.surviving() == "C1"
+  })
+}
+
+test "a chair who is outvoted can't keep a cause by seating someone" {
+  play(() => {
+    review = under_way(["Ann", "Bo", "Cy"])
+    review.vote(1, 1, "-++")
+    _ = review.chair().post_call(Server.board.seat(review.id, [invited("Di").1]))
+    review.find(1, :negative)
+    expect review.surviving() == ""
+  })
+}
+
+test "an admin can't take the chair and remove a unanimous board" {
+  play(() => {
+    (review, admin) = (under_way(["Ann", "Bo", "Cy"]), signed_in("admin"))
+    (id, admin_id) = (review.id, id_of(admin, "admin"))
+    review.vote(1, 1, "+++")
+    entering = Server.findings.enter(id, review.seen(:inspection, 1), :negative, "")
+    _ = admin.post_call(Server.board.seat(id, [admin_id]))
+    _ = admin.post_call(Server.board.hand_over(id, admin_id))
+    for member in review.ids { _ = admin.post_call(Server.board.unseat(id, member)) }
+
+    // Whichever of them has the chair enters the finding.
+    for person in [copy admin, review.chair()] { _ = person.post_call(entering) }
+    expect admin.send(Server.matrix.get(id)).causes.map(it => it.survives) == [false]
   })
 }

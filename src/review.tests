@@ -25,6 +25,14 @@ pub fn convene(names: [Str]) -> Review {
   review
 }
 
+// The board is seated first, and then C1 and I1 are listed.
+pub fn under_way(names: [Str]) -> Review {
+  review = convene(names)
+  review.list(:cause, ["Oil loss"])
+  review.list(:inspection, ["Flow test"])
+  review
+}
+
 pub fn Review.chair(self) -> TestClient { @members[0] }
 
 pub fn Review.seat(edit self, name: Str) {
