@@ -22,6 +22,11 @@ pub type Board = Set<Text>
 pub data Investigation { wording: Wording, opened_at: Moment, chair: Text, board: Board }
   where board.has(chair)
 
+pub type BoardChange = seat(people: Set<Text>) | unseat(member: Text)
+
+// A change that's waiting for the board's approval. Asking for it again gives it another `id`.
+pub data BoardRequest { id: Text, asker: Text, change: BoardChange, approvals: Set<Text> }
+
 // A cause or an inspection.
 pub data Listing { wording: Wording, author: Text }
 

@@ -4,7 +4,7 @@ import server/private_rows { Private }
 import server/saved_state { Tx }
 import ../share/terms { Kind }
 import ./roles { Role }
-import ./rows { Investigation }
+import ./rows { Board, BoardChange, BoardRequest, Investigation }
 import ./state { State }
 
 pub fn only_staff_name_others(before: State, after: State, tx: Tx) -> Bool {
@@ -36,9 +36,64 @@ pub fn only_the_chair_changes_the_board(before: State, after: State, tx: Tx) -> 
 }
 
 fn is_only_leaving(previous: Investigation, current: Investigation, member: Str) -> Bool {
-  current.chair == previous.chair
-    and previous.board.has_all(current.board)
-    and previous.board.all(other => other == member or current.board.has(other))
+  current.chair == previous.chair and keeps_all_but(previous.board, current.board, member)
+}
+
+fn keeps_all_but(previous: Board, current: Board, member: Str) -> Bool {
+  previous.has_all(current) and previous.all(other => other == member or current.has(other))
+}
+
+// ## The board's approval
+
+// Whoever makes a change approves of it, and so do those who approved a request for just that.
+pub fn the_board_approves_its_changes(before: State, after: State, tx: Tx) -> Bool {
+  after.investigations.all_changes(before.investigations, (id, was, now) => {
+    (some(previous), some(current)) = (was?.board, now?.board) else return true
+    if not after.last_numbers.has((id, Kind.inspection.letter)) { return true }
+    if keeps_all_but(previous, current, tx.user_id) { return true }
+
+    request = request_for(before, id, previous, current)
+    able = previous.count(member => can_sign_in(tx, member))
+    approving = previous.count(member => {
+      can_sign_in(tx, member) and (member == tx.user_id or request?.approvals.has(member) == true)
+    })
+
+    if able == 0 { tx.role >= Role.admin.rank() } else { 3 * approving >= 2 * able }
+  })
+}
+
+fn can_sign_in(tx: Tx, user_id: Str) -> Bool {
+  tx.members.get(user_id) is some(account) and not account.disabled and not account.invited
+}
+
+// The waiting request, if it asks for the very change that turns `previous` into `current`.
+fn request_for(db: State, id: Str, previous: Board, current: Board) -> BoardRequest? {
+  request = try db.board_requests.get(id)
+  is_as_asked = match request.change {
+    :seat(people) => current.has_all(previous)
+      and current.has_all(people)
+      and current.all(member => previous.has(member) or people.has(member))
+    :unseat(member) => not current.has(member) and keeps_all_but(previous, current, member)
+  }
+
+  if is_as_asked { request } else { none }
+}
+
+pub fn members_give_their_own_approvals(before: State, after: State, tx: Tx) -> Bool {
+  after.board_requests.all_changes(before.board_requests, (id, was, now) => {
+    request = now else return true
+    is_unaltered = if was is some(earlier) {
+      (request.id, request.asker, request.change) == (earlier.id, earlier.asker, earlier.change)
+        and request.approvals.has_all(earlier.approvals)
+    } else {
+      true
+    }
+
+    is_unaltered and request.approvals.all(member => {
+      was?.approvals.has(member) == true
+        or (member == tx.user_id and is_on_board(before, id, member))
+    })
+  })
 }
 
 // ## Causes and inspections

@@ -1,9 +1,14 @@
 // These tests break each rule on purpose. The mutations never do, so nothing else would notice if a
 // rule were weakened or removed.
+import server/members
 import server/private_rows { Private }
 import server/saved_state
+import server/scenarios
 import ../share/terms { Outcome, Prediction }
-import ./rows { Conclusion, Entry, Finding, Investigation, Listing, Title, Vote, Wording }
+import ./rows {
+  BoardRequest, Conclusion, Entry, Finding, Investigation, Listing, Title, Vote, Wording,
+}
+import ./state { database }
 
 const staff = Role.staff.rank()
 const admin = Role.admin.rank()
@@ -23,10 +28,13 @@ fn listed_by(author: Str, title: Title = "Oil loss") -> Listing {
 
 // Ann chairs the investigation "g", with Bo and Cy on its board. Bo has listed C1, C2 and I1, and
 // voted on C2 for I1. C3 was removed. I2 and I3 have their findings, and Bo voted on I2 too. I4 has
-// been set aside.
+// been set aside. "f" has the same board, and nothing listed.
 fn sample_state() -> State {
   var sample = State {}
-  sample.investigations.insert("g", chaired_by("ann", ["ann", "bo", "cy"]))
+  for id in ["f", "g"] {
+    sample.investigations.insert(id, chaired_by("ann", ["ann", "bo", "cy"]))
+  }
+
   sample.listings.insert(("g", "C", 1), listed_by("bo"))
   sample.listings.insert(("g", "C", 2), listed_by("bo"))
   sample.listings.insert(("g", "I", 1), listed_by("bo"))
@@ -162,9 +170,9 @@ test "only the chair or an admin changes who else is on the board" {
     chaired_by("ann", ["ann", "bo", "cy", "di"]),
     chaired_by("bo", ["ann", "bo", "cy"]),
   )
-  expect broken("ann", db => db.investigations.put("g", changed)) == ""
-  expect broken("root", admin, db => db.investigations.put("g", changed)) == ""
-  expect broken("bo", staff, db => db.investigations.put("g", changed)) == rule
+  expect broken("ann", db => db.investigations.put("f", changed)) == ""
+  expect broken("root", admin, db => db.investigations.put("f", changed)) == ""
+  expect broken("bo", staff, db => db.investigations.put(each("f", "g"), changed)) == rule
 }
 
 test "members list their own causes and inspections, which the chair may also change" {
@@ -223,6 +231,125 @@ test "only an admin takes someone who has voted off the board" {
   expect broken("ann", staff, db => db.investigations.put("g", without_bo)) == rule
   expect broken("root", admin, db => db.investigations.put("g", without_bo)) == ""
 }
+
+// ## The board's approval
+
+// Each letter stands for an account. `a` is the chair, and `r` is an admin.
+const letters = "abcdefr"
+
+// `change` is as in "+de" or "-b".
+data Asked { change: Text, approvals: Text, asker: Char = 'a', id: Text = "first" }
+
+// A board, and the request that's waiting for it.
+data Seating { board: Text, asked: Asked? = none }
+
+// Like `broken`, for an investigation that has had an inspection. Its people have accounts.
+fn broken_by_seating(who: Char, was: Seating, then: Seating, disabled: Str = "") -> Text {
+  var tx = saved_state.fake_tx("", now, if who == 'r' { admin } else { staff })
+  ids = add_accounts(edit tx, disabled)
+  saved_state.act_as(edit tx, ids[who])
+  var before = State {}
+  before.last_numbers.insert(("g", "I"), 1)
+  put_seating(edit before, ids, was)
+
+  var after = copy before
+  put_seating(edit after, ids, then)
+  add_entry(edit after, "g", "1", "Changed.", author: ids[who])
+  saved_state.run_rules(before, after, edit tx)
+  tx.broken_rule.map(rule => "{rule.text()}") else ""
+}
+
+// Returns each letter's id.
+fn add_accounts(edit tx: Tx, disabled: Str) -> Map<Char, Text> {
+  password = with saved_state.Store = database.open_in("data") {
+    members.hash_password("a-password", database)
+  }
+
+  var ids = Map<Char, Text>()
+  for letter in letters.chars {
+    ids[letter] = members.add_account(edit tx, "user-{letter}", password, database).id
+  }
+
+  members.set_role(edit tx, ids['r'], admin, members.allowed_by_app(), database)
+  for letter in disabled.chars {
+    members.disable(edit tx, ids[letter], members.allowed_by_app(), database)
+  }
+
+  ids
+}
+
+fn ids_of(ids: Map<Char, Text>, people: Str) -> List<Text> {
+  var found = List<Text>()
+  for letter in people.chars { found.push(ids[letter]) }
+  found
+}
+
+fn put_seating(edit db: State, ids: Map<Char, Text>, seating: Seating) {
+  db.investigations.put("g", chaired_by(ids['a'], ids_of(ids, seating.board)))
+  asked = seating.asked else return db.board_requests.remove("g")
+  people = ids_of(ids, asked.change[1..])
+  db.board_requests.put("g", BoardRequest {
+    id: asked.id,
+    asker: ids[asked.asker],
+    change: if asked.change[0] == '+' { :seat(Set.of(people)) } else { :unseat(people[0]) },
+    approvals: Set.of(ids_of(ids, asked.approvals)),
+  })
+}
+
+fn seated(board: Str) -> Seating { Seating { board } }
+
+fn waiting(board: Str, change: Str, approvals: Str, asker: Char = 'a') -> Seating {
+  Seating { board, asked: Asked { change, approvals, asker } }
+}
+
+const unapproved =
+  "once an inspection is listed, two-thirds of the board approve who joins it or is taken off"
+
+test "one person can't change a board that has another member who can sign in" with scenarios {
+  changed = seated(each("a", "abc", "ac"))
+  expect broken_by_seating(each('a', 'r'), seated("ab"), changed) == unapproved
+}
+
+test "it takes two-thirds of the members who can sign in" with scenarios {
+  expect broken_by_seating('a', waiting("abc", "+d", "b"), seated("abcd")) == ""
+  expect broken_by_seating('a', waiting("abcd", "-d", "bc"), seated("abc")) == ""
+  expect broken_by_seating('a', waiting("abcd", "-d", "ab"), seated("abc")) == unapproved
+  expect broken_by_seating('a', waiting("abcd", "+e", "ber"), seated("abcde")) == unapproved
+
+  asked = waiting("abcde", "+f", "b")
+  expect broken_by_seating('a', asked, seated("abcdef"), disabled: "de") == ""
+  expect broken_by_seating('a', asked, seated("abcdef"), disabled: each("e", "be")) == unapproved
+  expect broken_by_seating('r', seated("ab"), seated("abc"), disabled: "ab") == ""
+  expect broken_by_seating('a', seated("ab"), seated("abc"), disabled: "ab") == unapproved
+}
+
+test "approvals count only toward the very change that was asked for" with scenarios {
+  seating = waiting("abc", "+de", "abc")
+  expect broken_by_seating('a', seating, seated(each("abcd", "abcdef", "abde"))) == unapproved
+  removing = waiting("abc", "-c", "abc")
+  expect broken_by_seating('a', removing, seated(each("ac", "a", "abd"))) == unapproved
+}
+
+test "only a member approves, in their own name, and what they approved isn't altered"
+    with scenarios {
+  rule = "only a member approves, in their own name, and what they approved isn't altered"
+  asked = waiting("abcd", "+e", "a")
+  expect broken_by_seating('a', seated("abcd"), asked) == ""
+  expect broken_by_seating('b', asked, waiting("abcd", "+e", "ab")) == ""
+  expect broken_by_seating('a', seated("abcd"), waiting("abcd", "+e", "ab")) == rule
+  expect broken_by_seating('r', asked, waiting("abcd", "+e", "ar")) == rule
+
+  altered = each(
+    Asked { change: "+e", approvals: "ab" },
+    Asked { change: "+e", approvals: "" },
+    Asked { change: "+f", approvals: "a" },
+    Asked { change: "+e", approvals: "a", asker: 'r' },
+    Asked { change: "+e", approvals: "a", id: "second" },
+  )
+  expect broken_by_seating('a', asked, Seating { board: "abcd", asked: altered }) == rule
+}
+
+// ## Findings
 
 fn enter_finding(edit db: State, board: [Text] = ["ann", "bo", "cy"], inspection: Int = 1) {
   put_finding(edit db, inspection, 0, :positive)

@@ -7,7 +7,7 @@ import server/store
 import ../share/terms { Kind }
 import ./brief
 import ./roles { Role }
-import ./rows { Board, Conclusion, Entry, Finding, Investigation, Listing, Reason, UserName, Vote }
+import ./rows { Board, BoardRequest, Conclusion, Entry, Finding, Investigation, Listing, Reason, UserName, Vote }
 import ./rules
 
 // An investigation, a Kind's letter and a number.
@@ -33,6 +33,7 @@ pub type State {
   pub investigations: store.Table<Text, Investigation> = store.Table(),
 
   // The keys of the rest start with an investigation's id, and it owns their private rows.
+  pub board_requests: store.Table<Text, BoardRequest> = store.Table(),  // the one that's waiting
   pub listings: store.Table<ListingKey, Listing> = store.Table(),
   pub last_numbers: store.Table<(Text, Text), Int> = store.Table(),  // for each Kind's letter
   pub votes: store.Table<VoteKey, Private<Vote>, store.InMemory, VoteIndexes> = store.Table(),
@@ -103,6 +104,7 @@ pub State is saved_state.Stored {
     State {
       names: _,
       investigations: _,
+      board_requests: _,
       listings: _,
       last_numbers: _,
       votes: _,
@@ -178,6 +180,18 @@ pub State is saved_state.Stored {
       rules.voters_keep_their_seats(before, after, tx),
     )
     proved require voters_stay
+
+    board_approves = tx.keeps_rule(
+      "once an inspection is listed, two-thirds of the board approve who joins it or is taken off",
+      rules.the_board_approves_its_changes(before, after, tx),
+    )
+    proved require board_approves
+
+    own_approvals = tx.keeps_rule(
+      "only a member approves, in their own name, and what they approved isn't altered",
+      rules.members_give_their_own_approvals(before, after, tx),
+    )
+    proved require own_approvals
 
     votes_locked = tx.keeps_rule(
       "no vote changes once its inspection is locked",
