@@ -1,7 +1,6 @@
 # Notes
 
 ## Open questions
-- **Should the chair be able to change the board just before entering a finding?** The chair knows the answer by then, and the brief doesn't say who the board is. Today a chair who is the only one of five to have voted can take the other four off, enter the finding, and so rule a cause out alone. A chair who is outvoted two to one can seat a fourth person, and so keep a cause that the board had agreed the finding contradicts. An admin can seat themselves, take the chair and remove everyone. Each step is on the record, but the finding can't be judged again. We could instead fix an inspection's board at its first vote, or have the board approve each change.
 - **An inspection is done some time before its finding is entered.** Votes lock at entry, as the brief says, so someone who hears the answer in between can still change a vote, and the chair always can. The app can't know that. It shows when each vote was cast, and puts each changed vote on the record. Should the chair be able to lock the votes when an inspection begins?
 - **Should one person be able to keep a member from voting?** Any staff can disable the account of anyone who isn't staff, even on a board that they can't see, and that isn't on the investigation's record. We could leave disabling to admins.
 - **Should the chair alone be able to remove a cause?** Until it has a vote they can, and it's then only on the record. We could leave that to its author.
@@ -26,22 +25,24 @@
 10. Only an investigation's board, and admins, can see anything of it.
 11. Only a board member votes, only in their own name, and once on each prediction.
 12. Only the chair enters or corrects a finding, sets an inspection aside, concludes or reopens. The chair is always on the board.
-13. The chair can't take someone who has voted off the board, unless the chair is an admin.
+13. Someone who has voted is only taken off the board at an admin's request.
+14. Once an inspection has been listed, nobody is seated, or taken off by someone else, unless two-thirds of the members who can sign in approved that very change. If no member can sign in, an admin's request is enough.
+15. Only a member approves a request, in their own name, and once.
 
 | Who | May |
 |-|-|
 | Anyone with an account | See the investigations whose boards they're on |
 | Staff | Also open an investigation, which they then chair, invite people, and disable an account that isn't a staff member's or an admin's |
-| A board member | List causes and inspections, reword or remove their own, vote, see everyone's votes, and step down |
-| The chair | Also reword or remove anyone's, edit the description, seat people, hand over the chair, and do what rule 12 lists |
-| An admin | Read every investigation, and change its board or chair, as when someone has left. An admin has no vote without a seat |
+| A board member | List causes and inspections, reword or remove their own, vote, see everyone's votes, approve a request, and step down |
+| The chair | Also reword or remove anyone's, edit the description, ask to change the board, withdraw a request, hand over the chair, and do what rule 12 lists |
+| An admin | Read every investigation, ask to change its board, withdraw a request, and change its chair, as when someone has left. An admin has no vote or approval without a seat |
 
 ### What the board can rely on later
-14. A vote is on a cause and an inspection that are listed, and a number is never used again.
-15. An inspection that's set aside takes no vote, finding or rewording until the chair brings it back.
-16. Only its finding locks an inspection, and the last correction of that finding stands.
-17. A vote that's changed or taken back goes on the record, as does each change to a board, a cause, an inspection, a finding or a conclusion.
-18. An entry, a finding or a conclusion names who made it, and when. A vote has the time that it was cast or last changed.
+16. A vote is on a cause and an inspection that are listed, and a number is never used again.
+17. An inspection that's set aside takes no vote, finding or rewording until the chair brings it back.
+18. Only its finding locks an inspection, and the last correction of that finding stands.
+19. A vote that's changed or taken back goes on the record, as does each change to a board, a cause, an inspection, a finding or a conclusion.
+20. An entry, a finding or a conclusion names who made it, and when. A vote has the time that it was cast or last changed.
 
 ## Other rules
 - A prediction is *agreed* when two-thirds back it, *disputed* when it isn't agreed and its votes differ, and otherwise *awaiting votes*.
@@ -52,6 +53,12 @@
 - The votes of someone who has left the board don't count on inspections that are still to be done. They count again if that person is seated again.
 - A conclusion is the chair's summary, shown with whichever causes survive. It can't pick one of them. The board can still be changed afterward, so that there's always someone who can reopen it.
 - Only someone who can sign in is seated or made chair. A member whose account is later disabled still counts as part of the board until they're taken off it.
+- Until an investigation's first inspection is listed, the chair or an admin changes its board at once. From then on that's a request, even if the inspection is removed or the investigation is concluded. Stepping down and handing over the chair never are.
+- A member who asks has thereby approved. A request is counted when it's made and at each approval, with the chair and anyone it would remove, and takes effect if it has enough. Seating several people at a time is one request.
+- An approval counts only while its member can sign in. If disabling an account leaves a request with enough, it waits until a member approves it, which one who already has can do again.
+- A waiting request changes nothing and holds up no finding, but a second one is refused. It lapses if someone steps down.
+- An approval or a withdrawal is refused if the request that was on screen is no longer waiting, even if the same change has been asked for again. An approval is also refused while the asker couldn't make the request, which goes on waiting.
+- The record has each request and how it ended. For one that took effect, it names who approved and which members couldn't sign in.
 - A member is asked for their vote, and a dispute is listed, only for a surviving cause and an inspection that's still to be done. A conclusion leaves the disputes listed.
 - Disputes are listed by how many more pairs their inspection would separate if the board settled on a side that has a vote, with the most first.
 - A vote may have a reason, which goes when the vote is changed. One that arrives after that is refused.

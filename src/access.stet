@@ -2,11 +2,13 @@
 // themselves.
 import calls
 import server/backend { Tx, User }
+import server/members { Members }
 import server/private_rows { Private, Reader }
 import ../share/terms { Kind, Outcome }
+import ./account
 import ./brief
 import ./roles { Role }
-import ./rows { Conclusion, Entry, Finding, Investigation, Listing, Vote }
+import ./rows { BoardRequest, Conclusion, Entry, Finding, Investigation, Listing, Vote }
 import ./state { State }
 
 // Someone who may see an investigation. Only this module can make one, so code that's given one
@@ -63,20 +65,22 @@ pub fn all_viewers(db: State, user: User) -> List<Viewer> {
 
 // ## What a viewer may do
 
-pub type Action = see | contribute | lead | reopen | change_board
+pub type Action = see | contribute | lead | reopen | change_board | approve
 
 type Place = chair | seated | onlooker
 
+const only_chair_or_admin = "Only the chair or an admin can change the board."
+
 // The first row that matches wins.
 table refusals(action: Action, place: Place, is_admin: Bool, is_concluded: Bool) -> Str? {
-  :see                 | _       | _     | _    => none
-  :contribute or :lead | _       | _     | true => "This investigation has been concluded."
-  _                    | :chair  | _     | _    => none
-  :contribute          | :seated | _     | _    => none
-  :contribute          | _       | _     | _    => "Only the board's members can do that."
-  :lead or :reopen     | _       | _     | _    => "Only the chair can do that."
-  :change_board        | _       | true  | _    => none
-  :change_board        | _       | false | _    => "Only the chair or an admin can change the board."
+  :see                    | _       | _     | _    => none
+  :contribute or :lead    | _       | _     | true => "This investigation has been concluded."
+  _                       | :chair  | _     | _    => none
+  :contribute or :approve | :seated | _     | _    => none
+  :contribute or :approve | _       | _     | _    => "Only the board's members can do that."
+  :lead or :reopen        | _       | _     | _    => "Only the chair can do that."
+  :change_board           | _       | true  | _    => none
+  :change_board           | _       | false | _    => only_chair_or_admin
 }
 
 fn Viewer.place(self) -> Place {
@@ -116,6 +120,33 @@ pub fn Viewer.unseating_refusal(self, db: State, member: Str) -> Str? {
   if @is_admin or not db.has_voted(@investigation_id, member) { return none }
   "Someone who has voted can only step down, or be removed by an admin."
 }
+
+// Returns why nobody may approve a request, or none if its asker could still make it.
+pub fn Viewer.approval_refusal(self, db: State, accounts: Members, request: BoardRequest) -> Text? {
+  proved require @is_up_to_date(db)
+  claim (result is none) == brief.could_ask(db, accounts, @investigation_id, request)
+
+  reason = try asking_refusal(db, accounts, @investigation_id, request)
+  "{account.name_of(db, request.asker)} could no longer ask for this. {reason}"
+}
+
+fn asking_refusal(db: State, accounts: Members, id: Str, request: BoardRequest) -> Text? {
+  if not account.can_sign_in(accounts, request.asker) { return "Their account is disabled." }
+  role = accounts.get(request.asker)?.role else never
+  asker = find_viewer(db, request.asker, role, id) else return only_chair_or_admin
+  if asker.refusal(:change_board) is some(reason) { return reason }
+
+  match request.change {
+    :seat(people) => {
+      if people.all(person => account.can_sign_in(accounts, person)) { return none }
+      "Only someone who can sign in is seated."
+    }
+    :unseat(member) => Text(try asker.unseating_refusal(db, member))
+  }
+}
+
+// Otherwise a board of which nobody can sign in could never be changed.
+pub fn may_act_for_absent_board(tx: Tx) -> Bool { tx.role >= Role.admin.rank() }
 
 // Returns why the viewer may not reword or remove a listing, or none if they may.
 pub fn Viewer.rewording_refusal(self, db: State, kind: Kind, number: Int) -> Str? {

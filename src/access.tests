@@ -12,6 +12,7 @@ import ./roles { Role }
 import ./rows { Wording }
 import ./investigations
 import ./board
+import ./board_changes
 import ./listings
 import ./votes
 import ./findings
@@ -90,6 +91,7 @@ fn set_up_users(name: Str) -> Customer {
   (member, member_id) = invited("member-{name}")
   (leaver, leaver_id) = invited("left-{name}", :staff)
   (clerk, clerk_id) = invited("clerk-{name}", :staff)
+  (_, spare_id) = invited("spare-{name}")
   (guest_id, _) = yet_to_accept("guest-{name}")
   for role in [Role.staff, :member] { admin.send(Server.people.set_role(guest_id, role)) }
   clerk.send(Server.people.withdraw(yet_to_accept("unwanted-{name}").0))
@@ -98,7 +100,9 @@ fn set_up_users(name: Str) -> Customer {
   clerk.send(Server.board.seat(id, [chair_id, member_id, leaver_id]))
   clerk.send(Server.board.hand_over(id, chair_id))
   clerk.send(Server.board.unseat(id, clerk_id))
-  investigate(Review { id, members: [copy chair, copy member], ids: [chair_id, member_id] }, name)
+  review = Review { id, members: [copy chair, copy member], ids: [chair_id, member_id] }
+  investigate(review, name)
+  change_the_board(review, spare_id)
   Customer {
     people: [chair, member],
     staff: [copy admin, copy clerk],
@@ -141,4 +145,14 @@ fn investigate(review: Review, name: Str) {
   for count, outcome in Outcome.all {
     chair.send(Server.findings.correct(id, 3, Seen.of(count + 1), outcome, "Slip of {name}"))
   }
+}
+
+// One request is withdrawn, one takes effect, and one is left waiting.
+fn change_the_board(review: Review, spare_id: Str) {
+  (id, chair) = (review.id, review.chair())
+  chair.send(Server.board.seat(id, [spare_id]))
+  chair.send(Server.board_changes.withdraw(id, review.seen_request()))
+  chair.send(Server.board.seat(id, [spare_id]))
+  review.approve([1])
+  chair.send(Server.board.unseat(id, spare_id))
 }

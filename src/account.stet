@@ -1,6 +1,7 @@
 // Joining, signing in, and a user's own account.
 import calls
 import server/backend { Password, Session, User }
+import server/members { Members }
 import ../share/joining { anyone_may_join }
 import ./account_mail
 import ./roles { Role }
@@ -10,6 +11,11 @@ import ./state { database, State }
 pub type UserName = rows.UserName
 
 pub fn name_of(db: State, user_id: Str) -> Text { db.names.get(user_id) else "" }
+
+// Someone who can't sign in can't vote or approve, and would only make two-thirds harder to reach.
+pub fn can_sign_in(accounts: Members, user_id: Str) -> Bool {
+  accounts.get(user_id) is some(person) and not person.disabled and not person.invited
+}
 
 export query my_name(user: User, db: State) -> Text { name_of(db, user.id) }
 

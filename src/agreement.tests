@@ -6,6 +6,7 @@ import server/scenarios { kill, start }
 import ../share/terms { Kind, Outcome, Prediction }
 import ./account { signed_in }
 import ./board
+import ./board_changes
 import ./conclusions
 import ./findings
 import ./investigations
@@ -108,6 +109,8 @@ fn Pair.status_of(self, who: Int, action: Action) -> Int {
     :bring_back(number) => client.post_call(Server.set_aside.bring_back(id, number))
     :seat(member) => client.post_call(Server.board.seat(id, [@review.ids[member]]))
     :unseat(member) => client.post_call(Server.board.unseat(id, @review.ids[member]))
+    :approve => client.post_call(Server.board_changes.approve(id, @seen_request()))
+    :withdraw => client.post_call(Server.board_changes.withdraw(id, @seen_request()))
     :hand_over(member) => client.post_call(Server.board.hand_over(id, @review.ids[member]))
     :conclude => {
       survivors = Seen.of(@model.surviving().map(cause => @item(:cause, cause)))
@@ -120,6 +123,10 @@ fn Pair.status_of(self, who: Int, action: Action) -> Int {
   }
 
   reply.status()
+}
+
+fn Pair.seen_request(self) -> Seen<Text> {
+  Seen.of(@review.members[admin].send(Server.board_changes.waiting(@review.id))?.id else "gone")
 }
 
 fn Pair.reason(self, cause: Int, inspection: Int, voter: Int) -> Note {

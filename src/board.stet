@@ -1,9 +1,9 @@
 // Who sits on an investigation's board, and who chairs it.
 import calls
 import server/backend { Tx, User }
-import server/members
 import ./access
 import ./account
+import ./board_changes
 import ./brief
 import ./matrix
 import ./polls
@@ -52,9 +52,10 @@ export query candidates(user: User, id: Text) -> List<Candidate> {
   db = database.state()
   viewer = access.viewer(db, user, id)
   viewer.check_may(:change_board)
-  everyone = database.members().list().items
+  (accounts, board) = (database.members(), viewer.investigation.board)
+  everyone = accounts.list().items
   everyone
-    .filter(person => can_sign_in(person) and not viewer.investigation.board.has(person.id))
+    .filter(person => account.can_sign_in(accounts, person.id) and not board.has(person.id))
     .map(person => Candidate {
       id: person.id,
       name: account.name_of(db, person.id),
@@ -62,27 +63,18 @@ export query candidates(user: User, id: Text) -> List<Candidate> {
     })
 }
 
-// Someone who can't vote would only make two-thirds harder to reach.
-fn can_sign_in(person: members.Member) -> Bool { not person.disabled and not person.invited }
-
 fn check_can_sign_in(tx: Tx, person_id: Str) {
-  if tx.members.get(person_id) is some(person) and can_sign_in(person) { return }
+  if account.can_sign_in(tx.members, person_id) { return }
   fail calls.invalid("That person has no account that they can sign in to.")
 }
 
 export mutation seat(edit db: State, edit tx: Tx, id: Text, people: List<Text>) {
-  saved = access.permit(db, tx, id, :change_board).investigation
-  var investigation = copy saved, names = List<Text>()
-  for person in people {
-    invariant investigation.board.has_all(saved.board)
-
-    check_can_sign_in(tx, person)
-    if investigation.board.add(person) { names.push(account.name_of(db, person)) }
+  viewer = access.permit(db, tx, id, :change_board)
+  for person in people { check_can_sign_in(tx, person) }
+  newcomers = Set.of(people).difference(viewer.investigation.board)
+  if not newcomers.is_empty() {
+    board_changes.ask(edit db, edit tx, viewer, :seat(newcomers))
   }
-
-  if names.is_empty() { return }
-  db.investigations.put(id, investigation)
-  record.add(edit db, edit tx, id, :board, "Seated {names.join(", ")}.")
 }
 
 export mutation unseat(edit db: State, edit tx: Tx, id: Text, member: Text) {
@@ -90,12 +82,11 @@ export mutation unseat(edit db: State, edit tx: Tx, id: Text, member: Text) {
   if viewer.unseating_refusal(db, member) is some(reason) { fail calls.forbidden(reason) }
   if not viewer.investigation.board.has(member) { return }
 
-  var investigation = copy viewer.investigation
-  investigation.board.retain(other => other != member)
-  db.investigations.put(id, investigation)
-  name = account.name_of(db, member)
-  text = if member == tx.user_id { "Stepped down." } else { "Took {name} off the board." }
-  record.add(edit db, edit tx, id, :board, text)
+  if member == tx.user_id {
+    board_changes.step_down(edit db, edit tx, viewer)
+  } else {
+    board_changes.ask(edit db, edit tx, viewer, :unseat(member))
+  }
 }
 
 export mutation hand_over(edit db: State, edit tx: Tx, id: Text, member: Text) {

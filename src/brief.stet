@@ -1,14 +1,32 @@
 // What the brief's terms mean, in terms of the saved rows. Nothing here runs. The claims in
 // access.stet and matrix.stet go by it, so it mustn't call the code that they're about.
 import server/backend { User }
+import server/members { Members }
 import server/private_rows
 import ../share/terms { Kind, Outcome, Prediction }
 import ./roles { Role }
+import ./rows { BoardRequest }
 import ./state { State }
 
 pub spec fn may_see(db: State, id: Str, user: User) -> Bool {
   db.investigations.row(id) is some(investigation)
     and (investigation.board.has(user.id) or user.role >= Role.admin.rank())
+}
+
+spec fn can_sign_in(accounts: Members, user_id: Str) -> Bool {
+  accounts.get(user_id) is some(account) and not account.disabled and not account.invited
+}
+
+// Whether a request's asker could make it today.
+pub spec fn could_ask(db: State, accounts: Members, id: Str, request: BoardRequest) -> Bool {
+  chair = db.investigations.row(id)?.chair else return false
+  is_admin = accounts.get(request.asker) is some(account) and account.role >= Role.admin.rank()
+  is_allowed = match request.change {
+    :seat(people) => every person in people { can_sign_in(accounts, person) }
+    :unseat(member) => member != chair and (is_admin or not db.has_voted(id, member))
+  }
+
+  can_sign_in(accounts, request.asker) and (is_admin or request.asker == chair) and is_allowed
 }
 
 pub spec fn is_listed(db: State, id: Str, kind: Kind, number: Int) -> Bool {

@@ -62,15 +62,18 @@ test "a finding is judged by the board of its day, whoever joins or leaves" {
     var review = split_review()
     review.find(1, :positive)
     review.seat("di")
+    review.approve([1])
     expect review.surviving() == "C1 C3"
 
     // Bo would now be two-thirds of the board alone, and voted that C3 predicts a negative finding.
     review.chair().send(Server.board.hand_over(review.id, review.ids[1]))
-    for leaver in [0, 2, 3] {
+    for (leaver, approvers) in [(0, [1, 2, 3][..]), (2, [1, 3][..]), (3, [1, 3][..])] {
       signed_in("admin").send(Server.board.unseat(review.id, review.ids[leaver]))
+      review.approve(approvers)
     }
 
     review.members.swap(0, 1)
+    expect review.chair().send(Server.board.seats(review.id)).seats.map(it => it.name) == ["bo"]
     expect review.surviving() == "C1 C3"
     expect review.chair().send(Server.votes.ballots(review.id, 3, 1)).map(it => it.voter)
       == ["ann", "bo", "cy"]

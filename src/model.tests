@@ -24,6 +24,8 @@ pub type Action =
   | bring_back(inspection: Number)
   | seat(member: Person)
   | unseat(member: Person)
+  | approve
+  | withdraw
   | hand_over(member: Person)
   | conclude
   | reopen
@@ -40,9 +42,13 @@ pub data Cast {
 
 pub data Found { outcomes: List<Outcome>, board: List<Int> }
 
+// It's to seat `member`, or else to take them off.
+pub data Request { asker: Int, member: Int, is_seating: Bool, approvers: List<Int> }
+
 pub data Model {
   board: List<Int>,
   chair: Int = 0,
+  request: Request? = none,
   listings: List<Listed> = [],
   ever_listed: List<Kind> = [],
   votes: List<Cast> = [],
@@ -95,6 +101,14 @@ pub fn Model.may_unseat(self, who: Int, member: Int) -> Bool {
   who == member or who == admin or (who == @chair and not @votes.any(it => it.voter == member))
 }
 
+pub fn Model.may_ask(self, who: Int, member: Int, is_seating: Bool) -> Bool {
+  if is_seating { who == @chair or who == admin } else { @may_unseat(who, member) }
+}
+
+pub fn Model.could_still_ask(self, request: Request) -> Bool {
+  @may_ask(request.asker, request.member, request.is_seating)
+}
+
 pub fn Model.allows(self, who: Int, action: Action) -> Bool {
   leads = who == @chair and not @is_concluded
   match action {
@@ -110,8 +124,11 @@ pub fn Model.allows(self, who: Int, action: Action) -> Bool {
     :set_aside(inspection) =>
       leads and @numbers(:inspection).has(inspection) and not @findings.has(inspection)
     :bring_back(_) | :conclude => leads
-    :seat(_) => who == @chair or who == admin
-    :unseat(member) => @may_unseat(who, member)
+    :seat(member) => @may_ask(who, member, true) and (@request is none or @board.has(member))
+    :unseat(member) =>
+      @may_unseat(who, member) and (@request is none or member == who or not @board.has(member))
+    :approve => @board.has(who) and @request is some(request) and @could_still_ask(request)
+    :withdraw => (who == @chair or who == admin) and @request is not none
     :hand_over(member) => (who == @chair or who == admin) and @board.has(member)
     :reopen => who == @chair
   }
@@ -120,10 +137,12 @@ pub fn Model.allows(self, who: Int, action: Action) -> Bool {
 // ## What an allowed action does
 
 pub fn Model.apply(edit self, who: Int, action: Action) {
-  if @change(who, action) is some(entry) { @record.push("{names[who]}: {entry}") }
+  if @change(who, action) is some(entry) { @note(who, entry) }
 }
 
-// Returns the entry for the record, if there is one.
+fn Model.note(edit self, who: Int, entry: Str) { @record.push("{names[who]}: {entry}") }
+
+// Returns its last entry for the record, if it has any.
 fn Model.change(edit self, who: Int, action: Action) -> Text? {
   match action {
     :list(kind, title) => {
@@ -167,13 +186,28 @@ fn Model.change(edit self, who: Int, action: Action) -> Text? {
     }
     :seat(member) => {
       if @board.has(member) { return none }
+      if @ever_listed.has(:inspection) { return @ask(who, member, true) }
       @board.push(member)
       "Seated {names[member]}."
     }
     :unseat(member) => {
-      @board.remove(try @board.find(member))
-      if member == who { "Stepped down." } else { "Took {names[member]} off the board." }
+      seat = try @board.find(member)
+      if member != who and @ever_listed.has(:inspection) { return @ask(who, member, false) }
+      @board.remove(seat)
+      @note(
+        who,
+        if member == who { "Stepped down." } else { "Took {names[member]} off the board." },
+      )
+      "{(try @request.take()).title()} lapsed."
     }
+    :approve => {
+      if edit @request is some(request) and not request.approvers.has(who) {
+        request.approvers.push(who)
+      }
+
+      @count_approvals()
+    }
+    :withdraw => "Withdrew {(try @request.take()).title()}."
     :hand_over(member) => {
       if member == @chair { return none }
       @chair = member
@@ -189,6 +223,37 @@ fn Model.change(edit self, who: Int, action: Action) -> Text? {
       "Reopened the investigation."
     }
   }
+}
+
+fn Request.aim(self) -> Text {
+  if @is_seating { "seat {names[@member]}" } else { "take {names[@member]} off the board" }
+}
+
+fn Request.title(self) -> Text { "{names[@asker]}'s request to {@aim()}" }
+
+fn Model.ask(edit self, who: Int, member: Int, is_seating: Bool) -> Text? {
+  request = Request { asker: who, member, is_seating, approvers: @board.filter(it => it == who) }
+  @note(who, "Asked to {request.aim()}.")
+  @request = request
+  @count_approvals()
+}
+
+fn Model.count_approvals(edit self) -> Text? {
+  request = copy try @request
+  if request.approvers.size * 3 < @board.size * 2 { return none }
+
+  @request = none
+  if request.is_seating {
+    @board.push(request.member)
+  } else {
+    @board.retain(it => it != request.member)
+  }
+
+  "{request.title()} took effect. Approved: {listed(request.approvers)}. Couldn't sign in: nobody."
+}
+
+fn listed(people: [Int]) -> Text {
+  if people.is_empty() { "nobody" } else { people.map(it => names[it]).join(", ") }
 }
 
 fn Model.cast(

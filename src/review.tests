@@ -3,6 +3,7 @@ import calls { Seen }
 import test_tabs { BrowserTab }
 import server/scenarios { TestClient }
 import ../share/terms { Kind, Outcome }
+import ./account { signed_in }
 import ./listings { Item }
 import ./matrix { Matrix }
 import ./people { invited }
@@ -11,6 +12,7 @@ import ./rows { Note, Wording }
 import ./votes { Question }
 import ./investigations
 import ./board
+import ./board_changes { Waiting }
 import ./record
 import ./findings
 
@@ -40,6 +42,21 @@ pub fn Review.seat(edit self, name: Str) {
   @chair().send(Server.board.seat(@id, [member_id]))
   @members.push(member)
   @ids.push(member_id)
+}
+
+// The request that's waiting, as an admin is shown it.
+pub fn Review.waiting(self) -> Waiting? {
+  signed_in("admin").send(Server.board_changes.waiting(@id))
+}
+
+pub fn Review.seen_request(self) -> Seen<Text> {
+  Seen.of(@waiting()?.id else panic("no request is waiting"))
+}
+
+// The members at those positions approve the request that's waiting.
+pub fn Review.approve(self, approvers: [Int]) {
+  approving = Server.board_changes.approve(@id, @seen_request())
+  for member in approvers { @members[member].send(approving) }
 }
 
 // Opens one of the investigation's screens for the member at that position.

@@ -4,6 +4,7 @@ import server/http
 import ./account
 import ./account_mail
 import ./board
+import ./board_changes
 import ./conclusions
 import ./findings
 import ./investigations
@@ -27,6 +28,7 @@ pub fn config() -> http.Config {
 pub fn add(edit router: backend.Router) {
   account.add_routes(edit router)
   board.add_routes(edit router)
+  board_changes.add_routes(edit router)
   conclusions.add_routes(edit router)
   findings.add_routes(edit router)
   investigations.add_routes(edit router)

@@ -1,10 +1,11 @@
 // What a change may do to the saved rows. Each function compares the State before a change with
 // the State after it, and state.stet holds every change to all of them.
+import server/members { Members }
 import server/private_rows { Private }
 import server/saved_state { Tx }
 import ../share/terms { Kind }
 import ./roles { Role }
-import ./rows { Board, BoardChange, BoardRequest, Investigation }
+import ./rows { Board, BoardChange, BoardRequest }
 import ./state { State }
 
 pub fn only_staff_name_others(before: State, after: State, tx: Tx) -> Bool {
@@ -27,16 +28,20 @@ pub fn only_the_chair_edits(before: State, after: State, tx: Tx) -> Bool {
 }
 
 pub fn only_the_chair_changes_the_board(before: State, after: State, tx: Tx) -> Bool {
-  after.investigations.all_changes(before.investigations, (_, was, now) => {
+  after.investigations.all_changes(before.investigations, (id, was, now) => {
     (some(previous), some(current)) = (was, now) else return true
-    previous.chair == tx.user_id
-      or tx.role >= Role.admin.rank()
-      or is_only_leaving(previous, current, tx.user_id)
+    if previous.chair == tx.user_id or tx.role >= Role.admin.rank() { return true }
+    if current.chair != previous.chair { return false }
+    if keeps_all_but(previous.board, current.board, tx.user_id) { return true }
+
+    // A member's approval can carry out what one of them asked for.
+    request_for(before, id, previous.board, current.board) is some(request)
+      and (request.asker == previous.chair or is_admin(tx, request.asker))
   })
 }
 
-fn is_only_leaving(previous: Investigation, current: Investigation, member: Str) -> Bool {
-  current.chair == previous.chair and keeps_all_but(previous.board, current.board, member)
+fn is_admin(tx: Tx, user_id: Str) -> Bool {
+  tx.members.get(user_id) is some(account) and account.role >= Role.admin.rank()
 }
 
 fn keeps_all_but(previous: Board, current: Board, member: Str) -> Bool {
@@ -45,38 +50,50 @@ fn keeps_all_but(previous: Board, current: Board, member: Str) -> Bool {
 
 // ## The board's approval
 
-// Whoever makes a change approves of it, and so do those who approved a request for just that.
 pub fn the_board_approves_its_changes(before: State, after: State, tx: Tx) -> Bool {
   after.investigations.all_changes(before.investigations, (id, was, now) => {
-    (some(previous), some(current)) = (was?.board, now?.board) else return true
+    (some(previous), some(current)) = (was, now) else return true
     if not after.last_numbers.has((id, Kind.inspection.letter)) { return true }
-    if keeps_all_but(previous, current, tx.user_id) { return true }
+    if keeps_all_but(previous.board, current.board, tx.user_id) { return true }
 
-    request = request_for(before, id, previous, current)
-    able = previous.count(member => can_sign_in(tx, member))
-    approving = previous.count(member => {
-      can_sign_in(tx, member) and (member == tx.user_id or request?.approvals.has(member) == true)
-    })
-
-    if able == 0 { tx.role >= Role.admin.rank() } else { 3 * approving >= 2 * able }
+    // Whoever makes a change approves of it, and so do those who approved a request for just that.
+    has_enough(previous.board, tx.members, tx.user_id, tx.role, Set())
+      or (request_for(before, id, previous.board, current.board) is some(request)
+        and has_enough(previous.board, tx.members, tx.user_id, tx.role, request.approvals))
   })
 }
 
-fn can_sign_in(tx: Tx, user_id: Str) -> Bool {
-  tx.members.get(user_id) is some(account) and not account.disabled and not account.invited
+pub fn has_enough(
+  board: Board,
+  accounts: Members,
+  user_id: Str,
+  role: Int,
+  others: Set<Text>,
+) -> Bool {
+  able = board.count(member => can_sign_in(accounts, member))
+  approving = board.count(
+    member => can_sign_in(accounts, member) and (member == user_id or others.has(member))
+  )
+  if able == 0 { role >= Role.admin.rank() } else { 3 * approving >= 2 * able }
+}
+
+fn can_sign_in(accounts: Members, user_id: Str) -> Bool {
+  accounts.get(user_id) is some(account) and not account.disabled and not account.invited
 }
 
 // The waiting request, if it asks for the very change that turns `previous` into `current`.
 fn request_for(db: State, id: Str, previous: Board, current: Board) -> BoardRequest? {
   request = try db.board_requests.get(id)
-  is_as_asked = match request.change {
+  if is_just(request.change, previous, current) { request } else { none }
+}
+
+fn is_just(change: BoardChange, previous: Board, current: Board) -> Bool {
+  match change {
     :seat(people) => current.has_all(previous)
       and current.has_all(people)
       and current.all(member => previous.has(member) or people.has(member))
     :unseat(member) => not current.has(member) and keeps_all_but(previous, current, member)
   }
-
-  if is_as_asked { request } else { none }
 }
 
 pub fn members_give_their_own_approvals(before: State, after: State, tx: Tx) -> Bool {
@@ -156,6 +173,8 @@ pub fn voters_keep_their_seats(before: State, after: State, tx: Tx) -> Bool {
   tx.role >= Role.admin.rank()
     or after.investigations.all_changes(before.investigations, (id, was, now) => {
       (some(previous), some(current)) = (was, now) else return true
+      request = request_for(before, id, previous.board, current.board)
+      if request is some(it) and is_admin(tx, it.asker) { return true }
       previous.board.all(
         member => current.board.has(member)
           or member == tx.user_id

@@ -234,8 +234,8 @@ test "only an admin takes someone who has voted off the board" {
 
 // ## The board's approval
 
-// Each letter stands for an account. `a` is the chair, and `r` is an admin.
-const letters = "abcdefr"
+// Each letter stands for an account. `a` is the chair, `r` is an admin, and `v` has voted.
+const letters = "abcdefrv"
 
 // `change` is as in "+de" or "-b".
 data Asked { change: Text, approvals: Text, asker: Char = 'a', id: Text = "first" }
@@ -250,6 +250,7 @@ fn broken_by_seating(who: Char, was: Seating, then: Seating, disabled: Str = "")
   saved_state.act_as(edit tx, ids[who])
   var before = State {}
   before.last_numbers.insert(("g", "I"), 1)
+  put_vote(edit before, 1, ids['v'], :positive)
   put_seating(edit before, ids, was)
 
   var after = copy before
@@ -328,6 +329,16 @@ test "approvals count only toward the very change that was asked for" with scena
   expect broken_by_seating('a', seating, seated(each("abcd", "abcdef", "abde"))) == unapproved
   removing = waiting("abc", "-c", "abc")
   expect broken_by_seating('a', removing, seated(each("ac", "a", "abd"))) == unapproved
+}
+
+test "an approval carries out only what its asker may do" with scenarios {
+  expect broken_by_seating('b', waiting("abc", "+d", "ac", each('a', 'r')), seated("abcd")) == ""
+  expect broken_by_seating('b', waiting("abc", "+d", "ac", 'c'), seated("abcd"))
+    == "only the chair or an admin changes who else is on the board"
+
+  expect broken_by_seating('b', waiting("abv", "-v", "a", 'r'), seated("ab")) == ""
+  expect broken_by_seating('b', waiting("abv", "-v", "a", 'a'), seated("ab"))
+    == "only an admin takes someone who has voted off the board"
 }
 
 test "only a member approves, in their own name, and what they approved isn't altered"

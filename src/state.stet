@@ -7,7 +7,9 @@ import server/store
 import ../share/terms { Kind }
 import ./brief
 import ./roles { Role }
-import ./rows { Board, BoardRequest, Conclusion, Entry, Finding, Investigation, Listing, Reason, UserName, Vote }
+import ./rows {
+  Board, BoardRequest, Conclusion, Entry, Finding, Investigation, Listing, Reason, UserName, Vote,
+}
 import ./rules
 
 // An investigation, a Kind's letter and a number.
@@ -56,6 +58,11 @@ pub fn State.has_votes_on(self, listing: ListingKey) -> Bool {
 
 pub fn State.has_voted(self, id: Str, member: Str) -> Bool {
   @votes.count_by(it => it.voter, (id, member)) > 0
+}
+
+// This stays true if the inspection is removed, since its number is never used again.
+pub fn State.has_had_inspection(self, id: Str) -> Bool {
+  @last_numbers.has((id, Kind.inspection.letter))
 }
 
 pub fn State.is_locked(self, id: Str, inspection: Int) -> Bool { @locks.has((id, inspection)) }

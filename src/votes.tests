@@ -2,20 +2,15 @@ import tasks
 import server/scenarios { anonymous, kill, start }
 import ./account { joined, signed_in }
 import ./main { play }
-import ./review { Review, convene }
+import ./review { Review, under_way }
 import ./rows { Wording }
 import ./board
+import ./board_changes
 import ./listings
 
 with scenarios
 
-// Ann, Bo and Cy, with C1 and I1.
-fn small_review() -> Review {
-  review = convene(["ann", "bo", "cy"])
-  review.list(:cause, ["Oil loss"])
-  review.list(:inspection, ["Flow test"])
-  review
-}
+fn small_review() -> Review { under_way(["ann", "bo", "cy"]) }
 
 fn ballots_of(review: Review) -> List<Text> {
   review.chair().send(Server.votes.ballots(review.id, 1, 1)).map(ballot => {
@@ -96,6 +91,7 @@ test "the chair can't remove someone who has voted, though an admin can" {
     expect review.chair().send(removing) fails e
       and e.message == "Someone who has voted can only step down, or be removed by an admin."
     signed_in("admin").send(removing)
+    review.approve([0, 2])
     expect ballots_of(review) == ["ann positive", "cy none"]
   })
 }
@@ -119,13 +115,15 @@ test "if a vote races the removal of its cause or its voter, just one of the two
     review = small_review()
     (id, cause, is_cause_removed) = (review.id, review.seen(:cause, 1), each(true, false))
     voting = Server.votes.cast(id, review.question(1, 1), :positive)
+    review.chair().send(Server.board.unseat(id, review.ids[1]))
+    removing_voter = Server.board_changes.approve(id, review.seen_request())
     succeeded = simulate(only: [], () => tasks.map_index(2, i => {
       reply = if i == 0 {
         review.members[1].post_call(voting)
       } else if is_cause_removed {
         review.chair().post_call(Server.listings.remove(id, cause))
       } else {
-        review.chair().post_call(Server.board.unseat(id, review.ids[1]))
+        review.members[2].post_call(removing_voter)
       }
 
       expect reply.status() is 200 | 403 | 404

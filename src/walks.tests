@@ -69,6 +69,11 @@ fn Dice.step(edit self, model: Model) -> Step {
     return :act(leaver, :unseat(leaver))
   }
 
+  if model.request is not none and @one_in(3) {
+    member = Person(@pick(model.board))
+    return if @one_in(8) { :lead(:hand_over(member)) } else { :act(member, :approve) }
+  }
+
   if @one_in(2) { return @bloc(model) }
   action = @action(model)
   if @one_in(2) { :lead(action) } else { :act(@pick(everyone), action) }
@@ -98,11 +103,14 @@ fn Dice.action(edit self, model: Model) -> Action {
     :find(inspection, @pick(Outcome.all)),
     :find(inspection, @pick([Outcome.positive, :negative])),
     :correct(inspection, @pick(Outcome.all)),
+    :correct(Number.of(model.findings.keys().last() else 1) else 1, @pick(Outcome.all)),
     :set_aside(inspection),
     :bring_back(inspection),
     :seat(member),
     :seat(@pick(everyone)),
     :unseat(member),
+    :approve,
+    :withdraw,
     :hand_over(member),
     :conclude,
     :reopen,
@@ -129,6 +137,10 @@ fn hard_cases(model: Model) -> List<Text> {
     ("an inspection is set aside", not model.set_aside.is_empty()),
     ("the chair has changed", model.chair != 0),
     ("it's concluded", model.is_concluded),
+    ("a request took effect", model.record.any(it => it.contains("took effect"))),
+    ("a request lapsed", model.record.any(it => it.contains("lapsed"))),
+    ("a request was withdrawn", model.record.any(it => it.contains("Withdrew"))),
+    ("an asker could no longer ask", model.request is some(it) and not model.could_still_ask(it)),
   ]
   cases.filter(it => it.1).map(it => it.0)
 }
@@ -150,5 +162,5 @@ test "several of the walks reach each of the harder cases" {
     for case in reached { walks_reaching.get_or_insert(case, 0) += 1 }
   }
 
-  expect walks_reaching.size == 10 and walks_reaching.all((_, walks) => walks >= 5)
+  expect walks_reaching.size == 14 and walks_reaching.filter((_, walks) => walks < 5) == Map()
 }
