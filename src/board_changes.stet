@@ -16,13 +16,13 @@ import ./state { database, State }
 // The caller has checked that the viewer may ask for this.
 pub fn ask(edit db: State, edit tx: Tx, viewer: Viewer, change: BoardChange) {
   id = viewer.investigation_id
+  if db.board_requests.has(id) {
+    fail calls.invalid("Another request is still waiting for the board's approval.")
+  }
+
   if not db.has_had_inspection(id) {
     carry_out(edit db, viewer, change)
     return record.add(edit db, edit tx, id, :board, "{deed(db, change)}.")
-  }
-
-  if db.board_requests.has(id) {
-    fail calls.invalid("Another request is still waiting for the board's approval.")
   }
 
   request = BoardRequest { id: tx.new_id(), asker: tx.user_id, change, approvals: Set() }

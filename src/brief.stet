@@ -158,3 +158,19 @@ pub spec fn has_no_hindsight(before: State, after: State) -> Bool {
     }
   }
 }
+
+// Once an inspection has been listed, and while another member can sign in, nobody decides anyone
+// else's seat, or takes one, unless a second person has approved a request.
+pub spec fn nobody_acts_alone(before: State, after: State, accounts: Members, actor: Str) -> Bool {
+  every id: Text {
+    if before.last_numbers.row((id, Kind.inspection.letter)) is not none
+        and before.investigations.row(id) is some(was)
+        and after.investigations.row(id) is some(now)
+        and (any other in was.board { other != actor and can_sign_in(accounts, other) })
+        and not (before.board_requests.row(id) is some(request)
+          and any other in request.approvals { other != actor }) {
+      (every member in now.board { was.board.has(member) })
+        and every member in was.board { member == actor or now.board.has(member) }
+    }
+  }
+}

@@ -70,6 +70,11 @@ pub fn has_enough(
   role: Int,
   others: Set<Text>,
 ) -> Bool {
+  // While another member can sign in, one person is never enough.
+  claim if result and any other in board { other != user_id and can_sign_in(accounts, other) } {
+    any other in others { other != user_id }
+  }
+
   able = board.count(member => can_sign_in(accounts, member))
   approving = board.count(
     member => can_sign_in(accounts, member) and (member == user_id or others.has(member))
@@ -111,6 +116,33 @@ pub fn members_give_their_own_approvals(before: State, after: State, tx: Tx) -> 
         or (member == tx.user_id and is_on_board(before, id, member))
     })
   })
+}
+
+// Anyone else ends a request only by changing the board, or if the board is already as it asks.
+pub fn only_the_chair_asks_or_withdraws(before: State, after: State, tx: Tx) -> Bool {
+  after.board_requests.all_changes(before.board_requests, (id, was, now) => {
+    may_ask = is_chair(before, id, tx.user_id) or tx.role >= Role.admin.rank()
+    match (was, now) {
+      (none, some(request)) => may_ask and request.asker == tx.user_id
+      (some(request), none) => may_ask
+        or has_changed_board(before, after, id)
+        or (after.investigations.get(id) is some(it)
+          and is_just(request.change, it.board, it.board))
+      else => true
+    }
+  })
+}
+
+pub fn requests_end_with_their_board(before: State, after: State) -> Bool {
+  after.investigations.all_changes(before.investigations, (id, _, _) => {
+    not (after.board_requests.has(id) and has_changed_board(before, after, id))
+  })
+}
+
+fn has_changed_board(before: State, after: State, id: Str) -> Bool {
+  previous = before.investigations.get(id) else return false
+  current = after.investigations.get(id) else return false
+  not previous.board.same_as(current.board)
 }
 
 // ## Causes and inspections
@@ -288,6 +320,10 @@ pub fn changes_are_recorded(before: State, after: State) -> Bool {
     and after.conclusions.all_changes(
       before.conclusions,
       (id, _, _) => has_new_entry(before, after, id),
+    )
+    and after.board_requests.all_changes(
+      before.board_requests,
+      (id, was, now) => was?.id == now?.id or has_new_entry(before, after, id),
     )
     and all_with_new_evidence(before, after, id => has_new_entry(before, after, id))
 }

@@ -147,6 +147,9 @@ test "each change is on the record" {
   expect broken("ann", is_recorded: false, db => db.set_aside.put(("g", 1), "No rig")) == rule
   expect broken("ann", is_recorded: false, db => conclude(edit db)) == rule
   expect broken("ann", is_recorded: false, db => put_finding(edit db, 2, 1, :positive)) == rule
+
+  request = BoardRequest { id: "1", asker: "ann", change: :unseat("cy"), approvals: Set() }
+  expect broken("ann", is_recorded: false, db => db.board_requests.put("g", request)) == rule
 }
 
 test "only the chair edits an investigation" {
@@ -358,6 +361,21 @@ test "only a member approves, in their own name, and what they approved isn't al
     Asked { change: "+e", approvals: "a", id: "second" },
   )
   expect broken_by_seating('a', asked, Seating { board: "abcd", asked: altered }) == rule
+}
+
+test "only the chair or an admin makes or withdraws a request" with scenarios {
+  rule = "only the chair or an admin makes or withdraws a request"
+  expect broken_by_seating('r', seated("abc"), waiting("abc", "+d", "", 'r')) == ""
+  expect broken_by_seating('b', seated("abc"), waiting("abc", "+d", "b", 'b')) == rule
+  expect broken_by_seating('a', seated("abc"), waiting("abc", "+d", "a", 'r')) == rule
+  expect broken_by_seating(each('a', 'r'), waiting("abc", "+d", "a"), seated("abc")) == ""
+  expect broken_by_seating('b', waiting("abc", "+d", "a"), seated("abc")) == rule
+}
+
+test "no request outlasts the board that it was put to" with scenarios {
+  expect broken_by_seating('c', waiting("abc", "+d", "a"), seated("ab")) == ""
+  expect broken_by_seating('c', waiting("abc", "+d", "a"), waiting("ab", "+d", "a"))
+    == "no request outlasts the board that it was put to"
 }
 
 // ## Findings

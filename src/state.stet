@@ -200,6 +200,18 @@ pub State is saved_state.Stored {
     )
     proved require own_approvals
 
+    asked_by_chair = tx.keeps_rule(
+      "only the chair or an admin makes or withdraws a request",
+      rules.only_the_chair_asks_or_withdraws(before, after, tx),
+    )
+    proved require asked_by_chair
+
+    requests_lapse = tx.keeps_rule(
+      "no request outlasts the board that it was put to",
+      rules.requests_end_with_their_board(before, after),
+    )
+    proved require requests_lapse
+
     votes_locked = tx.keeps_rule(
       "no vote changes once its inspection is locked",
       rules.locked_votes_stay(before, after),
@@ -296,9 +308,10 @@ pub State is saved_state.Stored {
     )
     proved require votes_dated
 
-    // The harm that those rules are there to prevent.
+    // The harms that those rules are there to prevent.
     if not tx.skips_proof {
       proved require brief.has_no_hindsight(before, after)
+      proved require brief.nobody_acts_alone(before, after, tx.members, tx.user_id)
     }
   }
 
