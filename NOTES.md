@@ -64,5 +64,5 @@
 - A vote may have a reason, which goes when the vote is changed. One that arrives after that is refused.
 - A dialog asks before it throws away what's been typed in it, unless its Cancel is pressed.
 - Causes are numbered C1, C2 and so on, and inspections I1, I2.
-- Whoever may seat people on a board sees every account's name and email address, to tell namesakes apart.
+- Whoever may seat people on a board sees every account's name and email address, to tell namesakes apart. Whoever sees a waiting request sees the addresses of those it concerns.
 - An investigation has up to 50 causes and 50 inspections, and no two of a kind have the same title. Capitals, extra spaces and invisible characters don't make a title different.

@@ -13,7 +13,7 @@ import ./investigations
 import ./listings { Item }
 import ./main { play }
 import ./matrix { Cell, Inspection, Tally }
-import ./model { Action, Model, Number, admin, names }
+import ./model { Action, Model, Number, Person, admin, names }
 import ./people { id_of, invited }
 import ./reasoning { Stage }
 import ./record
@@ -211,13 +211,14 @@ const two_thirds_of = [0, 1, 2, 2, 3, 4, 4, 5, 6]
 
 fn Pair.compare_board(self, who: Int) {
   shown = @review.members[who].send(Server.board.seats(@review.id))
+  expect shown.has_request == (@model.request is not none)
   expect shown.votes_needed == two_thirds_of[@model.board.size]
   expect shown.seats == @model.board.sorted_by(it => it != @model.chair).map(member => board.Seat {
     id: @review.ids[member],
     name: names[member],
     is_chair: member == @model.chair,
     is_mine: member == who,
-    may_unseat: @model.may_unseat(who, member),
+    may_unseat: @model.allows(who, :unseat(Person(member))),
     votes_owed: @model.owed(member).size,
   })
 }

@@ -19,7 +19,7 @@ pub data Seat {
   votes_owed: Int,
 }
 
-pub data Seats { seats: List<Seat>, votes_needed: Int }
+pub data Seats { seats: List<Seat>, votes_needed: Int, needs_approval: Bool, has_request: Bool }
 
 // The chair comes first, and then the rest in the order that they were seated.
 export query seats(user: User, db: State, id: Text) -> Seats {
@@ -27,6 +27,7 @@ export query seats(user: User, db: State, id: Text) -> Seats {
 
   viewer = access.viewer(db, user, id)
   worked_out = matrix.work_out(db, viewer)
+  has_request = db.board_requests.has(id)
   var found = List<Seat>()
   for member in viewer.investigation.board {
     found.push(Seat {
@@ -34,7 +35,8 @@ export query seats(user: User, db: State, id: Text) -> Seats {
       name: account.name_of(db, member),
       is_chair: member == viewer.investigation.chair,
       is_mine: member == user.id,
-      may_unseat: viewer.unseating_refusal(db, member) is none,
+      may_unseat: viewer.unseating_refusal(db, member) is none
+        and (member == user.id or not has_request),
       votes_owed: worked_out.votes_owed(db, viewer, member),
     })
   }
@@ -42,6 +44,8 @@ export query seats(user: User, db: State, id: Text) -> Seats {
   Seats {
     votes_needed: polls.votes_needed(found.size),
     seats: found.sorted_by(seat => not seat.is_chair),
+    needs_approval: db.has_had_inspection(id),
+    has_request,
   }
 }
 

@@ -1,5 +1,6 @@
 import tasks
-import server/scenarios { TestClient, kill, start }
+import test_tabs { css, role }
+import server/scenarios { becomes_true, kill, start, wait }
 import ./account { signed_in }
 import ./main { play }
 import ./people { id_of, invited }
@@ -11,7 +12,7 @@ import ./listings
 import ./people
 import ./matrix
 
-with scenarios
+with scenarios, test_tabs
 
 const three: [Str] = ["Ann", "Bo", "Cy"]
 const five: [Str] = ["Ann", "Bo", "Cy", "Di", "Ed"]
@@ -259,5 +260,99 @@ test "if the last approval races a withdrawal, just one of the two happens" {
 
     expect statuses.sorted() == [200, 400]
     expect board_of(review) == if statuses[0] == 200 { "Ann Bo Cy Di" } else { "Ann Bo Cy" }
+  })
+}
+
+// ## The page
+
+test "the chair asks on the Board screen, and a member approves on either screen" {
+  play(() => {
+    (review, _) = (under_way(three), invited("Di"))
+    ann = review.open(0, "/board")
+    ann.type("People to seat", "di@")
+    ann.click(role(:option))
+    ann.click("Ask to seat them")
+    expect ann.texts(css(".name")) == ["Ann", "Bo", "Cy"]
+    expect ann.texts(css("main button")) == ["Withdraw request", "Make chair", "Make chair"]
+
+    bo = review.open(1, each("", "/board"))
+    expect bo.texts(css(".request :is(h2, li, p, button)")) == [
+      "Ann asks the board to seat",
+      "Di (di@example.com)",
+      "Approved by Ann. It has 1 of the 2 approvals needed, so 1 more must approve.",
+      "Approve",
+    ]
+    bo.click("Approve")
+    expect bo.count(css(".request")) == 0 and board_of(review) == "Ann Bo Cy Di"
+    expect becomes_true(15s, () => ann.count(css(".request")) == 0)
+  })
+}
+
+test "a press on Approve doesn't count for a request that has replaced the one on screen" {
+  play(() => {
+    (review, (_, di), (_, ed)) = (under_way(three), invited("Di"), invited("Ed"))
+    review.chair().send(Server.board.seat(review.id, [di]))
+    (ann, bo, is_up_to_date) = (review.open(0), review.open(1), each(false, true))
+    ann.click("Withdraw request")
+    review.chair().send(Server.board.seat(review.id, [ed]))
+    if is_up_to_date { wait(5s) }
+    expect bo.has_text(css(".concerned"), if is_up_to_date { "Ed" } else { "Di" })
+
+    bo.click("Approve")
+    expect board_of(review) == "Ann Bo Cy"
+    expect bo.screen().contains(if is_up_to_date { "changed" } else { not_waiting })
+  })
+}
+
+test "a member whose approval takes them off the board is sent to their list" {
+  play(() => {
+    review = under_way(three)
+    ann = review.open(0, "/board")
+    ann.click("Remove Bo")
+    ann.click("Yes")
+    bo = review.open(1)
+    expect bo.texts(css(".request :is(h2, li)"))
+      == ["Ann asks the board to remove", "Bo (bo@example.com)"]
+    bo.click("Approve")
+    expect bo.address() == "/" and board_of(review) == "Ann Cy"
+  })
+}
+
+test "the page says why a request can't be approved" {
+  play(() => {
+    review = under_way(three)
+    review.chair().send(Server.board.unseat(review.id, review.ids[1]))
+    review.vote(1, 1, ".+.")
+    cy = review.open(2)
+    expect cy.has_text(css(".refused"), "Ann could no longer ask for this.")
+    expect not cy.is_visible("Approve")
+  })
+}
+
+test "a request that's left with enough approvals takes effect at the next press" {
+  play(() => {
+    review = under_way(five)
+    review.chair().send(Server.board.seat(review.id, [invited("Flo").1]))
+    review.approve([1, 2])
+    disable(review.ids[2..])
+    bo = review.open(1)
+    expect bo.texts(css(".request p")) == [
+      "Approved by Ann, Bo, and Cy. That's enough now that fewer can sign in. It takes effect when any member presses Approve.",
+      "Not counted, since they can't sign in: Cy, Di, and Ed.",
+    ]
+    bo.click("Approve")
+    expect board_of(review) == "Ann Bo Cy Di Ed Flo"
+  })
+}
+
+test "an admin is told when no member can sign in to approve" {
+  play(() => {
+    (review, admin) = (under_way(three), signed_in("admin"))
+    admin.send(Server.board.seat(review.id, [invited("Di").1]))
+    disable(review.ids)
+    expect admin.open_tab("/investigations/{review.id}").texts(css(".request :is(p, button)")) == [
+      "Nobody has approved yet. No member can sign in, so an admin can withdraw it and make the change at once.",
+      "Withdraw request",
+    ]
   })
 }

@@ -4,15 +4,21 @@ import router
 import text_search
 import widgets/combobox
 import widgets/dialog
-import ../../src/board { Seat }
+import ../../src/board { Seat, Seats }
+import ../../src/board_changes
 import ../../src/investigations
+import ./board_request { BoardRequestCard }
 import ./investigation_layout { InvestigationLayout }
+
+const approval_rule = "Two-thirds of the members who can sign in have to approve first."
 
 view BoardScreen(id: Text) at "/investigations/{id}/board" in InvestigationLayout {
   live heading = await Server.investigations.heading(id)
   live board = await Server.board.seats(id)
+  live waiting = await Server.board_changes.waiting(id)
   live seats = @board.seats
 
+  <BoardRequestCard id={id} waiting={@waiting}/>
   <div class="columns">
     <section class="wide">
       <h2>"Board of {@seats.size}"</h2>
@@ -21,20 +27,24 @@ view BoardScreen(id: Text) at "/investigations/{id}/board" in InvestigationLayou
       </p>
       <ul class="list">
         for seat in @seats {
-          <SeatRow id={id} seat={seat} may_change_board={@heading.may_change_board}/>
+          <SeatRow id={id} board={@board} seat={seat} may_change_board={@heading.may_change_board}/>
         }
       </ul>
     </section>
     if @heading.may_change_board {
       <section>
         <h2>"Seat more people"</h2>
-        <SeatingForm id={id}/>
+        if @board.has_request {
+          <p class="muted">"You can ask once the waiting request is approved or withdrawn."</p>
+        } else {
+          <SeatingForm id={id} needs_approval={@board.needs_approval}/>
+        }
       </section>
     }
   </div>
 }
 
-view SeatRow(id: Str, seat: Seat, may_change_board: Bool) {
+view SeatRow(id: Str, board: Seats, seat: Seat, may_change_board: Bool) {
   fn hand_over() {
     detail = "They'll enter the findings from now on, and only they or an admin can undo this."
     if await dialog.confirm("Make {seat.name} the chair?", detail, accept: "Hand over") {
@@ -45,11 +55,15 @@ view SeatRow(id: Str, seat: Seat, may_change_board: Bool) {
   fn unseat() {
     question = if seat.is_mine {
       "Step down from this board?"
+    } else if board.needs_approval {
+      "Ask the board to take {seat.name} off?"
     } else {
       "Take {seat.name} off the board?"
     }
 
-    detail = "Inspections that are still to be done will be judged by the smaller board. Earlier findings stand."
+    var detail = "Inspections that are still to be done will be judged by the smaller board. Earlier findings stand."
+    if seat.is_mine and board.has_request { detail.add(" The waiting request will lapse.") }
+    if not seat.is_mine and board.needs_approval { detail.add(" {approval_rule}") }
     if await dialog.confirm(question, detail, accept: "Yes", is_destructive: true) {
       await Server.board.unseat(id, seat.id)
       if seat.is_mine { router.push("/") }
@@ -85,7 +99,7 @@ view SeatRow(id: Str, seat: Seat, may_change_board: Bool) {
   </li>
 }
 
-view SeatingForm(id: Str) {
+view SeatingForm(id: Str, needs_approval: Bool) {
   var chosen: List<combobox.Option> = []
   var search = ""
   live candidates = Server.board.candidates(id)
@@ -111,7 +125,12 @@ view SeatingForm(id: Str) {
     />
     <p class="muted">
       "Anyone who has an account can be seated. They'll see the whole investigation, and have a vote."
+      if needs_approval { " {approval_rule}" }
     </p>
-    <footer><button class="primary" disabled={@chosen.is_empty()}>"Seat them"</button></footer>
+    <footer>
+      <button class="primary" disabled={@chosen.is_empty()}>
+        if needs_approval { "Ask to seat them" } else { "Seat them" }
+      </button>
+    </footer>
   </form>
 }

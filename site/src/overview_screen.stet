@@ -2,9 +2,11 @@
 import icons { Icon }
 import locale
 import ../../share/terms { Kind }
+import ../../src/board_changes
 import ../../src/conclusions
 import ../../src/investigations { Heading }
 import ../../src/matrix { Matrix }
+import ./board_request { BoardRequestCard }
 import ./conclusion { ConcludeButton, ConclusionCard }
 import ./disputes { Disputes }
 import ./investigation_layout { InvestigationLayout }
@@ -20,9 +22,11 @@ view OverviewScreen(id: Text) at "/investigations/{id}" in InvestigationLayout {
   live heading = await Server.investigations.heading(id)
   live matrix = await Server.matrix.get(id)
   live conclusion = await Server.conclusions.get(id)
+  live waiting = await Server.board_changes.waiting(id)
   live open_disputes = stakes.open_disputes(@matrix)
   var spot: Spot? = none
 
+  <BoardRequestCard id={id} waiting={@waiting}/>
   if @heading.may_lead and @heading.board_size == 1 {
     <p class="alert warning">
       <span>
