@@ -227,6 +227,8 @@ fn Pair.compare_summary(self, who: Int) {
   [shown] = @review.members[who].send(Server.investigations.list()) else panic("there's just one")
   expect shown.chair == names[@model.chair] and shown.board_size == @model.board.size
   expect shown.is_concluded == @model.is_concluded and shown.votes_owed == @model.owed(who).size
+  expect shown.wants_my_approval
+    == (@model.board.has(who) and @model.request?.approvers.has(who) == false)
   expect (shown.causes, shown.surviving) == (@model.numbers(:cause).size, @model.surviving().size)
   expect shown.next_inspections
     == @model.recommended().map(it => Text(@item(:inspection, it).wording.title))

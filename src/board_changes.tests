@@ -356,3 +356,14 @@ test "an admin is told when no member can sign in to approve" {
     ]
   })
 }
+
+test "the list tells a member that their approval is wanted, until they've given it" {
+  play(() => {
+    (review, wanted) = (under_way(five), "Your approval is wanted for a change to the board")
+    review.chair().send(Server.board.unseat(review.id, review.ids[4]))
+    review.approve([1])
+    everyone = review.members + [signed_in("admin")]
+    expect everyone.map(it => it.open_tab("/").is_visible(wanted))
+      == [false, false, true, true, true, false]
+  })
+}

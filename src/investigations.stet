@@ -21,6 +21,7 @@ pub data Summary {
   surviving: Int,
   next_inspections: List<Text>,  // The titles of those that are recommended.
   votes_owed: Int,
+  wants_my_approval: Bool,
 }
 
 // Those that are still open come first.
@@ -48,6 +49,9 @@ fn summary(db: State, viewer: Viewer) -> Summary {
     surviving: worked_out.causes.count(cause => cause.survives),
     next_inspections: recommended.map(it => it.listed.item.wording.title),
     votes_owed: worked_out.votes_owed(db, viewer, viewer.user_id),
+    wants_my_approval: viewer.may(:approve)
+      and db.board_requests.get(viewer.investigation_id) is some(request)
+      and not request.approvals.has(viewer.user_id),
   }
 }
 

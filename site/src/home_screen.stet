@@ -73,6 +73,9 @@ view InvestigationCard(summary: Summary) {
     if not summary.next_inspections.is_empty() {
       <p class="progress">"Next: {locale.list(summary.next_inspections, :disjunction)}"</p>
     }
+    if summary.wants_my_approval {
+      <p class="status warning">"Your approval is wanted for a change to the board"</p>
+    }
     <small class="muted">
       "Opened {locale.moment_date(summary.opened_at)} · Chaired by {summary.chair} · Board of {summary.board_size}"
     </small>
