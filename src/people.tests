@@ -1,5 +1,5 @@
 import tasks
-import test_tabs { open_tab }
+import test_tabs { open_tab, role }
 import server/scenarios { TestClient, anonymous, checkpoint }
 import ./account { mailed_code, signed_in }
 import ./main { play }
@@ -51,6 +51,21 @@ test "staff can't give a role, or change their equals or an admin" with scenario
     for person in ann.send(Server.people.list()) {
       expect ann.send(Server.people.set_disabled(person.id, true)) fails e and e.kind is :forbidden
     }
+  })
+}
+
+test "staff aren't offered a way to disable or enable anyone, and can't" with scenarios, test_tabs {
+  play(() => {
+    ((ann, _), (bo, bo_id), _) = (invited("ann", :staff), invited("bo"), yet_to_accept("cy"))
+    expect ann.send(Server.people.set_disabled(bo_id, true)) fails e and e.kind is :forbidden
+    expect bo.send(Server.account.my_name()) == "bo"
+    office = ann.open_tab("/people")
+    expect not office.is_visible("Change bo@example.com")
+    office.click("Change cy@example.com")
+    expect office.texts(role(:menuitem)) == ["Withdraw invitation"]
+
+    signed_in("admin").send(Server.people.set_disabled(bo_id, true))
+    expect ann.send(Server.people.set_disabled(bo_id, false)) fails e and e.kind is :forbidden
   })
 }
 
