@@ -77,10 +77,8 @@ test "no request breaks a rule or crashes" (seed: FewSeeds) with scenarios {
 }
 
 // List what a lower role may use after `except`, so that a route that's added later is refused too.
-const only_for_admins = """
-  /_calls/people/* except /_calls/people/list /_calls/people/invite /_calls/people/withdraw
-  /_calls/people/set_disabled
-  """
+const only_for_admins =
+  "/_calls/people/* except /_calls/people/list /_calls/people/invite /_calls/people/withdraw"
 
 // To the access test, a customer is one investigation's board. A clerk opens it and hands it over,
 // so that nobody on it is staff.
@@ -92,6 +90,10 @@ fn set_up_users(name: Str) -> Customer {
   (leaver, leaver_id) = invited("left-{name}", :staff)
   (clerk, clerk_id) = invited("clerk-{name}", :staff)
   (_, spare_id) = invited("spare-{name}")
+  for is_disabled in [true, false] {
+    admin.send(Server.people.set_disabled(spare_id, is_disabled))
+  }
+
   (guest_id, _) = yet_to_accept("guest-{name}")
   for role in [Role.staff, :member] { admin.send(Server.people.set_role(guest_id, role)) }
   clerk.send(Server.people.withdraw(yet_to_accept("unwanted-{name}").0))

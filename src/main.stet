@@ -10,6 +10,7 @@ import server/compression
 import server/config
 import server/earlier_pages
 import server/http
+import server/members
 import server/private_rows
 import server/saved_state
 import ./access
@@ -20,6 +21,10 @@ import ./state { database }
 // Only someone whom access.find_viewer has let in can look inside an investigation's private rows.
 // The rules look inside them too, but send nothing back.
 claim never uses private_rows.read_as except [access.find_viewer, state.State.rules]
+
+// A request needs fewer approvals once a member can't sign in, and only set_disabled decides that.
+claim never uses members.disable except [people.set_disabled]
+claim never uses members.enable except [people.set_disabled]
 
 fn main() {
   system.private_file_modes()  // so that this machine's other users can't read what it saves

@@ -67,8 +67,6 @@ view Progress(request: Waiting) {
     }
   </p>
   if request.needed > 0 and not request.absent.is_empty() {
-    <p class="muted">
-      "Not counted, since they can't sign in: {locale.list(request.absent)}."
-    </p>
+    <p class="muted">"Not counted, since they can't sign in: {locale.list(request.absent)}."</p>
   }
 }
