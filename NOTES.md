@@ -2,7 +2,6 @@
 
 ## Open questions
 - **An inspection is done some time before its finding is entered.** Votes lock at entry, as the brief says, so someone who hears the answer in between can still change a vote, and the chair always can. The app can't know that. It shows when each vote was cast, and puts each changed vote on the record. Should the chair be able to lock the votes when an inspection begins?
-- **Should one person be able to keep a member from voting?** Any staff can disable the account of anyone who isn't staff, even on a board that they can't see, and that isn't on the investigation's record. We could leave disabling to admins.
 - **Should the chair alone be able to remove a cause?** Until it has a vote they can, and it's then only on the record. We could leave that to its author.
 - **Should members be asked to vote on causes that are ruled out?** They aren't. So if a correction brings a cause back, the findings that came in between may have no votes on it, and can never rule it out.
 - **Should a vote's reason be kept when the vote changes?** One press on another prediction erases it, and the record has only the two predictions. We could quote the reason there.
@@ -28,21 +27,22 @@
 13. Someone who has voted is only taken off the board at an admin's request.
 14. Once an inspection has been listed, nobody is seated, or taken off by someone else, unless two-thirds of the members who can sign in approved that very change. If no member can sign in, an admin's request is enough.
 15. Only a member approves a request, in their own name, and once.
+16. Only an admin disables or enables an account.
 
 | Who | May |
 |-|-|
 | Anyone with an account | See the investigations whose boards they're on |
-| Staff | Also open an investigation, which they then chair, invite people, and disable an account that isn't a staff member's or an admin's |
+| Staff | Also open an investigation, which they then chair, invite members, and withdraw their invitations |
 | A board member | List causes and inspections, reword or remove their own, vote, see everyone's votes, approve a request, and step down |
 | The chair | Also reword or remove anyone's, edit the description, ask to change the board, withdraw a request, hand over the chair, and do what rule 12 lists |
-| An admin | Read every investigation, ask to change its board, withdraw a request, and change its chair, as when someone has left. An admin has no vote or approval without a seat |
+| An admin | Read every investigation, ask to change its board, withdraw a request, and change its chair, as when someone has left. Give roles, and disable or enable any account but their own. An admin has no vote or approval without a seat |
 
 ### What the board can rely on later
-16. A vote is on a cause and an inspection that are listed, and a number is never used again.
-17. An inspection that's set aside takes no vote, finding or rewording until the chair brings it back.
-18. Only its finding locks an inspection, and the last correction of that finding stands.
-19. A vote that's changed or taken back goes on the record, as does each change to a board, a cause, an inspection, a finding or a conclusion.
-20. An entry, a finding or a conclusion names who made it, and when. A vote has the time that it was cast or last changed.
+17. A vote is on a cause and an inspection that are listed, and a number is never used again.
+18. An inspection that's set aside takes no vote, finding or rewording until the chair brings it back.
+19. Only its finding locks an inspection, and the last correction of that finding stands.
+20. A vote that's changed or taken back goes on the record, as does each change to a board, a cause, an inspection, a finding or a conclusion.
+21. An entry, a finding or a conclusion names who made it, and when. A vote has the time that it was cast or last changed.
 
 ## Other rules
 - A prediction is *agreed* when two-thirds back it, *disputed* when it isn't agreed and its votes differ, and otherwise *awaiting votes*.

@@ -16,7 +16,7 @@ view PeopleScreen() at "/people" in Shell {
     <hgroup>
       <h1>"People"</h1>
       <p>
-        "Members sit on boards. Staff also open investigations. Admins can read every investigation, and give roles."
+        "Members sit on boards. Staff also open investigations. Admins can read every investigation, give roles and disable accounts."
       </p>
     </hgroup>
   </header>
@@ -77,9 +77,11 @@ view PersonMenu(person: Person, is_admin: Bool) {
         "Make {role.name}"
       </menus.MenuItem>
     }
-    <menus.MenuItem on.click={Server.people.set_disabled(person.id, not person.is_disabled)}>
-      if person.is_disabled { "Enable" } else { "Disable" }
-    </menus.MenuItem>
+    if is_admin {
+      <menus.MenuItem on.click={Server.people.set_disabled(person.id, not person.is_disabled)}>
+        if person.is_disabled { "Enable" } else { "Disable" }
+      </menus.MenuItem>
+    }
     if person.is_invited {
       <menus.MenuItem on.click={Server.people.withdraw(person.id)}>
         "Withdraw invitation"
