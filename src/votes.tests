@@ -40,6 +40,25 @@ test "a member has one vote, and second thoughts go on the record" {
   })
 }
 
+test "a reason that goes with its vote is quoted whole on the record" {
+  play(() => {
+    (review, reason) = (small_review(), each(Note("Blueing needs 300 C"), "“é”\n".repeat(1_000)))
+    (id, bo, prediction) = (review.id, review.members[1], each(some(Prediction.negative), none))
+    review.vote(1, 1, ".+.")
+    _ = bo.send(Server.votes.explain(id, 1, 1, Seen.of(:positive), Edit.of("", reason)))
+    bo.send(Server.votes.cast(id, review.question(1, 1), prediction))
+
+    expect ballots_of(review)[1] == "bo {prediction?.name else "none"}"
+    deed = if prediction is none {
+      "Took back their vote of positive on C1 for I1."
+    } else {
+      "Changed their vote on C1 for I1 from positive to negative."
+    }
+
+    expect review.last_entry() == "bo: {deed} Their reason had been: {reason}"
+  })
+}
+
 test "nobody votes without a seat" {
   play(() => {
     review = small_review()
