@@ -336,6 +336,21 @@ pub fn second_thoughts_are_recorded(before: State, after: State) -> Bool {
   })
 }
 
+pub fn lost_reasons_are_quoted(before: State, after: State) -> Bool {
+  after.votes.all_changes(before.votes, ((id, _, _, _), was, now) => {
+    earlier = inside(was, id) else return true
+    earlier.reason.is_blank()
+      or inside(now, id)?.prediction == earlier.prediction
+      or is_newly_quoted(before, after, id, earlier.reason)
+  })
+}
+
+fn is_newly_quoted(before: State, after: State, id: Str, words: Str) -> Bool {
+  not after.record.all_changes(before.record, ((owner, _), _, now) => {
+    not (owner == id and inside(now, id) is some(entry) and entry.text.contains(words))
+  })
+}
+
 pub fn only_insiders_add_entries(before: State, after: State, tx: Tx) -> Bool {
   after.record.all_changes(before.record, ((id, _), _, _) => {
     is_on_board(before, id, tx.user_id)

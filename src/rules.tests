@@ -27,8 +27,8 @@ fn listed_by(author: Str, title: Title = "Oil loss") -> Listing {
 }
 
 // Ann chairs the investigation "g", with Bo and Cy on its board. Bo has listed C1, C2 and I1, and
-// voted on C2 for I1. C3 was removed. I2 and I3 have their findings, and Bo voted on I2 too. I4 has
-// been set aside. "f" has the same board, and nothing listed.
+// voted on C2 for I1, as has Ann, with a reason. C3 was removed. I2 and I3 have their findings, and
+// Bo voted on I2 too. I4 has been set aside. "f" has the same board, and nothing listed.
 fn sample_state() -> State {
   var sample = State {}
   for id in ["f", "g"] {
@@ -39,6 +39,8 @@ fn sample_state() -> State {
   sample.listings.insert(("g", "C", 2), listed_by("bo"))
   sample.listings.insert(("g", "I", 1), listed_by("bo"))
   put_vote(edit sample, 1, "bo", :positive, cast_at: earlier)
+  explained = Vote { prediction: :positive, cast_at: earlier, reason: "The jets were dry" }
+  sample.votes.insert(("g", 1, 2, "ann"), Private("g", explained))
   sample.listings.insert(("g", "I", 2), listed_by("ann"))
   put_vote(edit sample, 2, "bo", :positive, cast_at: earlier)
   put_finding(edit sample, 2, 0, :negative)
@@ -484,6 +486,20 @@ test "a vote that's changed or taken back is on the record" {
 
   explained = Private("g", Vote { prediction: :positive, cast_at: earlier, reason: "The jets" })
   expect broken("bo", is_recorded: false, db => db.votes.put(("g", 1, 2, "bo"), explained)) == ""
+}
+
+test "a reason that goes with its vote is quoted on the record" {
+  is_taken_back = each(false, true)
+  (id, text, rule) = each(
+    ("g", "It was: The jets were dry", ""),
+    ("g", "It was: The jets…", "a reason that goes with its vote is quoted on the record"),
+    ("f", "It was: The jets were dry", "a reason that goes with its vote is quoted on the record"),
+  )
+  expect broken("ann", db => {
+    put_vote(edit db, 1, "ann", :negative)
+    if is_taken_back { db.votes.remove(("g", 1, 2, "ann")) }
+    add_entry(edit db, id, "3", text)
+  }) == rule
 }
 
 test "only the board or an admin adds to the record" {

@@ -284,6 +284,12 @@ pub State is saved_state.Stored {
     )
     proved require second_thoughts_recorded
 
+    reasons_quoted = tx.keeps_rule(
+      "a reason that goes with its vote is quoted on the record",
+      rules.lost_reasons_are_quoted(before, after),
+    )
+    proved require reasons_quoted
+
     recorded_by_insiders = tx.keeps_rule(
       "only the board or an admin adds to the record",
       rules.only_insiders_add_entries(before, after, tx),
