@@ -4,7 +4,6 @@
 - **An inspection is done some time before its finding is entered.** Votes lock at entry, as the brief says, so someone who hears the answer in between can still change a vote, and the chair always can. The app can't know that. It shows when each vote was cast, and puts each changed vote on the record. Should the chair be able to lock the votes when an inspection begins?
 - **Should the chair alone be able to remove a cause?** Until it has a vote they can, and it's then only on the record. We could leave that to its author.
 - **Should members be asked to vote on causes that are ruled out?** They aren't. So if a correction brings a cause back, the findings that came in between may have no votes on it, and can never rule it out.
-- **Should a vote's reason be kept when the vote changes?** One press on another prediction erases it, and the record has only the two predictions. We could quote the reason there.
 - **Is there a smallest board?** The brief gives none, so a chair who sits alone is two-thirds of the board. Each finding shows the board that it was judged by.
 - **Does "neither" separate two causes?** We say no. A cause that predicts neither finding survives both, so a pair only counts when one is agreed to predict a positive finding and the other a negative one.
 
@@ -41,7 +40,7 @@
 17. A vote is on a cause and an inspection that are listed, and a number is never used again.
 18. An inspection that's set aside takes no vote, finding or rewording until the chair brings it back.
 19. Only its finding locks an inspection, and the last correction of that finding stands.
-20. A vote that's changed or taken back goes on the record, as does each change to a board, a cause, an inspection, a finding or a conclusion.
+20. A vote that's changed or taken back goes on the record, with the whole of any reason that it had. So does each request, and each change to a board, a cause, an inspection, a finding or a conclusion.
 21. An entry, a finding or a conclusion names who made it, and when. A vote has the time that it was cast or last changed.
 
 ## Other rules

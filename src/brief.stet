@@ -45,6 +45,21 @@ pub spec fn vote_of(db: State, id: Str, cause: Int, inspection: Int, member: Str
   stored.read(private_rows.read_as(id))?.prediction
 }
 
+pub spec fn reason_of(db: State, id: Str, cause: Int, inspection: Int, member: Str) -> Str {
+  stored = db.votes.row((id, inspection, cause, member)) else return ""
+  stored.read(private_rows.read_as(id))?.reason else ""
+}
+
+// Whether the record has gained an entry with those words in it, if there are any.
+pub spec fn is_quoted(before: State, after: State, id: Str, words: Str) -> Bool {
+  words.is_blank() or any key: Text {
+    before.record.row((id, key)) is none
+      and after.record.row((id, key)) is some(stored)
+      and stored.read(private_rows.read_as(id)) is some(entry)
+      and entry.text.contains(words)
+  }
+}
+
 pub spec fn entry(db: State, id: Str, inspection: Int, number: Int) -> Outcome? {
   stored = try db.findings.row((id, inspection, number))
   stored.read(private_rows.read_as(id))?.outcome

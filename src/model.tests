@@ -271,8 +271,9 @@ fn Model.cast(
   }
 
   was = (try earlier).prediction.name
-  now = prediction else return "Took back their vote of {was} on C{cause} for I{inspection}."
-  "Changed their vote on C{cause} for I{inspection} from {was} to {now.name}."
+  quote = if earlier?.is_explained == true { " Their reason had been: Because" } else { "" }
+  now = prediction else return "Took back their vote of {was} on C{cause} for I{inspection}.{quote}"
+  "Changed their vote on C{cause} for I{inspection} from {was} to {now.name}.{quote}"
 }
 
 // ## What follows

@@ -346,8 +346,10 @@ pub fn lost_reasons_are_quoted(before: State, after: State) -> Bool {
 }
 
 fn is_newly_quoted(before: State, after: State, id: Str, words: Str) -> Bool {
-  not after.record.all_changes(before.record, ((owner, _), _, now) => {
-    not (owner == id and inside(now, id) is some(entry) and entry.text.contains(words))
+  after.record.all().under(id).reversed().keys().any(key => {
+    not before.record.has(key)
+      and inside(after.record.get(key), id) is some(entry)
+      and entry.text.contains(words)
   })
 }
 

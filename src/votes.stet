@@ -40,11 +40,17 @@ export mutation cast(
     (id, seen.value.inspection.number, seen.value.cause.number, tx.user_id),
   )
 
+  spec row = seen.value.cause.number
+  spec column = seen.value.inspection.number
+  claim if succeeds and brief.vote_of(old db, id, row, column, tx.user_id) != prediction {
+    brief.is_quoted(old db, db, id, brief.reason_of(old db, id, row, column, tx.user_id))
+  }
+
   (cause, inspection) = (seen.value.cause.number, seen.value.inspection.number)
   viewer = access.permit_voting(db, tx, id, inspection)
   seen.check_unchanged(question(db, viewer, cause, inspection))
-  earlier = viewer.vote(db, cause, inspection, tx.user_id)?.prediction
-  if earlier == prediction { return }
+  earlier = viewer.vote(db, cause, inspection, tx.user_id)
+  if earlier?.prediction == prediction { return }
 
   key = (copy id, inspection, cause, copy tx.user_id)
   match prediction {
@@ -57,12 +63,16 @@ export mutation cast(
   }
 }
 
-fn second_thought(cause: Int, inspection: Int, was: Prediction, now: Prediction?) -> Text {
+fn second_thought(cause: Int, inspection: Int, was: Vote, now: Prediction?) -> Text {
+  claim was.reason.is_blank() or result.contains(was.reason)
+
   subject = "{Kind.cause.label(cause)} for {Kind.inspection.label(inspection)}"
-  match now {
-    some(chosen) => "Changed their vote on {subject} from {was.name} to {chosen.name}."
-    none => "Took back their vote of {was.name} on {subject}."
+  deed = match now {
+    some(chosen) => "Changed their vote on {subject} from {was.prediction.name} to {chosen.name}."
+    none => "Took back their vote of {was.prediction.name} on {subject}."
   }
+
+  if was.reason.is_blank() { deed } else { "{deed} Their reason had been: {was.reason}" }
 }
 
 // `seen_vote` is the vote that the reason was written for.

@@ -29,7 +29,8 @@ test "a member has one vote, and second thoughts go on the record" {
 
     review.vote(1, 1, ".o.")
     expect ballots_of(review) == ["ann positive", "bo neither", "cy none"]
-    expect review.last_entry() == "bo: Changed their vote on C1 for I1 from negative to neither."
+    expect review.last_entry()
+      == "bo: Changed their vote on C1 for I1 from negative to neither. Their reason had been: Jets are clear"
 
     review.chair().send(Server.votes.cast(review.id, review.question(1, 1), none))
     expect ballots_of(review) == ["ann none", "bo neither", "cy none"]

@@ -137,6 +137,7 @@ fn hard_cases(model: Model) -> List<Text> {
     ("an inspection is set aside", not model.set_aside.is_empty()),
     ("the chair has changed", model.chair != 0),
     ("it's concluded", model.is_concluded),
+    ("a reason went with its vote", model.record.any(it => it.contains("Their reason"))),
     ("a request took effect", model.record.any(it => it.contains("took effect"))),
     ("a request lapsed", model.record.any(it => it.contains("lapsed"))),
     ("a request was withdrawn", model.record.any(it => it.contains("Withdrew"))),
@@ -162,5 +163,5 @@ test "several of the walks reach each of the harder cases" {
     for case in reached { walks_reaching.get_or_insert(case, 0) += 1 }
   }
 
-  expect walks_reaching.size == 14 and walks_reaching.filter((_, walks) => walks < 5) == Map()
+  expect walks_reaching.size == 15 and walks_reaching.filter((_, walks) => walks < 5) == Map()
 }

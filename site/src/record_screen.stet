@@ -19,7 +19,7 @@ view RecordScreen(id: Text) at "/investigations/{id}/record" in InvestigationLay
   <DataTable table={@table} label="Record">
     view cell(line, field) {
       match field {
-        "text" => <span class="entry">{line.text}</span>
+        "text" => <span class="entry prose">{line.text}</span>
         "at" => "{locale.date_time(line.at)}"
         else => "{@table.cell_text(line, field)}"
       }
