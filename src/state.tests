@@ -1,0 +1,80 @@
+// Starts the real server on rows that another release saved. rules.tests calls the checks directly,
+// so only this would notice if State.invariants left one out.
+import server/rules as server_rules
+import server/saved_state
+import server/scenarios { checkpoint, main_host, start_command }
+import ./main
+import ./rows { Wording }
+
+with scenarios
+
+// Some of State's tables, as saved by a release that keeps none of its rules.
+type Careless {
+  listings: store.Table<ListingKey, Listing> = store.Table(),
+  last_numbers: store.Table<(Text, Text), Int> = store.Table(),
+  votes: store.Table<VoteKey, Private<Vote>> = store.Table(),
+  locks: store.Table<(Text, Int), Board> = store.Table(),
+  findings: store.Table<(Text, Int, Int), Private<Finding>> = store.Table(),
+}
+
+Careless is store.Tables
+
+Careless is saved_state.Stored {
+  fn rules(_before: Careless, _after: Careless, edit _tx: saved_state.Tx) {}
+}
+
+table Flaw    | invariant_name: Str {
+  no_lock     | "each finding has its lock"
+  no_finding  | "each lock has its finding"
+  unlisted    | "each vote's cause and inspection are listed"
+  uncounted   | "each listing's number has been counted"
+  wrong_owner | "an investigation owns the private rows under its id"
+}
+
+// Ann has voted on C1 for I1, and I1 has its finding.
+fn add_rows(edit db: Careless, flaw: Flaw?) {
+  for letter in ["C", "I"] {
+    db.listings.put(("g", letter, 1), Listing { wording: Wording { title: "Oil" }, author: "ann" })
+    db.last_numbers.put(("g", letter), 1)
+  }
+
+  vote = Vote { prediction: :positive, cast_at: Moment.epoch() }
+  finding = Finding { outcome: :negative, note: "", author: "ann", at: Moment.epoch() }
+  db.votes.put(("g", 1, 1, "ann"), Private("g", vote))
+  db.findings.put(("g", 1, 0), Private("g", finding))
+  db.locks.put(("g", 1), Set.of(["ann"]))
+
+  spoiled = flaw else return
+  match spoiled {
+    :no_lock => db.locks.remove(("g", 1))
+    :no_finding => db.findings.remove(("g", 1, 0))
+    :unlisted => db.listings.remove(("g", "C", 1))
+    :uncounted => db.last_numbers.remove(("g", "C"))
+    :wrong_owner => db.votes.put(("g", 1, 1, "ann"), Private("h", vote))
+  }
+}
+
+// Returns the server's exit code, or none if it keeps running.
+fn start_on_saved_rows(flaw: Flaw?) -> Int? {
+  careless = saved_state.Database<Careless>.new()
+  main_host().run_function(() => {
+    with saved_state.Store = careless.open_in("data") {
+      careless.change(server_rules.no_caller(), (db, _) => add_rows(edit db, flaw))
+      careless.close()
+    }
+  })
+
+  start_command("").wait_for_exit(10s)
+}
+
+test "the server starts on sound rows that another release saved" {
+  scenarios.run(main.main, autostart: false, () => { expect start_on_saved_rows(none) is none })
+}
+
+test "a start is refused on rows that break an invariant, as a finding with no lock does" {
+  scenarios.run(main.main, autostart: false, () => {
+    (flaw, since) = (Flaw.all[each(0..Flaw.all.size)], checkpoint())
+    expect start_on_saved_rows(flaw) == 2
+    expect since.was_logged("the saved rows break its invariant \"{flaw.invariant_name}\"")
+  })
+}
