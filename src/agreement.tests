@@ -6,7 +6,7 @@ import server/scenarios { kill, start }
 import ../share/terms { Kind, Outcome, Prediction }
 import ./account { signed_in }
 import ./board
-import ./board_changes
+import ./board_changes { Concerned, Waiting }
 import ./conclusions
 import ./findings
 import ./investigations
@@ -58,6 +58,11 @@ fn Pair.act(edit self, who: Int, action: Action) {
   if @model.allows(who, action) {
     expect (action, status) == (action, 200)
     @model.apply(who, action)
+    if action is :set_disabled(member, false) { @review.members[member] = signed_in(names[member]) }
+  } else if @model.disabled.has(who) {
+    expect status == 401
+  } else if action is :set_disabled(_, _) {
+    expect status == 403
   } else if @model.may_see(who) {
     expect status is 400 | 403 | 404
   } else {
@@ -112,6 +117,8 @@ fn Pair.status_of(self, who: Int, action: Action) -> Int {
     :approve => client.post_call(Server.board_changes.approve(id, @seen_request()))
     :withdraw => client.post_call(Server.board_changes.withdraw(id, @seen_request()))
     :hand_over(member) => client.post_call(Server.board.hand_over(id, @review.ids[member]))
+    :set_disabled(member, is_disabled) =>
+      client.post_call(Server.people.set_disabled(@review.ids[member], is_disabled))
     :conclude => {
       survivors = Seen.of(@model.surviving().map(cause => @item(:cause, cause)))
       client.post_call(Server.conclusions.conclude(id, survivors, "Enough"))
@@ -136,6 +143,7 @@ fn Pair.reason(self, cause: Int, inspection: Int, voter: Int) -> Note {
 // ## What the server tells one person
 
 fn Pair.compare(self, who: Int) {
+  if @model.disabled.has(who) { return @compare(admin) }
   (id, client) = (@review.id, @review.members[who])
   if not @model.may_see(who) {
     expect client.send(Server.matrix.get(id)) fails e and e.kind is :not_found
@@ -152,6 +160,7 @@ fn Pair.compare(self, who: Int) {
   for inspection in shown.inspections { @compare_inspection(who, inspection) }
 
   @compare_board(who)
+  @compare_request(who)
   @compare_summary(who)
   expect client.send(Server.record.lines(id)).map(it => "{it.author}: {it.text}") == @model.record
 }
@@ -223,6 +232,37 @@ fn Pair.compare_board(self, who: Int) {
   })
 }
 
+fn Pair.compare_request(self, who: Int) {
+  shown = @review.members[who].send(Server.board_changes.waiting(@review.id))
+  expect (shown is none) == (@model.request is none)
+  (some(waiting), some(request)) = (shown, @model.request) else return
+
+  (name, absent) = (names[request.member], @model.absent())
+  (approving, needed) = (@model.approving(request), two_thirds_of[@model.board.size - absent.size])
+  expect (waiting.refusal is none) == @model.could_still_ask(request)
+  expect waiting == Waiting {
+    id: waiting.id,
+    asker: names[request.asker],
+    is_seating: request.is_seating,
+    concerned: [
+      Concerned {
+        id: @review.ids[request.member],
+        name,
+        email: "{name.lower_ascii()}@example.com",
+        is_me: request.member == who,
+      },
+    ],
+    approvers: request.approvers.map(it => Text(names[it])),
+    absent: absent.map(it => Text(names[it])),
+    approving,
+    needed,
+    refusal: waiting.refusal,
+    may_approve: @model.allows(who, :approve)
+      and (not request.approvers.has(who) or approving >= needed),
+    may_withdraw: @model.allows(who, :withdraw),
+  }
+}
+
 fn Pair.compare_summary(self, who: Int) {
   [shown] = @review.members[who].send(Server.investigations.list()) else panic("there's just one")
   expect shown.chair == names[@model.chair] and shown.board_size == @model.board.size
@@ -284,7 +324,7 @@ fn Pair.compare_overview(self, who: Int) {
 fn Pair.compare_finding_dialog(self) {
   model = @model
   inspection = model.to_do().filter_map(it => Number.of(it)).last() else return
-  if model.is_concluded { return }
+  if model.is_concluded or model.disabled.has(model.chair) { return }
   tab = @review.open(model.chair, "/inspections/{inspection}")
   tab.click("Enter finding")
 
@@ -336,7 +376,8 @@ test "the server and the page agree with the model on a long walk" (seed: Seed)
     var pair = begin(board_size(seed))
     for steps in walk(pair.model, seed).chunks(12) {
       for step in steps { pair.step(step) }
-      pair.compare_overview(pair.model.chair)
+      chair = pair.model.chair
+      pair.compare_overview(if pair.model.disabled.has(chair) { admin } else { chair })
       pair.compare_finding_dialog()
     }
 

@@ -27,6 +27,7 @@ pub type Action =
   | approve
   | withdraw
   | hand_over(member: Person)
+  | set_disabled(member: Person, is_disabled: Bool)
   | conclude
   | reopen
 
@@ -49,6 +50,7 @@ pub data Model {
   board: List<Int>,
   chair: Int = 0,
   request: Request? = none,
+  disabled: List<Int> = [],
   listings: List<Listed> = [],
   ever_listed: List<Kind> = [],
   votes: List<Cast> = [],
@@ -102,7 +104,9 @@ pub fn Model.may_unseat(self, who: Int, member: Int) -> Bool {
 }
 
 pub fn Model.may_ask(self, who: Int, member: Int, is_seating: Bool) -> Bool {
-  if is_seating { who == @chair or who == admin } else { @may_unseat(who, member) }
+  if @disabled.has(who) { return false }
+  if not is_seating { return @may_unseat(who, member) }
+  (who == @chair or who == admin) and not @disabled.has(member)
 }
 
 pub fn Model.could_still_ask(self, request: Request) -> Bool {
@@ -110,6 +114,7 @@ pub fn Model.could_still_ask(self, request: Request) -> Bool {
 }
 
 pub fn Model.allows(self, who: Int, action: Action) -> Bool {
+  if @disabled.has(who) { return false }
   leads = who == @chair and not @is_concluded
   match action {
     :list(kind, title) => @board.has(who) and not @is_concluded and not @is_taken(kind, title)
@@ -130,6 +135,8 @@ pub fn Model.allows(self, who: Int, action: Action) -> Bool {
     :approve => @board.has(who) and @request is some(request) and @could_still_ask(request)
     :withdraw => (who == @chair or who == admin) and @request is not none
     :hand_over(member) => (who == @chair or who == admin) and @board.has(member)
+      and (member == @chair or not @disabled.has(member))
+    :set_disabled(member, _) => who == admin and member != admin
     :reopen => who == @chair
   }
 }
@@ -213,6 +220,11 @@ fn Model.change(edit self, who: Int, action: Action) -> Text? {
       @chair = member
       "Made {names[member]} the chair."
     }
+    :set_disabled(member, is_disabled) => {
+      @disabled.retain(it => it != member)
+      if is_disabled { @disabled.push(member) }
+      none
+    }
     :conclude => {
       @is_concluded = true
       "Concluded the investigation: Enough"
@@ -238,9 +250,16 @@ fn Model.ask(edit self, who: Int, member: Int, is_seating: Bool) -> Text? {
   @count_approvals()
 }
 
+pub fn Model.absent(self) -> List<Int> { @board.filter(it => @disabled.has(it)) }
+
+pub fn Model.approving(self, request: Request) -> Int {
+  request.approvers.count(it => not @disabled.has(it))
+}
+
 fn Model.count_approvals(edit self) -> Text? {
   request = copy try @request
-  if request.approvers.size * 3 < @board.size * 2 { return none }
+  absent = @absent()
+  if @approving(request) * 3 < (@board.size - absent.size) * 2 { return none }
 
   @request = none
   if request.is_seating {
@@ -249,7 +268,7 @@ fn Model.count_approvals(edit self) -> Text? {
     @board.retain(it => it != request.member)
   }
 
-  "{request.title()} took effect. Approved: {listed(request.approvers)}. Couldn't sign in: nobody."
+  "{request.title()} took effect. Approved: {listed(request.approvers)}. Couldn't sign in: {listed(absent)}."
 }
 
 fn listed(people: [Int]) -> Text {

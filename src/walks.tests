@@ -69,7 +69,16 @@ fn Dice.step(edit self, model: Model) -> Step {
     return :act(leaver, :unseat(leaver))
   }
 
+  if model.disabled.has(model.chair) and @one_in(4) {
+    return :act(admin, :set_disabled(Person(model.chair), false))
+  }
+
+  if @one_in(20) {
+    return :act(admin, :set_disabled(Person(@pick(model.board)), @one_in(2)))
+  }
+
   if model.request is not none and @one_in(3) {
+    if @one_in(10) { return :lead(:withdraw) }
     member = Person(@pick(model.board))
     return if @one_in(8) { :lead(:hand_over(member)) } else { :act(member, :approve) }
   }
@@ -112,6 +121,7 @@ fn Dice.action(edit self, model: Model) -> Action {
     :approve,
     :withdraw,
     :hand_over(member),
+    :set_disabled(member, @one_in(2)),
     :conclude,
     :reopen,
   ])
@@ -139,6 +149,10 @@ fn hard_cases(model: Model) -> List<Text> {
     ("it's concluded", model.is_concluded),
     ("a reason went with its vote", model.record.any(it => it.contains("Their reason"))),
     ("a request took effect", model.record.any(it => it.contains("took effect"))),
+    (
+      "a request took effect while a member couldn't sign in",
+      model.record.any(it => it.contains("took effect") and not it.ends_with("in: nobody.")),
+    ),
     ("a request lapsed", model.record.any(it => it.contains("lapsed"))),
     ("a request was withdrawn", model.record.any(it => it.contains("Withdrew"))),
     ("an asker could no longer ask", model.request is some(it) and not model.could_still_ask(it)),
@@ -163,5 +177,5 @@ test "several of the walks reach each of the harder cases" {
     for case in reached { walks_reaching.get_or_insert(case, 0) += 1 }
   }
 
-  expect walks_reaching.size == 15 and walks_reaching.filter((_, walks) => walks < 5) == Map()
+  expect walks_reaching.size == 16 and walks_reaching.filter((_, walks) => walks < 5) == Map()
 }
