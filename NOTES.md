@@ -1,11 +1,7 @@
 # Notes
 
 ## Open questions
-- **An inspection is done some time before its finding is entered.** Votes lock at entry, as the brief says, so someone who hears the answer in between can still change a vote, and the chair always can. The app can't know that. It shows when each vote was cast, and puts each changed vote on the record. Should the chair be able to lock the votes when an inspection begins?
-- **Should the chair alone be able to remove a cause?** Until it has a vote they can, and it's then only on the record. We could leave that to its author.
-- **Should members be asked to vote on causes that are ruled out?** They aren't. So if a correction brings a cause back, the findings that came in between may have no votes on it, and can never rule it out.
-- **Is there a smallest board?** The brief gives none, so a chair who sits alone is two-thirds of the board. Each finding shows the board that it was judged by.
-- **Does "neither" separate two causes?** We say no. A cause that predicts neither finding survives both, so a pair only counts when one is agreed to predict a positive finding and the other a negative one.
+- **Should a reason that's edited go on the record too?** It's quoted only when its vote is changed or taken back. So a member who clears their reason first, and then changes the vote, leaves no trace of it.
 
 ## Rules that must always hold
 ### Causes and findings
@@ -45,13 +41,17 @@
 
 ## Other rules
 - A prediction is *agreed* when two-thirds back it, *disputed* when it isn't agreed and its votes differ, and otherwise *awaiting votes*.
+- Votes lock when the finding is entered, and not when the inspection is made.
+- There's no smallest board, so a chair who sits alone is two-thirds of it.
+- An inspection separates a pair only if one cause is agreed to predict a positive finding and the other a negative one. "Neither" separates no pair.
+- The chair may remove any cause that has no votes.
 - A finding is positive, negative or inconclusive. An inconclusive one locks the votes and rules nothing out. To try again, list a new inspection.
 - A cause that's listed after a finding has no votes on it, so that finding can't rule it out.
 - Inspections that separate equally many pairs are all recommended. None is recommended if none separates a pair, or once the investigation is concluded.
 - An inspection that's set aside isn't recommended until the chair brings it back.
 - The votes of someone who has left the board don't count on inspections that are still to be done. They count again if that person is seated again.
-- A conclusion is the chair's summary, shown with whichever causes survive. It can't pick one of them. The board can still be changed afterward, so that there's always someone who can reopen it.
-- Only someone who can sign in is seated or made chair. A member whose account is later disabled still counts as part of the board until they're taken off it.
+- A conclusion is the chair's summary, shown with whichever causes survive. It can't pick one of them. The board and its chair can still be changed afterward, so that there's always someone who can reopen it.
+- Only someone who can sign in is seated or made chair. A member whose account is later disabled still counts as part of the board when votes are counted, until they're taken off it.
 - Until an investigation's first inspection is listed, the chair or an admin changes its board at once. From then on that's a request, even if the inspection is removed or the investigation is concluded. Stepping down and handing over the chair never are.
 - A member who asks has thereby approved. A request is counted when it's made and at each approval, with the chair and anyone it would remove, and takes effect if it has enough. Seating several people at a time is one request.
 - An approval counts only while its member can sign in. If disabling an account leaves a request with enough, it waits until a member approves it, which one who already has can do again.
@@ -59,7 +59,7 @@
 - An approval or a withdrawal is refused if the request that was on screen is no longer waiting, even if the same change has been asked for again. An approval is also refused while the asker couldn't make the request, which goes on waiting.
 - The list of investigations tells each member who hasn't approved a waiting request that their approval is wanted, even while it would be refused. The request itself says why.
 - The record has each request and how it ended. For one that took effect, it names who approved and which members couldn't sign in.
-- A member is asked for their vote, and a dispute is listed, only for a surviving cause and an inspection that's still to be done. A conclusion leaves the disputes listed.
+- A member is asked for their vote, and a dispute is listed, only for a surviving cause and an inspection that's still to be done. So a cause that a correction brings back may have no votes on the findings that came in between. A conclusion leaves the disputes listed.
 - Disputes are listed by how many more pairs their inspection would separate if the board settled on a side that has a vote, with the most first.
 - A vote may have a reason, which goes when the vote is changed. One that arrives after that is refused.
 - A dialog asks before it throws away what's been typed in it, unless its Cancel is pressed.
