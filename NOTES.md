@@ -6,7 +6,7 @@
 ## Rules that must always hold
 ### Causes and findings
 1. A cause is ruled out when a finding contradicts a prediction that two-thirds of the board backed, and in no other way.
-2. Two-thirds means of the whole board, with its chair and those who haven't voted. Exactly two-thirds is enough.
+2. For a prediction, two-thirds means of the whole board, with its chair and those who haven't voted. Exactly two-thirds is enough.
 3. Nobody can cast, change, explain or take back a vote on an inspection once its finding is in.
 4. A finding is judged by the board as it was when the finding was entered, whoever joins or leaves afterward.
 5. A finding is never erased. The chair can correct one, which keeps the earlier entry and leaves the votes locked.
@@ -19,7 +19,7 @@
 10. Only an investigation's board, and admins, can see anything of it.
 11. Only a board member votes, only in their own name, and once on each prediction.
 12. Only the chair enters or corrects a finding, sets an inspection aside, concludes or reopens. The chair is always on the board.
-13. Someone who has voted is only taken off the board at an admin's request.
+13. Someone who has voted leaves the board only by stepping down, or at an admin's request.
 14. Once an inspection has been listed, nobody is seated, or taken off by someone else, unless two-thirds of the members who can sign in approved that very change. If no member can sign in, an admin's request is enough.
 15. Only a member approves a request, in their own name, and once.
 16. Only an admin disables or enables an account.
