@@ -359,11 +359,24 @@ test "an admin is told when no member can sign in to approve" {
 
 test "the list tells a member that their approval is wanted, until they've given it" {
   play(() => {
-    (review, wanted) = (under_way(five), "Your approval is wanted for a change to the board")
+    (review, wanted) = (under_way(five), "Your approval is wanted")
     review.chair().send(Server.board.unseat(review.id, review.ids[4]))
     review.approve([1])
     everyone = review.members + [signed_in("admin")]
     expect everyone.map(it => it.open_tab("/").is_visible(wanted))
       == [false, false, true, true, true, false]
+  })
+}
+
+test "a waiting request fits a small phone, wherever it's shown" {
+  play(() => {
+    review = under_way(three)
+    review.chair().send(Server.board.seat(review.id, [invited("W".repeat(60)).1]))
+    tab = review.open(1)
+    tab.resize(320, 640)
+    for address in ["/", "/investigations/{review.id}", "/investigations/{review.id}/board"] {
+      tab.visit(address)
+      expect not tab.overflows_horizontally(css("html"))
+    }
   })
 }

@@ -74,7 +74,7 @@ view InvestigationCard(summary: Summary) {
       <p class="progress">"Next: {locale.list(summary.next_inspections, :disjunction)}"</p>
     }
     if summary.wants_my_approval {
-      <p class="status warning">"Your approval is wanted for a change to the board"</p>
+      <p class="status warning">"Your approval is wanted"</p>
     }
     <small class="muted">
       "Opened {locale.moment_date(summary.opened_at)} · Chaired by {summary.chair} · Board of {summary.board_size}"
