@@ -68,7 +68,7 @@ Other tests cover:
 - That an outsider learns nothing from a refusal or from any other route (src/access.tests). A query that's added later could show titles, causes or inspections with no check, and only that test would notice.
 - Accounts, invitations and their withdrawal, the limit of 50 of a kind, and which titles count as the same.
 - That a start is refused on rows that break each of its five checks (src/state.tests).
-- Races, lost replies, restarts and crashes. Each race is tried in only 9 to 20 orders.
+- Races, lost replies, restarts and crashes. Each race is tried in only 7 to 20 orders.
 - That each dialog asks before it loses typing, and the rest of the page.
 
 Admins can read every investigation, and can demote or disable each other. Votes and approvals aren't anonymous within a board.

@@ -134,7 +134,8 @@ pub fn Model.allows(self, who: Int, action: Action) -> Bool {
       @may_unseat(who, member) and (@request is none or member == who or not @board.has(member))
     :approve => @board.has(who) and @request is some(request) and @could_still_ask(request)
     :withdraw => (who == @chair or who == admin) and @request is not none
-    :hand_over(member) => (who == @chair or who == admin) and @board.has(member)
+    :hand_over(member) => (who == @chair or who == admin)
+      and @board.has(member)
       and (member == @chair or not @disabled.has(member))
     :set_disabled(member, _) => who == admin and member != admin
     :reopen => who == @chair
