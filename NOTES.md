@@ -1,24 +1,24 @@
 # Notes
 
 ## Open questions
-- **Should a reason that's edited go on the record too?** It's quoted only when its vote is changed or taken back. So a member who clears their reason first, and then changes the vote, leaves no trace of it.
+- **May a link be taken away once its later inspection is no longer still to be done?** It may, since others can still wait through it, and it would otherwise keep the earlier one from ever being removed. It can't then be put back, unless that inspection was only set aside.
 
 ## Rules that must always hold
 ### Causes and findings
 1. A cause is ruled out when a finding contradicts a prediction that two-thirds of the board backed, and in no other way.
 2. For a prediction, two-thirds means of the whole board, with its chair and those who haven't voted. Exactly two-thirds is enough.
-3. Nobody can cast, change, explain or take back a vote on an inspection once its finding is in.
-4. A finding is judged by the board as it was when the finding was entered, whoever joins or leaves afterward.
+3. Nobody can cast, change, explain or take back a vote on an inspection once it has begun or its finding is in.
+4. A finding is judged by the board as it was when its inspection began, or when the finding was entered if it never began, whoever joins or leaves afterward.
 5. A finding is never erased. The chair can correct one, which keeps the earlier entry and leaves the votes locked.
-6. The inspection that's recommended is one that's still to be done, and no other such inspection separates more pairs of surviving causes.
+6. An inspection that's recommended is ready, and no ready inspection is worth more.
 7. Nobody can reword or remove a cause or an inspection that has votes on it.
-8. A concluded investigation takes no cause, inspection, vote or finding until the chair reopens it.
+8. A concluded investigation takes no cause, inspection, vote, beginning, change of order or finding until the chair reopens it.
 9. Nothing on the record is ever edited or removed.
 
 ### Who may see and do what
 10. Only an investigation's board, and admins, can see anything of it.
 11. Only a board member votes, only in their own name, and once on each prediction.
-12. Only the chair enters or corrects a finding, sets an inspection aside, concludes or reopens. The chair is always on the board.
+12. Only the chair begins an inspection, changes the order, enters or corrects a finding, sets an inspection aside, concludes or reopens. The chair is always on the board.
 13. Someone who has voted leaves the board only by stepping down, or at an admin's request.
 14. Once an inspection has been listed, nobody is seated, or taken off by someone else, unless two-thirds of the members who can sign in approved that very change. If no member can sign in, an admin's request is enough.
 15. Only a member approves a request, in their own name, and once.
@@ -34,20 +34,36 @@
 
 ### What the board can rely on later
 17. A vote is on a cause and an inspection that are listed, and a number is never used again.
-18. An inspection that's set aside takes no vote, finding or rewording until the chair brings it back.
-19. Only its finding locks an inspection, and the last correction of that finding stands.
-20. A vote that's changed or taken back goes on the record, with the whole of any reason that it had. So does each request, and each change to a board, a cause, an inspection, a finding or a conclusion.
-21. An entry, a finding or a conclusion names who made it, and when. A vote has the time that it was cast or last changed.
+18. An inspection that's set aside takes no vote, beginning, finding or rewording until the chair brings it back.
+19. Only its beginning or its finding locks an inspection, and that's for good. The last correction of a finding stands.
+20. A vote that's changed or taken back goes on the record, with the whole of any reason that it had. So does the whole of a reason that's reworded or cleared. So does each request, each beginning, each link that's made or taken away, and each change to a board, a cause, an inspection, a finding or a conclusion.
+21. An entry, a beginning, a finding or a conclusion names who made it, and when. A vote has the time that it was cast or last changed.
+
+### Beginning, and the order
+22. Only an inspection that's ready is begun, and only once.
+23. An inspection that has begun isn't reworded, removed or set aside.
+24. An investigation isn't concluded while an inspection is under way.
+25. The order never has a circle.
+26. Only an inspection that's still to be done is put after another. Both are listed, and neither is removed while the link is there.
 
 ## Other rules
 - A prediction is *agreed* when two-thirds back it, *disputed* when it isn't agreed and its votes differ, and otherwise *awaiting votes*.
-- Votes lock when the finding is entered, and not when the inspection is made.
+- An inspection is *under way* from when it's begun until its finding is entered. If the work is called off, the chair enters inconclusive. It's *still to be done* if it isn't begun, isn't set aside, and has no finding.
+- One that's still to be done *waits for* each that it comes after, directly or through any others, until that one has a finding of any kind or is set aside. So it also waits through one that has a finding or is set aside. If it waits for none, it's *ready*.
+- A ready inspection's *worth* is the most pairs that are separated by it, or by any one inspection that waits for it.
+- Before beginning an inspection, the chair sees the votes still to cast and what each finding would rule out. If either has changed since, the beginning is refused, and the chair can press again.
+- A finding can be entered for an inspection that was never begun, even one that's waiting. The chair is first told what it's waiting for, and the record names those.
+- A link that would make a circle is refused, naming every inspection that would be in one. Making a link that's already there, or taking away one that isn't, does nothing.
+- An inspection that has a link can still be reworded.
 - There's no smallest board, so a chair who sits alone is two-thirds of it.
 - An inspection separates a pair only if one cause is agreed to predict a positive finding and the other a negative one. "Neither" separates no pair.
 - The chair may remove any cause that has no votes.
 - A finding is positive, negative or inconclusive. An inconclusive one locks the votes and rules nothing out. To try again, list a new inspection.
-- A cause that's listed after a finding has no votes on it, so that finding can't rule it out.
-- Inspections that separate equally many pairs are all recommended. None is recommended if none separates a pair, or once the investigation is concluded.
+- A cause that's listed after an inspection is locked has no votes on it, so its finding can't rule that cause out.
+- The ready inspections with the highest worth are all recommended. None is recommended if that's zero, or once the investigation is concluded.
+- The overview says which inspection a recommended one clears the way for. It also names those still to be done that separate the most pairs, unless that's zero, with what they wait for.
+- When the overview names the pairs that no remaining inspection separates, one that's under way counts as remaining.
+- A status of "Best next" means ready and recommended.
 - An inspection that's set aside isn't recommended until the chair brings it back.
 - The votes of someone who has left the board don't count on inspections that are still to be done. They count again if that person is seated again.
 - A conclusion is the chair's summary, shown with whichever causes survive. It can't pick one of them. The board and its chair can still be changed afterward, so that there's always someone who can reopen it.
@@ -61,7 +77,7 @@
 - The record has each request and how it ended. For one that took effect, it names who approved and which members couldn't sign in.
 - A member is asked for their vote, and a dispute is listed, only for a surviving cause and an inspection that's still to be done. So a cause that a correction brings back may have no votes on the findings that came in between. A conclusion leaves the disputes listed.
 - Disputes are listed by how many more pairs their inspection would separate if the board settled on a side that has a vote, with the most first.
-- A vote may have a reason, which goes when the vote is changed. One that arrives after that is refused.
+- A vote may have a reason, which goes when the vote is changed. One that arrives after that is refused. A first reason isn't put on the record.
 - A dialog asks before it throws away what's been typed in it, unless its Cancel is pressed.
 - Causes are numbered C1, C2 and so on, and inspections I1, I2.
 - Whoever may seat people on a board sees every account's name and email address, to tell namesakes apart. Whoever sees a waiting request sees the addresses of those it concerns.
