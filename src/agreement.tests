@@ -98,8 +98,8 @@ fn Pair.status_of(self, who: Int, action: Action) -> Int {
 
       client.post_call(Server.votes.cast(id, Seen.of(question), prediction))
     }
-    :explain(cause, inspection) => {
-      change = Edit.of(@reason(cause, inspection, who), "Because")
+    :explain(cause, inspection, reason) => {
+      change = Edit.of(@reason(cause, inspection, who), words(reason))
       vote: Prediction = @model.vote(cause, inspection, who)?.prediction else :neither
       client.post_call(Server.votes.explain(id, cause, inspection, Seen.of(vote), change))
     }
@@ -137,8 +137,10 @@ fn Pair.seen_request(self) -> Seen<Text> {
 }
 
 fn Pair.reason(self, cause: Int, inspection: Int, voter: Int) -> Note {
-  if @model.vote(cause, inspection, voter)?.is_explained == true { "Because" } else { "" }
+  words(@model.vote(cause, inspection, voter)?.reason)
 }
+
+fn words(reason: model.Name?) -> Note { reason?.name else "" }
 
 // ## What the server tells one person
 

@@ -17,7 +17,7 @@ pub type Action =
   | reword(kind: Kind, number: Number, title: Name)
   | remove(kind: Kind, number: Number)
   | vote(cause: Number, inspection: Number, prediction: Prediction?)
-  | explain(cause: Number, inspection: Number)
+  | explain(cause: Number, inspection: Number, reason: Name?)
   | find(inspection: Number, outcome: Outcome)
   | correct(inspection: Number, outcome: Outcome)
   | set_aside(inspection: Number)
@@ -38,7 +38,7 @@ pub data Cast {
   inspection: Int,
   voter: Int,
   prediction: Prediction,
-  is_explained: Bool = false,
+  reason: Name? = none,
 }
 
 pub data Found { outcomes: List<Outcome>, board: List<Int> }
@@ -122,7 +122,7 @@ pub fn Model.allows(self, who: Int, action: Action) -> Bool {
       @may_change(who, kind, number) and not @is_taken(kind, title, except: number)
     :remove(kind, number) => @may_change(who, kind, number)
     :vote(cause, inspection, _) => @may_vote(who, inspection) and @numbers(:cause).has(cause)
-    :explain(cause, inspection) =>
+    :explain(cause, inspection, _) =>
       @may_vote(who, inspection) and @vote(cause, inspection, who) is not none
     :find(inspection, _) => leads and @to_do().has(inspection)
     :correct(inspection, _) => leads and @findings.has(inspection)
@@ -172,9 +172,12 @@ fn Model.change(edit self, who: Int, action: Action) -> Text? {
       "Removed {kind.letter}{number}, “{removed.title.name}”."
     }
     :vote(cause, inspection, prediction) => @cast(cause, inspection, who, prediction)
-    :explain(cause, inspection) => {
-      @votes[try @votes.find(try @vote(cause, inspection, who))].is_explained = true
-      none
+    :explain(cause, inspection, reason) => {
+      at = try @votes.find(try @vote(cause, inspection, who))
+      was = try replace(edit @votes[at].reason, reason)
+      if reason == was { return none }
+      deed = if reason is none { "Cleared" } else { "Reworded" }
+      "{deed} their reason on C{cause} for I{inspection}. It had been: {was.name}"
     }
     :find(inspection, outcome) => {
       @findings[inspection] = Found { outcomes: [outcome], board: @board }
@@ -291,7 +294,7 @@ fn Model.cast(
   }
 
   was = (try earlier).prediction.name
-  quote = if earlier?.is_explained == true { " Their reason had been: Because" } else { "" }
+  quote = if earlier?.reason is some(it) { " Their reason had been: {it.name}" } else { "" }
   now = prediction else return "Took back their vote of {was} on C{cause} for I{inspection}.{quote}"
   "Changed their vote on C{cause} for I{inspection} from {was} to {now.name}.{quote}"
 }

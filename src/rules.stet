@@ -328,7 +328,7 @@ pub fn changes_are_recorded(before: State, after: State) -> Bool {
     and all_with_new_evidence(before, after, id => has_new_entry(before, after, id))
 }
 
-// A first vote needs no entry, and nor does a reason.
+// A first vote needs no entry, and nor does a first reason.
 pub fn second_thoughts_are_recorded(before: State, after: State) -> Bool {
   after.votes.all_changes(before.votes, ((id, _, _, _), was, now) => {
     earlier = inside(was, id) else return true
@@ -340,7 +340,9 @@ pub fn lost_reasons_are_quoted(before: State, after: State) -> Bool {
   after.votes.all_changes(before.votes, ((id, _, _, _), was, now) => {
     earlier = inside(was, id) else return true
     earlier.reason.is_blank()
-      or inside(now, id)?.prediction == earlier.prediction
+      or (inside(now, id) is some(vote)
+        and vote.prediction == earlier.prediction
+        and vote.reason == earlier.reason)
       or is_newly_quoted(before, after, id, earlier.reason)
   })
 }

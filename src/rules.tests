@@ -488,16 +488,24 @@ test "a vote that's changed or taken back is on the record" {
   expect broken("bo", is_recorded: false, db => db.votes.put(("g", 1, 2, "bo"), explained)) == ""
 }
 
-test "a reason that goes with its vote is quoted on the record" {
-  is_taken_back = each(false, true)
+test "a reason that's reworded or lost is quoted on the record" {
+  replacement: Vote? = each(
+    none,
+    Vote { prediction: :negative, cast_at: now },
+    Vote { prediction: :positive, cast_at: earlier },
+    Vote { prediction: :positive, cast_at: earlier, reason: "The jets were wet" },
+  )
   (id, text, rule) = each(
     ("g", "It was: The jets were dry", ""),
-    ("g", "It was: The jets…", "a reason that goes with its vote is quoted on the record"),
-    ("f", "It was: The jets were dry", "a reason that goes with its vote is quoted on the record"),
+    ("g", "It was: The jets…", "a reason that's reworded or lost is quoted on the record"),
+    ("f", "It was: The jets were dry", "a reason that's reworded or lost is quoted on the record"),
   )
   expect broken("ann", db => {
-    put_vote(edit db, 1, "ann", :negative)
-    if is_taken_back { db.votes.remove(("g", 1, 2, "ann")) }
+    match replacement {
+      some(vote) => db.votes.put(("g", 1, 2, "ann"), Private("g", vote))
+      none => db.votes.remove(("g", 1, 2, "ann"))
+    }
+
     add_entry(edit db, id, "3", text)
   }) == rule
 }

@@ -285,7 +285,7 @@ pub State is saved_state.Stored {
     proved require second_thoughts_recorded
 
     reasons_quoted = tx.keeps_rule(
-      "a reason that goes with its vote is quoted on the record",
+      "a reason that's reworded or lost is quoted on the record",
       rules.lost_reasons_are_quoted(before, after),
     )
     proved require reasons_quoted

@@ -63,13 +63,17 @@ export mutation cast(
   }
 }
 
+fn subject(cause: Int, inspection: Int) -> Text {
+  "{Kind.cause.label(cause)} for {Kind.inspection.label(inspection)}"
+}
+
 fn second_thought(cause: Int, inspection: Int, was: Vote, now: Prediction?) -> Text {
   claim was.reason.is_blank() or result.contains(was.reason)
 
-  subject = "{Kind.cause.label(cause)} for {Kind.inspection.label(inspection)}"
+  about = subject(cause, inspection)
   deed = match now {
-    some(chosen) => "Changed their vote on {subject} from {was.prediction.name} to {chosen.name}."
-    none => "Took back their vote of {was.prediction.name} on {subject}."
+    some(chosen) => "Changed their vote on {about} from {was.prediction.name} to {chosen.name}."
+    none => "Took back their vote of {was.prediction.name} on {about}."
   }
 
   if was.reason.is_blank() { deed } else { "{deed} Their reason had been: {was.reason}" }
@@ -98,7 +102,18 @@ export mutation explain(
   seen_vote.check_unchanged(vote.prediction, message: "Your vote has changed since you wrote that.")
   reason = change.over(vote.reason)
   db.votes.put((id, inspection, cause, tx.user_id), Private(id, Vote { ..vote, reason }))
+  if reason != vote.reason and not vote.reason.is_blank() {
+    record.add(edit db, edit tx, id, :vote, lost_reason(cause, inspection, vote.reason, reason))
+  }
+
   reason
+}
+
+fn lost_reason(cause: Int, inspection: Int, was: Str, now: Str) -> Text {
+  claim result.contains(was)
+
+  deed = if now.is_blank() { "Cleared" } else { "Reworded" }
+  "{deed} their reason on {subject(cause, inspection)}. It had been: {was}"
 }
 
 // One member's vote, if they've cast one.

@@ -7,6 +7,7 @@ import ./rows { Wording }
 import ./board
 import ./board_changes
 import ./listings
+import ./record
 
 with scenarios
 
@@ -57,6 +58,26 @@ test "a reason that goes with its vote is quoted whole on the record" {
     }
 
     expect review.last_entry() == "bo: {deed} Their reason had been: {reason}"
+  })
+}
+
+test "a reason that's reworded or cleared is quoted on the record, and a first one isn't" {
+  play(() => {
+    review = small_review()
+    (id, bo) = (review.id, review.members[1])
+    review.vote(1, 1, "+++")
+    entries = bo.send(Server.record.lines(id)).size
+    first = each(Note("Blueing needs 300 C"), "“é”\n".repeat(1_000))
+    reasons: List<Note> = ["", first, first, "Blueing needs 290 C", "", " ", "Blueing"]
+    for at in 1..reasons.size {
+      change = Edit.of(reasons[at - 1], reasons[at])
+      _ = bo.send(Server.votes.explain(id, 1, 1, Seen.of(:positive), change))
+    }
+
+    expect bo.send(Server.record.lines(id))[entries..].map(it => "{it.author}: {it.text}") == [
+      "bo: Reworded their reason on C1 for I1. It had been: {first}",
+      "bo: Cleared their reason on C1 for I1. It had been: Blueing needs 290 C",
+    ]
   })
 }
 

@@ -25,7 +25,7 @@ const everyone = [0, 1, 2, 3, 4, 5, 6, admin]
 
 // Each walk takes the server a second or two.
 const seeds = 48
-const length = 120
+const length = 150
 
 pub type Seed = Int where 0 <= it < seeds
 
@@ -64,7 +64,7 @@ fn Dice.number(edit self, model: Model, kind: Kind) -> Number {
 
 fn Dice.step(edit self, model: Model) -> Step {
   if model.is_concluded and @one_in(4) { return :lead(:reopen) }
-  if @one_in(50) {
+  if @one_in(if model.request is none { 50 } else { 20 }) {
     leaver = Person(@pick(model.board))
     return :act(leaver, :unseat(leaver))
   }
@@ -81,6 +81,17 @@ fn Dice.step(edit self, model: Model) -> Step {
     if @one_in(10) { return :lead(:withdraw) }
     member = Person(@pick(model.board))
     return if @one_in(8) { :lead(:hand_over(member)) } else { :act(member, :approve) }
+  }
+
+  if @one_in(20)
+      and model.listings.last() is some(newest)
+      and Number.of(newest.number) is some(it) {
+    return :lead(:remove(newest.kind, it))
+  }
+
+  if @one_in(12) and model.votes.last_where(it => it.reason is not none) is some(cast) {
+    reason: Name? = if @one_in(3) { none } else { @pick(Name.all) }
+    return :act(Person(cast.voter), :explain(Number(cast.cause), Number(cast.inspection), reason))
   }
 
   if @one_in(2) { return @bloc(model) }
@@ -108,7 +119,7 @@ fn Dice.action(edit self, model: Model) -> Action {
     :remove(kind, Number.of(model.numbers(kind).last() else 1) else 1),
     :vote(cause, inspection, @pick(Prediction.all)),
     :vote(cause, inspection, none),
-    :explain(cause, inspection),
+    :explain(cause, inspection, @pick(Name.all)),
     :find(inspection, @pick(Outcome.all)),
     :find(inspection, @pick([Outcome.positive, :negative])),
     :correct(inspection, @pick(Outcome.all)),
@@ -148,6 +159,8 @@ fn hard_cases(model: Model) -> List<Text> {
     ("the chair has changed", model.chair != 0),
     ("it's concluded", model.is_concluded),
     ("a reason went with its vote", model.record.any(it => it.contains("Their reason"))),
+    ("a reason was reworded", model.record.any(it => it.contains("Reworded their reason"))),
+    ("a reason was cleared", model.record.any(it => it.contains("Cleared their reason"))),
     ("a request took effect", model.record.any(it => it.contains("took effect"))),
     (
       "a request took effect while a member couldn't sign in",
@@ -177,5 +190,5 @@ test "several of the walks reach each of the harder cases" {
     for case in reached { walks_reaching.get_or_insert(case, 0) += 1 }
   }
 
-  expect walks_reaching.size == 16 and walks_reaching.filter((_, walks) => walks < 5) == Map()
+  expect walks_reaching.size == 18 and walks_reaching.filter((_, walks) => walks < 5) == Map()
 }
