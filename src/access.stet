@@ -157,7 +157,11 @@ pub fn Viewer.rewording_refusal(self, db: State, kind: Kind, number: Int) -> Str
   }
 
   if kind is :inspection and db.is_locked(@investigation_id, number) {
-    return "Its finding is in, so it has to stay as it is."
+    if db.has_finding(@investigation_id, number) {
+      return "Its finding is in, so it has to stay as it is."
+    }
+
+    return "It's under way, so it has to stay as it is."
   }
 
   if kind is :inspection and db.set_aside.has((@investigation_id, number)) {
@@ -177,7 +181,11 @@ pub fn Viewer.listing_to_change(self, db: State, kind: Kind, number: Int) -> Lis
 // Returns why the viewer may not vote on an inspection, or none if they may.
 pub fn Viewer.voting_refusal(self, db: State, inspection: Int) -> Str? {
   if db.is_locked(@investigation_id, inspection) {
-    return "The finding is in, so the votes on this inspection are locked."
+    if db.has_finding(@investigation_id, inspection) {
+      return "The finding is in, so the votes on this inspection are locked."
+    }
+
+    return "This inspection is under way, so its votes are locked."
   }
 
   if db.set_aside.has((@investigation_id, inspection)) {
@@ -191,6 +199,17 @@ pub fn permit_voting(db: State, tx: Tx, investigation_id: Str, inspection: Int) 
   found = permit(db, tx, investigation_id, :see)
   if found.voting_refusal(db, inspection) is some(reason) { fail calls.forbidden(reason) }
   found
+}
+
+// Fails unless the inspection is still to be done, or is only set aside.
+pub fn Viewer.check_is_unlocked(self, db: State, inspection: Int) {
+  if db.has_finding(@investigation_id, inspection) {
+    fail calls.invalid("This inspection's finding is already in.")
+  }
+
+  if db.is_locked(@investigation_id, inspection) {
+    fail calls.invalid("This inspection is already under way.")
+  }
 }
 
 // ## What a viewer may read

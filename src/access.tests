@@ -143,6 +143,7 @@ fn investigate(review: Review, name: Str) {
   concluded = chair.send(Server.conclusions.get(id)) else never
   chair.send(Server.conclusions.reopen(id, Seen.of(concluded.at)))
 
+  review.begin(3)
   review.find(3, :positive, "Finding of {name}")
   for count, outcome in Outcome.all {
     chair.send(Server.findings.correct(id, 3, Seen.of(count + 1), outcome, "Slip of {name}"))

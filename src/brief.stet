@@ -33,7 +33,7 @@ pub spec fn is_listed(db: State, id: Str, kind: Kind, number: Int) -> Bool {
   db.listings.row((id, kind.letter, number)) is not none
 }
 
-// Those whose votes count: the board of the finding's day, or until then today's.
+// Those whose votes count: the board that was locked, or until then today's.
 pub spec fn board_for(db: State, id: Str, inspection: Int) -> [Text] {
   if db.locks.row((id, inspection)) is some(locked) { return locked.keys() }
   investigation = db.investigations.row(id) else return []
@@ -77,8 +77,14 @@ pub spec fn has_finding(db: State, id: Str, inspection: Int) -> Bool {
   any number: Int { entry(db, id, inspection, number) is not none }
 }
 
+pub spec fn is_under_way(db: State, id: Str, inspection: Int) -> Bool {
+  db.beginnings.row((id, inspection)) is not none and not has_finding(db, id, inspection)
+}
+
 pub spec fn is_to_do(db: State, id: Str, inspection: Int) -> Bool {
-  not has_finding(db, id, inspection) and db.set_aside.row((id, inspection)) is none
+  db.beginnings.row((id, inspection)) is none
+    and not has_finding(db, id, inspection)
+    and db.set_aside.row((id, inspection)) is none
 }
 
 // A seat for each member whose vote counts, which is none if they haven't voted.

@@ -3,6 +3,7 @@
 import calls { Seen }
 import server/backend { Tx, User }
 import server/private_rows { Private }
+import ../share/terms { Kind }
 import ./access
 import ./account
 import ./brief
@@ -29,7 +30,12 @@ export mutation conclude(
   survivors: Seen<List<Item>>,
   summary: Reason,
 ) {
-  causes = matrix.work_out(db, access.permit(db, tx, id, :lead)).causes
+  viewer = access.permit(db, tx, id, :lead)
+  if db.under_way(id).first() is some(number) {
+    fail calls.invalid("{Kind.inspection.label(number)} is under way, so enter its finding first.")
+  }
+
+  causes = matrix.work_out(db, viewer).causes
   survivors.check_unchanged(causes.filter(cause => cause.survives).map(cause => cause.listed.item))
   db.conclusions.insert(id, Private(id, Conclusion { summary, author: tx.user_id, at: tx.now }))
   record.add(edit db, edit tx, id, :investigation, "Concluded the investigation: {summary}")

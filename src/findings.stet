@@ -1,4 +1,5 @@
-// Entering what an inspection found, which locks its votes, and correcting that.
+// Entering what an inspection found, which locks its votes unless beginning it did, and correcting
+// that.
 import calls { Seen }
 import server/backend { Tx }
 import server/private_rows { Private }
@@ -28,7 +29,7 @@ export mutation enter(
   number = seen.value.number
   viewer = access.permit(db, tx, id, :lead)
   seen.check_unchanged(listings.item(db, viewer, :inspection, number))
-  if db.is_locked(id, number) {
+  if db.has_finding(id, number) {
     fail calls.invalid("This inspection's finding is already in.")
   }
 
@@ -37,15 +38,13 @@ export mutation enter(
   }
 
   add(edit db, tx, id, number, outcome, note)
-  db.locks.insert((id, number), copy viewer.investigation.board)
-  label = Kind.inspection.label(number)
-  record.add(
-    edit db,
-    edit tx,
-    id,
-    :finding,
-    "Entered the finding of {label} as {outcome.name}, which locked its votes.",
-  )
+  var text = "Entered the finding of {Kind.inspection.label(number)} as {outcome.name}"
+  if not db.is_locked(id, number) {
+    db.locks.insert((id, number), copy viewer.investigation.board)
+    text.add(", which locked its votes")
+  }
+
+  record.add(edit db, edit tx, id, :finding, "{text}.")
 }
 
 // `seen_count` is how many entries the chair saw for this finding, with earlier corrections.
@@ -62,7 +61,10 @@ export mutation correct(
 
   earlier = access.permit(db, tx, id, :lead).findings(db, number)
   label = Kind.inspection.label(number)
-  if not db.is_locked(id, number) { fail calls.invalid("{label} has no finding to correct.") }
+  if earlier.is_empty() or not db.is_locked(id, number) {
+    fail calls.invalid("{label} has no finding to correct.")
+  }
+
   seen_count.check_unchanged(earlier.size)
 
   add(edit db, tx, id, number, outcome, reason)

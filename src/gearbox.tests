@@ -1,4 +1,4 @@
-// A realistic investigation, for the scenes that read the screens.
+// Realistic investigations, for the scenes that read the screens.
 import ./review { Review, convene }
 
 const causes: [Str] = [
@@ -31,6 +31,20 @@ pub fn gearbox_review() -> Review {
   review.list(:inspection, inspections)
   for row, line in votes {
     for column, seats in line.split(' ').list() { review.vote(row + 1, column + 1, seats) }
+  }
+
+  review
+}
+
+// The board is unanimous. I1 to I4 separate 1, 0, 3 and 4 pairs.
+pub fn teardown_review() -> Review {
+  review = convene(["Ann", "Bo", "Cy"])
+  review.list(:cause, causes[..4])
+  review.list(:inspection, ["Oil sample", "Teardown", "Contact pattern", "Section the gear"])
+  for column, predictions in ["+-oo", "oooo", "+---", "++--"] {
+    for row in 0..4 {
+      review.vote(row + 1, column + 1, predictions[row..row + 1].repeat(3))
+    }
   }
 
   review

@@ -21,13 +21,15 @@ pub data Cell {
   standing: Standing,
   rules_out: Bool,
 
-  // A dispute ends once its cause is ruled out, or its inspection is done or set aside.
+  // A dispute ends once its cause is ruled out, or its inspection is no longer to be done.
   is_still_disputed: Bool,
   my_vote: Prediction?,
   needs_my_vote: Bool,
 }
 
 pub data Cause { key number: Int, listed: Listed, survives: Bool }
+
+pub data Begun { author: Text, at: Moment }
 
 // A finding, or a correction of one.
 pub data FindingEntry { outcome: Outcome, note: Text, author: Text, at: Moment }
@@ -39,9 +41,11 @@ pub data Inspection {
   key number: Int,
   listed: Listed,
   stage: Stage,
+  begun: Begun?,
   findings: List<FindingEntry>,  // The last one stands.
   why_set_aside: Text?,
   split: Split,
+  missing_votes: Int,  // on the surviving causes, from the whole board
   is_recommended: Bool,
   may_vote: Bool,
   cells: List<Cell>,  // There's one for each cause, in order.
@@ -71,9 +75,11 @@ spec fn Inspection.follows_from(self, db: State, id: Str, causes: [Int], survivi
 }
 
 spec fn is_stage_of(stage: Stage, db: State, id: Str, inspection: Int) -> Bool {
-  (stage is :pending) == brief.is_to_do(db, id, inspection) and every outcome: Outcome {
-    (stage == :found(outcome)) == brief.was_found(db, id, inspection, outcome)
-  }
+  (stage is :pending) == brief.is_to_do(db, id, inspection)
+    and (stage is :under_way) == brief.is_under_way(db, id, inspection)
+    and every outcome: Outcome {
+      (stage == :found(outcome)) == brief.was_found(db, id, inspection, outcome)
+    }
 }
 
 spec fn Split.follows_from(self, db: State, id: Str, inspection: Int, surviving: [Int]) -> Bool {
@@ -156,6 +162,7 @@ fn read_column(db: State, viewer: Viewer, number: Int, causes: [Int]) -> Column 
 
   var column = Column { number, stage: :pending, polls: Map() }
   if viewer.why_set_aside(db, number) is not none { column.stage = :set_aside }
+  if db.beginnings.has((viewer.investigation_id, number)) { column.stage = :under_way }
   if viewer.findings(db, number).last() is some(finding) { column.stage = :found(finding.outcome) }
 
   voters = viewer.voters(db, number)
@@ -192,9 +199,12 @@ fn describe(
     number: column.number,
     listed,
     stage: column.stage,
+    begun: db.beginnings.get((viewer.investigation_id, column.number))
+      .map(it => Begun { author: account.name_of(db, it.author), at: it.at }),
     findings: finding_entries(db, viewer, column.number),
     why_set_aside: viewer.why_set_aside(db, column.number),
     split: split(column, surviving),
+    missing_votes: surviving.sum(cause => column.polls[cause].seats.count(vote => vote is none)),
     is_recommended,
     may_vote,
     cells: causes.map(cause => cell(db, viewer, column, cause, surviving.has(cause), may_vote)),

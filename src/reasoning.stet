@@ -3,7 +3,7 @@
 import ../share/terms { Outcome, Prediction }
 import ./polls { Poll }
 
-pub type Stage = pending | set_aside | found(Outcome)
+pub type Stage = pending | under_way | set_aside | found(Outcome)
 
 // One inspection's column of the matrix, with a poll for each cause.
 pub data Column { number: Int, stage: Stage, polls: Map<Int, Poll> }

@@ -4,8 +4,9 @@ import test_tabs { BrowserTab }
 import server/scenarios { TestClient }
 import ../share/terms { Kind, Outcome }
 import ./account { signed_in }
+import ./beginnings { Preview }
 import ./listings { Item }
-import ./matrix { Matrix }
+import ./matrix { Inspection, Matrix }
 import ./people { invited }
 import ./polls { poll }
 import ./rows { Note, Wording }
@@ -15,6 +16,8 @@ import ./board
 import ./board_changes { Waiting }
 import ./record
 import ./findings
+import ./set_aside
+import ./conclusions
 
 // `members` and `ids` are in the order of the names that were given, and the first is the chair.
 pub data Review { id: Text, members: List<TestClient>, ids: List<Text> }
@@ -103,6 +106,28 @@ pub fn Review.vote(self, cause: Int, inspection: Int, seats: Str) {
   }
 }
 
+pub fn Review.inspection(self, number: Int) -> Inspection {
+  @matrix().inspections.first_where(it => it.number == number) else panic("it isn't listed")
+}
+
+pub fn Review.preview(self, number: Int) -> Seen<Preview> {
+  Inspection { listed, split, missing_votes, .. } = @inspection(number)
+  Seen.of(Preview { item: listed.item, split, missing_votes })
+}
+
+pub fn Review.begin(self, inspection: Int) {
+  @chair().send(Server.beginnings.begin(@id, @preview(inspection)))
+}
+
+pub fn Review.set_aside(self, inspection: Int) {
+  @chair().send(Server.set_aside.add(@id, @seen(:inspection, inspection), "No rig"))
+}
+
+pub fn Review.conclude(self) {
+  survivors = Seen.of(@matrix().causes.filter(it => it.survives).map(it => it.listed.item))
+  @chair().send(Server.conclusions.conclude(@id, survivors, "Enough"))
+}
+
 pub fn Review.find(self, inspection: Int, outcome: Outcome, note: Note = "") {
   @chair().send(Server.findings.enter(@id, @seen(:inspection, inspection), outcome, note))
 }
@@ -112,4 +137,9 @@ pub fn Review.matrix(self) -> Matrix { @chair().send(Server.matrix.get(@id)) }
 // As in "C1 C3".
 pub fn Review.surviving(self) -> Text {
   @matrix().causes.filter(cause => cause.survives).map(cause => "C{cause.number}").join(" ")
+}
+
+// As in "I1 I2".
+pub fn Review.recommended(self) -> Text {
+  @matrix().inspections.filter(it => it.is_recommended).map(it => "I{it.number}").join(" ")
 }

@@ -3,6 +3,7 @@ import server/backend
 import server/http
 import ./account
 import ./account_mail
+import ./beginnings
 import ./board
 import ./board_changes
 import ./conclusions
@@ -27,6 +28,7 @@ pub fn config() -> http.Config {
 // A file's add_routes serves its queries and mutations.
 pub fn add(edit router: backend.Router) {
   account.add_routes(edit router)
+  beginnings.add_routes(edit router)
   board.add_routes(edit router)
   board_changes.add_routes(edit router)
   conclusions.add_routes(edit router)

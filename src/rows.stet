@@ -32,6 +32,8 @@ pub data Listing { wording: Wording, author: Text }
 
 pub data Vote { prediction: Prediction, cast_at: Moment, reason: Note = "" }
 
+pub data Beginning { author: Text, at: Moment }
+
 // What an inspection found, or a correction of that.
 pub data Finding { outcome: Outcome, note: Note, author: Text, at: Moment }
 

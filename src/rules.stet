@@ -215,7 +215,7 @@ pub fn voters_keep_their_seats(before: State, after: State, tx: Tx) -> Bool {
     })
 }
 
-// ## Findings
+// ## Beginnings and findings
 
 pub fn locked_votes_stay(before: State, after: State) -> Bool {
   after.votes.all_changes(
@@ -246,9 +246,22 @@ pub fn findings_lock_with_the_board(before: State, after: State) -> Bool {
     })
 }
 
-pub fn locks_have_findings(before: State, after: State) -> Bool {
+// A beginning always comes with a new lock, so it's never edited or removed.
+pub fn beginnings_lock(before: State, after: State) -> Bool {
+  after.beginnings.all_changes(before.beginnings, (key, was, _) => {
+    was is none and not before.locks.has(key) and after.locks.has(key)
+  })
+}
+
+pub fn only_the_chair_begins(before: State, after: State, tx: Tx) -> Bool {
+  after.beginnings.all_changes(before.beginnings, ((id, _), _, now) => {
+    is_chair(before, id, tx.user_id) and now?.author == tx.user_id and now?.at == tx.now
+  })
+}
+
+pub fn locks_have_grounds(before: State, after: State) -> Bool {
   after.locks.all_changes(before.locks, ((id, inspection), _, _) => {
-    after.findings.count_under((id, inspection)) > 0
+    (after.beginnings.has((id, inspection)) or after.findings.count_under((id, inspection)) > 0)
       and is_listed(after, id, :inspection, inspection)
   })
 }
@@ -299,6 +312,13 @@ fn is_set_aside(before: State, after: State, id: Str, inspection: Int) -> Bool {
 
 pub fn only_the_chair_concludes(before: State, after: State, tx: Tx) -> Bool {
   after.conclusions.all_changes(before.conclusions, (id, _, _) => is_chair(before, id, tx.user_id))
+}
+
+pub fn conclusions_wait_for_findings(before: State, after: State) -> Bool {
+  after.conclusions.all_changes(before.conclusions, (id, _, now) => {
+    now is none
+      or after.beginnings.all().under(id).keys().all(key => after.findings.count_under(key) > 0)
+  })
 }
 
 pub fn concluded_work_stays(before: State, after: State) -> Bool {
@@ -372,6 +392,7 @@ fn all_with_new_evidence(before: State, after: State, passes: fn(Str) -> Bool) -
   after.listings.all_changes(before.listings, ((id, _, _), _, _) => passes(id))
     and after.findings.all_changes(before.findings, ((id, _, _), _, _) => passes(id))
     and after.set_aside.all_changes(before.set_aside, ((id, _), _, _) => passes(id))
+    and after.beginnings.all_changes(before.beginnings, ((id, _), _, _) => passes(id))
 }
 
 // ## Private rows

@@ -6,7 +6,7 @@ import server/saved_state
 import server/scenarios
 import ../share/terms { Outcome, Prediction }
 import ./rows {
-  BoardRequest, Conclusion, Entry, Finding, Investigation, Listing, Title, Vote, Wording,
+  Beginning, BoardRequest, Conclusion, Entry, Finding, Investigation, Listing, Title, Vote, Wording,
 }
 import ./state { database }
 
@@ -28,10 +28,11 @@ fn listed_by(author: Str, title: Title = "Oil loss") -> Listing {
 
 // Ann chairs the investigation "g", with Bo and Cy on its board. Bo has listed C1, C2 and I1, and
 // voted on C2 for I1, as has Ann, with a reason. C3 was removed. I2 and I3 have their findings, and
-// Bo voted on I2 too. I4 has been set aside. "f" has the same board, and nothing listed.
+// Bo voted on I2 too. I4 has been set aside. "e" and "f" have the same board. "e" has just I1,
+// which is under way, and "f" has nothing listed.
 fn sample_state() -> State {
   var sample = State {}
-  for id in ["f", "g"] {
+  for id in ["e", "f", "g"] {
     sample.investigations.insert(id, chaired_by("ann", ["ann", "bo", "cy"]))
   }
 
@@ -55,6 +56,11 @@ fn sample_state() -> State {
   sample.last_numbers.insert(("g", "C"), 3)
   sample.last_numbers.insert(("g", "I"), 4)
   add_entry(edit sample, "g", "1", "Opened.")
+
+  sample.listings.insert(("e", "I", 1), listed_by("ann"))
+  sample.last_numbers.insert(("e", "I"), 1)
+  sample.beginnings.insert(("e", 1), Beginning { author: "ann", at: earlier })
+  sample.locks.insert(("e", 1), Set.of(["ann", "bo"]))
   sample
 }
 
@@ -148,6 +154,7 @@ test "each change is on the record" {
   expect broken("ann", is_recorded: false, db => db.listings.remove(("g", "C", 1))) == rule
   expect broken("ann", is_recorded: false, db => db.set_aside.put(("g", 1), "No rig")) == rule
   expect broken("ann", is_recorded: false, db => conclude(edit db)) == rule
+  expect broken("ann", is_recorded: false, db => begin(edit db)) == rule
   expect broken("ann", is_recorded: false, db => put_finding(edit db, 2, 1, :positive)) == rule
 
   request = BoardRequest { id: "1", asker: "ann", change: :unseat("cy"), approvals: Set() }
@@ -380,11 +387,42 @@ test "no request outlasts the board that it was put to" with scenarios {
     == "no request outlasts the board that it was put to"
 }
 
-// ## Findings
+// ## Beginnings and findings
 
 fn enter_finding(edit db: State, board: [Text] = ["ann", "bo", "cy"], inspection: Int = 1) {
   put_finding(edit db, inspection, 0, :positive)
   db.locks.put(("g", inspection), Set.of(board))
+}
+
+fn begin(edit db: State, inspection: Int = 1, author: Str = "ann", at: Moment = now) {
+  db.beginnings.put(("g", inspection), Beginning { author, at })
+  db.locks.put(("g", inspection), Set.of(["ann", "bo", "cy"]))
+}
+
+test "beginning an inspection locks it, and one that's locked isn't begun" {
+  rule = "beginning an inspection locks it, and one that's locked isn't begun"
+  expect broken("ann", db => begin(edit db)) == ""
+  expect broken("ann", db => db.beginnings.remove(("e", 1))) == rule
+
+  key: (Text, Int) = each(("g", 1), ("g", 2), ("e", 1))
+  expect broken("ann", db => db.beginnings.put(key, Beginning { author: "ann", at: now })) == rule
+}
+
+test "only the chair begins an inspection, which names them and the time" {
+  rule = "only the chair begins an inspection, which names them and the time"
+  expect broken("bo", admin, db => begin(edit db, author: "bo")) == rule
+  expect broken("ann", db => begin(edit db, author: "bo")) == rule
+  expect broken("ann", db => begin(edit db, at: earlier)) == rule
+}
+
+test "nothing is concluded while an inspection is under way" {
+  rule = "nothing is concluded while an inspection is under way"
+  conclusion = Private("e", Conclusion { summary: "Done.", author: "ann", at: now })
+  expect broken("ann", db => db.conclusions.put("e", conclusion)) == rule
+  expect broken("ann", db => {
+    begin(edit db)
+    conclude(edit db)
+  }) == rule
 }
 
 test "no vote changes once its inspection is locked" {
@@ -419,8 +457,9 @@ test "no finding or lock is edited or removed" {
   expect broken("ann", db => db.findings.remove(("g", 2, 0))) == rule
 }
 
-test "only a listed inspection is locked, and only by its finding" {
-  rule = "only a listed inspection is locked, and only by its finding"
+test "only a listed inspection is locked, and only by its beginning or its finding" {
+  rule = "only a listed inspection is locked, and only by its beginning or its finding"
+  expect broken("ann", db => begin(edit db, 5)) == rule
   expect broken("ann", db => db.locks.put(("g", 1), Set.of(["ann", "bo", "cy"]))) == rule
   expect broken("ann", db => enter_finding(edit db, inspection: 5)) == rule
 }
@@ -436,8 +475,9 @@ test "only the chair enters a finding" {
   expect broken("bo", admin, db => put_finding(edit db, 2, 1, :positive)) == rule
 }
 
-test "only the chair sets aside an inspection, and not after its finding" {
-  rule = "only the chair sets aside an inspection, and not after its finding"
+test "only the chair sets aside an inspection, and not once it's locked" {
+  rule = "only the chair sets aside an inspection, and not once it's locked"
+  expect broken("ann", db => db.set_aside.put(("e", 1), "No rig")) == rule
   expect broken("ann", db => db.set_aside.put(("g", 1), "No rig")) == ""
   expect broken("bo", admin, db => db.set_aside.put(("g", 1), "No rig")) == rule
   expect broken("ann", db => db.set_aside.put(("g", 2), "No rig")) == rule
@@ -448,6 +488,7 @@ test "an inspection that's set aside takes no vote, finding or rewording" {
   expect broken("ann", db => db.set_aside.remove(("g", 4))) == ""
   expect broken("bo", db => put_vote(edit db, 4, "bo", :positive)) == rule
   expect broken("ann", db => enter_finding(edit db, inspection: 4)) == rule
+  expect broken("ann", db => begin(edit db, 4)) == rule
   expect broken("ann", db => db.listings.put(("g", "I", 4), listed_by("ann", "Other"))) == rule
   expect broken("ann", db => db.listings.remove(("g", "I", 4))) == rule
 
@@ -470,8 +511,9 @@ test "only the chair concludes or reopens" {
   expect broken("bo", admin, is_concluded: true, db => db.conclusions.remove("g")) == rule
 }
 
-test "a concluded investigation takes no listing, vote or finding" {
-  rule = "a concluded investigation takes no listing, vote or finding"
+test "a concluded investigation takes no listing, vote, beginning or finding" {
+  rule = "a concluded investigation takes no listing, vote, beginning or finding"
+  expect broken("ann", is_concluded: true, db => begin(edit db)) == rule
   expect broken("ann", is_concluded: true, db => db.listings.remove(("g", "C", 1))) == rule
   expect broken("ann", is_concluded: true, db => put_vote(edit db, 1, "ann", :neither)) == rule
   expect broken("ann", is_concluded: true, db => enter_finding(edit db)) == rule
@@ -554,14 +596,15 @@ test "no private row is given to another investigation" {
   expect broken("ann", db => db.conclusions.put("g", conclusion)) == rule
 }
 
-// Which of State.invariants' five tests the rows fail, when all are taken as new, as at a start.
+// Which of State.invariants' tests the rows fail, when all are taken as new, as at a start.
 fn failed_at_start(make_edit: fn(edit State)) -> List<Text> {
   var rows = sample_state()
   make_edit(edit rows)
   empty = State {}
   results: List<(Text, Bool)> = [
     ("findings", findings_are_locked(empty, rows)),
-    ("locks", locks_have_findings(empty, rows)),
+    ("beginnings", beginnings_lock(empty, rows)),
+    ("locks", locks_have_grounds(empty, rows)),
     ("votes", votes_are_on_what_is_listed(empty, rows)),
     ("numbers", numbers_are_not_reused(empty, rows)),
     ("owners", investigations_own_their_rows(empty, rows)),
@@ -572,6 +615,7 @@ fn failed_at_start(make_edit: fn(edit State)) -> List<Text> {
 test "rows that another release saved are tested for what the answers rest on" {
   expect failed_at_start(db => conclude(edit db)) == []
   expect failed_at_start(db => db.locks.remove(("g", 2))) == ["findings"]
+  expect failed_at_start(db => db.locks.remove(("e", 1))) == ["beginnings"]
   expect failed_at_start(db => db.findings.remove(("g", 2, 0))) == ["locks"]
   expect failed_at_start(db => db.listings.remove(("g", "I", 3))) == ["locks"]
   expect failed_at_start(db => db.listings.remove(("g", "C", 2))) == ["votes"]

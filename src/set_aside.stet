@@ -12,9 +12,7 @@ export mutation add(edit db: State, edit tx: Tx, id: Text, seen: Seen<Item>, rea
   number = seen.value.number
   viewer = access.permit(db, tx, id, :lead)
   seen.check_unchanged(listings.item(db, viewer, :inspection, number))
-  if db.is_locked(id, number) {
-    fail calls.invalid("This inspection's finding is already in.")
-  }
+  viewer.check_is_unlocked(db, number)
 
   db.set_aside.put((id, number), reason)
   record.add(

@@ -8,7 +8,8 @@ import ../share/terms { Kind }
 import ./brief
 import ./roles { Role }
 import ./rows {
-  Board, BoardRequest, Conclusion, Entry, Finding, Investigation, Listing, Reason, UserName, Vote,
+  Beginning, Board, BoardRequest, Conclusion, Entry, Finding, Investigation, Listing, Reason,
+  UserName, Vote,
 }
 import ./rules
 
@@ -39,9 +40,11 @@ pub type State {
   pub listings: store.Table<ListingKey, Listing> = store.Table(),
   pub last_numbers: store.Table<(Text, Text), Int> = store.Table(),  // for each Kind's letter
   pub votes: store.Table<VoteKey, Private<Vote>, store.InMemory, VoteIndexes> = store.Table(),
-  pub set_aside: store.Table<(Text, Int), Reason> = store.Table(),  // by inspection
+  pub set_aside: store.Table<(Text, Int), Reason> = store.Table(),      // by inspection
+  pub beginnings: store.Table<(Text, Int), Beginning> = store.Table(),  // kept after the finding
 
-  // An inspection is locked with the board as it was when its finding was entered.
+  // An inspection is locked with the board as it was when it began, or else when its finding was
+  // entered.
   pub locks: store.Table<(Text, Int), Board> = store.Table(),
 
   // An inspection's finding is its entry 0, and any corrections follow it. The last one stands.
@@ -66,6 +69,15 @@ pub fn State.has_had_inspection(self, id: Str) -> Bool {
 }
 
 pub fn State.is_locked(self, id: Str, inspection: Int) -> Bool { @locks.has((id, inspection)) }
+
+pub fn State.has_finding(self, id: Str, inspection: Int) -> Bool {
+  @findings.count_under((id, inspection)) > 0
+}
+
+// The inspections that have begun, and have no finding yet.
+pub fn State.under_way(self, id: Str) -> List<Int> {
+  @beginnings.all().under(id).keys().map(key => key.1).filter(it => not @has_finding(id, it))
+}
 
 // Where an inspection's finding goes, or the next correction of it.
 pub fn State.next_entry(self, id: Str, inspection: Int) -> Int {
@@ -116,6 +128,7 @@ pub State is saved_state.Stored {
       last_numbers: _,
       votes: _,
       set_aside: _,
+      beginnings: _,
       locks: _,
       findings: _,
       conclusions: _,
@@ -236,11 +249,23 @@ pub State is saved_state.Stored {
     )
     proved require findings_kept
 
-    locks_have_findings = tx.keeps_rule(
-      "only a listed inspection is locked, and only by its finding",
-      rules.locks_have_findings(before, after),
+    beginnings_lock = tx.keeps_rule(
+      "beginning an inspection locks it, and one that's locked isn't begun",
+      rules.beginnings_lock(before, after),
     )
-    proved require locks_have_findings
+    proved require beginnings_lock
+
+    begun_by_chair = tx.keeps_rule(
+      "only the chair begins an inspection, which names them and the time",
+      rules.only_the_chair_begins(before, after, tx),
+    )
+    proved require begun_by_chair
+
+    locks_have_grounds = tx.keeps_rule(
+      "only a listed inspection is locked, and only by its beginning or its finding",
+      rules.locks_have_grounds(before, after),
+    )
+    proved require locks_have_grounds
 
     corrections_go_last = tx.keeps_rule(
       "a correction goes after the entries that it corrects",
@@ -255,7 +280,7 @@ pub State is saved_state.Stored {
     proved require found_by_chair
 
     set_aside_by_chair = tx.keeps_rule(
-      "only the chair sets aside an inspection, and not after its finding",
+      "only the chair sets aside an inspection, and not once it's locked",
       rules.only_the_chair_sets_aside(before, after, tx),
     )
     proved require set_aside_by_chair
@@ -272,8 +297,14 @@ pub State is saved_state.Stored {
     )
     proved require concluded_by_chair
 
+    work_is_finished = tx.keeps_rule(
+      "nothing is concluded while an inspection is under way",
+      rules.conclusions_wait_for_findings(before, after),
+    )
+    proved require work_is_finished
+
     concluded_stays = tx.keeps_rule(
-      "a concluded investigation takes no listing, vote or finding",
+      "a concluded investigation takes no listing, vote, beginning or finding",
       rules.concluded_work_stays(before, after),
     )
     proved require concluded_stays
@@ -322,10 +353,14 @@ pub State is saved_state.Stored {
   }
 
   // A start runs these with an empty `before`, on rows that another release may have saved. It
-  // refuses to serve rows that would reopen a finding's votes, or be left out of the count.
+  // refuses to serve rows that would reopen votes that were locked, or be left out of the count.
   fn invariants(before: State, after: State, edit checks: saved_state.Checks) {
     checks.guard_rule("each finding has its lock", rules.findings_are_locked(before, after))
-    checks.guard_rule("each lock has its finding", rules.locks_have_findings(before, after))
+    checks.guard_rule("each beginning has its lock", rules.beginnings_lock(before, after))
+    checks.guard_rule(
+      "each lock has its beginning or its finding",
+      rules.locks_have_grounds(before, after),
+    )
     checks.guard_rule(
       "each vote's cause and inspection are listed",
       rules.votes_are_on_what_is_listed(before, after),

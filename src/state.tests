@@ -13,6 +13,7 @@ type Careless {
   listings: store.Table<ListingKey, Listing> = store.Table(),
   last_numbers: store.Table<(Text, Text), Int> = store.Table(),
   votes: store.Table<VoteKey, Private<Vote>> = store.Table(),
+  beginnings: store.Table<(Text, Int), Beginning> = store.Table(),
   locks: store.Table<(Text, Int), Board> = store.Table(),
   findings: store.Table<(Text, Int, Int), Private<Finding>> = store.Table(),
 }
@@ -25,7 +26,8 @@ Careless is saved_state.Stored {
 
 table Flaw    | invariant_name: Str {
   no_lock     | "each finding has its lock"
-  no_finding  | "each lock has its finding"
+  still_open  | "each beginning has its lock"
+  no_finding  | "each lock has its beginning or its finding"
   unlisted    | "each vote's cause and inspection are listed"
   uncounted   | "each listing's number has been counted"
   wrong_owner | "an investigation owns the private rows under its id"
@@ -47,6 +49,7 @@ fn add_rows(edit db: Careless, flaw: Flaw?) {
   spoiled = flaw else return
   match spoiled {
     :no_lock => db.locks.remove(("g", 1))
+    :still_open => db.beginnings.put(("g", 2), Beginning { author: "ann", at: Moment.epoch() })
     :no_finding => db.findings.remove(("g", 1, 0))
     :unlisted => db.listings.remove(("g", "C", 1))
     :uncounted => db.last_numbers.remove(("g", "C"))

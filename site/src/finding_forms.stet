@@ -6,14 +6,11 @@ import ../../share/terms { Kind, Outcome }
 import ../../src/findings
 import ../../src/matrix { Inspection }
 import ./form_dialog { FormDialog }
-import ./tallies
 
-pub view EnterFinding(id: Str, inspection: Inspection, surviving: List<Int>) {
+pub view EnterFinding(id: Str, inspection: Inspection) {
   live item = inspection.listed.item
   live decision = calls.deciding_on(@item)
-  live missing = inspection.cells
-    .filter(cell => surviving.has(cell.cause))
-    .sum(cell => tallies.not_voted(cell.tally))
+  live missing = inspection.missing_votes
   var is_open = false
 
   <button class="primary" on.click={@is_open = true}>

@@ -23,12 +23,7 @@ view InspectionScreen(
   live matrix = await Server.matrix.get(id)
 
   if lookup.inspection(@matrix, number) is some(inspection) {
-    <InspectionHeader
-      id={id}
-      matrix={@matrix}
-      inspection={inspection}
-      may_lead={@heading.may_lead}
-    />
+    <InspectionHeader id={id} inspection={inspection} may_lead={@heading.may_lead}/>
     if not inspection.findings.is_empty() { <Findings entries={inspection.findings}/> }
     <Predictions id={id} matrix={@matrix} inspection={inspection}/>
   } else {
@@ -36,7 +31,7 @@ view InspectionScreen(
   }
 }
 
-view InspectionHeader(id: Str, matrix: Matrix, inspection: Inspection, may_lead: Bool) {
+view InspectionHeader(id: Str, inspection: Inspection, may_lead: Bool) {
   live item = inspection.listed.item
 
   <header>
@@ -46,7 +41,7 @@ view InspectionHeader(id: Str, matrix: Matrix, inspection: Inspection, may_lead:
     </hgroup>
     if inspection.listed.may_change { <ChangeMenu id={id} item={@item}/> }
     if may_lead {
-      <ChairButtons id={id} matrix={matrix} inspection={inspection}/>
+      <ChairButtons id={id} inspection={inspection}/>
     }
   </header>
   if inspection.why_set_aside is some(reason) {
@@ -54,12 +49,13 @@ view InspectionHeader(id: Str, matrix: Matrix, inspection: Inspection, may_lead:
   }
 }
 
-view ChairButtons(id: Str, matrix: Matrix, inspection: Inspection) {
+view ChairButtons(id: Str, inspection: Inspection) {
   match inspection.stage {
     :pending => {
       <SetAside id={id} item={inspection.listed.item}/>
-      <EnterFinding id={id} inspection={inspection} surviving={lookup.surviving(matrix)}/>
+      <EnterFinding id={id} inspection={inspection}/>
     }
+    :under_way => <EnterFinding id={id} inspection={inspection}/>
     :set_aside => <button on.click={await Server.set_aside.bring_back(id, inspection.number)}>
       "Bring back"
     </button>

@@ -1,0 +1,139 @@
+import calls { Edit }
+import tasks
+import server/scenarios { kill, start }
+import ../share/terms { Prediction }
+import ./account { signed_in }
+import ./gearbox { teardown_review }
+import ./main { play }
+import ./review { convene }
+import ./rows { Wording }
+import ./board
+import ./findings
+import ./votes
+
+with scenarios
+
+const locked = "This inspection is under way, so its votes are locked."
+const already_begun = "This inspection is already under way."
+
+test "the chair begins an inspection, which is under way until its finding is entered" {
+  play(() => {
+    review = teardown_review()
+    (id, bo) = (review.id, review.members[1])
+    expect review.recommended() == "I4"
+    for other in [copy bo, signed_in("admin")] {
+      expect other.send(Server.beginnings.begin(id, review.preview(4))) fails e
+        and e.message == "Only the chair can do that."
+    }
+
+    review.begin(4)
+    expect review.last_entry() == "Ann: Began I4, which locked its votes."
+    expect review.recommended() == "I3"
+
+    kill()
+    start([])
+    expect review.inspection(4).stage is :under_way and review.inspection(4).begun?.author == "Ann"
+    for prediction in [some(Prediction.negative), none] {
+      expect bo.send(Server.votes.cast(id, review.question(1, 4), prediction)) fails e
+        and e.message == locked
+    }
+
+    explaining = Server.votes.explain(id, 1, 4, Seen.of(:positive), Edit.of("", "As I said"))
+    expect bo.send(explaining) fails e and e.message == locked
+    expect review.begin(4) fails e and e.message == already_begun
+    expect review.set_aside(4) fails e and e.message == already_begun
+    expect review.conclude() fails e and e.message == "I4 is under way, so enter its finding first."
+    correcting = Server.findings.correct(id, 4, Seen.of(0), :negative, "Typo")
+    expect review.chair().send(correcting) fails e and e.message == "I4 has no finding to correct."
+
+    review.find(4, :negative)
+    expect review.last_entry() == "Ann: Entered the finding of I4 as negative."
+    expect review.surviving() == "C3 C4"
+    review.conclude()
+    expect review.begin(1) fails e and e.message == "This investigation has been concluded."
+  })
+}
+
+test "a finding is judged by the board as it was at the beginning" {
+  play(() => {
+    var review = teardown_review()
+    review.vote(1, 4, "..-")
+    review.begin(4)
+    review.members[1].send(Server.board.unseat(review.id, review.ids[1]))
+    review.seat("Di")
+    review.approve([2])
+    review.list(:cause, ["Resonance"])
+
+    seats = review.chair().send(Server.board.seats(review.id)).seats
+    expect seats.map(it => "{it.name} {it.votes_owed}") == ["Ann 3", "Cy 3", "Di 15"]
+    expect review.vote(1, 4, "...-") fails e and e.message == locked
+    review.find(4, :negative)
+    expect review.surviving() == "C3 C4 C5"
+    expect review.chair().send(Server.votes.ballots(review.id, 1, 4)).map(it => it.voter)
+      == ["Ann", "Bo", "Cy"]
+  })
+}
+
+test "an inspection that's under way stays as it is, even with no votes" {
+  play(() => {
+    review = convene(["ann"])
+    review.list(:inspection, ["Flow test"])
+    review.begin(1)
+    (id, seen) = (review.id, review.seen(:inspection, 1))
+    change = Edit.of(seen.value.wording, Wording { title: "Hardness" })
+    refusal = "It's under way, so it has to stay as it is."
+    expect review.chair().send(Server.listings.reword(id, :inspection, 1, change)) fails e
+      and e.message == refusal
+    expect review.chair().send(Server.listings.remove(id, seen)) fails e and e.message == refusal
+  })
+}
+
+test "an inspection that's set aside, or has its finding, isn't begun" {
+  play(() => {
+    review = teardown_review()
+    review.set_aside(1)
+    review.find(2, :inconclusive)
+    expect review.begin(1) fails e
+      and e.message == "Bring this inspection back before beginning it."
+    expect review.begin(2) fails e and e.message == "This inspection's finding is already in."
+  })
+}
+
+test "a beginning is refused if what the chair saw has changed, but not for any other vote" {
+  play(() => {
+    review = teardown_review()
+    beginning = Server.beginnings.begin(review.id, review.preview(4))
+    review.vote(1, 4, ".--")
+    expect review.chair().send(beginning) fails e and e.code == "changed_elsewhere"
+
+    review.vote(1, 4, ".+.")
+    review.members[2].send(Server.votes.cast(review.id, review.question(1, 4), none))
+    expect review.chair().send(beginning) fails e and e.code == "changed_elsewhere"
+
+    review.vote(1, 4, "..o")
+    review.chair().send(beginning)
+  })
+}
+
+test "if a vote races a beginning, what's locked is what the chair saw" {
+  play(() => {
+    review = convene(["ann", "bo"])
+    review.list(:cause, ["Oil loss"])
+    review.list(:inspection, ["Flow test"])
+    beginning = Server.beginnings.begin(review.id, review.preview(1))
+    voting = Server.votes.cast(review.id, review.question(1, 1), :negative)
+    statuses = simulate(only: [], () => tasks.map_index(2, i => {
+      reply = if i == 0 {
+        review.chair().post_call(beginning)
+      } else {
+        review.members[1].post_call(voting)
+      }
+
+      reply.status()
+    }))
+
+    shown = review.inspection(1)
+    expect (statuses[0], statuses[1], shown.stage, shown.missing_votes) is (200, 403, :under_way, 2)
+      | (400, 200, :pending, 1)
+  })
+}
