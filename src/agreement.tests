@@ -5,6 +5,7 @@ import test_tabs { css }
 import server/scenarios { kill, start }
 import ../share/terms { Kind, Outcome, Prediction }
 import ./account { signed_in }
+import ./beginnings { Preview }
 import ./board
 import ./board_changes { Concerned, Waiting }
 import ./conclusions
@@ -12,7 +13,7 @@ import ./findings
 import ./investigations
 import ./listings { Item }
 import ./main { play }
-import ./matrix { Cell, Inspection, Tally }
+import ./matrix { Cell, Inspection, Split, Tally }
 import ./model { Action, Model, Number, Person, admin, names }
 import ./people { id_of, invited }
 import ./reasoning { Stage }
@@ -79,6 +80,14 @@ fn Pair.item(self, kind: Kind, number: Int) -> Item {
   }
 }
 
+fn Pair.split(self, inspection: Int) -> Split {
+  Split {
+    positive: @model.split(inspection, :positive),
+    negative: @model.split(inspection, :negative),
+    pairs: @model.pairs(inspection),
+  }
+}
+
 fn Pair.status_of(self, who: Int, action: Action) -> Int {
   (id, client) = (@review.id, @review.members[who])
   reply = match action {
@@ -102,6 +111,15 @@ fn Pair.status_of(self, who: Int, action: Action) -> Int {
       change = Edit.of(@reason(cause, inspection, who), words(reason))
       vote: Prediction = @model.vote(cause, inspection, who)?.prediction else :neither
       client.post_call(Server.votes.explain(id, cause, inspection, Seen.of(vote), change))
+    }
+    :begin(number) => {
+      preview = Preview {
+        item: @item(:inspection, number),
+        split: @split(number),
+        missing_votes: @model.missing_votes(number),
+      }
+
+      client.post_call(Server.beginnings.begin(id, Seen.of(preview)))
     }
     :find(number, outcome) =>
       client.post_call(Server.findings.enter(id, Seen.of(@item(:inspection, number)), outcome, ""))
@@ -187,17 +205,15 @@ fn Pair.compare_inspection(self, who: Int, shown: Inspection) {
   outcomes = @model.findings.get(number)?.outcomes else []
   stage: Stage = match outcomes.last() {
     some(outcome) => :found(outcome)
+    none if @model.begun.has(number) => :under_way
     none => if @model.set_aside.has(number) { :set_aside } else { :pending }
   }
 
   expect shown.stage == stage and shown.findings.map(it => it.outcome) == outcomes
   expect (shown.why_set_aside == "No rig") == @model.set_aside.has(number)
   expect shown.may_vote == @model.may_vote(who, number)
-  expect shown.split.pairs == @model.pairs(number)
-  expect shown.split.positive
-    == @model.surviving().filter(it => @model.backs(it, number, :positive))
-  expect shown.split.negative
-    == @model.surviving().filter(it => @model.backs(it, number, :negative))
+  expect shown.begun?.author == @model.begun.get(number).map(it => Text(names[it.author]))
+  expect shown.split == @split(number) and shown.missing_votes == @model.missing_votes(number)
 
   (seats, disputes, owed) = (@model.voters(number).size, @model.disputes(), @model.owed(who))
   expect shown.cells == @model.numbers(:cause).map(cause => Cell {

@@ -18,6 +18,7 @@ pub type Action =
   | remove(kind: Kind, number: Number)
   | vote(cause: Number, inspection: Number, prediction: Prediction?)
   | explain(cause: Number, inspection: Number, reason: Name?)
+  | begin(inspection: Number)
   | find(inspection: Number, outcome: Outcome)
   | correct(inspection: Number, outcome: Outcome)
   | set_aside(inspection: Number)
@@ -41,6 +42,8 @@ pub data Cast {
   reason: Name? = none,
 }
 
+pub data Begun { author: Int, board: List<Int> }
+
 pub data Found { outcomes: List<Outcome>, board: List<Int> }
 
 // It's to seat `member`, or else to take them off.
@@ -54,6 +57,7 @@ pub data Model {
   listings: List<Listed> = [],
   ever_listed: List<Kind> = [],
   votes: List<Cast> = [],
+  begun: Map<Int, Begun> = Map(),
   findings: Map<Int, Found> = Map(),
   set_aside: List<Int> = [],
   is_concluded: Bool = false,
@@ -73,8 +77,14 @@ pub fn Model.vote(self, cause: Int, inspection: Int, voter: Int) -> Cast? {
 }
 
 pub fn Model.to_do(self) -> List<Int> {
-  @numbers(:inspection).filter(it => not @findings.has(it) and not @set_aside.has(it))
+  @numbers(:inspection).filter(it => not @begun.has(it) and not @findings.has(it) and not @set_aside.has(it))
 }
+
+pub fn Model.under_way(self) -> List<Int> {
+  @numbers(:inspection).filter(it => @begun.has(it) and not @findings.has(it))
+}
+
+pub fn Model.remaining(self) -> List<Int> { @to_do() + @under_way() }
 
 // ## Who may do what
 
@@ -124,11 +134,13 @@ pub fn Model.allows(self, who: Int, action: Action) -> Bool {
     :vote(cause, inspection, _) => @may_vote(who, inspection) and @numbers(:cause).has(cause)
     :explain(cause, inspection, _) =>
       @may_vote(who, inspection) and @vote(cause, inspection, who) is not none
-    :find(inspection, _) => leads and @to_do().has(inspection)
+    :begin(inspection) => leads and @to_do().has(inspection)
+    :find(inspection, _) => leads and @remaining().has(inspection)
     :correct(inspection, _) => leads and @findings.has(inspection)
     :set_aside(inspection) =>
-      leads and @numbers(:inspection).has(inspection) and not @findings.has(inspection)
-    :bring_back(_) | :conclude => leads
+      leads and (@to_do().has(inspection) or @set_aside.has(inspection))
+    :bring_back(_) => leads
+    :conclude => leads and @under_way().is_empty()
     :seat(member) => @may_ask(who, member, true) and (@request is none or @board.has(member))
     :unseat(member) =>
       @may_unseat(who, member) and (@request is none or member == who or not @board.has(member))
@@ -179,8 +191,13 @@ fn Model.change(edit self, who: Int, action: Action) -> Text? {
       deed = if reason is none { "Cleared" } else { "Reworded" }
       "{deed} their reason on C{cause} for I{inspection}. It had been: {was.name}"
     }
+    :begin(inspection) => {
+      @begun[inspection] = Begun { author: who, board: @board }
+      "Began I{inspection}, which locked its votes."
+    }
     :find(inspection, outcome) => {
       @findings[inspection] = Found { outcomes: [outcome], board: @board }
+      if @begun.has(inspection) { return "Entered the finding of I{inspection} as {outcome.name}." }
       "Entered the finding of I{inspection} as {outcome.name}, which locked its votes."
     }
     :correct(inspection, outcome) => {
@@ -302,6 +319,7 @@ fn Model.cast(
 // ## What follows
 
 pub fn Model.voters(self, inspection: Int) -> List<Int> {
+  if @begun.get(inspection) is some(begun) { return begun.board }
   @findings.get(inspection)?.board else @board
 }
 
@@ -339,6 +357,14 @@ pub fn Model.separates(self, inspection: Int, a: Int, b: Int) -> Bool {
 pub fn Model.pairs(self, inspection: Int) -> Int {
   left = @surviving()
   left.sum(a => left.count(b => @separates(inspection, a, b)))
+}
+
+pub fn Model.split(self, inspection: Int, prediction: Prediction) -> List<Int> {
+  @surviving().filter(it => @backs(it, inspection, prediction))
+}
+
+pub fn Model.missing_votes(self, inspection: Int) -> Int {
+  @surviving().sum(cause => @voters(inspection).count(who => @vote(cause, inspection, who) is none))
 }
 
 pub fn Model.recommended(self) -> List<Int> {

@@ -94,6 +94,10 @@ fn Dice.step(edit self, model: Model) -> Step {
     return :act(Person(cast.voter), :explain(Number(cast.cause), Number(cast.inspection), reason))
   }
 
+  if @one_in(12) and model.under_way().first() is some(begun) {
+    return :lead(:find(Number(begun), @pick(Outcome.all)))
+  }
+
   if @one_in(2) { return @bloc(model) }
   action = @action(model)
   if @one_in(2) { :lead(action) } else { :act(@pick(everyone), action) }
@@ -120,6 +124,8 @@ fn Dice.action(edit self, model: Model) -> Action {
     :vote(cause, inspection, @pick(Prediction.all)),
     :vote(cause, inspection, none),
     :explain(cause, inspection, @pick(Name.all)),
+    :begin(inspection),
+    :begin(inspection),
     :find(inspection, @pick(Outcome.all)),
     :find(inspection, @pick([Outcome.positive, :negative])),
     :correct(inspection, @pick(Outcome.all)),
@@ -150,6 +156,10 @@ fn hard_cases(model: Model) -> List<Text> {
     (
       "the board has changed since a finding",
       model.findings.any((_, it) => it.board != model.board),
+    ),
+    (
+      "the board changed between a beginning and its finding",
+      model.findings.any((number, it) => it.board != model.voters(number)),
     ),
     ("a voter has left", model.votes.any(it => not model.board.has(it.voter))),
     ("recommendations tie", model.recommended().size > 1),
@@ -190,5 +200,5 @@ test "several of the walks reach each of the harder cases" {
     for case in reached { walks_reaching.get_or_insert(case, 0) += 1 }
   }
 
-  expect walks_reaching.size == 18 and walks_reaching.filter((_, walks) => walks < 5) == Map()
+  expect walks_reaching.size == 19 and walks_reaching.filter((_, walks) => walks < 5) == Map()
 }
