@@ -326,6 +326,7 @@ fn Pair.compare_overview(self, who: Int) {
   expect tab.texts(css(".causes .ruled-out .tag"))
     == causes.filter(it => not left.has(it)).map(it => "C{it}")
   expect tab.texts(css(".recommendation h3 .tag")) == model.recommended().map(it => "I{it}")
+  expect tab.texts(css(".under-way h3 .tag")) == model.under_way().map(it => "I{it}")
 
   // The page names up to seven pairs, and only beside a recommendation.
   blind_spots = model.blind_spots().map(it => "C{it.0} from C{it.1}")

@@ -1,9 +1,10 @@
 import calls { Edit }
 import tasks
-import server/scenarios { kill, start }
+import test_tabs { css }
+import server/scenarios { kill, start, wait }
 import ../share/terms { Prediction }
 import ./account { signed_in }
-import ./gearbox { teardown_review }
+import ./gearbox { gearbox_review, teardown_review }
 import ./main { play }
 import ./review { convene }
 import ./rows { Wording }
@@ -135,5 +136,61 @@ test "if a vote races a beginning, what's locked is what the chair saw" {
     shown = review.inspection(1)
     expect (statuses[0], statuses[1], shown.stage, shown.missing_votes) is (200, 403, :under_way, 2)
       | (400, 200, :pending, 1)
+  })
+}
+
+// ## Through the page
+
+test "the chair sees what a beginning would lock, and the board sees it under way" with test_tabs {
+  play(() => {
+    review = gearbox_review()
+    tab = review.open(0, "/inspections/3")
+    tab.click("Begin")
+    expect tab.texts(css(".outcome span"))
+      == ["Rules out C2 and C4", "Rules out C3", "Rules nothing out"]
+    expect tab.has_text(css(".alert"), "The board has 2 votes still to cast.")
+    tab.click("Begin it and lock the votes")
+    expect tab.texts(css(".stage .badge")) == ["Under way"] and tab.is_visible("Votes are locked")
+    expect tab.texts(css(".poll .badge"))[4] == "Not agreed" and tab.count(css(".effect")) == 0
+    for hidden in ["Begin", "Set aside", "Positive, C1 for I3"] {
+      expect not tab.is_visible(hidden)
+    }
+
+    member = review.open(4)
+    expect member.texts(css(".under-way h3 .tag")) == ["I3"]
+    expect member.has_text(css(".under-way header"), "Begun by Ines, Mar 1, 2027")
+    expect member.texts(css(".under-way .positive .tag")) == ["C2", "C4"]
+    expect member.texts(css(".under-way .negative .tag")) == ["C3"]
+    expect member.texts(css(".dispute .tag")) == ["C4", "I1", "C4", "I2"]
+    expect member.texts(css(".stats dd span")) == ["4"]
+    member.click("Predictions")
+    expect member.texts(css("th .badge"))[2] == "Under way"
+    member.click("C5 for I3: 2 positive, 2 negative, 1 not voted")
+    expect member.is_visible("The inspection is under way, so these votes are locked.")
+    expect review.open(0).is_disabled("Conclude the investigation")
+
+    tab.click("Enter finding")
+    expect tab.count(css(".alert")) == 0
+    tab.click("Negative")
+    tab.click("Enter it")
+    expect tab.texts(css(".ruled-out .tag")) == ["C3"]
+    expect review.open(4).count(css(".under-way")) == 0
+  })
+}
+
+test "only a change while the dialog is open stops a beginning, and just once" with test_tabs {
+  play(() => {
+    (review, is_open) = (teardown_review(), each(false, true))
+    tab = review.open(0, "/inspections/4")
+    if is_open { tab.click("Begin") }
+    review.vote(1, 4, ".--")
+    wait(15s)
+    if not is_open { tab.click("Begin") }
+    expect tab.texts(css(".outcome span"))[..2] == ["Rules out C1, C3, and C4", "Rules out C2"]
+
+    tab.click("Begin it and lock the votes")
+    expect (review.inspection(4).stage is :pending) == is_open
+    if is_open { tab.click("Begin it and lock the votes") }
+    expect review.inspection(4).stage is :under_way
   })
 }

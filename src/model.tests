@@ -403,6 +403,6 @@ pub fn Model.at_stake(self, cause: Int, inspection: Int) -> Int {
 pub fn Model.blind_spots(self) -> List<(Int, Int)> {
   left = @surviving()
   left.flat_map(a => left.filter(b => a < b).map(b => (a, b))).filter(((a, b)) => {
-    not @to_do().any(it => @separates(it, a, b) or @separates(it, b, a))
+    not @remaining().any(it => @separates(it, a, b) or @separates(it, b, a))
   })
 }

@@ -15,11 +15,13 @@ fn survivors(matrix: Matrix) -> List<Item> {
 pub view ConcludeButton(id: Str, matrix: Matrix) {
   live left = survivors(matrix)
   live decision = calls.deciding_on(@left)
+  live is_held_up = matrix.inspections.any(it => it.stage is :under_way)
   var is_open = false
 
-  <button class.primary={@left.size == 1} on.click={@is_open = true}>
+  <button class.primary={@left.size == 1} disabled={@is_held_up} on.click={@is_open = true}>
     "Conclude the investigation"
   </button>
+  if @is_held_up { <p><small class="muted">"Not while an inspection is under way."</small></p> }
   if @is_open {
     <FormDialog label="Conclude" form_id="conclusion" on.close={@is_open = false}>
       <h2>"Conclude the investigation"</h2>

@@ -5,14 +5,14 @@ import ../../share/terms { Kind }
 import ../../src/investigations
 import ../../src/matrix { Cause, Cell, FindingEntry, Inspection, Matrix }
 import ../../src/set_aside
-import ./finding_forms { CorrectFinding, EnterFinding }
+import ./finding_forms { BeginButton, CorrectFinding, EnterFinding }
 import ./investigation_layout { InvestigationLayout }
 import ./listing_controls { ChangeMenu, Tag }
 import ./lookup
 import ./lookup { Spot }
 import ./poll_sheet { PollSheet }
 import ./set_aside_form { SetAside }
-import ./tallies { OutcomeBadge, StandingBadge, TallyBar }
+import ./tallies { BegunBy, OutcomeBadge, StageBadge, StandingBadge, TallyBar }
 import ./vote_buttons { VoteButtons }
 
 view InspectionScreen(
@@ -37,6 +37,10 @@ view InspectionHeader(id: Str, inspection: Inspection, may_lead: Bool) {
   <header>
     <hgroup>
       <h2><Tag item={@item}/>" {@item.wording.title}"</h2>
+      <p class="row stage">
+        <StageBadge inspection={inspection}/>
+        if inspection.begun is some(begun) { <BegunBy begun={begun}/> }
+      </p>
       if not @item.wording.detail.is_blank() { <p class="prose">{@item.wording.detail}</p> }
     </hgroup>
     if inspection.listed.may_change { <ChangeMenu id={id} item={@item}/> }
@@ -54,6 +58,7 @@ view ChairButtons(id: Str, inspection: Inspection) {
     :pending => {
       <SetAside id={id} item={inspection.listed.item}/>
       <EnterFinding id={id} inspection={inspection}/>
+      <BeginButton id={id} inspection={inspection}/>
     }
     :under_way => <EnterFinding id={id} inspection={inspection}/>
     :set_aside => <button on.click={await Server.set_aside.bring_back(id, inspection.number)}>
@@ -87,7 +92,7 @@ view Predictions(id: Str, matrix: Matrix, inspection: Inspection) {
   <section>
     <header>
       <h2>"What each cause predicts"</h2>
-      if inspection.stage is :found(_) {
+      if lookup.is_locked(inspection) {
         <span class="row muted"><Icon name={icons.lock}/>"Votes are locked"</span>
       }
     </header>
@@ -120,7 +125,7 @@ view PredictionRow(id: Str, cause: Cause, inspection: Inspection, cell: Cell, on
       aria-label="See the votes on {Kind.cause.label(cause.number)}"
       on.click={on.open()}
     >
-      <StandingBadge standing={cell.standing} is_locked={inspection.stage is :found(_)}/>
+      <StandingBadge standing={cell.standing} is_locked={lookup.is_locked(inspection)}/>
       <TallyBar tally={cell.tally}/>
     </button>
     if inspection.may_vote {

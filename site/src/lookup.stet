@@ -13,6 +13,8 @@ pub fn cell(column: Inspection, cause_number: Int) -> Cell? {
   column.cells.first_where(it => it.cause == cause_number)
 }
 
+pub fn is_locked(column: Inspection) -> Bool { column.stage is :under_way | :found(_) }
+
 // One inspection after another.
 pub fn cells(matrix: Matrix) -> List<Cell> { matrix.inspections.flat_map(it => copy it.cells) }
 

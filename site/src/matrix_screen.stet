@@ -77,7 +77,7 @@ view Grid(id: Str, matrix: Matrix, on.open: Spot) {
         if lookup.cell(inspection, cause.number) is some(found) {
           <GridCell
             cell={found}
-            is_locked={inspection.stage is :found(_)}
+            is_locked={lookup.is_locked(inspection)}
             on.open={on.open(lookup.spot(found))}
           />
         }

@@ -1,7 +1,8 @@
-.recommendation { display: grid; gap: 0.875rem; border-color: var(--ring) }
-.recommendation header { display: flex; flex-wrap: wrap; align-items: baseline; justify-content: space-between; gap: 0.25rem 1rem }
+.card { display: grid; gap: 0.875rem }
+.card header { display: flex; flex-wrap: wrap; align-items: baseline; justify-content: space-between; gap: 0.25rem 1rem }
 
-.recommendation > * { margin: 0 }
+.card > * { margin: 0 }
+.recommendation { border-color: var(--ring) }
 
 h3.subject { margin: 0; font-size: 1.2rem; font-weight: 600 }
 h3 a { color: inherit }

@@ -1,10 +1,29 @@
-// Which inspection to make next, and what each finding would do.
+// What's under way, which inspection to make next, and what each finding would do.
 import icons { Icon }
 import locale
 import ../../share/terms { Kind, Prediction }
-import ../../src/matrix { Inspection, Matrix }
+import ../../src/matrix { Inspection, Matrix, Split }
 import ./listing_controls { Tag }
 import ./lookup
+import ./tallies { BegunBy }
+
+pub view UnderWay(id: Str, matrix: Matrix) {
+  live begun = matrix.inspections.filter(it => it.stage is :under_way)
+
+  if @begun.is_empty() { return }
+  <section>
+    <h2>"Under way"</h2>
+    for inspection in @begun {
+      <article class="card under-way">
+        <header>
+          <Heading id={id} inspection={inspection}/>
+          if inspection.begun is some(it) { <BegunBy begun={it}/> }
+        </header>
+        <Fork matrix={matrix} split={inspection.split}/>
+      </article>
+    }
+  </section>
+}
 
 pub view NextInspection(id: Str, matrix: Matrix) {
   live best = matrix.inspections.filter(it => it.is_recommended)
@@ -39,6 +58,10 @@ fn why_nothing(matrix: Matrix, surviving: Int) -> Text {
     return "Only one cause is in question, so there are no pairs to separate."
   }
 
+  if matrix.inspections.any(it => it.stage is :under_way) {
+    return "Nothing that's ready would help to separate two surviving causes. The board is waiting for a finding."
+  }
+
   if not matrix.inspections.any(it => it.stage is :pending) {
     return "There's no inspection left to make. List one that could tell the surviving causes apart."
   }
@@ -48,37 +71,51 @@ fn why_nothing(matrix: Matrix, surviving: Int) -> Text {
 
 view Recommendation(id: Str, matrix: Matrix, inspection: Inspection) {
   live split = inspection.split
-  live unaffected = lookup.surviving(matrix)
-    .filter(cause => not @split.positive.has(cause) and not @split.negative.has(cause))
 
   <article class="card recommendation">
     <header>
-      <h3 class="subject">
-        <Tag item={inspection.listed.item}/>
-        <a href="/investigations/{id}/inspections/{inspection.number}">
-          {inspection.listed.item.wording.title}
-        </a>
-      </h3>
+      <Heading id={id} inspection={inspection}/>
       <p class="pairs">
         "Separates "
         <b>"{@split.pairs} of {lookup.pair_count(matrix).with_noun("pair", "pairs")}"</b>
       </p>
     </header>
-    <div class="fork">
-      <Branch matrix={matrix} finding={:positive} lost={@split.negative}/>
-      <Branch matrix={matrix} finding={:negative} lost={@split.positive}/>
-    </div>
-    if not @unaffected.is_empty() {
-      <p class="muted unaffected">
-        "{locale.list(@unaffected.map(cause => Kind.cause.label(cause)))} would survive either way."
-      </p>
-    }
+    <Fork matrix={matrix} split={@split}/>
   </article>
+}
+
+view Heading(id: Str, inspection: Inspection) {
+  <h3 class="subject">
+    <Tag item={inspection.listed.item}/>
+    <a href="/investigations/{id}/inspections/{inspection.number}">
+      {inspection.listed.item.wording.title}
+    </a>
+  </h3>
+}
+
+view Fork(matrix: Matrix, split: Split) {
+  live unaffected = lookup.surviving(matrix)
+    .filter(cause => not split.positive.has(cause) and not split.negative.has(cause))
+
+  if split.positive.is_empty() and split.negative.is_empty() {
+    <p class="muted unaffected">"Neither finding would rule anything out."</p>
+    return
+  }
+
+  <div class="fork">
+    <Branch matrix={matrix} finding={:positive} lost={split.negative}/>
+    <Branch matrix={matrix} finding={:negative} lost={split.positive}/>
+  </div>
+  if not @unaffected.is_empty() {
+    <p class="muted unaffected">
+      "{locale.list(@unaffected.map(cause => Kind.cause.label(cause)))} would survive either way."
+    </p>
+  }
 }
 
 view Branch(matrix: Matrix, finding: Prediction, lost: List<Int>) {
   <div class="branch {finding.name}">
-    <h4>"A {finding.name} finding rules out"</h4>
+    <h4>"A {finding.name} finding rules out{if lost.is_empty() { " nothing" } else { "" }}"</h4>
     <ul>
       for number in lost {
         cause = lookup.cause(matrix, number) else continue
@@ -115,7 +152,7 @@ view BlindSpots(matrix: Matrix) {
 
 fn unseparated(matrix: Matrix) -> List<(Int, Int)> {
   var separated = Set<(Int, Int)>()
-  for inspection in matrix.inspections.filter(it => it.stage is :pending) {
+  for inspection in matrix.inspections.filter(it => it.stage is :pending | :under_way) {
     for a in inspection.split.positive {
       for b in inspection.split.negative { separated.add((min(a, b), max(a, b))) }
     }

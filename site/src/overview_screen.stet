@@ -13,7 +13,7 @@ import ./investigation_layout { InvestigationLayout }
 import ./listing_controls { Tag }
 import ./lookup
 import ./lookup { Spot }
-import ./next_inspection { NextInspection }
+import ./next_inspection { NextInspection, UnderWay }
 import ./poll_sheet { PollSheet }
 import ./stakes
 import ./wording_form { RewordDialog }
@@ -52,6 +52,7 @@ view OverviewScreen(id: Text) at "/investigations/{id}" in InvestigationLayout {
           may_reopen={@heading.may_reopen}
         />
       } else {
+        <UnderWay id={id} matrix={@matrix}/>
         <NextInspection id={id} matrix={@matrix}/>
       }
       <Disputes disputes={@open_disputes} on.open={@spot = value}/>

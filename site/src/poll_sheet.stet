@@ -47,13 +47,14 @@ pub view PollSheet(id: Str, matrix: Matrix, edit spot: Spot?) {
         question={question}
         cell={cell}
         may_vote={inspection.may_vote}
-        is_locked={inspection.stage is :found(_)}
+        is_locked={lookup.is_locked(inspection)}
+        is_under_way={inspection.stage is :under_way}
       />
     </div>
   </FormSheet>
 }
 
-view Poll(id: Str, question: Question, cell: Cell, may_vote: Bool, is_locked: Bool) {
+view Poll(id: Str, question: Question, cell: Cell, may_vote: Bool, is_locked: Bool, is_under_way: Bool) {
   live ballots = Server.votes.ballots(id, cell.cause, cell.inspection)
   live mine = (@ballots else []).first_where(ballot => ballot.is_mine)
 
@@ -70,7 +71,12 @@ view Poll(id: Str, question: Question, cell: Cell, may_vote: Bool, is_locked: Bo
     }
   } else if is_locked {
     <p class="row muted">
-      <Icon name={icons.lock}/>"The finding is in, so these votes are locked."
+      <Icon name={icons.lock}/>
+      if is_under_way {
+        "The inspection is under way, so these votes are locked."
+      } else {
+        "The finding is in, so these votes are locked."
+      }
     </p>
   }
   <div class="standing">

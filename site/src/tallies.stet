@@ -1,6 +1,7 @@
 // How the votes on one prediction are shown.
+import locale
 import ../../share/terms { Outcome, Prediction, Standing }
-import ../../src/matrix { Inspection, Tally }
+import ../../src/matrix { Begun, Inspection, Tally }
 
 // Each prediction that has votes, with how many, and the most popular first.
 fn sides(tally: Tally) -> List<(Prediction, Int)> {
@@ -58,6 +59,10 @@ pub view StageBadge(inspection: Inspection) {
     :pending if inspection.is_recommended => <span class="badge primary">"Best next"</span>
     :pending => <span class="badge awaiting">"To do"</span>
   }
+}
+
+pub view BegunBy(begun: Begun) {
+  <small class="muted">"Begun by {begun.author}, {locale.date_time(begun.at)}"</small>
 }
 
 // Once the votes are locked, there's no dispute to settle and no vote to wait for.
