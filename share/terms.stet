@@ -8,6 +8,13 @@ pub table Kind | letter: Str {
 
 pub fn Kind.label(self, number: Int) -> Text { "{@letter}{number}" }
 
+// As in "I2, I3 and I4".
+pub fn Kind.labels(self, numbers: [Int]) -> Text {
+  all = numbers.map(number => @label(number))
+  if all.size < 2 { return all.join("") }
+  "{all[..all.size - 1].join(", ")} and {all[all.size - 1]}"
+}
+
 // What a cause predicts that an inspection will find.
 pub table Prediction | label: Str | sign: Str {
   positive           | "Positive" | "+"

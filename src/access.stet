@@ -148,7 +148,7 @@ fn asking_refusal(db: State, accounts: Members, id: Str, request: BoardRequest) 
 // Otherwise a board of which nobody can sign in could never be changed.
 pub fn may_act_for_absent_board(tx: Tx) -> Bool { tx.role >= Role.admin.rank() }
 
-// Returns why the viewer may not reword or remove a listing, or none if they may.
+// Returns why the viewer may not reword a listing, or none if they may.
 pub fn Viewer.rewording_refusal(self, db: State, kind: Kind, number: Int) -> Str? {
   if @refusal(:contribute) is some(reason) { return reason }
   key = (copy @investigation_id, Text(kind.letter), number)
@@ -170,6 +170,13 @@ pub fn Viewer.rewording_refusal(self, db: State, kind: Kind, number: Int) -> Str
 
   // New words would give the votes a new meaning.
   if db.has_votes_on(key) { "That has been voted on, so it has to stay as it is." } else { none }
+}
+
+// Returns why the viewer may not remove a listing, or none if they may.
+pub fn Viewer.removal_refusal(self, db: State, kind: Kind, number: Int) -> Str? {
+  if @rewording_refusal(db, kind, number) is some(reason) { return reason }
+  if kind is :cause or not db.has_link(@investigation_id, number) { return none }
+  "It comes before or after another inspection, so the chair has to take that link away first."
 }
 
 pub fn Viewer.listing_to_change(self, db: State, kind: Kind, number: Int) -> Listing {

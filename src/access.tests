@@ -143,6 +143,8 @@ fn investigate(review: Review, name: Str) {
   concluded = chair.send(Server.conclusions.get(id)) else never
   chair.send(Server.conclusions.reopen(id, Seen.of(concluded.at)))
 
+  for earlier in [3, 4] { review.link(2, earlier) }
+  review.unlink(2, 4)
   review.begin(3)
   review.find(3, :positive, "Finding of {name}")
   for count, outcome in Outcome.all {

@@ -195,6 +195,7 @@ fn Pair.all_listed(self, who: Int, kind: Kind) -> List<(Int, listings.Listed)> {
           item: @item(kind, it.number),
           author: names[it.author],
           may_change: @model.may_change(who, kind, it.number),
+          may_remove: @model.may_change(who, kind, it.number),
         },
       )
     )

@@ -49,3 +49,11 @@ pub fn teardown_review() -> Review {
 
   review
 }
+
+// The same, with I3 after I2, and I4 after I3.
+pub fn chained_review() -> Review {
+  review = teardown_review()
+  review.link(3, 2)
+  review.link(4, 3)
+  review
+}

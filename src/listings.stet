@@ -22,7 +22,7 @@ pub fn item(db: State, viewer: Viewer, kind: Kind, number: Int) -> Item {
   Item { kind, number, wording: viewer.listing(db, kind, number).wording }
 }
 
-pub data Listed { item: Item, author: Text, may_change: Bool }
+pub data Listed { item: Item, author: Text, may_change: Bool, may_remove: Bool }
 
 pub fn all_of(db: State, viewer: Viewer, kind: Kind) -> List<Listed> {
   claim brief.are_all_listed(db, viewer.investigation_id, kind, result.map(it => it.item.number))
@@ -31,6 +31,7 @@ pub fn all_of(db: State, viewer: Viewer, kind: Kind) -> List<Listed> {
     item: Item { kind, number, wording: listing.wording },
     author: account.name_of(db, listing.author),
     may_change: viewer.rewording_refusal(db, kind, number) is none,
+    may_remove: viewer.removal_refusal(db, kind, number) is none,
   })
 }
 
@@ -68,7 +69,9 @@ export mutation reword(
 
 export mutation remove(edit db: State, edit tx: Tx, id: Text, seen: Seen<Item>) {
   Item { kind, number, .. } = seen.value
-  saved = access.permit(db, tx, id, :contribute).listing_to_change(db, kind, number)
+  viewer = access.permit(db, tx, id, :contribute)
+  saved = viewer.listing(db, kind, number)
+  if viewer.removal_refusal(db, kind, number) is some(reason) { fail calls.forbidden(reason) }
   seen.check_unchanged(Item { kind, number, wording: saved.wording })
   db.listings.remove((id, kind.letter, number))
   record.add(

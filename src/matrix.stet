@@ -41,6 +41,7 @@ pub data Inspection {
   key number: Int,
   listed: Listed,
   stage: Stage,
+  comes_after: List<Int>,  // directly
   begun: Begun?,
   findings: List<FindingEntry>,  // The last one stands.
   why_set_aside: Text?,
@@ -199,6 +200,7 @@ fn describe(
     number: column.number,
     listed,
     stage: column.stage,
+    comes_after: db.order(viewer.investigation_id).filter(link => link.later == column.number).map(link => link.earlier).sorted(),
     begun: db.beginnings.get((viewer.investigation_id, column.number))
       .map(it => Begun { author: account.name_of(db, it.author), at: it.at }),
     findings: finding_entries(db, viewer, column.number),

@@ -16,6 +16,7 @@ import ./board
 import ./board_changes { Waiting }
 import ./record
 import ./findings
+import ./order
 import ./set_aside
 import ./conclusions
 
@@ -117,6 +118,14 @@ pub fn Review.preview(self, number: Int) -> Seen<Preview> {
 
 pub fn Review.begin(self, inspection: Int) {
   @chair().send(Server.beginnings.begin(@id, @preview(inspection)))
+}
+
+pub fn Review.link(self, later: Int, earlier: Int) {
+  @chair().send(Server.order.link(@id, later, earlier))
+}
+
+pub fn Review.unlink(self, later: Int, earlier: Int) {
+  @chair().send(Server.order.unlink(@id, later, earlier))
 }
 
 pub fn Review.set_aside(self, inspection: Int) {

@@ -11,6 +11,7 @@ import ./findings
 import ./investigations
 import ./listings
 import ./matrix
+import ./order
 import ./people
 import ./record
 import ./reset
@@ -36,6 +37,7 @@ pub fn add(edit router: backend.Router) {
   investigations.add_routes(edit router)
   listings.add_routes(edit router)
   matrix.add_routes(edit router)
+  order.add_routes(edit router)
   people.add_routes(edit router)
   record.add_routes(edit router)
   reset.add_routes(edit router)

@@ -32,6 +32,9 @@ pub data Listing { wording: Wording, author: Text }
 
 pub data Vote { prediction: Prediction, cast_at: Moment, reason: Note = "" }
 
+// Two inspections' numbers. The later one comes after the earlier.
+pub data Link { later: Int, earlier: Int }
+
 pub data Beginning { author: Text, at: Moment }
 
 // What an inspection found, or a correction of that.

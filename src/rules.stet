@@ -4,6 +4,7 @@ import server/members { Members }
 import server/private_rows { Private }
 import server/saved_state { Tx }
 import ../share/terms { Kind }
+import ./links
 import ./roles { Role }
 import ./rows { Board, BoardChange, BoardRequest }
 import ./state { State }
@@ -308,6 +309,39 @@ fn is_set_aside(before: State, after: State, id: Str, inspection: Int) -> Bool {
   before.set_aside.has((id, inspection)) or after.set_aside.has((id, inspection))
 }
 
+// ## The order
+
+pub fn only_the_chair_orders(before: State, after: State, tx: Tx) -> Bool {
+  after.orders.all_changes(before.orders, (id, was, now) => {
+    earlier_links = was else []
+    is_chair(before, id, tx.user_id) and (now else []).all(link => {
+      earlier_links.has(link)
+        or not (after.locks.has((id, link.later)) or is_set_aside(before, after, id, link.later))
+    })
+  })
+}
+
+pub fn links_are_between_what_is_listed(before: State, after: State) -> Bool {
+  after.orders.all_changes(before.orders, (id, was, now) => {
+    earlier_links = was else []
+    (now else []).all(link => {
+      earlier_links.has(link)
+        or (is_listed(after, id, :inspection, link.later)
+          and is_listed(after, id, :inspection, link.earlier))
+    })
+  })
+    and after.listings.all_changes(before.listings, ((id, letter, number), _, now) => {
+      now is not none or letter != Kind.inspection.letter or not after.has_link(id, number)
+    })
+}
+
+// A start has no order in `before`, so it refuses any circle, and then no change can make one.
+pub fn no_circle_is_made(before: State, after: State) -> Bool {
+  after.orders.all_changes(before.orders, (_, was, now) => {
+    links.in_circles(now else []).is_empty() or not links.in_circles(was else []).is_empty()
+  })
+}
+
 // ## Conclusions
 
 pub fn only_the_chair_concludes(before: State, after: State, tx: Tx) -> Bool {
@@ -387,11 +421,12 @@ fn has_new_entry(before: State, after: State, id: Str) -> Bool {
   after.record.count_under(id) > before.record.count_under(id)
 }
 
-// Tests the id of each investigation whose causes, inspections or findings have changed.
+// Tests the id of each investigation whose causes, inspections, order or findings have changed.
 fn all_with_new_evidence(before: State, after: State, passes: fn(Str) -> Bool) -> Bool {
   after.listings.all_changes(before.listings, ((id, _, _), _, _) => passes(id))
     and after.findings.all_changes(before.findings, ((id, _, _), _, _) => passes(id))
     and after.set_aside.all_changes(before.set_aside, ((id, _), _, _) => passes(id))
+    and after.orders.all_changes(before.orders, (id, _, _) => passes(id))
     and after.beginnings.all_changes(before.beginnings, ((id, _), _, _) => passes(id))
 }
 

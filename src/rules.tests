@@ -6,7 +6,8 @@ import server/saved_state
 import server/scenarios
 import ../share/terms { Outcome, Prediction }
 import ./rows {
-  Beginning, BoardRequest, Conclusion, Entry, Finding, Investigation, Listing, Title, Vote, Wording,
+  Beginning, BoardRequest, Conclusion, Entry, Finding, Investigation, Link, Listing, Title, Vote,
+  Wording,
 }
 import ./state { database }
 
@@ -28,8 +29,8 @@ fn listed_by(author: Str, title: Title = "Oil loss") -> Listing {
 
 // Ann chairs the investigation "g", with Bo and Cy on its board. Bo has listed C1, C2 and I1, and
 // voted on C2 for I1, as has Ann, with a reason. C3 was removed. I2 and I3 have their findings, and
-// Bo voted on I2 too. I4 has been set aside. "e" and "f" have the same board. "e" has just I1,
-// which is under way, and "f" has nothing listed.
+// Bo voted on I2 too. I4 has been set aside, and I5 is only listed. "e" and "f" have the same
+// board. "e" has just I1, which is under way, and "f" has nothing listed.
 fn sample_state() -> State {
   var sample = State {}
   for id in ["e", "f", "g"] {
@@ -53,8 +54,9 @@ fn sample_state() -> State {
 
   sample.listings.insert(("g", "I", 4), listed_by("ann"))
   sample.set_aside.insert(("g", 4), "No rig")
+  sample.listings.insert(("g", "I", 5), listed_by("ann"))
   sample.last_numbers.insert(("g", "C"), 3)
-  sample.last_numbers.insert(("g", "I"), 4)
+  sample.last_numbers.insert(("g", "I"), 5)
   add_entry(edit sample, "g", "1", "Opened.")
 
   sample.listings.insert(("e", "I", 1), listed_by("ann"))
@@ -112,10 +114,12 @@ fn broken(
   role: Int = 0,
   is_recorded: Bool = true,
   is_concluded: Bool = false,
+  order: [(Int, Int)] = [],
   make_edit: fn(edit State),
 ) -> Text {
   var before = sample_state()
   if is_concluded { conclude(edit before) }
+  put_order(edit before, order)
   var after = copy before, tx = saved_state.fake_tx(user_id, now, role)
   make_edit(edit after)
   if is_recorded {
@@ -155,6 +159,7 @@ test "each change is on the record" {
   expect broken("ann", is_recorded: false, db => db.set_aside.put(("g", 1), "No rig")) == rule
   expect broken("ann", is_recorded: false, db => conclude(edit db)) == rule
   expect broken("ann", is_recorded: false, db => begin(edit db)) == rule
+  expect broken("ann", is_recorded: false, db => put_order(edit db, [(1, 2)])) == rule
   expect broken("ann", is_recorded: false, db => put_finding(edit db, 2, 1, :positive)) == rule
 
   request = BoardRequest { id: "1", asker: "ann", change: :unseat("cy"), approvals: Set() }
@@ -234,7 +239,7 @@ test "a vote is on a cause and an inspection that are listed" {
   rule = "a vote is on a cause and an inspection that are listed"
   expect broken("cy", db => put_vote(edit db, 1, "cy", :positive, cause: 1)) == ""
   expect broken("cy", db => put_vote(edit db, 1, "cy", :positive, cause: each(3, 4))) == rule
-  expect broken("cy", db => put_vote(edit db, 5, "cy", :positive)) == rule
+  expect broken("cy", db => put_vote(edit db, 6, "cy", :positive)) == rule
 }
 
 test "only an admin takes someone who has voted off the board" {
@@ -459,9 +464,9 @@ test "no finding or lock is edited or removed" {
 
 test "only a listed inspection is locked, and only by its beginning or its finding" {
   rule = "only a listed inspection is locked, and only by its beginning or its finding"
-  expect broken("ann", db => begin(edit db, 5)) == rule
+  expect broken("ann", db => begin(edit db, 6)) == rule
   expect broken("ann", db => db.locks.put(("g", 1), Set.of(["ann", "bo", "cy"]))) == rule
-  expect broken("ann", db => enter_finding(edit db, inspection: 5)) == rule
+  expect broken("ann", db => enter_finding(edit db, inspection: 6)) == rule
 }
 
 test "a correction goes after the entries that it corrects" {
@@ -504,6 +509,38 @@ test "an inspection that's set aside takes no vote, finding or rewording" {
   }) == rule
 }
 
+// ## The order
+
+fn put_order(edit db: State, pairs: [(Int, Int)]) {
+  db.orders.put("g", pairs.map(it => Link { later: it.0, earlier: it.1 }))
+}
+
+test "only the chair changes the order, and only what's still to be done is put after another" {
+  rule = "only the chair changes the order, and only what's still to be done is put after another"
+  expect broken("ann", db => put_order(edit db, [(1, 2), (1, 4)])) == ""
+  expect broken("ann", order: [(2, 1)], db => put_order(edit db, [])) == ""
+  expect broken("bo", admin, db => put_order(edit db, [(1, 2)])) == rule
+  expect broken("bo", admin, order: [(1, 2)], db => db.orders.remove("g")) == rule
+  expect broken("ann", db => put_order(edit db, [(each(2, 4), 1)])) == rule
+}
+
+test "a link is between inspections that are listed, and those aren't removed" {
+  rule = "a link is between inspections that are listed, and those aren't removed"
+  expect broken("ann", db => put_order(edit db, [each((1, 6), (6, 1))])) == rule
+  expect broken("ann", db => db.listings.remove(("g", "I", 5))) == ""
+  expect broken("ann", order: [each((1, 5), (5, 1))], db => db.listings.remove(("g", "I", 5)))
+    == rule
+}
+
+test "the order never has a circle" {
+  rule = "the order never has a circle"
+  expect broken("ann", db => put_order(edit db, [(1, 1)])) == rule
+  expect broken("ann", order: [(2, 3), (3, 1)], db => put_order(edit db, [(2, 3), (3, 1), (1, 2)]))
+    == rule
+}
+
+// ## Conclusions and the record
+
 test "only the chair concludes or reopens" {
   rule = "only the chair concludes or reopens"
   expect broken("ann", db => conclude(edit db)) == ""
@@ -511,8 +548,9 @@ test "only the chair concludes or reopens" {
   expect broken("bo", admin, is_concluded: true, db => db.conclusions.remove("g")) == rule
 }
 
-test "a concluded investigation takes no listing, vote, beginning or finding" {
-  rule = "a concluded investigation takes no listing, vote, beginning or finding"
+test "a concluded investigation takes no listing, vote, link, beginning or finding" {
+  rule = "a concluded investigation takes no listing, vote, link, beginning or finding"
+  expect broken("ann", is_concluded: true, db => put_order(edit db, [(1, 2)])) == rule
   expect broken("ann", is_concluded: true, db => begin(edit db)) == rule
   expect broken("ann", is_concluded: true, db => db.listings.remove(("g", "C", 1))) == rule
   expect broken("ann", is_concluded: true, db => put_vote(edit db, 1, "ann", :neither)) == rule
@@ -606,6 +644,8 @@ fn failed_at_start(make_edit: fn(edit State)) -> List<Text> {
     ("beginnings", beginnings_lock(empty, rows)),
     ("locks", locks_have_grounds(empty, rows)),
     ("votes", votes_are_on_what_is_listed(empty, rows)),
+    ("links", links_are_between_what_is_listed(empty, rows)),
+    ("circles", no_circle_is_made(empty, rows)),
     ("numbers", numbers_are_not_reused(empty, rows)),
     ("owners", investigations_own_their_rows(empty, rows)),
   ]
@@ -619,6 +659,8 @@ test "rows that another release saved are tested for what the answers rest on" {
   expect failed_at_start(db => db.findings.remove(("g", 2, 0))) == ["locks"]
   expect failed_at_start(db => db.listings.remove(("g", "I", 3))) == ["locks"]
   expect failed_at_start(db => db.listings.remove(("g", "C", 2))) == ["votes"]
+  expect failed_at_start(db => put_order(edit db, [(1, 6)])) == ["links"]
+  expect failed_at_start(db => put_order(edit db, [(1, 2), (2, 1)])) == ["circles"]
   expect failed_at_start(db => db.last_numbers.put(("g", "I"), 3)) == ["numbers"]
 
   vote = Private("h", Vote { prediction: :positive, cast_at: now })

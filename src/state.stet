@@ -8,7 +8,7 @@ import ../share/terms { Kind }
 import ./brief
 import ./roles { Role }
 import ./rows {
-  Beginning, Board, BoardRequest, Conclusion, Entry, Finding, Investigation, Listing, Reason,
+  Beginning, Board, BoardRequest, Conclusion, Entry, Finding, Investigation, Link, Listing, Reason,
   UserName, Vote,
 }
 import ./rules
@@ -40,7 +40,8 @@ pub type State {
   pub listings: store.Table<ListingKey, Listing> = store.Table(),
   pub last_numbers: store.Table<(Text, Text), Int> = store.Table(),  // for each Kind's letter
   pub votes: store.Table<VoteKey, Private<Vote>, store.InMemory, VoteIndexes> = store.Table(),
-  pub set_aside: store.Table<(Text, Int), Reason> = store.Table(),      // by inspection
+  pub set_aside: store.Table<(Text, Int), Reason> = store.Table(),  // by inspection
+  pub orders: store.Table<Text, List<Link>> = store.Table(),
   pub beginnings: store.Table<(Text, Int), Beginning> = store.Table(),  // kept after the finding
 
   // An inspection is locked with the board as it was when it began, or else when its finding was
@@ -66,6 +67,12 @@ pub fn State.has_voted(self, id: Str, member: Str) -> Bool {
 // This stays true if the inspection is removed, since its number is never used again.
 pub fn State.has_had_inspection(self, id: Str) -> Bool {
   @last_numbers.has((id, Kind.inspection.letter))
+}
+
+pub fn State.order(self, id: Str) -> List<Link> { @orders.get(id) else [] }
+
+pub fn State.has_link(self, id: Str, inspection: Int) -> Bool {
+  @order(id).any(link => link.later == inspection or link.earlier == inspection)
 }
 
 pub fn State.is_locked(self, id: Str, inspection: Int) -> Bool { @locks.has((id, inspection)) }
@@ -128,6 +135,7 @@ pub State is saved_state.Stored {
       last_numbers: _,
       votes: _,
       set_aside: _,
+      orders: _,
       beginnings: _,
       locks: _,
       findings: _,
@@ -291,6 +299,22 @@ pub State is saved_state.Stored {
     )
     proved require set_aside_stays
 
+    ordered_by_chair = tx.keeps_rule(
+      "only the chair changes the order, and only what's still to be done is put after another",
+      rules.only_the_chair_orders(before, after, tx),
+    )
+    proved require ordered_by_chair
+
+    links_are_listed = tx.keeps_rule(
+      "a link is between inspections that are listed, and those aren't removed",
+      rules.links_are_between_what_is_listed(before, after),
+    )
+    proved require links_are_listed
+
+    has_no_circle =
+      tx.keeps_rule("the order never has a circle", rules.no_circle_is_made(before, after))
+    proved require has_no_circle
+
     concluded_by_chair = tx.keeps_rule(
       "only the chair concludes or reopens",
       rules.only_the_chair_concludes(before, after, tx),
@@ -304,7 +328,7 @@ pub State is saved_state.Stored {
     proved require work_is_finished
 
     concluded_stays = tx.keeps_rule(
-      "a concluded investigation takes no listing, vote, beginning or finding",
+      "a concluded investigation takes no listing, vote, link, beginning or finding",
       rules.concluded_work_stays(before, after),
     )
     proved require concluded_stays
@@ -353,7 +377,8 @@ pub State is saved_state.Stored {
   }
 
   // A start runs these with an empty `before`, on rows that another release may have saved. It
-  // refuses to serve rows that would reopen votes that were locked, or be left out of the count.
+  // refuses to serve rows that would reopen votes that were locked, be left out of the count, or
+  // have an inspection wait for ever.
   fn invariants(before: State, after: State, edit checks: saved_state.Checks) {
     checks.guard_rule("each finding has its lock", rules.findings_are_locked(before, after))
     checks.guard_rule("each beginning has its lock", rules.beginnings_lock(before, after))
@@ -365,6 +390,11 @@ pub State is saved_state.Stored {
       "each vote's cause and inspection are listed",
       rules.votes_are_on_what_is_listed(before, after),
     )
+    checks.guard_rule(
+      "each link's inspections are listed",
+      rules.links_are_between_what_is_listed(before, after),
+    )
+    checks.guard_rule("no order has a circle", rules.no_circle_is_made(before, after))
     checks.guard_rule(
       "each listing's number has been counted",
       rules.numbers_are_not_reused(before, after),

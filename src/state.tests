@@ -13,6 +13,7 @@ type Careless {
   listings: store.Table<ListingKey, Listing> = store.Table(),
   last_numbers: store.Table<(Text, Text), Int> = store.Table(),
   votes: store.Table<VoteKey, Private<Vote>> = store.Table(),
+  orders: store.Table<Text, List<Link>> = store.Table(),
   beginnings: store.Table<(Text, Int), Beginning> = store.Table(),
   locks: store.Table<(Text, Int), Board> = store.Table(),
   findings: store.Table<(Text, Int, Int), Private<Finding>> = store.Table(),
@@ -29,6 +30,8 @@ table Flaw    | invariant_name: Str {
   still_open  | "each beginning has its lock"
   no_finding  | "each lock has its beginning or its finding"
   unlisted    | "each vote's cause and inspection are listed"
+  dangling    | "each link's inspections are listed"
+  circle      | "no order has a circle"
   uncounted   | "each listing's number has been counted"
   wrong_owner | "an investigation owns the private rows under its id"
 }
@@ -52,6 +55,8 @@ fn add_rows(edit db: Careless, flaw: Flaw?) {
     :still_open => db.beginnings.put(("g", 2), Beginning { author: "ann", at: Moment.epoch() })
     :no_finding => db.findings.remove(("g", 1, 0))
     :unlisted => db.listings.remove(("g", "C", 1))
+    :dangling => db.orders.put("g", [Link { later: 1, earlier: 2 }])
+    :circle => db.orders.put("g", [Link { later: 1, earlier: 1 }])
     :uncounted => db.last_numbers.remove(("g", "C"))
     :wrong_owner => db.votes.put(("g", 1, 1, "ann"), Private("h", vote))
   }

@@ -1,0 +1,89 @@
+import calls { Edit }
+import tasks
+import server/scenarios
+import ./account { signed_in }
+import ./gearbox { chained_review }
+import ./main { play }
+import ./review { convene }
+import ./rows { Wording }
+import ./listings
+
+with scenarios
+
+test "a link that would make a circle is refused, naming the inspections in it" {
+  play(() => {
+    review = chained_review()
+    review.link(2, 1)
+    expect review.link(2, 4) fails e and e.message == "That would make a circle of I2, I3 and I4."
+    expect review.link(2, 2) fails e and e.message == "That would make a circle of I2."
+
+    // It would still be a circle, though nothing in it would wait for I3.
+    review.find(3, :inconclusive)
+    expect review.link(2, 4) fails e and e.message == "That would make a circle of I2, I3 and I4."
+    review.unlink(3, 2)
+    review.link(2, 4)
+  })
+}
+
+test "only the chair changes the order, and not once it's concluded" {
+  play(() => {
+    review = chained_review()
+    call = each(Server.order.link(review.id, 4, 1), Server.order.unlink(review.id, 4, 3))
+    for other in [copy review.members[1], signed_in("admin")] {
+      expect other.send(call) fails e and e.message == "Only the chair can do that."
+    }
+
+    review.conclude()
+    expect review.chair().send(call) fails e
+      and e.message == "This investigation has been concluded."
+  })
+}
+
+test "an inspection isn't removed while it has a link, nor linked once it has begun" {
+  play(() => {
+    review = chained_review()
+    (id, bo) = (review.id, review.members[1])
+    bo.send(Server.listings.add(id, :inspection, Wording { title: "Hardness" }))
+    (later, earlier) = each((5, 1), (1, 5))
+    review.link(later, earlier)
+    review.link(later, earlier)
+    expect review.last_entry() == "Ann: Put I{later} after I{earlier}."
+    expect review.inspection(later).comes_after == [earlier]
+    expect bo.send(Server.listings.remove(id, review.seen(:inspection, 5))) fails e
+      and e.message.starts_with("It comes before or after another inspection")
+    change = Edit.of(Wording { title: "Hardness" }, Wording { title: "Case hardness" })
+    _ = bo.send(Server.listings.reword(id, :inspection, 5, change))
+
+    review.unlink(later, earlier)
+    expect review.last_entry() == "Ann: Took away the link that put I{later} after I{earlier}."
+    expect review.inspection(5).listed.may_remove
+
+    review.begin(5)
+    (seen, back) = (
+      review.seen(:inspection, 5),
+      Edit.of(Wording { title: "Case hardness" }, Wording { title: "Hardness" }),
+    )
+    for member in review.members[..2] {
+      expect member.send(Server.listings.reword(id, :inspection, 5, back)) fails e
+        and e.kind is :forbidden
+      expect member.send(Server.listings.remove(id, seen)) fails e and e.kind is :forbidden
+    }
+
+    expect review.link(5, 1) fails e and e.message == "This inspection is already under way."
+    review.link(1, 5)
+  })
+}
+
+test "of two links that race to close a circle, just one is made" {
+  play(() => {
+    review = convene(["ann"])
+    review.list(:inspection, ["Flow test", "Hardness"])
+    statuses = simulate(only: [], () => tasks.map_index(2, i => {
+      review.chair().post_call(Server.order.link(review.id, 1 + i, 2 - i)).status()
+    }))
+
+    expect statuses.sorted() == [200, 400]
+    expect review.matrix().inspections.map(it => it.comes_after.size == 1)
+      == statuses.map(it => it == 200)
+  })
+}
