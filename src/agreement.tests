@@ -15,6 +15,7 @@ import ./listings { Item }
 import ./main { play }
 import ./matrix { Cell, Inspection, Split, Tally }
 import ./model { Action, Model, Number, Person, admin, names }
+import ./order
 import ./people { id_of, invited }
 import ./reasoning { Stage }
 import ./record
@@ -121,6 +122,8 @@ fn Pair.status_of(self, who: Int, action: Action) -> Int {
 
       client.post_call(Server.beginnings.begin(id, Seen.of(preview)))
     }
+    :link(later, earlier) => client.post_call(Server.order.link(id, later, earlier))
+    :unlink(later, earlier) => client.post_call(Server.order.unlink(id, later, earlier))
     :find(number, outcome) =>
       client.post_call(Server.findings.enter(id, Seen.of(@item(:inspection, number)), outcome, ""))
     :correct(number, outcome) => {
@@ -179,6 +182,12 @@ fn Pair.compare(self, who: Int) {
     == @model.recommended()
   for inspection in shown.inspections { @compare_inspection(who, inspection) }
 
+  // The order never leaves the board with something to learn, and nothing to do or to wait for.
+  if not @model.is_concluded
+      and shown.inspections.any(it => it.stage is :pending and it.split.pairs > 0) {
+    expect shown.inspections.any(it => it.is_recommended or it.stage is :under_way)
+  }
+
   @compare_board(who)
   @compare_request(who)
   @compare_summary(who)
@@ -195,7 +204,7 @@ fn Pair.all_listed(self, who: Int, kind: Kind) -> List<(Int, listings.Listed)> {
           item: @item(kind, it.number),
           author: names[it.author],
           may_change: @model.may_change(who, kind, it.number),
-          may_remove: @model.may_change(who, kind, it.number),
+          may_remove: @model.may_remove(who, kind, it.number),
         },
       )
     )
@@ -213,6 +222,8 @@ fn Pair.compare_inspection(self, who: Int, shown: Inspection) {
   expect shown.stage == stage and shown.findings.map(it => it.outcome) == outcomes
   expect (shown.why_set_aside == "No rig") == @model.set_aside.has(number)
   expect shown.may_vote == @model.may_vote(who, number)
+  expect shown.comes_after == @model.links.filter(it => it.0 == number).map(it => it.1).sorted()
+  expect shown.waits_for == @model.waits_for(number) and shown.worth == @model.worth(number)
   expect shown.begun?.author == @model.begun.get(number).map(it => Text(names[it.author]))
   expect shown.split == @split(number) and shown.missing_votes == @model.missing_votes(number)
 

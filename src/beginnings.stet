@@ -23,6 +23,11 @@ export mutation begin(edit db: State, edit tx: Tx, id: Text, seen: Seen<Preview>
     fail calls.invalid("Bring this inspection back before beginning it.")
   }
 
+  waits_for = db.waits_for(id, number)
+  if not waits_for.is_empty() {
+    fail calls.invalid("This inspection is waiting for {Kind.inspection.labels(waits_for)}.")
+  }
+
   shown = matrix.work_out(db, viewer).inspections.first_where(it => it.number == number)
     else panic("the matrix has each inspection that's listed")
   seen.check_unchanged(Preview { item, split: shown.split, missing_votes: shown.missing_votes })

@@ -5,7 +5,7 @@ import server/members { Members }
 import server/private_rows
 import ../share/terms { Kind, Outcome, Prediction }
 import ./roles { Role }
-import ./rows { BoardRequest }
+import ./rows { BoardRequest, Link }
 import ./state { State }
 
 pub spec fn may_see(db: State, id: Str, user: User) -> Bool {
@@ -87,6 +87,35 @@ pub spec fn is_to_do(db: State, id: Str, inspection: Int) -> Bool {
     and db.set_aside.row((id, inspection)) is none
 }
 
+// Whether the links lead back from `later` to `earlier`, with that many inspections in between.
+pub spec fn is_chain(links: [Link], later: Int, earlier: Int, between: Int) -> Bool {
+  if between <= 0 { return links.has(Link { later, earlier }) }
+  any link in links { link.earlier == earlier and is_chain(links, later, link.later, between - 1) }
+}
+
+// A number that has no limit.
+pub spec data Many { count: Int }
+
+pub spec fn comes_after(links: [Link], later: Int, earlier: Int) -> Bool {
+  any between: Many { is_chain(links, later, earlier, between.count) }
+}
+
+pub spec fn order_of(db: State, id: Str) -> [Link] {
+  links = db.orders.row(id) else return []
+  links
+}
+
+pub spec fn waits_for(db: State, id: Str, later: Int, earlier: Int) -> Bool {
+  is_to_do(db, id, later)
+    and comes_after(order_of(db, id), later, earlier)
+    and not has_finding(db, id, earlier)
+    and db.set_aside.row((id, earlier)) is none
+}
+
+pub spec fn is_ready(db: State, id: Str, inspection: Int) -> Bool {
+  is_to_do(db, id, inspection) and every earlier: Int { not waits_for(db, id, inspection, earlier) }
+}
+
 // A seat for each member whose vote counts, which is none if they haven't voted.
 pub spec fn seats(db: State, id: Str, cause: Int, inspection: Int) -> [Prediction?] {
   board_for(db, id, inspection).map(member => vote_of(db, id, cause, inspection, member))
@@ -146,14 +175,28 @@ pub spec fn pairs_separated(db: State, id: Str, inspection: Int, causes: [Int]) 
     * causes.count(cause => is_agreed(db, id, cause, inspection, :negative))
 }
 
+// Whether `other`'s pairs count toward the worth of a ready inspection.
+pub spec fn counts_toward(db: State, id: Str, inspection: Int, other: Int) -> Bool {
+  is_listed(db, id, :inspection, other)
+    and is_ready(db, id, inspection)
+    and (other == inspection or waits_for(db, id, other, inspection))
+}
+
+// Whether it's ready, and it or an inspection that waits for it separates that many pairs or more.
+pub spec fn is_worth_at_least(db: State, id: Str, inspection: Int, surviving: [Int], pairs: Int) -> Bool {
+  any other: Int {
+    counts_toward(db, id, inspection, other) and pairs_separated(db, id, other, surviving) >= pairs
+  }
+}
+
 pub spec fn is_recommended(db: State, id: Str, inspection: Int, surviving: [Int]) -> Bool {
-  pairs = pairs_separated(db, id, inspection, surviving)
   db.conclusions.row(id) is none
-    and is_to_do(db, id, inspection)
-    and pairs > 0
-    and every other: Int {
-      if is_listed(db, id, :inspection, other) and is_to_do(db, id, other) {
-        pairs_separated(db, id, other, surviving) <= pairs
+    and is_worth_at_least(db, id, inspection, surviving, 1)
+    and every rival: Int {
+      every other: Int {
+        if is_listed(db, id, :inspection, rival) and counts_toward(db, id, rival, other) {
+          is_worth_at_least(db, id, inspection, surviving, pairs_separated(db, id, other, surviving))
+        }
       }
     }
 }

@@ -12,7 +12,7 @@ import ./rows { Finding, Note, Reason }
 import ./state { State }
 
 // A finding is a fact, so it isn't refused because votes have come in since the chair looked. That
-// would keep the votes open after the answer was known.
+// would keep the votes open after the answer was known. Nor is it refused for being out of order.
 export mutation enter(
   edit db: State,
   edit tx: Tx,
@@ -37,6 +37,7 @@ export mutation enter(
     fail calls.invalid("Bring this inspection back before entering its finding.")
   }
 
+  skipped = db.waits_for(id, number)
   add(edit db, tx, id, number, outcome, note)
   var text = "Entered the finding of {Kind.inspection.label(number)} as {outcome.name}"
   if not db.is_locked(id, number) {
@@ -44,6 +45,7 @@ export mutation enter(
     text.add(", which locked its votes")
   }
 
+  if not skipped.is_empty() { text.add(". It was waiting for {Kind.inspection.labels(skipped)}") }
   record.add(edit db, edit tx, id, :finding, "{text}.")
 }
 

@@ -42,11 +42,13 @@ pub data Inspection {
   listed: Listed,
   stage: Stage,
   comes_after: List<Int>,  // directly
+  waits_for: List<Int>,  // It's ready if it's pending and this is empty.
   begun: Begun?,
   findings: List<FindingEntry>,  // The last one stands.
   why_set_aside: Text?,
   split: Split,
   missing_votes: Int,  // on the surviving causes, from the whole board
+  worth: Int,  // This is zero unless it's ready.
   is_recommended: Bool,
   may_vote: Bool,
   cells: List<Cell>,  // There's one for each cause, in order.
@@ -130,8 +132,6 @@ pub fn work_out(db: State, viewer: Viewer) -> Matrix {
     reasoning.recommended(columns, surviving)
   }
 
-  proof best_are_as_saved(db, viewer.investigation_id, numbers, columns, surviving, recommended)
-
   matrix = Matrix {
     causes: causes.map(listed => {
       number = listed.item.number
@@ -146,6 +146,7 @@ pub fn work_out(db: State, viewer: Viewer) -> Matrix {
         column,
         numbers,
         surviving,
+        column.worth(columns, surviving),
         recommended.has(column.number),
       )
     }),
@@ -156,12 +157,13 @@ pub fn work_out(db: State, viewer: Viewer) -> Matrix {
   matrix
 }
 
-// Gathers one inspection's finding, and the votes that count on it.
+// Gathers where one inspection stands, and the votes that count on it.
 fn read_column(db: State, viewer: Viewer, number: Int, causes: [Int]) -> Column {
   proved require viewer.is_up_to_date(db)
   claim result.number == number and is_as_saved(result, db, viewer.investigation_id, causes)
 
-  var column = Column { number, stage: :pending, polls: Map() }
+  waits_for = db.waits_for(viewer.investigation_id, number)
+  var column = Column { number, stage: :pending, waits_for, polls: Map() }
   if viewer.why_set_aside(db, number) is not none { column.stage = :set_aside }
   if db.beginnings.has((viewer.investigation_id, number)) { column.stage = :under_way }
   if viewer.findings(db, number).last() is some(finding) { column.stage = :found(finding.outcome) }
@@ -182,6 +184,7 @@ fn describe(
   column: Column,
   causes: [Int],
   surviving: [Int],
+  worth: Int,
   is_recommended: Bool,
 ) -> Inspection {
   proved require is_as_saved(column, db, viewer.investigation_id, causes)
@@ -201,12 +204,14 @@ fn describe(
     listed,
     stage: column.stage,
     comes_after: db.order(viewer.investigation_id).filter(link => link.later == column.number).map(link => link.earlier).sorted(),
+    waits_for: column.waits_for,
     begun: db.beginnings.get((viewer.investigation_id, column.number))
       .map(it => Begun { author: account.name_of(db, it.author), at: it.at }),
     findings: finding_entries(db, viewer, column.number),
     why_set_aside: viewer.why_set_aside(db, column.number),
     split: split(column, surviving),
     missing_votes: surviving.sum(cause => column.polls[cause].seats.count(vote => vote is none)),
+    worth,
     is_recommended,
     may_vote,
     cells: causes.map(cause => cell(db, viewer, column, cause, surviving.has(cause), may_vote)),

@@ -19,6 +19,8 @@ pub type Action =
   | vote(cause: Number, inspection: Number, prediction: Prediction?)
   | explain(cause: Number, inspection: Number, reason: Name?)
   | begin(inspection: Number)
+  | link(later: Number, earlier: Number)
+  | unlink(later: Number, earlier: Number)
   | find(inspection: Number, outcome: Outcome)
   | correct(inspection: Number, outcome: Outcome)
   | set_aside(inspection: Number)
@@ -57,6 +59,7 @@ pub data Model {
   listings: List<Listed> = [],
   ever_listed: List<Kind> = [],
   votes: List<Cast> = [],
+  links: List<(Int, Int)> = [],  // The first of each comes after the second.
   begun: Map<Int, Begun> = Map(),
   findings: Map<Int, Found> = Map(),
   set_aside: List<Int> = [],
@@ -86,6 +89,17 @@ pub fn Model.under_way(self) -> List<Int> {
 
 pub fn Model.remaining(self) -> List<Int> { @to_do() + @under_way() }
 
+pub fn Model.comes_after(self, later: Int, earlier: Int) -> Bool {
+  @links.any(it => it.0 == later and (it.1 == earlier or @comes_after(it.1, earlier)))
+}
+
+pub fn Model.waits_for(self, inspection: Int) -> List<Int> {
+  if not @to_do().has(inspection) { return [] }
+  @remaining().filter(it => @comes_after(inspection, it)).sorted()
+}
+
+pub fn Model.ready(self) -> List<Int> { @to_do().filter(it => @waits_for(it).is_empty()) }
+
 // ## Who may do what
 
 pub fn Model.may_see(self, who: Int) -> Bool { @board.has(who) or who == admin }
@@ -102,6 +116,11 @@ pub fn Model.may_change(self, who: Int, kind: Kind, number: Int) -> Bool {
   }
 
   @board.has(who) and not @is_concluded and (who == listed.author or who == @chair) and not is_fixed
+}
+
+pub fn Model.may_remove(self, who: Int, kind: Kind, number: Int) -> Bool {
+  is_linked = kind is :inspection and @links.any(it => it.0 == number or it.1 == number)
+  @may_change(who, kind, number) and not is_linked
 }
 
 fn Model.is_taken(self, kind: Kind, title: Name, except: Int = 0) -> Bool {
@@ -130,16 +149,21 @@ pub fn Model.allows(self, who: Int, action: Action) -> Bool {
     :list(kind, title) => @board.has(who) and not @is_concluded and not @is_taken(kind, title)
     :reword(kind, number, title) =>
       @may_change(who, kind, number) and not @is_taken(kind, title, except: number)
-    :remove(kind, number) => @may_change(who, kind, number)
+    :remove(kind, number) => @may_remove(who, kind, number)
     :vote(cause, inspection, _) => @may_vote(who, inspection) and @numbers(:cause).has(cause)
     :explain(cause, inspection, _) =>
       @may_vote(who, inspection) and @vote(cause, inspection, who) is not none
-    :begin(inspection) => leads and @to_do().has(inspection)
+    :begin(inspection) => leads and @ready().has(inspection)
+    :link(later, earlier) => leads
+      and @to_do().has(later)
+      and @numbers(:inspection).has(earlier)
+      and later != earlier
+      and not @comes_after(earlier, later)
     :find(inspection, _) => leads and @remaining().has(inspection)
     :correct(inspection, _) => leads and @findings.has(inspection)
     :set_aside(inspection) =>
       leads and (@to_do().has(inspection) or @set_aside.has(inspection))
-    :bring_back(_) => leads
+    :bring_back(_) | :unlink(_, _) => leads
     :conclude => leads and @under_way().is_empty()
     :seat(member) => @may_ask(who, member, true) and (@request is none or @board.has(member))
     :unseat(member) =>
@@ -195,10 +219,21 @@ fn Model.change(edit self, who: Int, action: Action) -> Text? {
       @begun[inspection] = Begun { author: who, board: @board }
       "Began I{inspection}, which locked its votes."
     }
+    :link(later, earlier) => {
+      if @links.has((later, earlier)) { return none }
+      @links.push((later, earlier))
+      "Put I{later} after I{earlier}."
+    }
+    :unlink(later, earlier) => {
+      @links.remove(try @links.find((later, earlier)))
+      "Took away the link that put I{later} after I{earlier}."
+    }
     :find(inspection, outcome) => {
+      skipped = @waits_for(inspection)
+      ending = if skipped.is_empty() { "" } else { " It was waiting for {in_words(skipped)}." }
       @findings[inspection] = Found { outcomes: [outcome], board: @board }
       if @begun.has(inspection) { return "Entered the finding of I{inspection} as {outcome.name}." }
-      "Entered the finding of I{inspection} as {outcome.name}, which locked its votes."
+      "Entered the finding of I{inspection} as {outcome.name}, which locked its votes.{ending}"
     }
     :correct(inspection, outcome) => {
       @findings[inspection].outcomes.push(outcome)
@@ -256,6 +291,16 @@ fn Model.change(edit self, who: Int, action: Action) -> Text? {
       "Reopened the investigation."
     }
   }
+}
+
+pub fn in_words(inspections: [Int]) -> Text {
+  var text = ""
+  for at, number in inspections {
+    if at > 0 { text.add(if at == inspections.size - 1 { " and " } else { ", " }) }
+    text.add("I{number}")
+  }
+
+  text
 }
 
 fn Request.aim(self) -> Text {
@@ -367,9 +412,18 @@ pub fn Model.missing_votes(self, inspection: Int) -> Int {
   @surviving().sum(cause => @voters(inspection).count(who => @vote(cause, inspection, who) is none))
 }
 
+pub fn Model.waiting_for(self, inspection: Int) -> List<Int> {
+  @to_do().filter(it => @waits_for(it).has(inspection))
+}
+
+pub fn Model.worth(self, inspection: Int) -> Int {
+  if not @ready().has(inspection) { return 0 }
+  max(@pairs(inspection), @waiting_for(inspection).map(it => @pairs(it)).max() else 0)
+}
+
 pub fn Model.recommended(self) -> List<Int> {
   if @is_concluded { return [] }
-  @to_do().filter(it => @pairs(it) > 0 and @to_do().all(other => @pairs(other) <= @pairs(it)))
+  @ready().filter(it => @worth(it) > 0 and @ready().all(other => @worth(other) <= @worth(it)))
 }
 
 // Each surviving cause with each inspection that's still to be done, an inspection at a time.

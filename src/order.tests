@@ -2,13 +2,74 @@ import calls { Edit }
 import tasks
 import server/scenarios
 import ./account { signed_in }
-import ./gearbox { chained_review }
+import ./gearbox { chained_review, teardown_review }
 import ./main { play }
-import ./review { convene }
+import ./review { Review, convene }
 import ./rows { Wording }
 import ./listings
+import ./set_aside
 
 with scenarios
+
+// As in "I2 4, I4 4", for each that's recommended.
+fn worths(review: Review) -> Text {
+  best = review.matrix().inspections.filter(it => it.is_recommended)
+  best.map(it => "I{it.number} {it.worth}").join(", ")
+}
+
+test "a teardown that separates nothing comes first, and the rest wait their turn" {
+  play(() => {
+    review = chained_review()
+    expect review.begin(3) fails e and e.message == "This inspection is waiting for I2."
+    expect review.begin(4) fails e and e.message == "This inspection is waiting for I2 and I3."
+    expect worths(review) == "I2 4"
+
+    review.begin(2)
+    expect worths(review) == "I1 1" and review.inspection(4).waits_for == [2, 3]
+    review.find(2, :inconclusive)
+    expect worths(review) == "I3 4"
+    review.find(3, :negative)
+    expect review.surviving() == "C2 C3 C4" and worths(review) == "I4 2"
+  })
+}
+
+test "nothing waits for what's set aside, though it waits through it" {
+  play(() => {
+    review = chained_review()
+    review.set_aside(3)
+    expect review.inspection(4).waits_for == [2] and review.recommended() == "I2"
+    expect review.link(3, 1) fails e and e.message.starts_with("Bring this inspection back")
+    review.set_aside(2)
+    expect review.recommended() == "I4"
+    review.chair().send(Server.set_aside.bring_back(review.id, 3))
+    expect review.inspection(4).waits_for == [3] and review.recommended() == "I3"
+    review.unlink(4, 3)
+    expect review.recommended() == "I4"
+  })
+}
+
+test "each inspection that another waits for is worth that one's pairs" {
+  play(() => {
+    review = teardown_review()
+    for earlier in [1, 2] { review.link(4, earlier) }
+    expect worths(review) == "I1 4, I2 4"
+    for number in [1, 2] { review.begin(number) }
+    expect worths(review) == "I3 3"
+    review.begin(3)
+    expect review.recommended() == "" and review.inspection(4).waits_for == [1, 2]
+  })
+}
+
+test "a finding is taken out of order, and the record names what it was waiting for" {
+  play(() => {
+    review = chained_review()
+    review.find(4, :positive)
+    expect review.last_entry()
+      == "Ann: Entered the finding of I4 as positive, which locked its votes. It was waiting for I2 and I3."
+    expect review.vote(1, 4, ".-.") fails e and e.kind is :forbidden
+    expect review.surviving() == "C1 C2" and worths(review) == "I1 1, I2 1"
+  })
+}
 
 test "a link that would make a circle is refused, naming the inspections in it" {
   play(() => {

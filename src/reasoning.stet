@@ -6,7 +6,7 @@ import ./polls { Poll }
 pub type Stage = pending | under_way | set_aside | found(Outcome)
 
 // One inspection's column of the matrix, with a poll for each cause.
-pub data Column { number: Int, stage: Stage, polls: Map<Int, Poll> }
+pub data Column { number: Int, stage: Stage, waits_for: List<Int>, polls: Map<Int, Poll> }
 
 pub spec fn Column.backs(self, cause: Int, prediction: Prediction) -> Bool {
   @polls.get(cause) is some(poll) and poll.backs(prediction)
@@ -103,39 +103,44 @@ pub proof fn either_finding_splits_a_pair(column: Column, a: Int, b: Int, outcom
   }
 }
 
-pub spec fn Column.is_best(self, columns: [Column], surviving: [Int]) -> Bool {
-  pairs = @pairs_told_apart(surviving)
-  @stage is :pending and pairs > 0 and every other in columns {
-    if other.stage is :pending { other.pairs_told_apart(surviving) <= pairs }
-  }
+// Whether this is ready, and the other is either this one or one that waits for it.
+pub fn Column.leads_to(self, other: Column) -> Bool {
+  @stage is :pending
+    and @waits_for.is_empty()
+    and (other.number == @number or other.waits_for.has(@number))
 }
 
-// The numbers of the inspections that would separate the most pairs, with any that tie.
+// The most pairs that are separated by a ready inspection, or by any one that waits for it. One
+// that isn't ready is worth nothing.
+pub fn Column.worth(self, columns: [Column], surviving: [Int]) -> Int {
+  claim every other in columns {
+    if @leads_to(other) { other.pairs_told_apart(surviving) <= result }
+  }
+
+  claim result == 0 or any other in columns {
+    @leads_to(other) and other.pairs_told_apart(surviving) == result
+  }
+
+  var most = 0
+  for other in columns {
+    if @leads_to(other) { most = max(most, other.pairs_separated(surviving)) }
+  }
+
+  most
+}
+
+pub spec fn Column.is_best(self, columns: [Column], surviving: [Int]) -> Bool {
+  worth = @worth(columns, surviving)
+  worth > 0 and every other in columns { other.worth(columns, surviving) <= worth }
+}
+
+// The numbers of the inspections that are worth the most, with any that tie.
 pub fn recommended(columns: [Column], surviving: [Int]) -> List<Int> {
   claim result
     == columns.filter(column => column.is_best(columns, surviving)).map(column => column.number)
 
-  most = most_pairs(columns, surviving)
+  most = columns.map(column => column.worth(columns, surviving)).max() else 0
   columns
-    .filter(
-      column => column.stage is :pending and most > 0 and column.pairs_separated(surviving) == most
-    )
+    .filter(column => most > 0 and column.worth(columns, surviving) == most)
     .map(column => column.number)
-}
-
-fn most_pairs(columns: [Column], surviving: [Int]) -> Int {
-  var most = 0
-  for at, column in columns {
-    invariant every done in columns[..at] {
-      if done.stage is :pending { done.pairs_told_apart(surviving) <= most }
-    }
-
-    invariant most == 0 or any done in columns[..at] {
-      done.stage is :pending and done.pairs_told_apart(surviving) == most
-    }
-
-    if column.stage is :pending { most = max(most, column.pairs_separated(surviving)) }
-  }
-
-  most
 }

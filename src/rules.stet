@@ -260,6 +260,12 @@ pub fn only_the_chair_begins(before: State, after: State, tx: Tx) -> Bool {
   })
 }
 
+pub fn nothing_that_waits_is_begun(before: State, after: State) -> Bool {
+  after.beginnings.all_changes(before.beginnings, ((id, inspection), _, _) => {
+    before.waits_for(id, inspection).is_empty()
+  })
+}
+
 pub fn locks_have_grounds(before: State, after: State) -> Bool {
   after.locks.all_changes(before.locks, ((id, inspection), _, _) => {
     (after.beginnings.has((id, inspection)) or after.findings.count_under((id, inspection)) > 0)

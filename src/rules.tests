@@ -420,6 +420,13 @@ test "only the chair begins an inspection, which names them and the time" {
   expect broken("ann", db => begin(edit db, at: earlier)) == rule
 }
 
+test "an inspection that's waiting isn't begun" {
+  rule = "an inspection that's waiting isn't begun"
+  expect broken("ann", order: [(1, 2), (1, 4), (5, 1)], db => begin(edit db)) == ""
+  between = each(2, 4)
+  expect broken("ann", order: [(1, between), (between, 5)], db => begin(edit db)) == rule
+}
+
 test "nothing is concluded while an inspection is under way" {
   rule = "nothing is concluded while an inspection is under way"
   conclusion = Private("e", Conclusion { summary: "Done.", author: "ann", at: now })

@@ -6,6 +6,7 @@ import server/saved_state
 import server/store
 import ../share/terms { Kind }
 import ./brief
+import ./links
 import ./roles { Role }
 import ./rows {
   Beginning, Board, BoardRequest, Conclusion, Entry, Finding, Investigation, Link, Listing, Reason,
@@ -84,6 +85,20 @@ pub fn State.has_finding(self, id: Str, inspection: Int) -> Bool {
 // The inspections that have begun, and have no finding yet.
 pub fn State.under_way(self, id: Str) -> List<Int> {
   @beginnings.all().under(id).keys().map(key => key.1).filter(it => not @has_finding(id, it))
+}
+
+pub fn State.is_to_do(self, id: Str, inspection: Int) -> Bool {
+  not @beginnings.has((id, inspection)) and @holds_up_others(id, inspection)
+}
+
+fn State.holds_up_others(self, id: Str, inspection: Int) -> Bool {
+  not @has_finding(id, inspection) and not @set_aside.has((id, inspection))
+}
+
+// In order of their numbers. Only an inspection that's still to be done waits for any.
+pub fn State.waits_for(self, id: Str, inspection: Int) -> List<Int> {
+  if not @is_to_do(id, inspection) { return [] }
+  links.all_before(@order(id), inspection).keys().filter(it => @holds_up_others(id, it)).sorted()
 }
 
 // Where an inspection's finding goes, or the next correction of it.
@@ -268,6 +283,12 @@ pub State is saved_state.Stored {
       rules.only_the_chair_begins(before, after, tx),
     )
     proved require begun_by_chair
+
+    begun_in_order = tx.keeps_rule(
+      "an inspection that's waiting isn't begun",
+      rules.nothing_that_waits_is_begun(before, after),
+    )
+    proved require begun_in_order
 
     locks_have_grounds = tx.keeps_rule(
       "only a listed inspection is locked, and only by its beginning or its finding",

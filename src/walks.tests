@@ -36,7 +36,10 @@ pub fn walk(start: Model, seed: Seed) -> List<Step> {
   var dice = Dice { source: random.new(seed) }, model = copy start, steps = List<Step>()
   for index in 0..length {
     // As in a real investigation, much of the voting comes before the first finding.
-    step = if index < length / 5 { dice.bloc(model) } else { dice.step(model) }
+    var step = if index < length / 5 { dice.bloc(model) } else { dice.step(model) }
+
+    // A third of them start with a chain, which would seldom come about by chance.
+    if index < 2 and seed % 3 == 0 { step = :lead(:link(index + 2, index + 1)) }
     follow(edit model, step)
     steps.push(step)
   }
@@ -77,7 +80,11 @@ fn Dice.step(edit self, model: Model) -> Step {
     return :act(admin, :set_disabled(Person(@pick(model.board)), @one_in(2)))
   }
 
-  if model.request is not none and @one_in(3) {
+  if model.request is some(request) and @one_in(3) {
+    if @one_in(5) {
+      return :act(admin, :set_disabled(Person(request.asker), true))
+    }
+
     if @one_in(10) { return :lead(:withdraw) }
     member = Person(@pick(model.board))
     return if @one_in(8) { :lead(:hand_over(member)) } else { :act(member, :approve) }
@@ -90,7 +97,7 @@ fn Dice.step(edit self, model: Model) -> Step {
   }
 
   if @one_in(12) and model.votes.last_where(it => it.reason is not none) is some(cast) {
-    reason: Name? = if @one_in(3) { none } else { @pick(Name.all) }
+    reason: Name? = if @one_in(2) { none } else { @pick(Name.all) }
     return :act(Person(cast.voter), :explain(Number(cast.cause), Number(cast.inspection), reason))
   }
 
@@ -98,9 +105,24 @@ fn Dice.step(edit self, model: Model) -> Step {
     return :lead(:find(Number(begun), @pick(Outcome.all)))
   }
 
+  if @one_in(8) { return :lead(@reordering(model)) }
+  if @one_in(25) and model.votes.last() is some(cast) {
+    return :act(Person(cast.voter), :explain(Number(cast.cause), Number(cast.inspection), :one))
+  }
+
   if @one_in(2) { return @bloc(model) }
   action = @action(model)
   if @one_in(2) { :lead(action) } else { :act(@pick(everyone), action) }
+}
+
+fn Dice.reordering(edit self, model: Model) -> Action {
+  if model.links.is_empty() or @one_in(2) {
+    return :link(@number(model, :inspection), @number(model, :inspection))
+  }
+
+  (later, earlier) = @pick(model.links)
+  if @one_in(3) and not model.waits_for(earlier).is_empty() { return :set_aside(Number(earlier)) }
+  if @one_in(2) { :unlink(Number(later), Number(earlier)) } else { :begin(Number(earlier)) }
 }
 
 // The whole board, or about half of it.
@@ -126,6 +148,8 @@ fn Dice.action(edit self, model: Model) -> Action {
     :explain(cause, inspection, @pick(Name.all)),
     :begin(inspection),
     :begin(inspection),
+    :link(inspection, @number(model, :inspection)),
+    :unlink(inspection, @number(model, :inspection)),
     :find(inspection, @pick(Outcome.all)),
     :find(inspection, @pick([Outcome.positive, :negative])),
     :correct(inspection, @pick(Outcome.all)),
@@ -161,6 +185,22 @@ fn hard_cases(model: Model) -> List<Text> {
       "the board changed between a beginning and its finding",
       model.findings.any((number, it) => it.board != model.voters(number)),
     ),
+    (
+      "one that's recommended clears the way",
+      model.recommended().any(it => model.worth(it) > model.pairs(it)),
+    ),
+    (
+      "an inspection waits through one that's done or set aside",
+      model.links.any(it => {
+        not model.remaining().has(it.1)
+          and model.waits_for(it.0).any(first => model.comes_after(it.1, first))
+      }),
+    ),
+    (
+      "an inspection waits for one that's under way",
+      model.under_way().any(it => not model.waiting_for(it).is_empty()),
+    ),
+    ("a finding came out of order", model.record.any(it => it.contains("It was waiting"))),
     ("a voter has left", model.votes.any(it => not model.board.has(it.voter))),
     ("recommendations tie", model.recommended().size > 1),
     ("a later dispute has more at stake", stakes != stakes.sorted().reversed()),
@@ -200,5 +240,5 @@ test "several of the walks reach each of the harder cases" {
     for case in reached { walks_reaching.get_or_insert(case, 0) += 1 }
   }
 
-  expect walks_reaching.size == 19 and walks_reaching.filter((_, walks) => walks < 5) == Map()
+  expect walks_reaching.size == 23 and walks_reaching.filter((_, walks) => walks < 5) == Map()
 }

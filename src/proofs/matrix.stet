@@ -62,39 +62,3 @@ proof fn split_is_as_saved(db: State, id: Str, causes: [Int], column: Column, su
     backing_is_as_saved(db, id, causes, column, cause)
   }
 }
-
-proof fn best_are_as_saved(
-  db: State,
-  id: Str,
-  causes: [Int],
-  columns: [Column],
-  surviving: [Int],
-  best: [Int],
-) {
-  require are_as_saved(columns, db, id, causes), every cause in surviving { causes.has(cause) }
-  require if db.conclusions.row(id) is none {
-    best == columns.filter(it => it.is_best(columns, surviving)).map(it => it.number)
-  } else {
-    best.is_empty()
-  }
-
-  claim every column in columns {
-    best.has(column.number) == brief.is_recommended(db, id, column.number, surviving)
-  }
-
-  prove every column in columns {
-    column.pairs_told_apart(surviving) == brief.pairs_separated(db, id, column.number, surviving)
-  } by {
-    split_is_as_saved(db, id, causes, column, surviving)
-  }
-
-  if db.conclusions.row(id) is none {
-    prove every column in columns {
-      best.has(column.number) == column.is_best(columns, surviving)
-    }
-
-    prove every column in columns {
-      column.is_best(columns, surviving) == brief.is_recommended(db, id, column.number, surviving)
-    }
-  }
-}
