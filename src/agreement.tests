@@ -14,7 +14,7 @@ import ./investigations
 import ./listings { Item }
 import ./main { play }
 import ./matrix { Cell, Inspection, Split, Tally }
-import ./model { Action, Model, Number, Person, admin, names }
+import ./model { Action, Model, Number, Person, admin, in_words, names }
 import ./order
 import ./people { id_of, invited }
 import ./reasoning { Stage }
@@ -366,7 +366,16 @@ fn Pair.compare_finding_dialog(self) {
     " The board has {owed.with_noun("vote", "votes")} still to cast."
   }
 
-  expect tab.texts(css(".alert")) == ["This locks the votes on this inspection for good.{warning}"]
+  skipped = model.waits_for(inspection)
+  var alerts: List<Text> = ["This locks the votes on this inspection for good.{warning}"]
+  if not skipped.is_empty() {
+    alerts.insert(
+      0,
+      "This inspection is still waiting for {in_words(skipped)}. You can enter its finding anyway, and the record will say so.",
+    )
+  }
+
+  expect tab.texts(css(".alert")) == alerts
 
   hints = tab.texts(css(".outcome span"))
   for index, outcome in Outcome.all {

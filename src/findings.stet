@@ -45,7 +45,10 @@ export mutation enter(
     text.add(", which locked its votes")
   }
 
-  if not skipped.is_empty() { text.add(". It was waiting for {Kind.inspection.labels(skipped)}") }
+  if not skipped.is_empty() {
+    text.add(". It was waiting for {Kind.inspection.labels(skipped)}")
+  }
+
   record.add(edit db, edit tx, id, :finding, "{text}.")
 }
 

@@ -193,7 +193,7 @@ test "the chair sees what each finding would rule out, enters one, and corrects 
     tab.click("Predictions")
     expect tab.texts(css(".ruled-out .tag")) == ["C2", "C4"]
     expect tab.texts(css(".decisive .badge")) == ["− Negative", "− Negative"]
-    expect tab.texts(css("th .badge")) == ["Best next", "Best next", "Found positive", "To do"]
+    expect tab.texts(css("th .badge")) == ["Best next", "Best next", "Found positive", "Ready"]
   })
 }
 

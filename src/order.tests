@@ -1,5 +1,6 @@
 import calls { Edit }
 import tasks
+import test_tabs { css }
 import server/scenarios
 import ./account { signed_in }
 import ./gearbox { chained_review, teardown_review }
@@ -146,5 +147,70 @@ test "of two links that race to close a circle, just one is made" {
     expect statuses.sorted() == [200, 400]
     expect review.matrix().inspections.map(it => it.comes_after.size == 1)
       == statuses.map(it => it == 200)
+  })
+}
+
+// ## Through the page
+
+test "the chair links inspections on their screens, and is told of a circle" with test_tabs {
+  play(() => {
+    review = teardown_review()
+    review.link(4, 3)
+    tab = review.open(0, "/inspections/3")
+    expect tab.texts(css(".stage .badge")) == ["Best next"] and tab.is_visible("Begin")
+    tab.type("Inspection to put it after", "I4 Section the gear")
+    tab.click("Put it after")
+    expect tab.is_visible("That would make a circle of I3 and I4.")
+    tab.type("Inspection to put it after", "I2 Teardown")
+    tab.click("Put it after")
+    expect tab.texts(css(".stage > *")) == ["Waiting", "It waits for I2."]
+      and not tab.is_visible("Begin")
+
+    member = review.open(1, "/inspections/3")
+    expect member.texts(css(".earlier .tag, .earlier .badge")) == ["I2", "Best next"]
+    expect member.texts(css(".later .tag, .later .badge")) == ["I4", "Waiting"]
+    expect member.count(css(".earlier button, .later button")) == 0
+
+    tab.click("Take away the link with I4")
+    expect review.last_entry() == "Ann: Took away the link that put I4 after I3."
+    tab.click("Take away the link with I2")
+    expect review.last_entry() == "Ann: Took away the link that put I3 after I2."
+    expect tab.texts(css(".stage > *")) == ["Ready"]
+  })
+}
+
+test "the list and the matrix tell under way, waiting and ready apart" with test_tabs {
+  play(() => {
+    review = chained_review()
+    review.list(:inspection, ["Hardness"])
+    review.begin(2)
+    expect review.open(1, "/predictions").texts(css("th .badge"))
+      == ["Best next", "Under way", "Waiting", "Waiting", "Ready"]
+    expect review.open(1, "/inspections").texts(css("tbody .tag, tbody .badge")).join(" ")
+      == "I4 Waiting I3 Waiting I1 Best next I5 Ready I2 Under way"
+  })
+}
+
+test "the chair is told what an inspection waits for, before entering its finding" with test_tabs {
+  play(() => {
+    review = chained_review()
+    tab = review.open(0, "/inspections/4")
+    tab.click("Enter finding")
+    expect tab.has_text(css(".out-of-order"), "still waiting for I2 and I3.")
+    tab.click("Positive")
+    tab.click("Enter it and lock the votes")
+    expect tab.texts(css(".ruled-out .tag")) == ["C3", "C4"]
+    expect tab.count(css(".earlier select")) == 0
+  })
+}
+
+test "an inspection that has a link can be reworded from its menu, but not removed" with test_tabs {
+  play(() => {
+    review = convene(["ann"])
+    review.list(:inspection, ["Flow test", "Hardness"])
+    review.link(2, 1)
+    tab = review.open(0, "/inspections/1")
+    tab.click("Change I1")
+    expect tab.is_visible("Reword") and not tab.is_visible("Remove…")
   })
 }

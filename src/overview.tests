@@ -26,9 +26,9 @@ test "the best inspection is recommended, with what each finding would rule out"
     tab.click("Inspections")
     expect ranking(tab) == [
       "I2|Best next|4 of 10|4|1",
-      "I1|To do|3 of 10|4|1",
-      "I3|To do|2 of 10|4|1",
-      "I4|To do|1 of 10|3|0",
+      "I1|Ready|3 of 10|4|1",
+      "I3|Ready|2 of 10|4|1",
+      "I4|Ready|1 of 10|3|0",
     ]
     expect tab.attribute(css("tbody tr:has([href$='/2']) .track i"), "style") == "width: 40%;"
   })

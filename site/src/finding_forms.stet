@@ -64,6 +64,11 @@ pub view EnterFinding(id: Str, inspection: Inspection) {
     <FormDialog label="Enter finding" form_id="finding" on.close={@is_open = false}>
       <h2>{@item.wording.title}</h2>
       if not @item.wording.detail.is_blank() { <p class="prose muted">{@item.wording.detail}</p> }
+      if not inspection.waits_for.is_empty() {
+        <p class="alert warning out-of-order">
+          "This inspection is still waiting for {Kind.inspection.labels(inspection.waits_for)}. You can enter its finding anyway, and the record will say so."
+        </p>
+      }
       <form id="finding" on.submit={await Server.findings.enter(id, @decision.seen, form)}>
         <OutcomeChoices>
           view hint(outcome) { "{consequence(inspection, outcome)}" }

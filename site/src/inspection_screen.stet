@@ -10,6 +10,7 @@ import ./investigation_layout { InvestigationLayout }
 import ./listing_controls { ChangeMenu, Tag }
 import ./lookup
 import ./lookup { Spot }
+import ./order_section { OrderSection }
 import ./poll_sheet { PollSheet }
 import ./set_aside_form { SetAside }
 import ./tallies { BegunBy, OutcomeBadge, StageBadge, StandingBadge, TallyBar }
@@ -26,6 +27,7 @@ view InspectionScreen(
     <InspectionHeader id={id} inspection={inspection} may_lead={@heading.may_lead}/>
     if not inspection.findings.is_empty() { <Findings entries={inspection.findings}/> }
     <Predictions id={id} matrix={@matrix} inspection={inspection}/>
+    <OrderSection id={id} matrix={@matrix} inspection={inspection} may_lead={@heading.may_lead}/>
   } else {
     <p class="empty">"{Kind.inspection.label(number)} isn't on the list."</p>
   }
@@ -40,10 +42,13 @@ view InspectionHeader(id: Str, inspection: Inspection, may_lead: Bool) {
       <p class="row stage">
         <StageBadge inspection={inspection}/>
         if inspection.begun is some(begun) { <BegunBy begun={begun}/> }
+        if not inspection.waits_for.is_empty() {
+          <small class="muted">"It waits for {Kind.inspection.labels(inspection.waits_for)}."</small>
+        }
       </p>
       if not @item.wording.detail.is_blank() { <p class="prose">{@item.wording.detail}</p> }
     </hgroup>
-    if inspection.listed.may_change { <ChangeMenu id={id} item={@item}/> }
+    if inspection.listed.may_change { <ChangeMenu id={id} item={@item} may_remove={inspection.listed.may_remove}/> }
     if may_lead {
       <ChairButtons id={id} inspection={inspection}/>
     }
@@ -58,7 +63,7 @@ view ChairButtons(id: Str, inspection: Inspection) {
     :pending => {
       <SetAside id={id} item={inspection.listed.item}/>
       <EnterFinding id={id} inspection={inspection}/>
-      <BeginButton id={id} inspection={inspection}/>
+      if inspection.waits_for.is_empty() { <BeginButton id={id} inspection={inspection}/> }
     }
     :under_way => <EnterFinding id={id} inspection={inspection}/>
     :set_aside => <button on.click={await Server.set_aside.bring_back(id, inspection.number)}>

@@ -35,7 +35,7 @@ pub view AddButton(id: Str, kind: Kind) {
   }
 }
 
-pub view ChangeMenu(id: Str, item: Item) {
+pub view ChangeMenu(id: Str, item: Item, may_remove: Bool) {
   live label = item.kind.label(item.number)
   live decision = calls.deciding_on(item)
   var is_rewording = false
@@ -56,7 +56,7 @@ pub view ChangeMenu(id: Str, item: Item) {
   <menus.Menu class="ghost icon small" aria-label="Change {@label}">
     view label() { <Icon name={icons.ellipsis}/> }
     <menus.MenuItem on.click={@is_rewording = true}>"Reword"</menus.MenuItem>
-    <menus.MenuItem on.click={remove()}>"Remove…"</menus.MenuItem>
+    if may_remove { <menus.MenuItem on.click={remove()}>"Remove…"</menus.MenuItem> }
   </menus.Menu>
   if @is_rewording {
     <RewordDialog

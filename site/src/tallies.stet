@@ -57,7 +57,8 @@ pub view StageBadge(inspection: Inspection) {
     :under_way => <span class="badge hue-1">"Under way"</span>
     :set_aside => <span class="badge">"Set aside"</span>
     :pending if inspection.is_recommended => <span class="badge primary">"Best next"</span>
-    :pending => <span class="badge awaiting">"To do"</span>
+    :pending if inspection.waits_for.is_empty() => <span class="badge success">"Ready"</span>
+    :pending => <span class="badge awaiting">"Waiting"</span>
   }
 }
 
