@@ -339,6 +339,19 @@ fn Pair.compare_overview(self, who: Int) {
     == causes.filter(it => not left.has(it)).map(it => "C{it}")
   expect tab.texts(css(".recommendation h3 .tag")) == model.recommended().map(it => "I{it}")
   expect tab.texts(css(".under-way h3 .tag")) == model.under_way().map(it => "I{it}")
+  expect tab.texts(css(".goal .tag")) == model.goals().map(it => "I{it}")
+
+  // Those with the most pairs get a section of their own, unless they're just what's recommended.
+  leaders = if model.with_most_pairs() == model.recommended() {
+    []
+  } else {
+    model.with_most_pairs()
+  }
+
+  expect tab.texts(css(".most-pairs .tag, .waits")) == leaders.flat_map(it => {
+    waits = model.waits_for(it)
+    ["I{it}", if waits.is_empty() { "Ready" } else { "Waiting for {in_words(waits)}" }]
+  })
 
   // The page names up to seven pairs, and only beside a recommendation.
   blind_spots = model.blind_spots().map(it => "C{it.0} from C{it.1}")

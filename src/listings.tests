@@ -200,8 +200,10 @@ test "a title that's one long word wraps on a phone, on every screen" {
     change = Edit.of(Wording { title: "Gearbox" }, Wording { title })
     _ = review.chair().send(Server.investigations.describe(review.id, change))
     review.list(:cause, [title, "Fatigue"])
-    review.list(:inspection, [title])
+    review.list(:inspection, [title, "X".repeat(120), "M".repeat(120)])
     for cause, seats in ["+", "-"] { review.vote(cause + 1, 1, seats) }
+    review.link(1, 2)
+    review.begin(3)
 
     tab = review.open(0)
     tab.resize(390, 800)

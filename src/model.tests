@@ -426,6 +426,16 @@ pub fn Model.recommended(self) -> List<Int> {
   @ready().filter(it => @worth(it) > 0 and @ready().all(other => @worth(other) <= @worth(it)))
 }
 
+// What each that's recommended clears the way for.
+pub fn Model.goals(self) -> List<Int> {
+  @recommended().flat_map(first => @waiting_for(first).filter(it => @pairs(it) == @worth(first)))
+}
+
+pub fn Model.with_most_pairs(self) -> List<Int> {
+  if @is_concluded { return [] }
+  @to_do().filter(it => @pairs(it) > 0 and @to_do().all(other => @pairs(other) <= @pairs(it)))
+}
+
 // Each surviving cause with each inspection that's still to be done, an inspection at a time.
 pub fn Model.open_questions(self) -> List<(Int, Int)> {
   left = @surviving()

@@ -179,6 +179,49 @@ test "the chair links inspections on their screens, and is told of a circle" wit
   })
 }
 
+test "the overview says what a recommendation clears the way for, and what that waits for"
+    with test_tabs {
+  play(() => {
+    review = chained_review()
+    tab = review.open(1)
+    expect tab.texts(css(".recommendation h3 .tag, .pairs, .goal, .unaffected")) == [
+      "I2",
+      "Worth 4 of 6 pairs",
+      "Clears the way for I4 Section the gear, which separates 4 pairs.",
+      "Neither finding would rule anything out.",
+    ]
+
+    review.begin(2)
+    tab.reload()
+    expect tab.texts(css(".recommendation h3 .tag, .pairs, .goal"))
+      == ["I1", "Separates 1 of 6 pairs"]
+    expect tab.texts(css(".most-pairs .tag, .most-pairs p"))
+      == ["I4", "4 of 6 pairs", "Waiting for I2 and I3"]
+
+    review.find(2, :inconclusive)
+    review.find(3, :negative)
+    tab.reload()
+    expect tab.texts(css(".recommendation h3 .tag, .pairs, .goal"))
+      == ["I4", "Separates 2 of 3 pairs"]
+    expect tab.count(css(".most-pairs")) == 0
+  })
+}
+
+test "the overview names what's waiting, even when nothing is recommended" with test_tabs {
+  play(() => {
+    review = teardown_review()
+    for earlier in [1, 2] { review.link(4, earlier) }
+    tab = review.open(1)
+    expect tab.is_visible("These 2 are worth the same, so any of them can come first.")
+
+    for number in [1, 2, 3] { review.begin(number) }
+    tab.reload()
+    expect tab.texts(css(".under-way h3 .tag")) == ["I1", "I2", "I3"]
+    expect tab.has_text(css(".next .empty"), "The board is waiting for a finding.")
+    expect tab.texts(css(".most-pairs .tag, .waits")) == ["I4", "Waiting for I1 and I2"]
+  })
+}
+
 test "the list and the matrix tell under way, waiting and ready apart" with test_tabs {
   play(() => {
     review = chained_review()

@@ -31,7 +31,9 @@ pub view NextInspection(id: Str, matrix: Matrix) {
 
   <section class="next">
     <h2>"Next inspection"</h2>
-    if @best.size > 1 {
+    if @best.size > 1 and @best.any(it => it.worth > it.split.pairs) {
+      <p class="muted">"These {@best.size} are worth the same, so any of them can come first."</p>
+    } else if @best.size > 1 {
       <p class="muted">"These {@best.size} tie for the most pairs, so any of them would do."</p>
     }
     for inspection in @best {
@@ -43,6 +45,38 @@ pub view NextInspection(id: Str, matrix: Matrix) {
       <BlindSpots matrix={matrix}/>
     }
   </section>
+}
+
+// Those still to be done that separate the most pairs. If none of them is waiting, they're just
+// the ones that are recommended, and so are named already.
+pub view MostPairs(id: Str, matrix: Matrix) {
+  live to_do = matrix.inspections.filter(it => it.stage is :pending)
+  live most = @to_do.map(it => it.split.pairs).max() else 0
+  live leaders = @to_do.filter(it => it.split.pairs == @most)
+
+  if @most == 0 or @leaders.all(it => it.waits_for.is_empty()) { return }
+  <section>
+    <h2>"Separates the most pairs"</h2>
+    for inspection in @leaders {
+      <article class="card most-pairs">
+        <header>
+          <Heading id={id} inspection={inspection}/>
+          <p>"{out_of_all(matrix, @most)}"</p>
+        </header>
+        <p class="muted waits">
+          if inspection.waits_for.is_empty() {
+            "Ready"
+          } else {
+            "Waiting for {Kind.inspection.labels(inspection.waits_for)}"
+          }
+        </p>
+      </article>
+    }
+  </section>
+}
+
+fn out_of_all(matrix: Matrix, pairs: Int) -> Text {
+  "{pairs} of {lookup.pair_count(matrix).with_noun("pair", "pairs")}"
 }
 
 fn why_nothing(matrix: Matrix, surviving: Int) -> Text {
@@ -71,15 +105,23 @@ fn why_nothing(matrix: Matrix, surviving: Int) -> Text {
 
 view Recommendation(id: Str, matrix: Matrix, inspection: Inspection) {
   live split = inspection.split
+  live goals = matrix.inspections.filter(it => it.waits_for.has(inspection.number) and it.split.pairs == inspection.worth)
 
   <article class="card recommendation">
     <header>
       <Heading id={id} inspection={inspection}/>
       <p class="pairs">
-        "Separates "
-        <b>"{@split.pairs} of {lookup.pair_count(matrix).with_noun("pair", "pairs")}"</b>
+        if inspection.worth > @split.pairs { "Worth " } else { "Separates " }
+        <b>"{out_of_all(matrix, inspection.worth)}"</b>
       </p>
     </header>
+    for goal in @goals {
+      <p class="goal">
+        "Clears the way for "
+        <Tag item={goal.listed.item}/>
+        " {goal.listed.item.wording.title}, which separates {goal.split.pairs.with_noun("pair", "pairs")}."
+      </p>
+    }
     <Fork matrix={matrix} split={@split}/>
   </article>
 }

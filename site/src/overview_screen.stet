@@ -13,7 +13,7 @@ import ./investigation_layout { InvestigationLayout }
 import ./listing_controls { Tag }
 import ./lookup
 import ./lookup { Spot }
-import ./next_inspection { NextInspection, UnderWay }
+import ./next_inspection { MostPairs, NextInspection, UnderWay }
 import ./poll_sheet { PollSheet }
 import ./stakes
 import ./wording_form { RewordDialog }
@@ -54,6 +54,7 @@ view OverviewScreen(id: Text) at "/investigations/{id}" in InvestigationLayout {
       } else {
         <UnderWay id={id} matrix={@matrix}/>
         <NextInspection id={id} matrix={@matrix}/>
+        <MostPairs id={id} matrix={@matrix}/>
       }
       <Disputes disputes={@open_disputes} on.open={@spot = value}/>
     </div>
