@@ -9,5 +9,6 @@
 }
 
 .outcome:has(:checked) { border-color: var(--tone); background: var(--tone-soft) }
+.outcome.shown { border-color: transparent; background: var(--tone-soft) }
 .outcome b { font-weight: 600 }
 .outcome span { margin-inline-start: auto; font-weight: 400; text-align: end }

@@ -30,7 +30,7 @@ view BeginForm(id: Str, inspection: Inspection, on.cancel) {
     <fieldset>
       <legend>"What each finding would do"</legend>
       for outcome in Outcome.all {
-        <div class="outcome">
+        <div class="outcome shown {outcome.name}">
           <b>{outcome.label}</b>
           <span class="muted">"{consequence(inspection, outcome)}"</span>
         </div>

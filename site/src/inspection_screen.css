@@ -1,4 +1,5 @@
 hgroup h2 { font-size: 1.25rem }
+.stage { margin-block: 0.375rem }
 
 .findings { display: grid; gap: 0.75rem; list-style: none }
 .findings li { display: grid; gap: 0.375rem }

@@ -54,7 +54,7 @@ pub view OutcomeBadge(outcome: Outcome) {
 pub view StageBadge(inspection: Inspection) {
   match inspection.stage {
     :found(outcome) => <OutcomeBadge outcome={outcome}/>
-    :under_way => <span class="badge hue-1">"Under way"</span>
+    :under_way => <span class="badge begun">"Under way"</span>
     :set_aside => <span class="badge">"Set aside"</span>
     :pending if inspection.is_recommended => <span class="badge primary">"Best next"</span>
     :pending if inspection.waits_for.is_empty() => <span class="badge success">"Ready"</span>
