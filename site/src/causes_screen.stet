@@ -41,7 +41,9 @@ view CauseCard(id: Str, matrix: Matrix, cause: Cause, on.open: Spot) {
       } else {
         <span class="status danger end">"Ruled out"</span>
       }
-      if cause.listed.may_change { <ChangeMenu id={id} item={@item} may_remove={cause.listed.may_remove}/> }
+      if cause.listed.may_change {
+        <ChangeMenu id={id} item={@item} may_remove={cause.listed.may_remove}/>
+      }
     </div>
     if not @item.wording.detail.is_blank() { <p class="prose">{@item.wording.detail}</p> }
     for inspection in matrix.inspections {

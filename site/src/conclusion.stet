@@ -21,7 +21,9 @@ pub view ConcludeButton(id: Str, matrix: Matrix) {
   <button class.primary={@left.size == 1} disabled={@is_held_up} on.click={@is_open = true}>
     "Conclude the investigation"
   </button>
-  if @is_held_up { <p><small class="muted">"Not while an inspection is under way."</small></p> }
+  if @is_held_up {
+    <p><small class="muted">"Not while an inspection is under way."</small></p>
+  }
   if @is_open {
     <FormDialog label="Conclude" form_id="conclusion" on.close={@is_open = false}>
       <h2>"Conclude the investigation"</h2>

@@ -22,7 +22,11 @@ pub view BeginButton(id: Str, inspection: Inspection) {
 // This is a view of its own so that only a change while it's open stops the chair's press.
 view BeginForm(id: Str, inspection: Inspection, on.cancel) {
   live item = inspection.listed.item
-  live decision = calls.deciding_on(Preview { item: @item, split: inspection.split, missing_votes: inspection.missing_votes })
+  live decision = calls.deciding_on(Preview {
+    item: @item,
+    split: inspection.split,
+    missing_votes: inspection.missing_votes,
+  })
 
   <h2>{@item.wording.title}</h2>
   if not @item.wording.detail.is_blank() { <p class="prose muted">{@item.wording.detail}</p> }
@@ -47,7 +51,9 @@ view BeginForm(id: Str, inspection: Inspection, on.cancel) {
 view LockWarning(missing: Int) {
   <p class="alert warning">
     "This locks the votes on this inspection for good."
-    if missing > 0 { " The board has {missing.with_noun("vote", "votes")} still to cast." }
+    if missing > 0 {
+      " The board has {missing.with_noun("vote", "votes")} still to cast."
+    }
   </p>
 }
 

@@ -43,12 +43,16 @@ view InspectionHeader(id: Str, inspection: Inspection, may_lead: Bool) {
         <StageBadge inspection={inspection}/>
         if inspection.begun is some(begun) { <BegunBy begun={begun}/> }
         if not inspection.waits_for.is_empty() {
-          <small class="muted">"It waits for {Kind.inspection.labels(inspection.waits_for)}."</small>
+          <small class="muted">
+            "It waits for {Kind.inspection.labels(inspection.waits_for)}."
+          </small>
         }
       </p>
       if not @item.wording.detail.is_blank() { <p class="prose">{@item.wording.detail}</p> }
     </hgroup>
-    if inspection.listed.may_change { <ChangeMenu id={id} item={@item} may_remove={inspection.listed.may_remove}/> }
+    if inspection.listed.may_change {
+      <ChangeMenu id={id} item={@item} may_remove={inspection.listed.may_remove}/>
+    }
     if may_lead {
       <ChairButtons id={id} inspection={inspection}/>
     }

@@ -56,7 +56,9 @@ pub view ChangeMenu(id: Str, item: Item, may_remove: Bool) {
   <menus.Menu class="ghost icon small" aria-label="Change {@label}">
     view label() { <Icon name={icons.ellipsis}/> }
     <menus.MenuItem on.click={@is_rewording = true}>"Reword"</menus.MenuItem>
-    if may_remove { <menus.MenuItem on.click={remove()}>"Remove…"</menus.MenuItem> }
+    if may_remove {
+      <menus.MenuItem on.click={remove()}>"Remove…"</menus.MenuItem>
+    }
   </menus.Menu>
   if @is_rewording {
     <RewordDialog

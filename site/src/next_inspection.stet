@@ -105,7 +105,9 @@ fn why_nothing(matrix: Matrix, surviving: Int) -> Text {
 
 view Recommendation(id: Str, matrix: Matrix, inspection: Inspection) {
   live split = inspection.split
-  live goals = matrix.inspections.filter(it => it.waits_for.has(inspection.number) and it.split.pairs == inspection.worth)
+  live goals = matrix.inspections.filter(
+    it => it.waits_for.has(inspection.number) and it.split.pairs == inspection.worth
+  )
 
   <article class="card recommendation">
     <header>

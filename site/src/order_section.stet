@@ -1,4 +1,5 @@
-// What an inspection comes after and what comes after it, with the chair's controls for those links.
+// What an inspection comes after and what comes after it, with the chair's controls for those
+// links.
 import icons { Icon }
 import ../../share/terms { Kind }
 import ../../src/matrix { Inspection, Matrix }
@@ -10,7 +11,9 @@ pub view OrderSection(id: Str, matrix: Matrix, inspection: Inspection, may_lead:
   live number = inspection.number
   live earlier = matrix.inspections.filter(it => inspection.comes_after.has(it.number))
   live later = matrix.inspections.filter(it => it.comes_after.has(@number))
-  live others = matrix.inspections.filter(it => it.number != @number and not inspection.comes_after.has(it.number))
+  live others = matrix.inspections.filter(
+    it => it.number != @number and not inspection.comes_after.has(it.number)
+  )
 
   <div class="columns">
     <section class="earlier">
@@ -45,7 +48,9 @@ view Linked(id: Str, inspections: List<Inspection>, may_lead: Bool, on.unlink: I
         <div>
           <span class="subject">
             <Tag item={other.listed.item}/>
-            <a href="/investigations/{id}/inspections/{other.number}">{other.listed.item.wording.title}</a>
+            <a href="/investigations/{id}/inspections/{other.number}">
+              {other.listed.item.wording.title}
+            </a>
           </span>
         </div>
         <StageBadge inspection={other}/>

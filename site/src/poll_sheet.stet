@@ -54,7 +54,14 @@ pub view PollSheet(id: Str, matrix: Matrix, edit spot: Spot?) {
   </FormSheet>
 }
 
-view Poll(id: Str, question: Question, cell: Cell, may_vote: Bool, is_locked: Bool, is_under_way: Bool) {
+view Poll(
+  id: Str,
+  question: Question,
+  cell: Cell,
+  may_vote: Bool,
+  is_locked: Bool,
+  is_under_way: Bool,
+) {
   live ballots = Server.votes.ballots(id, cell.cause, cell.inspection)
   live mine = (@ballots else []).first_where(ballot => ballot.is_mine)
 
