@@ -3,6 +3,7 @@ import calls { Seen }
 import server/backend { Tx }
 import ../share/terms { Kind }
 import ./access
+import ./access { Viewer }
 import ./listings { Item }
 import ./matrix
 import ./matrix { Split }
@@ -28,12 +29,17 @@ export mutation begin(edit db: State, edit tx: Tx, id: Text, seen: Seen<Preview>
     fail calls.invalid("This inspection is waiting for {Kind.inspection.labels(waits_for)}.")
   }
 
-  shown = matrix.work_out(db, viewer).inspections.first_where(it => it.number == number)
-    else panic("the matrix has each inspection that's listed")
-  seen.check_unchanged(Preview { item, split: shown.split, missing_votes: shown.missing_votes })
-
+  seen.check_unchanged(preview(db, viewer, item))
   db.beginnings.insert((id, number), Beginning { author: tx.user_id, at: tx.now })
   db.locks.insert((id, number), copy viewer.investigation.board)
   text = "Began {Kind.inspection.label(number)}, which locked its votes."
   record.add(edit db, edit tx, id, :inspection, text)
+}
+
+fn preview(db: State, viewer: Viewer, item: Item) -> Preview {
+  proved require viewer.is_up_to_date(db)
+
+  shown = matrix.work_out(db, viewer).inspections.first_where(it => it.number == item.number)
+    else panic("the matrix has each inspection that's listed")
+  Preview { item, split: shown.split, missing_votes: shown.missing_votes }
 }

@@ -50,6 +50,11 @@ pub spec fn reason_of(db: State, id: Str, cause: Int, inspection: Int, member: S
   stored.read(private_rows.read_as(id))?.reason else ""
 }
 
+pub spec fn time_of(db: State, id: Str, cause: Int, inspection: Int, member: Str) -> Moment? {
+  stored = try db.votes.row((id, inspection, cause, member))
+  stored.read(private_rows.read_as(id))?.cast_at
+}
+
 // Whether the record has gained an entry with those words in it, if there are any.
 pub spec fn is_quoted(before: State, after: State, id: Str, words: Str) -> Bool {
   words.is_blank() or any key: Text {
@@ -74,7 +79,7 @@ pub spec fn was_found(db: State, id: Str, inspection: Int, outcome: Outcome) -> 
 }
 
 pub spec fn has_finding(db: State, id: Str, inspection: Int) -> Bool {
-  any number: Int { entry(db, id, inspection, number) is not none }
+  any number: Int { db.findings.row((id, inspection, number)) is not none }
 }
 
 pub spec fn is_under_way(db: State, id: Str, inspection: Int) -> Bool {
@@ -90,7 +95,9 @@ pub spec fn is_to_do(db: State, id: Str, inspection: Int) -> Bool {
 // Whether the links lead back from `later` to `earlier`, with that many inspections in between.
 pub spec fn is_chain(links: [Link], later: Int, earlier: Int, between: Int) -> Bool {
   if between <= 0 { return links.has(Link { later, earlier }) }
-  any link in links { link.earlier == earlier and is_chain(links, later, link.later, between - 1) }
+  any link in links {
+    link.earlier == earlier and is_chain(links, later, link.later, between - 1)
+  }
 }
 
 // A number that has no limit.
@@ -98,6 +105,10 @@ pub spec data Many { count: Int }
 
 pub spec fn comes_after(links: [Link], later: Int, earlier: Int) -> Bool {
   any between: Many { is_chain(links, later, earlier, between.count) }
+}
+
+pub spec fn has_circle(links: [Link]) -> Bool {
+  any inspection: Int { comes_after(links, inspection, inspection) }
 }
 
 pub spec fn order_of(db: State, id: Str) -> [Link] {
@@ -182,23 +193,35 @@ pub spec fn counts_toward(db: State, id: Str, inspection: Int, other: Int) -> Bo
     and (other == inspection or waits_for(db, id, other, inspection))
 }
 
-// Whether it's ready, and it or an inspection that waits for it separates that many pairs or more.
-pub spec fn is_worth_at_least(db: State, id: Str, inspection: Int, surviving: [Int], pairs: Int) -> Bool {
-  any other: Int {
-    counts_toward(db, id, inspection, other) and pairs_separated(db, id, other, surviving) >= pairs
+// One that isn't ready is worth nothing.
+pub spec fn is_worth(db: State, id: Str, inspection: Int, surviving: [Int], worth: Int) -> Bool {
+  (every other: Int {
+    if counts_toward(db, id, inspection, other) {
+      pairs_separated(db, id, other, surviving) <= worth
+    }
+  })
+    and (worth == 0 or any other: Int {
+      counts_toward(db, id, inspection, other)
+        and pairs_separated(db, id, other, surviving) == worth
+    })
+}
+
+// Whether no ready inspection is worth more than that.
+pub spec fn is_unbeaten(db: State, id: Str, surviving: [Int], worth: Int) -> Bool {
+  every rival: Int {
+    every other: Int {
+      if is_listed(db, id, :inspection, rival) and counts_toward(db, id, rival, other) {
+        pairs_separated(db, id, other, surviving) <= worth
+      }
+    }
   }
 }
 
 pub spec fn is_recommended(db: State, id: Str, inspection: Int, surviving: [Int]) -> Bool {
-  db.conclusions.row(id) is none
-    and is_worth_at_least(db, id, inspection, surviving, 1)
-    and every rival: Int {
-      every other: Int {
-        if is_listed(db, id, :inspection, rival) and counts_toward(db, id, rival, other) {
-          is_worth_at_least(db, id, inspection, surviving, pairs_separated(db, id, other, surviving))
-        }
-      }
-    }
+  db.conclusions.row(id) is none and any other: Int {
+    pairs = pairs_separated(db, id, other, surviving)
+    counts_toward(db, id, inspection, other) and pairs > 0 and is_unbeaten(db, id, surviving, pairs)
+  }
 }
 
 // Whether `numbers` has each cause that's listed, or each inspection, just once and nothing else.
@@ -218,6 +241,27 @@ pub spec fn has_no_hindsight(before: State, after: State) -> Bool {
               == vote_of(before, id, cause, inspection, member)
           }
         }
+      }
+    }
+  }
+}
+
+// Nothing is begun that could spoil an inspection that has to come first. From then on it's locked,
+// with the votes and the board that it had.
+pub spec fn begins_safely(before: State, after: State) -> Bool {
+  every id: Text {
+    every inspection: Int {
+      if before.beginnings.row((id, inspection)) is none
+          and after.beginnings.row((id, inspection)) is not none {
+        is_ready(before, id, inspection)
+          and after.locks.row((id, inspection)) is not none
+          and board_for(after, id, inspection) == board_for(before, id, inspection)
+          and every cause: Int {
+            every member: Text {
+              vote_of(after, id, cause, inspection, member)
+                == vote_of(before, id, cause, inspection, member)
+            }
+          }
       }
     }
   }

@@ -37,19 +37,20 @@ export mutation enter(
     fail calls.invalid("Bring this inspection back before entering its finding.")
   }
 
-  skipped = db.waits_for(id, number)
+  text = entered(number, outcome, db.is_locked(id, number), db.waits_for(id, number))
   add(edit db, tx, id, number, outcome, note)
-  var text = "Entered the finding of {Kind.inspection.label(number)} as {outcome.name}"
   if not db.is_locked(id, number) {
     db.locks.insert((id, number), copy viewer.investigation.board)
-    text.add(", which locked its votes")
   }
 
-  if not skipped.is_empty() {
-    text.add(". It was waiting for {Kind.inspection.labels(skipped)}")
-  }
+  record.add(edit db, edit tx, id, :finding, text)
+}
 
-  record.add(edit db, edit tx, id, :finding, "{text}.")
+fn entered(number: Int, outcome: Outcome, was_begun: Bool, waits_for: [Int]) -> Text {
+  deed = "Entered the finding of {Kind.inspection.label(number)} as {outcome.name}"
+  if was_begun { return "{deed}." }
+  if waits_for.is_empty() { return "{deed}, which locked its votes." }
+  "{deed}, which locked its votes. It was waiting for {Kind.inspection.labels(waits_for)}."
 }
 
 // `seen_count` is how many entries the chair saw for this finding, with earlier corrections.

@@ -42,13 +42,13 @@ pub data Inspection {
   listed: Listed,
   stage: Stage,
   comes_after: List<Int>,  // directly
-  waits_for: List<Int>,  // It's ready if it's pending and this is empty.
+  waits_for: List<Int>,    // It's ready if it's pending and this is empty.
   begun: Begun?,
   findings: List<FindingEntry>,  // The last one stands.
   why_set_aside: Text?,
   split: Split,
   missing_votes: Int,  // on the surviving causes, from the whole board
-  worth: Int,  // This is zero unless it's ready.
+  worth: Int,          // This is zero unless it's ready.
   is_recommended: Bool,
   may_vote: Bool,
   cells: List<Cell>,  // There's one for each cause, in order.
@@ -66,12 +66,14 @@ spec fn Matrix.follows_from(self, db: State, id: Str) -> Bool {
     and (every cause in @causes { cause.survives != brief.is_ruled_out(db, id, cause.number) })
     and every inspection in @inspections {
       inspection.follows_from(db, id, causes, surviving)
+        and brief.is_worth(db, id, inspection.number, surviving, inspection.worth)
         and inspection.is_recommended == brief.is_recommended(db, id, inspection.number, surviving)
     }
 }
 
 spec fn Inspection.follows_from(self, db: State, id: Str, causes: [Int], surviving: [Int]) -> Bool {
   is_stage_of(@stage, db, id, @number)
+    and are_waited_for(@waits_for, db, id, @number)
     and @split.follows_from(db, id, @number, surviving)
     and @cells.map(it => it.cause) == causes
     and every cell in @cells { cell.inspection == @number and cell.follows_from(db, id) }
@@ -83,6 +85,12 @@ spec fn is_stage_of(stage: Stage, db: State, id: Str, inspection: Int) -> Bool {
     and every outcome: Outcome {
       (stage == :found(outcome)) == brief.was_found(db, id, inspection, outcome)
     }
+}
+
+spec fn are_waited_for(numbers: [Int], db: State, id: Str, inspection: Int) -> Bool {
+  every earlier: Int {
+    numbers.has(earlier) == brief.waits_for(db, id, inspection, earlier)
+  }
 }
 
 spec fn Split.follows_from(self, db: State, id: Str, inspection: Int, surviving: [Int]) -> Bool {
@@ -131,6 +139,8 @@ pub fn work_out(db: State, viewer: Viewer) -> Matrix {
   } else {
     reasoning.recommended(columns, surviving)
   }
+
+  proof best_are_as_saved(db, viewer.investigation_id, numbers, columns, surviving, recommended)
 
   matrix = Matrix {
     causes: causes.map(listed => {
@@ -190,7 +200,9 @@ fn describe(
   proved require is_as_saved(column, db, viewer.investigation_id, causes)
   proved require surviving
     == causes.filter(cause => not brief.is_ruled_out(db, viewer.investigation_id, cause))
-  claim result.number == column.number and result.is_recommended == is_recommended
+  claim result.number == column.number
+    and result.worth == worth
+    and result.is_recommended == is_recommended
   claim result.follows_from(db, viewer.investigation_id, causes, surviving)
 
   proof split_is_as_saved(db, viewer.investigation_id, causes, column, surviving)
@@ -203,7 +215,10 @@ fn describe(
     number: column.number,
     listed,
     stage: column.stage,
-    comes_after: db.order(viewer.investigation_id).filter(link => link.later == column.number).map(link => link.earlier).sorted(),
+    comes_after: db.order(viewer.investigation_id)
+      .filter(link => link.later == column.number)
+      .map(link => link.earlier)
+      .sorted(),
     waits_for: column.waits_for,
     begun: db.beginnings.get((viewer.investigation_id, column.number))
       .map(it => Begun { author: account.name_of(db, it.author), at: it.at }),

@@ -80,7 +80,8 @@ pub fn Model.vote(self, cause: Int, inspection: Int, voter: Int) -> Cast? {
 }
 
 pub fn Model.to_do(self) -> List<Int> {
-  @numbers(:inspection).filter(it => not @begun.has(it) and not @findings.has(it) and not @set_aside.has(it))
+  @numbers(:inspection)
+    .filter(it => not @begun.has(it) and not @findings.has(it) and not @set_aside.has(it))
 }
 
 pub fn Model.under_way(self) -> List<Int> {
@@ -161,8 +162,7 @@ pub fn Model.allows(self, who: Int, action: Action) -> Bool {
       and not @comes_after(earlier, later)
     :find(inspection, _) => leads and @remaining().has(inspection)
     :correct(inspection, _) => leads and @findings.has(inspection)
-    :set_aside(inspection) =>
-      leads and (@to_do().has(inspection) or @set_aside.has(inspection))
+    :set_aside(inspection) => leads and (@to_do().has(inspection) or @set_aside.has(inspection))
     :bring_back(_) | :unlink(_, _) => leads
     :conclude => leads and @under_way().is_empty()
     :seat(member) => @may_ask(who, member, true) and (@request is none or @board.has(member))
@@ -232,7 +232,10 @@ fn Model.change(edit self, who: Int, action: Action) -> Text? {
       skipped = @waits_for(inspection)
       ending = if skipped.is_empty() { "" } else { " It was waiting for {in_words(skipped)}." }
       @findings[inspection] = Found { outcomes: [outcome], board: @board }
-      if @begun.has(inspection) { return "Entered the finding of I{inspection} as {outcome.name}." }
+      if @begun.has(inspection) {
+        return "Entered the finding of I{inspection} as {outcome.name}."
+      }
+
       "Entered the finding of I{inspection} as {outcome.name}, which locked its votes.{ending}"
     }
     :correct(inspection, outcome) => {
@@ -296,7 +299,10 @@ fn Model.change(edit self, who: Int, action: Action) -> Text? {
 pub fn in_words(inspections: [Int]) -> Text {
   var text = ""
   for at, number in inspections {
-    if at > 0 { text.add(if at == inspections.size - 1 { " and " } else { ", " }) }
+    if at > 0 {
+      text.add(if at == inspections.size - 1 { " and " } else { ", " })
+    }
+
     text.add("I{number}")
   }
 

@@ -32,7 +32,9 @@ export mutation unlink(edit db: State, edit tx: Tx, id: Text, later: Int, earlie
   _ = access.permit(db, tx, id, :lead)
   (so_far, removed) = (db.order(id), Link { later, earlier })
   if not so_far.has(removed) { return }
-  db.orders.put(id, so_far.filter(it => it != removed))
+  order = so_far.filter(it => it != removed)
+  proof links.fewer_make_no_circle(so_far, order)
+  db.orders.put(id, order)
   record.add(edit db, edit tx, id, :inspection, "Took away the link that put {in_words(removed)}.")
 }
 

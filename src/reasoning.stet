@@ -112,7 +112,8 @@ pub fn Column.leads_to(self, other: Column) -> Bool {
 
 // The most pairs that are separated by a ready inspection, or by any one that waits for it. One
 // that isn't ready is worth nothing.
-pub fn Column.worth(self, columns: [Column], surviving: [Int]) -> Int {
+pub spec fn Column.best_prospect(self, columns: [Column], surviving: [Int]) -> Int {
+  claim result >= 0
   claim every other in columns {
     if @leads_to(other) { other.pairs_told_apart(surviving) <= result }
   }
@@ -121,8 +122,18 @@ pub fn Column.worth(self, columns: [Column], surviving: [Int]) -> Int {
     @leads_to(other) and other.pairs_told_apart(surviving) == result
   }
 
+  last = columns.last() else return 0
+  earlier = @best_prospect(columns[..columns.size - 1], surviving)
+  if @leads_to(last) { max(earlier, last.pairs_told_apart(surviving)) } else { earlier }
+}
+
+pub fn Column.worth(self, columns: [Column], surviving: [Int]) -> Int {
+  claim result == @best_prospect(columns, surviving)
+
   var most = 0
-  for other in columns {
+  for at, other in columns {
+    invariant most == @best_prospect(columns[..at], surviving)
+
     if @leads_to(other) { most = max(most, other.pairs_separated(surviving)) }
   }
 
@@ -130,8 +141,8 @@ pub fn Column.worth(self, columns: [Column], surviving: [Int]) -> Int {
 }
 
 pub spec fn Column.is_best(self, columns: [Column], surviving: [Int]) -> Bool {
-  worth = @worth(columns, surviving)
-  worth > 0 and every other in columns { other.worth(columns, surviving) <= worth }
+  worth = @best_prospect(columns, surviving)
+  worth > 0 and every other in columns { other.best_prospect(columns, surviving) <= worth }
 }
 
 // The numbers of the inspections that are worth the most, with any that tie.

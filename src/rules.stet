@@ -356,8 +356,7 @@ pub fn only_the_chair_concludes(before: State, after: State, tx: Tx) -> Bool {
 
 pub fn conclusions_wait_for_findings(before: State, after: State) -> Bool {
   after.conclusions.all_changes(before.conclusions, (id, _, now) => {
-    now is none
-      or after.beginnings.all().under(id).keys().all(key => after.findings.count_under(key) > 0)
+    now is none or after.under_way(id).is_empty()
   })
 }
 

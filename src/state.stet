@@ -70,24 +70,38 @@ pub fn State.has_had_inspection(self, id: Str) -> Bool {
   @last_numbers.has((id, Kind.inspection.letter))
 }
 
-pub fn State.order(self, id: Str) -> List<Link> { @orders.get(id) else [] }
+pub fn State.order(self, id: Str) -> List<Link> {
+  claim result == brief.order_of(self, id)
+
+  @orders.get(id) else []
+}
 
 pub fn State.has_link(self, id: Str, inspection: Int) -> Bool {
+  claim result == any link in brief.order_of(self, id) {
+    inspection == link.later or inspection == link.earlier
+  }
+
   @order(id).any(link => link.later == inspection or link.earlier == inspection)
 }
 
 pub fn State.is_locked(self, id: Str, inspection: Int) -> Bool { @locks.has((id, inspection)) }
 
 pub fn State.has_finding(self, id: Str, inspection: Int) -> Bool {
+  claim result == brief.has_finding(self, id, inspection)
+
   @findings.count_under((id, inspection)) > 0
 }
 
 // The inspections that have begun, and have no finding yet.
 pub fn State.under_way(self, id: Str) -> List<Int> {
+  claim every inspection: Int {
+    result.has(inspection) == brief.is_under_way(self, id, inspection)
+  }
+
   @beginnings.all().under(id).keys().map(key => key.1).filter(it => not @has_finding(id, it))
 }
 
-pub fn State.is_to_do(self, id: Str, inspection: Int) -> Bool {
+fn State.is_to_do(self, id: Str, inspection: Int) -> Bool {
   not @beginnings.has((id, inspection)) and @holds_up_others(id, inspection)
 }
 
@@ -97,6 +111,10 @@ fn State.holds_up_others(self, id: Str, inspection: Int) -> Bool {
 
 // In order of their numbers. Only an inspection that's still to be done waits for any.
 pub fn State.waits_for(self, id: Str, inspection: Int) -> List<Int> {
+  claim every earlier: Int {
+    result.has(earlier) == brief.waits_for(self, id, inspection, earlier)
+  }
+
   if not @is_to_do(id, inspection) { return [] }
   links.all_before(@order(id), inspection).keys().filter(it => @holds_up_others(id, it)).sorted()
 }
@@ -393,6 +411,7 @@ pub State is saved_state.Stored {
     // The harms that those rules are there to prevent.
     if not tx.skips_proof {
       proved require brief.has_no_hindsight(before, after)
+      proved require brief.begins_safely(before, after)
       proved require brief.nobody_acts_alone(before, after, tx.members, tx.user_id)
     }
   }

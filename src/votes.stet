@@ -92,9 +92,16 @@ export mutation explain(
   claim if succeeds {
     brief.vote_of(old db, id, cause, inspection, tx.user_id) == some(seen_vote.value)
       and brief.vote_of(db, id, cause, inspection, tx.user_id) == some(seen_vote.value)
+      and brief.time_of(db, id, cause, inspection, tx.user_id)
+        == brief.time_of(old db, id, cause, inspection, tx.user_id)
   }
 
   claim db.votes.differs_only_at(old db.votes, (id, inspection, cause, tx.user_id))
+
+  spec was = brief.reason_of(old db, id, cause, inspection, (old tx).user_id)
+  claim if succeeds and brief.reason_of(db, id, cause, inspection, tx.user_id) != was {
+    brief.is_quoted(old db, db, id, was)
+  }
 
   viewer = access.permit_voting(db, tx, id, inspection)
   vote = viewer.vote(db, cause, inspection, tx.user_id)

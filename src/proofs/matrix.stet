@@ -3,10 +3,12 @@
 part of matrix
 
 spec fn is_as_saved(column: Column, db: State, id: Str, causes: [Int]) -> Bool {
-  is_stage_of(column.stage, db, id, column.number) and every cause in causes {
-    column.polls.get(cause) is some(poll)
-      and poll.seats == brief.seats(db, id, cause, column.number)
-  }
+  is_stage_of(column.stage, db, id, column.number)
+    and are_waited_for(column.waits_for, db, id, column.number)
+    and every cause in causes {
+      column.polls.get(cause) is some(poll)
+        and poll.seats == brief.seats(db, id, cause, column.number)
+    }
 }
 
 spec fn are_as_saved(columns: [Column], db: State, id: Str, causes: [Int]) -> Bool {
@@ -60,5 +62,94 @@ proof fn split_is_as_saved(db: State, id: Str, causes: [Int], column: Column, su
       and column.backs(cause, :negative) == brief.is_agreed(db, id, cause, column.number, :negative)
   } by {
     backing_is_as_saved(db, id, causes, column, cause)
+  }
+}
+
+proof fn worth_is_as_saved(
+  db: State,
+  id: Str,
+  causes: [Int],
+  columns: [Column],
+  surviving: [Int],
+  column: Column,
+) {
+  require are_as_saved(columns, db, id, causes), every cause in surviving { causes.has(cause) }
+  require columns.has(column)
+  claim brief.is_worth(db, id, column.number, surviving, column.best_prospect(columns, surviving))
+
+  prove every other in columns {
+    other.pairs_told_apart(surviving) == brief.pairs_separated(db, id, other.number, surviving)
+  } by {
+    split_is_as_saved(db, id, causes, other, surviving)
+  }
+
+  prove (column.stage is :pending and column.waits_for.is_empty())
+    == brief.is_ready(db, id, column.number)
+  prove every other in columns {
+    column.leads_to(other) == brief.counts_toward(db, id, column.number, other.number)
+  }
+}
+
+proof fn unbeaten_is_as_saved(db: State, id: Str, columns: [Column], surviving: [Int], worth: Int) {
+  require worth >= 0, brief.are_all_listed(db, id, :inspection, columns.map(it => it.number))
+  require every column in columns {
+    brief.is_worth(db, id, column.number, surviving, column.best_prospect(columns, surviving))
+  }
+
+  claim (every rival in columns { rival.best_prospect(columns, surviving) <= worth })
+    == brief.is_unbeaten(db, id, surviving, worth)
+}
+
+proof fn worth_decides(db: State, id: Str, inspection: Int, surviving: [Int], worth: Int) {
+  require db.conclusions.row(id) is none, brief.is_worth(db, id, inspection, surviving, worth)
+  claim brief.is_recommended(db, id, inspection, surviving)
+    == (worth > 0 and brief.is_unbeaten(db, id, surviving, worth))
+}
+
+proof fn best_are_as_saved(
+  db: State,
+  id: Str,
+  causes: [Int],
+  columns: [Column],
+  surviving: [Int],
+  best: [Int],
+) {
+  require are_as_saved(columns, db, id, causes), every cause in surviving { causes.has(cause) }
+  require if db.conclusions.row(id) is none {
+    best == columns.filter(it => it.is_best(columns, surviving)).map(it => it.number)
+  } else {
+    best.is_empty()
+  }
+
+  claim every column in columns {
+    brief.is_worth(db, id, column.number, surviving, column.best_prospect(columns, surviving))
+  }
+
+  claim every column in columns {
+    best.has(column.number) == brief.is_recommended(db, id, column.number, surviving)
+  }
+
+  prove every column in columns {
+    brief.is_worth(db, id, column.number, surviving, column.best_prospect(columns, surviving))
+  } by {
+    worth_is_as_saved(db, id, causes, columns, surviving, column)
+  }
+
+  if db.conclusions.row(id) is none {
+    prove every column in columns {
+      best.has(column.number) == column.is_best(columns, surviving)
+    }
+
+    prove every column in columns {
+      column.is_best(columns, surviving) == brief.is_recommended(db, id, column.number, surviving)
+    } by {
+      worth = column.best_prospect(columns, surviving)
+      prove (every rival in columns { rival.best_prospect(columns, surviving) <= worth })
+          == brief.is_unbeaten(db, id, surviving, worth) by {
+        unbeaten_is_as_saved(db, id, columns, surviving, worth)
+      }
+
+      worth_decides(db, id, column.number, surviving, worth)
+    }
   }
 }
