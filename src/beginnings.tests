@@ -146,6 +146,9 @@ test "the chair sees what a beginning would lock, and the board sees it under wa
     review = gearbox_review()
     tab = review.open(0, "/inspections/3")
     tab.click("Begin")
+    tab.press("escape")
+    expect tab.count(css("dialog")) == 0 and review.inspection(3).stage is :pending
+    tab.click("Begin")
     expect tab.texts(css(".outcome span"))
       == ["Rules out C2 and C4", "Rules out C3", "Rules nothing out"]
     expect tab.has_text(css(".alert"), "The board has 2 votes still to cast.")

@@ -32,7 +32,7 @@ view OverviewScreen(id: Text) at "/investigations/{id}" in InvestigationLayout {
       <span>
         "You're the only one on this board, so your vote alone is two-thirds of it. "
         <a href="/investigations/{id}/board">"Seat the others"</a>
-        " before you enter a finding."
+        " before you begin an inspection or enter a finding."
       </span>
     </p>
   }
