@@ -71,7 +71,7 @@
 - Until an investigation's first inspection is listed, the chair or an admin changes its board at once. From then on that's a request, even if the inspection is removed or the investigation is concluded. Stepping down and handing over the chair never are.
 - A member who asks has thereby approved. A request is counted when it's made and at each approval, with the chair and anyone it would remove, and takes effect if it has enough. Seating several people at a time is one request.
 - An approval counts only while its member can sign in. If disabling an account leaves a request with enough, it waits until a member approves it, which one who already has can do again.
-- A waiting request changes nothing and holds up no finding, but a second one is refused. It lapses if someone steps down.
+- A waiting request changes nothing and holds up no beginning or finding, but a second one is refused. It lapses if someone steps down.
 - An approval or a withdrawal is refused if the request that was on screen is no longer waiting, even if the same change has been asked for again. An approval is also refused while the asker couldn't make the request, which goes on waiting.
 - The list of investigations tells each member who hasn't approved a waiting request that their approval is wanted, even while it would be refused. The request itself says why.
 - The record has each request and how it ended. For one that took effect, it names who approved and which members couldn't sign in.

@@ -1,6 +1,6 @@
 # Agreeing on the Cause
 
-A web app for the review board that has to find out why a gearbox failed. The board lists possible causes and inspections, and votes on what each cause predicts. The chair enters findings, which lock the votes. The app shows which causes survive, which predictions are still disputed, and which inspection would separate the most pairs of surviving causes. Once an inspection is listed, the board approves its own changes. NOTES.md has the rules, who may do what, and the open questions.
+A web app for the review board that has to find out why a gearbox failed. The board lists possible causes and inspections, and votes on what each cause predicts. The chair puts the inspections in order, begins them, which locks their votes, and enters their findings. The app shows which causes survive, which predictions are still disputed, and which inspection to begin next, to separate the most pairs of surviving causes. Once an inspection is listed, the board approves its own changes. NOTES.md has the rules, who may do what, and the open questions.
 
 ## Starting it
     ADMIN_EMAIL=you@example.com ADMIN_PASSWORD=… stet run --watch
@@ -14,32 +14,35 @@ Open http://127.0.0.1:8081, sign in as that admin, and open an investigation. Ot
 
 ## What it can't prevent
 - **An admin can get round the board's approval by disabling accounts.** Only the members who can sign in are counted, and if none can, an admin's request takes effect at once. The record then names the members who couldn't sign in, though not who disabled them.
-- **The app can't tell who heard an answer before it was entered.** Votes lock when the finding is entered, so until then anyone who has heard it can change a vote, as the chair always can. Each vote shows when it was cast, and each change is on the record.
+- **The app can't tell when the work really started.** Votes lock when the chair begins an inspection here, or else when its finding is entered. Until then, anyone who has heard the answer can change a vote, as the chair always can. Each vote shows when it was cast, and each change is on the record.
 
 ## What's proved
 **The board's answers follow from the saved rows,** whatever those are. src/brief.stet defines the terms, and the claim is on the query `matrix.get`, from which the screens are drawn.
 - It has every listed cause and inspection just once, with a cell for each pair.
-- A cell counts the votes of the board that the finding locked, or until there's a finding, of today's board. The ballots that are shown for it are those same votes.
+- A cell counts the votes of the board that its inspection locked, or until it's locked, of today's board. The ballots that are shown for it are those same votes.
 - A prediction is agreed exactly when two-thirds of that board back it, counting those who haven't voted. Otherwise it's disputed exactly when two votes differ.
 - An inspection's last entry stands, whether that's its finding or a correction. A cause is ruled out exactly when such an entry contradicts an agreed prediction.
 - A prediction is still disputed exactly when it's disputed, its cause survives and its inspection is still to be done. The overview's list has just those, once each, in order of the figure for what's at stake (site/src/stakes.stet). That figure is only tested.
-- An inspection's score is the number of pairs of surviving causes that are agreed to predict opposite findings. The recommended ones are exactly those still to be done that have the highest score, if that's above zero and the investigation isn't concluded.
+- An inspection is under way exactly when it has begun and has no finding. One that's still to be done waits for exactly those that it comes after, directly or through any others, that have no finding and aren't set aside.
+- An inspection separates the pairs of surviving causes that are agreed to predict opposite findings. A ready one's worth is the most pairs that are separated by it, or by any one that waits for it. The recommended ones are exactly the ready ones that have the highest worth, if that's above zero and the investigation isn't concluded.
 
-**Four harms can't happen.**
-- Once a finding is in, no change alters that inspection's board, or anyone's vote on it.
+**Five harms can't happen.**
+- Once an inspection has begun or its finding is in, no change alters its board, or anyone's vote on it. A beginning locks the very votes and board that it found.
+- No inspection is begun while one that it comes after, however indirectly, has no finding and isn't set aside.
 - Once an inspection has been listed, and while another member can sign in, nobody seats anyone or takes someone else off without a second person's approval.
 - A finding never rules out a cause if more than a third of the board that it locked voted that the cause would give that finding.
 - A positive or a negative finding rules out just one cause of each pair that its inspection was said to separate.
 
 **Every mutation keeps these rules,** including any that's added later (src/state.stet and src/rules.stet). They're also checked on every change.
-- A finding locks its inspection, with the board as it then is, and nothing else locks one. After that, no vote on the inspection is added, changed, explained or removed. No finding or lock is ever edited or removed, and a correction goes after what it corrects.
-- Only a board member votes, only in their own name, and only on a cause and an inspection that are listed. What has votes or a finding isn't reworded or removed, and a number is never used again.
-- Only the chair enters or corrects a finding, sets an inspection aside, concludes or reopens. An inspection that's set aside takes no vote, finding or rewording. A concluded investigation takes no cause, inspection, vote or finding.
+- A beginning locks its inspection, with the board as it then is. So does the finding of one that never began, and nothing else locks one. After that, no vote on the inspection is added, changed, explained or removed, and it isn't begun or set aside. No beginning, finding or lock is ever edited or removed, and a correction goes after what it corrects.
+- No change puts a circle in an order that had none, and a start is refused on one that has. Only an inspection that isn't locked or set aside is put after another. Both are listed, and neither is removed while they're linked.
+- Only a board member votes, only in their own name, and only on a cause and an inspection that are listed. What has votes or is locked isn't reworded or removed, and a number is never used again.
+- Only the chair begins an inspection, changes the order, enters or corrects a finding, sets an inspection aside, concludes or reopens. An inspection that's set aside takes no vote, beginning, finding or rewording. An investigation isn't concluded while an inspection is under way, and a concluded one takes no cause, inspection, vote, beginning, change of order or finding.
 - Only staff open an investigation. Someone is seated, or taken off by someone else, only by the chair or an admin or at their request. For someone who has voted, that has to be an admin.
 - Once an inspection has been listed, nobody is seated, or taken off by someone else, unless two-thirds of the members who can sign in approved that very change. If none can sign in, only an admin can make it.
 - Only a member approves a request, and only in their own name. A request isn't altered while it waits, and doesn't outlast a change of members. Only the chair or an admin makes or withdraws one.
-- Each change to a board, a cause, an inspection, a finding or a conclusion adds an entry to the record, and so does making or ending a request. So does a vote that's changed or taken back, and the entry quotes the whole of its reason, unless that's blank. No entry is edited or removed.
-- An entry, a finding and a conclusion each name the person who made the change, and its time. A vote has the time that it was cast or last changed.
+- Each change to a board, a cause, an inspection, the order, a finding or a conclusion adds an entry to the record, and so does a beginning, and making or ending a request. So does a vote that's changed or taken back. A reason that's reworded, cleared or lost with its vote is quoted whole in a new entry, unless it was blank. No entry is edited or removed.
+- An entry, a beginning, a finding and a conclusion each name the person who made the change, and its time. A vote has the time that it was cast or last changed.
 
 **Only an admin disables or enables an account.** Just one call does either (src/main.stet), and it succeeds for nobody else.
 
@@ -49,10 +52,11 @@ Open http://127.0.0.1:8081, sign in as that admin, and open an investigation. Ot
 
 ### Where the proofs stop
 - They end at the values that a query returns, or for the disputes, at the list that the page makes of those. Sending and drawing them are only tested.
-- They take the board to be whoever is seated when a finding is entered. A member can still step down just beforehand, and so change what's ruled out.
+- They take the board to be whoever is seated when an inspection is locked. A member can still step down just beforehand, and so change what's ruled out.
+- They say which beginnings and links never happen. That the others succeed, and save what was asked for, is only tested.
 - They say that a change to the board has enough approvals, and not that one with enough takes effect. The tests for whether a request is still waiting, and whether its asker could still make it, are proved. That an approval goes by both is only tested.
 - They trust Stet's store and its sign-in, and say nothing of a call that panics.
-- The rules are about this build's changes. Rows that another release saved are checked at a start, which is refused unless findings and locks go together, votes are on what's listed, numbers are within their counters, and each investigation owns its private rows. That can't tell whether such a release changed a locked vote.
+- The rules are about this build's changes. Rows that another release saved are checked at a start, which is refused unless locks go together with beginnings and findings, votes and links are on what's listed, no order has a circle, numbers are within their counters, and each investigation owns its private rows. That can't tell whether such a release changed a locked vote.
 - That the chair is on the board is checked whenever an investigation is built, changed or read from disk.
 
 ## What's only tested
@@ -60,14 +64,17 @@ src/agreement.tests compares the server with a plain model of NOTES.md, after ge
 - That each allowed action succeeds, and that the rest are refused.
 - The titles and names beside the proved answers, what each person is offered, the votes that they owe, and the figures in the list of investigations.
 - When a request takes effect, as accounts are disabled and enabled, and what each person is told about it.
-- What the record's entries say, apart from a quoted reason.
-- On the overview, what's at stake in each dispute, and the pairs that no inspection separates.
-- What the chair is told before entering a finding: the votes still to cast, and what each finding would rule out.
+- What the record's entries say, apart from a quoted reason. That includes what a finding that came out of order was waiting for.
+- The links that are sent for each inspection, and who began it.
+- On the overview, what's at stake in each dispute, what a recommendation clears the way for, which inspections separate the most pairs, and the pairs that no inspection separates.
+- What the chair is told before entering a finding: the votes still to cast, what each finding would rule out, and what the inspection is waiting for.
+- That while an inspection still to be done separates a pair, an open investigation has one that's recommended or under way.
 
 Other tests cover:
 - That an outsider learns nothing from a refusal or from any other route (src/access.tests). A query that's added later could show titles, causes or inspections with no check, and only that test would notice.
 - Accounts, invitations and their withdrawal, the limit of 50 of a kind, and which titles count as the same.
-- That a start is refused on rows that break each of its five checks (src/state.tests).
+- What the chair is told before beginning an inspection, and that the beginning is refused if that has changed. Also which inspections are named when a circle is refused.
+- That a start is refused on rows that break each of its eight checks (src/state.tests).
 - Races, lost replies, restarts and crashes. Each race is tried in only 7 to 20 orders.
 - That each dialog asks before it loses typing, and the rest of the page.
 
@@ -76,11 +83,11 @@ Admins can read every investigation, and can demote or disable each other. Votes
 Nothing limits the number of investigations, the size of a board, a finding's corrections or the length of a record, and each is sent whole. The list of investigations works out the matrix of each one that it shows, and does so again after every save while it's open. For an admin with 100 of them, each with 12 causes, inspections and members, that takes under a tenth of a second. The overview and the Board screen ask for the waiting request every 2 seconds, since it depends on the accounts too.
 
 ## Where things are
-- src/ is the server. Start at rows.stet and state.stet for the data, access.stet for who may do what, board_changes.stet for the board's approval, and reasoning.stet for what follows from the votes. matrix.stet joins those up for the page. brief.stet and src/proofs/ are only for the prover, which keeps its longer searches in proofs/.
+- src/ is the server. Start at rows.stet and state.stet for the data, access.stet for who may do what, board_changes.stet for the board's approval, links.stet for following the order, and reasoning.stet for what follows from the votes. matrix.stet joins those up for the page. brief.stet and src/proofs/ are only for the prover, which keeps its longer searches in proofs/.
 - site/ is the page, which starts in site/src/app.stet. share/ has what both sides use.
-- The .tests files are the tests. review.tests and gearbox.tests set up their boards, model.tests is the plain model, and walks.tests picks its steps.
+- The .tests files are the tests. review.tests and gearbox.tests set up their boards, model.tests is the plain model, and walks.tests picks its steps. test/largest.py runs 50 causes and 50 inspections, with all 1,225 links, through the built server.
 
-The page uses Stet's look, data table, dialogs, menus, toasts, combobox, avatars and icons. It leaves out widgets/tabs, since an investigation's sections are links with addresses of their own, and widgets/relative_time, since a board needs the exact time of a vote or a finding.
+The page uses Stet's look, data table, dialogs, menus, toasts, combobox, avatars and icons. It leaves out widgets/tabs, since an investigation's sections are links with addresses of their own, and widgets/relative_time, since a board needs the exact time of a vote or a finding. The inspection to put another after is picked with a plain select, since there are at most 49.
 
 ## Putting it online
 Stet's pages are experimental, and `stet doc KNOWN.pages` lists their known bugs.
