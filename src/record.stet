@@ -9,9 +9,6 @@ import ./rows { Entry, Topic }
 import ./state { State }
 
 pub fn add(edit db: State, edit tx: Tx, investigation_id: Str, topic: Topic, text: Str) {
-  // The rules' proofs need this, since taking an id edits `tx`.
-  claim tx.user_id == old tx.user_id and tx.now == old tx.now
-
   entry = Entry { at: tx.now, author: tx.user_id, topic, text }
   db.record.insert((investigation_id, tx.new_id()), Private(investigation_id, entry))
 }

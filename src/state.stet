@@ -158,6 +158,7 @@ pub State is saved_state.Stored {
 
   // This runs after every change, and nothing is saved if a rule is broken. Each `proved require`
   // has the prover show that no mutation can break its rule, including any that's added later.
+  // A rule's proof carries the facts of those above it, so add a new one last if you can.
   fn rules(before: State, after: State, edit tx: saved_state.Tx) {
     // A new table won't compile until it's listed here, as a reminder to give it rules.
     State {
@@ -191,6 +192,12 @@ pub State is saved_state.Stored {
     record_is_kept =
       tx.keeps_rule("the record is never edited", rules.record_only_grows(before, after))
     proved require record_is_kept
+
+    entries_signed = tx.keeps_rule(
+      "an entry names who made the change, and when",
+      rules.entries_are_signed(before, after, tx),
+    )
+    proved require entries_signed
 
     is_recorded =
       tx.keeps_rule("each change is on the record", rules.changes_are_recorded(before, after))
@@ -290,24 +297,6 @@ pub State is saved_state.Stored {
     )
     proved require findings_kept
 
-    beginnings_lock = tx.keeps_rule(
-      "beginning an inspection locks it, and one that's locked isn't begun",
-      rules.beginnings_lock(before, after),
-    )
-    proved require beginnings_lock
-
-    begun_by_chair = tx.keeps_rule(
-      "only the chair begins an inspection, which names them and the time",
-      rules.only_the_chair_begins(before, after, tx),
-    )
-    proved require begun_by_chair
-
-    begun_in_order = tx.keeps_rule(
-      "an inspection that's waiting isn't begun",
-      rules.nothing_that_waits_is_begun(before, after),
-    )
-    proved require begun_in_order
-
     locks_have_grounds = tx.keeps_rule(
       "only a listed inspection is locked, and only by its beginning or its finding",
       rules.locks_have_grounds(before, after),
@@ -319,6 +308,18 @@ pub State is saved_state.Stored {
       rules.corrections_go_last(before, after),
     )
     proved require corrections_go_last
+
+    beginnings_lock = tx.keeps_rule(
+      "beginning an inspection locks it, and one that's locked isn't begun",
+      rules.beginnings_lock(before, after),
+    )
+    proved require beginnings_lock
+
+    begun_by_chair = tx.keeps_rule(
+      "only the chair begins an inspection, which names them and the time",
+      rules.only_the_chair_begins(before, after, tx),
+    )
+    proved require begun_by_chair
 
     found_by_chair = tx.keeps_rule(
       "only the chair enters a finding",
@@ -338,33 +339,11 @@ pub State is saved_state.Stored {
     )
     proved require set_aside_stays
 
-    ordered_by_chair = tx.keeps_rule(
-      "only the chair changes the order, and only what's still to be done is put after another",
-      rules.only_the_chair_orders(before, after, tx),
-    )
-    proved require ordered_by_chair
-
-    links_are_listed = tx.keeps_rule(
-      "a link is between inspections that are listed, and those aren't removed",
-      rules.links_are_between_what_is_listed(before, after),
-    )
-    proved require links_are_listed
-
-    has_no_circle =
-      tx.keeps_rule("the order never has a circle", rules.no_circle_is_made(before, after))
-    proved require has_no_circle
-
     concluded_by_chair = tx.keeps_rule(
       "only the chair concludes or reopens",
       rules.only_the_chair_concludes(before, after, tx),
     )
     proved require concluded_by_chair
-
-    work_is_finished = tx.keeps_rule(
-      "nothing is concluded while an inspection is under way",
-      rules.conclusions_wait_for_findings(before, after),
-    )
-    proved require work_is_finished
 
     concluded_stays = tx.keeps_rule(
       "a concluded investigation takes no listing, vote, link, beginning or finding",
@@ -390,12 +369,6 @@ pub State is saved_state.Stored {
     )
     proved require recorded_by_insiders
 
-    entries_signed = tx.keeps_rule(
-      "an entry names who made the change, and when",
-      rules.entries_are_signed(before, after, tx),
-    )
-    proved require entries_signed
-
     findings_signed = tx.keeps_rule(
       "a finding or a conclusion names who entered it, and when",
       rules.findings_and_conclusions_are_signed(before, after, tx),
@@ -407,6 +380,34 @@ pub State is saved_state.Stored {
       rules.votes_are_dated(before, after, tx),
     )
     proved require votes_dated
+
+    begun_in_order = tx.keeps_rule(
+      "an inspection that's waiting isn't begun",
+      rules.nothing_that_waits_is_begun(before, after),
+    )
+    proved require begun_in_order
+
+    work_is_finished = tx.keeps_rule(
+      "nothing is concluded while an inspection is under way",
+      rules.conclusions_wait_for_findings(before, after),
+    )
+    proved require work_is_finished
+
+    ordered_by_chair = tx.keeps_rule(
+      "only the chair changes the order, and only what's still to be done is put after another",
+      rules.only_the_chair_orders(before, after, tx),
+    )
+    proved require ordered_by_chair
+
+    links_are_listed = tx.keeps_rule(
+      "a link is between inspections that are listed, and those aren't removed",
+      rules.links_are_between_what_is_listed(before, after),
+    )
+    proved require links_are_listed
+
+    has_no_circle =
+      tx.keeps_rule("the order never has a circle", rules.no_circle_is_made(before, after))
+    proved require has_no_circle
 
     // The harms that those rules are there to prevent.
     if not tx.skips_proof {

@@ -46,6 +46,10 @@ export mutation cast(
     brief.is_quoted(old db, db, id, brief.reason_of(old db, id, row, column, tx.user_id))
   }
 
+  claim if succeeds and brief.vote_of(old db, id, row, column, tx.user_id) == prediction {
+    identical(db.votes, old db.votes)
+  }
+
   (cause, inspection) = (seen.value.cause.number, seen.value.inspection.number)
   viewer = access.permit_voting(db, tx, id, inspection)
   seen.check_unchanged(question(db, viewer, cause, inspection))
