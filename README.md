@@ -27,7 +27,7 @@ Open http://127.0.0.1:8081, sign in as that admin, and open an investigation. Ot
 - An inspection separates the pairs of surviving causes that are agreed to predict opposite findings. A ready one's worth is the most pairs that are separated by it, or by any one that waits for it. The recommended ones are exactly the ready ones that have the highest worth, if that's above zero and the investigation isn't concluded.
 
 **Five harms can't happen.**
-- Once an inspection has begun or its finding is in, no change alters its board, or anyone's vote on it. A beginning locks the very votes and board that it found.
+- Once an inspection has begun or its finding is in, no change alters its board, or anyone's vote on it. A beginning locks the votes and the board just as they were.
 - No inspection is begun while one that it comes after, however indirectly, has no finding and isn't set aside.
 - Once an inspection has been listed, and while another member can sign in, nobody seats anyone or takes someone else off without a second person's approval.
 - A finding never rules out a cause if more than a third of the board that it locked voted that the cause would give that finding.
