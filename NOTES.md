@@ -1,7 +1,7 @@
 # Notes
 
 ## Open questions
-- **May a link be taken away once its later inspection is no longer still to be done?** It may, since others can still wait through it, and it would otherwise keep the earlier one from ever being removed. It can't then be put back, unless that inspection was only set aside.
+- **Should "Neither on the rest" for a cause also fill its blanks on an inspection that's locked or set aside?** The ticket says "every inspection where they have no vote", but rules 3 and 18 forbid those votes. So it fills only the inspections that are still to be done, and a row can keep blanks. One on an inspection that's set aside is offered once the chair brings that back.
 
 ## Rules that must always hold
 ### Causes and findings
@@ -46,6 +46,10 @@
 25. The order never has a circle.
 26. Only an inspection that's still to be done is put after another. Both are listed, and neither is removed while the link is there.
 
+### Neither on the rest
+27. The press never changes a vote that's already cast, or that vote's reason or time.
+28. It casts all of the votes that it offered, or none, and never any other.
+
 ## Other rules
 - A prediction is *agreed* when two-thirds back it, *disputed* when it isn't agreed and its votes differ, and otherwise *awaiting votes*.
 - An inspection is *under way* from when it's begun until its finding is entered. If the work is called off, the chair enters inconclusive. It's *still to be done* if it isn't begun, isn't set aside, and has no finding.
@@ -55,6 +59,7 @@
 - A finding can be entered for an inspection that was never begun, even one that's waiting. The chair is first told what it's waiting for, and the record names those.
 - A link that would make a circle is refused, naming every inspection that would be in one. Making a link that's already there, or taking away one that isn't, does nothing.
 - An inspection that has a link can still be reworded.
+- A link may be taken away even once its later inspection is no longer still to be done. It can't then be put back, unless that inspection was only set aside.
 - There's no smallest board, so a chair who sits alone is two-thirds of it.
 - An inspection separates a pair only if one cause is agreed to predict a positive finding and the other a negative one. "Neither" separates no pair.
 - The chair may remove any cause that has no votes.
@@ -78,6 +83,9 @@
 - A member is asked for their vote, and a dispute is listed, only for a surviving cause and an inspection that's still to be done. So a cause that a correction brings back may have no votes on the findings that came in between. A conclusion leaves the disputes listed.
 - Disputes are listed by how many more pairs their inspection would separate if the board settled on a side that has a vote, with the most first.
 - A vote may have a reason, which goes when the vote is changed. One that arrives after that is refused. A first reason isn't put on the record.
+- "Neither on the rest" votes neither on each prediction that the member is asked to vote on, for one inspection on its screen, or for one cause on the Predictions screen. It says how many votes that is, and isn't offered if it's none.
+- Those are ordinary first votes. Each has the time of the press and no reason, and adds nothing to the record.
+- If the predictions that the press would fill, or their titles or details, aren't the ones that were on the member's screen, it casts nothing and says so. They can press again. Other people's votes don't stop it.
 - A dialog asks before it throws away what's been typed in it, unless its Cancel is pressed.
 - Causes are numbered C1, C2 and so on, and inspections I1, I2.
 - Whoever may seat people on a board sees every account's name and email address, to tell namesakes apart. Whoever sees a waiting request sees the addresses of those it concerns.
