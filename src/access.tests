@@ -11,6 +11,7 @@ import ./review { Review, convene }
 import ./roles { Role }
 import ./rows { Wording }
 import ./investigations
+import ./blanks
 import ./board
 import ./board_changes
 import ./listings
@@ -57,6 +58,7 @@ test "someone who isn't on a board can't tell how it voted or what was found" wi
     outsiders = [copy review.members[1], invited("cy", :staff).0, anonymous()]
     concluding =
       Server.conclusions.conclude(review.id, Seen.of([review.item(:cause, 1)]), "A guess")
+    pressing = Server.blanks.vote_neither(review.id, review.blanks(:inspection, 1, [1]))
     _ = worlds.secretly(owner: review.chair(), outsiders: outsiders, () => {
       review.vote(1, 1, "-")
       review.chair().post_call(
@@ -64,7 +66,10 @@ test "someone who isn't on a board can't tell how it voted or what was found" wi
       )
     })
 
-    for outsider in outsiders { expect outsider.send(concluding) fails _ }
+    for outsider in outsiders {
+      expect outsider.send(concluding) fails _
+      expect outsider.send(pressing) fails _
+    }
   })
 }
 
@@ -136,6 +141,7 @@ fn investigate(review: Review, name: Str) {
     chair.send(Server.set_aside.add(id, review.seen(:inspection, number), "No rig for {name}"))
   }
 
+  review.vote_neither(0, review.blanks(:cause, 2, [3]))
   chair.send(Server.set_aside.bring_back(id, 1))
 
   survivors = Seen.of(review.matrix().causes.map(it => it.listed.item))

@@ -1,10 +1,11 @@
 // What the scenes share: an investigation with a board, and short ways to act on it.
-import calls { Seen }
+import calls { Edit, Seen }
 import test_tabs { BrowserTab }
 import server/scenarios { TestClient }
 import ../share/terms { Kind, Outcome }
 import ./account { signed_in }
 import ./beginnings { Preview }
+import ./blanks { Blanks }
 import ./listings { Item }
 import ./matrix { Inspection, Matrix }
 import ./people { invited }
@@ -79,6 +80,11 @@ pub fn Review.list(self, kind: Kind, titles: [Str]) {
   }
 }
 
+pub fn Review.reword(self, kind: Kind, number: Int, wording: Wording) {
+  change = Edit.of(@item(kind, number).wording, wording)
+  _ = @chair().send(Server.listings.reword(@id, kind, number, change))
+}
+
 // A cause or an inspection as it is now.
 pub fn Review.item(self, kind: Kind, number: Int) -> Item {
   shown = @matrix()
@@ -105,6 +111,16 @@ pub fn Review.vote(self, cause: Int, inspection: Int, seats: Str) {
       @members[member].send(Server.votes.cast(@id, question, vote))
     }
   }
+}
+
+// An offer of a vote on a cause for each of those inspections, or the other way round.
+pub fn Review.blanks(self, kind: Kind, number: Int, others: [Int]) -> Seen<Blanks> {
+  other_kind: Kind = if kind is :cause { :inspection } else { :cause }
+  Seen.of(Blanks { subject: @item(kind, number), others: others.map(it => @item(other_kind, it)) })
+}
+
+pub fn Review.vote_neither(self, member: Int, offer: Seen<Blanks>) {
+  @members[member].send(Server.blanks.vote_neither(@id, offer))
 }
 
 pub fn Review.inspection(self, number: Int) -> Inspection {

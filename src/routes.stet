@@ -4,6 +4,7 @@ import server/http
 import ./account
 import ./account_mail
 import ./beginnings
+import ./blanks
 import ./board
 import ./board_changes
 import ./conclusions
@@ -30,6 +31,7 @@ pub fn config() -> http.Config {
 pub fn add(edit router: backend.Router) {
   account.add_routes(edit router)
   beginnings.add_routes(edit router)
+  blanks.add_routes(edit router)
   board.add_routes(edit router)
   board_changes.add_routes(edit router)
   conclusions.add_routes(edit router)
