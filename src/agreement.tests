@@ -6,6 +6,7 @@ import server/scenarios { kill, start }
 import ../share/terms { Kind, Outcome, Prediction }
 import ./account { signed_in }
 import ./beginnings { Preview }
+import ./blanks { Blanks }
 import ./board
 import ./board_changes { Concerned, Waiting }
 import ./conclusions
@@ -107,6 +108,15 @@ fn Pair.status_of(self, who: Int, action: Action) -> Int {
       }
 
       client.post_call(Server.votes.cast(id, Seen.of(question), prediction))
+    }
+    :neither_on_rest(kind, number) => {
+      others = @model.rest(who, kind, number).map(((cause, inspection)) => match kind {
+        :cause => @item(:inspection, inspection)
+        :inspection => @item(:cause, cause)
+      })
+
+      offer = Blanks { subject: @item(kind, number), others }
+      client.post_call(Server.blanks.vote_neither(id, Seen.of(offer)))
     }
     :explain(cause, inspection, reason) => {
       change = Edit.of(@reason(cause, inspection, who), words(reason))

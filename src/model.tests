@@ -17,6 +17,7 @@ pub type Action =
   | reword(kind: Kind, number: Number, title: Name)
   | remove(kind: Kind, number: Number)
   | vote(cause: Number, inspection: Number, prediction: Prediction?)
+  | neither_on_rest(kind: Kind, number: Number)
   | explain(cause: Number, inspection: Number, reason: Name?)
   | begin(inspection: Number)
   | link(later: Number, earlier: Number)
@@ -152,6 +153,9 @@ pub fn Model.allows(self, who: Int, action: Action) -> Bool {
       @may_change(who, kind, number) and not @is_taken(kind, title, except: number)
     :remove(kind, number) => @may_remove(who, kind, number)
     :vote(cause, inspection, _) => @may_vote(who, inspection) and @numbers(:cause).has(cause)
+    // A press that offers no votes does nothing.
+    :neither_on_rest(:cause, cause) => @board.has(who) and not @is_concluded and @numbers(:cause).has(cause)
+    :neither_on_rest(:inspection, inspection) => @may_vote(who, inspection)
     :explain(cause, inspection, _) =>
       @may_vote(who, inspection) and @vote(cause, inspection, who) is not none
     :begin(inspection) => leads and @ready().has(inspection)
@@ -208,6 +212,13 @@ fn Model.change(edit self, who: Int, action: Action) -> Text? {
       "Removed {kind.letter}{number}, “{removed.title.name}”."
     }
     :vote(cause, inspection, prediction) => @cast(cause, inspection, who, prediction)
+    :neither_on_rest(kind, number) => {
+      for (cause, inspection) in @rest(who, kind, number) {
+        @votes.push(Cast { cause, inspection, voter: who, prediction: :neither })
+      }
+
+      none
+    }
     :explain(cause, inspection, reason) => {
       at = try @votes.find(try @vote(cause, inspection, who))
       was = try replace(edit @votes[at].reason, reason)
@@ -456,6 +467,11 @@ pub fn Model.owed(self, who: Int) -> List<(Int, Int)> {
   @open_questions().filter(
     ((cause, inspection)) => @may_vote(who, inspection) and @vote(cause, inspection, who) is none
   )
+}
+
+// What "Neither on the rest" offers someone, for one cause or one inspection.
+pub fn Model.rest(self, who: Int, kind: Kind, number: Int) -> List<(Int, Int)> {
+  @owed(who).filter(((cause, inspection)) => (kind, number) == (:cause, cause) or (kind, number) == (:inspection, inspection))
 }
 
 // The most pairs that the inspection would gain if the whole board took a side that has a vote.

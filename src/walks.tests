@@ -67,7 +67,7 @@ fn Dice.number(edit self, model: Model, kind: Kind) -> Number {
 
 fn Dice.step(edit self, model: Model) -> Step {
   if model.is_concluded and @one_in(4) { return :lead(:reopen) }
-  if @one_in(if model.request is none { 50 } else { 20 }) {
+  if @one_in(if model.request is none { 50 } else { 12 }) {
     leaver = Person(@pick(model.board))
     return :act(leaver, :unseat(leaver))
   }
@@ -85,7 +85,7 @@ fn Dice.step(edit self, model: Model) -> Step {
       return :act(admin, :set_disabled(Person(request.asker), true))
     }
 
-    if @one_in(10) { return :lead(:withdraw) }
+    if @one_in(6) { return :lead(:withdraw) }
     member = Person(@pick(model.board))
     return if @one_in(8) { :lead(:hand_over(member)) } else { :act(member, :approve) }
   }
@@ -110,6 +110,12 @@ fn Dice.step(edit self, model: Model) -> Step {
     return :act(Person(cast.voter), :explain(Number(cast.cause), Number(cast.inspection), :one))
   }
 
+  // A press has more to leave out once a cause is ruled out.
+  if @one_in(if model.surviving() == model.numbers(:cause) { 16 } else { 4 }) {
+    kind = @pick(Kind.all)
+    return :act(Person(@pick(model.board)), :neither_on_rest(kind, @number(model, kind)))
+  }
+
   if @one_in(2) { return @bloc(model) }
   action = @action(model)
   if @one_in(2) { :lead(action) } else { :act(@pick(everyone), action) }
@@ -121,7 +127,7 @@ fn Dice.reordering(edit self, model: Model) -> Action {
   }
 
   (later, earlier) = @pick(model.links)
-  if @one_in(3) and not model.waits_for(earlier).is_empty() { return :set_aside(Number(earlier)) }
+  if @one_in(2) and not model.waits_for(earlier).is_empty() { return :set_aside(Number(earlier)) }
   if @one_in(2) { :unlink(Number(later), Number(earlier)) } else { :begin(Number(earlier)) }
 }
 
@@ -145,6 +151,7 @@ fn Dice.action(edit self, model: Model) -> Action {
     :remove(kind, Number.of(model.numbers(kind).last() else 1) else 1),
     :vote(cause, inspection, @pick(Prediction.all)),
     :vote(cause, inspection, none),
+    :neither_on_rest(kind, @number(model, kind)),
     :explain(cause, inspection, @pick(Name.all)),
     :begin(inspection),
     :begin(inspection),
@@ -223,6 +230,26 @@ fn hard_cases(model: Model) -> List<Text> {
   cases.filter(it => it.1).map(it => it.0)
 }
 
+// Those of the harder presses that this step is, if it casts any votes.
+fn hard_presses(model: Model, step: Step) -> List<Text> {
+  :act(who, :neither_on_rest(kind, number)) = step else return []
+  if model.rest(who, kind, number).is_empty() { return [] }
+  others = model.numbers(if kind is :cause { :inspection } else { :cause })
+  blanks = others.filter(other => match kind {
+    :cause => model.vote(number, other, who) is none
+    :inspection => model.vote(other, number, who) is none
+  })
+
+  cases: List<(Text, Bool)> = [
+    ("a press for one {kind.name} passes over a vote", blanks.size < others.size),
+    (
+      "a press for one {kind.name} leaves a blank",
+      model.rest(who, kind, number).size < blanks.size,
+    ),
+  ]
+  cases.filter(it => it.1).map(it => it.0)
+}
+
 // Otherwise a slip in the odds above could leave the comparison with little to compare.
 test "several of the walks reach each of the harder cases" {
   var walks_reaching = Map<Text, Int>()
@@ -233,6 +260,7 @@ test "several of the walks reach each of the harder cases" {
     }
 
     for step in walk(model, seed) {
+      for case in hard_presses(model, step) { reached.add(case) }
       follow(edit model, step)
       for case in hard_cases(model) { reached.add(case) }
     }
@@ -240,5 +268,5 @@ test "several of the walks reach each of the harder cases" {
     for case in reached { walks_reaching.get_or_insert(case, 0) += 1 }
   }
 
-  expect walks_reaching.size == 23 and walks_reaching.filter((_, walks) => walks < 5) == Map()
+  expect walks_reaching.size == 27 and walks_reaching.filter((_, walks) => walks < 5) == Map()
 }
