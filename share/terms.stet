@@ -31,3 +31,6 @@ pub table Outcome | label: Str {
 
 // Where the board stands on what one cause predicts for one inspection.
 pub type Standing = agreed(Prediction) | disputed | awaiting_votes
+
+// Why "Neither on the rest" was refused.
+pub const blanks_changed = "Nothing was cast, since the predictions that you had left, or their wording, have changed. Look them over, and press again."

@@ -2,7 +2,7 @@
 import calls { Seen }
 import server/backend { Tx }
 import server/private_rows { Private }
-import ../share/terms { Kind }
+import ../share/terms { Kind, blanks_changed }
 import ./access
 import ./access { Viewer }
 import ./listings { Item }
@@ -32,9 +32,6 @@ fn blanks_of(db: State, viewer: Viewer, kind: Kind, number: Int) -> Blanks {
   Blanks { subject, others }
 }
 
-const changed =
-  "Nothing was cast, since the predictions that you had left, or their wording, have changed."
-
 export mutation vote_neither(edit db: State, edit tx: Tx, id: Text, seen: Seen<Blanks>) {
   Item { kind, number, .. } = seen.value.subject
   viewer = match kind {
@@ -42,7 +39,7 @@ export mutation vote_neither(edit db: State, edit tx: Tx, id: Text, seen: Seen<B
     :inspection => access.permit_voting(db, tx, id, number)
   }
 
-  seen.check_unchanged(blanks_of(db, viewer, kind, number), message: changed)
+  seen.check_unchanged(blanks_of(db, viewer, kind, number), message: blanks_changed)
   for other in seen.value.others {
     (cause, inspection) = if kind is :cause {
       (number, other.number)

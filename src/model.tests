@@ -154,7 +154,8 @@ pub fn Model.allows(self, who: Int, action: Action) -> Bool {
     :remove(kind, number) => @may_remove(who, kind, number)
     :vote(cause, inspection, _) => @may_vote(who, inspection) and @numbers(:cause).has(cause)
     // A press that offers no votes does nothing.
-    :neither_on_rest(:cause, cause) => @board.has(who) and not @is_concluded and @numbers(:cause).has(cause)
+    :neither_on_rest(:cause, cause) =>
+      @board.has(who) and not @is_concluded and @numbers(:cause).has(cause)
     :neither_on_rest(:inspection, inspection) => @may_vote(who, inspection)
     :explain(cause, inspection, _) =>
       @may_vote(who, inspection) and @vote(cause, inspection, who) is not none
@@ -471,7 +472,10 @@ pub fn Model.owed(self, who: Int) -> List<(Int, Int)> {
 
 // What "Neither on the rest" offers someone, for one cause or one inspection.
 pub fn Model.rest(self, who: Int, kind: Kind, number: Int) -> List<(Int, Int)> {
-  @owed(who).filter(((cause, inspection)) => (kind, number) == (:cause, cause) or (kind, number) == (:inspection, inspection))
+  @owed(who).filter(
+    ((cause, inspection)) => (kind, number) == (:cause, cause)
+      or (kind, number) == (:inspection, inspection)
+  )
 }
 
 // The most pairs that the inspection would gain if the whole board took a side that has a vote.

@@ -10,6 +10,7 @@ import ./investigation_layout { InvestigationLayout }
 import ./listing_controls { ChangeMenu, Tag }
 import ./lookup
 import ./lookup { Spot }
+import ./neither_button { NeitherButton }
 import ./order_section { OrderSection }
 import ./poll_sheet { PollSheet }
 import ./set_aside_form { SetAside }
@@ -104,6 +105,7 @@ view Predictions(id: Str, matrix: Matrix, inspection: Inspection) {
       if lookup.is_locked(inspection) {
         <span class="row muted"><Icon name={icons.lock}/>"Votes are locked"</span>
       }
+      <NeitherButton id={id} blanks={lookup.blanks_in_column(matrix, inspection)}/>
     </header>
     if matrix.causes.is_empty() { <p class="empty">"No causes have been listed yet."</p> }
     <ul class="predictions">

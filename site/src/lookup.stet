@@ -1,4 +1,5 @@
 // Finding things in the matrix that the server sent.
+import ../../src/blanks { Blanks }
 import ../../src/matrix { Cause, Cell, Inspection, Matrix }
 
 pub fn cause(matrix: Matrix, number: Int) -> Cause? {
@@ -35,6 +36,20 @@ pub fn spot(of: Cell) -> Spot { Spot { cause: of.cause, inspection: of.inspectio
 
 pub fn owed(matrix: Matrix) -> List<Spot> {
   cells(matrix).filter(it => it.needs_my_vote).map(it => spot(it))
+}
+
+pub fn blanks_in_row(matrix: Matrix, row: Cause) -> Blanks {
+  others = matrix.inspections.filter(column => is_owed(row, column))
+  Blanks { subject: row.listed.item, others: others.map(it => it.listed.item) }
+}
+
+pub fn blanks_in_column(matrix: Matrix, column: Inspection) -> Blanks {
+  others = matrix.causes.filter(row => is_owed(row, column))
+  Blanks { subject: column.listed.item, others: others.map(it => it.listed.item) }
+}
+
+fn is_owed(row: Cause, column: Inspection) -> Bool {
+  cell(column, row.number)?.needs_my_vote == true
 }
 
 // The next cell that needs this member's vote, going round to the start if need be.

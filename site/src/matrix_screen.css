@@ -13,6 +13,18 @@ th:first-child { width: clamp(8.5rem, 20vw, 16rem); vertical-align: bottom }
 .inspection a { color: inherit; font-weight: 500 }
 
 .cause { padding: 0.625rem 0.75rem 0.625rem 0; white-space: normal }
+.cause:has(:global(button)) { padding-block: 0.375rem 0.125rem }
+
+/* It reaches into the cell's padding, so that it takes one line on a phone. */
+.cause :global(button) {
+  display: block;
+  max-width: none;
+  min-height: 1.5rem;
+  margin-inline-end: -0.625rem;
+  font-size: 0.75rem;
+  text-align: start;
+  white-space: normal;
+}
 
 .cell {
   display: grid;

@@ -7,6 +7,7 @@ import ./investigation_layout { InvestigationLayout }
 import ./listing_controls { Tag }
 import ./lookup
 import ./lookup { Spot }
+import ./neither_button { NeitherButton }
 import ./poll_sheet { PollSheet }
 import ./tallies { StageBadge, StandingBadge, TallyBar }
 
@@ -61,6 +62,10 @@ view Grid(id: Str, matrix: Matrix, on.open: Spot) {
     matrix.causes.map(cause => Row { number: cause.number, title: cause.listed.item.wording.title })
   live table = data_table.table(@rows, row => "{row.number}", @columns, is_paged: false)
 
+  // A new inspection changes every row. Once a press has been stopped and the member told, the
+  // other rows' buttons start over, or each would stop them again.
+  var stopped_rows = List<Int>()
+
   <data_table.Table table={@table} label="Predictions" cards={false} class="matrix pin-first">
     view header(_, column) {
       <th scope="col">
@@ -82,8 +87,17 @@ view Grid(id: Str, matrix: Matrix, on.open: Spot) {
           />
         }
       } else {
-        <div class="subject cause" class.ruled-out={not cause.survives}>
-          <Tag item={cause.listed.item}/><span>{cause.listed.item.wording.title}</span>
+        <div class="cause">
+          <div class="subject" class.ruled-out={not cause.survives}>
+            <Tag item={cause.listed.item}/><span>{cause.listed.item.wording.title}</span>
+          </div>
+          <NeitherButton
+            key={@stopped_rows.count(it => it != cause.number)}
+            id={id}
+            blanks={lookup.blanks_in_row(matrix, cause)}
+            on.stale={@stopped_rows.push(cause.number)}
+            class="link"
+          />
         </div>
       }
     }

@@ -1,0 +1,3 @@
+.count { white-space: nowrap }
+
+@media print { button { display: none } }
