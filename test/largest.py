@@ -1,6 +1,6 @@
 #!/usr/bin/env python3
 # Runs the largest investigation through the built server: 50 causes, 50 inspections, every vote,
-# and a link between every two inspections.
+# and a link between every two inspections. Then it fills another by "Neither on the rest".
 import http.client, json, os, subprocess, time, uuid
 
 MOST = 50
@@ -79,6 +79,29 @@ def order_and_begin(server, id):
     assert server.call("investigations/list")[0]["next_inspections"] == []
 
 
+# A press sends back the wording of 51 listings. JSON takes six bytes for a control character, which
+# is the most that a browser sends for any.
+def wordy(kind, number):
+    wording = {"title": str(number).ljust(120, "\x01"), "detail": "\x01" * 4000}
+    return item(kind, number) | {"wording": wording}
+
+
+def fill_with_neither(server):
+    id = server.call("investigations/open", wording={"title": "Tail rotor"})
+    causes, inspections = ([wordy(kind, n) for n in range(1, MOST + 1)] for kind in ["cause", "inspection"])
+    for listed in causes + inspections:
+        server.call("listings/add", id=id, kind=listed["kind"], wording=listed["wording"])
+
+    server.call("blanks/vote_neither", id=id, seen={"subject": causes[0], "others": inspections})
+    server.call("blanks/vote_neither", 400, id=id, seen={"subject": inspections[0], "others": causes})
+    for inspection in inspections:
+        server.call("blanks/vote_neither", id=id, seen={"subject": inspection, "others": causes[1:]})
+
+    columns = server.call("matrix/get", id=id)["inspections"]
+    assert [cell["my_vote"] for it in columns for cell in it["cells"]] == ["neither"] * MOST * MOST
+
+
 if __name__ == "__main__":
     with Server(os.environ["PROGRAM"]) as server:
         order_and_begin(server, fill(server))
+        fill_with_neither(server)
