@@ -179,6 +179,21 @@ pub spec fn is_still_disputed(db: State, id: Str, cause: Int, inspection: Int) -
     and not is_ruled_out(db, id, cause)
 }
 
+// Whether the member is asked for their vote on a cause and an inspection, if both are listed.
+pub spec fn needs_vote(db: State, id: Str, cause: Int, inspection: Int, member: Str) -> Bool {
+  may_vote(db, id, inspection, member)
+    and not is_ruled_out(db, id, cause)
+    and db.votes.row((id, inspection, cause, member)) is none
+}
+
+pub spec fn may_vote(db: State, id: Str, inspection: Int, member: Str) -> Bool {
+  db.investigations.row(id) is some(investigation)
+    and investigation.board.has(member)
+    and db.conclusions.row(id) is none
+    and db.locks.row((id, inspection)) is none
+    and db.set_aside.row((id, inspection)) is none
+}
+
 // Each of `causes` that's agreed to predict a positive finding is separated from each that's agreed
 // to predict a negative one.
 pub spec fn pairs_separated(db: State, id: Str, inspection: Int, causes: [Int]) -> Int {

@@ -58,7 +58,7 @@ pub data Matrix { causes: List<Cause>, inspections: List<Inspection> }
 
 // ## What the board is told, as the saved rows would have it
 
-spec fn Matrix.follows_from(self, db: State, id: Str) -> Bool {
+pub spec fn Matrix.follows_from(self, db: State, id: Str) -> Bool {
   causes = @causes.map(it => it.number)
   surviving = causes.filter(cause => not brief.is_ruled_out(db, id, cause))
   brief.are_all_listed(db, id, :cause, causes)
@@ -114,11 +114,23 @@ spec fn Cell.follows_from(self, db: State, id: Str) -> Bool {
     and @rules_out == brief.contradicts(db, id, @inspection, @cause)
 }
 
+// Whether the cells that need the viewer's vote are just those that need this member's.
+pub spec fn Matrix.asks_rightly(self, db: State, id: Str, member: Str) -> Bool {
+  every inspection in @inspections {
+    every cell in inspection.cells { cell.asks_rightly(db, id, member) }
+  }
+}
+
+spec fn Cell.asks_rightly(self, db: State, id: Str, member: Str) -> Bool {
+  @needs_my_vote == brief.needs_vote(db, id, @cause, @inspection, member)
+}
+
 // ## Working it out
 
 export query get(user: User, db: State, id: Text) -> Matrix {
   claim succeeds == brief.may_see(db, id, user)
   claim if succeeds { result.follows_from(db, id) }
+  claim if succeeds { result.asks_rightly(db, id, user.id) }
 
   work_out(db, access.viewer(db, user, id))
 }
@@ -126,6 +138,7 @@ export query get(user: User, db: State, id: Text) -> Matrix {
 pub fn work_out(db: State, viewer: Viewer) -> Matrix {
   proved require viewer.is_up_to_date(db)
   claim result.follows_from(db, viewer.investigation_id)
+  claim result.asks_rightly(db, viewer.investigation_id, viewer.user_id)
 
   (causes, inspections) =
     (listings.all_of(db, viewer, :cause), listings.all_of(db, viewer, :inspection))
@@ -197,6 +210,7 @@ fn describe(
   worth: Int,
   is_recommended: Bool,
 ) -> Inspection {
+  proved require viewer.is_up_to_date(db)
   proved require is_as_saved(column, db, viewer.investigation_id, causes)
   proved require surviving
     == causes.filter(cause => not brief.is_ruled_out(db, viewer.investigation_id, cause))
@@ -204,6 +218,7 @@ fn describe(
     and result.worth == worth
     and result.is_recommended == is_recommended
   claim result.follows_from(db, viewer.investigation_id, causes, surviving)
+  claim every it in result.cells { it.asks_rightly(db, viewer.investigation_id, viewer.user_id) }
 
   proof split_is_as_saved(db, viewer.investigation_id, causes, column, surviving)
   prove every cause in causes {
@@ -264,8 +279,11 @@ fn cell(
 ) -> Cell {
   proved require is_as_saved(column, db, viewer.investigation_id, [cause])
   proved require survives != brief.is_ruled_out(db, viewer.investigation_id, cause)
+  proved require may_vote
+    == brief.may_vote(db, viewer.investigation_id, column.number, viewer.user_id)
   claim result.cause == cause and result.inspection == column.number
   claim result.follows_from(db, viewer.investigation_id)
+  claim result.asks_rightly(db, viewer.investigation_id, viewer.user_id)
 
   proof backing_is_as_saved(db, viewer.investigation_id, [cause], column, cause)
   poll = column.polls[cause]
@@ -291,6 +309,13 @@ fn tally(poll: Poll) -> Tally {
     board_size: poll.seats.size,
     needed: polls.votes_needed(poll.seats.size),
   }
+}
+
+pub fn Matrix.needs_my_vote(self, cause: Int, inspection: Int) -> Bool {
+  @inspections.any(
+    it => it.number == inspection
+      and it.cells.any(cell => cell.cause == cause and cell.needs_my_vote)
+  )
 }
 
 // How many votes a member has yet to cast on the surviving causes and the inspections still to do.

@@ -153,3 +153,21 @@ proof fn best_are_as_saved(
     }
   }
 }
+
+pub proof fn asks_for_what_is_owed(
+  shown: Matrix,
+  db: State,
+  id: Str,
+  member: Str,
+  cause: Int,
+  inspection: Int,
+) {
+  require shown.follows_from(db, id), shown.asks_rightly(db, id, member)
+  require brief.is_listed(db, id, :cause, cause), brief.is_listed(db, id, :inspection, inspection)
+  claim shown.needs_my_vote(cause, inspection)
+    == brief.needs_vote(db, id, cause, inspection, member)
+
+  column = shown.inspections[shown.inspections.map(it => it.number).find(inspection) else never]
+  prove column.number == inspection and column.cells.map(it => it.cause).has(cause)
+  prove any cell in column.cells { cell.cause == cause and cell.inspection == inspection }
+}
