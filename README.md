@@ -1,6 +1,6 @@
 # Agreeing on the Cause
 
-A web app for the review board that has to find out why a gearbox failed. The board lists possible causes and inspections, and votes on what each cause predicts. The chair puts the inspections in order, begins them, which locks their votes, and enters their findings. The app shows which causes survive, which predictions are still disputed, and which inspection to begin next, to separate the most pairs of surviving causes. Once an inspection is listed, the board approves its own changes. NOTES.md has the rules, who may do what, and the open questions.
+A web app for the review board that has to find out why a gearbox failed. The board lists possible causes and inspections, and votes on what each cause predicts. A member can cast the few votes that matter for a cause or an inspection, and then press "Neither on the rest". The chair puts the inspections in order, begins them, which locks their votes, and enters their findings. The app shows which causes survive, which predictions are still disputed, and which inspection to begin next, to separate the most pairs of surviving causes. Once an inspection is listed, the board approves its own changes. NOTES.md has the rules, who may do what, and the open questions.
 
 ## Starting it
     ADMIN_EMAIL=you@example.com ADMIN_PASSWORD=… stet run --watch
@@ -23,6 +23,7 @@ Open http://127.0.0.1:8081, sign in as that admin, and open an investigation. Ot
 - A prediction is agreed exactly when two-thirds of that board back it, counting those who haven't voted. Otherwise it's disputed exactly when two votes differ.
 - An inspection's last entry stands, whether that's its finding or a correction. A cause is ruled out exactly when such an entry contradicts an agreed prediction.
 - A prediction is still disputed exactly when it's disputed, its cause survives and its inspection is still to be done. The overview's list has just those, once each, in order of the figure for what's at stake (site/src/stakes.stet). That figure is only tested.
+- A cell needs a member's vote exactly when they have none on it, its cause survives, its inspection isn't locked or set aside, and the investigation isn't concluded. Nobody without a seat is asked.
 - An inspection is under way exactly when it has begun and has no finding. One that's still to be done waits for exactly those that it comes after, directly or through any others, that have no finding and aren't set aside.
 - An inspection separates the pairs of surviving causes that are agreed to predict opposite findings. A ready one's worth is the most pairs that are separated by it, or by any one that waits for it. The recommended ones are exactly the ready ones that have the highest worth, if that's above zero and the investigation isn't concluded.
 
@@ -48,12 +49,15 @@ Open http://127.0.0.1:8081, sign in as that admin, and open an investigation. Ot
 
 **A call that succeeds saves what was asked for,** in three cases. A vote is the caller's prediction, and changes no other vote. A finding or a correction is then the entry that stands. A reason is only saved while the caller's vote is the one that they say it was written for, and it changes no vote.
 
+**"Neither on the rest" never changes a vote that's already cast,** or its reason or time, and adds nothing to the record (src/blanks.stet). A press that's refused changes nothing. One that succeeds casts each vote in the offer that it sent, and no other, as the caller's "neither" with the time of the press and no reason. It only succeeds if that offer is exactly the votes that they owe on its cause or inspection, in today's wording.
+
 **Only an investigation's board and admins get an answer** about its matrix, ballots, board, waiting request, heading, record or conclusion, and they're never refused one. The list of investigations has none that the caller may not see. Looking inside a saved vote, finding, conclusion or record entry takes that same check, except in the rules, which send nothing back.
 
 ### Where the proofs stop
 - They end at the values that a query returns, or for the disputes, at the list that the page makes of those. Sending and drawing them are only tested.
 - They take the board to be whoever is seated when an inspection is locked. A member can still step down just beforehand, and so change what's ruled out.
 - They say which beginnings and links never happen. That the others succeed, and save what was asked for, is only tested.
+- They take a press's offer to be what the page sent. That it's what the screen showed and counted, and that a press with an up-to-date offer succeeds, is only tested.
 - They say that a change to the board has enough approvals, and not that one with enough takes effect. The tests for whether a request is still waiting, and whether its asker could still make it, are proved. That an approval goes by both is only tested.
 - They trust Stet's store and its sign-in, and say nothing of a call that panics.
 - The rules are about this build's changes. Rows that another release saved are checked at a start, which is refused unless locks go together with beginnings and findings, votes and links are on what's listed, no order has a circle, numbers are within their counters, and each investigation owns its private rows. That can't tell whether such a release changed a locked vote.
@@ -62,7 +66,7 @@ Open http://127.0.0.1:8081, sign in as that admin, and open an investigation. Ot
 ## What's only tested
 src/agreement.tests compares the server with a plain model of NOTES.md, after generated steps and on long walks by up to eight people. It covers:
 - That each allowed action succeeds, and that the rest are refused.
-- The titles and names beside the proved answers, what each person is offered, the votes that they owe, and the figures in the list of investigations.
+- The titles and names beside the proved answers, what each person is offered, how many votes they owe, and the figures in the list of investigations.
 - When a request takes effect, as accounts are disabled and enabled, and what each person is told about it.
 - What the record's entries say, apart from a quoted reason. That includes what a finding that came out of order was waiting for.
 - The links that are sent for each inspection, and who began it.
@@ -74,6 +78,7 @@ Other tests cover:
 - That an outsider learns nothing from a refusal or from any other route (src/access.tests). A query that's added later could show titles, causes or inspections with no check, and only that test would notice.
 - Accounts, invitations and their withdrawal, the limit of 50 of a kind, and which titles count as the same.
 - What the chair is told before beginning an inspection, and that the beginning is refused if that has changed. Also which inspections are named when a circle is refused.
+- Where "Neither on the rest" is offered, and what a member is told when a press casts nothing (src/blanks.tests).
 - That a start is refused on rows that break each of its eight checks (src/state.tests).
 - Races, lost replies, restarts and crashes. Each race is tried in only 7 to 20 orders.
 - That each dialog asks before it loses typing, and the rest of the page.
@@ -85,7 +90,7 @@ Nothing limits the number of investigations, the size of a board, a finding's co
 ## Where things are
 - src/ is the server. Start at rows.stet and state.stet for the data, access.stet for who may do what, board_changes.stet for the board's approval, links.stet for following the order, and reasoning.stet for what follows from the votes. matrix.stet joins those up for the page. brief.stet and src/proofs/ are only for the prover, which keeps its longer searches in proofs/.
 - site/ is the page, which starts in site/src/app.stet. share/ has what both sides use.
-- The .tests files are the tests. review.tests and gearbox.tests set up their boards, model.tests is the plain model, and walks.tests picks its steps. test/largest.py runs 50 causes and 50 inspections, with all 1,225 links, through the built server.
+- The .tests files are the tests. review.tests and gearbox.tests set up their boards, model.tests is the plain model, and walks.tests picks its steps. test/largest.py runs 50 causes and 50 inspections, with all 1,225 links, and the largest "Neither on the rest", through the built server.
 
 The page uses Stet's look, data table, dialogs, menus, toasts, combobox, avatars and icons. It leaves out widgets/tabs, since an investigation's sections are links with addresses of their own, and widgets/relative_time, since a board needs the exact time of a vote or a finding. The inspection to put another after is picked with a plain select, since there are at most 49.
 
