@@ -80,7 +80,7 @@ Other tests cover:
 - What the chair is told before beginning an inspection, and that the beginning is refused if that has changed. Also which inspections are named when a circle is refused.
 - Where "Neither on the rest" is offered, and what a member is told when a press casts nothing (src/blanks.tests).
 - That a start is refused on rows that break each of its eight checks (src/state.tests).
-- Races, lost replies, restarts and crashes. Each race is tried in only 7 to 20 orders.
+- Races, lost replies, restarts and crashes. Most races are tried in only 7 to 20 orders.
 - That each dialog asks before it loses typing, and the rest of the page.
 
 Admins can read every investigation, and can demote or disable each other. Votes and approvals aren't anonymous within a board.
