@@ -1,0 +1,47 @@
+# Reviews
+
+## 2027-01-09, at 613a325
+Four small bugs. None is in how votes are counted or locked, causes are ruled out or inspections are recommended.
+
+### What I tried
+- **On the built server:** a stranger, forged offers, odd titles, and a repeated call. In 150 races of two presses, a vote and a finding, and 8 kills during presses, each press cast all of its votes or none, and nothing that was answered was lost. A start is refused on a data file that's cut short.
+- **In scenes:** late, lost and doubled presses, changes from elsewhere while a screen or a dialog is open, a restart while typing, corrections, being removed or disabled with a screen open, and random steps on five screens.
+- **In Chromium:** a phone's width, Escape and Back with typing in a dialog, and 50 causes by 50 inspections with a board of 12. There the matrix opens in 3.6 s and a press takes 0.6 s. The overview listed 1,057 disputes, as many as the server marked, in order of what's at stake.
+- **Not tried:** data that another release saved, and a real mail relay.
+
+### Bugs, worst first
+Ann (the chair), Bo and Cy are the board, and C1 to C4 and I1 to I3 are listed.
+
+1. **"Take back my vote" throws away a typed reason without asking.**
+   - Input: Bo votes positive on C1 for I1, opens "See the votes on C1", and types a reason without saving it. He presses "Take back my vote", and then Negative.
+   - Right: he's asked first, or keeps the text. NOTES.md: "A dialog asks before it throws away what's been typed in it, unless its Cancel is pressed."
+   - Seen: no question and no notice. The field comes back empty, and the text isn't on the record. Pressing Negative straight away does keep it.
+
+2. **"Neither on the rest" can vote on a cause that was listed or reworded while the screen was open, with no warning.**
+   - Input: Bo has I1's screen open, and Ann lists C5. Eleven minutes later he votes positive on C1, and presses "Neither on the rest".
+   - Right: nothing is cast, and he's told why. NOTES.md: a change from elsewhere "also stops the next press if the open screen has already drawn it, since the member may not have noticed."
+   - Seen: it casts neither on C2 to C5. After nine minutes it's stopped, as it should be. The screen does show C5 and the right count.
+   - The press also goes through if C5 is listed, or C2 reworded, while the reply to his vote on C1 is on its way (`:late_reply(5s)`). So does C2's press in the matrix, if C2 was reworded eleven minutes before he pressed for C1.
+
+3. **Staff can undo an admin's disabling of someone who hasn't accepted their invitation.**
+   - Input: an admin invites Di, and then disables her account, so joining is refused with "That account has been disabled." Ann, who is staff, presses "Withdraw invitation" on Di under People. Di joins again, or Ann invites her again.
+   - Right: Di stays shut out until an admin says otherwise (rule 16). Staff are refused if they invite her again without withdrawing first.
+   - Seen: Di gets a new account at the same address, which isn't disabled. The disabled one is gone from People.
+
+4. **The reason for setting an inspection aside can run off a phone's screen.**
+   - Input: Ann sets I1 aside with "See MGB_0417_teardown_report_input_pinion_rev_C_2027_01_09_final.pdf for why the rig is out." Open I1's screen at 390 pixels.
+   - Right: it wraps, as titles, notes and other reasons do.
+   - Seen: it runs out of its box, and the whole page scrolls sideways.
+
+### For the owner to decide
+I saw each of these. They follow the rules as written, and README.md or NOTES.md names most of them.
+- **An admin alone can overrule a unanimous board.** One disabled all three members, took a seat and the chair, removed them, and ruled out a cause on the finding that all three had predicted for it. The record says that they "couldn't sign in", and not who disabled them.
+- **A vote can be changed after the answer is known,** if the inspection was never begun. With Ann positive and Bo negative, Ann changed her vote, entered positive, and ruled C1 out. The change is on the record.
+- **Stepping down can decide a finding.** On a board split 2 to 2, one member stepped down just before the finding, which then ruled the cause out.
+- **A cause that a correction brings back escapes the findings in between.** Nobody was asked to vote on it for those, "Neither on the rest" skips it, and they're now locked.
+- **The chair alone can remove another member's cause,** until someone votes on it.
+- **Votes that nobody can see still freeze wording.** Bo pressed "Neither on the rest" for C1, and stepped down. C1 and all three inspections then show no votes, but can't be reworded or removed.
+- **"Neither on the rest" votes on wording that isn't on the screen.** Neither screen shows a cause's detail. When only that changes, the member is told to "look them over", and sees nothing different.
+- **An inspection that may have been spoiled is still recommended.** I2 came after I1, and its finding was entered first. I1 stayed "Best next".
+- **Namesakes can't be told apart** on the Board screen, in the votes or on the record, which give only a name. Anyone can join under any name.
+- **One member can swell the record.** Rewording a long reason 5,000 times took 9 seconds, and made it 21 MB, which is sent whole and can't be trimmed.
