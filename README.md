@@ -19,48 +19,51 @@ Open http://127.0.0.1:8081, sign in as that admin, and open an investigation. Ot
 ## What's proved
 **The board's answers follow from the saved rows,** whatever those are. src/brief.stet defines the terms, and the claim is on the query `matrix.get`, from which the screens are drawn.
 - It has every listed cause and inspection just once, with a cell for each pair.
-- A cell counts the votes of the board that its inspection locked, or until it's locked, of today's board. The ballots that are shown for it are those same votes.
+- A cell counts the votes of today's board. Once its inspection is locked, it counts those of the board as it was then. Its ballots list those same voters and predictions.
 - A prediction is agreed exactly when two-thirds of that board back it, counting those who haven't voted. Otherwise it's disputed exactly when two votes differ.
 - An inspection's last entry stands, whether that's its finding or a correction. A cause is ruled out exactly when such an entry contradicts an agreed prediction.
 - A prediction is still disputed exactly when it's disputed, its cause survives and its inspection is still to be done. The overview's list has just those, once each, in order of the figure for what's at stake (site/src/stakes.stet). That figure is only tested.
 - A cell needs a member's vote exactly when they have none on it, its cause survives, its inspection isn't locked or set aside, and the investigation isn't concluded. Nobody without a seat is asked.
-- An inspection is under way exactly when it has begun and has no finding. One that's still to be done waits for exactly those that it comes after, directly or through any others, that have no finding and aren't set aside.
+- An inspection is under way exactly when it has begun and has no finding. One that's still to be done waits for each that it comes after, directly or through others, until that has a finding or is set aside. It's ready when it waits for none.
 - An inspection separates the pairs of surviving causes that are agreed to predict opposite findings. A ready one's worth is the most pairs that are separated by it, or by any one that waits for it. The recommended ones are exactly the ready ones that have the highest worth, if that's above zero and the investigation isn't concluded.
 
 **Five harms can't happen.**
 - Once an inspection has begun or its finding is in, no change alters its board, or anyone's vote on it. A beginning locks the votes and the board just as they were.
 - No inspection is begun while one that it comes after, however indirectly, has no finding and isn't set aside.
 - Once an inspection has been listed, and while another member can sign in, nobody seats anyone or takes someone else off without a second person's approval.
-- A finding never rules out a cause if more than a third of the board that it locked voted that the cause would give that finding.
-- A positive or a negative finding rules out just one cause of each pair that its inspection was said to separate.
+- A finding never rules out a cause if more than a third of its inspection's board voted that the cause would give that finding.
+- If an inspection separates a pair of causes when it's locked, a positive or a negative finding rules out just one of the two.
 
-**Every mutation keeps these rules,** including any that's added later (src/state.stet and src/rules.stet). They're also checked on every change.
+**Every change keeps these rules,** even one made by code that's added later (src/state.stet and src/rules.stet). They're also checked on every change.
 - A beginning locks its inspection, with the board as it then is. So does the finding of one that never began, and nothing else locks one. After that, no vote on the inspection is added, changed, explained or removed, and it isn't begun or set aside. No beginning, finding or lock is ever edited or removed, and a correction goes after what it corrects.
-- No change puts a circle in an order that had none, and a start is refused on one that has. Only an inspection that isn't locked or set aside is put after another. Both are listed, and neither is removed while they're linked.
+- No change puts a circle in the order. Only an inspection that isn't locked or set aside is put after another. Both are listed, and neither is removed while they're linked.
 - Only a board member votes, only in their own name, and only on a cause and an inspection that are listed. What has votes or is locked isn't reworded or removed, and a number is never used again.
 - Only the chair begins an inspection, changes the order, enters or corrects a finding, sets an inspection aside, concludes or reopens. An inspection that's set aside takes no vote, beginning, finding or rewording. An investigation isn't concluded while an inspection is under way, and a concluded one takes no cause, inspection, vote, beginning, change of order or finding.
-- Only staff open an investigation. Someone is seated, or taken off by someone else, only by the chair or an admin or at their request. For someone who has voted, that has to be an admin.
+- Only staff open an investigation. Someone is seated, or taken off by someone else, only by the chair or an admin or at their request. To take off someone who has a vote in the investigation, it has to be an admin.
 - Once an inspection has been listed, nobody is seated, or taken off by someone else, unless two-thirds of the members who can sign in approved that very change. If none can sign in, only an admin can make it.
 - Only a member approves a request, and only in their own name. A request isn't altered while it waits, and doesn't outlast a change of members. Only the chair or an admin makes or withdraws one.
 - Each change to a board, a cause, an inspection, the order, a finding or a conclusion adds an entry to the record, and so does a beginning, and making or ending a request. So does a vote that's changed or taken back. A reason that's reworded, cleared or lost with its vote is quoted whole in a new entry, unless it was blank. No entry is edited or removed.
-- An entry, a beginning, a finding and a conclusion each name the person who made the change, and its time. A vote has the time that it was cast or last changed.
+- An entry, a beginning, a finding and a conclusion each name the person who made the change, and its time. A vote has the time that it was cast or last changed, which giving a reason doesn't alter.
 
-**Only an admin disables or enables an account.** Just one call does either (src/main.stet), and it succeeds for nobody else.
+**Only an admin disables or enables an account.** Just one call does either (src/main.stet), and it succeeds for nobody else. That doesn't cover removing one: staff can withdraw a disabled member's invitation if it was never accepted, and that address can then join afresh.
 
-**A call that succeeds saves what was asked for,** in three cases. A vote is the caller's prediction, and changes no other vote. A finding or a correction is then the entry that stands. A reason is only saved while the caller's vote is the one that they say it was written for, and it changes no vote.
+**A vote's prediction and a finding's outcome are saved as given,** if the call succeeds.
+- A vote saves the caller's prediction, and changes no other vote. That it's refused if the wording has changed since they read it is only tested.
+- The outcome of a finding or a correction is then the one that stands. Saving its note is only tested.
+- A reason is accepted only while the caller's prediction is the one that it was written for, and changes nobody's prediction. Saving its words is only tested.
 
-**"Neither on the rest" never changes a vote that's already cast,** or its reason or time, and adds nothing to the record (src/blanks.stet). A press that's refused changes nothing. One that succeeds casts each vote in the offer that it sent, and no other, as the caller's "neither" with the time of the press and no reason. It only succeeds if that offer is exactly the votes that they owe on its cause or inspection, in today's wording.
+**"Neither on the rest" never changes a vote that's already cast,** or its reason or time, and adds nothing to the record (src/blanks.stet). A press that's refused changes nothing. A press comes with an offer, which lists the votes to cast. One that succeeds casts just those, as the caller's "neither" with the time of the press and no reason. It succeeds only if that offer is exactly the votes that they owe on its cause or inspection, in today's wording.
 
-**Only an investigation's board and admins get an answer** about its matrix, ballots, board, waiting request, heading, record or conclusion, and they're never refused one. The list of investigations has none that the caller may not see. Looking inside a saved vote, finding, conclusion or record entry takes that same check, except in the rules, which send nothing back.
+**Only an investigation's board and admins get an answer** about its matrix, ballots, board, waiting request, heading, record or conclusion, and they're never refused one. The list of investigations has none that the caller may not see. No code can read a saved vote, finding, conclusion or record entry without that same check, apart from the rules above, which send nothing back.
 
 ### Where the proofs stop
-- They end at the values that a query returns, or for the disputes, at the list that the page makes of those. Sending and drawing them are only tested.
+- They end at the answers above, as a query returns them, or for the disputes, at the list that the page makes of those. Sending and drawing them are only tested. So is what's shown beside them: titles, names, reasons, notes, times, the list of a finding's entries, and which vote is marked as your own.
+- They say which changes never happen. That an allowed one succeeds is only tested, as is that a request with enough approvals takes effect. So is that a change saves what was asked for, apart from the votes and findings above.
 - They take the board to be whoever is seated when an inspection is locked. A member can still step down just beforehand, and so change what's ruled out.
-- They say which beginnings and links never happen. That the others succeed, and save what was asked for, is only tested.
-- They take a press's offer to be what the page sent. That it's what the screen showed and counted, and that a press with an up-to-date offer succeeds, is only tested.
-- They say that a change to the board has enough approvals, and not that one with enough takes effect. The tests for whether a request is still waiting, and whether its asker could still make it, are proved. That an approval goes by both is only tested.
+- They take a press's offer to be what the page sent. That it's what the screen showed and counted is only tested.
+- An approval is refused if the request on screen is no longer waiting, or if its asker could no longer make it. Those two checks are proved right, but that an approval goes through them is only tested.
 - They trust Stet's store and its sign-in, and say nothing of a call that panics.
-- The rules are about this build's changes. Rows that another release saved are checked at a start, which is refused unless locks go together with beginnings and findings, votes and links are on what's listed, no order has a circle, numbers are within their counters, and each investigation owns its private rows. That can't tell whether such a release changed a locked vote.
+- The rules are about this build's changes. Rows that another release saved are only checked. The server won't start unless locks go together with beginnings and findings, votes and links are on what's listed, no order has a circle, numbers are within their counters, and each investigation owns its private rows. That can't tell whether such a release changed a locked vote.
 - That the chair is on the board is checked whenever an investigation is built, changed or read from disk.
 
 ## What's only tested
