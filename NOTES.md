@@ -1,7 +1,7 @@
 # Notes
 
 ## Open questions
-- **Should "Neither on the rest" for a cause also fill its blanks on an inspection that's locked or set aside?** The ticket says "every inspection where they have no vote", but rules 3 and 18 forbid those votes. So it fills only the inspections that are still to be done, and a row can keep blanks. One on an inspection that's set aside is offered once the chair brings that back.
+None.
 
 ## Rules that must always hold
 ### Causes and findings
@@ -84,6 +84,7 @@
 - Disputes are listed by how many more pairs their inspection would separate if the board settled on a side that has a vote, with the most first.
 - A vote may have a reason, which goes when the vote is changed. One that arrives after that is refused. A first reason isn't put on the record.
 - "Neither on the rest" votes neither on each prediction that the member is asked to vote on, for one inspection on its screen, or for one cause on the Predictions screen. It says how many votes that is, and isn't offered if it's none.
+- A press for a cause leaves its blanks on an inspection that's locked or set aside. One that's set aside is offered once the chair brings it back.
 - Those are ordinary first votes. Each has the time of the press and no reason, and adds nothing to the record.
 - If the predictions that the press would fill, or their titles or details, aren't the ones that were on the member's screen, it casts nothing and says so. They can press again. Other people's votes don't stop it.
 - Such a change from elsewhere also stops the next press if the open screen has already drawn it, since the member may not have noticed. That happens once for the whole matrix, and not once for each row.
