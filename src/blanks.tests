@@ -5,7 +5,7 @@ import server/scenarios { anonymous, kill, start, wait }
 import ../share/terms { Prediction, blanks_changed }
 import ./account { joined, signed_in }
 import ./main { play }
-import ./review { Review, convene }
+import ./review { Review, blank_review }
 import ./rows { Wording }
 import ./votes { Ballot }
 import ./board
@@ -18,14 +18,6 @@ with scenarios
 const ann = 0
 const bo = 1
 const cy = 2
-
-// C1 to C4 and I1 to I3 are listed, and nobody has voted.
-fn blank_review() -> Review {
-  review = convene(["Ann", "Bo", "Cy"])
-  review.list(:cause, ["Oil loss", "Fatigue", "Misalignment", "Debris"])
-  review.list(:inspection, ["Flow test", "Hardness", "Contact pattern"])
-  review
-}
 
 // One member's votes, with a text for each cause and a character for each inspection.
 fn votes_of(review: Review, member: Int) -> List<Text> {

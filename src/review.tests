@@ -40,6 +40,14 @@ pub fn under_way(names: [Str]) -> Review {
   review
 }
 
+// C1 to C4 and I1 to I3 are listed, and nobody has voted.
+pub fn blank_review() -> Review {
+  review = convene(["Ann", "Bo", "Cy"])
+  review.list(:cause, ["Oil loss", "Fatigue", "Misalignment", "Debris"])
+  review.list(:inspection, ["Flow test", "Hardness", "Contact pattern"])
+  review
+}
+
 pub fn Review.chair(self) -> TestClient { @members[0] }
 
 pub fn Review.seat(edit self, name: Str) {
