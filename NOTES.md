@@ -50,6 +50,9 @@ None.
 27. The press never changes a vote that's already cast, or that vote's reason or time.
 28. It casts all of the votes that it offered, or none, and never any other.
 
+### What's never lost or undone unseen
+29. A member's last choice on a prediction is their vote, or they're told that it wasn't saved. Taking the vote back is a choice too.
+
 ## Other rules
 - A prediction is *agreed* when two-thirds back it, *disputed* when it isn't agreed and its votes differ, and otherwise *awaiting votes*.
 - An inspection is *under way* from when it's begun until its finding is entered. If the work is called off, the chair enters inconclusive. It's *still to be done* if it isn't begun, isn't set aside, and has no finding.
@@ -82,6 +85,7 @@ None.
 - The record has each request and how it ended. For one that took effect, it names who approved and which members couldn't sign in.
 - A member is asked for their vote, and a dispute is listed, only for a surviving cause and an inspection that's still to be done. So a cause that a correction brings back may have no votes on the findings that came in between. A conclusion leaves the disputes listed.
 - Disputes are listed by how many more pairs their inspection would separate if the board settled on a side that has a vote, with the most first.
+- A vote's button shows as chosen as soon as it's pressed, and goes back if that isn't saved. Each choice is saved in turn, so a change that's made on the way to the last goes on the record.
 - A vote may have a reason, which goes when the vote is changed. One that arrives after that is refused. A first reason isn't put on the record.
 - "Neither on the rest" votes neither on each prediction that the member is asked to vote on, for one inspection on its screen, or for one cause on the Predictions screen. It says how many votes that is, and isn't offered if it's none.
 - A press for a cause leaves its blanks on an inspection that's locked or set aside. One that's set aside is offered once the chair brings it back.

@@ -22,13 +22,16 @@ fn question(db: State, viewer: Viewer, cause: Int, inspection: Int) -> Question 
   }
 }
 
-// A prediction of none takes the vote back.
+// A prediction of none takes the vote back. `_follows` is the page's number for the member's last
+// choice here, if that's still on its way. It only makes this call differ from the earlier ones:
+// the page would take the same call from another button for a double press, and not send it.
 export mutation cast(
   edit db: State,
   edit tx: Tx,
   id: Text,
   seen: Seen<Question>,
   prediction: Prediction?,
+  _follows: Int? = none,
 ) {
   claim if succeeds {
     brief.vote_of(db, id, seen.value.cause.number, seen.value.inspection.number, tx.user_id)

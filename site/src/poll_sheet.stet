@@ -14,7 +14,7 @@ import ./listing_controls { Tag }
 import ./lookup
 import ./lookup { Spot }
 import ./tallies { PredictionBadge, StandingBadge, TallyBar }
-import ./vote_buttons { VoteButtons }
+import ./vote_buttons { VoteButtons, voting_on }
 
 // The sheet is open while `spot` names a cell.
 pub view PollSheet(id: Str, matrix: Matrix, edit spot: Spot?) {
@@ -117,33 +117,36 @@ view QuestionText(question: Question) {
 }
 
 view ReasonForm(id: Str, question: Question, vote: Prediction, reason: Note) {
-  live decision = calls.deciding_on(question)
+  live voting = voting_on(id, question)
   live explained = calls.deciding_on(vote)
   var draft = Draft.of(reason)
 
-  <form
-    id="reason"
-    class="reason"
-    edits={edit @draft}
-    key={(question.cause.number, question.inspection.number)}
-    on.submit={
-      (cause, inspection) = (question.cause.number, question.inspection.number)
-      _ = await Server.votes.explain(id, cause, inspection, @explained.seen, form)
-      toasts.show("Your reason is saved.", kind: :success)
-    }
-  >
-    <div><label>"Your reason" <textarea value={edit @draft} rows="2"></textarea></label></div>
+  <div class="stack reason">
+    <form
+      id="reason"
+      edits={edit @draft}
+      key={(question.cause.number, question.inspection.number)}
+      on.submit={
+        (cause, inspection) = (question.cause.number, question.inspection.number)
+        _ = await Server.votes.explain(id, cause, inspection, @explained.seen, form)
+        toasts.show("Your reason is saved.", kind: :success)
+      }
+    >
+      <div><label>"Your reason" <textarea value={edit @draft} rows="2"></textarea></label></div>
+    </form>
+
+    // A form drops the presses inside it while it's being saved, and taking a vote back has to count.
     <div class="row">
-      <button class="small">"Save reason"</button>
+      <button class="small" form="reason">"Save reason"</button>
       <button
         type="button"
         class="ghost small end"
-        on.click={await Server.votes.cast(id, @decision.seen, none)}
+        on.click={@voting.choose(none)}
       >
         "Take back my vote"
       </button>
     </div>
-  </form>
+  </div>
 }
 
 view BallotRow(ballot: Ballot) {
