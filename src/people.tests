@@ -1,5 +1,5 @@
 import tasks
-import test_tabs { open_tab, role }
+import test_tabs { css, in_row, open_tab, role }
 import server/scenarios { TestClient, anonymous, checkpoint }
 import ./account { mailed_code, signed_in }
 import ./main { play }
@@ -115,6 +115,31 @@ test "an invitation isn't withdrawn once it's accepted, or by someone of no high
     expect ann.send(Server.people.withdraw(cy_id)) fails e and e.kind is :forbidden
     expect bo.send(Server.people.withdraw(di_id)) fails e and e.kind is :forbidden
     expect names_listed(ann) == ["Admin", "ann", "bo", "cy", "di"]
+  })
+}
+
+test "staff aren't offered the withdrawal of a disabled account's invitation, and can't"
+    with scenarios, test_tabs {
+  play(() => {
+    ((ann, _), (di_id, code), _) =
+      (invited("ann", :staff), yet_to_accept("di"), yet_to_accept("ed"))
+    admin = signed_in("admin")
+    admin.send(Server.people.set_disabled(di_id, true))
+    office = ann.open_tab("/people")
+    office.click("Change ed@example.com")
+    office.click("Withdraw invitation")
+    expect ann.send(Server.people.withdraw(di_id)) fails e and e.kind is :forbidden
+    expect not office.is_visible("Change di@example.com")
+    expect names_listed(ann) == ["Admin", "ann", "di"]
+    expect office.is_visible(in_row("di@example.com", css(".badge", text: "disabled")))
+    expect anonymous().send(Server.reset.set_password(code, "a-password")) fails _
+
+    is_enabled = each(true, false)
+    if is_enabled { admin.send(Server.people.set_disabled(di_id, false)) }
+    tab = if is_enabled { ann.open_tab("/people") } else { admin.open_tab("/people") }
+    tab.click("Change di@example.com")
+    tab.click("Withdraw invitation")
+    expect names_listed(ann) == ["Admin", "ann"]
   })
 }
 
