@@ -26,6 +26,11 @@ claim never uses private_rows.read_as except [access.find_viewer, state.State.ru
 claim never uses members.disable except [people.set_disabled]
 claim never uses members.enable except [people.set_disabled]
 
+// Removing or renaming a disabled account would free its address, and so let it back in.
+claim never uses members.withdraw_invitation except [people.withdraw]
+claim never uses members.remove_account
+claim never uses members.set_name
+
 fn main() {
   system.private_file_modes()  // so that this machine's other users can't read what it saves
   host = settings.host("HOST") else "127.0.0.1"

@@ -143,6 +143,59 @@ test "staff aren't offered the withdrawal of a disabled account's invitation, an
   })
 }
 
+// What someone who isn't an admin can try, to get Di's address back in.
+type Attempt = withdraw | invite | enable | demote | join | accept | reset
+
+type Attempts = List<(Attempt, Bool)> where it.size <= 6
+
+test "nobody but an admin lets a disabled account's address back in" (
+  has_accepted: Bool,
+  attempts: Attempts,
+) with scenarios {
+  play(() => {
+    ((ann, _), (id, code)) = (invited("ann", :staff), yet_to_accept("di"))
+    accepting = Server.reset.set_password(code, "a-password")
+    if has_accepted { anonymous().send(accepting) }
+    admin = signed_in("admin")
+    admin.send(Server.people.set_disabled(id, true))
+    everyone = admin.send(Server.people.list())
+    for (attempt, is_capitals) in attempts {
+      address: Text = if is_capitals { "DI@Example.com" } else { "di@example.com" }
+      _ = match attempt {
+        :withdraw => ann.post_call(Server.people.withdraw(id))
+        :invite => ann.post_call(Server.people.invite("Di", address, :member))
+        :enable => ann.post_call(Server.people.set_disabled(id, false))
+        :demote => ann.post_call(Server.people.set_role(id, :member))
+        :join => anonymous().post_call(Server.account.join("Di", address, "a-password", none))
+        :accept => anonymous().post_call(accepting)
+        :reset => anonymous().post_call(Server.reset.send_link(address))
+      }
+
+      expect admin.send(Server.people.list()) == everyone
+    }
+
+    expect anonymous().send(Server.account.sign_in("di@example.com", "a-password")) fails _
+  })
+}
+
+test "if an account is disabled as staff withdraw its invitation, just one of the two happens"
+    with scenarios {
+  play(() => {
+    ((ann, _), admin, (id, _)) = (invited("ann", :staff), signed_in("admin"), yet_to_accept("di"))
+    succeeded = simulate(only: [], () => tasks.map_index(2, i => {
+      reply = if i == 0 {
+        ann.post_call(Server.people.withdraw(id))
+      } else {
+        admin.post_call(Server.people.set_disabled(id, true))
+      }
+
+      reply.status() == 200
+    }))
+
+    expect succeeded[0] != succeeded[1] and names_listed(admin).has("di") == succeeded[1]
+  })
+}
+
 test "if an invitation is accepted as it's withdrawn, just one of the two happens" with scenarios {
   play(() => {
     (admin, (id, code)) = (signed_in("admin"), yet_to_accept("bo"))
