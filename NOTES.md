@@ -22,15 +22,15 @@ None.
 13. Someone who has voted leaves the board only by stepping down, or at an admin's request.
 14. Once an inspection has been listed, nobody is seated, or taken off by someone else, unless two-thirds of the members who can sign in approved that very change. If no member can sign in, an admin's request is enough.
 15. Only a member approves a request, in their own name, and once.
-16. Only an admin disables or enables an account.
+16. Only an admin disables or enables an account, and nobody else can let a disabled account's address back in.
 
 | Who | May |
 |-|-|
 | Anyone with an account | See the investigations whose boards they're on |
-| Staff | Also open an investigation, which they then chair, invite members, and withdraw their invitations |
+| Staff | Also open an investigation, which they then chair, invite members, and withdraw their invitations, unless the account is disabled |
 | A board member | List causes and inspections, reword or remove their own, vote, see everyone's votes, approve a request, and step down |
 | The chair | Also reword or remove anyone's, edit the description, ask to change the board, withdraw a request, hand over the chair, and do what rule 12 lists |
-| An admin | Read every investigation, ask to change its board, withdraw a request, and change its chair, as when someone has left. Give roles, and disable or enable any account but their own. An admin has no vote or approval without a seat |
+| An admin | Read every investigation, ask to change its board, withdraw a request, and change its chair, as when someone has left. Give roles, and disable or enable any account but their own. Withdraw a disabled account's invitation. An admin has no vote or approval without a seat |
 
 ### What the board can rely on later
 17. A vote is on a cause and an inspection that are listed, and a number is never used again.

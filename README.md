@@ -45,7 +45,7 @@ Open http://127.0.0.1:8081, sign in as that admin, and open an investigation. Ot
 - Each change to a board, a cause, an inspection, the order, a finding or a conclusion adds an entry to the record, and so does a beginning, and making or ending a request. So does a vote that's changed or taken back. A reason that's reworded, cleared or lost with its vote is quoted whole in a new entry, unless it was blank. No entry is edited or removed.
 - An entry, a beginning, a finding and a conclusion each name the person who made the change, and its time. A vote has the time that it was cast or last changed, which giving a reason doesn't alter.
 
-**Only an admin disables or enables an account.** Just one call does either (src/main.stet), and it succeeds for nobody else. That doesn't cover removing one: staff can withdraw a disabled member's invitation if it was never accepted, and that address can then join afresh.
+**Only an admin disables or enables an account.** Just one call does either (src/main.stet), and it succeeds for nobody else. Nor can anyone else free a disabled account's address: no call changes someone else's address, only withdrawing their invitation removes their account, and for a disabled one that succeeds only for an admin. That an address which is taken can't be invited or joined again is left to Stet's sign-in, and tested.
 
 **A vote's prediction and a finding's outcome are saved as given,** if the call succeeds.
 - A vote saves the caller's prediction, and changes no other vote. That it's refused if the wording has changed since they read it is only tested.

@@ -1,8 +1,8 @@
 // Who may see and do what. Queries and mutations ask these functions, and don't test the user
 // themselves.
 import calls
-import server/backend { Tx, User }
-import server/members { Members }
+import server/backend { Staff, Tx, User }
+import server/members { Member, Members }
 import server/private_rows { Private, Reader }
 import ../share/terms { Kind, Outcome }
 import ./account
@@ -217,6 +217,13 @@ pub fn Viewer.check_is_unlocked(self, db: State, inspection: Int) {
   if db.is_locked(@investigation_id, inspection) {
     fail calls.invalid("This inspection is already under way.")
   }
+}
+
+// ## Other people's accounts
+
+// Anyone can join at an address that's free, which would undo the disabling of its account.
+pub fn may_free_address(staff: Staff, member: Member) -> Bool {
+  not member.disabled or staff.role >= Role.admin.rank()
 }
 
 // ## What a viewer may read

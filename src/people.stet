@@ -1,12 +1,14 @@
 // What staff and admins do to other people's accounts. Staff invite members and withdraw those
-// invitations. Only admins give roles and disable accounts, which they can also do to each other.
-// Nobody can change their own, so an admin is always left.
+// invitations, unless the account is disabled. Only admins give roles and disable accounts, which
+// they can also do to each other. Nobody can change their own, so an admin is always left.
 //
 // Nothing here sets a password or an address, since whoever can do that can sign in as anyone, and
 // read what's private to them. People choose their own passwords, by a link that's mailed to them.
+import calls
 import server/backend { After, Staff, Tx }
 import server/members
 import server/password_reset
+import ./access
 import ./account
 import ./account { UserName }
 import ./account_mail
@@ -47,7 +49,7 @@ export query list(staff: Staff) -> List<Person> {
     may_change: if staff.role >= Role.admin.rank() {
       member.id != staff.id
     } else {
-      member.invited and member.role < staff.role
+      member.invited and member.role < staff.role and access.may_free_address(staff, member)
     },
   })
 }
@@ -75,6 +77,10 @@ Invitation is backend.Change {
 export mutation withdraw(staff: Staff, edit db: State, edit tx: Tx, id: Text) {
   claim if succeeds and (old tx).members.get(id)?.disabled == true {
     staff.role >= Role.admin.rank()
+  }
+
+  if tx.members.get(id) is some(member) and not access.may_free_address(staff, member) {
+    fail calls.forbidden("That account is disabled, so only an admin can withdraw its invitation.")
   }
 
   members.withdraw_invitation(edit tx, id, members.as_staff(staff), database)
