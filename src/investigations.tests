@@ -5,6 +5,7 @@ import ./account { join_by_form, joined, signed_in }
 import ./gearbox { gearbox_review }
 import ./main { play }
 import ./people { invited }
+import ./review { blank_review }
 import ./conclusions
 
 with scenarios, test_tabs
@@ -57,6 +58,34 @@ test "the chair edits the description, and that goes on the record" {
     tab.click("Record")
     expect tab.texts(css(".entry"))
       == ["Edited the description of “Gearbox 88”.", "Opened “Gearbox”."]
+  })
+}
+
+test "the record quotes the whole of a title or a description that's replaced or cleared" {
+  play(() => {
+    review = blank_review()
+    review.describe(Wording { title: "Gearbox", detail: "Chip light at 212 hours" })
+    expect review.last_entry() == "Ann: Edited the description of “Gearbox”."
+    review.find(1, :positive)
+    review.describe(Wording { title: "Gearbox", detail: "Seized at 90 hours" })
+    expect review.last_entry()
+      == "Ann: Edited the description of “Gearbox”. The description had been: Chip light at 212 hours"
+    review.describe(Wording { title: "Tail gearbox" })
+    expect review.last_entry()
+      == "Ann: Edited the description of “Tail gearbox”. The title had been “Gearbox”. The description had been: Seized at 90 hours"
+
+    longest = "“é”.".repeat(1_000)
+    review.describe(Wording { title: "Tail gearbox", detail: longest })
+    for _ in 0..2 {
+      review.describe(Wording { title: "Tail gearbox", detail: " " })
+    }
+
+    review.describe(Wording { title: "Tail gearbox" })
+    expect review.open(1, "/record").texts(css(".entry"))[..3] == [
+      "Edited the description of “Tail gearbox”.",
+      "Edited the description of “Tail gearbox”. The description had been: {longest}",
+      "Edited the description of “Tail gearbox”.",
+    ]
   })
 }
 

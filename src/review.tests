@@ -82,6 +82,11 @@ pub fn Review.last_entry(self) -> Text {
   "{lines[lines.size - 1].author}: {lines[lines.size - 1].text}"
 }
 
+pub fn Review.describe(self, wording: Wording) {
+  change = Edit.of(@chair().send(Server.investigations.heading(@id)).wording, wording)
+  _ = @chair().send(Server.investigations.describe(@id, change))
+}
+
 pub fn Review.list(self, kind: Kind, titles: [Str]) {
   for title in titles {
     @chair().send(Server.listings.add(@id, kind, Wording { title }))
