@@ -297,3 +297,23 @@ pub spec fn nobody_acts_alone(before: State, after: State, accounts: Members, ac
     }
   }
 }
+
+// Whether those words are an investigation's title or description, or are somewhere on its record.
+spec fn can_be_read(db: State, id: Str, words: Str) -> Bool {
+  (db.investigations.row(id) is some(it)
+      and (it.wording.title == words or it.wording.detail == words))
+    or any key: Text {
+      db.record.row((id, key)) is some(stored)
+        and stored.read(private_rows.read_as(id)) is some(entry)
+        and entry.text.contains(words)
+    }
+}
+
+// The board can always read what it voted under.
+pub spec fn loses_no_words(before: State, after: State) -> Bool {
+  every id: Text {
+    every words: Text {
+      if not words.is_blank() and can_be_read(before, id, words) { can_be_read(after, id, words) }
+    }
+  }
+}

@@ -4,6 +4,7 @@ import server/members { Members }
 import server/private_rows { Private }
 import server/saved_state { Tx }
 import ../share/terms { Kind }
+import ./brief
 import ./links
 import ./roles { Role }
 import ./rows { Board, BoardChange, BoardRequest }
@@ -404,6 +405,21 @@ pub fn lost_reasons_are_quoted(before: State, after: State) -> Bool {
         and vote.reason == earlier.reason)
       or is_newly_quoted(before, after, id, earlier.reason)
   })
+}
+
+pub fn replaced_descriptions_are_quoted(before: State, after: State) -> Bool {
+  after.investigations.all_changes(before.investigations, (id, was, now) => {
+    earlier = was?.wording else return true
+    current = now?.wording else return false
+    is_kept_or_quoted(before, after, id, earlier.title, current.title)
+      and is_kept_or_quoted(before, after, id, earlier.detail, current.detail)
+  })
+}
+
+fn is_kept_or_quoted(before: State, after: State, id: Str, was: Str, now: Str) -> Bool {
+  claim result == (now == was or brief.is_quoted(before, after, id, was))
+
+  now == was or was.is_blank() or is_newly_quoted(before, after, id, was)
 }
 
 fn is_newly_quoted(before: State, after: State, id: Str, words: Str) -> Bool {

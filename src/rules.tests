@@ -19,7 +19,7 @@ const earlier = Moment.epoch()
 const now = earlier + 1h
 
 fn chaired_by(chair: Str, board: [Text]) -> Investigation {
-  wording = Wording { title: "Gearbox" }
+  wording = Wording { title: "Gearbox", detail: "Chip light" }
   Investigation { wording, opened_at: earlier, chair, board: Set.of(board) }
 }
 
@@ -173,7 +173,11 @@ test "only the chair edits an investigation" {
     wording: Wording { title: "Other" },
   }
 
-  expect broken("ann", db => db.investigations.put("g", renamed)) == ""
+  expect broken("ann", db => {
+    db.investigations.put("g", renamed)
+    add_entry(edit db, "g", "3", "It was Gearbox: Chip light")
+  }) == ""
+
   expect broken("bo", each(0, admin), db => db.investigations.put("g", renamed)) == rule
   expect broken("ann", admin, db => db.investigations.remove("g")) != ""
 }
@@ -595,6 +599,24 @@ test "a reason that's reworded or lost is quoted on the record" {
 
     add_entry(edit db, id, "3", text)
   }) == rule
+}
+
+test "an investigation's title or description that's replaced is quoted on the record" {
+  rule = "an investigation's title or description that's replaced is quoted on the record"
+  (wording, id, text, expected) = each(
+    (Wording { title: "Tail", detail: "Chip light" }, "g", "It was Gearbox.", ""),
+    (Wording { title: "Tail", detail: "Chip light" }, "g", "It was Gear…", rule),
+    (Wording { title: "Tail", detail: "Chip light" }, "f", "It was Gearbox.", rule),
+    (Wording { title: "Gearbox", detail: "Seized" }, "g", "It was: Chip light", ""),
+    (Wording { title: "Gearbox", detail: "Seized" }, "g", "It was: Chip…", rule),
+    (Wording { title: "Tail" }, "g", "It was Gearbox: Chip light", ""),
+    (Wording { title: "Tail" }, "g", "It was Gearbox.", rule),
+    (Wording { title: "Tail" }, "g", "It was: Chip light", rule),
+  )
+  expect broken("ann", db => {
+    _ = db.investigations.update("g", it => { it.wording = wording })
+    add_entry(edit db, id, "3", text)
+  }) == expected
 }
 
 test "only the board or an admin adds to the record" {

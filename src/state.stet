@@ -409,11 +409,18 @@ pub State is saved_state.Stored {
       tx.keeps_rule("the order never has a circle", rules.no_circle_is_made(before, after))
     proved require has_no_circle
 
+    descriptions_quoted = tx.keeps_rule(
+      "an investigation's title or description that's replaced is quoted on the record",
+      rules.replaced_descriptions_are_quoted(before, after),
+    )
+    proved require descriptions_quoted
+
     // The harms that those rules are there to prevent.
     if not tx.skips_proof {
       proved require brief.has_no_hindsight(before, after)
       proved require brief.begins_safely(before, after)
       proved require brief.nobody_acts_alone(before, after, tx.members, tx.user_id)
+      proved require brief.loses_no_words(before, after)
     }
   }
 

@@ -135,14 +135,11 @@ view ReasonForm(id: Str, question: Question, vote: Prediction, reason: Note) {
       <div><label>"Your reason" <textarea value={edit @draft} rows="2"></textarea></label></div>
     </form>
 
-    // A form drops the presses inside it while it's being saved, and taking a vote back has to count.
+    // A form drops the presses inside it while it's being saved, and taking a vote back has to
+    // count.
     <div class="row">
       <button class="small" form="reason">"Save reason"</button>
-      <button
-        type="button"
-        class="ghost small end"
-        on.click={@voting.choose(none)}
-      >
+      <button type="button" class="ghost small end" on.click={@voting.choose(none)}>
         "Take back my vote"
       </button>
     </div>

@@ -8,6 +8,7 @@ import ../../src/votes { Question }
 // the page tells them of any that isn't saved.
 pub helper voting_on(id: Str, question: Question) {
   live decision = calls.deciding_on(question)
+
   pub live last_unanswered =
     Server.votes.cast.pending.last_where(it => it.args.id == id and it.args.seen.value == question)
 
