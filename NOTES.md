@@ -52,6 +52,7 @@ None.
 
 ### What's never lost or undone unseen
 29. A member's last choice on a prediction is their vote, or they're told that it wasn't saved. Taking the vote back is a choice too.
+30. Every title and description that an investigation has had can still be read, on its overview or its record, which quotes the whole of one that's replaced or cleared, unless it was blank. Those that an earlier release replaced may be lost.
 
 ## Other rules
 - A prediction is *agreed* when two-thirds back it, *disputed* when it isn't agreed and its votes differ, and otherwise *awaiting votes*.

@@ -27,12 +27,13 @@ Open http://127.0.0.1:8081, sign in as that admin, and open an investigation. Ot
 - An inspection is under way exactly when it has begun and has no finding. One that's still to be done waits for each that it comes after, directly or through others, until that has a finding or is set aside. It's ready when it waits for none.
 - An inspection separates the pairs of surviving causes that are agreed to predict opposite findings. A ready one's worth is the most pairs that are separated by it, or by any one that waits for it. The recommended ones are exactly the ready ones that have the highest worth, if that's above zero and the investigation isn't concluded.
 
-**Five harms can't happen.**
+**Six harms can't happen.**
 - Once an inspection has begun or its finding is in, no change alters its board, or anyone's vote on it. A beginning locks the votes and the board just as they were.
 - No inspection is begun while one that it comes after, however indirectly, has no finding and isn't set aside.
 - Once an inspection has been listed, and while another member can sign in, nobody seats anyone or takes someone else off without a second person's approval.
 - A finding never rules out a cause if more than a third of its inspection's board voted that the cause would give that finding.
 - If an inspection separates a pair of causes when it's locked, a positive or a negative finding rules out just one of the two.
+- No change loses an investigation's title or description. Unless it's blank, it's still there afterward, or else is quoted whole on the record.
 
 **Every change keeps these rules,** even one made by code that's added later (src/state.stet and src/rules.stet). They're also checked on every change.
 - A beginning locks its inspection, with the board as it then is. So does the finding of one that never began, and nothing else locks one. After that, no vote on the inspection is added, changed, explained or removed, and it isn't begun or set aside. No beginning, finding or lock is ever edited or removed, and a correction goes after what it corrects.
@@ -42,7 +43,7 @@ Open http://127.0.0.1:8081, sign in as that admin, and open an investigation. Ot
 - Only staff open an investigation. Someone is seated, or taken off by someone else, only by the chair or an admin or at their request. To take off someone who has a vote in the investigation, it has to be an admin.
 - Once an inspection has been listed, nobody is seated, or taken off by someone else, unless two-thirds of the members who can sign in approved that very change. If none can sign in, only an admin can make it.
 - Only a member approves a request, and only in their own name. A request isn't altered while it waits, and doesn't outlast a change of members. Only the chair or an admin makes or withdraws one.
-- Each change to a board, a cause, an inspection, the order, a finding or a conclusion adds an entry to the record, and so does a beginning, and making or ending a request. So does a vote that's changed or taken back. A reason that's reworded, cleared or lost with its vote is quoted whole in a new entry, unless it was blank. No entry is edited or removed.
+- Each change to a board, a cause, an inspection, the order, a finding or a conclusion adds an entry to the record, and so does a beginning, and making or ending a request. So does a vote that's changed or taken back. A reason that's reworded, cleared or lost with its vote is quoted whole in a new entry, unless it was blank. So is an investigation's title or description that's replaced or cleared. No entry is edited or removed.
 - An entry, a beginning, a finding and a conclusion each name the person who made the change, and its time. A vote has the time that it was cast or last changed, which giving a reason doesn't alter.
 
 **Only an admin disables or enables an account.** Just one call does either (src/main.stet), and it succeeds for nobody else. Nor can anyone else free a disabled account's address: no call changes someone else's address, only withdrawing their invitation removes their account, and for a disabled one that succeeds only for an admin. That an address which is taken can't be invited or joined again is left to Stet's sign-in, and tested.
@@ -71,7 +72,7 @@ src/agreement.tests compares the server with a plain model of NOTES.md, after ge
 - That each allowed action succeeds, and that the rest are refused.
 - The titles and names beside the proved answers, what each person is offered, how many votes they owe, and the figures in the list of investigations.
 - When a request takes effect, as accounts are disabled and enabled, and what each person is told about it.
-- What the record's entries say, apart from a quoted reason. That includes what a finding that came out of order was waiting for.
+- What the record's entries say, apart from a quoted reason, title or description. That includes what a finding that came out of order was waiting for.
 - The links that are sent for each inspection, and who began it.
 - On the overview, what's at stake in each dispute, what a recommendation clears the way for, which inspections separate the most pairs, and the pairs that no inspection separates.
 - What the chair is told before entering a finding: the votes still to cast, what each finding would rule out, and what the inspection is waiting for.

@@ -96,8 +96,21 @@ export mutation describe(edit db: State, edit tx: Tx, id: Text, change: Edit<Wor
   wording = change.over(saved.wording)
   if wording != saved.wording {
     db.investigations.put(id, Investigation { ..saved, wording })
-    record.add(edit db, edit tx, id, :investigation, "Edited the description of “{wording.title}”.")
+    record.add(edit db, edit tx, id, :investigation, edit_in_words(saved.wording, wording))
   }
 
   wording
+}
+
+fn edit_in_words(was: Wording, now: Wording) -> Text {
+  claim now.title == was.title or result.contains(was.title)
+  claim now.detail == was.detail or was.detail.is_blank() or result.contains(was.detail)
+
+  var text = "Edited the description of “{now.title}”."
+  if now.title != was.title { text.add(" The title had been “{was.title}”.") }
+  if now.detail != was.detail and not was.detail.is_blank() {
+    text.add(" The description had been: {was.detail}")
+  }
+
+  text
 }

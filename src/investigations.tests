@@ -56,8 +56,10 @@ test "the chair edits the description, and that goes on the record" {
     expect tab.texts(css("h1")) == ["Gearbox 88"] and tab.is_visible("It seized at 212 hours.")
 
     tab.click("Record")
-    expect tab.texts(css(".entry"))
-      == ["Edited the description of “Gearbox 88”.", "Opened “Gearbox”."]
+    expect tab.texts(css(".entry")) == [
+      "Edited the description of “Gearbox 88”. The title had been “Gearbox”.",
+      "Opened “Gearbox”.",
+    ]
   })
 }
 
