@@ -4,7 +4,7 @@ import test_tabs { BrowserTab, css }
 import server/scenarios { becomes_true }
 import ./gearbox { gearbox_review }
 import ./main { play }
-import ./review { convene }
+import ./review { Review, blank_review, convene }
 
 with scenarios, test_tabs
 
@@ -73,6 +73,44 @@ test "when nothing is recommended, the overview says why" {
       .has_text(css(".next"), "No inspection separates two surviving causes yet.")
     review.find(1, :negative)
     expect review.open(0).has_text(css(".next"), "Every cause has been ruled out.")
+  })
+}
+
+const none_to_do = "No inspection still to be done separates two surviving causes."
+
+// The board agrees that I1 separates C1 from C2.
+fn separated_by_first() -> Review {
+  review = blank_review()
+  for row, seats in ["++.", "--."] { review.vote(row + 1, 1, seats) }
+  review
+}
+
+test "the overview names an inspection that's set aside and would separate a pair" {
+  play(() => {
+    review = separated_by_first()
+    review.set_aside(1)
+    tab = review.open(0)
+    expect review.recommended() == "" and tab.has_text(css(".next"), none_to_do)
+    named = "I1 Flow test, which is set aside, would separate 1 pair."
+    expect tab.texts(css(".set-aside")) == [named]
+
+    for number in [2, 3] { review.set_aside(number) }
+    tab.reload()
+    expect tab.texts(css(".set-aside")) == [named] and tab.texts(css(".next .tag")) == ["I1"]
+
+    tab.click("Flow test")
+    tab.click("Bring back")
+    tab.click("Overview")
+    expect tab.texts(css(".recommendation h3 .tag")) == ["I1"] and tab.count(css(".set-aside")) == 0
+  })
+}
+
+test "the overview doesn't deny what an inconclusive inspection was agreed to separate" {
+  play(() => {
+    review = separated_by_first()
+    review.find(1, :inconclusive)
+    tab = review.open(0)
+    expect tab.has_text(css(".next"), none_to_do) and tab.count(css(".next .tag")) == 0
   })
 }
 
