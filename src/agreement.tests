@@ -371,6 +371,18 @@ fn Pair.compare_overview(self, who: Int) {
     expect blind_spots.all(it => sentence.contains(it))
   }
 
+  expect tab.texts(css(".set-aside")) == model.worth_bringing_back().map(it => {
+    pairs = model.pairs(it).with_noun("pair", "pairs")
+    "I{it} {@item(:inspection, it).wording.title}, which is set aside, would separate {pairs}."
+  })
+
+  // Whatever it says that no inspection does is true of all that it speaks of.
+  if tab.texts(css(".next .empty")).first() is some(why) and why.starts_with("No inspection") {
+    is_of_rest = why.starts_with("No inspection still to be done")
+    meant = if is_of_rest { model.to_do() } else { model.numbers(:inspection) }
+    expect meant.all(it => model.pairs(it) == 0)
+  }
+
   tab.close()
 }
 
@@ -429,6 +441,37 @@ test "the server agrees with a plain model" (opening: [Prediction; 9], steps: St
 
     for step in steps { pair.step(step) }
     pair.compare_ballots()
+  })
+}
+
+type Fate = set_aside | to_do | under_way | found(Outcome)
+
+// A walk seldom ends up with nothing recommended and a useful inspection set aside.
+test "the overview agrees with the model, whatever has become of each inspection" (
+  are_positive: [Bool; 9],
+  fates: [Fate; 3],
+) with scenarios, test_tabs {
+  set_time_limit(5m)
+  play(() => {
+    var pair = begin(1)
+    for index, is_positive in are_positive {
+      prediction: Prediction = if is_positive { :positive } else { :negative }
+      pair.act(0, :vote(index / 3 + 1, index % 3 + 1, prediction))
+    }
+
+    for index, fate in fates {
+      match fate {
+        :set_aside => pair.act(0, :set_aside(index + 1))
+        :to_do => continue
+        :under_way => pair.act(0, :begin(index + 1))
+        :found(outcome) => pair.act(0, :find(index + 1, outcome))
+      }
+
+      pair.compare_overview(0)
+    }
+
+    pair.act(0, :conclude)
+    pair.compare_overview(0)
   })
 }
 

@@ -454,6 +454,13 @@ pub fn Model.with_most_pairs(self) -> List<Int> {
   @to_do().filter(it => @pairs(it) > 0 and @to_do().all(other => @pairs(other) <= @pairs(it)))
 }
 
+// Those that are set aside and would separate a pair, if an open investigation has nothing
+// recommended.
+pub fn Model.worth_bringing_back(self) -> List<Int> {
+  if @is_concluded or not @recommended().is_empty() { return [] }
+  @set_aside.filter(it => @pairs(it) > 0).sorted()
+}
+
 // Each surviving cause with each inspection that's still to be done, an inspection at a time.
 pub fn Model.open_questions(self) -> List<(Int, Int)> {
   left = @surviving()
