@@ -73,7 +73,7 @@ None.
 - The overview says which inspection a recommended one clears the way for. It also names those still to be done that separate the most pairs, unless that's zero, with what they wait for.
 - When the overview names the pairs that no remaining inspection separates, one that's under way counts as remaining.
 - A status of "Best next" means ready and recommended.
-- An inspection that's set aside isn't recommended until the chair brings it back.
+- An inspection that's set aside isn't recommended until the chair brings it back. While an open investigation has nothing recommended, the overview names each one that would separate a pair of surviving causes, with how many.
 - The votes of someone who has left the board don't count on inspections that are still to be done. They count again if that person is seated again.
 - A conclusion is the chair's summary, shown with whichever causes survive. It can't pick one of them. The board and its chair can still be changed afterward, so that there's always someone who can reopen it.
 - Only someone who can sign in is seated or made chair. A member whose account is later disabled still counts as part of the board when votes are counted, until they're taken off it.

@@ -74,7 +74,7 @@ src/agreement.tests compares the server with a plain model of NOTES.md, after ge
 - When a request takes effect, as accounts are disabled and enabled, and what each person is told about it.
 - What the record's entries say, apart from a quoted reason, title or description. That includes what a finding that came out of order was waiting for.
 - The links that are sent for each inspection, and who began it.
-- On the overview, what's at stake in each dispute, what a recommendation clears the way for, which inspections separate the most pairs, and the pairs that no inspection separates.
+- On the overview, what's at stake in each dispute, what a recommendation clears the way for, which inspections separate the most pairs, the pairs that no inspection separates, and which that are set aside would separate any.
 - What the chair is told before entering a finding: the votes still to cast, what each finding would rule out, and what the inspection is waiting for.
 - That while an inspection still to be done separates a pair, an open investigation has one that's recommended or under way.
 

@@ -8,6 +8,8 @@ import ./review { Review, blank_review, convene }
 
 with scenarios, test_tabs
 
+const none_to_do = "No inspection still to be done separates two surviving causes."
+
 fn ranking(tab: BrowserTab) -> List<Text> {
   tab.texts(css("tbody .tag, tbody td:not(:first-child)")).chunks(5).map(row => row.join("|"))
 }
@@ -69,14 +71,11 @@ test "when nothing is recommended, the overview says why" {
     expect review.open(0).has_text(css(".next"), "There's no inspection left to make.")
     review.list(:inspection, ["Flow test"])
     for cause in [1, 2] { review.vote(cause, 1, "+") }
-    expect review.open(0)
-      .has_text(css(".next"), "No inspection separates two surviving causes yet.")
+    expect review.open(0).has_text(css(".next"), none_to_do)
     review.find(1, :negative)
     expect review.open(0).has_text(css(".next"), "Every cause has been ruled out.")
   })
 }
-
-const none_to_do = "No inspection still to be done separates two surviving causes."
 
 // The board agrees that I1 separates C1 from C2.
 fn separated_by_first() -> Review {

@@ -6,7 +6,7 @@
 
 h3.subject { margin: 0; font-size: 1.2rem; font-weight: 600 }
 h3 a { color: inherit }
-.goal { overflow-wrap: anywhere }
+.goal, .set-aside { overflow-wrap: anywhere }
 .pairs b { color: var(--primary-text); font-size: 1.2rem }
 
 .fork { display: grid; grid-template-columns: repeat(auto-fit, minmax(min(100%, 15rem), 1fr)); gap: 0.75rem }

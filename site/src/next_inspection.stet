@@ -41,6 +41,7 @@ pub view NextInspection(id: Str, matrix: Matrix) {
     }
     if @best.is_empty() {
       <p class="empty">{why_nothing(matrix, @surviving.size)}</p>
+      <WorthBringingBack id={id} matrix={matrix}/>
     } else {
       <BlindSpots matrix={matrix}/>
     }
@@ -100,7 +101,20 @@ fn why_nothing(matrix: Matrix, surviving: Int) -> Text {
     return "There's no inspection left to make. List one that could tell the surviving causes apart."
   }
 
-  "No inspection separates two surviving causes yet. That takes one agreed to predict a positive finding, and another a negative one."
+  "No inspection still to be done separates two surviving causes. That takes one agreed to predict a positive finding, and another a negative one."
+}
+
+view WorthBringingBack(id: Str, matrix: Matrix) {
+  for inspection in matrix.inspections if inspection.stage is :set_aside and inspection.split.pairs > 0 {
+    <p class="set-aside">
+      <Tag item={inspection.listed.item}/>
+      " "
+      <a href="/investigations/{id}/inspections/{inspection.number}">
+        {inspection.listed.item.wording.title}
+      </a>
+      ", which is set aside, would separate {inspection.split.pairs.with_noun("pair", "pairs")}."
+    </p>
+  }
 }
 
 view Recommendation(id: Str, matrix: Matrix, inspection: Inspection) {
