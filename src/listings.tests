@@ -4,7 +4,8 @@ import server/scenarios
 import ./account { signed_in }
 import ./investigations
 import ./main { play }
-import ./review { convene }
+import ./review { blank_review, convene }
+import ./rows { Title }
 
 with scenarios, test_tabs
 
@@ -56,6 +57,24 @@ test "the same cause isn't listed twice by typing two spaces for one" {
     review.list(:cause, ["Oil loss"])
     expect review.list(:cause, ["Oil  loss"]) fails e
       and e.message == "That's already listed, as C1."
+  })
+}
+
+test "the same cause isn't listed twice by adding a control character" {
+  play(() => {
+    review = blank_review()
+    title = each(Title("Oil loss\u{0}"), "Oil loss\u{1}", "Oil\u{7f} loss")
+    expect review.list(:cause, [title]) fails e and e.message == "That's already listed, as C1."
+    expect review.reword(:cause, 2, Wording { title }) fails e
+      and e.message == "That's already listed, as C1."
+  })
+}
+
+const nothing_to_see = "Enter a title that can be seen."
+
+test "a title that's only a NUL is refused" {
+  play(() => {
+    expect blank_review().list(:cause, ["\u{0}"]) fails e and e.message == nothing_to_see
   })
 }
 

@@ -1,15 +1,21 @@
 // Starts the real server on rows that another release saved. rules.tests calls the checks directly,
 // so only this would notice if State.invariants left one out.
+import test_tabs
 import server/rules as server_rules
 import server/saved_state
-import server/scenarios { checkpoint, main_host, start_command }
+import server/scenarios { checkpoint, main_host, start, start_command }
+import ./account { signed_in }
+import ./board
 import ./main
-import ./rows { Wording }
+import ./matrix
+import ./people { invited }
+import ./rows { Title, Wording }
 
 with scenarios
 
 // Some of State's tables, as saved by a release that keeps none of its rules.
 type Careless {
+  investigations: store.Table<Text, Investigation> = store.Table(),
   listings: store.Table<ListingKey, Listing> = store.Table(),
   last_numbers: store.Table<(Text, Text), Int> = store.Table(),
   votes: store.Table<VoteKey, Private<Vote>> = store.Table(),
@@ -62,16 +68,19 @@ fn add_rows(edit db: Careless, flaw: Flaw?) {
   }
 }
 
-// Returns the server's exit code, or none if it keeps running.
-fn start_on_saved_rows(flaw: Flaw?) -> Int? {
+fn save_carelessly(make_edit: fn(edit Careless)) {
   careless = saved_state.Database<Careless>.new()
   main_host().run_function(() => {
     with saved_state.Store = careless.open_in("data") {
-      careless.change(server_rules.no_caller(), (db, _) => add_rows(edit db, flaw))
+      careless.change(server_rules.no_caller(), (db, _) => make_edit(edit db))
       careless.close()
     }
   })
+}
 
+// Returns the server's exit code, or none if it keeps running.
+fn start_on_saved_rows(flaw: Flaw?) -> Int? {
+  save_carelessly(db => add_rows(edit db, flaw))
   start_command("").wait_for_exit(10s)
 }
 
@@ -84,5 +93,43 @@ test "a start is refused on rows that break an invariant, as a finding with no l
     (flaw, since) = (Flaw.all[each(0..Flaw.all.size)], checkpoint())
     expect start_on_saved_rows(flaw) == 2
     expect since.was_logged("the saved rows break its invariant \"{flaw.invariant_name}\"")
+  })
+}
+
+const refused_titles: [Title] = ["Oil loss", "Oil loss\u{0}", "\u{0}"]
+
+// Its chair has no account, so an admin can seat someone at once.
+fn add_refused_titles(edit db: Careless) {
+  wording = Wording { title: "\u{0}" }
+  board: Board = Set.of(["ann"])
+  db.investigations.put("g", Investigation {
+    wording,
+    opened_at: Moment.epoch(),
+    chair: "ann",
+    board,
+  })
+
+  for letter in ["C", "I"] {
+    db.last_numbers.put(("g", letter), refused_titles.size)
+    for index, title in refused_titles {
+      db.listings.put(("g", letter, index + 1), Listing {
+        wording: Wording { title },
+        author: "ann",
+      })
+    }
+  }
+}
+
+test "saved titles that would now be refused still open, and can be voted on" with test_tabs {
+  main.play(autostart: false, () => {
+    save_carelessly(db => add_refused_titles(edit db))
+    start([])
+    (bo, bo_id) = invited("bo")
+    signed_in("admin").send(Server.board.seat("g", [bo_id]))
+    tab = bo.open_tab("/investigations/g/inspections/2")
+    for cause in 1..=3 { tab.click("Positive, C{cause} for I2") }
+    shown = bo.send(Server.matrix.get("g"))
+    expect shown.causes.map(it => it.listed.item.wording.title) == refused_titles
+    expect shown.inspections[1].cells.map(it => it.tally.positive) == [1, 1, 1]
   })
 }
