@@ -4,7 +4,7 @@ import server/scenarios
 import ./account { signed_in }
 import ./investigations
 import ./main { play }
-import ./review { blank_review, convene }
+import ./review { blank_review, convene, under_way }
 import ./rows { Title }
 
 with scenarios, test_tabs
@@ -78,6 +78,14 @@ test "a title that's only a NUL is refused" {
   })
 }
 
+test "a line break of any kind is still taken for a space" {
+  play(() => {
+    title = "Oil{each('\u{b}', '\u{c}', '\u{85}')}loss"
+    expect under_way(["ann"]).list(:cause, [title]) fails e
+      and e.message == "That's already listed, as C1."
+  })
+}
+
 // Titles are built from these. A reader sees the words and where they break, and nothing else.
 type Word = oil | loss | oilloss
 
@@ -97,6 +105,8 @@ table Unseen     | text: Str {
   zero_width     | "\u{200b}"
   direction_mark | "\u{200e}"
   word_joiner    | "\u{2060}"
+  nul            | "\u{0}"
+  delete         | "\u{7f}"
 }
 
 data Typed { word: Word, is_capitals: Bool, unseen: Unseen, gap: Gap }
@@ -136,6 +146,44 @@ test "two titles clash exactly when they have the same words" (
 
       expect review.chair().post_call(Server.listings.add(review.id, kind, wording)).status()
         == status
+    }
+  })
+}
+
+// Each control character, apart from those that a browser draws as a space.
+fn controls() -> List<Char> {
+  all = List.filled_by(0xa0, code => Char.of(code) else never)
+  all.filter(it => it is not (' '..='~' | '\t' | '\n' | '\r'))
+}
+
+test "no control character makes a title different, wherever it is" {
+  play(() => {
+    (review, kind) = (convene(["ann"]), each(Kind.cause, Kind.inspection))
+    review.list(kind, ["Oil loss"])
+    for control in controls() {
+      for at in [0, 2, 3, 4, 8] {
+        title = "{"Oil loss"[..at]}{control}{"Oil loss"[at..]}"
+        expect review.list(kind, [title]) fails e
+          and e.message == "That's already listed, as {kind.label(1)}."
+      }
+    }
+  })
+}
+
+// Title's own test refuses a blank one, but takes a soft hyphen for something to see.
+test "nothing is given a title that can't be seen" {
+  play(() => {
+    review = under_way(["ann"])
+    for unseen in controls().map(it => "{it}") + Unseen.all.map(it => Text(it.text)) {
+      wording = Wording { title: "\u{ad}{unseen} {unseen}" }
+      for kind in Kind.all {
+        expect review.list(kind, [wording.title]) fails e and e.message == nothing_to_see
+        expect review.reword(kind, 1, wording) fails e and e.message == nothing_to_see
+      }
+
+      expect review.describe(wording) fails e and e.message == nothing_to_see
+      expect review.chair().send(Server.investigations.open(wording)) fails e
+        and e.message == nothing_to_see
     }
   })
 }
