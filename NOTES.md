@@ -96,4 +96,5 @@ None.
 - A dialog asks before it throws away what's been typed in it, unless its Cancel is pressed.
 - Causes are numbered C1, C2 and so on, and inspections I1, I2.
 - Whoever may seat people on a board sees every account's name and email address, to tell namesakes apart. Whoever sees a waiting request sees the addresses of those it concerns.
-- An investigation has up to 50 causes and 50 inspections, and no two of a kind have the same title. Capitals, extra spaces and invisible characters don't make a title different.
+- An investigation has up to 50 causes and 50 inspections, and no two of a kind have the same title. Capitals, extra spaces and invisible characters, which include control characters, don't make a title different.
+- A cause, an inspection or an investigation can't be given a title that has only spaces and invisible characters. A saved title that would now be refused stays, and takes votes, but an edit has to replace it.

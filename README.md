@@ -80,7 +80,7 @@ src/agreement.tests compares the server with a plain model of NOTES.md, after ge
 
 Other tests cover:
 - That an outsider learns nothing from a refusal or from any other route (src/access.tests). A query that's added later could show titles, causes or inspections with no check, and only that test would notice.
-- Accounts, invitations and their withdrawal, the limit of 50 of a kind, and which titles count as the same.
+- Accounts, invitations and their withdrawal, the limit of 50 of a kind, which titles count as the same, and which can't be seen.
 - What the chair is told before beginning an inspection, and that the beginning is refused if that has changed. Also which inspections are named when a circle is refused.
 - Where "Neither on the rest" is offered, and what a member is told when a press casts nothing (src/blanks.tests).
 - That a start is refused on rows that break each of its eight checks (src/state.tests).

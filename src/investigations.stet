@@ -9,6 +9,7 @@ import ./matrix
 import ./record
 import ./rows { Investigation, Wording }
 import ./state { State }
+import ./titles
 
 pub data Summary {
   key id: Text,
@@ -57,6 +58,7 @@ fn summary(db: State, viewer: Viewer) -> Summary {
 
 // Returns the new investigation's id.
 export mutation open(_: Staff, edit db: State, edit tx: Tx, wording: Wording) -> Text {
+  titles.check_can_be_seen(wording.title)
   id = tx.new_id()
   chair = copy tx.user_id
   board = Set.of([copy chair])
@@ -95,6 +97,7 @@ export mutation describe(edit db: State, edit tx: Tx, id: Text, change: Edit<Wor
   saved = access.permit(db, tx, id, :lead).investigation
   wording = change.over(saved.wording)
   if wording != saved.wording {
+    titles.check_can_be_seen(wording.title)
     db.investigations.put(id, Investigation { ..saved, wording })
     record.add(edit db, edit tx, id, :investigation, edit_in_words(saved.wording, wording))
   }

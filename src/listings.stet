@@ -1,6 +1,5 @@
 // Listing, rewording and removing an investigation's causes and inspections.
 import calls { Edit, Seen }
-import unicode
 import server/backend { Tx }
 import ../share/terms { Kind }
 import ./access
@@ -10,6 +9,7 @@ import ./brief
 import ./record
 import ./rows { Listing, Topic, Wording }
 import ./state { State }
+import ./titles
 
 // Each cause is voted on for each inspection, so this keeps the matrix to 2,500 predictions.
 const most_of_a_kind = 50
@@ -42,6 +42,7 @@ export mutation add(edit db: State, edit tx: Tx, id: Text, kind: Kind, wording: 
   }
 
   number = (db.last_numbers.get((id, kind.letter)) else 0) + 1
+  titles.check_can_be_seen(wording.title)
   check_title_is_free(db, viewer, Item { kind, number, wording })
   db.last_numbers.put((id, kind.letter), number)
   db.listings.insert((id, kind.letter, number), Listing { wording, author: tx.user_id })
@@ -61,6 +62,7 @@ export mutation reword(
   wording = change.over(saved.wording)
   if wording == saved.wording { return wording }
 
+  titles.check_can_be_seen(wording.title)
   check_title_is_free(db, viewer, Item { kind, number, wording })
   db.listings.put((id, kind.letter, number), Listing { ..saved, wording })
   record.add(edit db, edit tx, id, topic(kind), "Reworded {kind.label(number)}, “{wording.title}”.")
@@ -85,22 +87,11 @@ export mutation remove(edit db: State, edit tx: Tx, id: Text, seen: Seen<Item>) 
 
 // A cause that was listed twice would count twice in each inspection's pairs.
 fn check_title_is_free(db: State, viewer: Viewer, item: Item) {
-  title = title_key(item.wording.title)
   for number, listing in viewer.listings(db, item.kind) {
-    if number != item.number and title_key(listing.wording.title) == title {
+    if number != item.number and titles.are_alike(listing.wording.title, item.wording.title) {
       fail calls.invalid("That's already listed, as {item.kind.label(number)}.")
     }
   }
-}
-
-// The page draws any run of spaces as one, and some characters not at all.
-fn title_key(title: Str) -> Text {
-  var visible = ""
-  for character in title.chars {
-    if not unicode.is_default_ignorable(character) { visible.push_char(character) }
-  }
-
-  unicode.name_key(unicode.words(visible).join(" "))
 }
 
 table topic(kind: Kind) -> Topic {
