@@ -147,6 +147,32 @@ test "a vote is changed once, whatever the network does" {
   })
 }
 
+test "on paper, 12 causes by 20 inspections fit the width, and the screen is then as it was" {
+  set_time_limit(2m)
+  play(() => {
+    review = convene(["ann"])
+    for number in 1..=12 {
+      review.list(:cause, ["Fatigue of the input pinion {number}"])
+    }
+
+    for number in 1..=20 {
+      review.list(:inspection, ["Check the tooth contact pattern {number}"])
+    }
+
+    tab = review.open(0, "/predictions")
+    tab.resize(739, 979)  // upright Letter, inside its margins
+    (shown, drawn) = (tab.screen(), tab.count(css("table")))
+
+    tab.set_printing(true)
+    cells = tab.bounding_boxes(css(".cell"))
+    expect cells.size == 240 and cells.all(it => it.x + it.width <= 739.0)
+    expect not tab.overflows_horizontally(css("html, .cell, .subject, .inspection"))
+
+    tab.set_printing(false)
+    expect tab.screen() == shown and drawn == 1 and tab.count(css("table")) == 1
+  })
+}
+
 test "a member sees their own votes, and is led back to one that they skipped" {
   play(() => {
     tab = gearbox_review().open(4, "/predictions")
