@@ -93,6 +93,7 @@ None.
 - Those are ordinary first votes. Each has the time of the press and no reason, and adds nothing to the record.
 - If the predictions that the press would fill, or their titles or details, aren't the ones that were on the member's screen, it casts nothing and says so. They can press again. Other people's votes don't stop it.
 - Such a change from elsewhere also stops the next press if the open screen has already drawn it, since the member may not have noticed. That happens once for the whole matrix, and not once for each row.
+- The printed matrix has every cause, inspection and cell, in tables of four inspections. On upright Letter paper, each sheet has the headings of its cells, nothing overlaps, no ordinary word is broken, and the type is at least 7 points.
 - A dialog asks before it throws away what's been typed in it, unless its Cancel is pressed.
 - Causes are numbered C1, C2 and so on, and inspections I1, I2.
 - Whoever may seat people on a board sees every account's name and email address, to tell namesakes apart. Whoever sees a waiting request sees the addresses of those it concerns.

@@ -85,6 +85,8 @@ Other tests cover:
 - Where "Neither on the rest" is offered, and what a member is told when a press casts nothing (src/blanks.tests).
 - That a start is refused on rows that break each of its eight checks (src/state.tests).
 - Races, lost replies, restarts and crashes. Most races are tried in only 7 to 20 orders.
+- That a member's last choice on a prediction is saved or they're told, for quick presses on a bad network (src/choices.tests).
+- That every cell of the printed matrix can be read, up to 50 by 50. That's only tried in Chromium, on upright Letter paper.
 - That each dialog asks before it loses typing, and the rest of the page.
 
 Admins can read every investigation, and can demote or disable each other. Votes and approvals aren't anonymous within a board.
@@ -94,9 +96,9 @@ Nothing limits the number of investigations, the size of a board, a finding's co
 ## Where things are
 - src/ is the server. Start at rows.stet and state.stet for the data, access.stet for who may do what, board_changes.stet for the board's approval, links.stet for following the order, and reasoning.stet for what follows from the votes. matrix.stet joins those up for the page. brief.stet and src/proofs/ are only for the prover, which keeps its longer searches in proofs/.
 - site/ is the page, which starts in site/src/app.stet. share/ has what both sides use.
-- The .tests files are the tests. review.tests and gearbox.tests set up their boards, model.tests is the plain model, and walks.tests picks its steps. test/largest.py runs 50 causes and 50 inspections, with all 1,225 links, and the largest "Neither on the rest", through the built server.
+- The .tests files are the tests. review.tests and gearbox.tests set up their boards, model.tests is the plain model, and walks.tests picks its steps. test/largest.py runs 50 causes and 50 inspections, with all 1,225 links, and the largest "Neither on the rest", through the built server. test/printout.py prints from Chromium, and reads the PDFs back.
 
-The page uses Stet's look, data table, dialogs, menus, toasts, combobox, avatars and icons. It leaves out widgets/tabs, since an investigation's sections are links with addresses of their own, and widgets/relative_time, since a board needs the exact time of a vote or a finding. The inspection to put another after is picked with a plain select, since there are at most 49.
+The page uses Stet's look, data table, dialogs, menus, toasts, combobox, avatars and icons. The printed matrix is in plain tables, since the data table is made to scroll, and loses columns on paper. The page leaves out widgets/tabs, since an investigation's sections are links with addresses of their own, and widgets/relative_time, since a board needs the exact time of a vote or a finding. The inspection to put another after is picked with a plain select, since there are at most 49.
 
 ## Putting it online
 Stet's pages are experimental, and `stet doc KNOWN.pages` lists their known bugs.

@@ -41,3 +41,18 @@ th:first-child { width: clamp(8.5rem, 20vw, 16rem); vertical-align: bottom }
 .mine { min-height: 1lh; color: var(--muted-foreground); font-size: 0.75rem }
 .owed .mine { color: var(--primary-text); font-weight: 600 }
 .decisive .mine { color: var(--destructive); font-weight: 600 }
+
+/* On paper. Chromium repeats a table's heading on each sheet only if it takes under a quarter of one. */
+@media screen { .printout { display: none } }
+@media print { .printout + :global(*) { display: none } }
+
+.printout table { table-layout: fixed; width: 100%; font-size: 8pt; line-height: 1.2 }
+.printout table + table { margin-top: 1.5rem; break-inside: avoid }
+.printout tr { break-inside: avoid }
+.printout th { width: auto; padding: 3pt; font-size: inherit; overflow-wrap: anywhere }
+.printout thead th:first-child { width: 26% }
+.printout tbody th { color: var(--foreground); vertical-align: top }
+.printout td { padding: 0; vertical-align: top }
+.printout .inspection { padding: 0 }
+.printout .cell { gap: 0; padding: 3pt }
+.printout .mine, .printout :global(.badge), .printout :global(.tag) { font-size: 8pt }

@@ -1,8 +1,9 @@
 // Every prediction at once, with a row for each cause and a column for each inspection.
+import browser
 import fields
 import extra/data_table
 import ../../share/terms { Kind }
-import ../../src/matrix { Cell, Inspection, Matrix }
+import ../../src/matrix { Cause, Cell, Inspection, Matrix }
 import ./investigation_layout { InvestigationLayout }
 import ./listing_controls { Tag }
 import ./lookup
@@ -41,6 +42,7 @@ view MatrixScreen(id: Text) at "/investigations/{id}/predictions" in Investigati
       </span>
     </p>
   } else {
+    <Printout id={id} matrix={@matrix}/>
     <Grid id={id} matrix={@matrix} on.open={@spot = value}/>
     <p class="muted">
       "Each block is one member's vote. A prediction is agreed when one color reaches the mark, which is two-thirds of the board."
@@ -88,9 +90,7 @@ view Grid(id: Str, matrix: Matrix, on.open: Spot) {
         }
       } else {
         <div class="cause">
-          <div class="subject" class.ruled-out={not cause.survives}>
-            <Tag item={cause.listed.item}/><span>{cause.listed.item.wording.title}</span>
-          </div>
+          <RowHeading cause={cause}/>
           <NeitherButton
             key={@stopped_rows.count(it => it != cause.number)}
             id={id}
@@ -106,6 +106,57 @@ view Grid(id: Str, matrix: Matrix, on.open: Spot) {
 
 fn inspection_in(matrix: Matrix, field: Str) -> Inspection? {
   lookup.inspection(matrix, try field.to_int())
+}
+
+// As many as fit upright Letter or A4 paper, without breaking a long word.
+const inspections_across = 4
+
+// Paper can't scroll, so there the matrix is cut into narrower tables. They're only drawn while the
+// page is being printed, since they'd double the screen's work.
+view Printout(id: Str, matrix: Matrix) {
+  var is_printing = false
+  var has_print_styles = false  // A tool can apply those without printing.
+
+  task follow_printing {
+    window.on_beforeprint(_ => @is_printing = true)
+    window.on_afterprint(_ => @is_printing = false)
+    print_styles = window.match_media("print")
+    @has_print_styles = print_styles.matches
+    print_styles.on_change(change => @has_print_styles = change.matches)
+  }
+
+  if not @is_printing and not @has_print_styles { return }
+  <div class="printout">
+    for index, inspections in matrix.inspections.chunks(inspections_across) key index {
+      <table>
+        <thead>
+          <tr>
+            <th scope="col">"Cause"</th>
+            for inspection in inspections {
+              <th scope="col"><ColumnHeading id={id} inspection={inspection}/></th>
+            }
+          </tr>
+        </thead>
+        <tbody>
+          for cause in matrix.causes {
+            <tr>
+              <th scope="row"><RowHeading cause={cause}/></th>
+              for inspection in inspections {
+                cell = lookup.cell(inspection, cause.number) else never
+                <td><GridCell cell={cell} is_locked={lookup.is_locked(inspection)}/></td>
+              }
+            </tr>
+          }
+        </tbody>
+      </table>
+    }
+  </div>
+}
+
+view RowHeading(cause: Cause) {
+  <div class="subject" class.ruled-out={not cause.survives}>
+    <Tag item={cause.listed.item}/><span>{cause.listed.item.wording.title}</span>
+  </div>
 }
 
 view ColumnHeading(id: Str, inspection: Inspection) {
