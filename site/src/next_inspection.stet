@@ -105,7 +105,9 @@ fn why_nothing(matrix: Matrix, surviving: Int) -> Text {
 }
 
 view WorthBringingBack(id: Str, matrix: Matrix) {
-  for inspection in matrix.inspections if inspection.stage is :set_aside and inspection.split.pairs > 0 {
+  live set_aside = matrix.inspections.filter(it => it.stage is :set_aside)
+
+  for inspection in @set_aside if inspection.split.pairs > 0 {
     <p class="set-aside">
       <Tag item={inspection.listed.item}/>
       " "
