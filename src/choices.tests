@@ -238,3 +238,17 @@ test "a member is told of a last choice that isn't saved, even once they've gone
     expect tab.has_text(role(:alert), "Positive, C1 for I1: {why}")
   })
 }
+
+test "a member is told if their vote couldn't be taken back" {
+  play(() => {
+    (review, is_locked) = (blank_review(), each(true, false))
+    review.vote(1, 1, ".+.")
+    tab = open(review, :sheet)
+    tab.set_network(if is_locked { :late_request(1s) } else { :offline })
+    press(tab, :sheet, none)
+    if is_locked { review.begin(1) }
+    wait(1m)
+    why = if is_locked { "its votes are locked." } else { "The server can't be reached." }
+    expect saved_vote(review) == :positive and tab.has_text(role(:alert), why)
+  })
+}
