@@ -101,7 +101,20 @@ def fill_with_neither(server):
     assert [cell["my_vote"] for it in columns for cell in it["cells"]] == ["neither"] * MOST * MOST
 
 
+# The entry quotes both of the longest texts, on a record that already has over 1,300 entries.
+def describe(server, id):
+    saved = {"title": "Gearbox", "detail": ""}
+    for letter in "😀🙂":
+        was, wording = saved, {"title": letter * 120, "detail": letter * 4000}
+        server.call("investigations/describe", id=id, change={"was": was, "now": wording})
+        saved = wording
+    entry = server.call("record/lines", id=id)[-1]["text"]
+    assert f"“{was['title']}”" in entry and entry.endswith(was["detail"])
+
+
 if __name__ == "__main__":
     with Server(os.environ["PROGRAM"]) as server:
-        order_and_begin(server, fill(server))
+        id = fill(server)
+        order_and_begin(server, id)
+        describe(server, id)
         fill_with_neither(server)
