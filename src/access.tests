@@ -134,6 +134,7 @@ fn investigate(review: Review, name: Str) {
   }
 
   for seats in ["--", "oo", "++"] { review.vote(2, 2, seats) }
+  chair.send(Server.votes.cast(id, review.question(3, 2), :negative, 1))
   _ = chair.send(
     Server.votes.explain(id, 2, 2, Seen.of(:positive), Edit.of("", "Reason of {name}"))
   )
