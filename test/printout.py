@@ -43,13 +43,19 @@ class Browser:
             time.sleep(0.1)
         sys.exit(f"This never came true: {condition}")
 
+    # A page's buttons are disabled until its script takes over, which is some time after it loads.
+    def press(self, selector):
+        button = f"document.querySelector('{selector}:enabled')"
+        self.wait_for(f"{button} != null")
+        self.send("Runtime.evaluate", expression=f"{button}.click()")
+
     def print(self, path):
         self.send("Page.navigate", url=os.environ["URL"] + path)
         self.wait_for(f"location.pathname == '{path}' && document.readyState == 'complete'")
 
         # A cell's votes only open once the page's script is running.
         for button, count in [(".cell", 1), ("[aria-label=Close]", 0)]:
-            self.send("Runtime.evaluate", expression=f"document.querySelector('{button}').click()")
+            self.press(button)
             self.wait_for(f"document.querySelectorAll('dialog[open]').length == {count}")
         return base64.b64decode(self.send("Page.printToPDF", paperWidth=8.5, paperHeight=11)["data"])
 
@@ -182,7 +188,13 @@ if __name__ == "__main__":
     with Server(os.environ["PROGRAM"]) as server, Browser() as browser:
         name, value = server.cookie.split("=", 1)
         browser.send("Network.setCookie", name=name, value=value, url=os.environ["URL"])
-        for size in [(1, 1), (12, 20), (3, 15), (MOST, MOST)]:
+
+        # The first is printed as if from a slow computer, where the page's script is late to start.
+        browser.send("Emulation.setCPUThrottlingRate", rate=10)
+        check(server, browser, 1, 1, *usual)
+        browser.send("Emulation.setCPUThrottlingRate", rate=1)
+
+        for size in [(12, 20), (3, 15), (MOST, MOST)]:
             check(server, browser, *size, *usual)
         check(server, browser, 30, 9, wordy, wordy)
 
