@@ -2,15 +2,17 @@
 import server/scenarios
 import ./account { joined }  // so that stet eval has it
 
-// Starts the server and runs a scene. Put any settings that the server needs here, as in "LIMIT=5".
-pub fn play(autostart: Bool = true, scene: fn()) {
-  settings: [Str] = [
+// Put any settings that the server needs here, as in "LIMIT=5".
+pub fn scene_settings() -> List<Text> {
+  [
     "ADMIN_EMAIL=admin@example.com",
     "ADMIN_PASSWORD=a-password",
     "SMTP={scenarios.mail_relay_address("smtp")}",
     "MAIL_FROM=app@example.com",
     "SITE_URL=https://app.example",
   ]
-
-  scenarios.run(main, autostart: autostart, settings: settings, scene)
 }
+
+// Starts the server and runs a scene. `stet eval src/main.stet` finds this by itself, but only
+// while the scene is its one parameter. Otherwise it starts a server that has no admin.
+pub fn play(scene: fn()) { scenarios.run(main, settings: scene_settings(), scene) }

@@ -121,7 +121,7 @@ fn add_refused_titles(edit db: Careless) {
 }
 
 test "saved titles that would now be refused still open, and can be voted on" with test_tabs {
-  main.play(autostart: false, () => {
+  scenarios.run(main.main, autostart: false, settings: main.scene_settings(), () => {
     save_carelessly(db => add_refused_titles(edit db))
     start([])
     (bo, bo_id) = invited("bo")
