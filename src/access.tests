@@ -14,7 +14,6 @@ import ./investigations
 import ./blanks
 import ./board
 import ./board_changes
-import ./listings
 import ./votes
 import ./findings
 import ./set_aside
@@ -128,9 +127,8 @@ fn investigate(review: Review, name: Str) {
       review.list(kind, ["{ordinal} of {name}"])
     }
 
-    change = Edit.of(review.item(kind, 1).wording, Wording { title: "First of {name}" })
-    _ = chair.send(Server.listings.reword(id, kind, 1, change))
-    chair.send(Server.listings.remove(id, review.seen(kind, 5)))
+    review.reword(kind, 1, Wording { title: "First of {name}" })
+    review.remove(kind, 5)
   }
 
   for seats in ["--", "oo", "++"] { review.vote(2, 2, seats) }

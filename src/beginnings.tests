@@ -70,8 +70,7 @@ test "a finding is judged by the board as it was at the beginning" {
     expect review.vote(1, 4, "...-") fails e and e.message == locked
     review.find(4, :negative)
     expect review.surviving() == "C3 C4 C5"
-    expect review.chair().send(Server.votes.ballots(review.id, 1, 4)).map(it => it.voter)
-      == ["Ann", "Bo", "Cy"]
+    expect review.ballots(1, 4).map(it => it.voter) == ["Ann", "Bo", "Cy"]
   })
 }
 
@@ -80,12 +79,10 @@ test "an inspection that's under way stays as it is, even with no votes" {
     review = convene(["ann"])
     review.list(:inspection, ["Flow test"])
     review.begin(1)
-    (id, seen) = (review.id, review.seen(:inspection, 1))
-    change = Edit.of(seen.value.wording, Wording { title: "Hardness" })
     refusal = "It's under way, so it has to stay as it is."
-    expect review.chair().send(Server.listings.reword(id, :inspection, 1, change)) fails e
+    expect review.reword(:inspection, 1, Wording { title: "Hardness" }) fails e
       and e.message == refusal
-    expect review.chair().send(Server.listings.remove(id, seen)) fails e and e.message == refusal
+    expect review.remove(:inspection, 1) fails e and e.message == refusal
   })
 }
 

@@ -7,9 +7,8 @@ import ./account { joined, signed_in }
 import ./main { play }
 import ./review { Review, blank_review }
 import ./rows { Wording }
-import ./votes { Ballot }
+import ./votes
 import ./board
-import ./record
 import ./set_aside
 import ./beginnings
 
@@ -27,15 +26,9 @@ fn votes_of(review: Review, member: Int) -> List<Text> {
   })
 }
 
-fn ballot(review: Review, member: Int, cause: Int, inspection: Int) -> Ballot {
-  review.chair().send(Server.votes.ballots(review.id, cause, inspection))[member]
-}
-
 fn votes_owed(review: Review) -> List<Int> {
   review.chair().send(Server.board.seats(review.id)).seats.map(it => it.votes_owed)
 }
-
-fn entries(review: Review) -> Int { review.chair().send(Server.record.lines(review.id)).size }
 
 fn explain(review: Review, member: Int, cause: Int, inspection: Int, vote: Prediction) {
   reason: Edit<rows.Note> = Edit.of("", "Blueing needs 300 C")
@@ -49,7 +42,7 @@ test "a press casts first votes at its own time, and leaves a vote that's there 
     review = blank_review()
     review.vote(1, 1, ".+.")
     explain(review, bo, 1, 1, :positive)
-    (earlier, recorded) = (ballot(review, bo, 1, 1), entries(review))
+    (earlier, recorded) = (review.ballots(1, 1)[bo], review.record().size)
     expect earlier.reason == "Blueing needs 300 C" and votes_owed(review) == [12, 11, 12]
 
     wait(1h)
@@ -62,15 +55,15 @@ test "a press casts first votes at its own time, and leaves a vote that's there 
     }
 
     expect votes_of(review, bo) == ["+..", "○..", "○..", "○.."]
-    expect ballot(review, bo, 1, 1) == earlier
+    expect review.ballots(1, 1)[bo] == earlier
     for cause in 2..=4 {
-      cast = ballot(review, bo, cause, 1)
+      cast = review.ballots(cause, 1)[bo]
       expect cast.reason == "" and cast.cast_at is some(at) and pressed_at <= at <= answered_at
     }
 
-    expect votes_owed(review) == [12, 8, 12] and entries(review) == recorded
+    expect votes_owed(review) == [12, 8, 12] and review.record().size == recorded
     explain(review, bo, 2, 1, :neither)
-    expect ballot(review, bo, 2, 1).reason == "Blueing needs 300 C"
+    expect review.ballots(2, 1)[bo].reason == "Blueing needs 300 C"
   })
 }
 
@@ -102,7 +95,7 @@ test "a press casts nothing if its predictions or their wording have changed" {
   play(() => {
     review = blank_review()
     (kind, other) = each((Kind.cause, Kind.inspection), (Kind.inspection, Kind.cause))
-    (id, chair) = (review.id, review.chair())
+    id = review.id
     (cause, inspection) = if kind is :cause { (1, 3) } else { (3, 1) }
     review.vote(cause, inspection, ".+.")
     offer = review.blanks(kind, 1, if kind is :cause { [1, 2] } else { [1, 2, 4] })
@@ -111,7 +104,7 @@ test "a press casts nothing if its predictions or their wording have changed" {
       :listed => review.list(other, ["Another"])
       :reworded => review.reword(other, 2, Wording { title: "The opposite" })
       :detailed => review.reword(other, 2, Wording { ..second, detail: "Only when it's hot" })
-      :removed => chair.send(Server.listings.remove(id, review.seen(other, 2)))
+      :removed => review.remove(other, 2)
       :voted => review.vote(1, 1, ".-.")
       :taken_back =>
         review.members[bo].send(Server.votes.cast(id, review.question(cause, inspection), none))
@@ -132,7 +125,7 @@ test "a press casts nothing if its own cause or inspection has been reworded or 
     expect review.vote_neither(bo, offer) fails e and e.message == blanks_changed
     expect votes_owed(review) == [12, 12, 12]
 
-    review.chair().send(Server.listings.remove(review.id, review.seen(kind, 1)))
+    review.remove(kind, 1)
     expect review.vote_neither(bo, offer) fails e
       and e.message == "{kind.label(1)} isn't on the list."
   })
@@ -237,11 +230,11 @@ fn press(tab: BrowserTab, subject: Str, votes: Int) {
 test "a member votes on one cause, and finishes the inspection with one press" with test_tabs {
   play(() => {
     review = blank_review()
-    (tab, recorded) = (review.open(bo, "/inspections/1"), entries(review))
+    (tab, recorded) = (review.open(bo, "/inspections/1"), review.record().size)
     expect offers(tab) == ["I1 (4 votes)"]
     tab.click("Positive, C1 for I1")
     explain(review, bo, 1, 1, :positive)
-    earlier = ballot(review, bo, 1, 1)
+    earlier = review.ballots(1, 1)[bo]
     expect offers(tab) == ["I1 (3 votes)"] and votes_owed(review)[bo] == 11
 
     press(tab, "I1", 3)
@@ -254,7 +247,9 @@ test "a member votes on one cause, and finishes the inspection with one press" w
 
     expect tab.texts(css(".choice[aria-pressed=true]"))
       == ["+ Positive", "○ Neither", "○ Neither", "○ Neither"]
-    expect offers(tab) == [] and ballot(review, bo, 1, 1) == earlier and entries(review) == recorded
+    expect offers(tab) == []
+      and review.ballots(1, 1)[bo] == earlier
+      and review.record().size == recorded
     tab.click("Predictions")
     expect tab.is_visible("Cast your 8 votes")
   })

@@ -8,7 +8,6 @@ import ./review { Review, convene, under_way }
 import ./board
 import ./conclusions
 import ./investigations
-import ./listings
 import ./people
 import ./matrix
 
@@ -28,11 +27,6 @@ fn progress(review: Review) -> Text {
   "{request.approving} of {request.needed}"
 }
 
-fn last_entries(review: Review, count: Int) -> List<Text> {
-  lines = signed_in("admin").send(Server.record.lines(review.id))
-  lines[lines.size - count..].map(it => "{it.author}: {it.text}")
-}
-
 fn disable(people: [Text], is_disabled: Bool = true) {
   for person in people {
     signed_in("admin").send(Server.people.set_disabled(person, is_disabled))
@@ -45,7 +39,7 @@ test "a waiting request refuses a second one, and holds up no finding" {
     review.vote(1, 1, "+....")
     review.chair().send(Server.board.unseat(review.id, review.ids[1]))
     expect progress(review) == "1 of 4"
-    expect last_entries(review, 1) == ["Ann: Asked to take Bo off the board."]
+    expect review.last_entry() == "Ann: Asked to take Bo off the board."
     expect review.chair().send(Server.board.unseat(review.id, review.ids[2])) fails e
       and e.message == "Another request is still waiting for the board's approval."
 
@@ -72,8 +66,8 @@ test "a request outlasts a restart, and shows its newcomer nothing until it take
     expect progress(review) == "1 of 2"
     review.approve([1])
     expect board_of(review) == "Ann Bo Cy Di" and review.surviving() == ""
-    expect last_entries(review, 1)
-      == ["Bo: Ann's request to seat Di took effect. Approved: Ann, Bo. Couldn't sign in: nobody."]
+    expect review.last_entry()
+      == "Bo: Ann's request to seat Di took effect. Approved: Ann, Bo. Couldn't sign in: nobody."
   })
 }
 
@@ -88,7 +82,7 @@ test "only members approve, each once, and a request lapses when one steps down"
     expect progress(review) == "1 of 2"
 
     review.members[2].send(Server.board.unseat(review.id, review.ids[2]))
-    expect last_entries(review, 2)
+    expect review.last_entries(2)
       == ["Cy: Stepped down.", "Cy: Admin's request to seat Admin lapsed."]
     expect review.members[1].send(approving) fails e and e.message == not_waiting
     expect board_of(review) == "Ann Bo"
@@ -103,7 +97,7 @@ test "an approval or a withdrawal is only for the request that was on screen" {
     first = review.seen_request()
     expect bo.send(Server.board_changes.withdraw(id, first)) fails e and e.kind is :forbidden
     ann.send(Server.board_changes.withdraw(id, first))
-    expect last_entries(review, 1) == ["Ann: Withdrew Ann's request to seat Di."]
+    expect review.last_entry() == "Ann: Withdrew Ann's request to seat Di."
 
     ann.send(Server.board.seat(id, [each(ed, di)]))
     expect bo.send(Server.board_changes.approve(id, first)) fails e and e.message == not_waiting
@@ -178,15 +172,14 @@ test "only those who can sign in are counted, and an admin acts alone if nobody 
     review.chair().send(Server.board.unseat(review.id, review.ids[4]))
     expect progress(review) == "1 of 2"
     review.approve([1])
-    expect last_entries(review, 1) == [
-      "Bo: Ann's request to take Ed off the board took effect. Approved: Ann, Bo. Couldn't sign in: Di, Ed.",
-    ]
+    expect review.last_entry()
+      == "Bo: Ann's request to take Ed off the board took effect. Approved: Ann, Bo. Couldn't sign in: Di, Ed."
     tally = review.matrix().inspections[0].cells[0].tally
     expect (tally.needed, tally.board_size) == (3, 4)
 
     disable(review.ids[..3])
     admin.send(Server.board.seat(review.id, [flo]))
-    expect last_entries(review, 2) == [
+    expect review.last_entries(2) == [
       "Admin: Asked to seat Flo.",
       "Admin: Admin's request to seat Flo took effect. Approved: nobody. Couldn't sign in: Ann, Bo, Cy, Di.",
     ]
@@ -201,10 +194,10 @@ test "the board changes at once until an inspection is listed, and never again" 
     (id, ann, cy) = (review.id, review.chair(), review.ids[2])
     review.list(:cause, ["Oil loss"])
     ann.send(Server.board.unseat(id, cy))
-    expect last_entries(review, 1) == ["Ann: Took Cy off the board."]
+    expect review.last_entry() == "Ann: Took Cy off the board."
 
     review.list(:inspection, ["Flow test"])
-    ann.send(Server.listings.remove(id, review.seen(:inspection, 1)))
+    review.remove(:inspection, 1)
     if each(false, true) {
       ann.send(Server.conclusions.conclude(id, Seen.of([review.item(:cause, 1)]), "Enough"))
     }
@@ -222,7 +215,7 @@ test "several people are seated by one request, which leaves out those already t
     review.chair().send(Server.board.seat(review.id, [review.ids[1]]))
     expect progress(review) == "nothing is waiting"
     review.chair().send(Server.board.seat(review.id, [di, review.ids[1], ed, di]))
-    expect last_entries(review, 1) == ["Ann: Asked to seat Di, Ed."]
+    expect review.last_entry() == "Ann: Asked to seat Di, Ed."
     review.approve([2])
     expect board_of(review) == "Ann Bo Cy Di Ed"
   })
@@ -239,7 +232,7 @@ test "approvals that arrive together are each counted, and carry a request out o
 
     expect statuses.sorted() == [200, 200, 200, 400]
     expect board_of(review) == "Ann Bo Cy Di Ed Flo"
-    expect last_entries(review, 2)[0] == "Ann: Asked to seat Flo."
+    expect review.last_entries(2)[0] == "Ann: Asked to seat Flo."
   })
 }
 

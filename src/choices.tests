@@ -5,8 +5,6 @@ import ../share/terms { Prediction, Standing }
 import ./main { play }
 import ./review { Review, blank_review }
 import ./rows { Wording }
-import ./record
-import ./votes
 
 with scenarios, test_tabs
 
@@ -28,15 +26,6 @@ fn press(tab: BrowserTab, place: Place, choice: Prediction?, cause: Int = 1) {
   tab.click(css("{within} [aria-label='{prediction.label}, C{cause} for I1']"))
 }
 
-fn saved_vote(review: Review, cause: Int = 1) -> Prediction? {
-  review.chair().send(Server.votes.ballots(review.id, cause, 1))[bo].prediction
-}
-
-fn second_thoughts(review: Review) -> List<Text> {
-  lines = review.chair().send(Server.record.lines(review.id))
-  lines.filter(it => it.topic is :vote).map(it => it.text)
-}
-
 test "the last of several presses stands, though none has been answered" {
   play(() => {
     (review, place) = (blank_review(), each(Place.screen, Place.sheet))
@@ -53,9 +42,10 @@ test "the last of several presses stands, though none has been answered" {
     }
 
     wait(10s)
-    expect saved_vote(review) == presses.last()
+    expect review.ballots(1, 1)[bo].prediction == presses.last()
     expect review.inspection(1).cells[0].standing == standing
-    expect second_thoughts(review) == List.filled_by(presses.size - 1, at => {
+    second_thoughts = review.record().filter(it => it.topic is :vote).map(it => it.text)
+    expect second_thoughts == List.filled_by(presses.size - 1, at => {
       "Changed their vote on C1 for I1 from {presses[at].name} to {presses[at + 1].name}."
     })
   })
@@ -73,7 +63,7 @@ test "taking a vote back stands as the last choice, though nothing has been answ
     }
 
     wait(10s)
-    expect saved_vote(review) is none
+    expect review.ballots(1, 1)[bo].prediction is none
   })
 }
 
@@ -88,7 +78,7 @@ test "a vote can be taken back while its reason is being saved" {
     wait(600ms)
     press(tab, :sheet, none)
     wait(10s)
-    expect saved_vote(review) is none
+    expect review.ballots(1, 1)[bo].prediction is none
   })
 }
 
@@ -102,7 +92,7 @@ test "the last press stands if it repeats one that's on its way from the other p
     for choice in [Prediction.neither, :positive] { press(tab, :screen, choice) }
     expect tab.texts(css("[aria-pressed=true]")) == ["+ Positive"]
     wait(10s)
-    expect saved_vote(review) == :positive and tab.texts(role(:alert)) == []
+    expect review.ballots(1, 1)[bo].prediction == :positive and tab.texts(role(:alert)) == []
   })
 }
 
@@ -115,7 +105,7 @@ test "a member is told if the votes were locked before their press arrived" {
     press(tab, place, :negative)
     review.begin(1)
     wait(10s)
-    expect saved_vote(review) == :positive
+    expect review.ballots(1, 1)[bo].prediction == :positive
     expect tab.is_visible("This inspection is under way, so its votes are locked.")
   })
 }
@@ -192,7 +182,7 @@ test "each last choice is saved, however fast the presses and however slow the n
     }
 
     wait(1m)
-    expect [1, 2].map(cause => saved_vote(review, cause)) == chosen
+    expect [1, 2].map(cause => review.ballots(cause, 1)[bo].prediction) == chosen
     expect tab.texts(css(".predictions [aria-pressed=true]"))
       == chosen.filter_map(choice => choice.map(it => "{it.sign} {it.label}"))
   })
@@ -227,7 +217,7 @@ test "a member is told of a last choice that isn't saved, even once they've gone
     wait(1m)
     tab.set_network(:ok)
     wait(1m)
-    expect saved_vote(review) is none
+    expect review.ballots(1, 1)[bo].prediction is none
     expect tab.count(css("[aria-label$='C1 for I1'][aria-pressed=true]")) == 0
     why = match obstacle {
       :outage => "The server can't be reached."
@@ -249,6 +239,6 @@ test "a member is told if their vote couldn't be taken back" {
     if is_locked { review.begin(1) }
     wait(1m)
     why = if is_locked { "its votes are locked." } else { "The server can't be reached." }
-    expect saved_vote(review) == :positive and tab.has_text(role(:alert), why)
+    expect review.ballots(1, 1)[bo].prediction == :positive and tab.has_text(role(:alert), why)
   })
 }

@@ -75,8 +75,7 @@ test "a finding is judged by the board of its day, whoever joins or leaves" {
     review.members.swap(0, 1)
     expect review.chair().send(Server.board.seats(review.id)).seats.map(it => it.name) == ["bo"]
     expect review.surviving() == "C1 C3"
-    expect review.chair().send(Server.votes.ballots(review.id, 3, 1)).map(it => it.voter)
-      == ["ann", "bo", "cy"]
+    expect review.ballots(3, 1).map(it => it.voter) == ["ann", "bo", "cy"]
   })
 }
 
@@ -122,8 +121,7 @@ test "an inspection that has a finding stays as it is, even with no votes" {
   play(() => {
     review = split_review()
     review.find(2, :negative)
-    expect review.chair()
-        .send(Server.listings.remove(review.id, review.seen(:inspection, 2))) fails e
+    expect review.remove(:inspection, 2) fails e
       and e.message == "Its finding is in, so it has to stay as it is."
   })
 }

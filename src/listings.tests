@@ -45,8 +45,7 @@ test "the same cause isn't listed twice, however it's capitalized" {
     tab.click("Add to the list")
     expect tab.is_visible("That's already listed, as C1.")
 
-    change = Edit.of(Wording { title: "Fatigue" }, Wording { title: "oil loss" })
-    expect review.chair().send(Server.listings.reword(review.id, :cause, 2, change)) fails e
+    expect review.reword(:cause, 2, Wording { title: "oil loss" }) fails e
       and e.message == "That's already listed, as C1."
   })
 }
@@ -136,16 +135,17 @@ test "two titles clash exactly when they have the same words" (
     retyped = List.filled_by(words.size, i => Typed { ..second[i % second.size], word: words[i] })
     for typing in [retyped, copy second] {
       wording = Wording { title: title_of(typing) }
-      status = if typing.map(it => it.word) == words { 400 } else { 200 }
-      change = Edit.of(Wording { title: "Spare" }, wording)
-      rewording = review.chair().post_call(Server.listings.reword(review.id, kind, 2, change))
-      expect rewording.status() == status
-      if status == 200 {
-        review.chair().send(Server.listings.remove(review.id, review.seen(kind, 2)))
+      if typing.map(it => it.word) == words {
+        refusal = "That's already listed, as {kind.label(1)}."
+        expect review.reword(kind, 2, wording) fails e
+          and (e.kind, e.message) == (:invalid, refusal)
+        expect review.list(kind, [wording.title]) fails e
+          and (e.kind, e.message) == (:invalid, refusal)
+      } else {
+        review.reword(kind, 2, wording)
+        review.remove(kind, 2)
+        review.list(kind, [wording.title])
       }
-
-      expect review.chair().post_call(Server.listings.add(review.id, kind, wording)).status()
-        == status
     }
   })
 }
@@ -194,8 +194,7 @@ test "a listing's own title doesn't stand in the way of rewording it" {
     review.list(:cause, ["Oil loss"])
     wording =
       each(Wording { title: "Oil loss", detail: "At the pinion" }, Wording { title: "Oil Loss" })
-    change = Edit.of(Wording { title: "Oil loss" }, wording)
-    _ = review.chair().send(Server.listings.reword(review.id, :cause, 1, change))
+    review.reword(:cause, 1, wording)
     expect review.item(:cause, 1).wording == wording
   })
 }
@@ -210,9 +209,7 @@ test "only its author or the chair changes a listing, and an admin needs a seat 
     expect not review.open(2, "/causes").is_visible("Change C1")
     refusal = "Only its author or the chair can change that."
     expect review.members[2].send(removing) fails e and e.message == refusal
-    expect review.members[2].send(
-      Server.listings.reword(id, :cause, 1, Edit.of(wording, wording))
-    ) fails e and e.message == refusal
+    expect review.reword(:cause, 1, wording, member: 2) fails e and e.message == refusal
     expect signed_in("admin").send(Server.listings.add(id, :inspection, wording)) fails e
       and e.message == "Only the board's members can do that."
 
@@ -226,8 +223,7 @@ test "a cause isn't removed from a screen that shows its old wording" {
     review = convene(["ann"])
     review.list(:cause, ["Oil loss"])
     seen = review.seen(:cause, 1)
-    change = Edit.of(seen.value.wording, Wording { title: "Fatigue" })
-    _ = review.chair().send(Server.listings.reword(review.id, :cause, 1, change))
+    review.reword(:cause, 1, Wording { title: "Fatigue" })
     expect review.chair().send(Server.listings.remove(review.id, seen)) fails e
       and e.code == "changed_elsewhere"
   })
@@ -264,8 +260,7 @@ test "a title that's one long word wraps on a phone, on every screen" {
   play(() => {
     review = convene(["ann"])
     title = "W".repeat(120)
-    change = Edit.of(Wording { title: "Gearbox" }, Wording { title })
-    _ = review.chair().send(Server.investigations.describe(review.id, change))
+    review.describe(Wording { title })
     review.list(:cause, [title, "Fatigue"])
     review.list(:inspection, [title, "X".repeat(120), "M".repeat(120)])
     for cause, seats in ["+", "-"] { review.vote(cause + 1, 1, seats) }

@@ -5,8 +5,6 @@ import ./account { signed_in }
 import ./gearbox { gearbox_review }
 import ./main { play }
 import ./review { convene }
-import ./record
-import ./votes
 
 with scenarios, test_tabs
 
@@ -99,7 +97,7 @@ test "a reason isn't put beside a vote that it wasn't written for" {
     review.vote(4, 1, "-....")  // She changes her mind on another device.
     wait(10s)
 
-    ballot = review.chair().send(Server.votes.ballots(review.id, 4, 1))[0]
+    ballot = review.ballots(4, 1)[0]
     expect (ballot.prediction, ballot.reason) == (:negative, "")
     expect tab.value("Your reason") == "Debris would block a jet."
     expect tab.is_visible("Your vote has changed since you wrote that.")
@@ -143,7 +141,7 @@ test "a vote is changed once, whatever the network does" {
     tab.click("Negative, C1 for I1")
     wait(45s)
     expect tab.attribute("Negative, C1 for I1", "aria-pressed") == "true"
-    expect review.chair().send(Server.record.lines(review.id)).count(it => it.topic is :vote) == 1
+    expect review.record().count(it => it.topic is :vote) == 1
   })
 }
 

@@ -1,4 +1,3 @@
-import calls { Edit }
 import tasks
 import test_tabs { css }
 import server/scenarios
@@ -104,31 +103,28 @@ test "only the chair changes the order, and not once it's concluded" {
 test "an inspection isn't removed while it has a link, nor linked once it has begun" {
   play(() => {
     review = chained_review()
-    (id, bo) = (review.id, review.members[1])
-    bo.send(Server.listings.add(id, :inspection, Wording { title: "Hardness" }))
+    review.members[1].send(Server.listings.add(review.id, :inspection, Wording {
+      title: "Hardness",
+    }))
+
     (later, earlier) = each((5, 1), (1, 5))
     review.link(later, earlier)
     review.link(later, earlier)
     expect review.last_entry() == "Ann: Put I{later} after I{earlier}."
     expect review.inspection(later).comes_after == [earlier]
-    expect bo.send(Server.listings.remove(id, review.seen(:inspection, 5))) fails e
+    expect review.remove(:inspection, 5, member: 1) fails e
       and e.message.starts_with("It comes before or after another inspection")
-    change = Edit.of(Wording { title: "Hardness" }, Wording { title: "Case hardness" })
-    _ = bo.send(Server.listings.reword(id, :inspection, 5, change))
+    review.reword(:inspection, 5, Wording { title: "Case hardness" }, member: 1)
 
     review.unlink(later, earlier)
     expect review.last_entry() == "Ann: Took away the link that put I{later} after I{earlier}."
     expect review.inspection(5).listed.may_remove
 
     review.begin(5)
-    (seen, back) = (
-      review.seen(:inspection, 5),
-      Edit.of(Wording { title: "Case hardness" }, Wording { title: "Hardness" }),
-    )
-    for member in review.members[..2] {
-      expect member.send(Server.listings.reword(id, :inspection, 5, back)) fails e
+    for member in 0..2 {
+      expect review.reword(:inspection, 5, Wording { title: "Hardness" }, member: member) fails e
         and e.kind is :forbidden
-      expect member.send(Server.listings.remove(id, seen)) fails e and e.kind is :forbidden
+      expect review.remove(:inspection, 5, member: member) fails e and e.kind is :forbidden
     }
 
     expect review.link(5, 1) fails e and e.message == "This inspection is already under way."

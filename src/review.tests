@@ -11,11 +11,11 @@ import ./matrix { Inspection, Matrix }
 import ./people { invited }
 import ./polls { poll }
 import ./rows { Note, Wording }
-import ./votes { Question }
+import ./votes { Ballot, Question }
 import ./investigations
 import ./board
 import ./board_changes { Waiting }
-import ./record
+import ./record { Line }
 import ./findings
 import ./order
 import ./set_aside
@@ -77,10 +77,16 @@ pub fn Review.open(self, member: Int, screen: Str = "") -> BrowserTab {
   @members[member].open_tab("/investigations/{@id}{screen}")
 }
 
-pub fn Review.last_entry(self) -> Text {
-  lines = @chair().send(Server.record.lines(@id))
-  "{lines[lines.size - 1].author}: {lines[lines.size - 1].text}"
+// An admin reads it, since the chair may be disabled.
+pub fn Review.record(self) -> List<Line> { signed_in("admin").send(Server.record.lines(@id)) }
+
+// Each is as in "Bo: Stepped down.", and the newest comes last.
+pub fn Review.last_entries(self, count: Int) -> List<Text> {
+  lines = @record()
+  lines[lines.size - count..].map(it => "{it.author}: {it.text}")
 }
+
+pub fn Review.last_entry(self) -> Text { @last_entries(1)[0] }
 
 pub fn Review.describe(self, wording: Wording) {
   change = Edit.of(@chair().send(Server.investigations.heading(@id)).wording, wording)
@@ -93,9 +99,13 @@ pub fn Review.list(self, kind: Kind, titles: [Str]) {
   }
 }
 
-pub fn Review.reword(self, kind: Kind, number: Int, wording: Wording) {
+pub fn Review.reword(self, kind: Kind, number: Int, wording: Wording, member: Int = 0) {
   change = Edit.of(@item(kind, number).wording, wording)
-  _ = @chair().send(Server.listings.reword(@id, kind, number, change))
+  _ = @members[member].send(Server.listings.reword(@id, kind, number, change))
+}
+
+pub fn Review.remove(self, kind: Kind, number: Int, member: Int = 0) {
+  @members[member].send(Server.listings.remove(@id, @seen(kind, number)))
 }
 
 // A cause or an inspection as it is now.
@@ -124,6 +134,10 @@ pub fn Review.vote(self, cause: Int, inspection: Int, seats: Str) {
       @members[member].send(Server.votes.cast(@id, question, vote))
     }
   }
+}
+
+pub fn Review.ballots(self, cause: Int, inspection: Int) -> List<Ballot> {
+  @chair().send(Server.votes.ballots(@id, cause, inspection))
 }
 
 // An offer of a vote on a cause for each of those inspections, or the other way round.

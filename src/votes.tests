@@ -7,16 +7,13 @@ import ./rows { Wording }
 import ./board
 import ./board_changes
 import ./listings
-import ./record
 
 with scenarios
 
 fn small_review() -> Review { under_way(["ann", "bo", "cy"]) }
 
-fn ballots_of(review: Review) -> List<Text> {
-  review.chair().send(Server.votes.ballots(review.id, 1, 1)).map(ballot => {
-    "{ballot.voter} {ballot.prediction?.name else "none"} {ballot.reason}".trim()
-  })
+fn in_words(ballot: Ballot) -> Text {
+  "{ballot.voter} {ballot.prediction?.name else "none"} {ballot.reason}".trim()
 }
 
 test "a member has one vote, and second thoughts go on the record" {
@@ -26,15 +23,16 @@ test "a member has one vote, and second thoughts go on the record" {
     reason: Edit<Note> = Edit.of("", "Jets are clear")
     _ = review.members[1].send(Server.votes.explain(review.id, 1, 1, Seen.of(:negative), reason))
     review.vote(1, 1, "+-.")
-    expect ballots_of(review) == ["ann positive", "bo negative Jets are clear", "cy none"]
+    expect review.ballots(1, 1).map(in_words)
+      == ["ann positive", "bo negative Jets are clear", "cy none"]
 
     review.vote(1, 1, ".o.")
-    expect ballots_of(review) == ["ann positive", "bo neither", "cy none"]
+    expect review.ballots(1, 1).map(in_words) == ["ann positive", "bo neither", "cy none"]
     expect review.last_entry()
       == "bo: Changed their vote on C1 for I1 from negative to neither. Their reason had been: Jets are clear"
 
     review.chair().send(Server.votes.cast(review.id, review.question(1, 1), none))
-    expect ballots_of(review) == ["ann none", "bo neither", "cy none"]
+    expect review.ballots(1, 1).map(in_words) == ["ann none", "bo neither", "cy none"]
     expect review.last_entry() == "ann: Took back their vote of positive on C1 for I1."
     explaining = Server.votes.explain(review.id, 1, 1, Seen.of(:positive), Edit.of("", "Why not"))
     expect review.chair().send(explaining) fails e
@@ -50,7 +48,7 @@ test "a reason that goes with its vote is quoted whole on the record" {
     _ = bo.send(Server.votes.explain(id, 1, 1, Seen.of(:positive), Edit.of("", reason)))
     bo.send(Server.votes.cast(id, review.question(1, 1), prediction))
 
-    expect ballots_of(review)[1] == "bo {prediction?.name else "none"}"
+    expect review.ballots(1, 1).map(in_words)[1] == "bo {prediction?.name else "none"}"
     deed = if prediction is none {
       "Took back their vote of positive on C1 for I1."
     } else {
@@ -66,7 +64,7 @@ test "a reason that's reworded or cleared is quoted on the record, and a first o
     review = small_review()
     (id, bo) = (review.id, review.members[1])
     review.vote(1, 1, "+++")
-    entries = bo.send(Server.record.lines(id)).size
+    entries = review.record().size
     first = each(Note("Blueing needs 300 C"), "“é”\n".repeat(1_000))
     reasons: List<Note> = ["", first, first, "Blueing needs 290 C", "", " ", "Blueing"]
     for at in 1..reasons.size {
@@ -74,7 +72,7 @@ test "a reason that's reworded or cleared is quoted on the record, and a first o
       _ = bo.send(Server.votes.explain(id, 1, 1, Seen.of(:positive), change))
     }
 
-    expect bo.send(Server.record.lines(id))[entries..].map(it => "{it.author}: {it.text}") == [
+    expect review.record()[entries..].map(it => "{it.author}: {it.text}") == [
       "bo: Reworded their reason on C1 for I1. It had been: {first}",
       "bo: Cleared their reason on C1 for I1. It had been: Blueing needs 290 C",
     ]
@@ -98,11 +96,10 @@ test "a vote isn't counted for wording that the voter hasn't read" {
     review = small_review()
     voting = Server.votes.cast(review.id, review.question(1, 1), :positive)
     kind = each(Kind.cause, Kind.inspection)
-    change = Edit.of(review.item(kind, 1).wording, Wording { title: "The opposite" })
-    _ = review.chair().send(Server.listings.reword(review.id, kind, 1, change))
+    review.reword(kind, 1, Wording { title: "The opposite" })
     expect review.members[1].send(voting) fails e and e.code == "changed_elsewhere"
 
-    review.chair().send(Server.listings.remove(review.id, review.seen(kind, 1)))
+    review.remove(kind, 1)
     expect review.members[1].send(voting) fails e
       and e.message == "{kind.label(1)} isn't on the list."
   })
@@ -113,12 +110,10 @@ test "what has votes can't be reworded or removed, even by the chair" {
     review = small_review()
     review.vote(1, 1, ".+.")
     kind = each(Kind.cause, Kind.inspection)
-    change = Edit.of(review.item(kind, 1).wording, Wording { title: "The opposite" })
     refusal = "That has been voted on, so it has to stay as it is."
-    expect review.chair().send(Server.listings.reword(review.id, kind, 1, change)) fails e
+    expect review.reword(kind, 1, Wording { title: "The opposite" }) fails e
       and e.message == refusal
-    expect review.chair().send(Server.listings.remove(review.id, review.seen(kind, 1))) fails e
-      and e.message == refusal
+    expect review.remove(kind, 1) fails e and e.message == refusal
   })
 }
 
@@ -133,7 +128,7 @@ test "the chair can't remove someone who has voted, though an admin can" {
       and e.message == "Someone who has voted can only step down, or be removed by an admin."
     signed_in("admin").send(removing)
     review.approve([0, 2])
-    expect ballots_of(review) == ["ann positive", "cy none"]
+    expect review.ballots(1, 1).map(in_words) == ["ann positive", "cy none"]
   })
 }
 
@@ -147,7 +142,7 @@ test "an old vote that's sent again after a restart doesn't undo a newer one" {
     kill()
     start([])
     same_call.send(voting)
-    expect ballots_of(review) == ["ann negative", "bo none", "cy none"]
+    expect review.ballots(1, 1).map(in_words) == ["ann negative", "bo none", "cy none"]
   })
 }
 
@@ -172,6 +167,6 @@ test "if a vote races the removal of its cause or its voter, just one of the two
     }))
 
     expect succeeded[0] != succeeded[1]
-    expect ballots_of(review).has("bo positive") == succeeded[0]
+    expect review.ballots(1, 1).map(in_words).has("bo positive") == succeeded[0]
   })
 }
