@@ -1,11 +1,11 @@
 import calls { Edit }
-import tasks
 import test_tabs { css }
 import server/scenarios { kill, start, wait }
 import ../share/terms { Prediction }
 import ./account { signed_in }
 import ./gearbox { gearbox_review, teardown_review }
 import ./main { play }
+import ./races { race }
 import ./review { convene }
 import ./rows { Wording }
 import ./board
@@ -120,16 +120,7 @@ test "if a vote races a beginning, what's locked is what the chair saw" {
     review.list(:inspection, ["Flow test"])
     beginning = Server.beginnings.begin(review.id, review.preview(1))
     voting = Server.votes.cast(review.id, review.question(1, 1), :negative)
-    statuses = simulate(only: [], () => tasks.map_index(2, i => {
-      reply = if i == 0 {
-        review.chair().post_call(beginning)
-      } else {
-        review.members[1].post_call(voting)
-      }
-
-      reply.status()
-    }))
-
+    statuses = race([review.chair().new_call(beginning), review.members[1].new_call(voting)])
     shown = review.inspection(1)
     expect (statuses[0], statuses[1], shown.stage, shown.missing_votes) is (200, 403, :under_way, 2)
       | (400, 200, :pending, 1)

@@ -1,10 +1,10 @@
 import calls { Edit }
-import tasks
 import test_tabs { BrowserTab, css }
 import server/scenarios { anonymous, kill, start, wait }
 import ../share/terms { Prediction, blanks_changed }
 import ./account { joined, signed_in }
 import ./main { play }
+import ./races { race }
 import ./review { Review, blank_review }
 import ./rows { Wording }
 import ./votes
@@ -182,18 +182,14 @@ test "a press that races another change casts all of its votes or none" {
     crossing = Server.blanks.vote_neither(id, review.blanks(:inspection, 2, [1, 2, 3, 4]))
     voting = Server.votes.cast(id, review.question(1, 2), :positive)
     beginning = Server.beginnings.begin(id, review.preview(2))
-    statuses = simulate(only: [], () => tasks.map_index(2, i => {
-      reply = match rival {
-        _ if i == 0 => members[bo].post_call(pressing)
-        :own_vote => members[bo].post_call(voting)
-        :own_press => members[bo].post_call(crossing)
-        :other_member => members[cy].post_call(crossing)
-        :beginning => members[ann].post_call(beginning)
-      }
+    other_call = match rival {
+      :own_vote => members[bo].new_call(voting)
+      :own_press => members[bo].new_call(crossing)
+      :other_member => members[cy].new_call(crossing)
+      :beginning => members[ann].new_call(beginning)
+    }
 
-      reply.status()
-    }))
-
+    statuses = race([members[bo].new_call(pressing), other_call])
     expect (rival, statuses[0], statuses[1], votes_of(review, bo).join(" ")[..]) is (
       :own_vote,
       200,

@@ -1,9 +1,9 @@
-import tasks
 import test_tabs { css, role }
 import server/scenarios { becomes_true, kill, start, wait }
 import ./account { signed_in }
 import ./main { play }
 import ./people { id_of, invited }
+import ./races { race }
 import ./review { Review, convene, under_way }
 import ./board
 import ./conclusions
@@ -226,10 +226,7 @@ test "approvals that arrive together are each counted, and carry a request out o
     review = under_way(five)
     review.chair().send(Server.board.seat(review.id, [invited("Flo").1]))
     approving = Server.board_changes.approve(review.id, review.seen_request())
-    statuses = simulate(only: [], () => {
-      tasks.map_index(4, i => review.members[i + 1].post_call(approving).status())
-    })
-
+    statuses = race(review.members[1..].map(it => it.new_call(approving)))
     expect statuses.sorted() == [200, 200, 200, 400]
     expect board_of(review) == "Ann Bo Cy Di Ed Flo"
     expect review.last_entries(2)[0] == "Ann: Asked to seat Flo."
@@ -241,16 +238,10 @@ test "if the last approval races a withdrawal, just one of the two happens" {
     review = under_way(three)
     review.chair().send(Server.board.seat(review.id, [invited("Di").1]))
     (id, seen) = (review.id, review.seen_request())
-    statuses = simulate(only: [], () => tasks.map_index(2, i => {
-      reply = if i == 0 {
-        review.members[1].post_call(Server.board_changes.approve(id, seen))
-      } else {
-        review.chair().post_call(Server.board_changes.withdraw(id, seen))
-      }
-
-      reply.status()
-    }))
-
+    statuses = race([
+      review.members[1].new_call(Server.board_changes.approve(id, seen)),
+      review.chair().new_call(Server.board_changes.withdraw(id, seen)),
+    ])
     expect statuses.sorted() == [200, 400]
     expect board_of(review) == if statuses[0] == 200 { "Ann Bo Cy Di" } else { "Ann Bo Cy" }
   })

@@ -1,10 +1,10 @@
 import calls { Edit }
-import tasks
 import test_tabs { css }
 import server/scenarios { becomes_true, kill, start }
 import ./account { signed_in }
 import ./gearbox { gearbox_review }
 import ./main { play }
+import ./races { race }
 import ./review { Review, convene }
 import ./votes
 import ./board
@@ -133,16 +133,8 @@ test "votes that race a finding are each either counted or refused" {
     review.list(:inspection, ["Flow test"])
     entering = Server.findings.enter(review.id, review.seen(:inspection, 1), :positive, "")
     voting = Server.votes.cast(review.id, review.question(1, 1), :negative)
-    statuses = simulate(only: [], () => tasks.map_index(4, i => {
-      reply = if i == 3 {
-        review.chair().post_call(entering)
-      } else {
-        review.members[i].post_call(voting)
-      }
-
-      reply.status()
-    }))
-
+    casting = review.members.map(it => it.new_call(voting))
+    statuses = race(casting + [review.chair().new_call(entering)])
     expect statuses[3] == 200 and statuses.all(status => status is 200 | 403)
     counted = statuses[..3].count(status => status == 200)
     expect review.matrix().inspections[0].cells[0].tally.negative == counted

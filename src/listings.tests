@@ -1,9 +1,9 @@
-import tasks
 import test_tabs { css }
 import server/scenarios
 import ./account { signed_in }
 import ./investigations
 import ./main { play }
+import ./races { race }
 import ./review { blank_review, convene, under_way }
 import ./rows { Title }
 
@@ -244,9 +244,9 @@ test "causes that are listed at the same time get their own numbers and titles" 
   play(() => {
     review = convene(["ann", "bo", "cy"])
     titles: [Str] = ["Oil loss", "Fatigue", "Oil loss"]
-    statuses = simulate(only: [], () => tasks.map_index(3, i => {
+    statuses = race(List.filled_by(3, i => {
       adding = Server.listings.add(review.id, :cause, Wording { title: titles[i] })
-      review.members[i].post_call(adding).status()
+      review.members[i].new_call(adding)
     }))
 
     expect statuses[1] == 200 and [statuses[0], statuses[2]].sorted() == [200, 400]

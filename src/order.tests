@@ -1,9 +1,9 @@
-import tasks
 import test_tabs { css }
 import server/scenarios
 import ./account { signed_in }
 import ./gearbox { chained_review, teardown_review }
 import ./main { play }
+import ./races { race }
 import ./review { Review, convene }
 import ./rows { Wording }
 import ./listings
@@ -136,10 +136,10 @@ test "of two links that race to close a circle, just one is made" {
   play(() => {
     review = convene(["ann"])
     review.list(:inspection, ["Flow test", "Hardness"])
-    statuses = simulate(only: [], () => tasks.map_index(2, i => {
-      review.chair().post_call(Server.order.link(review.id, 1 + i, 2 - i)).status()
-    }))
-
+    statuses = race([
+      review.chair().new_call(Server.order.link(review.id, 1, 2)),
+      review.chair().new_call(Server.order.link(review.id, 2, 1)),
+    ])
     expect statuses.sorted() == [200, 400]
     expect review.matrix().inspections.map(it => it.comes_after.size == 1)
       == statuses.map(it => it == 200)

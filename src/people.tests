@@ -1,9 +1,9 @@
-import tasks
 import test_tabs { css, in_row, open_tab, role }
 import server/scenarios { TestClient, anonymous, checkpoint }
 import ./account { mailed_code, signed_in }
 import ./main { play }
 import ./people
+import ./races { race }
 import ./reset
 import ./roles { Role }
 
@@ -182,16 +182,10 @@ test "if an account is disabled as staff withdraw its invitation, just one of th
     with scenarios {
   play(() => {
     ((ann, _), admin, (id, _)) = (invited("ann", :staff), signed_in("admin"), yet_to_accept("di"))
-    succeeded = simulate(only: [], () => tasks.map_index(2, i => {
-      reply = if i == 0 {
-        ann.post_call(Server.people.withdraw(id))
-      } else {
-        admin.post_call(Server.people.set_disabled(id, true))
-      }
-
-      reply.status() == 200
-    }))
-
+    succeeded = race([
+      ann.new_call(Server.people.withdraw(id)),
+      admin.new_call(Server.people.set_disabled(id, true)),
+    ]).map(status => status == 200)
     expect succeeded[0] != succeeded[1] and names_listed(admin).has("di") == succeeded[1]
   })
 }
@@ -199,16 +193,10 @@ test "if an account is disabled as staff withdraw its invitation, just one of th
 test "if an invitation is accepted as it's withdrawn, just one of the two happens" with scenarios {
   play(() => {
     (admin, (id, code)) = (signed_in("admin"), yet_to_accept("bo"))
-    succeeded = simulate(only: [], () => tasks.map_index(2, i => {
-      reply = if i == 0 {
-        admin.post_call(Server.people.withdraw(id))
-      } else {
-        anonymous().post_call(Server.reset.set_password(code, "a-password"))
-      }
-
-      reply.status() == 200
-    }))
-
+    succeeded = race([
+      admin.new_call(Server.people.withdraw(id)),
+      anonymous().new_call(Server.reset.set_password(code, "a-password")),
+    ]).map(status => status == 200)
     is_accepted = succeeded[1]
     expect succeeded[0] != is_accepted
     expect names_listed(admin).has("bo") == is_accepted

@@ -1,7 +1,7 @@
-import tasks
 import server/scenarios { anonymous, kill, start }
 import ./account { joined, signed_in }
 import ./main { play }
+import ./races { race }
 import ./review { Review, under_way }
 import ./rows { Wording }
 import ./board
@@ -152,20 +152,15 @@ test "if a vote races the removal of its cause or its voter, just one of the two
     (id, cause, is_cause_removed) = (review.id, review.seen(:cause, 1), each(true, false))
     voting = Server.votes.cast(id, review.question(1, 1), :positive)
     review.chair().send(Server.board.unseat(id, review.ids[1]))
-    removing_voter = Server.board_changes.approve(id, review.seen_request())
-    succeeded = simulate(only: [], () => tasks.map_index(2, i => {
-      reply = if i == 0 {
-        review.members[1].post_call(voting)
-      } else if is_cause_removed {
-        review.chair().post_call(Server.listings.remove(id, cause))
-      } else {
-        review.members[2].post_call(removing_voter)
-      }
+    removal = if is_cause_removed {
+      review.chair().new_call(Server.listings.remove(id, cause))
+    } else {
+      review.members[2].new_call(Server.board_changes.approve(id, review.seen_request()))
+    }
 
-      expect reply.status() is 200 | 403 | 404
-      reply.status() == 200
-    }))
-
+    statuses = race([review.members[1].new_call(voting), removal])
+    expect statuses.all(status => status is 200 | 403 | 404)
+    succeeded = statuses.map(status => status == 200)
     expect succeeded[0] != succeeded[1]
     expect review.ballots(1, 1).map(in_words).has("bo positive") == succeeded[0]
   })
