@@ -4,7 +4,7 @@ import ./account { signed_in }
 import ./gearbox { gearbox_review }
 import ./main { play }
 import ./people { id_of, invited, yet_to_accept }
-import ./review { convene, under_way }
+import ./review { convene, one_cell_review }
 import ./findings
 
 with scenarios, test_tabs
@@ -103,7 +103,7 @@ test "the board's screen shows who has votes to cast, and how many it takes to a
 
 test "a chair can't rule a cause out alone by taking the others off" {
   play(() => {
-    review = under_way(["Ann", "Bo", "Cy", "Di", "Ed"])
+    review = one_cell_review(["Ann", "Bo", "Cy", "Di", "Ed"])
     review.vote(1, 1, "+....")
     for other in review.ids[1..] {
       _ = review.chair().post_call(Server.board.unseat(review.id, other))
@@ -116,7 +116,7 @@ test "a chair can't rule a cause out alone by taking the others off" {
 
 test "a chair who is outvoted can't keep a cause by seating someone" {
   play(() => {
-    review = under_way(["Ann", "Bo", "Cy"])
+    review = one_cell_review(["Ann", "Bo", "Cy"])
     review.vote(1, 1, "-++")
     _ = review.chair().post_call(Server.board.seat(review.id, [invited("Di").1]))
     review.find(1, :negative)
@@ -126,7 +126,7 @@ test "a chair who is outvoted can't keep a cause by seating someone" {
 
 test "an admin can't take the chair and remove a unanimous board" {
   play(() => {
-    (review, admin) = (under_way(["Ann", "Bo", "Cy"]), signed_in("admin"))
+    (review, admin) = (one_cell_review(["Ann", "Bo", "Cy"]), signed_in("admin"))
     (id, admin_id) = (review.id, id_of(admin, "admin"))
     review.vote(1, 1, "+++")
     entering = Server.findings.enter(id, review.seen(:inspection, 1), :negative, "")

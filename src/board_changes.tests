@@ -4,7 +4,7 @@ import ./account { signed_in }
 import ./main { play }
 import ./people { id_of, invited }
 import ./races { race }
-import ./review { Review, convene, under_way }
+import ./review { Review, convene, one_cell_review }
 import ./board
 import ./conclusions
 import ./investigations
@@ -35,7 +35,7 @@ fn disable(people: [Text], is_disabled: Bool = true) {
 
 test "a waiting request refuses a second one, and holds up no finding" {
   play(() => {
-    review = under_way(five)
+    review = one_cell_review(five)
     review.vote(1, 1, "+....")
     review.chair().send(Server.board.unseat(review.id, review.ids[1]))
     expect progress(review) == "1 of 4"
@@ -51,7 +51,7 @@ test "a waiting request refuses a second one, and holds up no finding" {
 
 test "a request outlasts a restart, and shows its newcomer nothing until it takes effect" {
   play(() => {
-    (review, (di, di_id)) = (under_way(three), invited("Di"))
+    (review, (di, di_id)) = (one_cell_review(three), invited("Di"))
     review.vote(1, 1, "-++")
     review.chair().send(Server.board.seat(review.id, [di_id]))
     expect progress(review) == "1 of 2"
@@ -73,7 +73,7 @@ test "a request outlasts a restart, and shows its newcomer nothing until it take
 
 test "only members approve, each once, and a request lapses when one steps down" {
   play(() => {
-    (review, admin) = (under_way(three), signed_in("admin"))
+    (review, admin) = (one_cell_review(three), signed_in("admin"))
     admin.send(Server.board.seat(review.id, [id_of(admin, "admin")]))
     expect progress(review) == "0 of 2"
     approving = Server.board_changes.approve(review.id, review.seen_request())
@@ -91,7 +91,7 @@ test "only members approve, each once, and a request lapses when one steps down"
 
 test "an approval or a withdrawal is only for the request that was on screen" {
   play(() => {
-    (review, (_, di), (_, ed)) = (under_way(three), invited("Di"), invited("Ed"))
+    (review, (_, di), (_, ed)) = (one_cell_review(three), invited("Di"), invited("Ed"))
     (id, ann, bo) = (review.id, review.chair(), review.members[1])
     ann.send(Server.board.seat(id, [di]))
     first = review.seen_request()
@@ -115,7 +115,7 @@ fn expect_blocked(review: Review, reason: Str) {
 
 test "the chair's request to take someone off isn't approved once they've voted" {
   play(() => {
-    review = under_way(three)
+    review = one_cell_review(three)
     review.chair().send(Server.board.unseat(review.id, review.ids[1]))
     review.vote(1, 1, ".+.")
     expect_blocked(
@@ -130,7 +130,8 @@ type Upset = chair_hands_over | asker_demoted | asker_disabled | newcomer_disabl
 
 test "nor is any request that its asker could no longer make" {
   play(() => {
-    (review, (_, di), (root, root_id)) = (under_way(three), invited("Di"), invited("Root", :admin))
+    (review, (_, di), (root, root_id)) =
+      (one_cell_review(three), invited("Di"), invited("Root", :admin))
     (id, ann, bo_id, upset) = (review.id, review.chair(), review.ids[1], each(0..Upset.all.size))
     only_chair = "Only the chair or an admin can change the board."
     (asker, reason): (Str, Str) = match Upset.all[upset] {
@@ -167,7 +168,7 @@ test "nor is any request that its asker could no longer make" {
 
 test "only those who can sign in are counted, and an admin acts alone if nobody can" {
   play(() => {
-    (review, (_, flo), admin) = (under_way(five), invited("Flo"), signed_in("admin"))
+    (review, (_, flo), admin) = (one_cell_review(five), invited("Flo"), signed_in("admin"))
     disable(review.ids[3..])
     review.chair().send(Server.board.unseat(review.id, review.ids[4]))
     expect progress(review) == "1 of 2"
@@ -211,7 +212,7 @@ test "the board changes at once until an inspection is listed, and never again" 
 
 test "several people are seated by one request, which leaves out those already there" {
   play(() => {
-    (review, (_, di), (_, ed)) = (under_way(three), invited("Di"), invited("Ed"))
+    (review, (_, di), (_, ed)) = (one_cell_review(three), invited("Di"), invited("Ed"))
     review.chair().send(Server.board.seat(review.id, [review.ids[1]]))
     expect progress(review) == "nothing is waiting"
     review.chair().send(Server.board.seat(review.id, [di, review.ids[1], ed, di]))
@@ -223,7 +224,7 @@ test "several people are seated by one request, which leaves out those already t
 
 test "approvals that arrive together are each counted, and carry a request out once" {
   play(() => {
-    review = under_way(five)
+    review = one_cell_review(five)
     review.chair().send(Server.board.seat(review.id, [invited("Flo").1]))
     approving = Server.board_changes.approve(review.id, review.seen_request())
     statuses = race(review.members[1..].map(it => it.new_call(approving)))
@@ -235,7 +236,7 @@ test "approvals that arrive together are each counted, and carry a request out o
 
 test "if the last approval races a withdrawal, just one of the two happens" {
   play(() => {
-    review = under_way(three)
+    review = one_cell_review(three)
     review.chair().send(Server.board.seat(review.id, [invited("Di").1]))
     (id, seen) = (review.id, review.seen_request())
     statuses = race([
@@ -251,7 +252,7 @@ test "if the last approval races a withdrawal, just one of the two happens" {
 
 test "the chair asks on the Board screen, and a member approves on either screen" {
   play(() => {
-    (review, _) = (under_way(three), invited("Di"))
+    (review, _) = (one_cell_review(three), invited("Di"))
     ann = review.open(0, "/board")
     ann.type("People to seat", "di@")
     ann.click(role(:option))
@@ -274,7 +275,7 @@ test "the chair asks on the Board screen, and a member approves on either screen
 
 test "a press on Approve doesn't count for a request that has replaced the one on screen" {
   play(() => {
-    (review, (_, di), (_, ed)) = (under_way(three), invited("Di"), invited("Ed"))
+    (review, (_, di), (_, ed)) = (one_cell_review(three), invited("Di"), invited("Ed"))
     review.chair().send(Server.board.seat(review.id, [di]))
     (ann, bo, is_up_to_date) = (review.open(0), review.open(1), each(false, true))
     ann.click("Withdraw request")
@@ -290,7 +291,7 @@ test "a press on Approve doesn't count for a request that has replaced the one o
 
 test "a member whose approval takes them off the board is sent to their list" {
   play(() => {
-    review = under_way(three)
+    review = one_cell_review(three)
     ann = review.open(0, "/board")
     ann.click("Remove Bo")
     ann.click("Yes")
@@ -304,7 +305,7 @@ test "a member whose approval takes them off the board is sent to their list" {
 
 test "the page says why a request can't be approved" {
   play(() => {
-    review = under_way(three)
+    review = one_cell_review(three)
     review.chair().send(Server.board.unseat(review.id, review.ids[1]))
     review.vote(1, 1, ".+.")
     cy = review.open(2)
@@ -315,7 +316,7 @@ test "the page says why a request can't be approved" {
 
 test "a request that's left with enough approvals takes effect at the next press" {
   play(() => {
-    review = under_way(five)
+    review = one_cell_review(five)
     review.chair().send(Server.board.seat(review.id, [invited("Flo").1]))
     review.approve([1, 2])
     disable(review.ids[2..])
@@ -331,7 +332,7 @@ test "a request that's left with enough approvals takes effect at the next press
 
 test "an admin is told when no member can sign in to approve" {
   play(() => {
-    (review, admin) = (under_way(three), signed_in("admin"))
+    (review, admin) = (one_cell_review(three), signed_in("admin"))
     admin.send(Server.board.seat(review.id, [invited("Di").1]))
     disable(review.ids)
     expect admin.open_tab("/investigations/{review.id}").texts(css(".request :is(p, button)")) == [
@@ -343,7 +344,7 @@ test "an admin is told when no member can sign in to approve" {
 
 test "the list tells a member that their approval is wanted, until they've given it" {
   play(() => {
-    (review, wanted) = (under_way(five), "Your approval is wanted")
+    (review, wanted) = (one_cell_review(five), "Your approval is wanted")
     review.chair().send(Server.board.unseat(review.id, review.ids[4]))
     review.approve([1])
     everyone = review.members + [signed_in("admin")]
@@ -354,7 +355,7 @@ test "the list tells a member that their approval is wanted, until they've given
 
 test "a waiting request fits a small phone, wherever it's shown" {
   play(() => {
-    review = under_way(three)
+    review = one_cell_review(three)
     review.chair().send(Server.board.seat(review.id, [invited("W".repeat(60)).1]))
     tab = review.open(1)
     tab.resize(320, 640)

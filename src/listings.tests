@@ -4,7 +4,7 @@ import ./account { signed_in }
 import ./investigations
 import ./main { play }
 import ./races { race }
-import ./review { blank_review, convene, under_way }
+import ./review { blank_review, convene, one_cell_review }
 import ./rows { Title }
 
 with scenarios, test_tabs
@@ -80,7 +80,7 @@ test "a title that's only a NUL is refused" {
 test "a line break of any kind is still taken for a space" {
   play(() => {
     title = "Oil{each('\u{b}', '\u{c}', '\u{85}')}loss"
-    expect under_way(["ann"]).list(:cause, [title]) fails e
+    expect one_cell_review(["ann"]).list(:cause, [title]) fails e
       and e.message == "That's already listed, as C1."
   })
 }
@@ -173,7 +173,7 @@ test "no control character makes a title different, wherever it is" {
 // Title's own test refuses a blank one, but takes a soft hyphen for something to see.
 test "nothing is given a title that can't be seen" {
   play(() => {
-    review = under_way(["ann"])
+    review = one_cell_review(["ann"])
     for unseen in controls().map(it => "{it}") + Unseen.all.map(it => Text(it.text)) {
       wording = Wording { title: "\u{ad}{unseen} {unseen}" }
       for kind in Kind.all {

@@ -32,8 +32,8 @@ pub fn convene(names: [Str]) -> Review {
   review
 }
 
-// The board is seated first, and then C1 and I1 are listed.
-pub fn under_way(names: [Str]) -> Review {
+// The board is seated first, and then C1 and I1 are listed. Nobody has voted.
+pub fn one_cell_review(names: [Str]) -> Review {
   review = convene(names)
   review.list(:cause, ["Oil loss"])
   review.list(:inspection, ["Flow test"])

@@ -2,7 +2,7 @@ import server/scenarios { anonymous, kill, start }
 import ./account { joined, signed_in }
 import ./main { play }
 import ./races { race }
-import ./review { Review, under_way }
+import ./review { one_cell_review }
 import ./rows { Wording }
 import ./board
 import ./board_changes
@@ -10,7 +10,7 @@ import ./listings
 
 with scenarios
 
-fn small_review() -> Review { under_way(["ann", "bo", "cy"]) }
+const three: [Str] = ["ann", "bo", "cy"]
 
 fn in_words(ballot: Ballot) -> Text {
   "{ballot.voter} {ballot.prediction?.name else "none"} {ballot.reason}".trim()
@@ -18,7 +18,7 @@ fn in_words(ballot: Ballot) -> Text {
 
 test "a member has one vote, and second thoughts go on the record" {
   play(() => {
-    review = small_review()
+    review = one_cell_review(three)
     review.vote(1, 1, "+-.")
     reason: Edit<Note> = Edit.of("", "Jets are clear")
     _ = review.members[1].send(Server.votes.explain(review.id, 1, 1, Seen.of(:negative), reason))
@@ -42,7 +42,8 @@ test "a member has one vote, and second thoughts go on the record" {
 
 test "a reason that goes with its vote is quoted whole on the record" {
   play(() => {
-    (review, reason) = (small_review(), each(Note("Blueing needs 300 C"), "“é”\n".repeat(1_000)))
+    (review, reason) =
+      (one_cell_review(three), each(Note("Blueing needs 300 C"), "“é”\n".repeat(1_000)))
     (id, bo, prediction) = (review.id, review.members[1], each(some(Prediction.negative), none))
     review.vote(1, 1, ".+.")
     _ = bo.send(Server.votes.explain(id, 1, 1, Seen.of(:positive), Edit.of("", reason)))
@@ -61,7 +62,7 @@ test "a reason that goes with its vote is quoted whole on the record" {
 
 test "a reason that's reworded or cleared is quoted on the record, and a first one isn't" {
   play(() => {
-    review = small_review()
+    review = one_cell_review(three)
     (id, bo) = (review.id, review.members[1])
     review.vote(1, 1, "+++")
     entries = review.record().size
@@ -81,7 +82,7 @@ test "a reason that's reworded or cleared is quoted on the record, and a first o
 
 test "nobody votes without a seat" {
   play(() => {
-    review = small_review()
+    review = one_cell_review(three)
     voting = Server.votes.cast(review.id, review.question(1, 1), :positive)
     review.members[2].send(Server.board.unseat(review.id, review.ids[2]))
     expect review.members[2].send(voting) fails e and e.kind is :not_found
@@ -93,7 +94,7 @@ test "nobody votes without a seat" {
 
 test "a vote isn't counted for wording that the voter hasn't read" {
   play(() => {
-    review = small_review()
+    review = one_cell_review(three)
     voting = Server.votes.cast(review.id, review.question(1, 1), :positive)
     kind = each(Kind.cause, Kind.inspection)
     review.reword(kind, 1, Wording { title: "The opposite" })
@@ -107,7 +108,7 @@ test "a vote isn't counted for wording that the voter hasn't read" {
 
 test "what has votes can't be reworded or removed, even by the chair" {
   play(() => {
-    review = small_review()
+    review = one_cell_review(three)
     review.vote(1, 1, ".+.")
     kind = each(Kind.cause, Kind.inspection)
     refusal = "That has been voted on, so it has to stay as it is."
@@ -119,7 +120,7 @@ test "what has votes can't be reworded or removed, even by the chair" {
 
 test "the chair can't remove someone who has voted, though an admin can" {
   play(() => {
-    review = small_review()
+    review = one_cell_review(three)
     review.vote(1, 1, "+-.")
     expect review.chair().send(Server.board.seats(review.id)).seats.map(it => it.may_unseat)
       == [false, false, true]
@@ -134,7 +135,7 @@ test "the chair can't remove someone who has voted, though an admin can" {
 
 test "an old vote that's sent again after a restart doesn't undo a newer one" {
   play(() => {
-    review = small_review()
+    review = one_cell_review(three)
     same_call = review.chair().with_header("idempotency-key", "first-vote")
     voting = Server.votes.cast(review.id, review.question(1, 1), :positive)
     same_call.send(voting)
@@ -148,7 +149,7 @@ test "an old vote that's sent again after a restart doesn't undo a newer one" {
 
 test "if a vote races the removal of its cause or its voter, just one of the two happens" {
   play(() => {
-    review = small_review()
+    review = one_cell_review(three)
     (id, cause, is_cause_removed) = (review.id, review.seen(:cause, 1), each(true, false))
     voting = Server.votes.cast(id, review.question(1, 1), :positive)
     review.chair().send(Server.board.unseat(id, review.ids[1]))
