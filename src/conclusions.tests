@@ -2,7 +2,7 @@ import test_tabs { css }
 import server/scenarios
 import ./gearbox { gearbox_review }
 import ./main { play }
-import ./review { Review, convene }
+import ./review { Review, blank_review, convene }
 import ./rows { Wording }
 import ./findings
 
@@ -35,6 +35,18 @@ test "the chair concludes with the surviving causes on show, and reopens" {
     tab.click("Reopen it")
     expect tab.is_visible("Next inspection")
     expect review.last_entry() == "Ines: Reopened the investigation."
+  })
+}
+
+test "a conclusion says so if one cause survives, or none" {
+  play(() => {
+    review = blank_review()
+    (last, shown): (Str, List<Text>) =
+      each(("--.", ["One cause survives", "C4"]), ("++.", ["No listed cause survives"]))
+    for row, seats in ["++.", "++.", "++.", last] { review.vote(row + 1, 1, seats) }
+    review.find(1, :negative)
+    review.conclude()
+    expect review.open(1).texts(css(".survivors h3, .survivors .tag")) == shown
   })
 }
 

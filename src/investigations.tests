@@ -1,11 +1,11 @@
 import calls { Seen }
 import test_tabs { css, open_tab }
-import server/scenarios
+import server/scenarios { wait }
 import ./account { join_by_form, joined, signed_in }
 import ./gearbox { gearbox_review }
 import ./main { play }
 import ./people { invited }
-import ./review { blank_review }
+import ./review { Review, blank_review }
 import ./conclusions
 
 with scenarios, test_tabs
@@ -124,5 +124,20 @@ test "the list says how far each investigation has got, and how many votes are o
     review.chair().send(Server.conclusions.conclude(review.id, survivors, "Enough."))
     tab.reload()
     expect tab.texts(css(".card .badge, .progress")) == ["Concluded", "Causes surviving: 3 of 5"]
+  })
+}
+
+test "the list has the open investigations first, and the newest first among each" {
+  play(() => {
+    review = blank_review()
+    review.conclude()
+    for title in ["Tail rotor", "Mast", "Pump"] {
+      wait(1m)
+      id = review.chair().send(Server.investigations.open(Wording { title }))
+      if title == "Pump" { Review { ..review, id }.conclude() }
+    }
+
+    expect review.chair().open_tab("/").texts(css(".card h2"))
+      == ["Mast", "Tail rotor", "Pump", "Gearbox"]
   })
 }

@@ -4,7 +4,7 @@ import server/scenarios { becomes_true, wait }
 import ./account { signed_in }
 import ./gearbox { gearbox_review }
 import ./main { play }
-import ./review { convene }
+import ./review { blank_review, convene }
 
 with scenarios, test_tabs
 
@@ -168,6 +168,22 @@ test "on paper, 12 causes by 20 inspections fit the width, and the screen is the
 
     tab.set_printing(false)
     expect tab.screen() == shown and drawn == 1 and tab.count(css("table")) == 1
+  })
+}
+
+test "on paper, the matrix has a finding, what it rules out, and the member's own votes" {
+  play(() => {
+    review = blank_review()
+    for row, seats in ["++.", "--.", "+-."] { review.vote(row + 1, 1, seats) }
+    review.find(1, :positive)
+    tab = review.open(0, "/predictions")
+    tab.set_printing(true)
+    expect tab.texts(css(".printout thead .badge"))[0] == "Found positive"
+    expect tab.texts(css(".printout td:nth-child(2) .badge"))
+      == ["+ Positive", "− Negative", "Not agreed", "Not agreed"]
+    expect tab.texts(css(".printout td:nth-child(2) .mine"))[..2]
+      == ["You: positive", "Rules it out"]
+    expect tab.texts(css(".printout .ruled-out .tag")) == ["C2"]
   })
 }
 

@@ -4,7 +4,7 @@ import ./account { signed_in }
 import ./gearbox { chained_review, teardown_review }
 import ./main { play }
 import ./races { race }
-import ./review { Review, convene }
+import ./review { Review, blank_review, convene }
 import ./rows { Wording }
 import ./listings
 import ./set_aside
@@ -251,5 +251,14 @@ test "an inspection that has a link can be reworded from its menu, but not remov
     tab = review.open(0, "/inspections/1")
     tab.click("Change I1")
     expect tab.is_visible("Reword") and not tab.is_visible("Remove…")
+  })
+}
+
+test "an inspection's screen names all that it waits for" with test_tabs {
+  play(() => {
+    review = blank_review()
+    review.list(:inspection, ["Teardown"])
+    for earlier in 1..=3 { review.link(4, earlier) }
+    expect review.open(0, "/inspections/4").is_visible("It waits for I1, I2 and I3.")
   })
 }

@@ -113,6 +113,22 @@ test "the overview doesn't deny what an inconclusive inspection was agreed to se
   })
 }
 
+test "while the board waits for a finding, the overview still names what's set aside" {
+  play(() => {
+    review = separated_by_first()
+    for (cause, seats) in [(3, "++."), (1, "--."), (4, "--.")] { review.vote(cause, 2, seats) }
+    review.set_aside(2)
+    review.begin(1)
+    tab = review.open(0)
+    expect tab.texts(css(".next p")) == [
+      "Nothing that's ready would help to separate two surviving causes. The board is waiting for a finding.",
+      "I2 Hardness, which is set aside, would separate 2 pairs.",
+    ]
+    expect tab.is_disabled("Conclude the investigation")
+    expect tab.is_visible("Not while an inspection is under way.")
+  })
+}
+
 fn figures(tab: BrowserTab) -> List<Text> { tab.texts(css(".stats dd:not(.row), .stats dd span")) }
 
 test "the overview lists the open disputes, with the most at stake first" {
@@ -145,6 +161,15 @@ test "a finding ends the disputes and the votes owed on its inspection and the c
     expect tab.texts(css(".dispute .tag")) == ["C4", "I1"]
     expect tab.texts(css(".causes .tag")) == ["C2", "C3", "C4", "C1", "C5"]
     expect tab.texts(css(".causes small")) == ["Ruled out by I2", "Ruled out by I2"]
+  })
+}
+
+test "the overview names each finding that rules a cause out" {
+  play(() => {
+    review = blank_review()
+    for number in 1..=3 { review.vote(1, number, "++.") }
+    for number in 1..=3 { review.find(number, :negative) }
+    expect review.open(0).texts(css(".causes small")) == ["Ruled out by I1, I2, and I3"]
   })
 }
 

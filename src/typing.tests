@@ -1,8 +1,8 @@
 // What someone has typed in a dialog is only thrown away when they say so.
-import test_tabs { BrowserTab, css }
+import test_tabs { BrowserTab, css, role }
 import server/scenarios
 import ./main { play }
-import ./review { convene }
+import ./review { blank_review, convene }
 
 with scenarios, test_tabs
 
@@ -61,5 +61,19 @@ test "the sheet's Close asks about a reason until that's saved" {
     tab.click("Save reason")
     tab.click("Close")
     expect tab.count(css("dialog")) == 0
+  })
+}
+
+test "taking a vote back doesn't ask about a typed reason, but quotes it in a notice" {
+  play(() => {
+    review = blank_review()
+    review.vote(1, 1, ".+.")
+    tab = review.open(1, "/inspections/1")
+    tab.click("See the votes on C1")
+    tab.type("Your reason", "The jets were dry.")
+    tab.click("Take back my vote")
+    expect review.ballots(1, 1)[1].prediction is none
+    expect tab.has_text(role(:alert), "The jets were dry.")
+    expect review.last_entry() == "Bo: Took back their vote of positive on C1 for I1."
   })
 }
