@@ -9,6 +9,7 @@ import ./account
 import ./brief
 import ./roles { Role }
 import ./rows { BoardRequest, Conclusion, Entry, Finding, Investigation, Listing, Vote }
+import ./stages { Deed, Stage }
 import ./state { State }
 
 // Someone who may see an investigation. Only this module can make one, so code that's given one
@@ -149,23 +150,15 @@ fn asking_refusal(db: State, accounts: Members, id: Str, request: BoardRequest) 
 pub fn may_act_for_absent_board(tx: Tx) -> Bool { tx.role >= Role.admin.rank() }
 
 // Returns why the viewer may not reword a listing, or none if they may.
-pub fn Viewer.rewording_refusal(self, db: State, kind: Kind, number: Int) -> Str? {
+pub fn Viewer.rewording_refusal(self, db: State, kind: Kind, number: Int) -> Text? {
   if @refusal(:contribute) is some(reason) { return reason }
   key = (copy @investigation_id, Text(kind.letter), number)
   if db.listings.get(key)?.author != @user_id and @investigation.chair != @user_id {
     return "Only its author or the chair can change that."
   }
 
-  if kind is :inspection and db.is_locked(@investigation_id, number) {
-    if db.has_finding(@investigation_id, number) {
-      return "Its finding is in, so it has to stay as it is."
-    }
-
-    return "It's under way, so it has to stay as it is."
-  }
-
-  if kind is :inspection and db.set_aside.has((@investigation_id, number)) {
-    return "Bring this inspection back before changing it."
+  if kind is :inspection and stages.refusal(@stage(db, number), :change) is some(reason) {
+    return reason
   }
 
   // New words would give the votes a new meaning.
@@ -173,7 +166,7 @@ pub fn Viewer.rewording_refusal(self, db: State, kind: Kind, number: Int) -> Str
 }
 
 // Returns why the viewer may not remove a listing, or none if they may.
-pub fn Viewer.removal_refusal(self, db: State, kind: Kind, number: Int) -> Str? {
+pub fn Viewer.removal_refusal(self, db: State, kind: Kind, number: Int) -> Text? {
   if @rewording_refusal(db, kind, number) is some(reason) { return reason }
   if kind is :cause or not db.has_link(@investigation_id, number) { return none }
   "It comes before or after another inspection, so the chair has to take that link away first."
@@ -185,38 +178,22 @@ pub fn Viewer.listing_to_change(self, db: State, kind: Kind, number: Int) -> Lis
   listing
 }
 
-// Returns why the viewer may not vote on an inspection, or none if they may.
-pub fn Viewer.voting_refusal(self, db: State, inspection: Int) -> Str? {
-  if db.is_locked(@investigation_id, inspection) {
-    if db.has_finding(@investigation_id, inspection) {
-      return "The finding is in, so the votes on this inspection are locked."
-    }
-
-    return "This inspection is under way, so its votes are locked."
-  }
-
-  if db.set_aside.has((@investigation_id, inspection)) {
-    return "This inspection has been set aside."
-  }
-
-  @refusal(:contribute)
+// Returns why the viewer may not vote on an inspection at that stage, or none if they may.
+pub fn Viewer.voting_refusal(self, stage: Stage) -> Text? {
+  if stages.refusal(stage, :vote) is some(reason) { return reason }
+  Text(try @refusal(:contribute))
 }
 
 pub fn permit_voting(db: State, tx: Tx, investigation_id: Str, inspection: Int) -> Viewer {
   found = permit(db, tx, investigation_id, :see)
-  if found.voting_refusal(db, inspection) is some(reason) { fail calls.forbidden(reason) }
+  stage = found.stage(db, inspection)
+  if found.voting_refusal(stage) is some(reason) { fail calls.forbidden(reason) }
   found
 }
 
-// Fails unless the inspection is still to be done, or is only set aside.
-pub fn Viewer.check_is_unlocked(self, db: State, inspection: Int) {
-  if db.has_finding(@investigation_id, inspection) {
-    fail calls.invalid("This inspection's finding is already in.")
-  }
-
-  if db.is_locked(@investigation_id, inspection) {
-    fail calls.invalid("This inspection is already under way.")
-  }
+// For the chair's deeds. A vote or a change is refused by the functions above, as forbidden.
+pub fn Viewer.check_stage_allows(self, db: State, inspection: Int, deed: Deed) {
+  if stages.refusal(@stage(db, inspection), deed) is some(reason) { fail calls.invalid(reason) }
 }
 
 // ## Other people's accounts
@@ -301,6 +278,32 @@ pub fn Viewer.findings(self, db: State, inspection: Int) -> List<Finding> {
   }
 
   rows.map(row => @inside(row.1))
+}
+
+// The last entry stands.
+fn Viewer.outcome(self, db: State, inspection: Int) -> Outcome? {
+  claim (result is none) != brief.has_finding(db, @investigation_id, inspection)
+  claim if result is some(outcome) { brief.was_found(db, @investigation_id, inspection, outcome) }
+
+  last = db.next_entry(@investigation_id, inspection) - 1
+  @inside(try db.findings.get((@investigation_id, inspection, last))).outcome
+}
+
+pub fn Viewer.stage(self, db: State, inspection: Int) -> Stage {
+  key = (copy @investigation_id, inspection)
+  stage: Stage = match @outcome(db, inspection) {
+    some(outcome) => :found(outcome)
+    none if db.beginnings.has(key) => :under_way
+    none if db.set_aside.has(key) => :set_aside
+    none => :pending
+  }
+
+  // The rules go by the lock, and the server doesn't start on rows in which the two disagree.
+  if db.locks.has(key) != (stage is :under_way | :found(_)) {
+    panic("an inspection is locked just when it has begun or has a finding")
+  }
+
+  stage
 }
 
 pub fn Viewer.conclusion(self, db: State) -> Conclusion? {

@@ -18,11 +18,11 @@ import ./matrix { Cell, Inspection, Split, Tally }
 import ./model { Action, Model, Number, Person, admin, in_words, names }
 import ./order
 import ./people { id_of, invited }
-import ./reasoning { Stage }
 import ./record
 import ./review { Review, convene }
 import ./rows { Note, Wording }
 import ./set_aside
+import ./stages { Stage }
 import ./votes { Question }
 import ./walks { Seed, Step, board_size, walk }
 

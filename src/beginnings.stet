@@ -19,11 +19,7 @@ export mutation begin(edit db: State, edit tx: Tx, id: Text, seen: Seen<Preview>
   number = seen.value.item.number
   viewer = access.permit(db, tx, id, :lead)
   item = listings.item(db, viewer, :inspection, number)
-  viewer.check_is_unlocked(db, number)
-  if db.set_aside.has((id, number)) {
-    fail calls.invalid("Bring this inspection back before beginning it.")
-  }
-
+  viewer.check_stage_allows(db, number, :begin)
   waits_for = db.waits_for(id, number)
   if not waits_for.is_empty() {
     fail calls.invalid("This inspection is waiting for {Kind.inspection.labels(waits_for)}.")

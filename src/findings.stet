@@ -29,17 +29,12 @@ export mutation enter(
   number = seen.value.number
   viewer = access.permit(db, tx, id, :lead)
   seen.check_unchanged(listings.item(db, viewer, :inspection, number))
-  if db.has_finding(id, number) {
-    fail calls.invalid("This inspection's finding is already in.")
-  }
+  viewer.check_stage_allows(db, number, :enter_finding)
 
-  if db.set_aside.has((id, number)) {
-    fail calls.invalid("Bring this inspection back before entering its finding.")
-  }
-
-  text = entered(number, outcome, db.is_locked(id, number), db.waits_for(id, number))
+  was_begun = viewer.stage(db, number) is :under_way
+  text = entered(number, outcome, was_begun, db.waits_for(id, number))
   add(edit db, tx, id, number, outcome, note)
-  if not db.is_locked(id, number) {
+  if not was_begun {
     db.locks.insert((id, number), copy viewer.investigation.board)
   }
 

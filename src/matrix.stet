@@ -9,7 +9,8 @@ import ./account
 import ./brief
 import ./listings { Listed }
 import ./polls { Poll }
-import ./reasoning { Column, Stage }
+import ./reasoning { Column }
+import ./stages { Stage }
 import ./state { State }
 
 pub data Tally { positive: Int, negative: Int, neither: Int, board_size: Int, needed: Int }
@@ -186,11 +187,7 @@ fn read_column(db: State, viewer: Viewer, number: Int, causes: [Int]) -> Column 
   claim result.number == number and is_as_saved(result, db, viewer.investigation_id, causes)
 
   waits_for = db.waits_for(viewer.investigation_id, number)
-  var column = Column { number, stage: :pending, waits_for, polls: Map() }
-  if viewer.why_set_aside(db, number) is not none { column.stage = :set_aside }
-  if db.beginnings.has((viewer.investigation_id, number)) { column.stage = :under_way }
-  if viewer.findings(db, number).last() is some(finding) { column.stage = :found(finding.outcome) }
-
+  var column = Column { number, stage: viewer.stage(db, number), waits_for, polls: Map() }
   voters = viewer.voters(db, number)
   for cause in causes {
     seats = voters.map(voter => viewer.vote(db, cause, number, voter)?.prediction)
@@ -225,7 +222,7 @@ fn describe(
     surviving.has(cause) != brief.is_ruled_out(db, viewer.investigation_id, cause)
   }
 
-  may_vote = viewer.voting_refusal(db, column.number) is none
+  may_vote = viewer.voting_refusal(column.stage) is none
   Inspection {
     number: column.number,
     listed,

@@ -11,10 +11,7 @@ import ./state { State }
 export mutation link(edit db: State, edit tx: Tx, id: Text, later: Int, earlier: Int) {
   viewer = access.permit(db, tx, id, :lead)
   for number in [later, earlier] { _ = viewer.listing(db, :inspection, number) }
-  viewer.check_is_unlocked(db, later)
-  if db.set_aside.has((id, later)) {
-    fail calls.invalid("Bring this inspection back before putting it after another.")
-  }
+  viewer.check_stage_allows(db, later, :put_after)
 
   (so_far, added) = (db.order(id), Link { later, earlier })
   if so_far.has(added) { return }

@@ -2,8 +2,7 @@
 // Causes and inspections are known here by their numbers.
 import ../share/terms { Outcome, Prediction }
 import ./polls { Poll }
-
-pub type Stage = pending | under_way | set_aside | found(Outcome)
+import ./stages { Stage }
 
 // One inspection's column of the matrix, with a poll for each cause.
 pub data Column { number: Int, stage: Stage, waits_for: List<Int>, polls: Map<Int, Poll> }

@@ -12,7 +12,7 @@ export mutation add(edit db: State, edit tx: Tx, id: Text, seen: Seen<Item>, rea
   number = seen.value.number
   viewer = access.permit(db, tx, id, :lead)
   seen.check_unchanged(listings.item(db, viewer, :inspection, number))
-  viewer.check_is_unlocked(db, number)
+  viewer.check_stage_allows(db, number, :set_aside)
 
   db.set_aside.put((id, number), reason)
   record.add(
