@@ -84,13 +84,13 @@ table refusals(action: Action, place: Place, is_admin: Bool, is_concluded: Bool)
   :change_board           | _       | false | _    => only_chair_or_admin
 }
 
-fn Viewer.place(self) -> Place {
-  if @investigation.chair == @user_id { return :chair }
-  if @investigation.board.has(@user_id) { :seated } else { :onlooker }
+fn Viewer.place_of(self, person: Str) -> Place {
+  if @investigation.chair == person { return :chair }
+  if @investigation.board.has(person) { :seated } else { :onlooker }
 }
 
 fn Viewer.refusal(self, action: Action) -> Str? {
-  refusals(action, @place(), @is_admin, @is_concluded)
+  refusals(action, @place_of(@user_id), @is_admin, @is_concluded)
 }
 
 // The page is sent these answers, so that it offers only what the server would allow.
@@ -178,16 +178,17 @@ pub fn Viewer.listing_to_change(self, db: State, kind: Kind, number: Int) -> Lis
   listing
 }
 
-// Returns why the viewer may not vote on an inspection at that stage, or none if they may.
-pub fn Viewer.voting_refusal(self, stage: Stage) -> Text? {
+// Returns why someone may not vote on an inspection at that stage, or none if they may. It makes no
+// difference whether they're an admin.
+pub fn Viewer.voting_refusal(self, person: Str, stage: Stage) -> Text? {
   if stages.refusal(stage, :vote) is some(reason) { return reason }
-  Text(try @refusal(:contribute))
+  Text(try refusals(:contribute, @place_of(person), false, @is_concluded))
 }
 
 pub fn permit_voting(db: State, tx: Tx, investigation_id: Str, inspection: Int) -> Viewer {
   found = permit(db, tx, investigation_id, :see)
   stage = found.stage(db, inspection)
-  if found.voting_refusal(stage) is some(reason) { fail calls.forbidden(reason) }
+  if found.voting_refusal(found.user_id, stage) is some(reason) { fail calls.forbidden(reason) }
   found
 }
 

@@ -136,6 +136,14 @@ export query get(user: User, db: State, id: Text) -> Matrix {
   work_out(db, access.viewer(db, user, id))
 }
 
+// What the votes and the findings come to, by the numbers of the causes and the inspections.
+data Evidence {
+  causes: List<Int>,
+  columns: List<Column>,
+  surviving: List<Int>,
+  recommended: List<Int>,
+}
+
 pub fn work_out(db: State, viewer: Viewer) -> Matrix {
   proved require viewer.is_up_to_date(db)
   claim result.follows_from(db, viewer.investigation_id)
@@ -156,28 +164,19 @@ pub fn work_out(db: State, viewer: Viewer) -> Matrix {
 
   proof best_are_as_saved(db, viewer.investigation_id, numbers, columns, surviving, recommended)
 
+  evidence = Evidence { causes: numbers, columns, surviving, recommended }
   matrix = Matrix {
     causes: causes.map(listed => {
       number = listed.item.number
-      Cause { number, listed, survives: surviving.has(number) }
+      Cause { number, listed, survives: evidence.surviving.has(number) }
     }),
-    inspections: List.filled_by(columns.size, index => {
-      column = columns[index]
-      describe(
-        db,
-        viewer,
-        inspections[index],
-        column,
-        numbers,
-        surviving,
-        column.worth(columns, surviving),
-        recommended.has(column.number),
-      )
+    inspections: List.filled_by(evidence.columns.size, index => {
+      inspection_of(db, viewer, evidence, evidence.columns[index], inspections[index])
     }),
   }
 
-  prove matrix.causes.map(it => it.number) == numbers
-  prove matrix.inspections.map(it => it.number) == columns.map(it => it.number)
+  prove matrix.causes.map(it => it.number) == evidence.causes
+  prove matrix.inspections.map(it => it.number) == evidence.columns.map(it => it.number)
   matrix
 }
 
@@ -197,32 +196,29 @@ fn read_column(db: State, viewer: Viewer, number: Int, causes: [Int]) -> Column 
   column
 }
 
-fn describe(
+fn inspection_of(
   db: State,
   viewer: Viewer,
-  listed: Listed,
+  evidence: Evidence,
   column: Column,
-  causes: [Int],
-  surviving: [Int],
-  worth: Int,
-  is_recommended: Bool,
+  listed: Listed,
 ) -> Inspection {
+  spec id = viewer.investigation_id
   proved require viewer.is_up_to_date(db)
-  proved require is_as_saved(column, db, viewer.investigation_id, causes)
-  proved require surviving
-    == causes.filter(cause => not brief.is_ruled_out(db, viewer.investigation_id, cause))
+  proved require is_as_saved(column, db, id, evidence.causes)
+  proved require evidence.surviving
+    == evidence.causes.filter(cause => not brief.is_ruled_out(db, id, cause))
   claim result.number == column.number
-    and result.worth == worth
-    and result.is_recommended == is_recommended
-  claim result.follows_from(db, viewer.investigation_id, causes, surviving)
-  claim every it in result.cells { it.asks_rightly(db, viewer.investigation_id, viewer.user_id) }
+    and result.worth == column.best_prospect(evidence.columns, evidence.surviving)
+    and result.is_recommended == evidence.recommended.has(column.number)
+  claim result.follows_from(db, id, evidence.causes, evidence.surviving)
+  claim every it in result.cells { it.asks_rightly(db, id, viewer.user_id) }
 
-  proof split_is_as_saved(db, viewer.investigation_id, causes, column, surviving)
-  prove every cause in causes {
-    surviving.has(cause) != brief.is_ruled_out(db, viewer.investigation_id, cause)
-  }
+  Evidence { causes, columns, surviving, recommended } = evidence
+  proof split_is_as_saved(db, id, causes, column, surviving)
+  prove every cause in causes { surviving.has(cause) != brief.is_ruled_out(db, id, cause) }
 
-  may_vote = viewer.voting_refusal(column.stage) is none
+  may_vote = viewer.voting_refusal(viewer.user_id, column.stage) is none
   Inspection {
     number: column.number,
     listed,
@@ -238,8 +234,8 @@ fn describe(
     why_set_aside: viewer.why_set_aside(db, column.number),
     split: split(column, surviving),
     missing_votes: surviving.sum(cause => column.polls[cause].seats.count(vote => vote is none)),
-    worth,
-    is_recommended,
+    worth: column.worth(columns, surviving),
+    is_recommended: recommended.has(column.number),
     may_vote,
     cells: causes.map(cause => cell(db, viewer, column, cause, surviving.has(cause), may_vote)),
   }
@@ -294,7 +290,7 @@ fn cell(
     rules_out: column.rules_out(cause),
     is_still_disputed: standing is :disputed and survives and column.stage is :pending,
     my_vote,
-    needs_my_vote: may_vote and survives and my_vote is none,
+    needs_my_vote: is_owed(may_vote, survives, () => my_vote),
   }
 }
 
@@ -308,6 +304,14 @@ fn tally(poll: Poll) -> Tally {
   }
 }
 
+// ## The votes that a member owes
+
+// A member owes a vote that they could cast on a surviving cause, and haven't. Looking up their
+// vote is the slow part, so that's only done if it matters.
+fn is_owed(may_vote: Bool, survives: Bool, their_vote: fn() -> Prediction?) -> Bool {
+  may_vote and survives and their_vote() is none
+}
+
 pub fn Matrix.needs_my_vote(self, cause: Int, inspection: Int) -> Bool {
   @inspections.any(
     it => it.number == inspection
@@ -315,11 +319,11 @@ pub fn Matrix.needs_my_vote(self, cause: Int, inspection: Int) -> Bool {
   )
 }
 
-// How many votes a member has yet to cast on the surviving causes and the inspections still to do.
 pub fn Matrix.votes_owed(self, db: State, viewer: Viewer, member: Str) -> Int {
-  if viewer.is_concluded or not viewer.investigation.board.has(member) { return 0 }
-  pending = @inspections.filter(it => it.stage is :pending).map(it => it.number)
-  @causes.filter(cause => cause.survives).sum(cause => {
-    pending.count(inspection => viewer.vote(db, cause.number, inspection, member) is none)
+  @inspections.sum(inspection => {
+    may_vote = viewer.voting_refusal(member, inspection.stage) is none
+    @causes.count(cause => is_owed(may_vote, cause.survives, () => {
+      viewer.vote(db, cause.number, inspection.number, member)?.prediction
+    }))
   })
 }

@@ -2,8 +2,13 @@
 // columns that were read from those.
 part of matrix
 
+spec fn takes_votes(db: State, id: Str, inspection: Int) -> Bool {
+  db.locks.row((id, inspection)) is none and db.set_aside.row((id, inspection)) is none
+}
+
 spec fn is_as_saved(column: Column, db: State, id: Str, causes: [Int]) -> Bool {
   is_stage_of(column.stage, db, id, column.number)
+    and (column.stage is :pending) == takes_votes(db, id, column.number)
     and are_waited_for(column.waits_for, db, id, column.number)
     and every cause in causes {
       column.polls.get(cause) is some(poll)
