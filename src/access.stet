@@ -10,7 +10,7 @@ import ./brief
 import ./roles { Role }
 import ./rows { BoardRequest, Conclusion, Entry, Finding, Investigation, Listing, Vote }
 import ./stages { Deed, Stage }
-import ./state { State }
+import ./state { State, vote_key }
 
 // Someone who may see an investigation. Only this module can make one, so code that's given one
 // knows that the check was made.
@@ -247,7 +247,7 @@ pub fn Viewer.voters(self, db: State, inspection: Int) -> List<Text> {
 pub fn Viewer.vote(self, db: State, cause: Int, inspection: Int, voter: Str) -> Vote? {
   claim result?.prediction == brief.vote_of(db, @investigation_id, cause, inspection, voter)
 
-  stored = try db.votes.get((@investigation_id, inspection, cause, voter))
+  stored = try db.votes.get(vote_key(@investigation_id, cause, inspection, voter))
   @inside(stored)
 }
 

@@ -9,7 +9,7 @@ import ./brief
 import ./listings { Item }
 import ./matrix
 import ./rows { Vote }
-import ./state { State, VoteKey }
+import ./state { State, VoteKey, vote_key }
 
 // The predictions in one cause's row, or one inspection's column, that need a member's vote, in the
 // words that they read. There's one for each of `others`, which are of the other kind.
@@ -20,6 +20,12 @@ spec fn Blanks.has(self, cause: Int, inspection: Int) -> Bool {
     :cause => cause == @subject.number and any it in @others { it.number == inspection }
     :inspection => inspection == @subject.number and any it in @others { it.number == cause }
   }
+}
+
+// Whether the key is that of the member's vote on one of these.
+spec fn Blanks.has_key(self, key: VoteKey, id: Str, member: Str) -> Bool {
+  (investigation, inspection, cause, voter) = key
+  investigation == id and voter == member and @has(cause, inspection)
 }
 
 // Whether these are just the votes that the member is asked for there.
@@ -96,10 +102,11 @@ export mutation vote_neither(edit db: State, edit tx: Tx, id: Text, seen: Seen<B
   // It casts just the votes that were offered.
   claim if succeeds {
     every key: VoteKey {
-      if key.0 == id and key.3 == tx.user_id and seen.value.has(key.2, key.1) {
-        brief.vote_of(db, id, key.2, key.1, key.3) == some(:neither)
-          and brief.time_of(db, id, key.2, key.1, key.3) == some(tx.now)
-          and brief.reason_of(db, id, key.2, key.1, key.3) == ""
+      (_, inspection, cause, voter) = key
+      if seen.value.has_key(key, id, tx.user_id) {
+        brief.vote_of(db, id, cause, inspection, voter) == some(:neither)
+          and brief.time_of(db, id, cause, inspection, voter) == some(tx.now)
+          and brief.reason_of(db, id, cause, inspection, voter) == ""
       } else {
         identical(db.votes.row(key), (old db).votes.row(key))
       }
@@ -115,9 +122,7 @@ export mutation vote_neither(edit db: State, edit tx: Tx, id: Text, seen: Seen<B
   seen.check_unchanged(blanks_of(db, viewer, kind, number), message: blanks_changed)
   for at, other in seen.value.others {
     invariant every key: VoteKey {
-      if key.0 == id
-          and key.3 == tx.user_id
-          and Blanks { ..seen.value, others: seen.value.others[..at] }.has(key.2, key.1) {
+      if Blanks { ..seen.value, others: seen.value.others[..at] }.has_key(key, id, tx.user_id) {
         identical(
           db.votes.row(key),
           some(Private(id, Vote { prediction: :neither, cast_at: tx.now })),
@@ -129,6 +134,6 @@ export mutation vote_neither(edit db: State, edit tx: Tx, id: Text, seen: Seen<B
 
     (cause, inspection) = crossing(kind, number, other.number)
     vote = Vote { prediction: :neither, cast_at: tx.now }
-    db.votes.put((id, inspection, cause, tx.user_id), Private(id, vote))
+    db.votes.put(vote_key(id, cause, inspection, tx.user_id), Private(id, vote))
   }
 }

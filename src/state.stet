@@ -20,6 +20,11 @@ pub type ListingKey = (Text, Text, Int)
 // An investigation, an inspection's number, a cause's number and a voter.
 pub type VoteKey = (Text, Int, Int, Text)
 
+// The inspection comes first only in a saved key, so code makes its keys here.
+pub fn vote_key(id: Str, cause: Int, inspection: Int, voter: Str) -> VoteKey {
+  (id, inspection, cause, voter)
+}
+
 pub data VoteIndexes { listing: store.Index<ListingKey>, voter: store.Index<(Text, Text)> }
 
 pub VoteIndexes is store.Indexes<VoteKey, Private<Vote>> {

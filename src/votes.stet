@@ -10,7 +10,7 @@ import ./brief
 import ./listings { Item }
 import ./record
 import ./rows { Note, Vote }
-import ./state { State }
+import ./state { State, vote_key }
 
 // What's being voted on, in the words that the voter read.
 pub data Question { cause: Item, inspection: Item }
@@ -33,23 +33,18 @@ export mutation cast(
   prediction: Prediction?,
   _follows: Int? = none,
 ) {
+  spec cause = seen.value.cause.number
+  spec inspection = seen.value.inspection.number
   claim if succeeds {
-    brief.vote_of(db, id, seen.value.cause.number, seen.value.inspection.number, tx.user_id)
-      == prediction
+    brief.vote_of(db, id, cause, inspection, tx.user_id) == prediction
   }
 
-  claim db.votes.differs_only_at(
-    old db.votes,
-    (id, seen.value.inspection.number, seen.value.cause.number, tx.user_id),
-  )
-
-  spec row = seen.value.cause.number
-  spec column = seen.value.inspection.number
-  claim if succeeds and brief.vote_of(old db, id, row, column, tx.user_id) != prediction {
-    brief.is_quoted(old db, db, id, brief.reason_of(old db, id, row, column, tx.user_id))
+  claim db.votes.differs_only_at(old db.votes, (id, inspection, cause, tx.user_id))
+  claim if succeeds and brief.vote_of(old db, id, cause, inspection, tx.user_id) != prediction {
+    brief.is_quoted(old db, db, id, brief.reason_of(old db, id, cause, inspection, tx.user_id))
   }
 
-  claim if succeeds and brief.vote_of(old db, id, row, column, tx.user_id) == prediction {
+  claim if succeeds and brief.vote_of(old db, id, cause, inspection, tx.user_id) == prediction {
     identical(db.votes, old db.votes)
   }
 
@@ -59,7 +54,7 @@ export mutation cast(
   earlier = viewer.vote(db, cause, inspection, tx.user_id)
   if earlier?.prediction == prediction { return }
 
-  key = (copy id, inspection, cause, copy tx.user_id)
+  key = vote_key(id, cause, inspection, tx.user_id)
   match prediction {
     some(chosen) => db.votes.put(key, Private(id, Vote { prediction: chosen, cast_at: tx.now }))
     none => db.votes.remove(key)
@@ -115,7 +110,7 @@ export mutation explain(
     else fail calls.invalid("Vote first, and then give your reason.")
   seen_vote.check_unchanged(vote.prediction, message: "Your vote has changed since you wrote that.")
   reason = change.over(vote.reason)
-  db.votes.put((id, inspection, cause, tx.user_id), Private(id, Vote { ..vote, reason }))
+  db.votes.put(vote_key(id, cause, inspection, tx.user_id), Private(id, Vote { ..vote, reason }))
   if reason != vote.reason and not vote.reason.is_blank() {
     record.add(edit db, edit tx, id, :vote, lost_reason(cause, inspection, vote.reason, reason))
   }
