@@ -363,7 +363,7 @@ pub fn conclusions_wait_for_findings(before: State, after: State) -> Bool {
 
 pub fn concluded_work_stays(before: State, after: State) -> Bool {
   after.votes.all_changes(before.votes, ((id, _, _, _), _, _) => not before.conclusions.has(id))
-    and all_with_new_evidence(before, after, id => not before.conclusions.has(id))
+    and all_with_changed_work(before, after, id => not before.conclusions.has(id))
 }
 
 // ## The record
@@ -385,7 +385,7 @@ pub fn changes_are_recorded(before: State, after: State) -> Bool {
       before.board_requests,
       (id, was, now) => was?.id == now?.id or has_new_entry(before, after, id),
     )
-    and all_with_new_evidence(before, after, id => has_new_entry(before, after, id))
+    and all_with_changed_work(before, after, id => has_new_entry(before, after, id))
 }
 
 // A first vote needs no entry, and nor does a first reason.
@@ -407,7 +407,7 @@ pub fn lost_reasons_are_quoted(before: State, after: State) -> Bool {
   })
 }
 
-pub fn replaced_descriptions_are_quoted(before: State, after: State) -> Bool {
+pub fn replaced_titles_and_descriptions_are_quoted(before: State, after: State) -> Bool {
   after.investigations.all_changes(before.investigations, (id, was, now) => {
     earlier = was?.wording else return true
     current = now?.wording else return false
@@ -442,8 +442,9 @@ fn has_new_entry(before: State, after: State, id: Str) -> Bool {
   after.record.count_under(id) > before.record.count_under(id)
 }
 
-// Tests the id of each investigation whose causes, inspections, order or findings have changed.
-fn all_with_new_evidence(before: State, after: State, passes: fn(Str) -> Bool) -> Bool {
+// Tests the id of each investigation in which a cause, an inspection, the order or a finding has
+// changed, or an inspection has been begun, set aside or brought back.
+fn all_with_changed_work(before: State, after: State, passes: fn(Str) -> Bool) -> Bool {
   after.listings.all_changes(before.listings, ((id, _, _), _, _) => passes(id))
     and after.findings.all_changes(before.findings, ((id, _, _), _, _) => passes(id))
     and after.set_aside.all_changes(before.set_aside, ((id, _), _, _) => passes(id))

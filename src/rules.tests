@@ -499,8 +499,8 @@ test "only the chair sets aside an inspection, and not once it's locked" {
   expect broken("ann", db => db.set_aside.put(("g", 2), "No rig")) == rule
 }
 
-test "an inspection that's set aside takes no vote, finding or rewording" {
-  rule = "an inspection that's set aside takes no vote, finding or rewording"
+test "what's set aside takes no vote, beginning or finding, and isn't reworded or removed" {
+  rule = "what's set aside takes no vote, beginning or finding, and isn't reworded or removed"
   expect broken("ann", db => db.set_aside.remove(("g", 4))) == ""
   expect broken("bo", db => put_vote(edit db, 4, "bo", :positive)) == rule
   expect broken("ann", db => enter_finding(edit db, inspection: 4)) == rule

@@ -342,7 +342,7 @@ pub State is saved_state.Stored {
     proved require set_aside_by_chair
 
     set_aside_stays = tx.keeps_rule(
-      "an inspection that's set aside takes no vote, finding or rewording",
+      "what's set aside takes no vote, beginning or finding, and isn't reworded or removed",
       rules.what_is_set_aside_stays(before, after),
     )
     proved require set_aside_stays
@@ -417,11 +417,11 @@ pub State is saved_state.Stored {
       tx.keeps_rule("the order never has a circle", rules.no_circle_is_made(before, after))
     proved require has_no_circle
 
-    descriptions_quoted = tx.keeps_rule(
+    wording_quoted = tx.keeps_rule(
       "an investigation's title or description that's replaced is quoted on the record",
-      rules.replaced_descriptions_are_quoted(before, after),
+      rules.replaced_titles_and_descriptions_are_quoted(before, after),
     )
-    proved require descriptions_quoted
+    proved require wording_quoted
 
     // The harms that those rules are there to prevent.
     if not tx.skips_proof {
