@@ -1,5 +1,6 @@
 // What a change may do to the saved rows. Each function compares the State before a change with
-// the State after it, and state.stet holds every change to all of them.
+// the State after it. State.rules, in state.stet, holds every change to them, in these sections
+// and in this order.
 import server/members { Members }
 import server/private_rows { Private }
 import server/saved_state { Tx }
@@ -9,6 +10,8 @@ import ./links
 import ./roles { Role }
 import ./rows { Board, BoardChange, BoardRequest }
 import ./state { State }
+
+// ## Names and investigations
 
 pub fn only_staff_name_others(before: State, after: State, tx: Tx) -> Bool {
   tx.role >= Role.staff.rank()
@@ -29,6 +32,30 @@ pub fn only_the_chair_edits(before: State, after: State, tx: Tx) -> Bool {
   })
 }
 
+// ## The record
+
+pub fn record_only_grows(before: State, after: State) -> Bool {
+  after.record.all_old_rows(before.record, _ => false)
+}
+
+pub fn changes_are_recorded(before: State, after: State) -> Bool {
+  after.investigations.all_changes(
+    before.investigations,
+    (id, _, _) => has_new_entry(before, after, id),
+  )
+    and after.conclusions.all_changes(
+      before.conclusions,
+      (id, _, _) => has_new_entry(before, after, id),
+    )
+    and after.board_requests.all_changes(
+      before.board_requests,
+      (id, was, now) => was?.id == now?.id or has_new_entry(before, after, id),
+    )
+    and all_with_changed_work(before, after, id => has_new_entry(before, after, id))
+}
+
+// ## The board
+
 pub fn only_the_chair_changes_the_board(before: State, after: State, tx: Tx) -> Bool {
   after.investigations.all_changes(before.investigations, (id, was, now) => {
     (some(previous), some(current)) = (was, now) else return true
@@ -42,15 +69,19 @@ pub fn only_the_chair_changes_the_board(before: State, after: State, tx: Tx) -> 
   })
 }
 
-fn is_admin(tx: Tx, user_id: Str) -> Bool {
-  tx.members.get(user_id) is some(account) and account.role >= Role.admin.rank()
+pub fn voters_keep_their_seats(before: State, after: State, tx: Tx) -> Bool {
+  tx.role >= Role.admin.rank()
+    or after.investigations.all_changes(before.investigations, (id, was, now) => {
+      (some(previous), some(current)) = (was, now) else return true
+      request = request_for(before, id, previous.board, current.board)
+      if request is some(it) and is_admin(tx, it.asker) { return true }
+      previous.board.all(
+        member => current.board.has(member)
+          or member == tx.user_id
+          or not before.has_voted(id, member)
+      )
+    })
 }
-
-fn keeps_all_but(previous: Board, current: Board, member: Str) -> Bool {
-  previous.has_all(current) and previous.all(other => other == member or current.has(other))
-}
-
-// ## The board's approval
 
 pub fn the_board_approves_its_changes(before: State, after: State, tx: Tx) -> Bool {
   after.investigations.all_changes(before.investigations, (id, was, now) => {
@@ -82,25 +113,6 @@ pub fn has_enough(
     member => can_sign_in(accounts, member) and (member == user_id or others.has(member))
   )
   if able == 0 { role >= Role.admin.rank() } else { 3 * approving >= 2 * able }
-}
-
-fn can_sign_in(accounts: Members, user_id: Str) -> Bool {
-  accounts.get(user_id) is some(account) and not account.disabled and not account.invited
-}
-
-// The waiting request, if it asks for the very change that turns `previous` into `current`.
-fn request_for(db: State, id: Str, previous: Board, current: Board) -> BoardRequest? {
-  request = try db.board_requests.get(id)
-  if is_just(request.change, previous, current) { request } else { none }
-}
-
-fn is_just(change: BoardChange, previous: Board, current: Board) -> Bool {
-  match change {
-    :seat(people) => current.has_all(previous)
-      and current.has_all(people)
-      and current.all(member => previous.has(member) or people.has(member))
-    :unseat(member) => not current.has(member) and keeps_all_but(previous, current, member)
-  }
 }
 
 pub fn members_give_their_own_approvals(before: State, after: State, tx: Tx) -> Bool {
@@ -141,6 +153,33 @@ pub fn requests_end_with_their_board(before: State, after: State) -> Bool {
   })
 }
 
+fn is_admin(tx: Tx, user_id: Str) -> Bool {
+  tx.members.get(user_id) is some(account) and account.role >= Role.admin.rank()
+}
+
+fn can_sign_in(accounts: Members, user_id: Str) -> Bool {
+  accounts.get(user_id) is some(account) and not account.disabled and not account.invited
+}
+
+fn keeps_all_but(previous: Board, current: Board, member: Str) -> Bool {
+  previous.has_all(current) and previous.all(other => other == member or current.has(other))
+}
+
+// The waiting request, if it asks for the very change that turns `previous` into `current`.
+fn request_for(db: State, id: Str, previous: Board, current: Board) -> BoardRequest? {
+  request = try db.board_requests.get(id)
+  if is_just(request.change, previous, current) { request } else { none }
+}
+
+fn is_just(change: BoardChange, previous: Board, current: Board) -> Bool {
+  match change {
+    :seat(people) => current.has_all(previous)
+      and current.has_all(people)
+      and current.all(member => previous.has(member) or people.has(member))
+    :unseat(member) => not current.has(member) and keeps_all_but(previous, current, member)
+  }
+}
+
 fn has_changed_board(before: State, after: State, id: Str) -> Bool {
   previous = before.investigations.get(id) else return false
   current = after.investigations.get(id) else return false
@@ -148,14 +187,6 @@ fn has_changed_board(before: State, after: State, id: Str) -> Bool {
 }
 
 // ## Causes and inspections
-
-fn is_on_board(db: State, id: Str, user_id: Str) -> Bool {
-  db.investigations.get(id) is some(investigation) and investigation.board.has(user_id)
-}
-
-fn is_chair(db: State, id: Str, user_id: Str) -> Bool {
-  db.investigations.get(id) is some(investigation) and investigation.chair == user_id
-}
 
 pub fn members_list_their_own(before: State, after: State, tx: Tx) -> Bool {
   after.listings.all_changes(before.listings, ((id, _, _), was, now) => {
@@ -178,8 +209,10 @@ pub fn numbers_are_not_reused(before: State, after: State) -> Bool {
 
 fn last_number(db: State, id: Str, letter: Str) -> Int { db.last_numbers.get((id, letter)) else 0 }
 
-fn is_listed(db: State, id: Str, kind: Kind, number: Int) -> Bool {
-  db.listings.has((id, kind.letter, number))
+pub fn what_has_votes_stays(before: State, after: State) -> Bool {
+  after.listings.all_changes(before.listings, (key, was, _) => {
+    was is none or not (before.has_votes_on(key) or after.has_votes_on(key))
+  })
 }
 
 // ## Votes
@@ -197,27 +230,7 @@ pub fn votes_are_on_what_is_listed(before: State, after: State) -> Bool {
   })
 }
 
-pub fn what_has_votes_stays(before: State, after: State) -> Bool {
-  after.listings.all_changes(before.listings, (key, was, _) => {
-    was is none or not (before.has_votes_on(key) or after.has_votes_on(key))
-  })
-}
-
-pub fn voters_keep_their_seats(before: State, after: State, tx: Tx) -> Bool {
-  tx.role >= Role.admin.rank()
-    or after.investigations.all_changes(before.investigations, (id, was, now) => {
-      (some(previous), some(current)) = (was, now) else return true
-      request = request_for(before, id, previous.board, current.board)
-      if request is some(it) and is_admin(tx, it.asker) { return true }
-      previous.board.all(
-        member => current.board.has(member)
-          or member == tx.user_id
-          or not before.has_voted(id, member)
-      )
-    })
-}
-
-// ## Beginnings and findings
+// ## Locks, beginnings and findings
 
 pub fn locked_votes_stay(before: State, after: State) -> Bool {
   after.votes.all_changes(
@@ -232,13 +245,6 @@ pub fn locked_inspections_stay(before: State, after: State) -> Bool {
   })
 }
 
-pub fn findings_are_locked(before: State, after: State) -> Bool {
-  after.findings.all_changes(
-    before.findings,
-    ((id, inspection, _), _, _) => after.locks.has((id, inspection)),
-  )
-}
-
 pub fn findings_lock_with_the_board(before: State, after: State) -> Bool {
   findings_are_locked(before, after)
     and after.locks.all_changes(before.locks, ((id, _), _, board) => {
@@ -248,23 +254,16 @@ pub fn findings_lock_with_the_board(before: State, after: State) -> Bool {
     })
 }
 
-// A beginning always comes with a new lock, so it's never edited or removed.
-pub fn beginnings_lock(before: State, after: State) -> Bool {
-  after.beginnings.all_changes(before.beginnings, (key, was, _) => {
-    was is none and not before.locks.has(key) and after.locks.has(key)
-  })
+pub fn findings_are_locked(before: State, after: State) -> Bool {
+  after.findings.all_changes(
+    before.findings,
+    ((id, inspection, _), _, _) => after.locks.has((id, inspection)),
+  )
 }
 
-pub fn only_the_chair_begins(before: State, after: State, tx: Tx) -> Bool {
-  after.beginnings.all_changes(before.beginnings, ((id, _), _, now) => {
-    is_chair(before, id, tx.user_id) and now?.author == tx.user_id and now?.at == tx.now
-  })
-}
-
-pub fn nothing_that_waits_is_begun(before: State, after: State) -> Bool {
-  after.beginnings.all_changes(before.beginnings, ((id, inspection), _, _) => {
-    before.waits_for(id, inspection).is_empty()
-  })
+pub fn findings_and_locks_are_kept(before: State, after: State) -> Bool {
+  after.findings.all_old_rows(before.findings, _ => false)
+    and after.locks.all_old_rows(before.locks, _ => false)
 }
 
 pub fn locks_have_grounds(before: State, after: State) -> Bool {
@@ -282,9 +281,17 @@ pub fn corrections_go_last(before: State, after: State) -> Bool {
   })
 }
 
-pub fn findings_and_locks_are_kept(before: State, after: State) -> Bool {
-  after.findings.all_old_rows(before.findings, _ => false)
-    and after.locks.all_old_rows(before.locks, _ => false)
+// A beginning always comes with a new lock, so it's never edited or removed.
+pub fn beginnings_lock(before: State, after: State) -> Bool {
+  after.beginnings.all_changes(before.beginnings, (key, was, _) => {
+    was is none and not before.locks.has(key) and after.locks.has(key)
+  })
+}
+
+pub fn only_the_chair_begins(before: State, after: State, tx: Tx) -> Bool {
+  after.beginnings.all_changes(before.beginnings, ((id, _), _, now) => {
+    is_chair(before, id, tx.user_id) and now?.author == tx.user_id and now?.at == tx.now
+  })
 }
 
 pub fn only_the_chair_enters_findings(before: State, after: State, tx: Tx) -> Bool {
@@ -293,6 +300,8 @@ pub fn only_the_chair_enters_findings(before: State, after: State, tx: Tx) -> Bo
     ((id, _, _), _, _) => is_chair(before, id, tx.user_id),
   ) and after.locks.all_changes(before.locks, ((id, _), _, _) => is_chair(before, id, tx.user_id))
 }
+
+// ## Setting aside
 
 pub fn only_the_chair_sets_aside(before: State, after: State, tx: Tx) -> Bool {
   after.set_aside.all_changes(before.set_aside, ((id, inspection), _, reason) => {
@@ -312,11 +321,69 @@ pub fn what_is_set_aside_stays(before: State, after: State) -> Bool {
     })
 }
 
-fn is_set_aside(before: State, after: State, id: Str, inspection: Int) -> Bool {
-  before.set_aside.has((id, inspection)) or after.set_aside.has((id, inspection))
+// ## Conclusions
+
+pub fn only_the_chair_concludes(before: State, after: State, tx: Tx) -> Bool {
+  after.conclusions.all_changes(before.conclusions, (id, _, _) => is_chair(before, id, tx.user_id))
+}
+
+pub fn concluded_work_stays(before: State, after: State) -> Bool {
+  after.votes.all_changes(before.votes, ((id, _, _, _), _, _) => not before.conclusions.has(id))
+    and all_with_changed_work(before, after, id => not before.conclusions.has(id))
+}
+
+pub fn conclusions_wait_for_findings(before: State, after: State) -> Bool {
+  after.conclusions.all_changes(before.conclusions, (id, _, now) => {
+    now is none or after.under_way(id).is_empty()
+  })
+}
+
+// ## Who did it, and when
+
+pub fn entries_are_signed(before: State, after: State, tx: Tx) -> Bool {
+  after.record.all_changes(before.record, ((id, _), _, now) => {
+    inside(now, id) is some(entry) and entry.author == tx.user_id and entry.at == tx.now
+  })
+}
+
+pub fn only_insiders_add_entries(before: State, after: State, tx: Tx) -> Bool {
+  after.record.all_changes(before.record, ((id, _), _, _) => {
+    is_on_board(before, id, tx.user_id)
+      or is_on_board(after, id, tx.user_id)
+      or tx.role >= Role.admin.rank()
+  })
+}
+
+pub fn findings_and_conclusions_are_signed(before: State, after: State, tx: Tx) -> Bool {
+  after.findings.all_changes(before.findings, ((id, _, _), _, now) => {
+    inside(now, id) is some(finding) and finding.author == tx.user_id and finding.at == tx.now
+  })
+    and after.conclusions.all_changes(before.conclusions, (id, _, now) => {
+      if now is none { return true }
+      inside(now, id) is some(it) and it.author == tx.user_id and it.at == tx.now
+    })
+}
+
+// The board goes by this time to tell whether a vote came after the answer could have been known.
+pub fn votes_are_dated(before: State, after: State, tx: Tx) -> Bool {
+  after.votes.all_changes(before.votes, ((id, _, _, _), was, now) => {
+    if now is none { return true }
+    vote = inside(now, id) else return false
+    if inside(was, id) is some(earlier) and earlier.prediction == vote.prediction {
+      return vote.cast_at == earlier.cast_at
+    }
+
+    vote.cast_at == tx.now
+  })
 }
 
 // ## The order
+
+pub fn nothing_that_waits_is_begun(before: State, after: State) -> Bool {
+  after.beginnings.all_changes(before.beginnings, ((id, inspection), _, _) => {
+    before.waits_for(id, inspection).is_empty()
+  })
+}
 
 pub fn only_the_chair_orders(before: State, after: State, tx: Tx) -> Bool {
   after.orders.all_changes(before.orders, (id, was, now) => {
@@ -349,44 +416,7 @@ pub fn no_circle_is_made(before: State, after: State) -> Bool {
   })
 }
 
-// ## Conclusions
-
-pub fn only_the_chair_concludes(before: State, after: State, tx: Tx) -> Bool {
-  after.conclusions.all_changes(before.conclusions, (id, _, _) => is_chair(before, id, tx.user_id))
-}
-
-pub fn conclusions_wait_for_findings(before: State, after: State) -> Bool {
-  after.conclusions.all_changes(before.conclusions, (id, _, now) => {
-    now is none or after.under_way(id).is_empty()
-  })
-}
-
-pub fn concluded_work_stays(before: State, after: State) -> Bool {
-  after.votes.all_changes(before.votes, ((id, _, _, _), _, _) => not before.conclusions.has(id))
-    and all_with_changed_work(before, after, id => not before.conclusions.has(id))
-}
-
-// ## The record
-
-pub fn record_only_grows(before: State, after: State) -> Bool {
-  after.record.all_old_rows(before.record, _ => false)
-}
-
-pub fn changes_are_recorded(before: State, after: State) -> Bool {
-  after.investigations.all_changes(
-    before.investigations,
-    (id, _, _) => has_new_entry(before, after, id),
-  )
-    and after.conclusions.all_changes(
-      before.conclusions,
-      (id, _, _) => has_new_entry(before, after, id),
-    )
-    and after.board_requests.all_changes(
-      before.board_requests,
-      (id, was, now) => was?.id == now?.id or has_new_entry(before, after, id),
-    )
-    and all_with_changed_work(before, after, id => has_new_entry(before, after, id))
-}
+// ## What the record keeps of whatever is replaced
 
 // A first vote needs no entry, and nor does a first reason.
 pub fn second_thoughts_are_recorded(before: State, after: State) -> Bool {
@@ -430,12 +460,35 @@ fn is_newly_quoted(before: State, after: State, id: Str, words: Str) -> Bool {
   })
 }
 
-pub fn only_insiders_add_entries(before: State, after: State, tx: Tx) -> Bool {
-  after.record.all_changes(before.record, ((id, _), _, _) => {
-    is_on_board(before, id, tx.user_id)
-      or is_on_board(after, id, tx.user_id)
-      or tx.role >= Role.admin.rank()
-  })
+// ## Private rows, which only State.invariants checks
+
+pub fn investigations_own_their_rows(before: State, after: State) -> Bool {
+  after.votes.all_changes(before.votes, ((id, _, _, _), _, now) => is_owned_by(now, id))
+    and after.findings.all_changes(before.findings, ((id, _, _), _, now) => is_owned_by(now, id))
+    and after.conclusions.all_changes(before.conclusions, (id, _, now) => is_owned_by(now, id))
+    and after.record.all_changes(before.record, ((id, _), _, now) => is_owned_by(now, id))
+}
+
+fn is_owned_by<T>(stored: Private<T>?, investigation_id: Str) -> Bool {
+  stored is none or stored?.owner == investigation_id
+}
+
+// ## Helpers that several sections use
+
+fn is_on_board(db: State, id: Str, user_id: Str) -> Bool {
+  db.investigations.get(id) is some(investigation) and investigation.board.has(user_id)
+}
+
+fn is_chair(db: State, id: Str, user_id: Str) -> Bool {
+  db.investigations.get(id) is some(investigation) and investigation.chair == user_id
+}
+
+fn is_listed(db: State, id: Str, kind: Kind, number: Int) -> Bool {
+  db.listings.has((id, kind.letter, number))
+}
+
+fn is_set_aside(before: State, after: State, id: Str, inspection: Int) -> Bool {
+  before.set_aside.has((id, inspection)) or after.set_aside.has((id, inspection))
 }
 
 fn has_new_entry(before: State, after: State, id: Str) -> Bool {
@@ -452,52 +505,8 @@ fn all_with_changed_work(before: State, after: State, passes: fn(Str) -> Bool) -
     and after.beginnings.all_changes(before.beginnings, ((id, _), _, _) => passes(id))
 }
 
-// ## Private rows
-
-pub fn investigations_own_their_rows(before: State, after: State) -> Bool {
-  after.votes.all_changes(before.votes, ((id, _, _, _), _, now) => is_owned_by(now, id))
-    and after.findings.all_changes(before.findings, ((id, _, _), _, now) => is_owned_by(now, id))
-    and after.conclusions.all_changes(before.conclusions, (id, _, now) => is_owned_by(now, id))
-    and after.record.all_changes(before.record, ((id, _), _, now) => is_owned_by(now, id))
-}
-
-fn is_owned_by<T>(stored: Private<T>?, investigation_id: Str) -> Bool {
-  stored is none or stored?.owner == investigation_id
-}
-
-// ## Who did it, and when
-
 // Returns none if there's no row, or if the investigation doesn't own it. Its board couldn't read
 // such a row, and another board could.
 fn inside<T: Copy>(stored: Private<T>?, investigation_id: Str) -> T? {
   (try stored).read(private_rows.read_as(investigation_id))
-}
-
-pub fn entries_are_signed(before: State, after: State, tx: Tx) -> Bool {
-  after.record.all_changes(before.record, ((id, _), _, now) => {
-    inside(now, id) is some(entry) and entry.author == tx.user_id and entry.at == tx.now
-  })
-}
-
-pub fn findings_and_conclusions_are_signed(before: State, after: State, tx: Tx) -> Bool {
-  after.findings.all_changes(before.findings, ((id, _, _), _, now) => {
-    inside(now, id) is some(finding) and finding.author == tx.user_id and finding.at == tx.now
-  })
-    and after.conclusions.all_changes(before.conclusions, (id, _, now) => {
-      if now is none { return true }
-      inside(now, id) is some(it) and it.author == tx.user_id and it.at == tx.now
-    })
-}
-
-// The board goes by this time to tell whether a vote came after the answer could have been known.
-pub fn votes_are_dated(before: State, after: State, tx: Tx) -> Bool {
-  after.votes.all_changes(before.votes, ((id, _, _, _), was, now) => {
-    if now is none { return true }
-    vote = inside(now, id) else return false
-    if inside(was, id) is some(earlier) and earlier.prediction == vote.prediction {
-      return vote.cast_at == earlier.cast_at
-    }
-
-    vote.cast_at == tx.now
-  })
 }

@@ -166,7 +166,8 @@ pub State is saved_state.Stored {
 
   // This runs after every change, and nothing is saved if a rule is broken. Each `proved require`
   // has the prover show that no mutation can break its rule, including any that's added later.
-  // A rule's proof carries the facts of those above it, so add a new one last if you can.
+  // A rule's proof carries the facts of those above it, so the sections that are hardest to prove
+  // come last. The log, and rules.tests, name only the first rule that a change breaks.
   fn rules(before: State, after: State, edit tx: saved_state.Tx) {
     // A new table won't compile until it's listed here, as a reminder to give it rules.
     State {
@@ -185,6 +186,8 @@ pub State is saved_state.Stored {
       record: _,
     } = after
 
+    // ## Names and investigations
+
     named_by_staff = tx.keeps_rule(
       "only staff can set someone else's name",
       rules.only_staff_name_others(before, after, tx),
@@ -197,59 +200,29 @@ pub State is saved_state.Stored {
     )
     proved require opened_by_staff
 
-    record_is_kept =
-      tx.keeps_rule("the record is never edited", rules.record_only_grows(before, after))
-    proved require record_is_kept
-
-    entries_signed = tx.keeps_rule(
-      "an entry names who made the change, and when",
-      rules.entries_are_signed(before, after, tx),
-    )
-    proved require entries_signed
-
-    is_recorded =
-      tx.keeps_rule("each change is on the record", rules.changes_are_recorded(before, after))
-    proved require is_recorded
-
     edited_by_chair = tx.keeps_rule(
       "only the chair edits an investigation",
       rules.only_the_chair_edits(before, after, tx),
     )
     proved require edited_by_chair
 
+    // ## The record
+
+    record_is_kept =
+      tx.keeps_rule("the record is never edited", rules.record_only_grows(before, after))
+    proved require record_is_kept
+
+    is_recorded =
+      tx.keeps_rule("each change is on the record", rules.changes_are_recorded(before, after))
+    proved require is_recorded
+
+    // ## The board
+
     board_set_by_chair = tx.keeps_rule(
       "only the chair or an admin changes who else is on the board",
       rules.only_the_chair_changes_the_board(before, after, tx),
     )
     proved require board_set_by_chair
-
-    listed_by_members = tx.keeps_rule(
-      "members list their own causes and inspections, which the chair may also change",
-      rules.members_list_their_own(before, after, tx),
-    )
-    proved require listed_by_members
-
-    numbers_are_new =
-      tx.keeps_rule("a number is never used again", rules.numbers_are_not_reused(before, after))
-    proved require numbers_are_new
-
-    own_votes = tx.keeps_rule(
-      "only a board member votes, and in their own name",
-      rules.members_cast_their_own_votes(before, after, tx),
-    )
-    proved require own_votes
-
-    wording_stays = tx.keeps_rule(
-      "what has votes isn't reworded or removed",
-      rules.what_has_votes_stays(before, after),
-    )
-    proved require wording_stays
-
-    votes_on_listed = tx.keeps_rule(
-      "a vote is on a cause and an inspection that are listed",
-      rules.votes_are_on_what_is_listed(before, after),
-    )
-    proved require votes_on_listed
 
     voters_stay = tx.keeps_rule(
       "only an admin takes someone who has voted off the board",
@@ -280,6 +253,40 @@ pub State is saved_state.Stored {
       rules.requests_end_with_their_board(before, after),
     )
     proved require requests_lapse
+
+    // ## Causes and inspections
+
+    listed_by_members = tx.keeps_rule(
+      "members list their own causes and inspections, which the chair may also change",
+      rules.members_list_their_own(before, after, tx),
+    )
+    proved require listed_by_members
+
+    numbers_are_new =
+      tx.keeps_rule("a number is never used again", rules.numbers_are_not_reused(before, after))
+    proved require numbers_are_new
+
+    wording_stays = tx.keeps_rule(
+      "what has votes isn't reworded or removed",
+      rules.what_has_votes_stays(before, after),
+    )
+    proved require wording_stays
+
+    // ## Votes
+
+    own_votes = tx.keeps_rule(
+      "only a board member votes, and in their own name",
+      rules.members_cast_their_own_votes(before, after, tx),
+    )
+    proved require own_votes
+
+    votes_on_listed = tx.keeps_rule(
+      "a vote is on a cause and an inspection that are listed",
+      rules.votes_are_on_what_is_listed(before, after),
+    )
+    proved require votes_on_listed
+
+    // ## Locks, beginnings and findings
 
     votes_locked = tx.keeps_rule(
       "no vote changes once its inspection is locked",
@@ -335,6 +342,8 @@ pub State is saved_state.Stored {
     )
     proved require found_by_chair
 
+    // ## Setting aside
+
     set_aside_by_chair = tx.keeps_rule(
       "only the chair sets aside an inspection, and not once it's locked",
       rules.only_the_chair_sets_aside(before, after, tx),
@@ -346,6 +355,8 @@ pub State is saved_state.Stored {
       rules.what_is_set_aside_stays(before, after),
     )
     proved require set_aside_stays
+
+    // ## Conclusions
 
     concluded_by_chair = tx.keeps_rule(
       "only the chair concludes or reopens",
@@ -359,17 +370,19 @@ pub State is saved_state.Stored {
     )
     proved require concluded_stays
 
-    second_thoughts_recorded = tx.keeps_rule(
-      "a vote that's changed or taken back is on the record",
-      rules.second_thoughts_are_recorded(before, after),
+    work_is_finished = tx.keeps_rule(
+      "nothing is concluded while an inspection is under way",
+      rules.conclusions_wait_for_findings(before, after),
     )
-    proved require second_thoughts_recorded
+    proved require work_is_finished
 
-    reasons_quoted = tx.keeps_rule(
-      "a reason that's reworded or lost is quoted on the record",
-      rules.lost_reasons_are_quoted(before, after),
+    // ## Who did it, and when
+
+    entries_signed = tx.keeps_rule(
+      "an entry names who made the change, and when",
+      rules.entries_are_signed(before, after, tx),
     )
-    proved require reasons_quoted
+    proved require entries_signed
 
     recorded_by_insiders = tx.keeps_rule(
       "only the board or an admin adds to the record",
@@ -389,17 +402,13 @@ pub State is saved_state.Stored {
     )
     proved require votes_dated
 
+    // ## The order
+
     begun_in_order = tx.keeps_rule(
       "an inspection that's waiting isn't begun",
       rules.nothing_that_waits_is_begun(before, after),
     )
     proved require begun_in_order
-
-    work_is_finished = tx.keeps_rule(
-      "nothing is concluded while an inspection is under way",
-      rules.conclusions_wait_for_findings(before, after),
-    )
-    proved require work_is_finished
 
     ordered_by_chair = tx.keeps_rule(
       "only the chair changes the order, and only what's still to be done is put after another",
@@ -417,13 +426,28 @@ pub State is saved_state.Stored {
       tx.keeps_rule("the order never has a circle", rules.no_circle_is_made(before, after))
     proved require has_no_circle
 
+    // ## What the record keeps of whatever is replaced
+
+    second_thoughts_recorded = tx.keeps_rule(
+      "a vote that's changed or taken back is on the record",
+      rules.second_thoughts_are_recorded(before, after),
+    )
+    proved require second_thoughts_recorded
+
+    reasons_quoted = tx.keeps_rule(
+      "a reason that's reworded or lost is quoted on the record",
+      rules.lost_reasons_are_quoted(before, after),
+    )
+    proved require reasons_quoted
+
     wording_quoted = tx.keeps_rule(
       "an investigation's title or description that's replaced is quoted on the record",
       rules.replaced_titles_and_descriptions_are_quoted(before, after),
     )
     proved require wording_quoted
 
-    // The harms that those rules are there to prevent.
+    // ## The harms that those rules are there to prevent
+
     if not tx.skips_proof {
       proved require brief.has_no_hindsight(before, after)
       proved require brief.begins_safely(before, after)
