@@ -2,9 +2,10 @@
 import ../../src/investigations
 import ../../src/matrix { Cause, Cell, Inspection, Matrix }
 import ./investigation_layout { InvestigationLayout }
-import ./listing_controls { AddButton, ChangeMenu, Tag }
+import ./listing_controls { AddButton, ChangeMenu }
 import ./lookup
 import ./lookup { Spot }
+import ./names { Tag }
 import ./poll_sheet { PollSheet }
 
 view CausesScreen(id: Text) at "/investigations/{id}/causes" in InvestigationLayout {

@@ -6,7 +6,7 @@ import ../../src/conclusions { Concluded }
 import ../../src/listings { Item }
 import ../../src/matrix { Matrix }
 import ./form_dialog { FormDialog }
-import ./listing_controls { Tag }
+import ./names { Tag }
 
 fn survivors(matrix: Matrix) -> List<Item> {
   matrix.causes.filter(it => it.survives).map(it => it.listed.item)

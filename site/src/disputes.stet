@@ -1,7 +1,7 @@
 // The predictions that are still disputed, with those that matter most first.
-import ./listing_controls { Tag }
 import ./lookup
 import ./lookup { Spot }
+import ./names { Tag }
 import ./stakes { Dispute }
 import ./tallies
 import ./tallies { TallyBar }

@@ -7,9 +7,10 @@ import ../../src/matrix { Cause, Cell, FindingEntry, Inspection, Matrix }
 import ../../src/set_aside
 import ./finding_forms { BeginButton, CorrectFinding, EnterFinding }
 import ./investigation_layout { InvestigationLayout }
-import ./listing_controls { ChangeMenu, Tag }
+import ./listing_controls { ChangeMenu }
 import ./lookup
 import ./lookup { Spot }
+import ./names { CauseName, Tag }
 import ./neither_button { NeitherButton }
 import ./order_section { OrderSection }
 import ./poll_sheet { PollSheet }
@@ -125,12 +126,8 @@ view Predictions(id: Str, matrix: Matrix, inspection: Inspection) {
 }
 
 view PredictionRow(id: Str, cause: Cause, inspection: Inspection, cell: Cell, on.open) {
-  live item = cause.listed.item
-
   <li>
-    <div class="subject" class.ruled-out={not cause.survives}>
-      <Tag item={@item}/><span>{@item.wording.title}</span>
-    </div>
+    <CauseName cause={cause}/>
     <button
       class="plain poll"
       aria-label="See the votes on {Kind.cause.label(cause.number)}"
@@ -142,7 +139,7 @@ view PredictionRow(id: Str, cause: Cause, inspection: Inspection, cell: Cell, on
     if inspection.may_vote {
       <VoteButtons
         id={id}
-        cause={@item}
+        cause={cause.listed.item}
         inspection={inspection.listed.item}
         my_vote={cell.my_vote}
       />

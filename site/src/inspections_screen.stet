@@ -4,8 +4,9 @@ import extra/data_table
 import ../../src/investigations
 import ../../src/matrix { Inspection, Matrix }
 import ./investigation_layout { InvestigationLayout }
-import ./listing_controls { AddButton, Tag }
+import ./listing_controls { AddButton }
 import ./lookup
+import ./names { InspectionLink, Tag }
 import ./tallies { StageBadge }
 
 view InspectionsScreen(id: Text) at "/investigations/{id}/inspections" in InvestigationLayout {
@@ -66,12 +67,9 @@ view Ranking(id: Str, matrix: Matrix) {
     view cell(shown, field) {
       inspection = lookup.inspection(matrix, shown.number) else return
       match field {
-        "title" => <a
-          class="row-link subject"
-          href="/investigations/{id}/inspections/{shown.number}"
-        >
-          <Tag item={inspection.listed.item}/>{shown.title}
-        </a>
+        "title" => <InspectionLink id={id} inspection={inspection} class="row-link subject">
+          <Tag item={inspection.listed.item}/>
+        </InspectionLink>
         "stage" => <StageBadge inspection={inspection}/>
         "pairs" => if shown.pairs is some(pairs) {
           <PairsMeter pairs={pairs} total={lookup.pair_count(matrix)}/>

@@ -12,9 +12,6 @@ table subject(kind: Kind) -> Subject {
   :inspection => :inspection
 }
 
-// A short name, such as C3.
-pub view Tag(item: Item) { <span class="tag">{item.kind.label(item.number)}</span> }
-
 pub view AddButton(id: Str, kind: Kind) {
   var is_adding = false
 

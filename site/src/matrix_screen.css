@@ -10,7 +10,7 @@ th:first-child { width: clamp(8.5rem, 20vw, 16rem); vertical-align: bottom }
 .inspection { display: grid; justify-items: start; gap: 0.25rem; padding-bottom: 0.5rem; color: var(--foreground) }
 
 .inspection .row { --gap: 0.375rem }
-.inspection a { color: inherit; font-weight: 500 }
+.inspection :global(a) { color: inherit; font-weight: 500 }
 
 .cause { padding: 0.625rem 0.75rem 0.625rem 0; white-space: normal }
 .cause:has(:global(button)) { padding-block: 0.375rem 0.125rem }

@@ -5,9 +5,9 @@ import extra/data_table
 import ../../share/terms { Kind }
 import ../../src/matrix { Cause, Cell, Inspection, Matrix }
 import ./investigation_layout { InvestigationLayout }
-import ./listing_controls { Tag }
 import ./lookup
 import ./lookup { Spot }
+import ./names { CauseName, InspectionLink, Tag }
 import ./neither_button { NeitherButton }
 import ./poll_sheet { PollSheet }
 import ./tallies { StageBadge, StandingBadge, TallyBar }
@@ -90,7 +90,7 @@ view Grid(id: Str, matrix: Matrix, on.open: Spot) {
         }
       } else {
         <div class="cause">
-          <RowHeading cause={cause}/>
+          <CauseName cause={cause}/>
           <NeitherButton
             key={@stopped_rows.count(it => it != cause.number)}
             id={id}
@@ -140,7 +140,7 @@ view Printout(id: Str, matrix: Matrix) {
         <tbody>
           for cause in matrix.causes {
             <tr>
-              <th scope="row"><RowHeading cause={cause}/></th>
+              <th scope="row"><CauseName cause={cause}/></th>
               for inspection in inspections {
                 cell = lookup.cell(inspection, cause.number) else never
                 <td><GridCell cell={cell} is_locked={lookup.is_locked(inspection)}/></td>
@@ -153,21 +153,13 @@ view Printout(id: Str, matrix: Matrix) {
   </div>
 }
 
-view RowHeading(cause: Cause) {
-  <div class="subject" class.ruled-out={not cause.survives}>
-    <Tag item={cause.listed.item}/><span>{cause.listed.item.wording.title}</span>
-  </div>
-}
-
 view ColumnHeading(id: Str, inspection: Inspection) {
   <div class="inspection">
     <div class="row">
       <Tag item={inspection.listed.item}/>
       <StageBadge inspection={inspection}/>
     </div>
-    <a href="/investigations/{id}/inspections/{inspection.number}">
-      {inspection.listed.item.wording.title}
-    </a>
+    <InspectionLink id={id} inspection={inspection}/>
   </div>
 }
 

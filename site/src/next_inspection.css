@@ -5,7 +5,7 @@
 .recommendation { border-color: var(--ring) }
 
 h3.subject { margin: 0; font-size: 1.2rem; font-weight: 600 }
-h3 a { color: inherit }
+h3 :global(a) { color: inherit }
 .goal, .set-aside { overflow-wrap: anywhere }
 .pairs b { color: var(--primary-text); font-size: 1.2rem }
 

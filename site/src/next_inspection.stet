@@ -3,8 +3,8 @@ import icons { Icon }
 import locale
 import ../../share/terms { Kind, Prediction }
 import ../../src/matrix { Inspection, Matrix, Split }
-import ./listing_controls { Tag }
 import ./lookup
+import ./names { InspectionLink, Tag }
 import ./tallies { BegunBy }
 
 pub view UnderWay(id: Str, matrix: Matrix) {
@@ -111,9 +111,7 @@ view WorthBringingBack(id: Str, matrix: Matrix) {
     <p class="set-aside">
       <Tag item={inspection.listed.item}/>
       " "
-      <a href="/investigations/{id}/inspections/{inspection.number}">
-        {inspection.listed.item.wording.title}
-      </a>
+      <InspectionLink id={id} inspection={inspection}/>
       ", which is set aside, would separate {inspection.split.pairs.with_noun("pair", "pairs")}."
     </p>
   }
@@ -147,9 +145,7 @@ view Recommendation(id: Str, matrix: Matrix, inspection: Inspection) {
 view Heading(id: Str, inspection: Inspection) {
   <h3 class="subject">
     <Tag item={inspection.listed.item}/>
-    <a href="/investigations/{id}/inspections/{inspection.number}">
-      {inspection.listed.item.wording.title}
-    </a>
+    <InspectionLink id={id} inspection={inspection}/>
   </h3>
 }
 

@@ -1,2 +1,2 @@
 .choice { display: grid; grid-template-columns: minmax(0, 1fr) auto; align-items: start; gap: 0.5rem }
-.subject a { color: inherit }
+.subject :global(a) { color: inherit }

@@ -4,7 +4,7 @@ import icons { Icon }
 import ../../share/terms { Kind }
 import ../../src/matrix { Inspection, Matrix }
 import ../../src/order
-import ./listing_controls { Tag }
+import ./names { InspectionLink, Tag }
 import ./tallies { StageBadge }
 
 pub view OrderSection(id: Str, matrix: Matrix, inspection: Inspection, may_lead: Bool) {
@@ -48,9 +48,7 @@ view Linked(id: Str, inspections: List<Inspection>, may_lead: Bool, on.unlink: I
         <div>
           <span class="subject">
             <Tag item={other.listed.item}/>
-            <a href="/investigations/{id}/inspections/{other.number}">
-              {other.listed.item.wording.title}
-            </a>
+            <InspectionLink id={id} inspection={other}/>
           </span>
         </div>
         <StageBadge inspection={other}/>

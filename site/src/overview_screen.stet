@@ -10,9 +10,9 @@ import ./board_request { BoardRequestCard }
 import ./conclusion { ConcludeButton, ConclusionCard }
 import ./disputes { Disputes }
 import ./investigation_layout { InvestigationLayout }
-import ./listing_controls { Tag }
 import ./lookup
 import ./lookup { Spot }
+import ./names { CauseName }
 import ./next_inspection { MostPairs, NextInspection, UnderWay }
 import ./poll_sheet { PollSheet }
 import ./stakes
@@ -103,10 +103,7 @@ view Causes(id: Str, matrix: Matrix) {
     <ul class="causes">
       for cause in matrix.causes.sorted_by(it => not it.survives) {
         <li>
-          <div class="subject" class.ruled-out={not cause.survives}>
-            <Tag item={cause.listed.item}/>
-            <span>{cause.listed.item.wording.title}</span>
-          </div>
+          <CauseName cause={cause}/>
           if not cause.survives {
             <small class="danger">"Ruled out by {ruled_out_by(matrix, cause.number)}"</small>
           }

@@ -10,9 +10,9 @@ import ../../src/matrix { Cell, Matrix }
 import ../../src/rows { Note }
 import ../../src/votes { Ballot, Question }
 import ./form_dialog { FormSheet, may_leave }
-import ./listing_controls { Tag }
 import ./lookup
 import ./lookup { Spot }
+import ./names { Tag }
 import ./tallies { PredictionBadge, StandingBadge, TallyBar }
 import ./vote_buttons { VoteButtons, voting_on }
 
