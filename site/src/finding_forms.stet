@@ -7,6 +7,7 @@ import ../../src/beginnings { Preview }
 import ../../src/findings
 import ../../src/matrix { Inspection }
 import ./form_dialog { FormDialog }
+import ./lookup
 
 pub view BeginButton(id: Str, inspection: Inspection) {
   var is_open = false
@@ -70,7 +71,7 @@ pub view EnterFinding(id: Str, inspection: Inspection) {
     <FormDialog label="Enter finding" form_id="finding" on.close={@is_open = false}>
       <h2>{@item.wording.title}</h2>
       if not @item.wording.detail.is_blank() { <p class="prose muted">{@item.wording.detail}</p> }
-      if not inspection.waits_for.is_empty() {
+      if lookup.is_waiting(inspection) {
         <p class="alert warning out-of-order">
           "This inspection is still waiting for {Kind.inspection.labels(inspection.waits_for)}. You can enter its finding anyway, and the record will say so."
         </p>

@@ -44,7 +44,7 @@ view InspectionHeader(id: Str, inspection: Inspection, may_lead: Bool) {
       <p class="row stage">
         <StageBadge inspection={inspection}/>
         if inspection.begun is some(begun) { <BegunBy begun={begun}/> }
-        if not inspection.waits_for.is_empty() {
+        if lookup.is_waiting(inspection) {
           <small class="muted">
             "It waits for {Kind.inspection.labels(inspection.waits_for)}."
           </small>
@@ -69,7 +69,7 @@ view ChairButtons(id: Str, inspection: Inspection) {
     :pending => {
       <SetAside id={id} item={inspection.listed.item}/>
       <EnterFinding id={id} inspection={inspection}/>
-      if inspection.waits_for.is_empty() { <BeginButton id={id} inspection={inspection}/> }
+      if lookup.is_ready(inspection) { <BeginButton id={id} inspection={inspection}/> }
     }
     :under_way => <EnterFinding id={id} inspection={inspection}/>
     :set_aside => <button on.click={await Server.set_aside.bring_back(id, inspection.number)}>
@@ -103,7 +103,7 @@ view Predictions(id: Str, matrix: Matrix, inspection: Inspection) {
   <section>
     <header>
       <h2>"What each cause predicts"</h2>
-      if lookup.is_locked(inspection) {
+      if lookup.is_locked(inspection.stage) {
         <span class="row muted"><Icon name={icons.lock}/>"Votes are locked"</span>
       }
       <NeitherButton id={id} blanks={lookup.blanks_in_column(matrix, inspection)}/>
@@ -133,7 +133,7 @@ view PredictionRow(id: Str, cause: Cause, inspection: Inspection, cell: Cell, on
       aria-label="See the votes on {Kind.cause.label(cause.number)}"
       on.click={on.open()}
     >
-      <StandingBadge standing={cell.standing} is_locked={lookup.is_locked(inspection)}/>
+      <StandingBadge standing={cell.standing} stage={inspection.stage}/>
       <TallyBar tally={cell.tally}/>
     </button>
     if inspection.may_vote {

@@ -1,6 +1,7 @@
 // Finding things in the matrix that the server sent.
 import ../../src/blanks { Blanks }
 import ../../src/matrix { Cause, Cell, Inspection, Matrix }
+import ../../src/stages { Stage }
 
 pub fn cause(matrix: Matrix, number: Int) -> Cause? {
   matrix.causes.first_where(it => it.number == number)
@@ -14,7 +15,12 @@ pub fn cell(column: Inspection, cause_number: Int) -> Cell? {
   column.cells.first_where(it => it.cause == cause_number)
 }
 
-pub fn is_locked(column: Inspection) -> Bool { column.stage is :under_way | :found(_) }
+pub fn is_locked(stage: Stage) -> Bool { stage is :under_way | :found(_) }
+
+// Only an inspection that's still to be done waits for any.
+pub fn is_waiting(column: Inspection) -> Bool { not column.waits_for.is_empty() }
+
+pub fn is_ready(column: Inspection) -> Bool { column.stage is :pending and not is_waiting(column) }
 
 // One inspection after another.
 pub fn cells(matrix: Matrix) -> List<Cell> { matrix.inspections.flat_map(it => copy it.cells) }

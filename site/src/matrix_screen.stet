@@ -4,6 +4,7 @@ import fields
 import extra/data_table
 import ../../share/terms { Kind }
 import ../../src/matrix { Cause, Cell, Inspection, Matrix }
+import ../../src/stages { Stage }
 import ./investigation_layout { InvestigationLayout }
 import ./lookup
 import ./lookup { Spot }
@@ -82,11 +83,7 @@ view Grid(id: Str, matrix: Matrix, on.open: Spot) {
       cause = lookup.cause(matrix, row.number) else return
       if inspection_in(matrix, field) is some(inspection) {
         if lookup.cell(inspection, cause.number) is some(found) {
-          <GridCell
-            cell={found}
-            is_locked={lookup.is_locked(inspection)}
-            on.open={on.open(lookup.spot(found))}
-          />
+          <GridCell cell={found} stage={inspection.stage} on.open={on.open(lookup.spot(found))}/>
         }
       } else {
         <div class="cause">
@@ -143,7 +140,7 @@ view Printout(id: Str, matrix: Matrix) {
               <th scope="row"><CauseName cause={cause}/></th>
               for inspection in inspections {
                 cell = lookup.cell(inspection, cause.number) else never
-                <td><GridCell cell={cell} is_locked={lookup.is_locked(inspection)}/></td>
+                <td><GridCell cell={cell} stage={inspection.stage}/></td>
               }
             </tr>
           }
@@ -163,7 +160,7 @@ view ColumnHeading(id: Str, inspection: Inspection) {
   </div>
 }
 
-view GridCell(cell: Cell, is_locked: Bool, on.open) {
+view GridCell(cell: Cell, stage: Stage, on.open) {
   live subject = "{Kind.cause.label(cell.cause)} for {Kind.inspection.label(cell.inspection)}"
 
   <button
@@ -173,7 +170,7 @@ view GridCell(cell: Cell, is_locked: Bool, on.open) {
     aria-label="{@subject}: {tallies.in_words(cell.tally)}"
     on.click={on.open()}
   >
-    <StandingBadge standing={cell.standing} is_locked={is_locked}/>
+    <StandingBadge standing={cell.standing} stage={stage}/>
     <TallyBar tally={cell.tally}/>
     <small class="mine">
       if cell.rules_out {

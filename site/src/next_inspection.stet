@@ -55,7 +55,7 @@ pub view MostPairs(id: Str, matrix: Matrix) {
   live most = @to_do.map(it => it.split.pairs).max() else 0
   live leaders = @to_do.filter(it => it.split.pairs == @most)
 
-  if @most == 0 or @leaders.all(it => it.waits_for.is_empty()) { return }
+  if @most == 0 or @leaders.all(it => lookup.is_ready(it)) { return }
   <section>
     <h2>"Separates the most pairs"</h2>
     for inspection in @leaders {
@@ -65,7 +65,7 @@ pub view MostPairs(id: Str, matrix: Matrix) {
           <p>"{out_of_all(matrix, @most)}"</p>
         </header>
         <p class="muted waits">
-          if inspection.waits_for.is_empty() {
+          if lookup.is_ready(inspection) {
             "Ready"
           } else {
             "Waiting for {Kind.inspection.labels(inspection.waits_for)}"

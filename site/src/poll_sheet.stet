@@ -8,6 +8,7 @@ import widgets/toasts
 import ../../share/terms { Prediction }
 import ../../src/matrix { Cell, Matrix }
 import ../../src/rows { Note }
+import ../../src/stages { Stage }
 import ../../src/votes { Ballot, Question }
 import ./form_dialog { FormSheet, may_leave }
 import ./lookup
@@ -47,21 +48,13 @@ pub view PollSheet(id: Str, matrix: Matrix, edit spot: Spot?) {
         question={question}
         cell={cell}
         may_vote={inspection.may_vote}
-        is_locked={lookup.is_locked(inspection)}
-        is_under_way={inspection.stage is :under_way}
+        stage={inspection.stage}
       />
     </div>
   </FormSheet>
 }
 
-view Poll(
-  id: Str,
-  question: Question,
-  cell: Cell,
-  may_vote: Bool,
-  is_locked: Bool,
-  is_under_way: Bool,
-) {
+view Poll(id: Str, question: Question, cell: Cell, may_vote: Bool, stage: Stage) {
   live ballots = Server.votes.ballots(id, cell.cause, cell.inspection)
   live mine = (@ballots else []).first_where(ballot => ballot.is_mine)
 
@@ -76,10 +69,10 @@ view Poll(
     if @mine is some(ballot) and ballot.prediction is some(vote) {
       <ReasonForm id={id} question={question} vote={vote} reason={ballot.reason}/>
     }
-  } else if is_locked {
+  } else if lookup.is_locked(stage) {
     <p class="row muted">
       <Icon name={icons.lock}/>
-      if is_under_way {
+      if stage is :under_way {
         "The inspection is under way, so these votes are locked."
       } else {
         "The finding is in, so these votes are locked."
@@ -88,7 +81,7 @@ view Poll(
   }
   <div class="standing">
     <div class="row">
-      <StandingBadge standing={cell.standing} is_locked={is_locked}/>
+      <StandingBadge standing={cell.standing} stage={stage}/>
       <small class="muted end">
         "It takes {cell.tally.needed} of {cell.tally.board_size} to agree"
       </small>

@@ -2,6 +2,8 @@
 import locale
 import ../../share/terms { Outcome, Prediction, Standing }
 import ../../src/matrix { Begun, Inspection, Tally }
+import ../../src/stages { Stage }
+import ./lookup
 
 // Each prediction that has votes, with how many, and the most popular first.
 fn sides(tally: Tally) -> List<(Prediction, Int)> {
@@ -57,7 +59,7 @@ pub view StageBadge(inspection: Inspection) {
     :under_way => <span class="badge begun">"Under way"</span>
     :set_aside => <span class="badge">"Set aside"</span>
     :pending if inspection.is_recommended => <span class="badge primary">"Best next"</span>
-    :pending if inspection.waits_for.is_empty() => <span class="badge success">"Ready"</span>
+    :pending if lookup.is_ready(inspection) => <span class="badge success">"Ready"</span>
     :pending => <span class="badge awaiting">"Waiting"</span>
   }
 }
@@ -67,10 +69,10 @@ pub view BegunBy(begun: Begun) {
 }
 
 // Once the votes are locked, there's no dispute to settle and no vote to wait for.
-pub view StandingBadge(standing: Standing, is_locked: Bool) {
+pub view StandingBadge(standing: Standing, stage: Stage) {
   match standing {
     :agreed(prediction) => <PredictionBadge prediction={prediction}/>
-    _ if is_locked => <span class="badge awaiting">"Not agreed"</span>
+    _ if lookup.is_locked(stage) => <span class="badge awaiting">"Not agreed"</span>
     :disputed => <span class="badge warning">"Disputed"</span>
     :awaiting_votes => <span class="badge awaiting">"Awaiting votes"</span>
   }
