@@ -33,6 +33,9 @@ fieldset[name=code] { display: contents }
 .negative { --tone: light-dark(#6d4bc4, #a78bfa); --tone-soft: light-dark(#ebe5fb, #2e2552); --tone-text: light-dark(#4c2f9c, #cfc2fc) }
 .neither, .inconclusive { --tone: var(--input); --tone-soft: var(--secondary); --tone-text: var(--foreground) }
 
+/* A prediction that has yet to be agreed, or an inspection that waits for another. */
+.badge.awaiting { outline: 1px dashed var(--input); outline-offset: -1px; background: none; color: var(--muted-foreground) }
+
 /* A tag and then a title. */
 .subject { display: flex; align-items: baseline; gap: 0.5rem; font-weight: 500; overflow-wrap: anywhere }
 .ruled-out > :not(.tag) { color: var(--muted-foreground); text-decoration: line-through }

@@ -1,62 +1,12 @@
-// The chair's buttons for beginning an inspection, entering its finding and correcting that.
+// The chair's buttons for entering an inspection's finding, and correcting that.
 import calls
 import icons { Icon }
-import locale
-import ../../share/terms { Kind, Outcome }
-import ../../src/beginnings { Preview }
+import ../../share/terms { Kind }
 import ../../src/findings
 import ../../src/matrix { Inspection }
 import ./form_dialog { FormDialog }
 import ./lookup
-
-pub view BeginButton(id: Str, inspection: Inspection) {
-  var is_open = false
-
-  <button class="primary" on.click={@is_open = true}><Icon name={icons.play}/>"Begin"</button>
-  if @is_open {
-    <FormDialog label="Begin inspection" form_id="beginning" on.close={@is_open = false}>
-      <BeginForm id={id} inspection={inspection} on.cancel={@is_open = false}/>
-    </FormDialog>
-  }
-}
-
-// This is a view of its own so that only a change while it's open stops the chair's press.
-view BeginForm(id: Str, inspection: Inspection, on.cancel) {
-  live item = inspection.listed.item
-  live decision = calls.deciding_on(Preview {
-    item: @item,
-    split: inspection.split,
-    missing_votes: inspection.missing_votes,
-  })
-
-  <h2>{@item.wording.title}</h2>
-  if not @item.wording.detail.is_blank() { <p class="prose muted">{@item.wording.detail}</p> }
-  <form id="beginning" on.submit={await Server.beginnings.begin(id, @decision.seen)}>
-    <fieldset>
-      <legend>"What each finding would do"</legend>
-      for outcome in Outcome.all {
-        <div class="outcome shown {outcome.name}">
-          <b>{outcome.label}</b>
-          <span class="muted">"{consequence(inspection, outcome)}"</span>
-        </div>
-      }
-    </fieldset>
-    <LockWarning missing={inspection.missing_votes}/>
-    <footer>
-      <button type="button" on.click={on.cancel()}>"Cancel"</button>
-      <button class="primary">"Begin it and lock the votes"</button>
-    </footer>
-  </form>
-}
-
-view LockWarning(missing: Int) {
-  <p class="alert warning">
-    "This locks the votes on this inspection for good."
-    if missing > 0 {
-      " The board has {missing.with_noun("vote", "votes")} still to cast."
-    }
-  </p>
-}
+import ./outcomes { LockWarning, OutcomeChoices, consequence }
 
 pub view EnterFinding(id: Str, inspection: Inspection) {
   live item = inspection.listed.item
@@ -97,17 +47,6 @@ pub view EnterFinding(id: Str, inspection: Inspection) {
   }
 }
 
-fn consequence(inspection: Inspection, outcome: Outcome) -> Text {
-  lost: [Int] = match outcome {
-    :positive => inspection.split.negative
-    :negative => inspection.split.positive
-    :inconclusive => []
-  }
-
-  if lost.is_empty() { return "Rules nothing out" }
-  "Rules out {locale.list(lost.map(cause => Kind.cause.label(cause)))}"
-}
-
 pub view CorrectFinding(id: Str, inspection: Inspection) {
   live decision = calls.deciding_on(inspection.findings.size)
   var is_open = false
@@ -137,23 +76,4 @@ pub view CorrectFinding(id: Str, inspection: Inspection) {
       </form>
     </FormDialog>
   }
-}
-
-view OutcomeChoices(hint: view(Outcome)) {
-  <fieldset>
-    <legend>"Finding"</legend>
-    for outcome in Outcome.all {
-      <label class="outcome {outcome.name}">
-        <input
-          type="radio"
-          name="outcome"
-          value={outcome.name}
-          aria-label={outcome.label}
-          required
-        />
-        <b>{outcome.label}</b>
-        <span class="muted">hint(outcome)</span>
-      </label>
-    }
-  </fieldset>
 }

@@ -5,7 +5,8 @@ import ../../share/terms { Kind }
 import ../../src/investigations
 import ../../src/matrix { Cause, Cell, FindingEntry, Inspection, Matrix }
 import ../../src/set_aside
-import ./finding_forms { BeginButton, CorrectFinding, EnterFinding }
+import ./begin_form { BeginButton }
+import ./finding_forms { CorrectFinding, EnterFinding }
 import ./investigation_layout { InvestigationLayout }
 import ./listing_controls { ChangeMenu }
 import ./lookup
@@ -15,7 +16,8 @@ import ./neither_button { NeitherButton }
 import ./order_section { OrderSection }
 import ./poll_sheet { PollSheet }
 import ./set_aside_form { SetAside }
-import ./tallies { BegunBy, OutcomeBadge, StageBadge, StandingBadge, TallyBar }
+import ./stage_badges { BegunBy, OutcomeBadge, StageBadge }
+import ./tallies { StandingBadge, TallyBar }
 import ./vote_buttons { VoteButtons }
 
 view InspectionScreen(

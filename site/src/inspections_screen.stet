@@ -7,7 +7,7 @@ import ./investigation_layout { InvestigationLayout }
 import ./listing_controls { AddButton }
 import ./lookup
 import ./names { InspectionLink, Tag }
-import ./tallies { StageBadge }
+import ./stage_badges { StageBadge }
 
 view InspectionsScreen(id: Text) at "/investigations/{id}/inspections" in InvestigationLayout {
   live heading = await Server.investigations.heading(id)

@@ -11,7 +11,8 @@ import ./lookup { Spot }
 import ./names { CauseName, InspectionLink, Tag }
 import ./neither_button { NeitherButton }
 import ./poll_sheet { PollSheet }
-import ./tallies { StageBadge, StandingBadge, TallyBar }
+import ./stage_badges { StageBadge }
+import ./tallies { StandingBadge, TallyBar }
 
 view MatrixScreen(id: Text) at "/investigations/{id}/predictions" in InvestigationLayout {
   live matrix = await Server.matrix.get(id)

@@ -5,7 +5,7 @@ import ../../share/terms { Kind, Prediction }
 import ../../src/matrix { Inspection, Matrix, Split }
 import ./lookup
 import ./names { InspectionLink, Tag }
-import ./tallies { BegunBy }
+import ./stage_badges { BegunBy }
 
 pub view UnderWay(id: Str, matrix: Matrix) {
   live begun = matrix.inspections.filter(it => it.stage is :under_way)

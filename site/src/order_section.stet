@@ -5,7 +5,7 @@ import ../../share/terms { Kind }
 import ../../src/matrix { Inspection, Matrix }
 import ../../src/order
 import ./names { InspectionLink, Tag }
-import ./tallies { StageBadge }
+import ./stage_badges { StageBadge }
 
 pub view OrderSection(id: Str, matrix: Matrix, inspection: Inspection, may_lead: Bool) {
   live number = inspection.number

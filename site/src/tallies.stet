@@ -1,7 +1,6 @@
 // How the votes on one prediction are shown.
-import locale
-import ../../share/terms { Outcome, Prediction, Standing }
-import ../../src/matrix { Begun, Inspection, Tally }
+import ../../share/terms { Prediction, Standing }
+import ../../src/matrix { Tally }
 import ../../src/stages { Stage }
 import ./lookup
 
@@ -45,27 +44,6 @@ pub view TallyBar(tally: Tally) {
 
 pub view PredictionBadge(prediction: Prediction) {
   <span class="badge sign {prediction.name}">"{prediction.sign} {prediction.label}"</span>
-}
-
-pub view OutcomeBadge(outcome: Outcome) {
-  <span class="badge finding {outcome.name}">
-    if outcome is :inconclusive { "Inconclusive" } else { "Found {outcome.name}" }
-  </span>
-}
-
-pub view StageBadge(inspection: Inspection) {
-  match inspection.stage {
-    :found(outcome) => <OutcomeBadge outcome={outcome}/>
-    :under_way => <span class="badge begun">"Under way"</span>
-    :set_aside => <span class="badge">"Set aside"</span>
-    :pending if inspection.is_recommended => <span class="badge primary">"Best next"</span>
-    :pending if lookup.is_ready(inspection) => <span class="badge success">"Ready"</span>
-    :pending => <span class="badge awaiting">"Waiting"</span>
-  }
-}
-
-pub view BegunBy(begun: Begun) {
-  <small class="muted">"Begun by {begun.author}, {locale.date_time(begun.at)}"</small>
 }
 
 // Once the votes are locked, there's no dispute to settle and no vote to wait for.
