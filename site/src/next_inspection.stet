@@ -1,29 +1,11 @@
-// What's under way, which inspection to make next, and what each finding would do.
+// The overview's section on which inspection to make next, or why none is recommended.
 import icons { Icon }
 import locale
-import ../../share/terms { Kind, Prediction }
-import ../../src/matrix { Inspection, Matrix, Split }
+import ../../share/terms { Kind }
+import ../../src/matrix { Inspection, Matrix }
+import ./inspection_card { Fork, InspectionCard, out_of_all }
 import ./lookup
 import ./names { InspectionLink, Tag }
-import ./stage_badges { BegunBy }
-
-pub view UnderWay(id: Str, matrix: Matrix) {
-  live begun = matrix.inspections.filter(it => it.stage is :under_way)
-
-  if @begun.is_empty() { return }
-  <section>
-    <h2>"Under way"</h2>
-    for inspection in @begun {
-      <article class="card under-way">
-        <header>
-          <Heading id={id} inspection={inspection}/>
-          if inspection.begun is some(it) { <BegunBy begun={it}/> }
-        </header>
-        <Fork matrix={matrix} split={inspection.split}/>
-      </article>
-    }
-  </section>
-}
 
 pub view NextInspection(id: Str, matrix: Matrix) {
   live best = matrix.inspections.filter(it => it.is_recommended)
@@ -46,38 +28,6 @@ pub view NextInspection(id: Str, matrix: Matrix) {
       <BlindSpots matrix={matrix}/>
     }
   </section>
-}
-
-// Those still to be done that separate the most pairs. If none of them is waiting, they're just
-// the ones that are recommended, and so are named already.
-pub view MostPairs(id: Str, matrix: Matrix) {
-  live to_do = matrix.inspections.filter(it => it.stage is :pending)
-  live most = @to_do.map(it => it.split.pairs).max() else 0
-  live leaders = @to_do.filter(it => it.split.pairs == @most)
-
-  if @most == 0 or @leaders.all(it => lookup.is_ready(it)) { return }
-  <section>
-    <h2>"Separates the most pairs"</h2>
-    for inspection in @leaders {
-      <article class="card most-pairs">
-        <header>
-          <Heading id={id} inspection={inspection}/>
-          <p>"{out_of_all(matrix, @most)}"</p>
-        </header>
-        <p class="muted waits">
-          if lookup.is_ready(inspection) {
-            "Ready"
-          } else {
-            "Waiting for {Kind.inspection.labels(inspection.waits_for)}"
-          }
-        </p>
-      </article>
-    }
-  </section>
-}
-
-fn out_of_all(matrix: Matrix, pairs: Int) -> Text {
-  "{pairs} of {lookup.pair_count(matrix).with_noun("pair", "pairs")}"
 }
 
 fn why_nothing(matrix: Matrix, surviving: Int) -> Text {
@@ -123,14 +73,13 @@ view Recommendation(id: Str, matrix: Matrix, inspection: Inspection) {
     it => it.waits_for.has(inspection.number) and it.split.pairs == inspection.worth
   )
 
-  <article class="card recommendation">
-    <header>
-      <Heading id={id} inspection={inspection}/>
+  <InspectionCard id={id} inspection={inspection} class="recommendation">
+    view beside_title() {
       <p class="pairs">
         if inspection.worth > @split.pairs { "Worth " } else { "Separates " }
         <b>"{out_of_all(matrix, inspection.worth)}"</b>
       </p>
-    </header>
+    }
     for goal in @goals {
       <p class="goal">
         "Clears the way for "
@@ -139,48 +88,7 @@ view Recommendation(id: Str, matrix: Matrix, inspection: Inspection) {
       </p>
     }
     <Fork matrix={matrix} split={@split}/>
-  </article>
-}
-
-view Heading(id: Str, inspection: Inspection) {
-  <h3 class="subject">
-    <Tag item={inspection.listed.item}/>
-    <InspectionLink id={id} inspection={inspection}/>
-  </h3>
-}
-
-view Fork(matrix: Matrix, split: Split) {
-  live unaffected = lookup.surviving(matrix)
-    .filter(cause => not split.positive.has(cause) and not split.negative.has(cause))
-
-  if split.positive.is_empty() and split.negative.is_empty() {
-    <p class="muted unaffected">"Neither finding would rule anything out."</p>
-    return
-  }
-
-  <div class="fork">
-    <Branch matrix={matrix} finding={:positive} lost={split.negative}/>
-    <Branch matrix={matrix} finding={:negative} lost={split.positive}/>
-  </div>
-  if not @unaffected.is_empty() {
-    <p class="muted unaffected">
-      "{locale.list(@unaffected.map(cause => Kind.cause.label(cause)))} would survive either way."
-    </p>
-  }
-}
-
-view Branch(matrix: Matrix, finding: Prediction, lost: List<Int>) {
-  <div class="branch {finding.name}">
-    <h4>"A {finding.name} finding rules out{if lost.is_empty() { " nothing" } else { "" }}"</h4>
-    <ul>
-      for number in lost {
-        cause = lookup.cause(matrix, number) else continue
-        <li class="subject">
-          <Tag item={cause.listed.item}/><span>{cause.listed.item.wording.title}</span>
-        </li>
-      }
-    </ul>
-  </div>
+  </InspectionCard>
 }
 
 const blind_spots_shown = 6

@@ -12,10 +12,12 @@ import ./disputes { Disputes }
 import ./investigation_layout { InvestigationLayout }
 import ./lookup
 import ./lookup { Spot }
+import ./most_pairs { MostPairs }
 import ./names { CauseName }
-import ./next_inspection { MostPairs, NextInspection, UnderWay }
+import ./next_inspection { NextInspection }
 import ./poll_sheet { PollSheet }
 import ./stakes
+import ./under_way { UnderWay }
 import ./wording_form { RewordDialog }
 
 view OverviewScreen(id: Text) at "/investigations/{id}" in InvestigationLayout {
