@@ -286,8 +286,8 @@ fn Viewer.outcome(self, db: State, inspection: Int) -> Outcome? {
   claim (result is none) != brief.has_finding(db, @investigation_id, inspection)
   claim if result is some(outcome) { brief.was_found(db, @investigation_id, inspection, outcome) }
 
-  last = db.next_entry(@investigation_id, inspection) - 1
-  @inside(try db.findings.get((@investigation_id, inspection, last))).outcome
+  entries = db.findings.all().under((@investigation_id, inspection)).keys().map(key => key.2)
+  @inside(try db.findings.get((@investigation_id, inspection, try entries.max()))).outcome
 }
 
 pub fn Viewer.stage(self, db: State, inspection: Int) -> Stage {

@@ -31,7 +31,7 @@ export mutation enter(
   seen.check_unchanged(listings.item(db, viewer, :inspection, number))
   viewer.check_stage_allows(db, number, :enter_finding)
 
-  was_begun = viewer.stage(db, number) is :under_way
+  was_begun = db.is_locked(id, number)
   text = entered(number, outcome, was_begun, db.waits_for(id, number))
   add(edit db, tx, id, number, outcome, note)
   if not was_begun {
@@ -80,5 +80,11 @@ export mutation correct(
 
 fn add(edit db: State, tx: Tx, id: Str, number: Int, outcome: Outcome, note: Note) {
   finding = Finding { outcome, note, author: tx.user_id, at: tx.now }
-  db.findings.insert((id, number, db.next_entry(id, number)), Private(id, finding))
+  stored = Private(id, finding)
+
+  // The rule that a finding is signed needs this.
+  prove stored.read(private_rows.read_as(id)) is some(it)
+    and it.author == tx.user_id
+    and it.at == tx.now
+  db.findings.insert((id, number, db.next_entry(id, number)), stored)
 }

@@ -130,9 +130,6 @@ pub fn State.next_entry(self, id: Str, inspection: Int) -> Int {
     entry < result or @findings.row((id, inspection, entry)) is none
   }
 
-  claim (@findings.row((id, inspection, result - 1)) is not none)
-    == brief.has_finding(self, id, inspection)
-
   entries = @findings.all().under((id, inspection)).keys().map(key => key.2)
   (entries.max() else -1) + 1
 }
