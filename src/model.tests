@@ -1,5 +1,5 @@
-// A plain model of one investigation, written from NOTES.md. agreement.tests compares the server
-// and the page with it, so it mustn't call their code.
+// A plain model of one investigation, written from README.md and NOTES.md. agreement.tests compares
+// the server and the page with it, so it mustn't call their code.
 import ../share/terms { Kind, Outcome, Prediction, Standing }
 
 // The first chairs at the start, and the last is an admin.
