@@ -31,7 +31,7 @@ A board should know what the app can't prevent.
 - **Who is seated can decide a finding.** A chair can rule causes out before seating anyone, and a member can step down just before the votes lock.
 - **A cause escapes a finding that it has no votes on.** That happens if it's listed after the inspection locked, or if a correction brings it back after nobody was asked about it.
 - **An inspection that may have been spoiled is still recommended,** if one that comes after it was made first.
-- **The chair can remove anyone's cause until it has a vote,** and the record doesn't keep the detail of a cause or an inspection that's reworded or removed. After that, even the vote of someone who has left stops any rewording.
+- **The chair can remove anyone's cause until it has a vote,** and the record doesn't keep the detail of a cause or an inspection that's reworded or removed. Once either has a vote, even from someone who has left, its wording is fixed.
 - **People are shown by name alone,** so namesakes look alike, and a name can't be changed. Votes and approvals aren't anonymous within a board. Staff aren't told if an invitation can't be delivered.
 - **An investigation has up to 50 causes and 50 inspections.** Nothing limits its board or its record, which is sent whole. A title or description that was replaced before the record began to quote those may be lost.
 
@@ -46,10 +46,10 @@ The page has these known faults.
 
 - **The server's answers follow from the saved votes and findings.** That covers each tally, what's agreed or disputed, which causes survive, which cells need your vote, what each inspection waits for, how many pairs it separates, and which are recommended.
 - **No finding rules out a cause if over a third of the board voted that the cause would give it.** A positive or a negative finding rules out just one cause of each pair that its inspection separates.
-- **Nobody can use hindsight.** Once an inspection has begun or has its finding, its votes and its board never change. No finding is edited or removed, and the last correction stands.
+- **Locked votes stay as they were.** Once an inspection has begun or has its finding, its votes and its board never change. No finding is edited or removed, and the last correction stands.
 - **The order is kept.** It never has a circle, and no inspection is begun while it waits for another.
 - **Nobody acts in another's place.** Only members vote and approve, in their own names, and only the chair begins an inspection, enters a finding or concludes. Only an admin disables or enables an account, or withdraws a disabled account's invitation.
-- **The board approves its own changes.** Once an inspection has been listed, seating or removing someone else takes two-thirds of the members who can sign in, or an admin if none can.
+- **The board approves its own changes.** Once an inspection has been listed, seating anyone, or removing someone else, takes two-thirds of the members who can sign in, or an admin if none can.
 - **A prediction and a finding's outcome are saved as given.** "Neither on the rest" casts just the votes that it was sent, only if the member owes exactly those, and never changes one that's already cast.
 - **The record only grows.** Each change to a board, a cause, an inspection, the order, a finding or a conclusion adds an entry, as does a vote that's changed or taken back. A vote's reason, or an investigation's title or description, is quoted whole if it's replaced.
 - **Only an investigation's board and admins can read** its matrix, ballots, board, record or conclusion.
